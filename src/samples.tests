@@ -1,0 +1,25 @@
+// Boards and moves for the other modules' tests.
+import random
+import ./board { Board, Square }
+import ./moves { Kind, Move }
+
+pub fn board_of(text: Str) -> Board { board.parse(text.words().list()) }
+
+pub fn move_of(text: Str) -> Move {
+  words = text.words().list()
+  moves.parse(Kind.from_name(words[0]) else panic("{text} isn't a move"), words[1..])
+}
+
+// Generated games use only these squares, so that their moves overlap. They include both ends of
+// the word.
+pub const arena: [Square; 8] = [0, 1, 8, 9, 31, 32, 62, 63]
+
+pub data MoveSeed { kind: Kind, shuffle: u16, has_condition: Bool }
+
+pub fn MoveSeed.move(self) -> Move {
+  var rng = random.new(@shuffle), order = arena
+  rng.shuffle(edit order)
+  var squares: Board = 0
+  for square in order[..@kind.square_count] { squares |= board.only(square) }
+  Move { kind: @kind, squares, condition: if @has_condition { board.only(order[7]) } else { 0 } }
+}
