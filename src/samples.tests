@@ -2,6 +2,7 @@
 import random
 import ./board { Board, Square }
 import ./moves { Kind, Move }
+import ./state { State }
 
 pub fn board_of(text: Str) -> Board { board.parse(text.words().list()) }
 
@@ -22,4 +23,33 @@ pub fn MoveSeed.move(self) -> Move {
   var squares: Board = 0
   for square in order[..@kind.square_count] { squares |= board.only(square) }
   Move { kind: @kind, squares, condition: if @has_condition { board.only(order[7]) } else { 0 } }
+}
+
+// Each bit of `tokens` puts a token on one of the arena's squares.
+pub fn start_of(tokens: u8) -> Board {
+  var start: Board = 0
+  for bit, square in arena {
+    if (tokens >> bit) & 1 == 1 { start |= board.only(square) }
+  }
+
+  start
+}
+
+// Plays moves that are written with commas between them.
+pub fn state_after(start: Str, script: Str) -> State {
+  var state = State.new(board_of(start))
+  for text in script.split(',') { _ = state.apply(move_of(text)) }
+  state
+}
+
+pub data StateSeed { tokens: u8, moves: List<MoveSeed> }
+
+// A move that overflows is left out, as it is in a game.
+pub fn StateSeed.state(self) -> State {
+  var state = State.new(start_of(@tokens))
+  for seed in @moves {
+    _ = state.apply(seed.move()) catch _ { continue }
+  }
+
+  state
 }

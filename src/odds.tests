@@ -1,0 +1,55 @@
+import ./plain
+import ./samples { MoveSeed, StateSeed, move_of, state_after }
+
+table Percentage | part: i128     | whole: i128 | shown: Str {
+  impossible     | 0              | 4           | "0%"
+  tiny           | 1              | 1 << 120    | "<0.1%"
+  sixteenth      | 1              | 16          | "6.3%"
+  quarter        | 1              | 4           | "25%"
+  nearly         | (1 << 120) - 1 | 1 << 120    | ">99.9%"
+  certain        | 1 << 120       | 1 << 120    | "100%"
+}
+
+test "only a certainty is shown as 100%, and only an impossibility as 0%" {
+  row = each(Percentage.all)
+  expect Chance { part: row.part, whole: row.whole }.text() == row.shown
+}
+
+test "a square's odds are those of the boards that have a token there" (seed: StateSeed) {
+  state = seed.state()
+  for square, chance in of_squares(state) {
+    agreeing = state.branches.filter(branch => plain.has_token(branch.board, square))
+    expect chance == Chance { part: plain.squared_total(agreeing), whole: state.scale }
+  }
+}
+
+test "a die adds up the chances of each outcome" (seed: StateSeed, move_seed: MoveSeed) {
+  state = seed.state()
+  split = MoveSeed { ..move_seed, kind: :split }.move()
+  odds = with_die(state, split)
+  for square in samples.arena {
+    var quarters: i128 = 0
+    for branch in state.branches {
+      for (position, factor) in plain.outcomes(branch.board, split) {
+        weight = i128(branch.weight) * factor
+        if plain.has_token(position, square) { quarters += weight * weight }
+      }
+    }
+
+    expect odds[square] == Chance { part: quarters, whole: 4 * state.scale }
+  }
+}
+
+test "a second roll of a die doesn't bring the token back" {
+  expect with_die(state_after("a1", "split a1 b2"), move_of("split a1 b2"))[0].text() == "25%"
+}
+
+test "a chance comes up as often as it should, however large its scale" {
+  unit: i128 = each(1, 1 << 63, 1 << 118)
+  var rng = random.new(1), hits = 0
+  for _ in 0..9000 {
+    hits += Int(Chance { part: unit, whole: 3 * unit }.happens(edit rng))
+  }
+
+  expect 2850 < hits < 3150
+}

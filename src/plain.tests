@@ -1,0 +1,55 @@
+// The rules of the game, written slowly and plainly, for the tests to compare with. This calls
+// nothing in the real modules.
+import ./branches { Branch }
+import ./moves { Move }
+
+pub fn has_token(position: u64, square: Int) -> Bool { (position >> square) & 1 == 1 }
+
+fn squares_in(set: u64) -> List<Int> {
+  List.filled_by(64, square => square).filter(square => has_token(set, square))
+}
+
+// Where a move sends one board, and what it multiplies the weight by.
+pub fn outcomes(position: u64, move: Move) -> List<(u64, Int)> {
+  squares = squares_in(move.squares)
+  tokens = squares.filter(square => has_token(position, square))
+  is_allowed = squares_in(move.condition).all(square => has_token(position, square))
+  if tokens.size != 1 or not is_allowed {
+    return [(position, if move.kind == :split { 2 } else { 1 })]
+  }
+
+  var results: List<(u64, Int)> = if move.kind == :swap { [] } else { [(position, -1)] }
+  for square in squares {
+    if square != tokens[0] {
+      results.push((position - (u64(1) << tokens[0]) + (u64(1) << square), 1))
+    }
+  }
+
+  results
+}
+
+pub fn after(branches: [Branch], move: Move) -> List<Branch> {
+  var weights = Map<u64, Int>()
+  for branch in branches {
+    for (position, factor) in outcomes(branch.board, move) {
+      weights.get_or_insert(position, 0) += factor * branch.weight
+    }
+  }
+
+  tidied(weights.map((board, weight) => Branch { board, weight }))
+}
+
+pub fn tidied(branches: [Branch]) -> List<Branch> {
+  var factor = 0
+  for branch in branches { factor = factor.gcd(branch.weight) }
+  branches
+    .filter(branch => branch.weight != 0)
+    .map(branch => Branch { ..branch, weight: branch.weight / factor })
+    .sorted_by(branch => branch.board)
+}
+
+pub fn squared_total(branches: [Branch]) -> i128 {
+  var total: i128 = 0
+  for branch in branches { total += i128(branch.weight) * branch.weight }
+  total
+}
