@@ -22,7 +22,11 @@ pub BadSquare is Shown {
 
 pub fn only(square: Square) -> Board { u64(1) << square }
 
-pub fn has(board: Board, square: Square) -> Bool { board & only(square) != 0 }
+pub fn has(board: Board, square: Square) -> Bool {
+  claim result == ((board >> square) & 1 == 1)
+
+  board & only(square) != 0
+}
 
 // Visits the squares from the lowest to the highest.
 pub inline fn each_square(board: Board, visit: fn(Square)) {

@@ -17,6 +17,10 @@ pub spec fn squared_sum(branches: [Branch]) -> Int {
   branches.sum(branch => branch.weight * branch.weight)
 }
 
+pub spec fn same_boards(a: [Branch], b: [Branch]) -> Bool {
+  a.size == b.size and (every i in 0..a.size { a[i].board == b[i].board })
+}
+
 pub fn change_signs(edit branches: [Branch], move: Move) {
   claim squared_sum(branches) == squared_sum(old branches)
 
@@ -158,6 +162,7 @@ fn merged(take left: List<Branch>, take right: List<Branch>) -> List<Branch> {
 // Divides the weights by their greatest common divisor, and returns it.
 pub fn reduce(edit branches: [Branch]) -> Int {
   require branches.size > 0
+  claim same_boards(branches, old branches)
 
   // A split only ever adds a factor of 2 or 4, so those are found and removed without dividing.
   var bits = 0

@@ -53,3 +53,6 @@ pub fn StateSeed.state(self) -> State {
 
   state
 }
+
+pub type ArenaIndex = Int where 0 <= it < 8
+pub type Step = move(MoveSeed) | look(ArenaIndex) | undo

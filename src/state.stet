@@ -1,6 +1,6 @@
 // All the boards that the game may be in. A board's chance is its weight squared, over the scale.
-import ./board { Board }
-import ./branches { Branch, squared_sum }
+import ./board { Board, Square }
+import ./branches { Branch, same_boards, squared_sum }
 import ./moves { Move }
 
 // This keeps each weight within 2^60, which leaves room in an Int to work out any split before its
@@ -39,7 +39,7 @@ pub fn State.apply(edit self, move: Move) -> Int {
 
 // Puts the weights in lowest terms and makes them the state. Returns their common factor.
 fn State.replace(edit self, take next: List<Branch>) -> Int {
-  claim if fails { identical(self, old self) }
+  claim if fails { identical(self, old self) } else { same_boards(@branches, old next) }
 
   factor = branches.reduce(edit next)
   var scale: i128 = 0
@@ -59,4 +59,18 @@ fn State.replace(edit self, take next: List<Branch>) -> Int {
 pub fn State.weight_of(self, position: Board) -> Int {
   at = @branches.partition_point(branch => branch.board < position)
   if @branches.get(at) is some(branch) and branch.board == position { branch.weight } else { 0 }
+}
+
+// Keeps the boards that agree with what was seen on a square. Returns the common factor that was
+// divided out of their weights.
+pub fn State.keep_agreeing(edit self, square: Square, has_token: Bool) -> Int {
+  require @branches.any(branch => board.has(branch.board, square) == has_token)
+  claim if succeeds {
+    same_boards(
+      @branches,
+      (old @branches).filter(branch => board.has(branch.board, square) == has_token),
+    )
+  }
+
+  @replace(@branches.filter(branch => board.has(branch.board, square) == has_token))
 }

@@ -1,0 +1,69 @@
+// A state, and the turns that led to it.
+import random
+import ./board { Board, Square }
+import ./moves { Move }
+import ./odds { Chance }
+import ./state { State }
+
+// The chance is that of seeing what was seen. A look has no inverse, so it keeps the state from
+// before it.
+pub data Look { square: Square, saw_token: Bool, chance: Chance, before: State }
+
+pub type Action = moved(Move) | looked(Look)
+
+// The factor is what the weights were divided by afterward, to put them in lowest terms.
+pub data Turn { action: Action, factor: Int }
+
+// Takes the state that followed this turn back to the one before it.
+pub fn Turn.rewind(self, edit state: State) {
+  match @action {
+    :moved(move) => _ = state.apply(move) catch _ {
+      panic("the earlier state fit, so it still does")
+    }
+    :looked(look) => state = look.before
+  }
+}
+
+pub type Game { pub readonly state: State, pub readonly turns: List<Turn> }
+
+pub fn Game.new(start: Board) -> Game { Game { state: State.new(start), turns: [] } }
+
+pub fn Game.play(edit self, move: Move) {
+  claim if fails { identical(self, old self) }
+
+  factor = @state.apply(move)
+  @turns.push(Turn { action: :moved(move), factor })
+}
+
+// Returns whether a token was seen.
+pub fn Game.look(edit self, square: Square, edit rng: random.Rng) -> Bool {
+  // What's seen is true of every board that's left, and every board that it's true of is left.
+  claim every branch in @state.branches { board.has(branch.board, square) == result }
+  claim every was in old @state.branches {
+    if board.has(was.board, square) == result {
+      any branch in @state.branches { branch.board == was.board }
+    }
+  }
+
+  token = odds.of_boards(@state, position => board.has(position, square))
+  saw_token = token.happens(edit rng)
+  chance = if saw_token { token } else { Chance { ..token, part: token.whole - token.part } }
+  look = Look { square, saw_token, chance, before: @state }
+
+  // allow(slow-guard): a look has to read every board anyway.
+  factor = @state.keep_agreeing(square, saw_token) catch _ { panic("a look can't raise the scale") }
+  @turns.push(Turn { action: :looked(look), factor })
+  saw_token
+}
+
+pub fn Game.undo(edit self) {
+  require @turns.size > 0
+
+  turn = @turns.pop() else never
+  turn.rewind(edit @state)
+}
+
+// Whether some look could have gone the other way.
+pub fn Game.took_a_chance(self) -> Bool {
+  @turns.any(turn => turn.action is :looked(look) and look.chance.part < look.chance.whole)
+}
