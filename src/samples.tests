@@ -1,6 +1,7 @@
 // Boards and moves for the other modules' tests.
 import random
 import ./board { Board, Square }
+import ./game { Game }
 import ./moves { Kind, Move }
 import ./state { State }
 
@@ -56,3 +57,9 @@ pub fn StateSeed.state(self) -> State {
 
 pub type ArenaIndex = Int where 0 <= it < 8
 pub type Step = move(MoveSeed) | look(ArenaIndex) | undo
+
+pub fn game_after(start: Str, script: Str) -> Game {
+  var game = Game.new(board_of(start))
+  for text in script.split(',') { game.play(move_of(text)) }
+  game
+}
