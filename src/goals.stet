@@ -1,0 +1,44 @@
+// What the player wants to be certain of.
+import ./board { BadSquare, Board }
+import ./state { State }
+
+// These squares have tokens, and those are empty. The rest of the board doesn't matter.
+pub data Goal { tokens: Board, empty: Board = 0 }
+
+pub fn Goal.is_met_by(self, position: Board) -> Bool {
+  position & @tokens == @tokens and position & @empty == 0
+}
+
+// This looks at the boards and not at their chances, so rounding can't come into it.
+pub fn Goal.is_certain(self, state: State) -> Bool {
+  claim result == every branch in state.branches {
+    @tokens & ~branch.board == 0 and @empty & ~branch.board == @empty
+  }
+
+  state.branches.all(branch => @is_met_by(branch.board))
+}
+
+// Reads words such as "a1 b2 not c1 c2".
+pub fn parse(words: [Str]) -> Goal {
+  end = words.find("not") else return Goal { tokens: board.parse(words) }
+  goal = Goal { tokens: board.parse(words[..end]), empty: board.parse(words[end + 1..]) }
+  if goal.empty == 0 { fail BadSquare.unknown("not") }
+  if goal.tokens & goal.empty != 0 {
+    fail BadSquare.repeated(board.name(goal.tokens & goal.empty))
+  }
+
+  goal
+}
+
+pub Goal is Shown {
+  fn text(self) -> Text {
+    var parts = List<Text>()
+    if @tokens != 0 {
+      noun = if @tokens.is_power_of_two() { "a token" } else { "tokens" }
+      parts.push("{noun} on {board.name(@tokens)}")
+    }
+
+    if @empty != 0 { parts.push("nothing on {board.name(@empty)}") }
+    parts.join(" and ")
+  }
+}
