@@ -56,7 +56,8 @@ pub fn swapped(branches: [Branch], move: Move) -> List<Branch> {
 
 // A token that's split goes to each of the other three squares with its weight, and stays with the
 // opposite weight. A board that the split misses has its weight doubled, to keep its chance.
-pub fn split(branches: [Branch], move: Move) -> List<Branch> {
+// The boards whose weights cancel are added to `canceled`.
+pub fn split(branches: [Branch], move: Move, edit canceled: List<Board>) -> List<Branch> {
   require move.kind == :split
   tested claim if is_tidy(branches) {
     is_tidy(result) and squared_sum(result) == 4 * squared_sum(branches)
@@ -77,7 +78,7 @@ pub fn split(branches: [Branch], move: Move) -> List<Branch> {
     }
   }
 
-  lanes = interfere(lanes, tokens)
+  lanes = interfere(lanes, tokens, edit canceled)
   lower = merged(lanes[0].take(), lanes[1].take())
   upper = merged(lanes[2].take(), lanes[3].take())
   merged(missed, merged(lower, upper))
@@ -90,7 +91,7 @@ const end_of_lane: Board = u64.max_value()
 
 // Walks the four lanes in step. Boards that differ only in where the split token is meet here, and
 // only they can lead to equal boards, so this is where weights add up and cancel.
-fn interfere(take lanes: [Lane; 4], tokens: [Board; 4]) -> [Lane; 4] {
+fn interfere(take lanes: [Lane; 4], tokens: [Board; 4], edit canceled: List<Board>) -> [Lane; 4] {
   size = lanes.sum(lane => lane.size)
   var results = arrays.map(tokens, _ => with_room(size)), next = [0; 4]
   for edit lane in lanes { lane.push(Branch { board: end_of_lane, weight: 0 }) }
@@ -108,7 +109,8 @@ fn interfere(take lanes: [Lane; 4], tokens: [Board; 4]) -> [Lane; 4] {
     }
 
     for k, weight in mix(weights) {
-      if weight != 0 { results[k].push(Branch { board: rest | tokens[k], weight }) }
+      branch = Branch { board: rest | tokens[k], weight }
+      if weight == 0 { canceled.push(branch.board) } else { results[k].push(branch) }
     }
   }
 }

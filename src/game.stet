@@ -28,11 +28,13 @@ pub type Game { pub readonly state: State, pub readonly turns: List<Turn> }
 
 pub fn Game.new(start: Board) -> Game { Game { state: State.new(start), turns: [] } }
 
-pub fn Game.play(edit self, move: Move) {
+// Returns the boards whose weights canceled.
+pub fn Game.play(edit self, move: Move) -> ignorable List<Board> {
   claim if fails { identical(self, old self) }
 
-  factor = @state.apply(move)
-  @turns.push(Turn { action: :moved(move), factor })
+  effect = @state.apply(move)
+  @turns.push(Turn { action: :moved(move), factor: effect.factor })
+  effect.canceled
 }
 
 // Returns whether a token was seen.

@@ -28,7 +28,7 @@ pub fn outcomes(position: u64, move: Move) -> List<(u64, Int)> {
   results
 }
 
-pub fn after(branches: [Branch], move: Move) -> List<Branch> {
+fn summed(branches: [Branch], move: Move) -> List<Branch> {
   var weights = Map<u64, Int>()
   for branch in branches {
     for (position, factor) in outcomes(branch.board, move) {
@@ -36,7 +36,13 @@ pub fn after(branches: [Branch], move: Move) -> List<Branch> {
     }
   }
 
-  tidied(weights.map((board, weight) => Branch { board, weight }))
+  weights.map((board, weight) => Branch { board, weight })
+}
+
+pub fn after(branches: [Branch], move: Move) -> List<Branch> { tidied(summed(branches, move)) }
+
+pub fn canceled(branches: [Branch], move: Move) -> List<u64> {
+  summed(branches, move).filter(branch => branch.weight == 0).map(branch => branch.board).sorted()
 }
 
 pub fn tidied(branches: [Branch]) -> List<Branch> {

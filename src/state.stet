@@ -24,17 +24,21 @@ pub fn State.new(start: Board) -> State {
   State { branches: [Branch { board: start, weight: 1 }], scale: 1 }
 }
 
-// Returns the common factor that was divided out of the weights afterward.
-pub fn State.apply(edit self, move: Move) -> Int {
+// What a move did: the common factor that was divided out of the weights afterward, and the boards
+// whose weights canceled.
+pub data Effect { factor: Int = 1, canceled: List<Board> = [] }
+
+pub fn State.apply(edit self, move: Move) -> Effect {
   claim if fails { identical(self, old self) }
 
+  var effect = Effect {}
   match move.kind {
     :sign => branches.change_signs(edit @branches, move)
     :swap => @branches = branches.swapped(@branches, move)
-    :split => return @replace(branches.split(@branches, move))
+    :split => effect.factor = @replace(branches.split(@branches, move, edit effect.canceled))
   }
 
-  1
+  effect
 }
 
 // Puts the weights in lowest terms and makes them the state. Returns their common factor.

@@ -43,8 +43,9 @@ fn check_move(edit state: State, move: Move) -> Bool {
     return false
   }
 
-  _ = state.apply(move)
+  effect = state.apply(move)
   expect state.branches == expected and state.scale == plain.squared_total(expected)
+  expect effect.canceled.sorted() == plain.canceled(before.branches, move)
   var back = copy state
   _ = back.apply(move)
   expect back == before
