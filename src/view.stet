@@ -1,0 +1,140 @@
+// Draws odds, boards and histories as plain text.
+import big { Integer }
+import unicode
+import ./board { Board, side }
+import ./branches { Branch }
+import ./game { Turn }
+import ./histories { Explanation, History, Verdict }
+import ./odds { Odds }
+import ./state { State }
+
+const cell_width = 7
+const bar_width = 8
+const screen_width = 80
+
+// Draws the odds on the smallest rectangle from a1 that covers `area`. If a die would have given
+// other odds, they're drawn too.
+pub fn odds_grids(area: Board, actual: Odds, with_die: Odds?) -> Text {
+  left = grid("Odds", area, actual)
+  if with_die is not some(rolled) { return left.join("\n") }
+  right = grid("If that split had been a die roll", area, rolled)
+  if left[1..] == right[1..] { return left.join("\n") }
+
+  indent = left[1].size + cell_width
+  if right.any(line => indent + line.size > screen_width) { return (left + right).join("\n") }
+  List.filled_by(left.size, row => left[row].pad_end(indent) + right[row]).join("\n")
+}
+
+fn grid(title: Str, area: Board, chances: Odds) -> List<Text> {
+  var rows = 1, columns = 1
+  for square in board.squares(area) {
+    rows = max(rows, square / side + 1)
+    columns = max(columns, square % side + 1)
+  }
+
+  var lines: List<Text> = [title]
+  for row in reverse 0..rows {
+    cells = chances[row * side..][..columns].map(chance => if chance.part == 0 {
+      "."
+    } else {
+      chance.text()
+    })
+
+    lines.push(grid_line("{row + 1}", cells))
+  }
+
+  lines.push(grid_line(" ", List.filled_by(columns, column => "{board.column_name(column)}")))
+  lines
+}
+
+fn grid_line(label: Str, cells: [Text]) -> Text {
+  "  {label}{cells.map(cell => cell.pad_start(cell_width)).join("")}"
+}
+
+pub fn board_count(state: State) -> Text {
+  "{counted(state.branches.size, "board", "boards")}, scale {state.scale}"
+}
+
+// Lists each board's weight, as a number and as a bar, and then its chance and its tokens.
+pub fn board_list(state: State) -> Text {
+  rows: List<List<Text>> = state.branches.map(branch => [
+    "",
+    signed(Integer.from_int(branch.weight)),
+    bar(state, branch),
+    odds.of_branch(state, branch).text(),
+    board.name(branch.board),
+  ])
+
+  unicode.format_table(rows, [:left, :right, :left, :right]).trim_end()
+}
+
+fn bar(state: State, branch: Branch) -> Text {
+  amplitude = F64(branch.weight).abs() / F64(state.scale).sqrt()
+  length = (amplitude * F64(bar_width)).round().to_int_clamped(1, bar_width)
+  (minus, plus) = if branch.weight < 0 { (length, 0) } else { (0, length) }
+  "{"-".repeat(minus).pad_start(bar_width)}|{"+".repeat(plus).pad_end(bar_width)}"
+}
+
+pub fn cancellations(canceled: [Board]) -> Text {
+  summary = "{counted(canceled.size, "board", "boards")} canceled"
+  names = "{summary}: {canceled.first_items(screen_width).map(board.name).join(", ")}."
+  if names.size <= screen_width { names } else { "{summary}." }
+}
+
+pub fn verdict(turns: [Turn], target: Board, found: Verdict) -> Text {
+  name = board.name(target)
+  match found {
+    :present(explanation) => {
+      weight = explanation.total.div_rounded(explanation.factor, :down) else panic("no factor is 0")
+      terms = if explanation.factor.to_int() == 1 {
+        ""
+      } else {
+        ", or {signed(weight)} in lowest terms"
+      }
+
+      "Histories of {name}:\n{history_list(turns, explanation)}\n"
+        + "They add up to {signed(explanation.total)}{terms}."
+    }
+    :canceled(explanation) => "Histories of {name}, as of turn {explanation.turn_count}:\n{history_list(turns, explanation)}\n"
+      + "They add up to 0, so the board canceled."
+    :ruled_out(turn_number) => "The look at turn {turn_number} ruled out {name}."
+    :absent => "No history that's left ends with tokens on just {name}."
+  }
+}
+
+fn history_list(turns: [Turn], explanation: Explanation) -> Text {
+  var rows: List<List<Text>> =
+    explanation.listed.map(history => ["", signed(history.weight), story(turns, history)])
+  if explanation.others is some(sum) { rows.push(["", signed(sum), "all the others together"]) }
+  unicode.format_table(rows, [:left, :right]).trim_end()
+}
+
+// Tells what the moves did to this history's tokens, and marks each change of its weight.
+fn story(turns: [Turn], history: History) -> Text {
+  var events = List<Text>()
+  for at in 0..history.boards.size - 1 {
+    :moved(move) = turns[at].action else continue
+    if not move.acts_on(history.boards[at]) {
+      if move.kind == :split { events.push("not split (x2)") }
+      continue
+    }
+
+    from = board.name(history.boards[at] & move.squares)
+    to = board.name(history.boards[at + 1] & move.squares)
+    events.push(match move.kind {
+      :sign => "sign {from} (-)"
+      :split if from == to => "{from} stays (-)"
+      :split | :swap => "{from} to {to}"
+    })
+  }
+
+  if events.is_empty() { "as it started" } else { events.join(", ") }
+}
+
+fn signed(number: Integer) -> Text {
+  if number.sign() > 0 { "+{number}" } else { "{number}" }
+}
+
+pub fn counted(count: Int, one: Str, many: Str) -> Text {
+  "{count.with_commas()} {if count == 1 { one } else { many }}"
+}

@@ -1,0 +1,53 @@
+import ./samples { board_of, game_after, move_of, state_after }
+
+test "a die's odds are drawn beside the real ones, if they differ" {
+  before = state_after("a1", "split a1 b2")
+  after = odds.of_squares(state_after("a1", "split a1 b2, split a1 b2"))
+  rolled = odds.with_die(before, move_of("split a1 b2"))
+  expect odds_grids(board_of("b2"), after, rolled) == """
+    Odds                    If that split had been a die roll
+      2      .      .         2    25%    25%
+      1   100%      .         1    25%    25%
+             a      b                a      b
+    """
+  expect not odds_grids(board_of("b2"), odds.of_squares(before), rolled).contains("die")
+  wide = odds_grids(board_of("h8"), after, rolled)
+  expect wide.contains("die") and wide.lines().all(line => line.size <= 80)
+}
+
+test "boards are listed with their weights and chances" {
+  state = state_after("a1 h8", "split a1 b2, split b2 c3")
+  expect board_count(state) == "7 boards, scale 16"
+  expect board_list(state).lines()[2..4]
+    == ["  +2          |++++       25%  a2 h8", "  -1        --|          6.3%  b2 h8"]
+}
+
+test "canceled boards are named if they fit on a line" {
+  expect cancellations([board_of("a1 c1"), board_of("b1 c1")]) == "2 boards canceled: a1 c1, b1 c1."
+  expect cancellations(List.filled(3000, u64(1))) == "3,000 boards canceled."
+}
+
+fn why(script: Str, target: Str, max_listed: Int) -> Text {
+  played = game_after("a1", script)
+  verdict(played.turns, board_of(target), histories.explain(played, board_of(target), max_listed))
+}
+
+test "histories that cancel are told one by one" {
+  expect why("split a1 b2, split a1 b2", "b2", 9) == """
+    Histories of b2, as of turn 2:
+      -1  a1 stays (-), a1 to b2
+      +1  a1 to b1, b1 to b2
+      +1  a1 to a2, a2 to b2
+      -1  a1 to b2, b2 stays (-)
+    They add up to 0, so the board canceled.
+    """
+}
+
+test "histories that aren't listed are added up" {
+  expect why("sign a1, split a1 b2, split c3 d4, split a1 b2, swap a1 c1", "c1", 1) == """
+    Histories of c1:
+      -2  sign a1 (-), a1 stays (-), not split (x2), a1 stays (-), a1 to c1
+      -6  all the others together
+    They add up to -8, or -1 in lowest terms.
+    """
+}
