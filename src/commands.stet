@@ -5,11 +5,16 @@ import ./moves { Kind, Move }
 
 pub type Command =
   | move(Move)
+  | pick(move_number: Int)
   | look(Square)
   | undo
+  | restart
   | show
   | boards
   | why(Board)
+  | puzzles
+  | puzzle(number: Int)
+  | next
   | free(start: Board)
   | goal(Goal)
   | help
@@ -32,13 +37,16 @@ pub const help = """
     swap a1 b1      Move the token to the other square.
     sign a1         Negate the weight.
     sign a1 if c1   Any move can wait for tokens on other squares.
+    2               In a puzzle, make the move that has this number.
 
     look a1         See if there's a token, and keep just the boards that agree.
     why a1 c1       List the histories of the board with just these tokens.
     boards          List every board.
     show            Draw the odds again.
     undo            Take back a move or a look.
+    restart         Take back all of them.
 
+    puzzles         List the puzzles. To start one, type next, or as in: puzzle 3
     free a1 c1      Play freely on 8 by 8 squares, starting with these tokens.
     goal b2 not c1  In free play, aim for a token on b2 and none on c1.
     quit
@@ -56,21 +64,27 @@ pub fn parse(line: Str) -> Command? {
   match words {
     ["look", square] => :look(board.parse_square(square))
     ["undo"] => :undo
+    ["restart"] => :restart
     ["show"] => :show
     ["boards"] => :boards
     ["why", _, ..] => :why(board.parse(rest))
+    ["puzzles"] => :puzzles
+    ["puzzle", digits] if digits.to_int() is some(number) => :puzzle(number)
+    ["next"] => :next
     ["free", _, ..] => :free(board.parse(rest))
     ["goal", _, ..] => :goal(goals.parse(rest))
     ["help"] => :help
     ["quit"] => :quit
+    [digits] if digits.to_int() is some(number) => :pick(number)
     else => fail BadCommand { message: usage(verb) }
   }
 }
 
 table usage(verb: Str) -> Str {
-  "look" => "look takes one square, as in: look a1"
-  "why"  => "why takes the squares of a board's tokens, as in: why a1"
-  "free" => "free takes the squares that start with a token, as in: free a1 c1"
-  "goal" => "goal takes some squares, as in: goal b2 not c1"
-  else   => "That isn't a command. Type help to list them."
+  "look"   => "look takes one square, as in: look a1"
+  "why"    => "why takes the squares of a board's tokens, as in: why a1"
+  "puzzle" => "puzzle takes a number, as in: puzzle 3"
+  "free"   => "free takes the squares that start with a token, as in: free a1 c1"
+  "goal"   => "goal takes some squares, as in: goal b2 not c1"
+  else     => "That isn't a command. Type help to list them."
 }

@@ -6,6 +6,8 @@ import io
 import ./commands
 import ./session { Session }
 
+const welcome = "A Game of Interfering Boards. Type a move or its number, or help."
+
 // A game of interfering boards. Type help in the game for its rules.
 data Options {
   seed: Int?,  // make looks come out the same way each time
@@ -16,7 +18,7 @@ Options is cli.Cli { seed as "--seed N" }
 // Returns how many lines were refused. The game goes on after each.
 fn converse(edit session: Session, is_typed: Bool) -> Int {
   var input = io.stdin(), line_number = 0, refusals = 0
-  io.write_stdout("{session.answer(:show)}\n\n")
+  io.write_stdout("{welcome}\n\n{session.introduction()}\n\n")
   loop {
     if is_typed { io.write_stdout("> ") }
     line = input.read_line() else return refusals

@@ -26,6 +26,13 @@ pub fn Puzzle.new_game(self) -> Game {
   game
 }
 
+// Every square that can come into play.
+pub fn Puzzle.area(self) -> Board {
+  var area = @start
+  for move in @opening + @allowed { area |= move.squares | move.condition }
+  area
+}
+
 pub const all: List<Puzzle> = [
   Puzzle {
     title: "Echo",

@@ -7,57 +7,98 @@ import ./goals { Goal }
 import ./histories
 import ./moves { Move }
 import ./odds { Odds }
+import ./puzzles { Puzzle }
 import ./view
 
 const max_boards_shown = 12
 const max_histories_shown = 16
 
-pub table Refusal | message: Str {
-  nothing_to_undo | "There's nothing to undo."
+pub table Refusal   | message: Str {
+  nothing_to_undo   | "There's nothing to undo."
+  no_such_move      | "That isn't one of this puzzle's moves. Type show to see them."
+  no_numbered_moves | "Moves only have numbers in a puzzle. Write it out, as in: split a1 b2"
+  no_such_puzzle    | "There's no such puzzle. Type puzzles to list them."
+  goal_is_fixed     | "A puzzle's goal can't be changed. For your own, begin as in: free a1"
 }
 
 pub Refusal is Shown {
   fn text(self) -> Text { @message }
 }
 
-// The area is every square that has come into play, and so has to be drawn.
-pub type Session { game: Game, goal: Goal?, area: Board, rng: random.Rng }
+type PuzzleNumber = Int where 1 <= it <= puzzles.all.size
+type Mode = puzzle(PuzzleNumber) | free(start: Board)
 
-pub fn Session.new(seed: Int) -> Session {
-  Session { game: Game.new(1), goal: none, area: 1, rng: random.new(seed) }
+// The area is every square that has come into play, and so has to be drawn.
+pub type Session { mode: Mode, game: Game, goal: Goal?, area: Board, rng: random.Rng }
+
+// Starts at the first puzzle.
+pub fn Session.new(seed: Int) -> Session { Session.in_mode(:puzzle(1), random.new(seed)) }
+
+fn Session.in_mode(mode: Mode, rng: random.Rng) -> Session {
+  match mode {
+    :free(start) => Session { mode, game: Game.new(start), goal: none, area: start, rng }
+    :puzzle(number) => {
+      puzzle = puzzles.all[number - 1]
+      Session { mode, game: puzzle.new_game(), goal: puzzle.goal, area: puzzle.area(), rng }
+    }
+  }
 }
+
+fn Session.puzzle(self) -> Puzzle? {
+  if @mode is :puzzle(number) { puzzles.all[number - 1] } else { none }
+}
+
+// How many turns the player has taken, which leaves out a puzzle's opening.
+fn Session.own_turns(self) -> Int { @game.turns.size - (@puzzle()?.opening.size else 0) }
 
 // A command that's refused changes nothing.
 pub fn Session.answer(edit self, command: Command) -> Text {
   match command {
     :move(move) => @play(move)
+    :pick(number) => @play(@numbered_move(number))
     :look(square) => @look(square)
     :undo => @undo()
-    :show => @screen()
+    :restart => @restart()
+    :show => @introduction()
     :boards => "{view.board_count(@game.state)}\n{view.board_list(@game.state)}"
     :why(target) =>
       view.verdict(@game.turns, target, histories.explain(@game, target, max_histories_shown))
-    :free(start) => @play_freely(start)
+    :puzzles => puzzle_list()
+    :puzzle(number) => @start(:puzzle(PuzzleNumber.of(number) else fail Refusal.no_such_puzzle))
+    :next =>
+      @start(:puzzle(if @mode is :puzzle(number) { number % puzzles.all.size + 1 } else { 1 }))
+    :free(start) => @start(:free(start))
     :goal(goal) => @set_goal(goal)
     :help => commands.help
     :quit => "Goodbye."
   }
 }
 
-fn Session.play_freely(edit self, start: Board) -> Text {
-  @game = Game.new(start)
-  @goal = none
-  @area = start
-  "Free play.\n{@screen()}"
+fn Session.start(edit self, mode: Mode) -> Text {
+  self = Session.in_mode(mode, @rng)
+  @introduction()
+}
+
+fn Session.restart(edit self) -> Text {
+  self = Session { ..Session.in_mode(@mode, @rng), goal: @goal, area: @area }
+  @introduction()
+}
+
+fn Session.numbered_move(self, number: Int) -> Move {
+  puzzle = @puzzle() else fail Refusal.no_numbered_moves
+  if not (1 <= number <= puzzle.allowed.size) { fail Refusal.no_such_move }
+  puzzle.allowed[number - 1]
 }
 
 fn Session.set_goal(edit self, goal: Goal) -> Text {
+  if @mode is :puzzle(_) { fail Refusal.goal_is_fixed }
   @goal = goal
   @area |= goal.tokens | goal.empty
   @goal_line(goal)
 }
 
 fn Session.play(edit self, move: Move) -> Text {
+  if @puzzle() is some(puzzle) and not puzzle.allowed.has(move) { fail Refusal.no_such_move }
   with_die: Odds? = if move.kind == :split { odds.with_die(@game.state, move) } else { none }
   canceled = @game.play(move)
   @area |= move.squares | move.condition
@@ -78,9 +119,24 @@ fn Session.look(edit self, square: Square) -> Text {
 }
 
 fn Session.undo(edit self) -> Text {
-  if @game.turns.is_empty() { fail Refusal.nothing_to_undo }
+  if @own_turns() == 0 { fail Refusal.nothing_to_undo }
   @game.undo()
   "Turn {@game.turns.size + 1} is undone.\n{@screen()}"
+}
+
+fn puzzle_list() -> Text {
+  List
+    .filled_by(
+      puzzles.all.size,
+      at => "{at + 1}. {puzzles.all[at].title} (par {puzzles.all[at].par})",
+    )
+    .join("\n")
+}
+
+pub fn Session.introduction(self) -> Text {
+  :puzzle(number) = @mode else return "Free play.\n{@screen()}"
+  puzzle = puzzles.all[number - 1]
+  "Puzzle {number} of {puzzles.all.size}: {puzzle.title} (par {puzzle.par})\n{puzzle.story}\n\n{@screen()}"
 }
 
 fn Session.screen(self, with_die: Odds? = none) -> Text {
@@ -93,6 +149,7 @@ fn Session.screen(self, with_die: Odds? = none) -> Text {
   }
 
   if @goal is some(goal) { parts.push(@goal_line(goal)) }
+  if @puzzle() is some(puzzle) { parts.push(@advice(puzzle)) }
   parts.join("\n")
 }
 
@@ -100,4 +157,20 @@ fn Session.goal_line(self, goal: Goal) -> Text {
   if goal.is_certain(@game.state) { return "Goal: {goal}. It's certain!" }
   chance = odds.of_boards(@game.state, position => goal.is_met_by(position))
   "Goal: {goal}. Its chance is {chance}."
+}
+
+// A puzzle is only solved by moves that would work every time.
+fn Session.advice(self, puzzle: Puzzle) -> Text {
+  if not puzzle.goal.is_certain(@game.state) { return view.move_menu(puzzle.allowed) }
+  if @game.took_a_chance() {
+    return "But that look might have gone the other way. Restart, and leave nothing to luck."
+  }
+
+  onward = if @mode == :puzzle(puzzles.all.size) {
+    "That was the last puzzle. To make your own, begin as in: free a1 c1"
+  } else {
+    "Type next to go on."
+  }
+
+  "Solved in {view.counted(@own_turns(), "turn", "turns")} (par {puzzle.par}).\n{puzzle.lesson}\n{onward}"
 }

@@ -56,3 +56,52 @@ test "a move that overflows is refused, and play goes on" {
   expect session.run("show") == before
   expect session.run("undo, ".repeat(60) + "boards").starts_with("1 board, scale 1\n")
 }
+
+test "the puzzles can be played through in par" {
+  var session = Session.new(1)
+  for at, solution in ["1", "1251", "4231", "124341", "1243421", "13412452", "2141412"] {
+    answer = session.run(solution.char_list().map(digit => "{digit}").join(","))
+    expect answer.contains("Solved in {puzzles.all[at].par} turn")
+    expect answer.contains("the last puzzle") == (at == puzzles.all.size - 1)
+    _ = session.run("next")
+  }
+
+  expect session.mode == :puzzle(1)
+}
+
+test "a puzzle keeps to its own moves, goal and opening" {
+  expect answer_to("split b1 a2").contains("Solved")
+  expect answer_to(each("swap a1 b1", "0", "2", "-9223372036854775808")) fails Refusal.no_such_move
+  expect answer_to("goal b1") fails Refusal.goal_is_fixed
+  expect answer_to("undo") fails Refusal.nothing_to_undo
+  expect answer_to(each("puzzle 0", "puzzle 8")) fails Refusal.no_such_puzzle
+  expect answer_to("free a1, 1") fails Refusal.no_numbered_moves
+}
+
+test "a lucky look doesn't solve a puzzle" {
+  var session = Session.new(1), answer = session.run("look a1")
+  while not answer.contains("It's certain!") { answer = session.run("undo, look a1") }
+  expect answer.contains("leave nothing to luck") and not answer.contains("Solved")
+}
+
+test "a restart keeps the goal" {
+  expect answer_to("puzzle 3, 1, 2, restart") == answer_to("puzzle 3")
+  expect answer_to("free a1, goal b2, split a1 b2, restart") == answer_to("free a1, goal b2, show")
+}
+
+test "every puzzle fits an 80-column terminal" {
+  number = each(1..=puzzles.all.size)
+  screens = [answer_to("help"), answer_to("puzzle {number}"), answer_to("puzzle {number}, 1, 1")]
+  expect screens.all(screen => screen.lines().all(line => line.size <= 80))
+}
+
+test "any command is answered, or is refused and changes nothing" (typed: List<Command>) {
+  var session = Session.new(1)
+  for command in typed {
+    before = session.introduction()
+    _ = session.answer(command) catch _ {
+      expect session.introduction() == before
+      continue
+    }
+  }
+}

@@ -5,6 +5,7 @@ import ./board { Board, side }
 import ./branches { Branch }
 import ./game { Turn }
 import ./histories { Explanation, History, Verdict }
+import ./moves { Move }
 import ./odds { Odds }
 import ./state { State }
 
@@ -79,6 +80,18 @@ pub fn cancellations(canceled: [Board]) -> Text {
   summary = "{counted(canceled.size, "board", "boards")} canceled"
   names = "{summary}: {canceled.first_items(screen_width).map(board.name).join(", ")}."
   if names.size <= screen_width { names } else { "{summary}." }
+}
+
+// Numbers the moves from 1, on as few lines as they fit.
+pub fn move_menu(allowed: [Move]) -> Text {
+  var lines = List<Text>(), line = "Moves:"
+  for at, move in allowed {
+    item = "  [{at + 1}] {move}"
+    if line.size + item.size > screen_width { lines.push(replace(edit line, "      ")) }
+    line.add(item)
+  }
+
+  (lines + [line]).join("\n")
 }
 
 pub fn verdict(turns: [Turn], target: Board, found: Verdict) -> Text {
