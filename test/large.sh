@@ -1,0 +1,48 @@
+#!/bin/sh
+# Steps more than a hundred thousand boards through the built program, and back down to one.
+set -eu
+
+start='a1 c1 e1 g1 a3 c3 e3 g3 a5'
+spread='split a1 b2
+split c1 d2
+split e1 f2
+split g1 h2
+split a3 b4
+split c3 d4
+split e3 f4
+split g3 h4
+split a5 b6'
+stir='sign c3
+swap b1 g4
+split b1 c2
+split b4 c5 if a1
+swap a1 h8 if d2'
+
+{
+  echo "$spread"
+  echo "$stir"
+} > forward
+
+{
+  echo "free $start"
+  echo "goal $start"
+  cat forward
+  echo 'look a5'
+  echo 'undo'
+  sed -n '1!G;h;$p' forward  # The same moves in reverse order.
+  echo "why $start"
+} > script
+
+# These 30 turns take well under a second, so this only catches a step that's far too slow.
+began=$(date +%s)
+"$PROGRAM" --seed 1 < script > out
+[ $(($(date +%s) - began)) -le 10 ]
+
+grep -qF '262,144 boards, scale 262144.' out
+grep -qF 'Turn 20: split a5 b6. 196,608 boards canceled.' out
+[ "$(grep -c "It's certain!" out)" = 2 ]
+grep -qF 'all the others together' out
+tail -n 2 out | grep -qF 'or +1 in lowest terms.'
+
+{ echo "free $start"; echo "$spread"; echo boards; } | "$PROGRAM" > out
+[ "$(grep -c '<0.1%' out)" = 262144 ]
