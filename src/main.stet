@@ -17,15 +17,19 @@ Options is cli.Cli { seed as "--seed N" }
 
 // Returns how many lines were refused. The game goes on after each.
 fn converse(edit session: Session, is_typed: Bool) -> Int {
-  var input = io.stdin(), line_number = 0, refusals = 0
+  var input = io.stdin(), line_number = 0, refusals = 0, has_quit = false
   io.write_stdout("{welcome}\n\n{session.introduction()}\n\n")
-  loop {
+  while not has_quit {
     if is_typed { io.write_stdout("> ") }
-    line = input.read_line() else return refusals
+    line = input.read_line() else {
+      if is_typed { io.write_stdout("\n") }  // Ctrl-D leaves the cursor after the prompt.
+      break
+    }
+
     line_number += 1
     answer = {
       command = commands.parse(line.utf8_lossy()) else continue
-      if command is :quit { return refusals }
+      has_quit = command is :quit
       session.answer(command)
     } catch refusal {
       io.print_error(if is_typed { "{refusal}" } else { "line {line_number}: {refusal}" })
@@ -35,6 +39,8 @@ fn converse(edit session: Session, is_typed: Bool) -> Int {
 
     io.write_stdout("{answer}\n\n")
   }
+
+  refusals
 }
 
 fn main() -> u8 {

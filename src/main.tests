@@ -7,7 +7,9 @@ test "a script is played to its end, or to quit" with scenarios {
   with_game(() => {
     played = run_command("", input: "free a1\n\n# a comment\nsplit a1 b2\nquit\nsign a1\n")
     expect played.exit_code == 0 and played.stderr == ""
-    expect played.stdout.contains("Turn 1: split a1 b2.") and not played.stdout.contains("Turn 2")
+    expect played.stdout.contains("Turn 1: split a1 b2.")
+      and played.stdout.ends_with("Goodbye.\n\n")
+    expect not played.stdout.contains("Turn 2")
   })
 }
 
