@@ -15,3 +15,20 @@
 5. A move that would overflow is refused, and changes nothing.
 6. I'm told that my goal is certain only when it is, and never because of rounding.
 7. The histories that I'm shown for a board add up to its weight.
+
+## Other rules
+- Weights are kept in lowest terms. A move overflows if the scale would then be above 2^120.
+- A percentage is rounded to a tenth, but shows as `<0.1%` or `>99.9%` in place of a false 0% or 100%.
+- The die's odds replace only the latest split, and are drawn only if they look different.
+- The grid runs from a1 to the farthest row and column that have come into play.
+- The boards are listed after each turn if there are at most 12.
+- `why` lists up to 16 histories, and gives the sum of the others. It leaves out histories that pass
+  through a board that had already canceled, since those add up to nothing.
+- For a board that's gone, `why` explains the latest split or look that removed it.
+- A puzzle allows only its listed moves, and any look. Its opening counts in the turn numbers, but
+  not toward par, and can't be undone.
+- A puzzle isn't solved while the game includes a look that could have gone the other way.
+- Undoing a look and looking again draws afresh.
+- Any puzzle can be started at any time, `next` wraps around, and nothing is saved.
+- A refused line is reported on standard error and changes nothing, and the game goes on.
+- Commands and squares can be in either case.
