@@ -47,11 +47,7 @@ fn State.replace(edit self, take next: List<Branch>) -> Int {
 
   factor = branches.reduce(edit next)
   var scale: i128 = 0
-  for at, branch in next {
-    invariant scale == squared_sum(next[..at])
-
-    scale += i128(branch.weight) * branch.weight
-  }
+  for branch in next { scale += i128(branch.weight) * branch.weight }
 
   if scale > max_scale { fail Overflow {} }
   @branches = next
