@@ -1,7 +1,6 @@
 // The inner loops, which step a list of weighted boards. None of them sorts. Moving a token between
 // two given squares adds the same number to every board, and so keeps those boards in order. So a
 // move deals the list into a few sorted lanes, changes each lane, and merges them again.
-import arrays
 import ./board { Board }
 import ./moves { Move }
 
@@ -63,11 +62,11 @@ pub fn split(branches: [Branch], move: Move, edit canceled: List<Board>) -> List
     is_tidy(result) and squared_sum(result) == 4 * squared_sum(branches)
   }
 
-  squares = board.squares(move.squares)
-  tokens = arrays.map([0, 1, 2, 3], lane => board.only(squares[lane]))
+  var tokens = [u64(0); 4]
+  for lane, square in board.squares(move.squares) { tokens[lane] = board.only(square) }
 
   // Each lane has the boards whose token is on one of the squares, with that token taken off.
-  var missed = with_room(branches.size), lanes = arrays.map(tokens, _ => with_room(branches.size))
+  var missed = with_room(branches.size), lanes = empty_lanes(branches.size)
   for branch in branches {
     if move.acts_on(branch.board) {
       token = branch.board & move.squares
@@ -86,6 +85,10 @@ pub fn split(branches: [Branch], move: Move, edit canceled: List<Board>) -> List
 
 type Lane = List<Branch>
 
+fn empty_lanes(room: Int) -> [Lane; 4] {
+  [with_room(room), with_room(room), with_room(room), with_room(room)]
+}
+
 // No board in a lane is this full, since the split's squares are empty there.
 const end_of_lane: Board = u64.max_value()
 
@@ -93,7 +96,7 @@ const end_of_lane: Board = u64.max_value()
 // only they can lead to equal boards, so this is where weights add up and cancel.
 fn interfere(take lanes: [Lane; 4], tokens: [Board; 4], edit canceled: List<Board>) -> [Lane; 4] {
   size = lanes.sum(lane => lane.size)
-  var results = arrays.map(tokens, _ => with_room(size)), next = [0; 4]
+  var results = empty_lanes(size), next = [0; 4]
   for edit lane in lanes { lane.push(Branch { board: end_of_lane, weight: 0 }) }
 
   loop {

@@ -1,5 +1,4 @@
 // Exact chances, and the odds of a token on each square.
-import arrays
 import random
 import ./board { Board, square_count }
 import ./branches { Branch }
@@ -65,7 +64,9 @@ pub fn of_squares(state: State) -> Odds {
   }
 
   board.each_square(previous, square => parts[square] += total)
-  arrays.map(parts, part => Chance { part, whole: state.scale })
+  var odds = [Chance { part: 0, whole: state.scale }; square_count]
+  for square, part in parts { odds[square].part = part }
+  odds
 }
 
 // The odds if a four-sided die took the place of this split, so that chances add up and nothing
@@ -74,10 +75,10 @@ pub fn with_die(before: State, split: Move) -> Odds {
   require split.kind == :split
 
   rolled = of_boards(before, position => split.acts_on(position))
-  var odds = arrays.map(of_squares(before), chance => Chance {
-    part: 4 * chance.part,
-    whole: 4 * chance.whole,
-  })
+  var odds = of_squares(before)
+  for edit chance in odds {
+    chance = Chance { part: 4 * chance.part, whole: 4 * chance.whole }
+  }
 
   for square in board.squares(split.squares) {
     unmoved =
