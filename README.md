@@ -53,7 +53,8 @@ With 262,144 boards, a turn takes 2 to 8 ms, including its odds. The loops that 
 src/branches.stet and src/odds.stet.
 
 ## What's proved
-- The squared weights always add up to the scale, so the chances add up to exactly one.
+- The squared weights always add up to the scale, so the chances add up to exactly one. The scale is
+  summed afresh after a split or a look, so this doesn't show that their weights are right.
 - A move that overflows leaves the boards, the scale and the list of turns as they were.
 - After a look, every board that's left agrees with what was seen, and none that agrees is lost.
 - The test for a certain goal passes just when every listed board meets the goal.
