@@ -2,6 +2,7 @@
 import random
 import ./board { Board, Square }
 import ./game { Game }
+import ./layout { Layout }
 import ./moves { Kind, Move }
 import ./state { State }
 
@@ -62,4 +63,22 @@ pub fn game_after(start: Str, script: Str) -> Game {
   var game = Game.new(board_of(start))
   for text in script.split(',') { game.play(move_of(text)) }
   game
+}
+
+// A sorted list of boards on the arena's squares.
+pub fn boards_of(seeds: [u8]) -> List<Board> {
+  var boards = seeds.map(start_of).sorted()
+  boards.dedup()
+  boards
+}
+
+pub fn boards_in(listed: Layout) -> List<Board> {
+  var boards = List<Board>()
+  listed.each_board((at, position) => {
+    expect at == boards.size
+    boards.push(position)
+  })
+
+  expect boards.size == listed.size
+  boards
 }

@@ -1,0 +1,166 @@
+// A sorted list of boards, packed so that a move can work on many of them at once.
+//
+// Neighbors in a sorted list have the same high squares, so each run of them stores those once. The
+// low squares of a run's boards are its pattern, and runs that have equal patterns share one. So
+// whatever a move works out about a pattern holds for all of its runs.
+import ./board { Board }
+
+// Squares below this one are low, and the rest are high.
+pub type Cut = Int where 0 <= it < board.square_count
+
+// A run's first board is at `start` in the whole list.
+pub data Run { pattern: Int, start: Int }
+
+// Each run's high squares are at the same place in `highs`. No run is empty.
+pub type Layout {
+  pub readonly cut: Cut,
+  pub readonly highs: List<Board> = [],
+  pub readonly runs: List<Run> = [],
+  pub readonly patterns: List<List<Board>> = [],
+  pub readonly size: Int = 0,
+}
+
+// Stands for a board, a run or a pattern that isn't there. It's still negative after the start of a
+// run is added to it, or another of itself.
+pub const missing = -(1 << 60)
+
+pub fn Layout.of(sorted: [Board], cut: Cut = 32) -> Layout {
+  var builder = Builder.new(cut)
+  for run in sorted.chunks_by(position => position >> cut) {
+    pattern = builder.pattern(run.map(position => position & low_mask(cut)))
+    builder.add_run(run[0] & ~low_mask(cut), pattern)
+  }
+
+  builder.finish()
+}
+
+pub fn low_mask(cut: Cut) -> Board { (u64(1) << cut) - 1 }
+
+// Visits the boards in order, each with its place in the list.
+pub inline fn Layout.each_board(self, visit: fn(Int, Board)) {
+  for number, run in @runs {
+    high = @highs[number]
+    for offset, low in @patterns[run.pattern] { visit(run.start + offset, high | low) }
+  }
+}
+
+pub fn Layout.find(self, position: Board) -> Int? {
+  run = @runs[try find_sorted(@highs, position & ~low_mask(@cut))]
+  run.start + try find_sorted(@patterns[run.pattern], position & low_mask(@cut))
+}
+
+fn find_sorted(sorted: [Board], wanted: Board) -> Int? {
+  at = sorted.partition_point(item => item < wanted)
+  if sorted.get(at) == wanted { at } else { none }
+}
+
+// Makes a layout from its runs, which have to be added in order.
+pub type Builder { layout: Layout, by_hash: Map<u64, Int> }
+
+pub fn Builder.new(cut: Cut) -> Builder { Builder { layout: Layout { cut }, by_hash: Map() } }
+
+// Returns the pattern's number, which is `missing` for an empty one. Two patterns whose hashes
+// collide are both kept, so a collision only costs some sharing.
+pub fn Builder.pattern(edit self, take lows: List<Board>) -> Int {
+  if lows.is_empty() { return missing }
+
+  number = @layout.patterns.size
+  known = @by_hash.get_or_insert(hash(lows), number)
+  if known < number and @layout.patterns[known] == lows { return known }
+  @layout.patterns.push(lows)
+  number
+}
+
+fn hash(lows: [Board]) -> u64 {
+  var sum = u64(lows.size)  // An entry of 0 adds nothing below.
+  for low in lows {
+    mixed = (low ^ (low >> 29)) *% 0x9e37_79b9_7f4a_7c15
+    sum = sum +% (mixed ^ (mixed >> 32)) *% 0xbf58_476d_1ce4_e5b9
+  }
+
+  sum
+}
+
+pub inline fn Builder.add_run(edit self, high: Board, pattern: Int) {
+  if pattern == missing { return }
+  @layout.highs.push(high)
+  @layout.runs.push(Run { pattern, start: @layout.size })
+  @layout.size += @layout.patterns[pattern].size
+}
+
+pub fn Builder.finish(take self) -> Layout { take @layout }
+
+// A move takes about this many times as long over a run as over an entry of a pattern.
+const run_cost = 4
+
+// Cuts are tried at every half rank.
+const cut_step = 4
+
+// Roughly how much work it is to find the boards that a move brings together.
+pub fn Layout.cost(self) -> Int { run_cost * @runs.size + @entry_count() }
+
+fn Layout.entry_count(self) -> Int { @patterns.sum(lows => lows.size) }
+
+// The same boards, cut where they cost least. A lower cut never has fewer runs, and a higher one
+// never has fewer entries, which says when to stop looking.
+pub fn Layout.best_cut(self) -> Layout {
+  var best = copy self, tried = copy self
+  while tried.cut >= cut_step and run_cost * tried.runs.size < best.cost() {
+    tried = tried.cut_lower(tried.cut - cut_step)
+    if tried.cost() < best.cost() { best = tried }
+  }
+
+  tried = self
+  while tried.cut + cut_step < board.square_count and tried.entry_count() < best.cost() {
+    tried = tried.cut_higher(tried.cut + cut_step)
+    if tried.cost() < best.cost() { best = tried }
+  }
+
+  best
+}
+
+// Breaks each run into shorter ones.
+fn Layout.cut_lower(self, cut: Cut) -> Layout {
+  require cut <= @cut
+
+  var builder = Builder.new(cut)
+  pieces = @patterns.map(
+    lows => lows
+      .chunks_by(low => low >> cut)
+      .map(
+        piece => (piece[0] & ~low_mask(cut), builder.pattern(piece.map(low => low & low_mask(cut))))
+      )
+  )
+
+  for number, run in @runs {
+    for (middle, pattern) in pieces[run.pattern] {
+      builder.add_run(@highs[number] | middle, pattern)
+    }
+  }
+
+  builder.finish()
+}
+
+// Joins the runs that now have the same high squares.
+fn Layout.cut_higher(self, cut: Cut) -> Layout {
+  require cut >= @cut
+
+  var builder = Builder.new(cut), joined = Map<List<(Board, Int)>, Int>()
+  var pieces = List<(Board, Int)>()
+  for number, high in @highs {
+    pieces.push((high & low_mask(cut), @runs[number].pattern))
+    if @highs.get(number + 1) is some(next) and next >> cut == high >> cut { continue }
+
+    pattern = joined.get_or_insert_by(
+      pieces,
+      () => builder.pattern(
+        pieces.flat_map(((middle, piece)) => @patterns[piece].map(low => middle | low))
+      ),
+    )
+
+    builder.add_run(high & ~low_mask(cut), pattern)
+    pieces.clear()
+  }
+
+  builder.finish()
+}
