@@ -36,6 +36,11 @@ pub fn Layout.of(sorted: [Board], cut: Cut = 32) -> Layout {
 
 pub fn low_mask(cut: Cut) -> Board { (u64(1) << cut) - 1 }
 
+// A pattern that's `missing` is empty.
+pub fn Layout.lows(self, pattern: Int) -> [Board] {
+  if pattern == missing { @highs[..0] } else { @patterns[pattern] }
+}
+
 // Visits the boards in order, each with its place in the list.
 pub inline fn Layout.each_board(self, visit: fn(Int, Board)) {
   for number, run in @runs {

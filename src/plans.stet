@@ -62,12 +62,7 @@ simd fn grouped<n>(listed: Layout, tokens: [Board; n], squares: Board, condition
 
     block = known.get(patterns, () => {
       for k in 0..n {
-        lows = if patterns[k] == missing {
-          listed.highs[..0]
-        } else {
-          listed.patterns[patterns[k]][..]
-        }
-
+        lows = listed.lows(patterns[k])
         low_lanes.deal(k, lows, tested & low, (tokens[k] | condition.tokens) & low, squares)
       }
 
