@@ -3,7 +3,7 @@ import random
 import ./board { Board, Square }
 import ./moves { Move }
 import ./odds { Chance }
-import ./state { State }
+import ./state { Effect, State }
 
 // The chance is that of seeing what was seen. A look has no inverse, so it keeps the state from
 // before it.
@@ -24,36 +24,33 @@ pub fn Turn.rewind(self, edit state: State) {
   }
 }
 
-pub type Game { pub readonly state: State, pub readonly turns: List<Turn> }
+pub type Game { pub state: State, pub readonly turns: List<Turn> }
 
 pub fn Game.new(start: Board) -> Game { Game { state: State.new(start), turns: [] } }
 
-// Returns the boards whose weights canceled.
-pub fn Game.play(edit self, move: Move) -> ignorable List<Board> {
-  claim if fails { identical(self, old self) }
+pub fn Game.play(edit self, move: Move) -> ignorable Effect {
+  tested claim if fails { identical(self, old self) }
 
   effect = @state.apply(move)
   @turns.push(Turn { action: :moved(move), factor: effect.factor })
-  effect.canceled
+  effect
 }
 
 // Returns whether a token was seen.
 pub fn Game.look(edit self, square: Square, edit rng: random.Rng) -> Bool {
   // What's seen is true of every board that's left, and every board that it's true of is left.
-  claim every branch in @state.branches { board.has(branch.board, square) == result }
-  claim every was in old @state.branches {
+  tested claim every branch in @state.branches() { board.has(branch.board, square) == result }
+  tested claim every was in (old @state).branches() {
     if board.has(was.board, square) == result {
-      any branch in @state.branches { branch.board == was.board }
+      any branch in @state.branches() { branch.board == was.board }
     }
   }
 
-  token = odds.of_boards(@state, position => board.has(position, square))
+  token = @state.odds().on(square)
   saw_token = token.happens(edit rng)
   chance = if saw_token { token } else { Chance { ..token, part: token.whole - token.part } }
   look = Look { square, saw_token, chance, before: @state }
-
-  // allow(slow-guard): a look has to read every board anyway.
-  factor = @state.keep_agreeing(square, saw_token) catch _ { panic("a look can't raise the scale") }
+  factor = @state.keep_agreeing(square, saw_token)
   @turns.push(Turn { action: :looked(look), factor })
   saw_token
 }

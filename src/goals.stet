@@ -1,5 +1,5 @@
 // What the player wants to be certain of.
-import ./board { BadSquare, Board }
+import ./board { BadSquare, Board, Square }
 import ./state { State }
 
 // These squares have tokens, and those are empty. The rest of the board doesn't matter.
@@ -9,13 +9,29 @@ pub fn Goal.is_met_by(self, position: Board) -> Bool {
   position & @tokens == @tokens and position & @empty == 0
 }
 
-// This looks at the boards and not at their chances, so rounding can't come into it.
-pub fn Goal.is_certain(self, state: State) -> Bool {
-  claim result == every branch in state.branches {
+pub fn Goal.of_square(square: Square, has_token: Bool) -> Goal {
+  only = board.only(square)
+  if has_token { Goal { tokens: only } } else { Goal { tokens: 0, empty: only } }
+}
+
+// What this asks of just these squares.
+pub fn Goal.on(self, squares: Board) -> Goal {
+  Goal { tokens: @tokens & squares, empty: @empty & squares }
+}
+
+// Asks for both. If they disagree about a square, no board meets the result.
+pub fn Goal.also(self, other: Goal) -> Goal {
+  Goal { tokens: @tokens | other.tokens, empty: @empty | other.empty }
+}
+
+// Chances are exact, so rounding can't come into this.
+pub fn Goal.is_certain(self, edit state: State) -> Bool {
+  tested claim result == every branch in state.branches() {
     @tokens & ~branch.board == 0 and @empty & ~branch.board == @empty
   }
 
-  state.branches.all(branch => @is_met_by(branch.board))
+  chance = state.chance_of(self)
+  chance.part == chance.whole
 }
 
 // Reads words such as "a1 b2 not c1 c2".

@@ -1,4 +1,4 @@
-import ./odds
+import ./plain
 import ./samples { StateSeed, board_of, start_of, state_after }
 
 expect parse(["a1"]).text() == "a token on a1"
@@ -8,14 +8,16 @@ expect parse(["a1", "not"]) fails :unknown("not")
 expect parse(["a1", "not", "a1"]) fails :repeated("a1")
 
 test "a goal can be certain while the board isn't" {
-  state = state_after("a1 h8", "split a1 b2")
-  expect parse(["h8", "not", "c1"]).is_certain(state)
-  expect not parse(["h8", "not", "b1"]).is_certain(state)
+  var state = state_after("a1 h8", "split a1 b2")
+  expect parse(["h8", "not", "c1"]).is_certain(edit state)
+  expect not parse(["h8", "not", "b1"]).is_certain(edit state)
 }
 
 test "a goal is certain just when its chance is one" (seed: StateSeed, tokens: u8, empty: u8) {
-  state = seed.state()
+  var state = seed.state()
   goal = Goal { tokens: start_of(tokens & seed.tokens), empty: start_of(empty & ~seed.tokens) }
-  chance = odds.of_boards(state, position => goal.is_met_by(position))
-  expect goal.is_certain(state) == (chance.part == chance.whole)
+  meeting = state.branches().filter(branch => goal.is_met_by(branch.board))
+  chance = state.chance_of(goal)
+  expect chance.part == plain.squared_total(meeting) and chance.whole == state.scale()
+  expect goal.is_certain(edit state) == (meeting.size == state.branches().size)
 }

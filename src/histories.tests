@@ -68,7 +68,7 @@ test "the histories are the plain ones, and add up to the weight" (tokens: u8, s
   }
 
   all = all_histories(start_of(tokens), game.turns)
-  for branch in game.state.branches {
+  for branch in game.state.branches() {
     expected = all
       .filter(((boards, _)) => boards.last() == branch.board)
       .map(((boards, weight)) => History { boards, weight: Integer.from_int(weight) })

@@ -112,13 +112,13 @@ pub fn Layout.best_cut(self) -> Layout {
   var best = copy self, tried = copy self
   while tried.cut >= cut_step and run_cost * tried.runs.size < best.cost() {
     tried = tried.cut_lower(tried.cut - cut_step)
-    if tried.cost() < best.cost() { best = tried }
+    if tried.cost() < best.cost() { best = copy tried }
   }
 
   tried = self
   while tried.cut + cut_step < board.square_count and tried.entry_count() < best.cost() {
     tried = tried.cut_higher(tried.cut + cut_step)
-    if tried.cost() < best.cost() { best = tried }
+    if tried.cost() < best.cost() { best = copy tried }
   }
 
   best

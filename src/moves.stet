@@ -1,5 +1,6 @@
 // The three kinds of move, and how they're written. Each move is its own inverse.
 import ./board { Board }
+import ./goals { Goal }
 
 pub table Kind | square_count: Int | usage: Str {
   sign         | 1                 | "sign takes one square, as in: sign a1"
@@ -30,6 +31,9 @@ pub inline fn Move.acts_on(self, position: Board) -> Bool {
 
   (position & @squares).is_power_of_two() & (position & @condition == @condition)
 }
+
+// The condition, as a test of a board.
+pub fn Move.needs(self) -> Goal { Goal { tokens: @condition } }
 
 // Reads the words after the move's kind, as in "a1 b2 if c3".
 pub fn parse(kind: Kind, words: [Str]) -> Move {

@@ -17,31 +17,35 @@ test "only a certainty is shown as 100%, and only an impossibility as 0%" {
 
 test "a square's odds are those of the boards that have a token there" (seed: StateSeed) {
   state = seed.state()
-  for square, chance in of_squares(state) {
-    agreeing = state.branches.filter(branch => plain.has_token(branch.board, square))
-    expect chance == Chance { part: plain.squared_total(agreeing), whole: state.scale }
+  for square in 0..square_count {
+    agreeing = state.branches().filter(branch => plain.has_token(branch.board, square))
+    expect state.odds().on(square)
+      == Chance { part: plain.squared_total(agreeing), whole: state.scale() }
   }
 }
 
 test "a die adds up the chances of each outcome" (seed: StateSeed, move_seed: MoveSeed) {
   state = seed.state()
   split = MoveSeed { ..move_seed, kind: :split }.move()
-  odds = with_die(state, split)
+  var after = copy state
+  effect = after.apply(split) catch _ { return }  // A split that's refused shows no die.
+  odds = effect.with_die else panic("a split has a die")
   for square in samples.arena {
     var quarters: i128 = 0
-    for branch in state.branches {
+    for branch in state.branches() {
       for (position, factor) in plain.outcomes(branch.board, split) {
         weight = i128(branch.weight) * factor
         if plain.has_token(position, square) { quarters += weight * weight }
       }
     }
 
-    expect odds[square] == Chance { part: quarters, whole: 4 * state.scale }
+    expect odds.on(square) == Chance { part: quarters, whole: 4 * state.scale() }
   }
 }
 
 test "a second roll of a die doesn't bring the token back" {
-  expect with_die(state_after("a1", "split a1 b2"), move_of("split a1 b2"))[0].text() == "25%"
+  var state = state_after("a1", "split a1 b2")
+  expect state.apply(move_of("split a1 b2")).with_die is some(odds) and odds.on(0).text() == "25%"
 }
 
 test "a chance comes up as often as it should, however large its scale" {

@@ -1,16 +1,18 @@
 import ./state { State }
 
+fn is_solved(puzzle: Puzzle, take state: State) -> Bool { puzzle.goal.is_certain(edit state) }
+
 // Searches breadth first, as far as par.
 fn fewest_moves(puzzle: Puzzle) -> Int? {
   var frontier: List<State> = [puzzle.new_game().state], seen = Set<List<(Board, Int)>>()
   for depth in 0..puzzle.par {
-    if frontier.any(state => puzzle.goal.is_certain(state)) { return depth }
+    if frontier.any(state => is_solved(puzzle, state)) { return depth }
     var next = List<State>()
     for state in frontier {
       for move in puzzle.allowed {
         var after = copy state
         _ = after.apply(move)
-        if seen.add(after.branches.map(branch => (branch.board, branch.weight))) {
+        if seen.add(after.branches().map(branch => (branch.board, branch.weight))) {
           next.push(after)
         }
       }
@@ -19,7 +21,7 @@ fn fewest_moves(puzzle: Puzzle) -> Int? {
     frontier = next
   }
 
-  if frontier.any(state => puzzle.goal.is_certain(state)) { puzzle.par } else { none }
+  if frontier.any(state => is_solved(puzzle, state)) { puzzle.par } else { none }
 }
 
 test "each puzzle can be solved in par, and no fewer moves" {

@@ -1,9 +1,11 @@
 // Boards and moves for the other modules' tests.
 import random
 import ./board { Board, Square }
+import ./branches { Branch }
 import ./game { Game }
 import ./layout { Layout }
 import ./moves { Kind, Move }
+import ./odds { Odds }
 import ./state { State }
 
 pub fn board_of(text: Str) -> Board { board.parse(text.words().list()) }
@@ -42,6 +44,11 @@ pub fn state_after(start: Str, script: Str) -> State {
   var state = State.new(board_of(start))
   for text in script.split(',') { _ = state.apply(move_of(text)) }
   state
+}
+
+// All that can be seen of a state. Equal ones may be stored differently.
+pub fn contents(state: State) -> (List<Branch>, Int, i128, Odds) {
+  (state.branches(), state.count(), state.scale(), state.odds())
 }
 
 pub data StateSeed { tokens: u8, moves: List<MoveSeed> }

@@ -99,13 +99,26 @@ fn Session.set_goal(edit self, goal: Goal) -> Text {
 
 fn Session.play(edit self, move: Move) -> Text {
   if @puzzle() is some(puzzle) and not puzzle.allowed.has(move) { fail Refusal.no_such_move }
-  with_die: Odds? = if move.kind == :split { odds.with_die(@game.state, move) } else { none }
-  canceled = @game.play(move)
+  effect = @game.play(move)
   @area |= move.squares | move.condition
 
   var report = "Turn {@game.turns.size}: {move}."
-  if canceled.size > 0 { report.add(" {view.cancellations(canceled)}") }
-  "{report}\n{@screen(with_die)}"
+  if effect.canceled_count > 0 {
+    report.add(" ")
+    report.add(
+      view.cancellations(effect.canceled_count, @token_count(), () => @game.state.canceled_by(move))
+    )
+  }
+
+  "{report}\n{@screen(effect.with_die)}"
+}
+
+// No turn changes how many tokens a board has.
+fn Session.token_count(self) -> Int {
+  match @mode {
+    :free(start) => start.count_ones()
+    :puzzle(number) => puzzles.all[number - 1].start.count_ones()
+  }
 }
 
 fn Session.look(edit self, square: Square) -> Text {
@@ -133,16 +146,16 @@ fn puzzle_list() -> Text {
     .join("\n")
 }
 
-pub fn Session.introduction(self) -> Text {
+pub fn Session.introduction(edit self) -> Text {
   :puzzle(number) = @mode else return "Free play.\n{@screen()}"
   puzzle = puzzles.all[number - 1]
   "Puzzle {number} of {puzzles.all.size}: {puzzle.title} (par {puzzle.par})\n{puzzle.story}\n\n{@screen()}"
 }
 
-fn Session.screen(self, with_die: Odds? = none) -> Text {
+fn Session.screen(edit self, with_die: Odds? = none) -> Text {
   state = @game.state
-  var parts: List<Text> = [view.odds_grids(@area, odds.of_squares(state), with_die)]
-  if state.branches.size <= max_boards_shown {
+  var parts: List<Text> = [view.odds_grids(@area, state.odds(), with_die)]
+  if state.count() <= max_boards_shown {
     parts.push("{view.board_count(state)}\n{view.board_list(state)}")
   } else {
     parts.push("{view.board_count(state)}. Type boards to list them.")
@@ -153,15 +166,15 @@ fn Session.screen(self, with_die: Odds? = none) -> Text {
   parts.join("\n")
 }
 
-fn Session.goal_line(self, goal: Goal) -> Text {
-  if goal.is_certain(@game.state) { return "Goal: {goal}. It's certain!" }
-  chance = odds.of_boards(@game.state, position => goal.is_met_by(position))
+fn Session.goal_line(edit self, goal: Goal) -> Text {
+  if goal.is_certain(edit @game.state) { return "Goal: {goal}. It's certain!" }
+  chance = @game.state.chance_of(goal)
   "Goal: {goal}. Its chance is {chance}."
 }
 
 // A puzzle is only solved by moves that would work every time.
-fn Session.advice(self, puzzle: Puzzle) -> Text {
-  if not puzzle.goal.is_certain(@game.state) { return view.move_menu(puzzle.allowed) }
+fn Session.advice(edit self, puzzle: Puzzle) -> Text {
+  if not puzzle.goal.is_certain(edit @game.state) { return view.move_menu(puzzle.allowed) }
   if @game.took_a_chance() {
     return "But that look might have gone the other way. Restart, and leave nothing to luck."
   }

@@ -1,9 +1,9 @@
 import ./plain
-import ./samples { MoveSeed, board_of, move_of, start_of, state_after }
+import ./samples { MoveSeed, board_of, contents, move_of, start_of, state_after }
 
 fn State.listing(self) -> Text {
-  boards = @branches.map(branch => "{board.name(branch.board)}: {branch.weight}")
-  "{boards.join(", ")} / {@scale}"
+  boards = @branches().map(branch => "{board.name(branch.board)}: {branch.weight}")
+  "{boards.join(", ")} / {@scale()}"
 }
 
 test "a split spreads a token over four squares" {
@@ -27,28 +27,30 @@ test "two tokens jam a split" {
 test "a board that's all but full isn't mistaken for the end of a lane" {
   move = move_of("split a1 b2")
   var state = State.new(~board_of("b1 a2 b2"))
-  expected = plain.after(state.branches, move)
+  expected = plain.after(state.branches(), move)
   _ = state.apply(move)
-  expect state.branches == expected and expected.size == 4
+  expect state.branches() == expected and expected.size == 4
 }
 
 // Checks the move against the plain rules, and that making it again restores the state. Returns
 // false if it overflowed.
 fn check_move(edit state: State, move: Move) -> Bool {
   before = copy state
-  expected = plain.after(before.branches, move)
+  expected = plain.after(before.branches(), move)
   if plain.squared_total(expected) > 1 << 120 {
     expect state.apply(move) fails Overflow {}
-    expect state == before
+    expect contents(state) == contents(before)
     return false
   }
 
   effect = state.apply(move)
-  expect state.branches == expected and state.scale == plain.squared_total(expected)
-  expect effect.canceled.sorted() == plain.canceled(before.branches, move)
+  expect state.branches() == expected and state.scale() == plain.squared_total(expected)
+  canceled = plain.canceled(before.branches(), move)
+  expect effect.canceled_count == canceled.size
+  if move.kind == :split { expect state.canceled_by(move).sorted() == canceled }
   var back = copy state
   _ = back.apply(move)
-  expect back == before
+  expect contents(back) == contents(before)
   true
 }
 

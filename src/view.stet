@@ -6,7 +6,7 @@ import ./branches { Branch }
 import ./game { Turn }
 import ./histories { Explanation, History, Verdict }
 import ./moves { Move }
-import ./odds { Odds }
+import ./odds { Chance, Odds }
 import ./state { State }
 
 const cell_width = 7
@@ -35,10 +35,9 @@ fn grid(title: Str, area: Board, chances: Odds) -> List<Text> {
 
   var lines: List<Text> = [title]
   for row in reverse 0..rows {
-    cells = chances[row * side..][..columns].map(chance => if chance.part == 0 {
-      "."
-    } else {
-      chance.text()
+    cells = List.filled_by(columns, column => {
+      chance = chances.on(row * side + column)
+      if chance.part == 0 { "." } else { chance.text() }
     })
 
     lines.push(grid_line("{row + 1}", cells))
@@ -53,16 +52,16 @@ fn grid_line(label: Str, cells: [Text]) -> Text {
 }
 
 pub fn board_count(state: State) -> Text {
-  "{counted(state.branches.size, "board", "boards")}, scale {state.scale}"
+  "{counted(state.count(), "board", "boards")}, scale {state.scale()}"
 }
 
 // Lists each board's weight, as a number and as a bar, and then its chance and its tokens.
 pub fn board_list(state: State) -> Text {
-  rows: List<List<Text>> = state.branches.map(branch => [
+  rows: List<List<Text>> = state.branches().map(branch => [
     "",
     signed(Integer.from_int(branch.weight)),
     bar(state, branch),
-    odds.of_branch(state, branch).text(),
+    Chance { part: i128(branch.weight) * branch.weight, whole: state.scale() }.text(),
     board.name(branch.board),
   ])
 
@@ -70,15 +69,17 @@ pub fn board_list(state: State) -> Text {
 }
 
 fn bar(state: State, branch: Branch) -> Text {
-  amplitude = F64(branch.weight).abs() / F64(state.scale).sqrt()
+  amplitude = F64(branch.weight).abs() / F64(state.scale()).sqrt()
   length = (amplitude * F64(bar_width)).round().to_int_clamped(1, bar_width)
   (minus, plus) = if branch.weight < 0 { (length, 0) } else { (0, length) }
   "{"-".repeat(minus).pad_start(bar_width)}|{"+".repeat(plus).pad_end(bar_width)}"
 }
 
-pub fn cancellations(canceled: [Board]) -> Text {
-  summary = "{counted(canceled.size, "board", "boards")} canceled"
-  names = "{summary}: {canceled.first_items(screen_width).map(board.name).join(", ")}."
+// Names the boards if they fit on a line. It only calls `find` if they might.
+pub fn cancellations(count: Int, token_count: Int, find: fn() -> List<Board>) -> Text {
+  summary = "{counted(count, "board", "boards")} canceled"
+  if count * "a1 ".size * token_count > screen_width { return "{summary}." }
+  names = "{summary}: {find().map(board.name).join(", ")}."
   if names.size <= screen_width { names } else { "{summary}." }
 }
 

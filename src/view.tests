@@ -1,16 +1,17 @@
 import ./samples { board_of, game_after, move_of, state_after }
 
 test "a die's odds are drawn beside the real ones, if they differ" {
-  before = state_after("a1", "split a1 b2")
-  after = odds.of_squares(state_after("a1", "split a1 b2, split a1 b2"))
-  rolled = odds.with_die(before, move_of("split a1 b2"))
+  var state = state_after("a1", "split a1 b2")
+  before = state.odds()
+  rolled = state.apply(move_of("split a1 b2")).with_die
+  after = state.odds()
   expect odds_grids(board_of("b2"), after, rolled) == """
     Odds                    If that split had been a die roll
       2      .      .         2    25%    25%
       1   100%      .         1    25%    25%
              a      b                a      b
     """
-  expect not odds_grids(board_of("b2"), odds.of_squares(before), rolled).contains("die")
+  expect not odds_grids(board_of("b2"), before, rolled).contains("die")
   wide = odds_grids(board_of("h8"), after, rolled)
   expect wide.contains("die") and wide.lines().all(line => line.size <= 80)
 }
@@ -23,8 +24,9 @@ test "boards are listed with their weights and chances" {
 }
 
 test "canceled boards are named if they fit on a line" {
-  expect cancellations([board_of("a1 c1"), board_of("b1 c1")]) == "2 boards canceled: a1 c1, b1 c1."
-  expect cancellations(List.filled(3000, u64(1))) == "3,000 boards canceled."
+  expect cancellations(2, 2, () => [board_of("a1 c1"), board_of("b1 c1")])
+    == "2 boards canceled: a1 c1, b1 c1."
+  expect cancellations(3000, 1, () => List.filled(3000, u64(1))) == "3,000 boards canceled."
 }
 
 fn why(script: Str, target: Str, max_listed: Int) -> Text {
