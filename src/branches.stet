@@ -33,12 +33,24 @@ pub fn Branches.weight_of(self, position: Board) -> Int {
   if @layout.find(position) is some(at) { @weights[at] } else { 0 }
 }
 
+// The boards that have a weight, with the weights shifted back.
+pub fn Branches.unpacked(self, shift: Shift) -> List<Branch> {
+  var found = List<Branch>()
+  @layout.each_board((at, position) => {
+    if @weights[at] != 0 {
+      found.push(Branch { board: position, weight: @weights[at] >> shift })
+    }
+  })
+
+  found
+}
+
 pub fn Branches.plan<n>(self, move: Move) -> Plan<n> {
   plans.of_move<n>(@layout, move.squares, move.needs())
 }
 
-pub fn Branches.change_signs(edit self, plan: Plan<1>) {
-  change_groups(edit @weights, plan, weights => [-weights[0]])
+pub fn Branches.change_signs(edit self, move: Move) {
+  change_groups(edit @weights, @plan<1>(move), weights => [-weights[0]])
 }
 
 pub fn Branches.swap(edit self, move: Move, take plan: Plan<2>) {

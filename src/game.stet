@@ -5,9 +5,8 @@ import ./moves { Move }
 import ./odds { Chance }
 import ./state { Effect, State }
 
-// The chance is that of seeing what was seen. A look has no inverse, so it keeps the state from
-// before it.
-pub data Look { square: Square, saw_token: Bool, chance: Chance, before: State }
+// The chance is that of seeing what was seen.
+pub data Look { square: Square, saw_token: Bool, chance: Chance }
 
 pub type Action = moved(Move) | looked(Look)
 
@@ -17,10 +16,8 @@ pub data Turn { action: Action, factor: Int }
 // Takes the state that followed this turn back to the one before it.
 pub fn Turn.rewind(self, edit state: State) {
   match @action {
-    :moved(move) => _ = state.apply(move) catch _ {
-      panic("the earlier state fit, so it still does")
-    }
-    :looked(look) => state = look.before
+    :moved(move) => state.take_back(move)
+    :looked(_) => state.take_back_look()
   }
 }
 
@@ -29,7 +26,9 @@ pub type Game { pub state: State, pub readonly turns: List<Turn> }
 pub fn Game.new(start: Board) -> Game { Game { state: State.new(start), turns: [] } }
 
 pub fn Game.play(edit self, move: Move) -> ignorable Effect {
-  tested claim if fails { identical(self, old self) }
+  tested claim if fails {
+    @turns.size == old @turns.size and @state.branches() == (old @state).branches()
+  }
 
   effect = @state.apply(move)
   @turns.push(Turn { action: :moved(move), factor: effect.factor })
@@ -49,7 +48,7 @@ pub fn Game.look(edit self, square: Square, edit rng: random.Rng) -> Bool {
   token = @state.odds().on(square)
   saw_token = token.happens(edit rng)
   chance = if saw_token { token } else { Chance { ..token, part: token.whole - token.part } }
-  look = Look { square, saw_token, chance, before: @state }
+  look = Look { square, saw_token, chance }
   factor = @state.keep_agreeing(square, saw_token)
   @turns.push(Turn { action: :looked(look), factor })
   saw_token

@@ -28,7 +28,7 @@ pub type Verdict =
   | ruled_out(turn_number: Int)
   | absent
 
-pub fn explain(game: Game, target: Board, max_listed: Int) -> Verdict {
+pub fn explain(edit game: Game, target: Board, max_listed: Int) -> Verdict {
   require max_listed > 0
 
   if game.state.weight_of(target) != 0 {
@@ -38,7 +38,7 @@ pub fn explain(game: Game, target: Board, max_listed: Int) -> Verdict {
   // Go back to the last split or look that removed this board.
   var state = copy game.state
   for at, turn in reverse game.turns {
-    after = copy state
+    var after = copy state
     turn.rewind(edit state)
     if after.weight_of(target) != 0 { break }
     match turn.action {
@@ -54,15 +54,15 @@ pub fn explain(game: Game, target: Board, max_listed: Int) -> Verdict {
 
 // Walks back from the last turn, rewinding the state as it goes. Every board in a state has a
 // history, so no partial history is a dead end, and it's enough to keep the first few.
-fn trace_back(turns: [Turn], take last: State, target: Board, max_listed: Int) -> Explanation {
+fn trace_back(turns: [Turn], take state: State, target: Board, max_listed: Int) -> Explanation {
   one = Integer.from_int(1)
-  weight = last.weight_of(target)
-  var state = last, factor = one, has_others = false
+  weight = state.weight_of(target)
+  var factor = one, has_others = false
   var listed: List<History> = [History { boards: [target], weight: one }]
   for turn in reverse turns {
     turn.rewind(edit state)
     factor = factor.mul_int(turn.factor)
-    listed = listed.flat_map(history => lengthened(history, turn, state))
+    listed = listed.flat_map(history => lengthened(history, turn, edit state))
     if listed.size > max_listed { has_others = true }
     listed.truncate(max_listed)
   }
@@ -84,7 +84,7 @@ fn trace_back(turns: [Turn], take last: State, target: Board, max_listed: Int) -
 }
 
 // Takes a history back by one more turn. Its boards are still in reverse order.
-fn lengthened(history: History, turn: Turn, before: State) -> List<History> {
+fn lengthened(history: History, turn: Turn, edit before: State) -> List<History> {
   earliest = history.boards.last() else panic("a history starts with its target")
   sources(turn, earliest)
     .filter(source => before.weight_of(source.board) != 0)

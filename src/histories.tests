@@ -5,30 +5,30 @@ import ./samples { Step, board_of, game_after, start_of }
 fn Explanation.weights(self) -> Text { @listed.map(history => "{history.weight}").join(" ") }
 
 test "four histories add up on one board, and cancel on another" {
-  game = game_after("a1", "split a1 b2, split a1 b2")
-  expect explain(game, board_of("a1"), 9) is :present(home)
+  var game = game_after("a1", "split a1 b2, split a1 b2")
+  expect explain(edit game, board_of("a1"), 9) is :present(home)
     and home.weights() == "1 1 1 1"
     and "{home.factor}" == "4"
-  expect explain(game, board_of("b2"), 9) is :canceled(away)
+  expect explain(edit game, board_of("b2"), 9) is :canceled(away)
     and away.weights() == "-1 1 1 -1"
     and away.total.is_zero()
-  expect explain(game, board_of("c3"), 9) is :absent
+  expect explain(edit game, board_of("c3"), 9) is :absent
 }
 
 test "a board that canceled earlier is explained as of that turn" {
-  game = game_after("a1 h8", "split a1 b2, split a1 b2, sign a1, split g7 h8")
-  expect explain(game, board_of("b2 h8"), 9) is :canceled(away) and away.turn_count == 2
+  var game = game_after("a1 h8", "split a1 b2, split a1 b2, sign a1, split g7 h8")
+  expect explain(edit game, board_of("b2 h8"), 9) is :canceled(away) and away.turn_count == 2
 }
 
 test "a board that was only moved away hasn't canceled" {
-  game = game_after("a1", "split a1 b2, split a1 b2, swap a1 b2, swap b2 c3")
-  expect explain(game, board_of("b2"), 9) is :absent
+  var game = game_after("a1", "split a1 b2, split a1 b2, swap a1 b2, swap b2 c3")
+  expect explain(edit game, board_of("b2"), 9) is :absent
 }
 
 test "a look rules a board out" {
   var game = game_after("a1", "split a1 b2"), rng = random.new(1)
   lost = if game.look(0, edit rng) { "b2" } else { "a1" }
-  expect explain(game, board_of(lost), 9) is :ruled_out(2)
+  expect explain(edit game, board_of(lost), 9) is :ruled_out(2)
 }
 
 // Follows every history forward by the plain rules, and drops those whose board has canceled.
@@ -72,11 +72,11 @@ test "the histories are the plain ones, and add up to the weight" (tokens: u8, s
     expected = all
       .filter(((boards, _)) => boards.last() == branch.board)
       .map(((boards, weight)) => History { boards, weight: Integer.from_int(weight) })
-    :present(full) = explain(game, branch.board, 4096) else panic("a listed board is present")
+    :present(full) = explain(edit game, branch.board, 4096) else panic("a listed board is present")
     expect full.listed.size == expected.size and expected.all(history => full.listed.has(history))
     expect full.others is none and sum_of(expected) == full.factor.mul_int(branch.weight)
 
-    :present(short) = explain(game, branch.board, 2) else panic("a listed board is present")
+    :present(short) = explain(edit game, branch.board, 2) else panic("a listed board is present")
     expect short.listed == full.listed.first_items(2)
     expect short.others == if expected.size > 2 { sum_of(full.listed[2..]) } else { none }
   }

@@ -61,8 +61,10 @@ pub fn Session.answer(edit self, command: Command) -> Text {
     :restart => @restart()
     :show => @introduction()
     :boards => "{view.board_count(@game.state)}\n{view.board_list(@game.state)}"
-    :why(target) =>
-      view.verdict(@game.turns, target, histories.explain(@game, target, max_histories_shown))
+    :why(target) => {
+      found = histories.explain(edit @game, target, max_histories_shown)
+      view.verdict(@game.turns, target, found)
+    }
     :puzzles => puzzle_list()
     :puzzle(number) => @start(:puzzle(PuzzleNumber.of(number) else fail Refusal.no_such_puzzle))
     :next =>
@@ -153,6 +155,7 @@ pub fn Session.introduction(edit self) -> Text {
 }
 
 fn Session.screen(edit self, with_die: Odds? = none) -> Text {
+  if @game.state.count() <= max_boards_shown { @game.state.settle() }
   state = @game.state
   var parts: List<Text> = [view.odds_grids(@area, state.odds(), with_die)]
   if state.count() <= max_boards_shown {

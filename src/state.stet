@@ -1,10 +1,14 @@
 // All the boards that the game may be in. A board's chance is its weight squared, over the scale.
+//
+// A turn's totals are worked out at once, but the list isn't changed until something needs it. So a
+// move that overflows has nothing to put back, and nor has a turn that's tried and then undone.
 import ./board { Board, Square }
 import ./branches { Branch, Branches }
 import ./goals { Goal }
 import ./moves { Move }
 import ./odds { Chance, Odds }
-import ./totals { Totals }
+import ./plans { Plan }
+import ./totals { Rescaling, Totals }
 
 // This keeps each weight within 2^60, which leaves room in an Int to work out any split.
 pub const max_scale: i128 = 1 << 120
@@ -15,7 +19,24 @@ pub Overflow is Shown {
   fn text(self) -> Text { "That would overflow the weights, so the move is refused." }
 }
 
-pub type State { list: Branches, totals: Totals }
+type Change =
+  | sign(Move)
+  | swap(Move, Plan<2>)
+  | split(Move, Plan<4>)
+  | look(Square, has_token: Bool, Rescaling)
+
+// The latest turn's change to the list, and the totals from before it.
+data Pending { change: Change, before: Totals }
+
+// A look has no inverse, so the state from before it is kept.
+data Snapshot { list: Branches, totals: Totals }
+
+pub type State {
+  list: Branches,
+  totals: Totals,
+  pending: Pending? = none,
+  before_looks: List<Frozen<Snapshot>> = [],
+}
   // The chances add up to exactly one.
   tested claim @scale() == squared_sum(@branches())
   tested claim @count() == @branches().size
@@ -35,22 +56,26 @@ pub fn State.scale(self) -> i128 { @totals.scale() }
 pub fn State.odds(self) -> Odds { @totals.odds() }
 
 // The weight of a board that isn't listed is 0.
-pub fn State.weight_of(self, position: Board) -> Int { @list.weight_of(position) >> @totals.shift }
+pub fn State.weight_of(edit self, position: Board) -> Int {
+  @settle()
+  @list.weight_of(position) >> @totals.shift
+}
 
 // The boards in order, with weights that have no common factor.
 pub fn State.branches(self) -> List<Branch> {
-  var found = List<Branch>()
-  @list.layout.each_board((at, position) => {
-    weight = @list.weights[at] >> @totals.shift
-    if weight != 0 { found.push(Branch { board: position, weight }) }
-  })
-
-  found
+  if @pending is none { return @list.unpacked(@totals.shift) }
+  var settled = copy self
+  settled.settle()
+  settled.list.unpacked(@totals.shift)
 }
 
 // The latest goal's chance is kept up to date, so asking for it again costs nothing.
 pub fn State.chance_of(edit self, goal: Goal) -> Chance {
-  if goal != @totals.goal { @totals.set_goal(@list, goal) }
+  if goal != @totals.goal {
+    @settle()
+    @totals.set_goal(@list, goal)
+  }
+
   @totals.goal_chance()
 }
 
@@ -60,31 +85,74 @@ pub fn State.chance_of(edit self, goal: Goal) -> Chance {
 pub data Effect { factor: Int = 1, canceled_count: Int = 0, with_die: Odds? = none }
 
 pub fn State.apply(edit self, move: Move) -> Effect {
-  tested claim if fails { identical(self, old self) }
+  tested claim if fails {
+    @branches() == (old self).branches() and @scale() == (old self).scale()
+  }
 
+  @settle()
+  before = @totals
   var effect = Effect {}
-  size = @list.weights.size
-  match move.kind {
-    :sign => @list.change_signs(@list.plan<1>(move))
+  change: Change = match move.kind {
+    :sign => :sign(move)
     :swap => {
       plan = @list.plan<2>(move)
       @totals.follow_swap(@list, move, plan)
-      @list.swap(move, plan)
+      :swap(move, plan)
     }
     :split => {
       plan = @list.plan<4>(move)
       effect = @totals.follow_split(@list, move, plan)
-      @list.split(move, plan)
+      :split(move, plan)
+    }
+  }
+
+  @pending = Pending { change, before }
+  effect
+}
+
+// Makes the pending change to the list, if there is one.
+pub fn State.settle(edit self) {
+  Pending { change, before } = @pending.take() else return
+  size = @list.weights.size
+  match take change {
+    :sign(move) => @list.change_signs(move)
+    :swap(move, plan) => @list.swap(move, plan)
+    :split(move, plan) => @list.split(move, plan)
+    :look(square, has_token, rescaling) => {
+      kept = @list.agreeing(square, has_token, weight => (weight / rescaling.odd) << rescaling.room)
+      @before_looks.push(Frozen.of(Snapshot { list: replace(edit @list, kept), totals: before }))
     }
   }
 
   // A list that keeps reaching new boards is unlikely to need the old ones' places again.
   @list.sweep(@totals.count, if @list.weights.size > size { 2 } else { 8 })
-  effect
+}
+
+// Takes back the latest turn, which was this move.
+pub fn State.take_back(edit self, move: Move) {
+  if @pending.take() is some(pending) {
+    @totals = pending.before
+    return
+  }
+
+  _ = @apply(move) catch _ { panic("the earlier state fit, so it still does") }
+  @settle()
+}
+
+// Takes back the latest turn, which was a look.
+pub fn State.take_back_look(edit self) {
+  if @pending.take() is some(pending) {
+    @totals = pending.before
+    return
+  }
+
+  Snapshot { list, totals } = (@before_looks.pop() else panic("there was a look")).into_owned()
+  (@list, @totals) = (list, totals)
 }
 
 // The boards that canceled in this split, which has to be the latest turn.
-pub fn State.canceled_by(self, split: Move) -> List<Board> {
+pub fn State.canceled_by(edit self, split: Move) -> List<Board> {
+  @settle()
   var found = List<Board>()
   plan = @list.plan<4>(split)
   plan.each_group((places, rest) => {
@@ -97,17 +165,17 @@ pub fn State.canceled_by(self, split: Move) -> List<Board> {
   found
 }
 
-// Keeps the boards that agree with what was seen on a square. Returns the common factor that was
-// divided out of their weights.
+// Keeps the boards that agree with what was seen on a square, as some must. Returns the common
+// factor that was divided out of their weights.
 pub fn State.keep_agreeing(edit self, square: Square, has_token: Bool) -> Int {
-  require @odds().parts[square] != (if has_token { 0 } else { @scale() })
   tested claim @branches().map(branch => branch.board)
     == (old self).branches()
       .map(branch => branch.board)
       .filter(it => board.has(it, square) == has_token)
 
+  @settle()
+  before = @totals
   rescaling = @totals.follow_look(@list, Goal.of_square(square, has_token))
-  @list = @list.agreeing(square, has_token, weight => (weight / rescaling.odd) << rescaling.room)
-  @list.sweep(@totals.count, 8)
+  @pending = Pending { change: :look(square, has_token, rescaling), before }
   rescaling.factor
 }

@@ -43,6 +43,10 @@ fn check_move(edit state: State, move: Move) -> Bool {
     return false
   }
 
+  _ = state.apply(move)
+  state.take_back(move)
+  expect contents(state) == contents(before)
+
   effect = state.apply(move)
   expect state.branches() == expected and state.scale() == plain.squared_total(expected)
   canceled = plain.canceled(before.branches(), move)
@@ -72,7 +76,7 @@ test "a long game overflows, and every move up to and after that is exact" {
 }
 
 test "a board's weight is found, or is 0" {
-  state = state_after("b1", "split b1 c2")
+  var state = state_after("b1", "split b1 c2")
   expect ["a1", "b1", "d1", "c2", "h8"].map(text => state.weight_of(board_of(text)))
     == [0, -1, 0, 1, 0]
 }

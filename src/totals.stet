@@ -141,6 +141,7 @@ pub data Rescaling { odd: Int, room: Shift, factor: Int }
 pub fn Totals.follow_look(edit self, list: Branches, seen: Goal) -> Rescaling {
   plan = plans.of_boards(list.layout, seen)
   kept = sums.of_boards(plan, list.weights)
+  if kept.count == 0 { panic("what was seen was possible") }
   odd = sums.odd_factor(plan, list.weights)
   twos = kept.bits.trailing_zeros()
   factor = odd << (twos - @shift)

@@ -30,8 +30,9 @@ test "canceled boards are named if they fit on a line" {
 }
 
 fn why(script: Str, target: Str, max_listed: Int) -> Text {
-  played = game_after("a1", script)
-  verdict(played.turns, board_of(target), histories.explain(played, board_of(target), max_listed))
+  var played = game_after("a1", script)
+  found = histories.explain(edit played, board_of(target), max_listed)
+  verdict(played.turns, board_of(target), found)
 }
 
 test "histories that cancel are told one by one" {
