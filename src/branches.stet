@@ -16,10 +16,12 @@ pub data Branch { board: Board, weight: Int }
 // How many bits to the left the weights are stored.
 pub type Shift = Int where 0 <= it <= 60
 
-// The cut was last chosen when the layout had `tuned_size` boards and cost `tuned_cost`.
+// `version` counts the changes of layout. The cut was last chosen when the layout had `tuned_size`
+// boards and cost `tuned_cost`.
 pub type Branches {
   pub readonly layout: Frozen<Layout>,
   pub readonly weights: List<Int>,
+  pub readonly version: Int = 0,
   tuned_size: Int = 1,
   tuned_cost: Int = 1,
 }
@@ -118,7 +120,13 @@ pub fn Branches.agreeing(
   kept = reshaping.agreeing(@layout, square, has_token)
   var weights = reshaping.carried(@layout, @weights, kept)
   for edit weight in weights { weight = reduce(weight) }
-  Branches { layout: Frozen.of(kept), weights, tuned_size: @tuned_size, tuned_cost: @tuned_cost }
+  Branches {
+    layout: Frozen.of(kept),
+    weights,
+    version: @version + 1,
+    tuned_size: @tuned_size,
+    tuned_cost: @tuned_cost,
+  }
 }
 
 // Drops the places of canceled boards. `count` is how many boards are left, and nothing is done
@@ -140,6 +148,7 @@ fn Branches.reshape(edit self, take next: Layout) {
 const least_cost_tuned = 40
 
 fn Branches.set_layout(edit self, take next: Layout) {
+  @version += 1
   cost = next.cost()
   is_alike = @tuned_size / 2 < next.size < 2 * @tuned_size and cost < 2 * @tuned_cost
   if is_alike or cost < least_cost_tuned {

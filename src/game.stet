@@ -3,6 +3,7 @@ import random
 import ./board { Board, Square }
 import ./moves { Move }
 import ./odds { Chance }
+import ./past { Past }
 import ./state { Effect, State }
 
 // The chance is that of seeing what was seen.
@@ -21,9 +22,11 @@ pub fn Turn.rewind(self, edit state: State) {
   }
 }
 
-pub type Game { pub state: State, pub readonly turns: List<Turn> }
+pub type Game { pub state: State, pub readonly turns: List<Turn>, pub readonly past: Past }
 
-pub fn Game.new(start: Board) -> Game { Game { state: State.new(start), turns: [] } }
+pub fn Game.new(start: Board, take past: Past = Past.new()) -> Game {
+  Game { state: State.new(start), turns: [], past }
+}
 
 pub fn Game.play(edit self, move: Move) -> ignorable Effect {
   tested claim if fails {
@@ -31,7 +34,7 @@ pub fn Game.play(edit self, move: Move) -> ignorable Effect {
   }
 
   effect = @state.apply(move)
-  @turns.push(Turn { action: :moved(move), factor: effect.factor })
+  @add_turn(Turn { action: :moved(move), factor: effect.factor })
   effect
 }
 
@@ -50,8 +53,13 @@ pub fn Game.look(edit self, square: Square, edit rng: random.Rng) -> Bool {
   chance = if saw_token { token } else { Chance { ..token, part: token.whole - token.part } }
   look = Look { square, saw_token, chance }
   factor = @state.keep_agreeing(square, saw_token)
-  @turns.push(Turn { action: :looked(look), factor })
+  @add_turn(Turn { action: :looked(look), factor })
   saw_token
+}
+
+fn Game.add_turn(edit self, turn: Turn) {
+  @past.record(@turns.size, turn.action, @state)
+  @turns.push(turn)
 }
 
 pub fn Game.undo(edit self) {
@@ -59,6 +67,7 @@ pub fn Game.undo(edit self) {
 
   turn = @turns.pop() else never
   turn.rewind(edit @state)
+  @past.forget(@turns.size)
 }
 
 // Whether some look could have gone the other way.

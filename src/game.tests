@@ -46,6 +46,7 @@ test "a look finds the token as often as its odds say" {
 
 test "a look can leave a common factor that isn't a power of two" {
   var state = samples.state_after("a1", "split a1 b2, split b2 c3, sign b2, split a1 b2")
+  state.settle()
   expect state.weight_of(board_of("a1")) == 7
   expect state.keep_agreeing(0, true) == 7
   expect contents(state) == contents(State.new(board_of("a1")))

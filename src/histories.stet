@@ -6,7 +6,7 @@
 import big { Integer }
 import ./board { Board }
 import ./game { Game, Turn }
-import ./state { State }
+import ./past { Walk }
 
 // The board before the first turn and after each one. The weight is the product of what each turn
 // multiplied it by.
@@ -31,49 +31,69 @@ pub type Verdict =
 pub fn explain(edit game: Game, target: Board, max_listed: Int) -> Verdict {
   require max_listed > 0
 
-  if game.state.weight_of(target) != 0 {
-    return :present(trace_back(game.turns, game.state, target, max_listed))
+  game.state.settle()
+  var walk = game.past.walk(game.turns, game.state)
+  weight = game.state.weight_of(target)
+  if weight != 0 {
+    return :present(trace_back(game.turns, edit walk, target, weight, max_listed))
   }
 
   // Go back to the last split or look that removed this board.
-  var state = copy game.state
   for at, turn in reverse game.turns {
-    var after = copy state
-    turn.rewind(edit state)
-    if after.weight_of(target) != 0 { break }
-    match turn.action {
-      :looked(_) => if state.weight_of(target) != 0 { return :ruled_out(at + 1) }
-      :moved(_) => if sources(turn, target).any(source => state.weight_of(source.board) != 0) {
-        return :canceled(trace_back(game.turns[..at + 1], after, target, max_listed))
-      }
+    if not sources(turn, target).any(source => walk.had(at, source.board)) {
+      if walk.had(at, target) { break }  // A swap only moved it away.
+    } else if turn.action is :looked(_) {
+      return :ruled_out(at + 1)
+    } else {
+      return :canceled(trace_back(game.turns[..at + 1], edit walk, target, 0, max_listed))
     }
   }
 
   :absent
 }
 
-// Walks back from the last turn, rewinding the state as it goes. Every board in a state has a
-// history, so no partial history is a dead end, and it's enough to keep the first few.
-fn trace_back(turns: [Turn], take state: State, target: Board, max_listed: Int) -> Explanation {
-  one = Integer.from_int(1)
-  weight = state.weight_of(target)
-  var factor = one, has_others = false
-  var listed: List<History> = [History { boards: [target], weight: one }]
-  for turn in reverse turns {
-    turn.rewind(edit state)
-    factor = factor.mul_int(turn.factor)
-    listed = listed.flat_map(history => lengthened(history, turn, edit state))
-    if listed.size > max_listed { has_others = true }
-    listed.truncate(max_listed)
+// A history that's been followed back as far as `board`, from the trail's link number `later`. The
+// turns since then multiplied its weight by 2 to the power of `twos`, and perhaps by -1.
+data Link { board: Board, later: Int, twos: Int, is_negative: Bool }
+
+// Walks back from the last turn. Every board in a state has a history, so no partial history is a
+// dead end, and it's enough to keep the first few. Those are the links from `earliest` on.
+fn trace_back(
+  turns: [Turn],
+  edit walk: Walk,
+  target: Board,
+  weight: Int,
+  max_listed: Int,
+) -> Explanation {
+  var trail: List<Link> = [Link { board: target, later: 0, twos: 0, is_negative: false }]
+  var earliest = 0, factor = Integer.from_int(1), has_others = false
+  for at, turn in reverse turns {
+    if turn.factor != 1 { factor = factor.mul_int(turn.factor) }
+    end = trail.size
+    for later in earliest..end {
+      if trail.size - end > max_listed { break }
+      link = trail[later]
+      found = sources(turn, link.board)
+      for source in found.items[..found.size] {
+        if found.size > 1 and not walk.had(at, source.board) { continue }
+        trail.push(Link {
+          board: source.board,
+          later,
+          twos: link.twos + Int(source.multiplier == 2),
+          is_negative: link.is_negative != (source.multiplier < 0),
+        })
+      }
+    }
+
+    if trail.size - end > max_listed { has_others = true }
+    trail.truncate(end + max_listed)
+    earliest = end
   }
 
+  listed = trail[earliest..].map(first => history_from(first, trail, turns.size))
   total = factor.mul_int(weight)
   var others = total
-  for edit history in listed {
-    history.boards.reverse()
-    others = others.sub(history.weight)
-  }
-
+  for history in listed { others = others.sub(history.weight) }
   Explanation {
     turn_count: turns.size,
     listed,
@@ -83,32 +103,51 @@ fn trace_back(turns: [Turn], take state: State, target: Board, max_listed: Int) 
   }
 }
 
-// Takes a history back by one more turn. Its boards are still in reverse order.
-fn lengthened(history: History, turn: Turn, edit before: State) -> List<History> {
-  earliest = history.boards.last() else panic("a history starts with its target")
-  sources(turn, earliest)
-    .filter(source => before.weight_of(source.board) != 0)
-    .map(source => History {
-      boards: history.boards + [source.board],
-      weight: history.weight.mul_int(source.multiplier),
-    })
+fn history_from(first: Link, trail: [Link], turn_count: Int) -> History {
+  var boards: List<Board> = [first.board], link = first
+  for _ in 0..turn_count {
+    link = trail[link.later]
+    boards.push(link.board)
+  }
+
+  size = Integer.from_int(2).pow(first.twos)
+  History { boards, weight: if first.is_negative { size.neg() } else { size } }
 }
 
+// The multiplier is 1, -1 or 2.
 data Source { board: Board, multiplier: Int }
 
+// The first `size` items count.
+data Sources { items: [Source; 4], size: Int }
+
+fn Sources.any(self, passes: fn(Source) -> Bool) -> Bool { @items[..@size].any(passes) }
+
+fn only_source(position: Board, multiplier: Int) -> Sources {
+  Sources { items: [Source { board: position, multiplier }; 4], size: 1 }
+}
+
 // The boards that a turn could have made this one from.
-fn sources(turn: Turn, position: Board) -> List<Source> {
-  :moved(move) = turn.action else return [Source { board: position, multiplier: 1 }]
+fn sources(turn: Turn, position: Board) -> Sources {
+  :moved(move) = turn.action else return only_source(position, 1)
   if not move.acts_on(position) {
-    return [Source { board: position, multiplier: if move.kind == :split { 2 } else { 1 } }]
+    return only_source(position, if move.kind == :split { 2 } else { 1 })
   }
 
   match move.kind {
-    :sign => [Source { board: position, multiplier: -1 }]
-    :swap => [Source { board: position ^ move.squares, multiplier: 1 }]
-    :split => board.squares(move.squares).map(square => Source {
-      board: (position & ~move.squares) | board.only(square),
-      multiplier: if board.has(position, square) { -1 } else { 1 },
-    })
+    :sign => only_source(position, -1)
+    :swap => only_source(position ^ move.squares, 1)
+    :split => {
+      var found = Sources { ..only_source(0, 0), size: 0 }
+      board.each_square(move.squares, square => {
+        found.items[found.size] = Source {
+          board: (position & ~move.squares) | board.only(square),
+          multiplier: if board.has(position, square) { -1 } else { 1 },
+        }
+
+        found.size += 1
+      })
+
+      found
+    }
   }
 }

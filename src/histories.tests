@@ -1,6 +1,9 @@
 import random
+import ./branches { Branch }
+import ./past { Past }
 import ./plain
-import ./samples { Step, board_of, game_after, start_of }
+import ./plain_histories
+import ./samples { MoveSeed, Step, board_of, game_after, start_of }
 
 fn Explanation.weights(self) -> Text { @listed.map(history => "{history.weight}").join(" ") }
 
@@ -86,4 +89,41 @@ fn sum_of(histories: [History]) -> Integer {
   var sum = Integer.from_int(0)
   for history in histories { sum = sum.add(history.weight) }
   sum
+}
+
+// Plays the steps, and then asks about every board that has the right number of tokens.
+fn check_verdicts(tokens: u8, steps: [Step], budget: Int) {
+  var game = Game.new(start_of(tokens), Past.new(budget)), rng = random.new(tokens)
+  var states: List<List<Branch>> = [game.state.branches()]
+  for step in steps {
+    match step {
+      :move(seed) => game.play(seed.move()) catch _ { continue }
+      :look(index) => _ = game.look(samples.arena[index], edit rng)
+      :undo => if game.turns.size > 0 { game.undo() }
+    }
+
+    states.truncate(game.turns.size)
+    states.push(game.state.branches())
+  }
+
+  for seed in 0..256 {
+    if u8(seed).count_ones() != tokens.count_ones() { continue }
+    target = start_of(u8(seed))
+    expect explain(edit game, target, 3) == plain_histories.explain(game.turns, states, target, 3)
+  }
+}
+
+test "verdicts are the plain ones, however few censuses are kept" (tokens: u8, steps: List<Step>) {
+  check_verdicts(tokens, steps, each(0, 1 << 20))
+}
+
+test "verdicts are the plain ones after a long run of swaps" (seed: u8) {
+  var rng = random.new(seed)
+  steps = List.filled_by(150, at => Step.move(MoveSeed {
+    kind: if at < 3 { :split } else { :swap },
+    shuffle: u16(rng.below(60_000)),
+    has_condition: at % 2 == 1,
+  }))
+
+  check_verdicts(0b1000_0001, steps, 1 << 20)
 }

@@ -104,6 +104,9 @@ const cut_step = 4
 // Roughly how much work it is to find the boards that a move brings together.
 pub fn Layout.cost(self) -> Int { run_cost * @runs.size + @entry_count() }
 
+// Roughly how much memory it takes.
+pub fn Layout.bytes(self) -> Int { 24 * @runs.size + 24 * @patterns.size + 8 * @entry_count() }
+
 fn Layout.entry_count(self) -> Int { @patterns.sum(lows => lows.size) }
 
 // The same boards, cut where they cost least. A lower cut never has fewer runs, and a higher one

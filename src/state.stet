@@ -4,6 +4,7 @@
 // move that overflows has nothing to put back, and nor has a turn that's tried and then undone.
 import ./board { Board, Square }
 import ./branches { Branch, Branches }
+import ./census { Census }
 import ./goals { Goal }
 import ./moves { Move }
 import ./odds { Chance, Odds }
@@ -29,7 +30,8 @@ type Change =
 data Pending { change: Change, before: Totals }
 
 // A look has no inverse, so the state from before it is kept.
-data Snapshot { list: Branches, totals: Totals }
+type Snapshot { list: Branches, totals: Totals }
+  tested claim adds_up(@list.unpacked(@totals.shift), @totals)
 
 pub type State {
   list: Branches,
@@ -38,10 +40,12 @@ pub type State {
   before_looks: List<Frozen<Snapshot>> = [],
 }
   // The chances add up to exactly one.
-  tested claim @scale() == squared_sum(@branches())
-  tested claim @count() == @branches().size
+  tested claim adds_up(@branches(), @totals)
+  tested claim if @pending is some(turn) { adds_up(@list.unpacked(turn.before.shift), turn.before) }
 
-spec fn squared_sum(all: [Branch]) -> Int { all.sum(branch => branch.weight * branch.weight) }
+spec fn adds_up(all: [Branch], totals: Totals) -> Bool {
+  totals.count == all.size and totals.scale() == all.sum(branch => branch.weight * branch.weight)
+}
 
 pub fn State.new(start: Board) -> State {
   totals = Totals.new(start)
@@ -56,9 +60,18 @@ pub fn State.scale(self) -> i128 { @totals.scale() }
 pub fn State.odds(self) -> Odds { @totals.odds() }
 
 // The weight of a board that isn't listed is 0.
-pub fn State.weight_of(edit self, position: Board) -> Int {
-  @settle()
+pub fn State.weight_of(self, position: Board) -> Int {
+  require @is_settled()
+
   @list.weight_of(position) >> @totals.shift
+}
+
+pub fn State.is_settled(self) -> Bool { @pending is none }
+
+// Which boards there were before the pending turn, and the version of their layout.
+pub fn State.census_before_turn(self) -> (Census, Int) {
+  count = @pending?.before.count else panic("a turn is pending")
+  (Census.new(@list.layout, @list.weights, count), @list.version)
 }
 
 // The boards in order, with weights that have no common factor.

@@ -77,6 +77,7 @@ test "a long game overflows, and every move up to and after that is exact" {
 
 test "a board's weight is found, or is 0" {
   var state = state_after("b1", "split b1 c2")
+  state.settle()
   expect ["a1", "b1", "d1", "c2", "h8"].map(text => state.weight_of(board_of(text)))
     == [0, -1, 0, 1, 0]
 }
