@@ -27,17 +27,16 @@ fn converse(edit session: Session, is_typed: Bool) -> Int {
     }
 
     line_number += 1
-    answer = {
+    {
       command = commands.parse(line.utf8_lossy()) else continue
       has_quit = command is :quit
-      session.answer(command)
+      session.answer(command, piece => io.write_stdout(piece))
+      io.write_stdout("\n\n")
     } catch refusal {
+      if refusal is io.Error(lost) { fail lost }
       io.print_error(if is_typed { "{refusal}" } else { "line {line_number}: {refusal}" })
       refusals += 1
-      continue
     }
-
-    io.write_stdout("{answer}\n\n")
   }
 
   refusals

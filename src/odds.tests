@@ -57,3 +57,12 @@ test "a chance comes up as often as it should, however large its scale" {
 
   expect 2850 < hits < 3150
 }
+
+test "a percentage is rounded exactly, even next to a tie" (unit: u64, shift: u8, halves: u16) {
+  step = (i128(unit) + 1) << (shift % 47)
+  whole = 2000 * step
+  for nudge in -1..=1 {
+    part = (step * (halves % 2001) + nudge).clamp(0, whole)
+    expect Chance { part, whole }.text() == plain.percentage(part, whole)
+  }
+}

@@ -59,3 +59,14 @@ pub fn squared_total(branches: [Branch]) -> i128 {
   for branch in branches { total += i128(branch.weight) * branch.weight }
   total
 }
+
+pub fn percentage(part: i128, whole: i128) -> Text {
+  if part == 0 { return "0%" }
+  if part == whole { return "100%" }
+  match part.mul_div(1000, whole, :half_up) else panic("it's at most 1000") {
+    0 => "<0.1%"
+    1000 => ">99.9%"
+    tenths if tenths % 10 == 0 => "{tenths / 10}%"
+    tenths => "{tenths / 10}.{tenths % 10}%"
+  }
+}

@@ -89,3 +89,9 @@ pub fn boards_in(listed: Layout) -> List<Board> {
   expect boards.size == listed.size
   boards
 }
+
+pub fn listing_of(take state: State) -> Text {
+  var lines = List<u8>()
+  state.write_boards(piece => lines.extend(piece))
+  lines.into_text() else panic("it's ASCII")
+}

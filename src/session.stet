@@ -1,4 +1,4 @@
-// Answers the player's commands. This uses no ports: it takes a command, and returns text.
+// Answers the player's commands. This uses no ports: it takes a command, and gives back text.
 import random
 import ./board { Board, Square }
 import ./commands { Command }
@@ -51,8 +51,14 @@ fn Session.puzzle(self) -> Puzzle? {
 // How many turns the player has taken, which leaves out a puzzle's opening.
 fn Session.own_turns(self) -> Int { @game.turns.size - (@puzzle()?.opening.size else 0) }
 
-// A command that's refused changes nothing.
-pub fn Session.answer(edit self, command: Command) -> Text {
+// Passes the answer to `write`, in pieces. A command that's refused writes and changes nothing.
+pub fn Session.answer<E>(edit self, command: Command, write: fn([u8]) fails E) {
+  write(@reply(command))
+  if command is :boards { @game.state.write_boards(write) }
+}
+
+// The answer, apart from a list of every board, which may be too long to hold.
+fn Session.reply(edit self, command: Command) -> Text {
   match command {
     :move(move) => @play(move)
     :pick(number) => @play(@numbered_move(number))
@@ -60,7 +66,7 @@ pub fn Session.answer(edit self, command: Command) -> Text {
     :undo => @undo()
     :restart => @restart()
     :show => @introduction()
-    :boards => "{view.board_count(@game.state)}\n{view.board_list(@game.state)}"
+    :boards => view.board_count(@game.state)
     :why(target) => {
       found = histories.explain(edit @game, target, max_histories_shown)
       view.verdict(@game.turns, target, found)
@@ -155,18 +161,17 @@ pub fn Session.introduction(edit self) -> Text {
 }
 
 fn Session.screen(edit self, with_die: Odds? = none) -> Text {
-  if @game.state.count() <= max_boards_shown { @game.state.settle() }
-  state = @game.state
-  var parts: List<Text> = [view.odds_grids(@area, state.odds(), with_die)]
-  if state.count() <= max_boards_shown {
-    parts.push("{view.board_count(state)}\n{view.board_list(state)}")
+  var text = view.odds_grids(@area, @game.state.odds(), with_die)
+  text.add("\n{view.board_count(@game.state)}")
+  if @game.state.count() <= max_boards_shown {
+    @game.state.write_boards(lines => text.add(lines.utf8_lossy()))
   } else {
-    parts.push("{view.board_count(state)}. Type boards to list them.")
+    text.add(". Type boards to list them.")
   }
 
-  if @goal is some(goal) { parts.push(@goal_line(goal)) }
-  if @puzzle() is some(puzzle) { parts.push(@advice(puzzle)) }
-  parts.join("\n")
+  if @goal is some(goal) { text.add("\n{@goal_line(goal)}") }
+  if @puzzle() is some(puzzle) { text.add("\n{@advice(puzzle)}") }
+  text
 }
 
 fn Session.goal_line(edit self, goal: Goal) -> Text {

@@ -2,12 +2,13 @@ import ./state
 
 // Runs commands that are written with commas between them, and returns the last answer.
 fn Session.run(edit self, script: Str) -> Text {
-  var answer = ""
+  var answer = List<u8>()
   for line in script.split(',') {
-    answer = @answer(commands.parse(line) else panic("a blank line"))
+    answer.clear()
+    @answer(commands.parse(line) else panic("a blank line"), piece => answer.extend(piece))
   }
 
-  answer
+  answer.into_text() else panic("it's text")
 }
 
 fn answer_to(script: Str) -> Text {
@@ -99,7 +100,7 @@ test "any command is answered, or is refused and changes nothing" (typed: List<C
   var session = Session.new(1)
   for command in typed {
     before = session.introduction()
-    _ = session.answer(command) catch _ {
+    session.answer(command, _ => {}) catch _ {
       expect session.introduction() == before
       continue
     }

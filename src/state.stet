@@ -6,6 +6,7 @@ import ./board { Board, Square }
 import ./branches { Branch, Branches }
 import ./census { Census }
 import ./goals { Goal }
+import ./listing
 import ./moves { Move }
 import ./odds { Chance, Odds }
 import ./plans { Plan }
@@ -80,6 +81,12 @@ pub fn State.branches(self) -> List<Branch> {
   var settled = copy self
   settled.settle()
   settled.list.unpacked(@totals.shift)
+}
+
+// Writes a line for each board, each after a line break.
+pub fn State.write_boards<E>(edit self, write: fn([u8]) fails E) {
+  @settle()
+  listing.write_all(@list, @totals.shift, @scale(), write)
 }
 
 // The latest goal's chance is kept up to date, so asking for it again costs nothing.

@@ -2,15 +2,13 @@
 import big { Integer }
 import unicode
 import ./board { Board, side }
-import ./branches { Branch }
 import ./game { Turn }
 import ./histories { Explanation, History, Verdict }
 import ./moves { Move }
-import ./odds { Chance, Odds }
+import ./odds { Odds }
 import ./state { State }
 
 const cell_width = 7
-const bar_width = 8
 const screen_width = 80
 
 // Draws the odds on the smallest rectangle from a1 that covers `area`. If a die would have given
@@ -53,26 +51,6 @@ fn grid_line(label: Str, cells: [Text]) -> Text {
 
 pub fn board_count(state: State) -> Text {
   "{counted(state.count(), "board", "boards")}, scale {state.scale()}"
-}
-
-// Lists each board's weight, as a number and as a bar, and then its chance and its tokens.
-pub fn board_list(state: State) -> Text {
-  rows: List<List<Text>> = state.branches().map(branch => [
-    "",
-    signed(Integer.from_int(branch.weight)),
-    bar(state, branch),
-    Chance { part: i128(branch.weight) * branch.weight, whole: state.scale() }.text(),
-    board.name(branch.board),
-  ])
-
-  unicode.format_table(rows, [:left, :right, :left, :right]).trim_end()
-}
-
-fn bar(state: State, branch: Branch) -> Text {
-  amplitude = F64(branch.weight).abs() / F64(state.scale()).sqrt()
-  length = (amplitude * F64(bar_width)).round().to_int_clamped(1, bar_width)
-  (minus, plus) = if branch.weight < 0 { (length, 0) } else { (0, length) }
-  "{"-".repeat(minus).pad_start(bar_width)}|{"+".repeat(plus).pad_end(bar_width)}"
 }
 
 // Names the boards if they fit on a line. It only calls `find` if they might.

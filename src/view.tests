@@ -1,4 +1,4 @@
-import ./samples { board_of, game_after, move_of, state_after }
+import ./samples { board_of, game_after, listing_of, move_of, state_after }
 
 test "a die's odds are drawn beside the real ones, if they differ" {
   var state = state_after("a1", "split a1 b2")
@@ -19,7 +19,7 @@ test "a die's odds are drawn beside the real ones, if they differ" {
 test "boards are listed with their weights and chances" {
   state = state_after("a1 h8", "split a1 b2, split b2 c3")
   expect board_count(state) == "7 boards, scale 16"
-  expect board_list(state).lines()[2..4]
+  expect listing_of(state).lines()[3..5]
     == ["  +2          |++++       25%  a2 h8", "  -1        --|          6.3%  b2 h8"]
 }
 

@@ -1,0 +1,50 @@
+import unicode
+import ./plain
+import ./samples { StateSeed, listing_of, state_after }
+import ./state { State }
+
+fn plain_listing(state: State) -> Text {
+  rows: List<List<Text>> = state.branches().map(branch => [
+    "",
+    if branch.weight > 0 { "+{branch.weight}" } else { "{branch.weight}" },
+    plain_bar(branch.weight, state.scale()),
+    plain.percentage(i128(branch.weight) * branch.weight, state.scale()),
+    board.name(branch.board),
+  ])
+
+  "\n" + unicode.format_table(rows, [:left, :right, :left, :right]).trim_end()
+}
+
+fn plain_bar(weight: Int, scale: i128) -> Text {
+  length = (F64(weight).abs() / F64(scale).sqrt() * 8.0).round().to_int_clamped(1, 8)
+  (minus, plus) = if weight < 0 { (length, 0) } else { (0, length) }
+  "{"-".repeat(minus).pad_start(8)}|{"+".repeat(plus).pad_end(8)}"
+}
+
+test "boards are listed as they are in a plain table" (seed: StateSeed) {
+  state = StateSeed { ..seed, tokens: max(seed.tokens, 1) }.state()  // A game needs a token.
+  expect listing_of(state) == plain_listing(state)
+}
+
+test "weights of every width are lined up" {
+  state = state_after("a1 h8", "split a1 b2" + ", split b2 c3, split a1 b2".repeat(each(0..30)))
+  expect listing_of(state) == plain_listing(state)
+}
+
+test "a list that's longer than the buffer has no seams" {
+  state = state_after(
+    "a1 c1 e1 g1 a7 g7",
+    "split a1 b2, split c1 d2, split e1 f2, split g1 h2, split a7 b8, split g7 h8 if a1",
+  )
+
+  expect listing_of(state).size > buffer_size and listing_of(state) == plain_listing(state)
+}
+
+test "digits are written and counted" (number: u64, power: u8) {
+  part = number % 100_000_000
+  expect eight_digits(part).le_bytes()[..] == part.zero_pad(8).bytes
+  ten = powers_of_ten[power % 19 + 1]
+  for positive in [max(number, 1), ten - 1, ten] {
+    expect digit_count(positive) == "{positive}".size
+  }
+}
