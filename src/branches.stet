@@ -8,10 +8,13 @@
 import ./board { Board, Square }
 import ./layout { Layout }
 import ./moves { Move }
-import ./plans { Plan }
+import ./plans { Plan, width }
 import ./reshaping
 
 pub data Branch { board: Board, weight: Int }
+
+// The stored weights' squares add up to at most 2^120.
+pub type Weight = Int where -(1 << 60) <= it <= 1 << 60
 
 // How many bits to the left the weights are stored.
 pub type Shift = Int where 0 <= it <= 60
@@ -20,13 +23,13 @@ pub type Shift = Int where 0 <= it <= 60
 // boards and cost `tuned_cost`.
 pub type Branches {
   pub readonly layout: Frozen<Layout>,
-  pub readonly weights: List<Int>,
+  pub readonly weights: List<Weight>,
   pub readonly version: Int = 0,
   tuned_size: Int = 1,
   tuned_cost: Int = 1,
 }
 
-pub fn Branches.new(start: Board, weight: Int) -> Branches {
+pub fn Branches.new(start: Board, weight: Weight) -> Branches {
   Branches { layout: Frozen.of(Layout.of([start])), weights: [weight] }
 }
 
@@ -51,56 +54,118 @@ pub fn Branches.plan<n>(self, move: Move) -> Plan<n> {
   plans.of_move<n>(@layout, move.squares, move.needs())
 }
 
-pub fn Branches.change_signs(edit self, move: Move) {
-  change_groups(edit @weights, @plan<1>(move), weights => [-weights[0]])
-}
+pub fn Branches.change_signs(edit self, move: Move) { negate_groups(edit @weights, @plan<1>(move)) }
 
 pub fn Branches.swap(edit self, move: Move, take plan: Plan<2>) {
   complete = @make_room(move, plan)
-  change_groups(edit @weights, complete, weights => [weights[1], weights[0]])
+  swap_groups(edit @weights, complete)
 }
 
 pub fn Branches.split(edit self, move: Move, take plan: Plan<4>) {
   complete = @make_room(move, plan)
-  change_groups(edit @weights, complete, mix)
+  mix_groups(edit @weights, complete)
 }
 
 // Given the weights of a token on a split's four squares, returns its weights afterward. It goes to
 // each of the other three squares with its weight, and stays with the opposite weight. These are
 // halved, in place of doubling every board that the split misses.
-pub inline fn mix(weights: [Int; 4]) -> [Int; 4] {
-  [a, b, c, d] = weights
+pub inline fn mix(a: Weight, b: Weight, c: Weight, d: Weight) -> (Int, Int, Int, Int) {
   half = (a + b + c + d) >> 1
-  [half - a, half - b, half - c, half - d]
+  (half - a, half - b, half - c, half - d)
 }
 
 // A split keeps the sum of the squared weights.
-pub proof fn mixing_keeps_chances(weights: [Int; 4]) {
-  claim if has_even_total(weights) {
-    squared_sum_of_four(mix(weights)) == squared_sum_of_four(weights)
-  }
+pub proof fn mixing_keeps_chances(a: Weight, b: Weight, c: Weight, d: Weight) {
+  claim if (a + b + c + d) % 2 == 0 { squared_sum(mix(a, b, c, d)) == squared_sum((a, b, c, d)) }
+}
+
+spec fn squared_sum(w: (Int, Int, Int, Int)) -> Int {
+  w.0 * w.0 + w.1 * w.1 + w.2 * w.2 + w.3 * w.3
 }
 
 // A second split gives back the first weights.
-pub proof fn mixing_undoes_itself(weights: [Int; 4]) {
-  claim if has_even_total(weights) {
-    every k in 0..4 { mix(mix(weights))[k] == weights[k] }
+pub proof fn mixing_undoes_itself(
+  a: Weight,
+  b: Weight,
+  c: Weight,
+  d: Weight,
+  p: Weight,
+  q: Weight,
+  r: Weight,
+  s: Weight,
+) {
+  claim if (a + b + c + d) % 2 == 0 and mix(a, b, c, d) == (p, q, r, s) {
+    mix(p, q, r, s) == (a, b, c, d)
   }
 }
 
-spec fn has_even_total(w: [Int; 4]) -> Bool { (w[0] + w[1] + w[2] + w[3]) % 2 == 0 }
+type Vector = [Weight; width]
 
-spec fn squared_sum_of_four(w: [Int; 4]) -> Int {
-  w[0] * w[0] + w[1] * w[1] + w[2] * w[2] + w[3] * w[3]
+inline fn vector_at(weights: [Weight], place: Int) -> Vector {
+  var vector: Vector = [0; width]
+  vector.copy_from(weights[place..][..width])
+  vector
 }
 
-inline fn change_groups<n>(edit weights: [Int], plan: Plan<n>, change: fn([Int; n]) -> [Int; n]) {
-  plan.each_group((places, _) => {
-    var group = [0; n]
-    for k in 0..n { group[k] = weights[places[k]] }
-    changed = change(group)
-    for k in 0..n { weights[places[k]] = changed[k] }
-  })
+simd fn negate_groups(edit weights: [Weight], plan: Plan<1>) {
+  for family in plan.families {
+    block = plan.blocks[family.block]
+    groups = plan.groups[block.from..block.to]
+    edit run = weights[family.starts[0]..]
+    if block.is_wide {
+      for at in 0..groups.size by width {
+        for edit weight in run[groups[at][0]..][..width] { weight = -weight }
+      }
+    } else {
+      for group in groups { run[group[0]] = -run[group[0]] }
+    }
+  }
+}
+
+simd fn swap_groups(edit weights: [Weight], plan: Plan<2>) {
+  for family in plan.families {
+    block = plan.blocks[family.block]
+    groups = plan.groups[block.from..block.to]
+    (first, second) = (family.starts[0], family.starts[1])
+    if block.is_wide {
+      for at in 0..groups.size by width {
+        (i, j) = (first + groups[at][0], second + groups[at][1])
+        (a, b) = (vector_at(weights, i), vector_at(weights, j))
+        weights[i..][..width].copy_from(b)
+        weights[j..][..width].copy_from(a)
+      }
+    } else {
+      for at in 0..groups.size { weights.swap(first + groups[at][0], second + groups[at][1]) }
+    }
+  }
+}
+
+simd fn mix_groups(edit weights: [Weight], plan: Plan<4>) {
+  for family in plan.families {
+    block = plan.blocks[family.block]
+    groups = plan.groups[block.from..block.to]
+    starts = family.starts
+    if block.is_wide {
+      for at in 0..groups.size by width {
+        (i, j) = (starts[0] + groups[at][0], starts[1] + groups[at][1])
+        (k, l) = (starts[2] + groups[at][2], starts[3] + groups[at][3])
+        var a = vector_at(weights, i), b = vector_at(weights, j)
+        var c = vector_at(weights, k), d = vector_at(weights, l)
+        for x in 0..width { (a[x], b[x], c[x], d[x]) = mix(a[x], b[x], c[x], d[x]) }
+        weights[i..][..width].copy_from(a)
+        weights[j..][..width].copy_from(b)
+        weights[k..][..width].copy_from(c)
+        weights[l..][..width].copy_from(d)
+      }
+    } else {
+      for at in 0..groups.size {
+        (i, j) = (starts[0] + groups[at][0], starts[1] + groups[at][1])
+        (k, l) = (starts[2] + groups[at][2], starts[3] + groups[at][3])
+        (weights[i], weights[j], weights[k], weights[l]) =
+          mix(weights[i], weights[j], weights[k], weights[l])
+      }
+    }
+  }
 }
 
 // Lists every board that the move can reach, and returns its plan for that list.
@@ -115,7 +180,7 @@ pub fn Branches.agreeing(
   self,
   square: Square,
   has_token: Bool,
-  reduce: fn(Int) -> Int,
+  reduce: fn(Weight) -> Int,
 ) -> Branches {
   kept = reshaping.agreeing(@layout, square, has_token)
   var weights = reshaping.carried(@layout, @weights, kept)

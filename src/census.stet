@@ -2,6 +2,7 @@
 // the past, and it takes at most a bit for each board, since the layout is shared.
 import masks
 import ./board { Board }
+import ./branches { Weight }
 import ./layout { Layout }
 
 // The places in the layout whose boards had canceled, either listed or with a bit for every place.
@@ -10,7 +11,7 @@ type Gaps = few(List<Int>) | many(List<u64>)
 pub type Census { pub readonly layout: Frozen<Layout>, gaps: Gaps }
 
 // `count` is how many of the weights aren't 0.
-pub fn Census.new(layout: Frozen<Layout>, weights: [Int], count: Int) -> Census {
+pub fn Census.new(layout: Frozen<Layout>, weights: [Weight], count: Int) -> Census {
   gap_count = weights.size - count
   if gap_count == 0 { return Census { layout, gaps: :few([]) } }
 
@@ -26,7 +27,7 @@ pub fn Census.new(layout: Frozen<Layout>, weights: [Int], count: Int) -> Census 
   Census { layout, gaps: :few(places) }
 }
 
-simd fn zero_bits(weights: [Int]) -> List<u64> {
+simd fn zero_bits(weights: [Weight]) -> List<u64> {
   var words = List.filled(weights.size.ceil_div(64), u64(0))
   full = weights.size / 64
   for number in 0..full {

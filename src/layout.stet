@@ -9,7 +9,7 @@ import ./board { Board }
 pub type Cut = Int where 0 <= it < board.square_count
 
 // A run's first board is at `start` in the whole list.
-pub data Run { pattern: Int, start: Int }
+pub data Run { pattern: Place, start: Size }
 
 // Each run's high squares are at the same place in `highs`. No run is empty.
 pub type Layout {
@@ -23,6 +23,9 @@ pub type Layout {
 // Stands for a board, a run or a pattern that isn't there. It's still negative after the start of a
 // run is added to it, or another of itself.
 pub const missing = -(1 << 60)
+
+// Where something is in a list, or `missing`.
+pub type Place = Int where missing <= it <= 1 << 56
 
 pub fn Layout.of(sorted: [Board], cut: Cut = 32) -> Layout {
   var builder = Builder.new(cut)

@@ -4,7 +4,7 @@
 // a buffer at a time, from the last to the first, and each from right to left. So a field can be
 // written by a few wide stores, since whatever those spill to their left is written over next.
 import ./board { Board, square_count }
-import ./branches { Branch, Branches, Shift }
+import ./branches { Branch, Branches, Shift, Weight }
 import ./odds { Chance }
 
 const buffer_size = 1 << 16
@@ -78,10 +78,10 @@ fn Format.new(list: Branches, shift: Shift, scale: i128) -> Format {
 }
 
 // The least and the most that these weights are from 0, leaving out those that are 0.
-simd fn magnitudes(weights: [Int]) -> (Int, Int) {
+simd fn magnitudes(weights: [Weight]) -> (Int, Int) {
   var least = Int.max_value(), most = 0
   for weight in weights {
-    magnitude = max(weight, 0 -% weight)
+    magnitude = max(weight, -weight)
     least = min(least, if weight == 0 { Int.max_value() } else { magnitude })
     most = max(most, magnitude)
   }

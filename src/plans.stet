@@ -6,13 +6,16 @@
 // the runs' high squares, and then once for each set of patterns that meet.
 import ./board { Board }
 import ./goals { Goal }
-import ./layout { Builder, Cut, Layout, low_mask, missing }
+import ./layout { Builder, Cut, Layout, Place, low_mask, missing }
 
 // Runs that meet. `starts` has each lane's run, and `rest` is their high squares without the token.
-pub data Family<n> { starts: [Int; n], rest: Board, block: Int }
+pub data Family<n> { starts: [Place; n], rest: Board, block: Size }
 
-// The range of a plan's groups that are in one set of patterns.
-pub data Block { from: Int, to: Int }
+// The range of a plan's groups that are in one set of patterns. In a wide block, they come `width`
+// at a time with their boards side by side, so that each lane of them is one vector.
+pub data Block { from: Size, to: Size, is_wide: Bool }
+
+pub const width = 8
 
 // Each of `groups` has its boards' places within their runs, and each of `rests` has the low
 // squares that they share. A plan is complete if no group has a board that's missing from the list.
@@ -20,7 +23,7 @@ pub type Plan<n> {
   pub readonly tokens: [Board; n],
   pub readonly families: List<Family<n>> = [],
   pub readonly blocks: List<Block> = [],
-  pub readonly groups: List<[Int; n]> = [],
+  pub readonly groups: List<[Place; n]> = [],
   pub readonly rests: List<Board> = [],
   pub readonly is_complete: Bool = true,
 }
@@ -52,7 +55,7 @@ simd fn grouped<n>(listed: Layout, tokens: [Board; n], squares: Board, condition
 
   var known = Memo<n>.new(listed.patterns.size)
   run_lanes.merge((rest, numbers) => {
-    var patterns = [missing; n], starts = [missing; n]
+    var patterns = [missing; n], starts: [Place; n] = [missing; n]
     for k in 0..n {
       if numbers[k] != missing {
         run = listed.runs[numbers[k]]
@@ -85,9 +88,22 @@ inline fn Plan.add_block(edit self, lanes: Lanes<n>) -> Int {
 
   size = @groups.size - from
   if size == 0 { return missing }
-  if lanes.sizes.any(dealt => dealt != size) { @is_complete = false }
-  @blocks.push(Block { from, to: @groups.size })
+  is_complete = lanes.sizes.all(dealt => dealt == size)
+  if not is_complete { @is_complete = false }
+  @blocks.push(Block { from, to: @groups.size, is_wide: is_complete and are_wide(@groups[from..]) })
   @blocks.size - 1
+}
+
+// Places only rise along a lane, so it's enough to look at each vector's two ends.
+inline fn are_wide<n>(groups: [[Place; n]]) -> Bool {
+  if groups.size % width != 0 { return false }
+  for at in 0..groups.size by width {
+    for k in 0..n {
+      if groups[at + width - 1][k] != groups[at][k] + width - 1 { return false }
+    }
+  }
+
+  true
 }
 
 // The boards that a group lacks in this lane.
@@ -116,21 +132,21 @@ pub inline fn Plan.each_group(self, visit: fn([Int; n], Board)) {
   for family in @families {
     block = @blocks[family.block]
     for at in block.from..block.to {
-      var places = @groups[at]
-      for k in 0..n { places[k] += family.starts[k] }
+      var places = [0; n]
+      for k in 0..n { places[k] = family.starts[k] + @groups[at][k] }
       visit(places, family.rest | @rests[at])
     }
   }
 }
 
 // Lane k is the first `sizes[k]` items of `rests[k]` and `places[k]`, and then an end mark.
-type Lanes<n> { rests: [List<Board>; n], places: [List<Int>; n], sizes: [Int; n] }
+type Lanes<n> { rests: [List<Board>; n], places: [List<Place>; n], sizes: [Int; n] }
 
 // No rest is this full when there are lanes to merge, since the move's squares are empty there.
 const end_of_lane: Board = u64.max_value()
 
 fn Lanes.new() -> Lanes<n> {
-  Lanes { rests: [List<Board>(); n], places: [List<Int>(); n], sizes: [0; n] }
+  Lanes { rests: [List<Board>(); n], places: [List<Place>(); n], sizes: [0; n] }
 }
 
 // Fills a lane with the keys whose `tested` squares are as `wanted`, and takes the token off them.
@@ -158,7 +174,7 @@ inline fn Lanes.deal(
 }
 
 // Visits each rest that's in some lane, in order, with its place in each.
-inline fn Lanes.merge(self, visit: fn(Board, [Int; n])) {
+inline fn Lanes.merge(self, visit: fn(Board, [Place; n])) {
   size = @sizes[0]
   var are_alike = true
   for k in 1..n {
@@ -167,7 +183,7 @@ inline fn Lanes.merge(self, visit: fn(Board, [Int; n])) {
 
   if are_alike {
     for at, rest in @rests[0][..size] {
-      var places = [0; n]
+      var places: [Place; n] = [0; n]
       for k in 0..n { places[k] = @places[k][at] }
       visit(rest, places)
     }
@@ -177,7 +193,7 @@ inline fn Lanes.merge(self, visit: fn(Board, [Int; n])) {
 
   var next = [0; n]
   loop {
-    var rest = end_of_lane, places = [0; n]
+    var rest = end_of_lane, places: [Place; n] = [0; n]
     for k in 0..n { rest = min(rest, @rests[k][next[k]]) }
     if rest == end_of_lane { return }
 

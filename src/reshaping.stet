@@ -1,5 +1,6 @@
 // Adds boards to a packed list or takes them out, and carries the weights over to the new list.
 import ./board { Board, Square }
+import ./branches { Weight }
 import ./layout { Builder, Layout, low_mask, missing }
 import ./plans { Memo, Plan }
 
@@ -67,7 +68,7 @@ pub fn agreeing(listed: Layout, square: Square, has_token: Bool) -> Layout {
 }
 
 // Keeps the boards whose weights aren't 0.
-pub fn without_zeros(listed: Layout, weights: [Int]) -> Layout {
+pub fn without_zeros(listed: Layout, weights: [Weight]) -> Layout {
   var builder = Builder.new(listed.cut), kept = List<Board>()
   for number, run in listed.runs {
     lows = listed.patterns[run.pattern]
@@ -85,10 +86,10 @@ pub fn without_zeros(listed: Layout, weights: [Int]) -> Layout {
 }
 
 // Returns a weight for each board of `to`, which is 0 for one that isn't in `from`.
-pub fn carried(from: Layout, weights: [Int], to: Layout) -> List<Int> {
+pub fn carried(from: Layout, weights: [Weight], to: Layout) -> List<Weight> {
   require from.cut == to.cut, weights.size == from.size
 
-  var result = List.filled(to.size, 0), next = 0
+  var result = List<Weight>.filled(to.size, 0), next = 0
   var known = Memo<2>.new(max(from.patterns.size, to.patterns.size))
   var routes = List<List<(Int, Int)>>()
   for number, run in to.runs {

@@ -35,7 +35,7 @@ test "boards are kept by a square, or by weight" (
 
 test "each weight is carried to its own board" (from: List<u8>, to: List<u8>, cut: Cut) {
   boards = boards_of(from)
-  weights = List.filled_by(boards.size, at => at + 1)
+  weights = List<Weight>.filled_by(boards.size, at => at + 1)
   for others in [boards_of(to), boards_of(from + to)] {
     expect carried(Layout.of(boards, cut), weights, Layout.of(others, cut))
       == others.map(it => (boards.find(it) else -1) + 1)

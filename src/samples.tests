@@ -95,3 +95,12 @@ pub fn listing_of(take state: State) -> Text {
   state.write_boards(piece => lines.extend(piece))
   lines.into_text() else panic("it's ASCII")
 }
+
+// A move among some of a room's squares, which may wait for a token on one of the other's.
+pub fn move_in(kind: Str, room: Str, other: Str, edit rng: random.Rng) -> Move {
+  var squares = room.words().list()
+  rng.shuffle(edit squares)
+  count = Kind.from_name(kind)?.square_count else panic("{kind} isn't a move")
+  condition = if rng.below(2) == 0 { "" } else { " if {other.words().list()[rng.below(4)]}" }
+  move_of("{kind} {squares[..count].join(" ")}{condition}")
+}

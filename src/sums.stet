@@ -3,33 +3,48 @@
 // These take weights as they're stored, so their squares add up to at most 2^120, and the lowest
 // `shift` bits of each are 0.
 import ./board { Board, square_count }
-import ./branches { Shift, mix }
-import ./plans { Plan }
+import ./branches { Shift, Weight, mix }
+import ./plans { Plan, width }
 
 // Groups are copied into batches of this many, with a row for each lane, so that the loops over
 // them can use vectors however the boards are laid out.
 const batch_size = 256
 
-type Batch<n> = [[Int; batch_size]; n]
+type Batch<n> = [[Weight; batch_size]; n]
 type Filled = Int where 0 <= it <= batch_size
 
-inline fn each_batch<n>(plan: Plan<n>, weights: [Int], visit: fn(edit Batch<n>, Filled)) {
-  var batch = [[0; batch_size]; n], filled: Filled = 0
+inline fn each_batch<n>(plan: Plan<n>, weights: [Weight], visit: fn(edit Batch<n>, Filled)) {
+  var batch: Batch<n> = [[0; batch_size]; n], filled: Filled = 0
   for family in plan.families {
     block = plan.blocks[family.block]
     var from = block.from
     while from < block.to {
-      size = min(block.to - from, batch_size - filled)
-      for at, group in plan.groups[from..from + size] {
-        // A board that's missing has a negative place, and no weight.
+      size = min(block.to - from, (batch_size - filled) / width * width)
+      groups = plan.groups[from..][..size]
+      if block.is_wide {
         for k in 0..n {
-          batch[k][filled + at] = weights.get(family.starts[k] + group[k]) else 0
+          run = weights[family.starts[k]..]
+          edit row = batch[k][filled..][..size]
+          for at in 0..size by width { row[at..][..width].copy_from(run[groups[at][k]..][..width]) }
+        }
+      } else if plan.is_complete {
+        for at in 0..size {
+          for k in 0..n {
+            batch[k][filled + at] = weights[family.starts[k] + groups[at][k]]
+          }
+        }
+      } else {
+        for at in 0..size {
+          // A board that's missing has a negative place, and no weight.
+          for k in 0..n {
+            batch[k][filled + at] = weights.get(family.starts[k] + groups[at][k]) else 0
+          }
         }
       }
 
       from += size
       filled += size
-      if filled == batch_size {
+      if filled > batch_size - width {
         visit(edit batch, filled)
         filled = 0
       }
@@ -39,27 +54,48 @@ inline fn each_batch<n>(plan: Plan<n>, weights: [Int], visit: fn(edit Batch<n>, 
   visit(edit batch, filled)
 }
 
-// With this many low bits clear, a weight fits in 32 bits, and any sum of squares in 64.
-const narrow_shift = 30
+// Vectors have no 128-bit products, so each weight is taken as two digits of this many bits. Until
+// the scale passes 2^60, the low digits are all 0.
+const digit_bits = 30
 
-inline fn squared_sum(weights: [Int], shift: Shift) -> i128 {
-  if shift >= narrow_shift {
-    var sum = 0
-    for weight in weights {
-      top = Int(i32.wrap(weight >> narrow_shift))
-      sum = sum +% top * top
-    }
+type Digit = Int where -(1 << digit_bits) <= it <= 1 << digit_bits
 
-    return i128(sum) << (2 * narrow_shift)
+inline fn high_digit(weight: Weight) -> Digit { weight >> digit_bits }
+
+inline fn low_digit(weight: Weight) -> Digit { weight & ((1 << digit_bits) - 1) }
+
+inline fn squared_sum(weights: [Weight], shift: Shift) -> i128 {
+  require weights.size <= batch_size
+
+  highs = product_sum(weights, high_digit, high_digit) << (2 * digit_bits)
+  if shift >= digit_bits { return highs }
+  highs
+    + (product_sum(weights, high_digit, low_digit) << (digit_bits + 1))
+    + product_sum(weights, low_digit, low_digit)
+}
+
+// Each product's last 8 bits are added up separately, so that a batch's sums fit an Int.
+inline fn product_sum(
+  weights: [Weight],
+  left: fn(Weight) -> Digit,
+  right: fn(Weight) -> Digit,
+) -> i128 {
+  require weights.size <= batch_size
+
+  var upper = 0, lower = 0
+  for at, weight in weights {
+    invariant -at * (1 << 52) <= upper <= at * (1 << 52), 0 <= lower <= at * 255
+
+    product = left(weight) * right(weight)
+    upper += product >> 8
+    lower += product & 255
   }
 
-  var sum: i128 = 0
-  for weight in weights { sum += i128(weight) * weight }
-  sum
+  (i128(upper) << 8) + lower
 }
 
 // The sum of the squared weights in each of the plan's lanes.
-pub simd fn of_lanes<n>(plan: Plan<n>, weights: [Int], shift: Shift) -> [i128; n] {
+pub simd fn of_lanes<n>(plan: Plan<n>, weights: [Weight], shift: Shift) -> [i128; n] {
   var sums = [i128(0); n]
   each_batch(plan, weights, (edit batch, filled) => {
     for k in 0..n { sums[k] += squared_sum(batch[k][..filled], shift) }
@@ -80,7 +116,7 @@ pub data Interference {
   has_odd_total: Bool = false,
 }
 
-pub simd fn of_split(plan: Plan<4>, weights: [Int], shift: Shift) -> Interference {
+pub simd fn of_split(plan: Plan<4>, weights: [Weight], shift: Shift) -> Interference {
   var found = Interference {}
   each_batch(plan, weights, (edit batch, filled) => {
     for k in 0..4 { found.before[k] += squared_sum(batch[k][..filled], shift) }
@@ -88,7 +124,7 @@ pub simd fn of_split(plan: Plan<4>, weights: [Int], shift: Shift) -> Interferenc
     var zeros_before = 0, zeros_after = 0, empty_groups = 0, bits = 0, totals = 0
     for at in 0..filled {
       (a, b, c, d) = (batch[0][at], batch[1][at], batch[2][at], batch[3][at])
-      [p, q, r, s] = mix([a, b, c, d])
+      (p, q, r, s) = mix(a, b, c, d)
       zeros_before += Int(a == 0) + Int(b == 0) + Int(c == 0) + Int(d == 0)
       zeros_after += Int(p == 0) + Int(q == 0) + Int(r == 0) + Int(s == 0)
       empty_groups += Int(a | b | c | d == 0)
@@ -113,7 +149,7 @@ pub simd fn of_split(plan: Plan<4>, weights: [Int], shift: Shift) -> Interferenc
 }
 
 // Whether some weight that the plan leaves out has this bit set.
-pub simd fn misses_bit(plan: Plan<4>, weights: [Int], bit: Shift) -> Bool {
+pub simd fn misses_bit(plan: Plan<4>, weights: [Weight], bit: Shift) -> Bool {
   var inside = 0
   each_batch(plan, weights, (edit batch, filled) => {
     for k in 0..4 { inside += count_bit(batch[k][..filled], bit) }
@@ -122,7 +158,7 @@ pub simd fn misses_bit(plan: Plan<4>, weights: [Int], bit: Shift) -> Bool {
   inside == 0 or count_bit(weights, bit) > inside
 }
 
-inline fn count_bit(weights: [Int], bit: Shift) -> Int {
+inline fn count_bit(weights: [Weight], bit: Shift) -> Int {
   var count = 0
   for weight in weights { count += (weight >> bit) & 1 }
   count
@@ -138,7 +174,7 @@ pub data Survey {
 }
 
 // The runs that share a pattern are added up entry by entry, and only then square by square.
-pub fn of_boards(plan: Plan<1>, weights: [Int]) -> Survey {
+pub fn of_boards(plan: Plan<1>, weights: [Weight]) -> Survey {
   var found = Survey {}, columns = List.filled(plan.groups.size, i128(0))
   for family in plan.families {
     block = plan.blocks[family.block]
@@ -169,7 +205,7 @@ inline fn Survey.add(edit self, squares: Board, sum: i128) {
 }
 
 // The greatest odd number that divides all of these boards' weights, which mustn't all be 0.
-pub fn odd_factor(plan: Plan<1>, weights: [Int]) -> Int {
+pub fn odd_factor(plan: Plan<1>, weights: [Weight]) -> Int {
   var factor = 0
   for family in plan.families {
     block = plan.blocks[family.block]
