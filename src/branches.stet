@@ -19,14 +19,16 @@ pub type Weight = Int where -(1 << 60) <= it <= 1 << 60
 // How many bits to the left the weights are stored.
 pub type Shift = Int where 0 <= it <= 60
 
-// `version` counts the changes of layout. The cut was last chosen when the layout had `tuned_size`
-// boards and cost `tuned_cost`.
+// What the layout was like when its cut was last chosen, and how many moves to wait before trying
+// again if it's irregular.
+data Tuning { size: Int = 1, cost: Int = 1, wait: Int = first_wait, moves_since: Int = 0 }
+
+// `version` counts the changes of layout.
 pub type Branches {
   pub readonly layout: Frozen<Layout>,
   pub readonly weights: List<Weight>,
   pub readonly version: Int = 0,
-  tuned_size: Int = 1,
-  tuned_cost: Int = 1,
+  tuned: Tuning = Tuning {},
 }
 
 pub fn Branches.new(start: Board, weight: Weight) -> Branches {
@@ -56,14 +58,55 @@ pub fn Branches.plan<n>(self, move: Move) -> Plan<n> {
 
 pub fn Branches.change_signs(edit self, move: Move) { negate_groups(edit @weights, @plan<1>(move)) }
 
-pub fn Branches.swap(edit self, move: Move, take plan: Plan<2>) {
+// `count` is how many boards there are afterward, here and below.
+pub fn Branches.swap(edit self, move: Move, take plan: Plan<2>, count: Int) {
+  if @is_best_unpacked(plan) {
+    return @step_unpacked(plan, count, group => [group[1], group[0]])
+  }
+
   complete = @make_room(move, plan)
   swap_groups(edit @weights, complete)
 }
 
-pub fn Branches.split(edit self, move: Move, take plan: Plan<4>) {
+pub fn Branches.split(edit self, move: Move, take plan: Plan<4>, count: Int) {
+  if @is_best_unpacked(plan) {
+    return @step_unpacked(plan, count, group => {
+      (p, q, r, s) = mix(group[0], group[1], group[2], group[3])
+      [p, q, r, s]
+    })
+  }
+
   complete = @make_room(move, plan)
   mix_groups(edit @weights, complete)
+}
+
+// Whether a move reaches new boards in a list whose runs share too little to be worth keeping.
+fn Branches.is_best_unpacked<n>(self, plan: Plan<n>) -> Bool {
+  not plan.is_complete and @layout.is_irregular()
+}
+
+inline fn Branches.step_unpacked<n>(
+  edit self,
+  plan: Plan<n>,
+  count: Int,
+  change: fn([Weight; n]) -> [Weight; n],
+) {
+  var arrivals = [List<Branch>(); n]
+  plan.each_group((places, rest) => {
+    var group: [Weight; n] = [0; n]
+    for k in 0..n { group[k] = @weights.get(places[k]) else 0 }
+    for k, weight in change(group) {
+      if places[k] >= 0 {
+        @weights[places[k]] = weight
+      } else if weight != 0 {
+        arrivals[k].push(Branch { board: rest | plan.tokens[k], weight })
+      }
+    }
+  })
+
+  (next, weights) = reshaping.with_arrivals(@layout, @weights, arrivals, count)
+  @weights = weights
+  @set_layout(next)
 }
 
 // Given the weights of a token on a split's four squares, returns its weights afterward. It goes to
@@ -185,13 +228,7 @@ pub fn Branches.agreeing(
   kept = reshaping.agreeing(@layout, square, has_token)
   var weights = reshaping.carried(@layout, @weights, kept)
   for edit weight in weights { weight = reduce(weight) }
-  Branches {
-    layout: Frozen.of(kept),
-    weights,
-    version: @version + 1,
-    tuned_size: @tuned_size,
-    tuned_cost: @tuned_cost,
-  }
+  Branches { layout: Frozen.of(kept), weights, version: @version + 1, tuned: @tuned }
 }
 
 // Drops the places of canceled boards. `count` is how many boards are left, and nothing is done
@@ -212,14 +249,24 @@ fn Branches.reshape(edit self, take next: Layout) {
 // Below this cost, a better cut wouldn't pay for the search.
 const least_cost_tuned = 40
 
+// An irregular list may become regular, so it's searched again, less often each time that it
+// hasn't.
+const first_wait = 16
+
 fn Branches.set_layout(edit self, take next: Layout) {
   @version += 1
-  cost = next.cost()
-  is_alike = @tuned_size / 2 < next.size < 2 * @tuned_size and cost < 2 * @tuned_cost
-  if is_alike or cost < least_cost_tuned {
-    @layout = Frozen.of(next)
-  } else {
-    @layout = Frozen.of(next.best_cut())
-    (@tuned_size, @tuned_cost) = (@layout.size, @layout.cost())
-  }
+  @layout = Frozen.of(next)
+}
+
+// Moves the cut, if the list has changed enough that it may be in the wrong place.
+pub fn Branches.tune(edit self) {
+  @tuned.moves_since += 1
+  cost = @layout.cost()
+  is_alike = @tuned.size / 3 < @layout.size < 3 * @tuned.size and cost < 3 * @tuned.cost
+  is_due = @layout.is_irregular() and @tuned.moves_since > @tuned.wait
+  if cost < least_cost_tuned or (is_alike and not is_due) { return }
+
+  @set_layout(@layout.best_cut())
+  wait = if is_alike and @layout.is_irregular() { 2 * @tuned.wait } else { first_wait }
+  @tuned = Tuning { size: @layout.size, cost: @layout.cost(), wait }
 }

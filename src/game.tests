@@ -1,3 +1,5 @@
+import ./branches { Branch }
+import ./goals
 import ./plain
 import ./samples { Step, board_of, contents, move_of, start_of }
 
@@ -58,4 +60,50 @@ test "only a look that could have gone the other way takes a chance" {
   expect not game.look(63, edit rng) and not game.took_a_chance()
   _ = game.look(0, edit rng)
   expect game.took_a_chance()
+}
+
+// Tokens with rooms of their own make a regular list, which the moves between rooms then disturb.
+test "a game in rooms follows the plain rules, and so do its odds" (seed: u16) {
+  set_time_limit(120s)
+  rooms = ["a1 b1 a2 b2", "c1 d1 c2 d2", "a3 b3 a6 b6", "e4 h5 g8 h8"]
+  var game = Game.new(board_of("a1 c1 a3 e4")), rng = random.new(seed)
+  for room in rooms { game.play(move_of("split {room}")) }
+  var past: List<List<Branch>> = [game.state.branches()]
+  goal = goals.parse(["b2", "a6", "not", "h8"])
+  for _ in 0..8 {
+    before = copy past[past.size - 1]
+    at = rng.below(rooms.size)
+    words = rooms[at].words().list()
+    match rng.below(8) {
+      0 if past.size > 1 => {
+        game.undo()
+        past.pop()
+      }
+      1 => {
+        square = board.parse_square(words[rng.below(4)])
+        saw_token = game.look(square, edit rng)
+        past.push(plain.tidied(before.filter(it => plain.has_token(it.board, square) == saw_token)))
+      }
+      choice => {
+        room = if choice < 4 {
+          "{words[0]} {words[3]} {rooms[(at + 1) % 4][..5]}"
+        } else {
+          rooms[at]
+        }
+
+        kind = ["split", "swap", "split", "sign"][rng.below(4)]
+        move = samples.move_in(kind, room, rooms[(at + 2) % 4], edit rng)
+        game.play(move)
+        past.push(plain.after(before, move))
+      }
+    }
+
+    expected = past[past.size - 1]
+    expect game.state.branches() == expected
+    expect game.state.chance_of(goal).part
+      == plain.squared_total(expected.filter(it => goal.is_met_by(it.board)))
+    for square, part in game.state.odds().parts {
+      expect part == plain.squared_total(expected.filter(it => plain.has_token(it.board, square)))
+    }
+  }
 }

@@ -6,7 +6,7 @@
 import ./board { Board }
 
 // Squares below this one are low, and the rest are high.
-pub type Cut = Int where 0 <= it < board.square_count
+pub type Cut = Int where 0 <= it <= board.square_count
 
 // A run's first board is at `start` in the whole list.
 pub data Run { pattern: Place, start: Size }
@@ -18,6 +18,7 @@ pub type Layout {
   pub readonly runs: List<Run> = [],
   pub readonly patterns: List<List<Board>> = [],
   pub readonly size: Int = 0,
+  entry_count: Int = 0,
 }
 
 // Stands for a board, a run or a pattern that isn't there. It's still negative after the start of a
@@ -29,7 +30,7 @@ pub type Place = Int where missing <= it <= 1 << 56
 
 pub fn Layout.of(sorted: [Board], cut: Cut = 32) -> Layout {
   var builder = Builder.new(cut)
-  for run in sorted.chunks_by(position => position >> cut) {
+  for run in sorted.chunks_by(position => position & ~low_mask(cut)) {
     pattern = builder.pattern(run.map(position => position & low_mask(cut)))
     builder.add_run(run[0] & ~low_mask(cut), pattern)
   }
@@ -37,7 +38,22 @@ pub fn Layout.of(sorted: [Board], cut: Cut = 32) -> Layout {
   builder.finish()
 }
 
-pub fn low_mask(cut: Cut) -> Board { (u64(1) << cut) - 1 }
+// One run, whose pattern is the whole of a list that isn't empty.
+pub fn Layout.unpacked(take sorted: List<Board>) -> Layout {
+  size = sorted.size
+  Layout {
+    cut: board.square_count,
+    highs: [0],
+    runs: [Run { pattern: 0, start: 0 }],
+    patterns: [sorted],
+    size,
+    entry_count: size,
+  }
+}
+
+pub fn low_mask(cut: Cut) -> Board {
+  if cut == board.square_count { u64.max_value() } else { (u64(1) << cut) - 1 }
+}
 
 // A pattern that's `missing` is empty.
 pub fn Layout.lows(self, pattern: Int) -> [Board] {
@@ -75,11 +91,12 @@ pub fn Builder.pattern(edit self, take lows: List<Board>) -> Int {
   number = @layout.patterns.size
   known = @by_hash.get_or_insert(hash(lows), number)
   if known < number and @layout.patterns[known] == lows { return known }
+  @layout.entry_count += lows.size
   @layout.patterns.push(lows)
   number
 }
 
-fn hash(lows: [Board]) -> u64 {
+simd fn hash(lows: [Board]) -> u64 {
   var sum = u64(lows.size)  // An entry of 0 adds nothing below.
   for low in lows {
     mixed = (low ^ (low >> 29)) *% 0x9e37_79b9_7f4a_7c15
@@ -105,12 +122,13 @@ const run_cost = 4
 const cut_step = 4
 
 // Roughly how much work it is to find the boards that a move brings together.
-pub fn Layout.cost(self) -> Int { run_cost * @runs.size + @entry_count() }
+pub fn Layout.cost(self) -> Int { run_cost * @runs.size + @entry_count }
 
 // Roughly how much memory it takes.
-pub fn Layout.bytes(self) -> Int { 24 * @runs.size + 24 * @patterns.size + 8 * @entry_count() }
+pub fn Layout.bytes(self) -> Int { 24 * @runs.size + 24 * @patterns.size + 8 * @entry_count }
 
-fn Layout.entry_count(self) -> Int { @patterns.sum(lows => lows.size) }
+// Whether the runs share too little to be worth keeping apart.
+pub fn Layout.is_irregular(self) -> Bool { 2 * @cost() > @size }
 
 // The same boards, cut where they cost least. A lower cut never has fewer runs, and a higher one
 // never has fewer entries, which says when to stop looking.
@@ -122,7 +140,7 @@ pub fn Layout.best_cut(self) -> Layout {
   }
 
   tried = self
-  while tried.cut + cut_step < board.square_count and tried.entry_count() < best.cost() {
+  while tried.cut + cut_step <= board.square_count and tried.entry_count < best.cost() {
     tried = tried.cut_higher(tried.cut + cut_step)
     if tried.cost() < best.cost() { best = copy tried }
   }
@@ -137,7 +155,7 @@ fn Layout.cut_lower(self, cut: Cut) -> Layout {
   var builder = Builder.new(cut)
   pieces = @patterns.map(
     lows => lows
-      .chunks_by(low => low >> cut)
+      .chunks_by(low => low & ~low_mask(cut))
       .map(
         piece => (piece[0] & ~low_mask(cut), builder.pattern(piece.map(low => low & low_mask(cut))))
       )
@@ -160,7 +178,7 @@ fn Layout.cut_higher(self, cut: Cut) -> Layout {
   var pieces = List<(Board, Int)>()
   for number, high in @highs {
     pieces.push((high & low_mask(cut), @runs[number].pattern))
-    if @highs.get(number + 1) is some(next) and next >> cut == high >> cut { continue }
+    if @highs.get(number + 1) is some(next) and (next ^ high) & ~low_mask(cut) == 0 { continue }
 
     pattern = joined.get_or_insert_by(
       pieces,

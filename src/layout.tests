@@ -20,7 +20,7 @@ test "the best cut keeps the boards, and no other costs less" (seeds: List<u8>) 
   boards = boards_of(seeds)
   best = Layout.of(boards).best_cut()
   expect boards_in(best) == boards
-  for cut in 0..64 by cut_step { expect best.cost() <= Layout.of(boards, cut).cost() }
+  for cut in 0..65 by cut_step { expect best.cost() <= Layout.of(boards, cut).cost() }
 }
 
 test "runs that have equal patterns share one" {

@@ -4,6 +4,7 @@
 // can lead to equal boards. Taking the token off keeps boards in order, so groups are found by
 // dealing the sorted list into a lane for each square, and merging the lanes. That's done once for
 // the runs' high squares, and then once for each set of patterns that meet.
+import masks
 import ./board { Board }
 import ./goals { Goal }
 import ./layout { Builder, Cut, Layout, Place, low_mask, missing }
@@ -88,7 +89,7 @@ inline fn Plan.add_block(edit self, lanes: Lanes<n>) -> Int {
 
   size = @groups.size - from
   if size == 0 { return missing }
-  is_complete = lanes.sizes.all(dealt => dealt == size)
+  is_complete = lanes.places.all(dealt => dealt.size == size)
   if not is_complete { @is_complete = false }
   @blocks.push(Block { from, to: @groups.size, is_wide: is_complete and are_wide(@groups[from..]) })
   @blocks.size - 1
@@ -139,14 +140,14 @@ pub inline fn Plan.each_group(self, visit: fn([Int; n], Board)) {
   }
 }
 
-// Lane k is the first `sizes[k]` items of `rests[k]` and `places[k]`, and then an end mark.
-type Lanes<n> { rests: [List<Board>; n], places: [List<Place>; n], sizes: [Int; n] }
+// Each lane's rests are followed by an end mark.
+type Lanes<n> { rests: [List<Board>; n], places: [List<Place>; n] }
 
 // No rest is this full when there are lanes to merge, since the move's squares are empty there.
 const end_of_lane: Board = u64.max_value()
 
 fn Lanes.new() -> Lanes<n> {
-  Lanes { rests: [List<Board>(); n], places: [List<Place>(); n], sizes: [0; n] }
+  Lanes { rests: [List<Board>(); n], places: [List<Place>(); n] }
 }
 
 // Fills a lane with the keys whose `tested` squares are as `wanted`, and takes the token off them.
@@ -158,28 +159,35 @@ inline fn Lanes.deal(
   wanted: Board,
   squares: Board,
 ) {
-  @rests[lane].grow_to(keys.size + 1, 0)
-  @places[lane].grow_to(keys.size + 1, 0)
-  edit rests = @rests[lane][..]
-  edit places = @places[lane][..]
-  var size = 0
-  for place, key in keys {
-    rests[size] = key & ~squares
-    places[size] = place
-    size += Int(key & tested == wanted)
+  edit rests = @rests[lane]
+  edit places = @places[lane]
+  rests.clear()
+  places.clear()
+  for from in 0..keys.size by 64 {
+    chunk = keys[from..].first_items(64)
+    var found: u64 = 0
+    if chunk.size == 64 {
+      found = masks.bitmask_x64(at => chunk[at] & tested == wanted)
+    } else {
+      for at, key in chunk {
+        found |= if key & tested == wanted { u64(1) << at } else { 0 }
+      }
+    }
+
+    board.each_square(found, at => {
+      rests.push(chunk[at] & ~squares)
+      places.push(from + at)
+    })
   }
 
-  rests[size] = end_of_lane
-  @sizes[lane] = size
+  rests.push(end_of_lane)
 }
 
 // Visits each rest that's in some lane, in order, with its place in each.
 inline fn Lanes.merge(self, visit: fn(Board, [Place; n])) {
-  size = @sizes[0]
+  size = @places[0].size
   var are_alike = true
-  for k in 1..n {
-    are_alike = are_alike and @rests[k][..@sizes[k]] == @rests[0][..size]
-  }
+  for k in 1..n { are_alike = are_alike and @rests[k] == @rests[0] }
 
   if are_alike {
     for at, rest in @rests[0][..size] {
@@ -199,7 +207,7 @@ inline fn Lanes.merge(self, visit: fn(Board, [Place; n])) {
 
     for k in 0..n {
       is_here = @rests[k][next[k]] == rest
-      place = @places[k][next[k]]
+      place = @places[k].get(next[k]) else missing
       places[k] = if is_here { place } else { missing }
       next[k] += Int(is_here)
     }

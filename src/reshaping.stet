@@ -1,6 +1,6 @@
 // Adds boards to a packed list or takes them out, and carries the weights over to the new list.
 import ./board { Board, Square }
-import ./branches { Weight }
+import ./branches { Branch, Weight }
 import ./layout { Builder, Layout, low_mask, missing }
 import ./plans { Memo, Plan }
 
@@ -30,18 +30,19 @@ fn union(left: Layout, right: Layout) -> Layout {
   builder.finish()
 }
 
+// A move usually adds only a few boards, so `right` is best the shorter.
 fn merged(left: [Board], right: [Board]) -> List<Board> {
-  var both = List<Board>(), i = 0, j = 0
-  both.reserve_exact(left.size + right.size)
-  while i < left.size and j < right.size {
-    is_left = left[i] < right[j]
-    both.push(min(left[i], right[j]))
-    i += Int(is_left)
-    j += Int(not is_left)
+  var both = List.filled(left.size + right.size, u64(0)), i = 0
+  for j, added in right {
+    while i < left.size and left[i] < added {
+      both[i + j] = left[i]
+      i += 1
+    }
+
+    both[i + j] = added
   }
 
-  both.extend(left[i..])
-  both.extend(right[j..])
+  both[i + right.size..].copy_from(left[i..])
   both
 }
 
@@ -85,13 +86,65 @@ pub fn without_zeros(listed: Layout, weights: [Weight]) -> Layout {
   builder.finish()
 }
 
+// Merges in the arrivals, which are lanes of new boards, and leaves out the weights that are 0.
+// That has to leave `count` boards.
+pub fn with_arrivals<n>(
+  listed: Layout,
+  weights: [Weight],
+  take arrivals: [List<Branch>; n],
+  count: Int,
+) -> (Layout, List<Weight>) {
+  var waiting = arrivals[0].take()
+  for lane in 1..n { waiting = merged_branches(waiting, arrivals[lane]) }
+
+  var boards = List.filled(count + 1, u64(0)), kept = List<Weight>.filled(count + 1, 0)
+  var size = 0, next = 0, due = waiting.first()?.board else u64.max_value()
+  listed.each_board((at, position) => {
+    while due < position {
+      (boards[size], kept[size]) = (due, waiting[next].weight)
+      size += 1
+      next += 1
+      due = waiting.get(next)?.board else u64.max_value()
+    }
+
+    (boards[size], kept[size]) = (position, weights[at])
+    size += Int(weights[at] != 0)
+  })
+
+  for at, branch in waiting[next..] {
+    (boards[size + at], kept[size + at]) = (branch.board, branch.weight)
+  }
+
+  boards.truncate(count)
+  kept.truncate(count)
+  (Layout.unpacked(boards), kept)
+}
+
+fn merged_branches(left: [Branch], right: [Branch]) -> List<Branch> {
+  var both = List<Branch>(), i = 0, j = 0
+  both.reserve_exact(left.size + right.size)
+  while i < left.size and j < right.size {
+    if left[i].board < right[j].board {
+      both.push(left[i])
+      i += 1
+    } else {
+      both.push(right[j])
+      j += 1
+    }
+  }
+
+  both.extend(left[i..])
+  both.extend(right[j..])
+  both
+}
+
 // Returns a weight for each board of `to`, which is 0 for one that isn't in `from`.
 pub fn carried(from: Layout, weights: [Weight], to: Layout) -> List<Weight> {
   require from.cut == to.cut, weights.size == from.size
 
   var result = List<Weight>.filled(to.size, 0), next = 0
   var known = Memo<2>.new(max(from.patterns.size, to.patterns.size))
-  var routes = List<List<(Int, Int)>>()
+  var spans = List<Span>(), route_ends: List<Int> = [0]
   for number, run in to.runs {
     while next < from.runs.size and from.highs[next] < to.highs[number] { next += 1 }
     if from.highs.get(next) != to.highs[number] { continue }
@@ -100,34 +153,40 @@ pub fn carried(from: Layout, weights: [Weight], to: Layout) -> List<Weight> {
     old_lows = from.patterns[source.pattern]
     new_lows = to.patterns[run.pattern]
     route = known.get([source.pattern, run.pattern], () => {
-      if old_lows == new_lows { return missing }
-      routes.push(shared_places(old_lows, new_lows))
-      routes.size - 1
+      add_shared_spans(old_lows, new_lows, edit spans)
+      route_ends.push(spans.size)
+      route_ends.size - 1
     })
 
-    old_weights = weights[source.start..][..old_lows.size]
-    edit new_weights = result[run.start..][..new_lows.size]
-    if route == missing {
-      new_weights.copy_from(old_weights)
-    } else {
-      for (i, j) in routes[route] { new_weights[j] = old_weights[i] }
+    for span in spans[route_ends[route - 1]..route_ends[route]] {
+      old_weights = weights[source.start + span.from..][..span.size]
+      edit new_weights = result[run.start + span.to..][..span.size]
+      if span.size == 1 {
+        new_weights[0] = old_weights[0]
+      } else {
+        new_weights.copy_from(old_weights)
+      }
     }
   }
 
   result
 }
 
-// Where each board that's in both lists is in each.
-fn shared_places(left: [Board], right: [Board]) -> List<(Int, Int)> {
-  var places = List.filled(min(left.size, right.size) + 1, (0, 0)), size = 0, i = 0, j = 0
-  while i < left.size and j < right.size {
-    (a, b) = (left[i], right[j])
-    places[size] = (i, j)
-    size += Int(a == b)
-    i += Int(a <= b)
-    j += Int(b <= a)
-  }
+// Boards that are side by side in two patterns.
+data Span { from: Size, to: Size, size: Size }
 
-  places.truncate(size)
-  places
+fn add_shared_spans(left: [Board], right: [Board], edit spans: List<Span>) {
+  var i = 0, j = 0
+  while i < left.size and j < right.size {
+    if left[i] < right[j] {
+      i += 1
+    } else if left[i] > right[j] {
+      j += 1
+    } else {
+      size = left[i..].common_prefix(right[j..]).size
+      spans.push(Span { from: i, to: j, size })
+      i += size
+      j += size
+    }
+  }
 }

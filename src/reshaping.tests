@@ -41,3 +41,24 @@ test "each weight is carried to its own board" (from: List<u8>, to: List<u8>, cu
       == others.map(it => (boards.find(it) else -1) + 1)
   }
 }
+
+test "arrivals are merged in, and zeros are left out" (seeds: List<u8>, cut: Cut, lanes: List<u8>) {
+  all = boards_of(seeds + [255])
+  var stay = List<Board>(), weights = List<Weight>(), arrivals = [List<Branch>(); 4]
+  var expected = List<Branch>()
+  for at, position in all {
+    lane = if at + 1 == all.size { Int(cut % 5) } else { Int((lanes.get(at) else 4) % 6) }
+    branch = Branch { board: position, weight: if lane == 5 { 0 } else { at + 1 } }
+    if lane != 5 { expected.push(branch) }
+    if lane < 4 {
+      arrivals[lane].push(branch)
+    } else {
+      stay.push(position)
+      weights.push(branch.weight)
+    }
+  }
+
+  (listed, kept) = with_arrivals(Layout.of(stay, cut), weights, arrivals, expected.size)
+  expect boards_in(listed) == expected.map(branch => branch.board)
+  expect kept.map(weight => Int(weight)) == expected.map(branch => branch.weight)
+}

@@ -136,8 +136,8 @@ pub fn State.settle(edit self) {
   size = @list.weights.size
   match take change {
     :sign(move) => @list.change_signs(move)
-    :swap(move, plan) => @list.swap(move, plan)
-    :split(move, plan) => @list.split(move, plan)
+    :swap(move, plan) => @list.swap(move, plan, @totals.count)
+    :split(move, plan) => @list.split(move, plan, @totals.count)
     :look(square, has_token, rescaling) => {
       kept = @list.agreeing(square, has_token, weight => (weight / rescaling.odd) << rescaling.room)
       @before_looks.push(Frozen.of(Snapshot { list: replace(edit @list, kept), totals: before }))
@@ -146,6 +146,7 @@ pub fn State.settle(edit self) {
 
   // A list that keeps reaching new boards is unlikely to need the old ones' places again.
   @list.sweep(@totals.count, if @list.weights.size > size { 2 } else { 8 })
+  @list.tune()
 }
 
 // Takes back the latest turn, which was this move.
