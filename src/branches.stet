@@ -5,11 +5,13 @@
 //
 // A board whose weights cancel keeps its place for a while, with a weight of 0 that nothing shows.
 // A later split usually brings it back, and until then the runs still share their patterns.
+import ./batches { Batch, batch_size }
 import ./board { Board, Square }
 import ./layout { Layout }
 import ./moves { Move }
 import ./plans { Plan, width }
 import ./reshaping
+import ./sums { Interference }
 
 pub data Branch { board: Board, weight: Int }
 
@@ -68,7 +70,7 @@ pub fn Branches.swap(edit self, move: Move, take plan: Plan<2>, count: Int) {
   swap_groups(edit @weights, complete)
 }
 
-pub fn Branches.split(edit self, move: Move, take plan: Plan<4>, count: Int) {
+pub fn Branches.split(edit self, move: Move, take plan: Plan<4>, shift: Shift, count: Int) {
   if @is_best_unpacked(plan) {
     return @step_unpacked(plan, count, group => {
       (p, q, r, s) = mix(group[0], group[1], group[2], group[3])
@@ -77,7 +79,19 @@ pub fn Branches.split(edit self, move: Move, take plan: Plan<4>, count: Int) {
   }
 
   complete = @make_room(move, plan)
-  mix_groups(edit @weights, complete)
+  _ = @split_in_place(complete, shift)
+}
+
+// The plan has to be complete, and the split mustn't overflow.
+pub fn Branches.split_in_place(edit self, plan: Plan<4>, shift: Shift) -> Interference {
+  var found = Interference {}, batch: Batch<4> = [[0; batch_size]; 4]
+  batches.each(plan, (pieces, filled) => {
+    batches.load(plan, pieces, @weights, edit batch)
+    found.add_mixed(edit batch, filled, shift)
+    batches.store(plan, pieces, batch, edit @weights)
+  })
+
+  found
 }
 
 // Whether a move reaches new boards in a list whose runs share too little to be worth keeping.
@@ -183,34 +197,6 @@ simd fn swap_groups(edit weights: [Weight], plan: Plan<2>) {
   }
 }
 
-simd fn mix_groups(edit weights: [Weight], plan: Plan<4>) {
-  for family in plan.families {
-    block = plan.blocks[family.block]
-    groups = plan.groups[block.from..block.to]
-    starts = family.starts
-    if block.is_wide {
-      for at in 0..groups.size by width {
-        (i, j) = (starts[0] + groups[at][0], starts[1] + groups[at][1])
-        (k, l) = (starts[2] + groups[at][2], starts[3] + groups[at][3])
-        var a = vector_at(weights, i), b = vector_at(weights, j)
-        var c = vector_at(weights, k), d = vector_at(weights, l)
-        for x in 0..width { (a[x], b[x], c[x], d[x]) = mix(a[x], b[x], c[x], d[x]) }
-        weights[i..][..width].copy_from(a)
-        weights[j..][..width].copy_from(b)
-        weights[k..][..width].copy_from(c)
-        weights[l..][..width].copy_from(d)
-      }
-    } else {
-      for at in 0..groups.size {
-        (i, j) = (starts[0] + groups[at][0], starts[1] + groups[at][1])
-        (k, l) = (starts[2] + groups[at][2], starts[3] + groups[at][3])
-        (weights[i], weights[j], weights[k], weights[l]) =
-          mix(weights[i], weights[j], weights[k], weights[l])
-      }
-    }
-  }
-}
-
 // Lists every board that the move can reach, and returns its plan for that list.
 fn Branches.make_room<n>(edit self, move: Move, take plan: Plan<n>) -> Plan<n> {
   if plan.is_complete { return plan }
@@ -231,10 +217,14 @@ pub fn Branches.agreeing(
   Branches { layout: Frozen.of(kept), weights, version: @version + 1, tuned: @tuned }
 }
 
-// Drops the places of canceled boards. `count` is how many boards are left, and nothing is done
-// unless there are more than `slack` places for each.
-pub fn Branches.sweep(edit self, count: Int, slack: Int) {
-  if @weights.size <= slack * count { return }
+// Follows each change, which left `count` boards. A list that keeps reaching new boards is unlikely
+// to need the canceled ones' places again, so it gives them up sooner.
+pub fn Branches.tidy(edit self, count: Int, has_grown: Bool) {
+  if @weights.size > (if has_grown { 2 } else { 8 }) * count { @drop_zeros() }
+  @tune()
+}
+
+fn Branches.drop_zeros(edit self) {
   kept = reshaping.without_zeros(@layout, @weights)
   @weights.retain(weight => weight != 0)
   @weights.shrink_to_fit()
@@ -259,7 +249,7 @@ fn Branches.set_layout(edit self, take next: Layout) {
 }
 
 // Moves the cut, if the list has changed enough that it may be in the wrong place.
-pub fn Branches.tune(edit self) {
+fn Branches.tune(edit self) {
   @tuned.moves_since += 1
   cost = @layout.cost()
   is_alike = @tuned.size / 3 < @layout.size < 3 * @tuned.size and cost < 3 * @tuned.cost

@@ -33,8 +33,13 @@ pub fn Game.play(edit self, move: Move) -> ignorable Effect {
     @turns.size == old @turns.size and @state.branches() == (old @state).branches()
   }
 
-  effect = @state.apply(move)
-  @add_turn(Turn { action: :moved(move), factor: effect.factor })
+  @past.record(@turns.size, edit @state, is_one_to_one: move.kind != :split)
+  effect = @state.apply(move) catch overflow {
+    @past.forget(@turns.size)
+    fail overflow
+  }
+
+  @turns.push(Turn { action: :moved(move), factor: effect.factor })
   effect
 }
 
@@ -52,14 +57,10 @@ pub fn Game.look(edit self, square: Square, edit rng: random.Rng) -> Bool {
   saw_token = token.happens(edit rng)
   chance = if saw_token { token } else { Chance { ..token, part: token.whole - token.part } }
   look = Look { square, saw_token, chance }
+  @past.record(@turns.size, edit @state, is_one_to_one: false)
   factor = @state.keep_agreeing(square, saw_token)
-  @add_turn(Turn { action: :looked(look), factor })
+  @turns.push(Turn { action: :looked(look), factor })
   saw_token
-}
-
-fn Game.add_turn(edit self, turn: Turn) {
-  @past.record(@turns.size, turn.action, @state)
-  @turns.push(turn)
 }
 
 pub fn Game.undo(edit self) {

@@ -5,7 +5,7 @@
 // take too much memory, and for turns before those, a copy of the state is rewound.
 import ./board { Board }
 import ./census { Census }
-import ./game { Action, Turn }
+import ./game { Turn }
 import ./state { State }
 
 // A board is never followed for longer than this.
@@ -28,13 +28,11 @@ pub type Past {
 
 pub fn Past.new(budget: Int = least_budget) -> Past { Past { budget } }
 
-// Records the state that followed `turn_count` turns, if that's needed. It's called just after the
-// next turn, while that one's change to the list is still pending.
-pub fn Past.record(edit self, turn_count: Int, action: Action, state: State) {
-  is_one_to_one = action is :moved(move) and move.kind != :split
+// Records the state that followed `turn_count` turns, if that's needed for the next one.
+pub fn Past.record(edit self, turn_count: Int, edit state: State, is_one_to_one: Bool) {
   if is_one_to_one and (turn_count + 1) % turns_between_censuses != 0 { return }
 
-  (census, layout_version) = state.census_before_turn()
+  (census, layout_version) = state.census()
   is_counted = @entries.last()?.layout_version == layout_version
   bytes = census.bytes() + (if is_counted { 0 } else { census.layout.bytes() })
   @budget = max(@budget, budget_per_board * census.layout.size)
@@ -48,7 +46,7 @@ pub fn Past.record(edit self, turn_count: Int, action: Action, state: State) {
   }
 }
 
-// Forgets the turn that was just undone, which leaves `turn_count` of them.
+// Forgets a turn that was undone or refused, which leaves `turn_count` of them.
 pub fn Past.forget(edit self, turn_count: Int) {
   if @entries.last()?.turn_count == turn_count and @entries.pop_back() is some(entry) {
     @bytes -= entry.bytes

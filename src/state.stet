@@ -2,6 +2,8 @@
 //
 // A turn's totals are worked out at once, but the list isn't changed until something needs it. So a
 // move that overflows has nothing to put back, and nor has a turn that's tried and then undone.
+// The exception is a split that can't overflow and reaches no new board. It's made as it's worked
+// out, which saves a pass.
 import ./board { Board, Square }
 import ./branches { Branch, Branches }
 import ./census { Census }
@@ -10,6 +12,7 @@ import ./listing
 import ./moves { Move }
 import ./odds { Chance, Odds }
 import ./plans { Plan }
+import ./sums
 import ./totals { Rescaling, Totals }
 
 // This keeps each weight within 2^60, which leaves room in an Int to work out any split.
@@ -69,10 +72,10 @@ pub fn State.weight_of(self, position: Board) -> Int {
 
 pub fn State.is_settled(self) -> Bool { @pending is none }
 
-// Which boards there were before the pending turn, and the version of their layout.
-pub fn State.census_before_turn(self) -> (Census, Int) {
-  count = @pending?.before.count else panic("a turn is pending")
-  (Census.new(@list.layout, @list.weights, count), @list.version)
+// Which boards there are, and the version of their layout.
+pub fn State.census(edit self) -> (Census, Int) {
+  @settle()
+  (Census.new(@list.layout, @list.weights, @totals.count), @list.version)
 }
 
 // The boards in order, with weights that have no common factor.
@@ -121,7 +124,20 @@ pub fn State.apply(edit self, move: Move) -> Effect {
     }
     :split => {
       plan = @list.plan<4>(move)
-      effect = @totals.follow_split(@list, move, plan)
+      for_goal = @totals.goal_interference(@list, move)
+      is_made_now = plan.is_complete and before.shift > 0
+      found = if is_made_now {
+        @list.split_in_place(plan, before.shift)
+      } else {
+        sums.of_split(plan, @list.weights, before.shift)
+      }
+
+      effect = @totals.follow_split(@list, move, plan, found, for_goal)
+      if is_made_now {
+        @list.tidy(@totals.count, has_grown: false)
+        return effect
+      }
+
       :split(move, plan)
     }
   }
@@ -137,16 +153,14 @@ pub fn State.settle(edit self) {
   match take change {
     :sign(move) => @list.change_signs(move)
     :swap(move, plan) => @list.swap(move, plan, @totals.count)
-    :split(move, plan) => @list.split(move, plan, @totals.count)
+    :split(move, plan) => @list.split(move, plan, before.shift, @totals.count)
     :look(square, has_token, rescaling) => {
       kept = @list.agreeing(square, has_token, weight => (weight / rescaling.odd) << rescaling.room)
       @before_looks.push(Frozen.of(Snapshot { list: replace(edit @list, kept), totals: before }))
     }
   }
 
-  // A list that keeps reaching new boards is unlikely to need the old ones' places again.
-  @list.sweep(@totals.count, if @list.weights.size > size { 2 } else { 8 })
-  @list.tune()
+  @list.tidy(@totals.count, has_grown: @list.weights.size > size)
 }
 
 // Takes back the latest turn, which was this move.

@@ -2,57 +2,11 @@
 //
 // These take weights as they're stored, so their squares add up to at most 2^120, and the lowest
 // `shift` bits of each are 0.
+import ./batches { Batch, Filled, batch_size }
 import ./board { Board, square_count }
 import ./branches { Shift, Weight, mix }
-import ./plans { Plan, width }
-
-// Groups are copied into batches of this many, with a row for each lane, so that the loops over
-// them can use vectors however the boards are laid out.
-const batch_size = 256
-
-type Batch<n> = [[Weight; batch_size]; n]
-type Filled = Int where 0 <= it <= batch_size
-
-inline fn each_batch<n>(plan: Plan<n>, weights: [Weight], visit: fn(edit Batch<n>, Filled)) {
-  var batch: Batch<n> = [[0; batch_size]; n], filled: Filled = 0
-  for family in plan.families {
-    block = plan.blocks[family.block]
-    var from = block.from
-    while from < block.to {
-      size = min(block.to - from, (batch_size - filled) / width * width)
-      groups = plan.groups[from..][..size]
-      if block.is_wide {
-        for k in 0..n {
-          run = weights[family.starts[k]..]
-          edit row = batch[k][filled..][..size]
-          for at in 0..size by width { row[at..][..width].copy_from(run[groups[at][k]..][..width]) }
-        }
-      } else if plan.is_complete {
-        for at in 0..size {
-          for k in 0..n {
-            batch[k][filled + at] = weights[family.starts[k] + groups[at][k]]
-          }
-        }
-      } else {
-        for at in 0..size {
-          // A board that's missing has a negative place, and no weight.
-          for k in 0..n {
-            batch[k][filled + at] = weights.get(family.starts[k] + groups[at][k]) else 0
-          }
-        }
-      }
-
-      from += size
-      filled += size
-      if filled > batch_size - width {
-        visit(edit batch, filled)
-        filled = 0
-      }
-    }
-  }
-
-  visit(edit batch, filled)
-}
+import ./plans { Plan }
+import ./state { Overflow }
 
 // Vectors have no 128-bit products, so each weight is taken as two digits of this many bits. Until
 // the scale passes 2^60, the low digits are all 0.
@@ -96,69 +50,97 @@ inline fn product_sum(
 
 // The sum of the squared weights in each of the plan's lanes.
 pub simd fn of_lanes<n>(plan: Plan<n>, weights: [Weight], shift: Shift) -> [i128; n] {
-  var sums = [i128(0); n]
-  each_batch(plan, weights, (edit batch, filled) => {
+  var sums = [i128(0); n], batch: Batch<n> = [[0; batch_size]; n]
+  batches.each(plan, (pieces, filled) => {
+    batches.load(plan, pieces, weights, edit batch)
     for k in 0..n { sums[k] += squared_sum(batch[k][..filled], shift) }
   })
 
   sums
 }
 
-// What a split would do. `before` and `after` are each lane's sum of squared weights, and `bits`
-// has every bit that's set in a new weight. If some group's total is odd, its new weights aren't
-// whole, and the rest means nothing.
+// What a split does to the boards that it acts on. `before` and `after` are each lane's sum of
+// squared weights, and the `bits` have every bit that's set in an old weight or a new one.
 pub data Interference {
   before: [i128; 4] = [0; 4],
   after: [i128; 4] = [0; 4],
+  old_bits: Int = 0,
+  new_bits: Int = 0,
   added_boards: Int = 0,
   canceled_boards: Int = 0,
-  bits: Int = 0,
-  has_odd_total: Bool = false,
 }
 
-pub simd fn of_split(plan: Plan<4>, weights: [Weight], shift: Shift) -> Interference {
-  var found = Interference {}
-  each_batch(plan, weights, (edit batch, filled) => {
-    for k in 0..4 { found.before[k] += squared_sum(batch[k][..filled], shift) }
-
-    var zeros_before = 0, zeros_after = 0, empty_groups = 0, bits = 0, totals = 0
-    for at in 0..filled {
-      (a, b, c, d) = (batch[0][at], batch[1][at], batch[2][at], batch[3][at])
-      (p, q, r, s) = mix(a, b, c, d)
-      zeros_before += Int(a == 0) + Int(b == 0) + Int(c == 0) + Int(d == 0)
-      zeros_after += Int(p == 0) + Int(q == 0) + Int(r == 0) + Int(s == 0)
-      empty_groups += Int(a | b | c | d == 0)
-      bits |= p | q | r | s
-      totals |= a ^ b ^ c ^ d
-      (batch[0][at], batch[1][at], batch[2][at]) = (p, q, r)
-    }
-
-    for k in 0..3 {
-      found.after[k] += squared_sum(batch[k][..filled], max(shift - 1, 0))
-    }
-
-    found.added_boards += zeros_before - zeros_after
-    found.canceled_boards += zeros_after - 4 * empty_groups
-    found.bits |= bits
-    if totals & 1 == 1 { found.has_odd_total = true }
+// Works out a split without making it. That overflows if a new weight wouldn't be whole.
+pub fn of_split(plan: Plan<4>, weights: [Weight], shift: Shift) -> Interference {
+  var found = Interference {}, batch: Batch<4> = [[0; batch_size]; 4]
+  batches.each(plan, (pieces, filled) => {
+    batches.load(plan, pieces, weights, edit batch)
+    if shift == 0 and has_odd_total(batch, filled) { fail Overflow {} }
+    found.add_mixed(edit batch, filled, shift)
   })
 
-  // A split keeps each group's chance.
-  found.after[3] = found.before.sum() - found.after[..3].sum()
   found
 }
 
+simd fn has_odd_total(batch: Batch<4>, filled: Filled) -> Bool {
+  var bits = 0
+  for at in 0..filled {
+    bits |= batch[0][at] ^ batch[1][at] ^ batch[2][at] ^ batch[3][at]
+  }
+
+  bits & 1 == 1
+}
+
+// Makes a split on this batch, and adds up what that does.
+pub simd fn Interference.add_mixed(edit self, edit batch: Batch<4>, filled: Filled, shift: Shift) {
+  var left: i128 = 0
+  for k in 0..4 {
+    sum = squared_sum(batch[k][..filled], shift)
+    @before[k] += sum
+    left += sum
+  }
+
+  var zeros_before = 0, zeros_after = 0, empty_groups = 0, old_bits = 0, new_bits = 0
+  for at in 0..filled {
+    (a, b, c, d) = (batch[0][at], batch[1][at], batch[2][at], batch[3][at])
+    (p, q, r, s) = mix(a, b, c, d)
+    zeros_before += Int(a == 0) + Int(b == 0) + Int(c == 0) + Int(d == 0)
+    zeros_after += Int(p == 0) + Int(q == 0) + Int(r == 0) + Int(s == 0)
+    empty_groups += Int(a | b | c | d == 0)
+    old_bits |= a | b | c | d
+    new_bits |= p | q | r | s
+    (batch[0][at], batch[1][at], batch[2][at], batch[3][at]) = (p, q, r, s)
+  }
+
+  // A split keeps each group's chance, so the last lane has whatever the others don't.
+  for k in 0..3 {
+    sum = squared_sum(batch[k][..filled], max(shift - 1, 0))
+    @after[k] += sum
+    left -= sum
+  }
+
+  @after[3] += left
+  @old_bits |= old_bits
+  @new_bits |= new_bits
+  @added_boards += zeros_before - zeros_after
+  @canceled_boards += zeros_after - 4 * empty_groups
+}
+
 // Whether some weight that the plan leaves out has this bit set.
-pub simd fn misses_bit(plan: Plan<4>, weights: [Weight], bit: Shift) -> Bool {
-  var inside = 0
-  each_batch(plan, weights, (edit batch, filled) => {
+pub fn misses_bit(plan: Plan<4>, weights: [Weight], bit: Shift) -> Bool {
+  in_all = count_bit(weights, bit)
+  if in_all == 0 { return false }
+
+  var inside = 0, batch: Batch<4> = [[0; batch_size]; 4]
+  batches.each(plan, (pieces, filled) => {
+    batches.load(plan, pieces, weights, edit batch)
     for k in 0..4 { inside += count_bit(batch[k][..filled], bit) }
   })
 
-  inside == 0 or count_bit(weights, bit) > inside
+  in_all > inside
 }
 
-inline fn count_bit(weights: [Weight], bit: Shift) -> Int {
+simd fn count_bit(weights: [Weight], bit: Shift) -> Int {
   var count = 0
   for weight in weights { count += (weight >> bit) & 1 }
   count

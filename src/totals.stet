@@ -1,14 +1,14 @@
 // What the boards add up to. A move only changes the odds of its own squares, so the totals are
 // kept from turn to turn, and brought up to date from just the boards that the move acts on.
 //
-// Each method that follows a turn is given the list as it was before that turn.
+// A method that follows a turn is given the list as it was before that turn, unless it says not.
 import ./board { Board, square_count }
 import ./branches { Branches, Shift }
 import ./goals { Goal }
 import ./moves { Move }
 import ./odds { Chance, Odds }
 import ./plans { Plan }
-import ./state { Effect, Overflow, max_scale }
+import ./state { Effect, max_scale }
 import ./sums { Interference }
 
 // The stored weights' squares add up to this, which leaves no room to double them.
@@ -72,24 +72,30 @@ fn swap_gains(list: Branches, plan: Plan<2>, shift: Shift) -> [i128; 2] {
   [high - low, low - high]
 }
 
-pub fn Totals.follow_split(edit self, list: Branches, move: Move, plan: Plan<4>) -> Effect {
-  claim if fails { identical(self, old self) }
+// What a split will do to the boards that meet the goal on every other square, if that matters.
+pub fn Totals.goal_interference(self, list: Branches, split: Move) -> Interference? {
+  sums.of_split(try @goal_plan<4>(list, split), list.weights, @shift)
+}
 
-  shift = @shift
-  found = sums.of_split(plan, list.weights, shift)
-  if found.has_odd_total { fail Overflow {} }
-
+// The list may be from before the split or after it.
+pub fn Totals.follow_split(
+  edit self,
+  list: Branches,
+  move: Move,
+  plan: Plan<4>,
+  found: Interference,
+  for_goal: Interference?,
+) -> Effect {
   with_die = @odds_with_die(plan.tokens, found.before)
   @add_gains(plan.tokens, split_gains(found))
-  if @goal_plan<4>(list, move) is some(meeting) {
-    @add_goal_gains(move, plan.tokens, split_gains(sums.of_split(meeting, list.weights, shift)))
-  }
+  if for_goal is some(meeting) { @add_goal_gains(move, plan.tokens, split_gains(meeting)) }
 
   // The lowest bit in use can only move by one place, since the inverse has to move it back.
-  lowest = found.bits.trailing_zeros()
+  shift = @shift
+  lowest = found.new_bits.trailing_zeros()
   @shift = if lowest <= shift {
     lowest
-  } else if sums.misses_bit(plan, list.weights, shift) {
+  } else if found.old_bits.trailing_zeros() > shift or sums.misses_bit(plan, list.weights, shift) {
     shift
   } else {
     shift + 1
