@@ -210,7 +210,7 @@ pub fn State.keep_agreeing(edit self, square: Square, has_token: Bool) -> Int {
 
   @settle()
   before = @totals
-  rescaling = @totals.follow_look(@list, Goal.of_square(square, has_token))
+  rescaling = @totals.follow_look(@list, square, has_token)
   @pending = Pending { change: :look(square, has_token, rescaling), before }
   rescaling.factor
 }

@@ -5,6 +5,8 @@
 import ./batches { Batch, Filled, batch_size }
 import ./board { Board, square_count }
 import ./branches { Shift, Weight, mix }
+import ./goals { Goal }
+import ./layout { Layout }
 import ./plans { Plan }
 import ./state { Overflow }
 
@@ -147,13 +149,8 @@ simd fn count_bit(weights: [Weight], bit: Shift) -> Int {
 }
 
 // Some of the boards: how many have a weight, and the sum of their squared weights, both in all and
-// for each square that has a token. `bits` has every bit that's set in a weight.
-pub data Survey {
-  count: Int = 0,
-  whole: i128 = 0,
-  parts: [i128; square_count] = [0; square_count],
-  bits: Int = 0,
-}
+// for each square that has a token.
+pub data Survey { count: Int = 0, whole: i128 = 0, parts: [i128; square_count] = [0; square_count] }
 
 // The runs that share a pattern are added up entry by entry, and only then square by square.
 pub fn of_boards(plan: Plan<1>, weights: [Weight]) -> Survey {
@@ -162,20 +159,18 @@ pub fn of_boards(plan: Plan<1>, weights: [Weight]) -> Survey {
     block = plan.blocks[family.block]
     run = weights[family.starts[0]..]
     edit sums = columns[block.from..block.to]
-    var sum: i128 = 0, count = 0, bits = 0
+    var sum: i128 = 0, count = 0
     for at, group in plan.groups[block.from..block.to] {
       weight = run[group[0]]
       squared = i128(weight) * weight
       sums[at] += squared
       sum += squared
       count += Int(weight != 0)
-      bits |= weight
     }
 
     found.add(family.rest, sum)
     found.whole += sum
     found.count += count
-    found.bits |= bits
   }
 
   for at, sum in columns { found.add(plan.rests[at], sum) }
@@ -186,18 +181,36 @@ inline fn Survey.add(edit self, squares: Board, sum: i128) {
   board.each_square(squares, square => @parts[square] += sum)
 }
 
-// The greatest odd number that divides all of these boards' weights, which mustn't all be 0.
-pub fn odd_factor(plan: Plan<1>, weights: [Weight]) -> Int {
-  var factor = 0
-  for family in plan.families {
-    block = plan.blocks[family.block]
-    for group in plan.groups[block.from..block.to] {
-      weight = weights[family.starts[0] + group[0]]
-      if weight == 0 { continue }
-      factor = factor.gcd(weight >> weight.trailing_zeros())
-      if factor == 1 { return 1 }
+// The greatest common divisor of the weights of the boards that meet the goal, or 0 if there are
+// none. It's at least 1 << shift, which is usually found to be the answer after a few boards.
+pub fn common_factor(listed: Layout, weights: [Weight], goal: Goal, shift: Shift) -> Int {
+  low = layout.low_mask(listed.cut)
+  var odd = 0, bits = 0
+  for number, run in listed.runs {
+    if not goal.on(~low).is_met_by(listed.highs[number]) { continue }
+    lows = listed.patterns[run.pattern]
+    run_weights = weights[run.start..][..lows.size]
+    bits |= bits_meeting(lows, run_weights, goal.on(low))
+    for offset, weight in run_weights {
+      if odd == 1 { break }
+      if weight != 0 and goal.on(low).is_met_by(lows[offset]) {
+        odd = odd.gcd(weight >> weight.trailing_zeros())
+      }
     }
+
+    if odd == 1 and bits.trailing_zeros() == shift { break }
   }
 
-  factor
+  if odd == 0 { 0 } else { odd << bits.trailing_zeros() }
+}
+
+simd fn bits_meeting(boards: [Board], weights: [Weight], goal: Goal) -> Int {
+  require boards.size == weights.size
+
+  var bits = 0
+  for at, position in boards {
+    bits |= if (goal.tokens & ~position) | (goal.empty & position) == 0 { weights[at] } else { 0 }
+  }
+
+  bits
 }

@@ -2,7 +2,7 @@
 // kept from turn to turn, and brought up to date from just the boards that the move acts on.
 //
 // A method that follows a turn is given the list as it was before that turn, unless it says not.
-import ./board { Board, square_count }
+import ./board { Board, Square, square_count }
 import ./branches { Branches, Shift }
 import ./goals { Goal }
 import ./moves { Move }
@@ -143,14 +143,23 @@ fn Totals.add_goal_gains<n>(edit self, move: Move, tokens: [Board; n], gains: [i
 // that divides it by `factor`.
 pub data Rescaling { odd: Int, room: Shift, factor: Int }
 
-// `seen` is what the look found, and some board has to meet it.
-pub fn Totals.follow_look(edit self, list: Branches, seen: Goal) -> Rescaling {
-  plan = plans.of_boards(list.layout, seen)
-  kept = sums.of_boards(plan, list.weights)
-  if kept.count == 0 { panic("what was seen was possible") }
-  odd = sums.odd_factor(plan, list.weights)
-  twos = kept.bits.trailing_zeros()
-  factor = odd << (twos - @shift)
+// Some board has to agree with what was seen.
+pub fn Totals.follow_look(edit self, list: Branches, square: Square, has_token: Bool) -> Rescaling {
+  seen = Goal.of_square(square, has_token)
+  common = sums.common_factor(list.layout, list.weights, seen, @shift)
+  if common == 0 { panic("what was seen was possible") }
+  twos = common.trailing_zeros()
+  odd = common >> twos
+  factor = common >> @shift
+
+  // Most squares are empty in most boards, so it's the others that are added up.
+  var kept =
+    sums.of_boards(plans.of_boards(list.layout, Goal.of_square(square, true)), list.weights)
+  if not has_token {
+    kept.count = @count - kept.count
+    kept.whole = @whole - kept.whole
+    for at, part in @parts { kept.parts[at] = part - kept.parts[at] }
+  }
 
   divisor = i128(odd) * odd
   whole = kept.whole / divisor
@@ -158,7 +167,7 @@ pub fn Totals.follow_look(edit self, list: Branches, seen: Goal) -> Rescaling {
   while whole << (2 * room) <= max_scale / 4 { room += 1 }
 
   @goal_part = (@part_meeting(list, @goal.also(seen)) / divisor) << (2 * room)
-  for square, part in kept.parts { @parts[square] = (part / divisor) << (2 * room) }
+  for at, part in kept.parts { @parts[at] = (part / divisor) << (2 * room) }
   @whole = whole << (2 * room)
   @count = kept.count
   @shift = twos + room
