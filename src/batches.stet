@@ -1,5 +1,6 @@
 // Copies groups' weights into a batch with a row for each lane, and back again. The loops over a
 // batch can then use vectors, however the boards are laid out.
+import ./board { Board }
 import ./branches { Weight }
 import ./layout { Place }
 import ./plans { Plan, width }
@@ -10,7 +11,14 @@ pub type Batch<n> = [[Weight; batch_size]; n]
 pub type Filled = Int where 0 <= it <= batch_size
 
 // Some of one family's groups, which begin at `from` in the plan and at `at` in the batch.
-pub data Piece<n> { starts: [Place; n], from: Size, at: Filled, size: Filled, is_wide: Bool }
+pub data Piece<n> {
+  starts: [Place; n],
+  rest: Board,
+  from: Size,
+  at: Filled,
+  size: Filled,
+  is_wide: Bool,
+}
 
 // Divides the plan's groups into batches, and visits each with its size.
 pub inline fn each<n, E>(plan: Plan<n>, visit: fn([Piece<n>], Filled) fails E) {
@@ -20,7 +28,15 @@ pub inline fn each<n, E>(plan: Plan<n>, visit: fn([Piece<n>], Filled) fails E) {
     var from = block.from
     while from < block.to {
       size = min(block.to - from, (batch_size - filled) / width * width)
-      pieces.push(Piece { starts: family.starts, from, at: filled, size, is_wide: block.is_wide })
+      pieces.push(Piece {
+        starts: family.starts,
+        rest: family.rest,
+        from,
+        at: filled,
+        size,
+        is_wide: block.is_wide,
+      })
+
       from += size
       filled += size
       if filled > batch_size - width {

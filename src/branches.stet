@@ -87,7 +87,7 @@ pub fn Branches.split_in_place(edit self, plan: Plan<4>, shift: Shift) -> Interf
   var found = Interference {}, batch: Batch<4> = [[0; batch_size]; 4]
   batches.each(plan, (pieces, filled) => {
     batches.load(plan, pieces, @weights, edit batch)
-    found.add_mixed(edit batch, filled, shift)
+    found.add_batch(plan, pieces, edit batch, filled, shift)
     batches.store(plan, pieces, batch, edit @weights)
   })
 

@@ -112,21 +112,10 @@ fn Session.play(edit self, move: Move) -> Text {
 
   var report = "Turn {@game.turns.size}: {move}."
   if effect.canceled_count > 0 {
-    report.add(" ")
-    report.add(
-      view.cancellations(effect.canceled_count, @token_count(), () => @game.state.canceled_by(move))
-    )
+    report.add(" {view.cancellations(effect.canceled_count, effect.canceled)}")
   }
 
   "{report}\n{@screen(effect.with_die)}"
-}
-
-// No turn changes how many tokens a board has.
-fn Session.token_count(self) -> Int {
-  match @mode {
-    :free(start) => start.count_ones()
-    :puzzle(number) => puzzles.all[number - 1].start.count_ones()
-  }
 }
 
 fn Session.look(edit self, square: Square) -> Text {

@@ -103,9 +103,14 @@ pub fn State.chance_of(edit self, goal: Goal) -> Chance {
 }
 
 // What a move did: the common factor that was divided out of the weights afterward, and how many
-// boards canceled. For a split, it also has the odds if a four-sided die had taken its place, so
-// that chances add up and nothing cancels.
-pub data Effect { factor: Int = 1, canceled_count: Int = 0, with_die: Odds? = none }
+// boards canceled, which are listed if they're few. For a split, it also has the odds if a
+// four-sided die had taken its place, so that chances add up and nothing cancels.
+pub data Effect {
+  factor: Int = 1,
+  canceled_count: Int = 0,
+  canceled: List<Board> = [],
+  with_die: Odds? = none,
+}
 
 pub fn State.apply(edit self, move: Move) -> Effect {
   tested claim if fails {
@@ -183,21 +188,6 @@ pub fn State.take_back_look(edit self) {
 
   Snapshot { list, totals } = (@before_looks.pop() else panic("there was a look")).into_owned()
   (@list, @totals) = (list, totals)
-}
-
-// The boards that canceled in this split, which has to be the latest turn.
-pub fn State.canceled_by(edit self, split: Move) -> List<Board> {
-  @settle()
-  var found = List<Board>()
-  plan = @list.plan<4>(split)
-  plan.each_group((places, rest) => {
-    if places.all(place => place < 0 or @list.weights[place] == 0) { return }
-    for k, place in places {
-      if place < 0 or @list.weights[place] == 0 { found.push(rest | plan.tokens[k]) }
-    }
-  })
-
-  found
 }
 
 // Keeps the boards that agree with what was seen on a square, as some must. Returns the common

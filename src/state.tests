@@ -1,5 +1,6 @@
 import random
 import ./plain
+import ./sums
 import ./samples { MoveSeed, board_of, contents, move_of, start_of, state_after }
 
 fn State.listing(self) -> Text {
@@ -52,7 +53,7 @@ fn check_move(edit state: State, move: Move) -> Bool {
   expect state.branches() == expected and state.scale() == plain.squared_total(expected)
   canceled = plain.canceled(before.branches(), move)
   expect effect.canceled_count == canceled.size
-  if move.kind == :split { expect state.canceled_by(move).sorted() == canceled }
+  if canceled.size <= sums.most_canceled_listed { expect effect.canceled.sorted() == canceled }
   var back = copy state
   _ = back.apply(move)
   expect contents(back) == contents(before)

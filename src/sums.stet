@@ -2,7 +2,7 @@
 //
 // These take weights as they're stored, so their squares add up to at most 2^120, and the lowest
 // `shift` bits of each are 0.
-import ./batches { Batch, Filled, batch_size }
+import ./batches { Batch, Filled, Piece, batch_size }
 import ./board { Board, square_count }
 import ./branches { Shift, Weight, mix }
 import ./goals { Goal }
@@ -70,7 +70,12 @@ pub data Interference {
   new_bits: Int = 0,
   added_boards: Int = 0,
   canceled_boards: Int = 0,
+  canceled: List<Board> = [],
 }
+
+// The canceled boards are only listed if there are at most this many, which is more than fit a
+// line.
+pub const most_canceled_listed = 20
 
 // Works out a split without making it. That overflows if a new weight wouldn't be whole.
 pub fn of_split(plan: Plan<4>, weights: [Weight], shift: Shift) -> Interference {
@@ -78,7 +83,7 @@ pub fn of_split(plan: Plan<4>, weights: [Weight], shift: Shift) -> Interference 
   batches.each(plan, (pieces, filled) => {
     batches.load(plan, pieces, weights, edit batch)
     if shift == 0 and has_odd_total(batch, filled) { fail Overflow {} }
-    found.add_mixed(edit batch, filled, shift)
+    found.add_batch(plan, pieces, edit batch, filled, shift)
   })
 
   found
@@ -94,7 +99,30 @@ simd fn has_odd_total(batch: Batch<4>, filled: Filled) -> Bool {
 }
 
 // Makes a split on this batch, and adds up what that does.
-pub simd fn Interference.add_mixed(edit self, edit batch: Batch<4>, filled: Filled, shift: Shift) {
+pub fn Interference.add_batch(
+  edit self,
+  plan: Plan<4>,
+  pieces: [Piece<4>],
+  edit batch: Batch<4>,
+  filled: Filled,
+  shift: Shift,
+) {
+  @add_mixed(edit batch, filled, shift)
+  if @canceled_boards > most_canceled_listed { return @canceled.clear() }
+  if @canceled_boards == @canceled.size { return }
+
+  for piece in pieces {
+    for offset, rest in plan.rests[piece.from..][..piece.size] {
+      at = piece.at + offset
+      if batch.all(row => row[at] == 0) { continue }
+      for k, token in plan.tokens {
+        if batch[k][at] == 0 { @canceled.push(piece.rest | rest | token) }
+      }
+    }
+  }
+}
+
+simd fn Interference.add_mixed(edit self, edit batch: Batch<4>, filled: Filled, shift: Shift) {
   var left: i128 = 0
   for k in 0..4 {
     sum = squared_sum(batch[k][..filled], shift)

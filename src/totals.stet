@@ -102,7 +102,12 @@ pub fn Totals.follow_split(
   }
 
   @count += found.added_boards
-  Effect { factor: 1 << (@shift + 1 - shift), canceled_count: found.canceled_boards, with_die }
+  Effect {
+    factor: 1 << (@shift + 1 - shift),
+    canceled_count: found.canceled_boards,
+    canceled: found.canceled,
+    with_die,
+  }
 }
 
 fn split_gains(found: Interference) -> [i128; 4] {

@@ -53,11 +53,11 @@ pub fn board_count(state: State) -> Text {
   "{counted(state.count(), "board", "boards")}, scale {state.scale()}"
 }
 
-// Names the boards if they fit on a line. It only calls `find` if they might.
-pub fn cancellations(count: Int, token_count: Int, find: fn() -> List<Board>) -> Text {
+// Names the boards if they're all listed, and fit on a line.
+pub fn cancellations(count: Int, listed: [Board]) -> Text {
   summary = "{counted(count, "board", "boards")} canceled"
-  if count * "a1 ".size * token_count > screen_width { return "{summary}." }
-  names = "{summary}: {find().map(board.name).join(", ")}."
+  if listed.size < count { return "{summary}." }
+  names = "{summary}: {listed.map(board.name).join(", ")}."
   if names.size <= screen_width { names } else { "{summary}." }
 }
 

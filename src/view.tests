@@ -1,3 +1,4 @@
+import ./sums
 import ./samples { board_of, game_after, listing_of, move_of, state_after }
 
 test "a die's odds are drawn beside the real ones, if they differ" {
@@ -24,9 +25,11 @@ test "boards are listed with their weights and chances" {
 }
 
 test "canceled boards are named if they fit on a line" {
-  expect cancellations(2, 2, () => [board_of("a1 c1"), board_of("b1 c1")])
+  expect cancellations(2, [board_of("a1 c1"), board_of("b1 c1")])
     == "2 boards canceled: a1 c1, b1 c1."
-  expect cancellations(3000, 1, () => List.filled(3000, u64(1))) == "3,000 boards canceled."
+  expect cancellations(3000, []) == "3,000 boards canceled."
+  most = sums.most_canceled_listed
+  expect cancellations(most, List.filled(most, u64(1))) == "{most} boards canceled."
 }
 
 fn why(script: Str, target: Str, max_listed: Int) -> Text {
