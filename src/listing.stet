@@ -3,6 +3,7 @@
 // Every board has the same number of tokens, so all the lines are the same length. They're written
 // a buffer at a time, from the last to the first, and each from right to left. So a field can be
 // written by a few wide stores, since whatever those spill to their left is written over next.
+import hint
 import ./board { Board, square_count }
 import ./branches { Branch, Branches, Shift, Weight }
 import ./odds { Chance }
@@ -19,9 +20,9 @@ type Middle = [u8; margin]
 // A weight of at most `faint` has a chance that rounds to nothing, so its sign decides its middle.
 data Format {
   scale: i128,
-  weight_width: Int,
-  chance_width: Int,
-  token_count: Int,
+  weight_width: u8,
+  chance_width: u8,
+  token_count: u8,
   faint: Int,
   faint_middles: [Middle; 2],
 }
@@ -69,9 +70,9 @@ fn Format.new(list: Branches, shift: Shift, scale: i128) -> Format {
   first = list.layout.highs[0] | list.layout.patterns[list.layout.runs[0].pattern][0]
   Format {
     scale,
-    weight_width: u64(largest).ilog10() + 2,
-    chance_width,
-    token_count: first.count_ones(),
+    weight_width: u8(u64(largest).ilog10() + 2),
+    chance_width: u8(chance_width),
+    token_count: u8(first.count_ones()),
     faint,
     faint_middles: [middle(1, "<0.1%", chance_width), middle(-1, "<0.1%", chance_width)],
   }
@@ -93,7 +94,7 @@ fn chance_of(weight: Int, scale: i128) -> Chance {
   Chance { part: i128(weight) * weight, whole: scale }
 }
 
-fn middle_size(chance_width: Int) -> Int { 2 + (2 * bar_width + 1) + 2 + chance_width + 1 }
+inline fn middle_size(chance_width: Int) -> Int { 2 + (2 * bar_width + 1) + 2 + chance_width + 1 }
 
 // A negative length draws the bar to the left.
 fn middle(length: Int, chance: Str, chance_width: Int) -> Middle {
@@ -111,12 +112,13 @@ fn middle(length: Int, chance: Str, chance_width: Int) -> Middle {
 }
 
 fn Format.middle_of(self, weight: Int) -> Middle {
+  hint.no_inline()
   amplitude = F64(weight).abs() / F64(@scale).sqrt()
   length = (amplitude * F64(bar_width)).round().to_int_clamped(1, bar_width)
   middle(weight.sign() * length, chance_of(weight, @scale).label(), @chance_width)
 }
 
-fn Format.line_size(self) -> Int {
+inline fn Format.line_size(self) -> Int {
   "\n  ".size + @weight_width + middle_size(@chance_width) + " a1".size * @token_count
 }
 
@@ -126,7 +128,7 @@ const names: List<u32> =
 
 const blanks = [u8(' '); 24]
 
-simd fn Format.fill(self, edit buffer: [u8], branches: [Branch]) {
+fn Format.fill(self, edit buffer: [u8], branches: [Branch]) {
   line_size = @line_size()
   weight_end = margin + "\n  ".size + @weight_width
   middle_end = weight_end + middle_size(@chance_width)
@@ -146,10 +148,11 @@ simd fn Format.fill(self, edit buffer: [u8], branches: [Branch]) {
       line[middle_end - margin..][..margin].copy_from(@middle_of(branch.weight))
     }
 
-    var digits = u64(magnitude)
-    for group in 0..(@weight_width + 6) / 8 {
-      line.store_le64(weight_end - 8 * group - 8, eight_digits(digits % 100_000_000))
-      digits /= 100_000_000
+    var digits = u64(magnitude), end = weight_end
+    while end > margin + "\n  +".size {
+      end -= 4
+      line.store_le32(end, four_digits[Int(digits % 10_000)])
+      digits /= 10_000
     }
 
     sign_at = weight_end - digit_count(u64(magnitude)) - 1
@@ -168,14 +171,6 @@ inline fn digit_count(number: u64) -> Int {
   guess + Int(number >= powers_of_ten[guess])
 }
 
-// The digits in ASCII, with the first in the lowest byte. The number is divided into halves,
-// quarters and then digits, with all the parts side by side in one word.
-inline fn eight_digits(number: u64) -> u64 {
-  require number < 100_000_000
-
-  halves = (number / 10_000) | ((number % 10_000) << 32)
-  hundreds = ((halves *% 10_486) >> 20) & 0x0000_007f_0000_007f
-  quarters = hundreds | ((halves -% hundreds *% 100) <<% 16)
-  tens = ((quarters *% 103) >> 10) & 0x000f_000f_000f_000f
-  tens | ((quarters -% tens *% 10) <<% 8) | 0x3030_3030_3030_3030
-}
+// Each number's four digits, with the first in the lowest byte.
+const four_digits: List<u32> =
+  List.filled_by(10_000, number => number.zero_pad(4).bytes.load_le32(0))

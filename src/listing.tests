@@ -40,11 +40,15 @@ test "a list that's longer than the buffer has no seams" {
   expect listing_of(state).size > buffer_size and listing_of(state) == plain_listing(state)
 }
 
-test "digits are written and counted" (number: u64, power: u8) {
-  part = number % 100_000_000
-  expect eight_digits(part).le_bytes()[..] == part.zero_pad(8).bytes
+test "digits are counted" (number: u64, power: u8) {
   ten = powers_of_ten[power % 19 + 1]
   for positive in [max(number, 1), ten - 1, ten] {
     expect digit_count(positive) == "{positive}".size
   }
+}
+
+test "a board that's all but full is listed" {
+  var state = State.new(~samples.board_of("b1 a2 b2"))
+  _ = state.apply(samples.move_of("split a1 b2"))
+  expect listing_of(state) == plain_listing(state)
 }
