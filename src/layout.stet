@@ -118,8 +118,8 @@ pub fn Builder.finish(take self) -> Layout { take @layout }
 // A move takes about this many times as long over a run as over an entry of a pattern.
 const run_cost = 4
 
-// Cuts are tried at every half rank.
-const cut_step = 4
+// Cuts are tried at every other square.
+const cut_step = 2
 
 // Roughly how much work it is to find the boards that a move brings together.
 pub fn Layout.cost(self) -> Int { run_cost * @runs.size + @entry_count }

@@ -15,14 +15,37 @@ data Options {
 
 Options is cli.Cli { seed as "--seed N" }
 
+// Answers are gathered into fewer writes while a script's next line is already in hand.
+type Output { unsent: List<u8> = [] }
+
+const most_unsent = 1 << 14
+
+fn Output.add(edit self, piece: [u8]) {
+  if @unsent.size + piece.size > most_unsent { @flush() }
+  if piece.size > most_unsent { io.write_stdout(piece) } else { @unsent.extend(piece) }
+}
+
+fn Output.flush(edit self) {
+  if @unsent.size > 0 { io.write_stdout(@unsent) }
+  @unsent.clear()
+}
+
+// With this many boards a turn is slow and may use up the memory, so no answer is held back.
+const slow_board_count = 1 << 20
+
 // Returns how many lines were refused. The game goes on after each.
 fn converse(edit session: Session, is_typed: Bool) -> Int {
-  var input = io.stdin(), line_number = 0, refusals = 0, has_quit = false
-  io.write_stdout("{welcome}\n\n{session.introduction()}\n\n")
+  var input = io.stdin(), output = Output {}
+  var line_number = 0, refusals = 0, has_quit = false
+  output.add("{welcome}\n\n{session.introduction()}\n\n")
   while not has_quit {
-    if is_typed { io.write_stdout("> ") }
+    if is_typed { output.add("> ") }
+    if is_typed or not input.buffered().has('\n') or session.board_count() >= slow_board_count {
+      output.flush()
+    }
+
     line = input.read_line() else {
-      if is_typed { io.write_stdout("\n") }  // Ctrl-D leaves the cursor after the prompt.
+      if is_typed { output.add("\n") }  // Ctrl-D leaves the cursor after the prompt.
       break
     }
 
@@ -30,15 +53,17 @@ fn converse(edit session: Session, is_typed: Bool) -> Int {
     {
       command = commands.parse(line.utf8_lossy()) else continue
       has_quit = command is :quit
-      session.answer(command, piece => io.write_stdout(piece))
-      io.write_stdout("\n\n")
+      session.answer(command, piece => output.add(piece))
+      output.add("\n\n")
     } catch refusal {
       if refusal is io.Error(lost) { fail lost }
+      output.flush()
       io.print_error(if is_typed { "{refusal}" } else { "line {line_number}: {refusal}" })
       refusals += 1
     }
   }
 
+  output.flush()
   refusals
 }
 

@@ -40,3 +40,13 @@ test "a terminal gets a prompt, and a slip there isn't an error" with scenarios 
     expect game.wait_for_exit(1s) == 0
   })
 }
+
+test "a program that waits for each answer gets it before the next line is read" with scenarios {
+  with_game(() => {
+    game = start_command("")
+    game.type_text("free a1\nsign a1\nsig")
+    expect becomes_true(1s, () => game.stdout().contains("Turn 1: sign a1."))
+    game.type_text("n a1\nquit\n")
+    expect game.wait_for_exit(1s) == 0 and game.stdout().contains("Turn 2: sign a1.")
+  })
+}

@@ -48,6 +48,8 @@ fn Session.puzzle(self) -> Puzzle? {
   if @mode is :puzzle(number) { puzzles.all[number - 1] } else { none }
 }
 
+pub fn Session.board_count(self) -> Int { @game.state.count() }
+
 // How many turns the player has taken, which leaves out a puzzle's opening.
 fn Session.own_turns(self) -> Int { @game.turns.size - (@puzzle()?.opening.size else 0) }
 

@@ -13,3 +13,7 @@ grep -qF "isn't a square" err
 if grep -q "$(printf '\033')" err; then echo 'an escape reached the terminal'; exit 1; fi
 
 "$PROGRAM" --help | grep -q usage
+
+# Answers and refusals come out in the order of their lines.
+printf 'free a1\nsign a1\njump\nsign b1\n' | "$PROGRAM" > out 2>&1 || true
+[ "$(grep -oE '^(Turn .|line 3)' out | tr '\n' ,)" = 'Turn 1,line 3,Turn 2,' ]
