@@ -79,12 +79,17 @@ pub fn Branches.split(edit self, move: Move, take plan: Plan<4>, shift: Shift, c
   }
 
   complete = @make_room(move, plan)
-  _ = @split_in_place(complete, shift)
+  _ = @split_in_place(complete, shift, Interference {})
 }
 
-// The plan has to be complete, and the split mustn't overflow.
-pub fn Branches.split_in_place(edit self, plan: Plan<4>, shift: Shift) -> Interference {
-  var found = Interference {}, batch: Batch<4> = [[0; batch_size]; 4]
+// The plan has to be complete, and the split mustn't overflow. It adds to what's been `found`.
+pub fn Branches.split_in_place(
+  edit self,
+  plan: Plan<4>,
+  shift: Shift,
+  take found: Interference,
+) -> Interference {
+  var batch: Batch<4> = [[0; batch_size]; 4]
   batches.each(plan, (pieces, filled) => {
     batches.load(plan, pieces, @weights, edit batch)
     found.add_batch(plan, pieces, edit batch, filled, shift)

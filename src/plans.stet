@@ -107,6 +107,10 @@ inline fn are_wide<n>(groups: [[Place; n]]) -> Bool {
   true
 }
 
+pub fn Plan.group_count(self) -> Int {
+  @families.sum(family => @blocks[family.block].to - @blocks[family.block].from)
+}
+
 // The boards that a group lacks in this lane.
 pub fn Plan.missing_boards(self, lane: Int, cut: Cut) -> Layout {
   token = @tokens[lane]

@@ -132,7 +132,7 @@ pub fn State.apply(edit self, move: Move) -> Effect {
       for_goal = @totals.goal_interference(@list, move)
       is_made_now = plan.is_complete and before.shift > 0
       found = if is_made_now {
-        @list.split_in_place(plan, before.shift)
+        @list.split_in_place(plan, before.shift, @totals.foreseen(@list, plan))
       } else {
         sums.of_split(plan, @list.weights, before.shift)
       }

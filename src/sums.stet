@@ -65,12 +65,24 @@ pub simd fn of_lanes<n>(plan: Plan<n>, weights: [Weight], shift: Shift) -> [i128
 // squared weights, and the `bits` have every bit that's set in an old weight or a new one.
 pub data Interference {
   before: [i128; 4] = [0; 4],
-  after: [i128; 4] = [0; 4],
+  after: [i128; 3] = [0; 3],
   old_bits: Int = 0,
   new_bits: Int = 0,
   added_boards: Int = 0,
   canceled_boards: Int = 0,
   canceled: List<Board> = [],
+  is_before_known: Bool = false,
+}
+
+// What each lane's sum gains. A split keeps the total, so the last lane loses what the others gain.
+pub fn Interference.gains(self) -> [i128; 4] {
+  var gains = [i128(0); 4]
+  for k in 0..3 {
+    gains[k] = @after[k] - @before[k]
+    gains[3] -= gains[k]
+  }
+
+  gains
 }
 
 // The canceled boards are only listed if there are at most this many, which is more than fit a
@@ -123,11 +135,8 @@ pub fn Interference.add_batch(
 }
 
 simd fn Interference.add_mixed(edit self, edit batch: Batch<4>, filled: Filled, shift: Shift) {
-  var left: i128 = 0
-  for k in 0..4 {
-    sum = squared_sum(batch[k][..filled], shift)
-    @before[k] += sum
-    left += sum
+  if not @is_before_known {
+    for k in 0..4 { @before[k] += squared_sum(batch[k][..filled], shift) }
   }
 
   var zeros_before = 0, zeros_after = 0, empty_groups = 0, old_bits = 0, new_bits = 0
@@ -142,14 +151,10 @@ simd fn Interference.add_mixed(edit self, edit batch: Batch<4>, filled: Filled, 
     (batch[0][at], batch[1][at], batch[2][at], batch[3][at]) = (p, q, r, s)
   }
 
-  // A split keeps each group's chance, so the last lane has whatever the others don't.
   for k in 0..3 {
-    sum = squared_sum(batch[k][..filled], max(shift - 1, 0))
-    @after[k] += sum
-    left -= sum
+    @after[k] += squared_sum(batch[k][..filled], max(shift - 1, 0))
   }
 
-  @after[3] += left
   @old_bits |= old_bits
   @new_bits |= new_bits
   @added_boards += zeros_before - zeros_after

@@ -77,6 +77,15 @@ pub fn Totals.goal_interference(self, list: Branches, split: Move) -> Interferen
   sums.of_split(try @goal_plan<4>(list, split), list.weights, @shift)
 }
 
+// What's known of a split beforehand. If it acts on every board, its lanes' sums are their squares'
+// odds.
+pub fn Totals.foreseen(self, list: Branches, plan: Plan<4>) -> Interference {
+  if not plan.is_complete or 4 * plan.group_count() < list.weights.size { return Interference {} }
+  var found = Interference { is_before_known: true }
+  for k, token in plan.tokens { found.before[k] = @parts[token.trailing_zeros()] }
+  found
+}
+
 // The list may be from before the split or after it.
 pub fn Totals.follow_split(
   edit self,
@@ -87,8 +96,8 @@ pub fn Totals.follow_split(
   for_goal: Interference?,
 ) -> Effect {
   with_die = @odds_with_die(plan.tokens, found.before)
-  @add_gains(plan.tokens, split_gains(found))
-  if for_goal is some(meeting) { @add_goal_gains(move, plan.tokens, split_gains(meeting)) }
+  @add_gains(plan.tokens, found.gains())
+  if for_goal is some(meeting) { @add_goal_gains(move, plan.tokens, meeting.gains()) }
 
   // The lowest bit in use can only move by one place, since the inverse has to move it back.
   shift = @shift
@@ -108,12 +117,6 @@ pub fn Totals.follow_split(
     canceled: found.canceled,
     with_die,
   }
-}
-
-fn split_gains(found: Interference) -> [i128; 4] {
-  var gains = found.after
-  for k in 0..4 { gains[k] -= found.before[k] }
-  gains
 }
 
 // `rolled` has the part of each square's odds that the die would share out.
