@@ -3,7 +3,6 @@
 // Every board has the same number of tokens, so all the lines are the same length. They're written
 // a buffer at a time, from the last to the first, and each from right to left. So a field can be
 // written by a few wide stores, since whatever those spill to their left is written over next.
-import hint
 import ./board { Board, square_count }
 import ./branches { Branch, Branches, Shift, Weight }
 import ./odds { Chance }
@@ -112,7 +111,6 @@ fn middle(length: Int, chance: Str, chance_width: Int) -> Middle {
 }
 
 fn Format.middle_of(self, weight: Int) -> Middle {
-  hint.no_inline()
   amplitude = F64(weight).abs() / F64(@scale).sqrt()
   length = (amplitude * F64(bar_width)).round().to_int_clamped(1, bar_width)
   middle(weight.sign() * length, chance_of(weight, @scale).label(), @chance_width)
