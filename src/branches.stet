@@ -209,16 +209,19 @@ fn Branches.make_room<n>(edit self, move: Move, take plan: Plan<n>) -> Plan<n> {
   @plan<n>(move)
 }
 
-// Keeps the boards that agree with what was seen on a square, and gives them new weights.
-pub fn Branches.agreeing(
-  self,
-  square: Square,
-  has_token: Bool,
-  reduce: fn(Weight) -> Int,
-) -> Branches {
+// Keeps the boards that agree with what was seen on a square. Their weights are divided by `odd`,
+// and shifted left by `room`.
+pub fn Branches.agreeing(self, square: Square, has_token: Bool, odd: Int, room: Shift) -> Branches {
   kept = reshaping.agreeing(@layout, square, has_token)
   var weights = reshaping.carried(@layout, @weights, kept)
-  for edit weight in weights { weight = reduce(weight) }
+  if odd > 1 {
+    for edit weight in weights { weight /= odd }
+  }
+
+  if room > 0 {
+    for edit weight in weights { weight <<= room }
+  }
+
   Branches { layout: Frozen.of(kept), weights, version: @version + 1, tuned: @tuned }
 }
 

@@ -22,6 +22,7 @@ pub fn Turn.rewind(self, edit state: State) {
   }
 }
 
+// Reading the state can finish its pending change, so callers may edit it. They don't move it on.
 pub type Game { pub state: State, pub readonly turns: List<Turn>, pub readonly past: Past }
 
 pub fn Game.new(start: Board, take past: Past = Past.new()) -> Game {
@@ -29,7 +30,7 @@ pub fn Game.new(start: Board, take past: Past = Past.new()) -> Game {
 }
 
 pub fn Game.play(edit self, move: Move) -> ignorable Effect {
-  tested claim if fails {
+  claim if fails {
     @turns.size == old @turns.size and @state.branches() == (old @state).branches()
   }
 

@@ -113,7 +113,7 @@ pub data Effect {
 }
 
 pub fn State.apply(edit self, move: Move) -> Effect {
-  tested claim if fails {
+  claim if fails {
     @branches() == (old self).branches() and @scale() == (old self).scale()
   }
 
@@ -160,7 +160,7 @@ pub fn State.settle(edit self) {
     :swap(move, plan) => @list.swap(move, plan, @totals.count)
     :split(move, plan) => @list.split(move, plan, before.shift, @totals.count)
     :look(square, has_token, rescaling) => {
-      kept = @list.agreeing(square, has_token, weight => (weight / rescaling.odd) << rescaling.room)
+      kept = @list.agreeing(square, has_token, rescaling.odd, rescaling.room)
       @before_looks.push(Frozen.of(Snapshot { list: replace(edit @list, kept), totals: before }))
     }
   }
