@@ -6,6 +6,9 @@
   squares, and those boards are multiplied by 2.
 - **What overflows?** It's taken to mean the numbers. SPEC.md gives no limit on how many boards
   there may be, so there's none, and a game that outgrows the machine's memory ends.
+- **How literal is "a sorted list of bitboards"?** It's taken to allow packing. The boards are kept
+  in order with an integer weight each, but neighbors share their high squares, and a canceled board
+  may keep its place for a while, with a weight of 0 that's never counted or shown.
 
 ## Rules that must always hold
 1. The chances of all boards add up to exactly one.
@@ -18,7 +21,8 @@
 
 ## Other rules
 - Weights are kept in lowest terms. A move overflows if the scale would then be above 2^120.
-- A percentage is rounded to a tenth, but shows as `<0.1%` or `>99.9%` in place of a false 0% or 100%.
+- A percentage is rounded to a tenth, but shows as `<0.1%` or `>99.9%` in place of a false 0% or
+  100%.
 - The die's odds replace only the latest split, and are drawn only if they look different.
 - The grid runs from a1 to the farthest row and column that have come into play.
 - The boards are listed after each turn if there are at most 12.
@@ -31,4 +35,6 @@
 - Undoing a look and looking again draws afresh.
 - Any puzzle can be started at any time, `next` wraps around, and nothing is saved.
 - A refused line is reported on standard error and changes nothing, and the game goes on.
+- A script's answers may be written several at a time, but always before the game waits for more
+  input or reports a refused line.
 - Commands and squares can be in either case.

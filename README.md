@@ -49,25 +49,37 @@ That ends with:
 It exits with 1 if a line of a script was refused, and with 2 for a bad option, or if it can't read
 or write.
 
-With 262,144 boards, a turn takes 2 to 8 ms, including its odds. The loops that do that are in
-src/branches.stet and src/odds.stet.
+## Speed
+With 262,144 boards, a turn takes about a tenth of a millisecond, including its odds, and a whole
+game fits in 5 to 7 MB. It takes up to about a millisecond if the tokens have roamed so freely that
+the boards have no regularity. bench/load.py writes scripts to time it on.
+
+- The sorted list is stored as runs of boards with the same high squares, and runs share their low
+  ones (src/layout.stet). A move finds which boards meet once for each such pattern
+  (src/plans.stet), and then changes the weights in place (src/branches.stet).
+- The odds are updated from just the boards that a move acts on (src/totals.stet, src/sums.stet).
+- `why` reads a record of which boards there were at each split, and only rewinds the game if that
+  record has grown too large to keep (src/past.stet).
 
 ## What's proved
-- The squared weights always add up to the scale, so the chances add up to exactly one. The scale is
-  summed afresh after a split or a look, so this doesn't show that their weights are right.
-- A move that overflows leaves the boards, the scale and the list of turns as they were.
-- After a look, every board that's left agrees with what was seen, and none that agrees is lost.
-- The test for a certain goal passes just when every listed board meets the goal.
-- For one token's four weights, a split keeps their total chance, and a second split restores their
-  proportions. Finding which boards' weights go together is only tested.
+- A move that overflows leaves the boards, their weights, the scale and the number of turns as they
+  were. That it leaves the odds alone is only tested, and so is the code that reads the boards out.
+- For one token's four weights, a split keeps their total chance, and a second split restores them,
+  if they add up to an even number as they're stored. That they do in every split that isn't refused
+  is only tested, and so is finding which boards' weights go together.
 
 ## What's only tested
-Generated games are compared with a plain version of the rules, in src/plain.tests. That covers:
-- the weights after each move and look, that the list is sorted, and that canceled boards are gone
+Generated games are compared with plain versions, in src/plain.tests, src/plain_histories.tests and
+src/listing.tests. That covers:
+- that the squared weights add up to the scale, so that the chances add up to exactly one
+- the weights after each move, that the list is sorted, and that canceled boards are gone
+- that a look keeps just the boards that agree with what was seen
 - that a move followed by its inverse restores the state, right up to the point of overflow
 - that a move is refused only if it would overflow
-- each square's odds, the die's odds, and the histories and their sums
+- each square's odds, the die's odds, the goal's chance, and that it's certain just when every board
+  meets it
+- the histories and their sums, and the list of boards
 
 Other tests check that a look is random in the right proportions, that each puzzle's par is the
-fewest moves that solve it, and what's printed. Arithmetic and indexes that the compiler couldn't
-prove safe are checked as the program runs.
+fewest moves that solve it, and what's printed, including two whole games at 262,144 boards.
+Arithmetic and indexes that the compiler couldn't prove safe are checked as the program runs.
