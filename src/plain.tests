@@ -5,6 +5,10 @@ import ./moves { Move }
 
 pub fn has_token(position: u64, square: Int) -> Bool { (position >> square) & 1 == 1 }
 
+pub fn meets(position: u64, tokens: u64, empty: u64) -> Bool {
+  tokens & ~position == 0 and empty & position == 0
+}
+
 fn squares_in(set: u64) -> List<Int> {
   List.filled_by(64, square => square).filter(square => has_token(set, square))
 }
