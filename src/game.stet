@@ -30,16 +30,15 @@ pub fn Game.new(start: Board, take past: Past = Past.new()) -> Game {
 }
 
 pub fn Game.play(edit self, move: Move) -> ignorable Effect {
+  // A refused move changes nothing, though it may finish the turn before it.
   claim if fails {
-    @turns.size == old @turns.size and @state.branches() == (old @state).branches()
+    identical(self, Game { ..old self, state: (old @state).settled() })
   }
 
-  @past.record(@turns.size, edit @state, is_one_to_one: move.kind != :split)
-  effect = @state.apply(move) catch overflow {
-    @past.forget(@turns.size)
-    fail overflow
-  }
-
+  is_recorded = past.needs_census(@turns.size, is_one_to_one: move.kind != :split)
+  taken = if is_recorded { some(@state.census()) } else { none }
+  effect = @state.apply(move)
+  if take taken is some((census, version)) { @past.record(@turns.size, census, version) }
   @turns.push(Turn { action: :moved(move), factor: effect.factor })
   effect
 }
@@ -58,7 +57,8 @@ pub fn Game.look(edit self, square: Square, edit rng: random.Rng) -> Bool {
   saw_token = token.happens(edit rng)
   chance = if saw_token { token } else { Chance { ..token, part: token.whole - token.part } }
   look = Look { square, saw_token, chance }
-  @past.record(@turns.size, edit @state, is_one_to_one: false)
+  (census, version) = @state.census()
+  @past.record(@turns.size, census, version)
   factor = @state.keep_agreeing(square, saw_token)
   @turns.push(Turn { action: :looked(look), factor })
   saw_token

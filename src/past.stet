@@ -28,11 +28,13 @@ pub type Past {
 
 pub fn Past.new(budget: Int = least_budget) -> Past { Past { budget } }
 
-// Records the state that followed `turn_count` turns, if that's needed for the next one.
-pub fn Past.record(edit self, turn_count: Int, edit state: State, is_one_to_one: Bool) {
-  if is_one_to_one and (turn_count + 1) % turns_between_censuses != 0 { return }
+// Whether the state that followed `turn_count` turns has to be recorded, for the next one.
+pub fn needs_census(turn_count: Int, is_one_to_one: Bool) -> Bool {
+  not is_one_to_one or (turn_count + 1) % turns_between_censuses == 0
+}
 
-  (census, layout_version) = state.census()
+// Records the state that followed `turn_count` turns.
+pub fn Past.record(edit self, turn_count: Int, take census: Census, layout_version: Int) {
   is_counted = @entries.last()?.layout_version == layout_version
   bytes = census.bytes() + (if is_counted { 0 } else { census.layout.bytes() })
   @budget = max(@budget, budget_per_board * census.layout.size)
@@ -46,7 +48,7 @@ pub fn Past.record(edit self, turn_count: Int, edit state: State, is_one_to_one:
   }
 }
 
-// Forgets a turn that was undone or refused, which leaves `turn_count` of them.
+// Forgets a turn that was undone, which leaves `turn_count` of them.
 pub fn Past.forget(edit self, turn_count: Int) {
   if @entries.last()?.turn_count == turn_count and @entries.pop_back() is some(entry) {
     @bytes -= entry.bytes

@@ -81,9 +81,16 @@ pub fn State.census(edit self) -> (Census, Int) {
 // The boards in order, with weights that have no common factor.
 pub fn State.branches(self) -> List<Branch> {
   if @pending is none { return @list.unpacked(@totals.shift) }
+  @settled().list.unpacked(@totals.shift)
+}
+
+// The same state, with no change pending.
+pub fn State.settled(self) -> State {
+  claim identical(result.totals, @totals) and result.is_settled()
+
   var settled = copy self
   settled.settle()
-  settled.list.unpacked(@totals.shift)
+  settled
 }
 
 // Writes a line for each board, each after a line break.
@@ -113,9 +120,7 @@ pub data Effect {
 }
 
 pub fn State.apply(edit self, move: Move) -> Effect {
-  claim if fails {
-    @branches() == (old self).branches() and @scale() == (old self).scale()
-  }
+  claim if fails { identical(self, (old self).settled()) }
 
   @settle()
   before = @totals
