@@ -111,17 +111,21 @@ inline fn Branches.step_unpacked<n>(
   change: fn([Weight; n]) -> [Weight; n],
 ) {
   var arrivals = [List<Branch>(); n]
-  plan.each_group((places, rest) => {
-    var group: [Weight; n] = [0; n]
-    for k in 0..n { group[k] = @weights.get(places[k]) else 0 }
-    for k, weight in change(group) {
-      if places[k] >= 0 {
-        @weights[places[k]] = weight
-      } else if weight != 0 {
-        arrivals[k].push(Branch { board: rest | plan.tokens[k], weight })
+  for family in plan.families {
+    block = plan.blocks[family.block]
+    for at in block.from..block.to {
+      var places = [0; n], group: [Weight; n] = [0; n]
+      for k in 0..n { places[k] = family.starts[k] + plan.groups[at][k] }
+      for k in 0..n { group[k] = @weights.get(places[k]) else 0 }
+      for k, weight in change(group) {
+        if places[k] >= 0 {
+          @weights[places[k]] = weight
+        } else if weight != 0 {
+          arrivals[k].push(Branch { board: family.rest | plan.rests[at] | plan.tokens[k], weight })
+        }
       }
     }
-  })
+  }
 
   (next, weights) = reshaping.with_arrivals(@layout, @weights, arrivals, count)
   @weights = weights

@@ -168,6 +168,11 @@ pub fn Layout.lows(self, pattern: Int) -> [Board] {
   if pattern == missing { @highs[..0] } else { @patterns[pattern] }
 }
 
+pub proof fn Layout.has_pattern(self, pattern: Int) {
+  lows = lows_of(@patterns, pattern)
+  claim is_pattern(lows, @cut) and rises(lows) and every low in lows { is_low(low, @cut) }
+}
+
 // Visits the boards in order, each with its place in the list.
 pub inline fn Layout.each_board(self, visit: fn(Int, Board)) {
   for number, run in @runs {

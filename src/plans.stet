@@ -4,10 +4,17 @@
 // can lead to equal boards. Taking the token off keeps boards in order, so groups are found by
 // dealing the sorted list into a lane for each square, and merging the lanes. That's done once for
 // the runs' high squares, and then once for each set of patterns that meet.
+part lanes, proofs/blocks, proofs/lanes, proofs/plans
+
 import masks
 import ./board { Board }
+import ./focus { Focus }
 import ./goals { Goal }
-import ./layout { Builder, Cut, Layout, Place, low_mask, missing }
+import ./layout {
+  Builder, Cut, Layout, Place, high_of, is_high, is_low, is_pattern, joined, low_mask, low_of,
+  lows_of, missing,
+}
+import ./order { place_of, rises }
 
 // Runs that meet. `starts` has each lane's run, and `rest` is their high squares without the token.
 pub data Family<n> { starts: [Place; n], rest: Board, block: Size }
@@ -27,212 +34,392 @@ pub type Plan<n> {
   pub readonly groups: List<[Place; n]> = [],
   pub readonly rests: List<Board> = [],
   pub readonly is_complete: Bool = true,
+  pub readonly scope: ProofOnly<Scope>,
 }
+  claim rises(@scope.boards) and are_tokens(@tokens, @scope.focus) and @groups.size == @rests.size
+  claim @is_sound()
+
+// What a plan was made for.
+pub spec data Scope { boards: List<Board>, cut: Cut, focus: Focus }
+
+pub spec fn are_tokens(tokens: [Board], focus: Focus) -> Bool {
+  rises(tokens) and every token in tokens { focus.has_token(token) }
+}
+
+// The rests of all the plan's groups, in the order that they're visited.
+pub spec fn Plan.keys(self) -> [Board] { @keys_before(@families.size) }
+
+// How many groups come before a family's.
+pub spec fn Plan.first(self, number: Int) -> Int { @keys_before(number).size }
+
+pub spec fn Plan.keys_before(self, number: Int) -> [Board] {
+  opaque
+
+  decreases number
+
+  if not (0 < number <= @families.size) { return [] }
+  @keys_before(number - 1)
+    + joined(@families[number - 1].rest, @rests_in(@families[number - 1].block))
+}
+
+// Where a group's board is in the list, or -1.
+pub spec fn Plan.place(self, group: Int, lane: Int) -> Int {
+  if 0 <= group < @keys().size and 0 <= lane < n {
+    place_of(@scope.boards, @keys()[group] | @tokens[lane])
+  } else {
+    -1
+  }
+}
+
+// The set's squares, from the lowest up, each as a board with just that token.
+pub spec fn token_of(squares: Board, lane: Int) -> Board {
+  match lane {
+    0 => lowest(squares)
+    1 => lowest(others(squares))
+    2 => lowest(others(others(squares)))
+    else => lowest(others(others(others(squares))))
+  }
+}
+
+pub fn lowest(squares: Board) -> Board { squares ^ others(squares) }
+
+pub fn others(squares: Board) -> Board { squares & (squares -% 1) }
 
 // Groups the boards that meet the condition and have exactly one token on these n squares.
 pub fn of_move<n>(listed: Layout, squares: Board, condition: Goal) -> Plan<n> {
   require squares.count_ones() == n, squares & (condition.tokens | condition.empty) == 0
+  claim result.scope
+    == Scope { boards: listed.boards, cut: listed.cut, focus: Focus { squares, condition } }
+  claim every lane in 0..n { result.tokens[lane] == token_of(squares, lane) }
 
-  var tokens = [u64(0); n]
-  for lane, square in board.squares(squares) { tokens[lane] = board.only(square) }
-  grouped(listed, tokens, squares, condition)
+  var tokens = [u64(0); n], remaining = squares
+  for lane in 0..n {
+    (tokens[lane], remaining) = (lowest(remaining), others(remaining))
+  }
+
+  grouped(listed, tokens, Focus { squares, condition })
 }
 
 // Makes a group of each board that meets the condition.
 pub fn of_boards(listed: Layout, condition: Goal) -> Plan<1> {
-  grouped(listed, [u64(0); 1], 0, condition)
+  claim result.scope
+    == Scope { boards: listed.boards, cut: listed.cut, focus: Focus { squares: 0, condition } }
+  claim result.tokens[0] == 0
+
+  grouped(listed, [u64(0); 1], Focus { squares: 0, condition })
 }
 
-simd fn grouped<n>(listed: Layout, tokens: [Board; n], squares: Board, condition: Goal) -> Plan<n> {
-  var plan = Plan<n> { tokens }
-  if condition.tokens & condition.empty != 0 { return plan }
+simd fn grouped<n>(listed: Layout, tokens: [Board; n], focus: Focus) -> Plan<n> {
+  proved require are_tokens(tokens, focus) and (n == 1 or focus.squares != 0)
+  claim result.scope == Scope { boards: listed.boards, cut: listed.cut, focus }
+    and result.tokens == tokens
 
-  low = low_mask(listed.cut)
-  tested = squares | condition.tokens | condition.empty
-  var run_lanes = Lanes<n>.new(), low_lanes = Lanes<n>.new()
-  for k in 0..n {
-    run_lanes.deal(k, listed.highs, tested & ~low, (tokens[k] | condition.tokens) & ~low, squares)
+  spec scope = Scope { boards: listed.boards, cut: listed.cut, focus }
+  if focus.condition.tokens & focus.condition.empty != 0 {
+    return Plan<n> { tokens, scope: proof_only(scope) }
   }
 
+  var lanes = [Lane {}; n], families = List<Family<n>>(), found = Blocks<n> {}
   var known = Memo<n>.new(listed.patterns.size)
-  run_lanes.merge((rest, numbers) => {
-    var patterns = [missing; n], starts: [Place; n] = [missing; n]
-    for k in 0..n {
-      if numbers[k] != missing {
-        run = listed.runs[numbers[k]]
-        (patterns[k], starts[k]) = (run.pattern, run.start)
-      }
+  runs = meeting_runs(listed, tokens, focus, edit lanes)
+  for number, rest in runs.rests {
+    invariant found.are_sound(listed, tokens, focus)
+    invariant every patterns, block in known.all {
+      found.has(patterns, block, listed, tokens, focus)
     }
 
-    block = known.get(patterns, () => {
-      for k in 0..n {
-        lows = listed.lows(patterns[k])
-        low_lanes.deal(k, lows, tested & low, (tokens[k] | condition.tokens) & low, squares)
-      }
+    invariant every family in families { found.has_family(family, listed, tokens, focus) }
+    invariant families_rise(families)
+    invariant every family in families {
+      number == runs.rests.size or family.rest < runs.rests[number]
+    }
 
-      plan.add_block(low_lanes)
-    })
+    invariant every at in 0..number {
+      is_barren(patterns_at(listed, runs.rests[at], tokens), listed, tokens, focus)
+        or any family in families { family.rest == runs.rests[at] }
+    }
 
-    if block != missing { plan.families.push(Family { starts, rest, block }) }
-  })
+    (patterns, starts) = look_up(listed, runs.places[number])
+    prove every k in 0..n {
+      patterns[k] == patterns_at(listed, rest, tokens)[k]
+        and starts[k] == start_at(listed, rest | high_of(tokens[k], listed.cut))
+    }
 
-  plan
+    prove patterns == patterns_at(listed, rest, tokens)
+    block = known.get(patterns)
+      else known.put(patterns, found.add(listed, patterns, tokens, focus, edit lanes))
+
+    if block != missing { families.push(Family { starts, rest, block }) }
+  }
+
+  proof found.make_plan(families, runs, listed, tokens, focus)
+  Blocks { blocks, all, is_complete, .. } = take found
+  Plan {
+    tokens,
+    families,
+    blocks,
+    groups: take all.places,
+    rests: take all.rests,
+    is_complete,
+    scope: proof_only(scope),
+  }
 }
 
-// Returns the block's number, or `missing` if it has no groups.
-inline fn Plan.add_block(edit self, lanes: Lanes<n>) -> Int {
-  from = @groups.size
-  lanes.merge((rest, places) => {
-    @groups.push(places)
-    @rests.push(rest)
-  })
+// Groups the runs by their high squares.
+inline fn meeting_runs<n>(
+  listed: Layout,
+  tokens: [Board; n],
+  focus: Focus,
+  edit lanes: [Lane; n],
+) -> Groups<n> {
+  proved require can_deal(tokens, focus)
+  claim result.are_of_runs(listed, tokens, focus)
 
-  size = @groups.size - from
-  if size == 0 { return missing }
-  is_complete = lanes.places.all(dealt => dealt.size == size)
+  high = ~low_mask(listed.cut)
+  proof listed.runs_rise()
+  for k in 0..n {
+    invariant every j in 0..k {
+      lanes[j].is_dealt(listed.highs, focus.on(high), tokens[j] & high)
+    }
+
+    lanes[k].deal(listed.highs, focus.on(high), tokens[k] & high)
+  }
+
+  var runs = Groups<n> {}
+  _ = runs.merge(lanes)
+  proof merged_runs(runs, lanes, listed, tokens, focus)
+  runs
+}
+
+// The patterns and starts of some runs, which may be `missing`.
+inline fn look_up<n>(listed: Layout, numbers: [Place; n]) -> ([Int; n], [Place; n]) {
+  claim every k in 0..n {
+    if numbers[k] == missing {
+      result.0[k] == missing and result.1[k] == missing
+    } else {
+      0 <= numbers[k] < listed.runs.size
+        and result.0[k] == listed.runs[numbers[k]].pattern
+        and result.1[k] == listed.runs[numbers[k]].start
+    }
+  }
+
+  var patterns = [missing; n], starts: [Place; n] = [missing; n]
+  for k in 0..n {
+    if numbers[k] != missing {
+      run = listed.runs[numbers[k]]
+      (patterns[k], starts[k]) = (run.pattern, run.start)
+    }
+  }
+
+  (patterns, starts)
+}
+
+// A plan's blocks so far. `sets` has the patterns that each is for.
+data Blocks<n> {
+  blocks: List<Block> = [],
+  all: Groups<n> = Groups {},
+  is_complete: Bool = true,
+  sets: ProofOnly<List<[Int; n]>> = proof_only([]),
+}
+
+// Groups some patterns' boards. Returns the block's number, or `missing` if it has no groups.
+inline fn Blocks.add(
+  edit self,
+  listed: Layout,
+  patterns: [Int; n],
+  tokens: [Board; n],
+  focus: Focus,
+  edit lanes: [Lane; n],
+) -> Int {
+  proved require can_deal(tokens, focus) and @are_sound(listed, tokens, focus)
+  claim @are_sound(listed, tokens, focus) and @has(patterns, result, listed, tokens, focus)
+  claim @sets.size >= old @sets.size and every at, set in old @sets { @sets[at] == set }
+
+  low = low_mask(listed.cut)
+  for k in 0..n {
+    invariant every j in 0..k {
+      lanes[j].is_dealt(lows_of(listed.patterns, patterns[j]), focus.on(low), tokens[j] & low)
+    }
+
+    proof listed.has_pattern(patterns[k])
+    lanes[k].deal(listed.lows(patterns[k]), focus.on(low), tokens[k] & low)
+  }
+
+  from = @all.rests.size
+  is_complete = @all.merge(lanes)
+  to = @all.rests.size
+  proof merged_patterns(
+    @all.places[from..],
+    @all.rests[from..],
+    lanes,
+    patterns,
+    listed,
+    tokens,
+    focus,
+  )
+  if to == from { return missing }
+
   if not is_complete { @is_complete = false }
-  @blocks.push(Block { from, to: @groups.size, is_wide: is_complete and are_wide(@groups[from..]) })
+  block = Block { from, to, is_wide: is_complete and are_wide(@all.places[from..]) }
+  @blocks.push(block)
+  @sets = proof_only(@sets + [patterns])
+  proof @one_more_block(old self, listed, tokens, focus)
   @blocks.size - 1
 }
 
 // Places only rise along a lane, so it's enough to look at each vector's two ends.
 inline fn are_wide<n>(groups: [[Place; n]]) -> Bool {
+  proved require places_rise(groups)
+  claim if result { is_wide(groups) }
+
   if groups.size % width != 0 { return false }
-  for at in 0..groups.size by width {
+  for vector in 0..groups.size / width {
+    invariant every at in 0..width * vector { is_in_step(groups, at) }
+
+    at = width * vector
     for k in 0..n {
+      invariant every j in 0..k { groups[at + width - 1][j] == groups[at][j] + width - 1 }
+
       if groups[at + width - 1][k] != groups[at][k] + width - 1 { return false }
     }
+
+    proof in_step_by_ends(groups, at)
   }
 
   true
 }
 
+// Each lane's places come `width` at a time, side by side.
+pub spec fn is_wide<n>(groups: [[Place; n]]) -> Bool {
+  opaque
+
+  groups.size % width == 0 and every at in 0..groups.size { is_in_step(groups, at) }
+}
+
+pub spec fn is_in_step<n>(groups: [[Place; n]], at: Int) -> Bool {
+  0 <= at < groups.size
+    and every k in 0..n { groups[at][k] == groups[at - at % width][k] + at % width }
+}
+
 pub fn Plan.group_count(self) -> Int {
-  @families.sum(family => @blocks[family.block].to - @blocks[family.block].from)
+  claim result == @keys().size
+
+  var count = 0
+  for number, family in @families {
+    invariant count == @first(number)
+
+    proof @family_is(number)
+    count += @blocks[family.block].to - @blocks[family.block].from
+  }
+
+  count
 }
 
 // The boards that a group lacks in this lane.
 pub fn Plan.missing_boards(self, lane: Int, cut: Cut) -> Layout {
+  require 0 <= lane < n
+  proved require cut == @scope.cut
+  claim result.cut == cut
+  claim every position in result.boards {
+    position & @scope.focus.squares == @tokens[lane] and not @scope.boards.has(position)
+  }
+
   token = @tokens[lane]
-  var builder = Builder.new(cut)
-  patterns = @blocks.map(block => {
-    var lows = List<Board>()
-    for at in block.from..block.to {
-      if @groups[at][lane] == missing { lows.push(@rests[at] | (token & low_mask(cut))) }
+  spec focus = @scope.focus
+  var builder = Builder.new(cut), patterns = List<Int>()
+  for number in 0..@blocks.size {
+    invariant builder.layout.cut == cut
+      and builder.layout.boards == []
+      and builder.layout.highs == []
+    invariant patterns.size == number
+    invariant every block, pattern in patterns {
+      builder.layout.is_pattern_number(pattern) and @lacks(block, lane, builder.lows(pattern))
     }
 
-    builder.pattern(lows)
-  })
+    patterns.push(builder.pattern(@missing_lows(number, lane, cut)))
+  }
 
-  for family in @families {
+  spec known = builder.layout.patterns
+  for number, family in @families {
+    invariant builder.layout.cut == cut and builder.layout.patterns == known
+    invariant every earlier in builder.layout.highs {
+      number == @families.size or earlier < @families[number].rest | high_of(token, cut)
+    }
+
+    invariant every position in builder.layout.boards {
+      position & focus.squares == token and not @scope.boards.has(position)
+    }
+
+    proof @family_is(number)
+    proof @family_lacks(number, lane, builder.lows(patterns[family.block]))
     builder.add_run(family.rest | (token & ~low_mask(cut)), patterns[family.block])
   }
 
   builder.finish()
 }
 
-// Visits each group with its boards' places in the whole list, which are negative for missing ones,
-// and with the squares that they share.
-pub inline fn Plan.each_group(self, visit: fn([Int; n], Board)) {
-  for family in @families {
-    block = @blocks[family.block]
-    for at in block.from..block.to {
-      var places = [0; n]
-      for k in 0..n { places[k] = family.starts[k] + @groups[at][k] }
-      visit(places, family.rest | @rests[at])
-    }
-  }
-}
+inline fn Plan.missing_lows(self, number: Int, lane: Int, cut: Cut) -> List<Board> {
+  require 0 <= lane < n, 0 <= number < @blocks.size
+  proved require cut == @scope.cut
+  claim is_pattern(result, cut) and @lacks(number, lane, result)
 
-// Each lane's rests are followed by an end mark.
-type Lanes<n> { rests: [List<Board>; n], places: [List<Place>; n] }
-
-// No rest is this full when there are lanes to merge, since the move's squares are empty there.
-const end_of_lane: Board = u64.max_value()
-
-fn Lanes.new() -> Lanes<n> {
-  Lanes { rests: [List<Board>(); n], places: [List<Place>(); n] }
-}
-
-// Fills a lane with the keys whose `tested` squares are as `wanted`, and takes the token off them.
-inline fn Lanes.deal(
-  edit self,
-  lane: Int,
-  keys: [Board],
-  tested: Board,
-  wanted: Board,
-  squares: Board,
-) {
-  edit rests = @rests[lane]
-  edit places = @places[lane]
-  rests.clear()
-  places.clear()
-  for from in 0..keys.size by 64 {
-    chunk = keys[from..].first_items(64)
-    var found: u64 = 0
-    if chunk.size == 64 {
-      found = masks.bitmask_x64(at => chunk[at] & tested == wanted)
-    } else {
-      for at, key in chunk {
-        found |= if key & tested == wanted { u64(1) << at } else { 0 }
-      }
+  block = @blocks[number]
+  token = @tokens[lane] & low_mask(cut)
+  var lows = List<Board>()
+  proof @block_is(number)
+  for at in block.from..block.to {
+    invariant rises(lows) and @lacks(number, lane, lows)
+    invariant every low in lows {
+      is_low(low, cut) and (at == block.to or low < @rests[at] | token)
     }
 
-    board.each_square(found, at => {
-      rests.push(chunk[at] & ~squares)
-      places.push(from + at)
-    })
+    proof if at + 1 < block.to { @scope.focus.keeps_order(@rests[at], @rests[at + 1], token) }
+    if @groups[at][lane] == missing { lows.push(@rests[at] | token) }
   }
 
-  rests.push(end_of_lane)
-}
-
-// Visits each rest that's in some lane, in order, with its place in each.
-inline fn Lanes.merge(self, visit: fn(Board, [Place; n])) {
-  size = @places[0].size
-  var are_alike = true
-  for k in 1..n { are_alike = are_alike and @rests[k] == @rests[0] }
-
-  if are_alike {
-    for at, rest in @rests[0][..size] {
-      var places: [Place; n] = [0; n]
-      for k in 0..n { places[k] = @places[k][at] }
-      visit(rest, places)
-    }
-
-    return
-  }
-
-  var next = [0; n]
-  loop {
-    var rest = end_of_lane, places: [Place; n] = [0; n]
-    for k in 0..n { rest = min(rest, @rests[k][next[k]]) }
-    if rest == end_of_lane { return }
-
-    for k in 0..n {
-      is_here = @rests[k][next[k]] == rest
-      place = @places[k].get(next[k]) else missing
-      places[k] = if is_here { place } else { missing }
-      next[k] += Int(is_here)
-    }
-
-    visit(rest, places)
-  }
+  lows
 }
 
 // Remembers a number for each set of patterns, some of which may be `missing`. A pattern usually
 // meets the same others each time, so `latest` has the last set that each was the highest of.
-pub type Memo<n> { latest: List<([Int; n], Int)>, all: Map<[Int; n], Int> }
+pub type Memo<n> { latest: List<([Int; n], Int)?>, pub readonly all: Map<[Int; n], Int> }
+  claim every entry in @latest {
+    if entry is some((patterns, number)) { @all.get(patterns) == number }
+  }
 
 pub fn Memo.new(pattern_count: Int) -> Memo<n> {
-  Memo { latest: List.filled(pattern_count, ([missing; n], 0)), all: Map() }
+  claim result.all.size == 0
+
+  Memo { latest: List.filled(pattern_count, none), all: Map() }
 }
 
-pub inline fn Memo.get(edit self, patterns: [Int; n], make: fn() -> Int) -> Int {
-  var highest = missing, differences = 0
+pub inline fn Memo.get(edit self, patterns: [Int; n]) -> Int? {
+  claim identical(@all, old @all) and result == @all.get(patterns)
+
+  var highest = missing
   for k in 0..n { highest = max(highest, patterns[k]) }
-  edit latest = @latest[highest]
-  for k in 0..n { differences |= latest.0[k] ^ patterns[k] }
-  if differences != 0 { latest = (patterns, @all.get_or_insert_by(patterns, make)) }
-  latest.1
+  if @latest[highest] is some((known, number)) and are_equal(known, patterns) { return number }
+  number = try @all.get(patterns)
+  @latest[highest] = (patterns, number)
+  number
+}
+
+// Returns the number.
+pub fn Memo.put(edit self, patterns: [Int; n], number: Int) -> Int {
+  proved require not @all.has(patterns)
+  claim result == number
+  claim every key, value in @all {
+    if key == patterns { value == number } else { (old @all).get(key) == value }
+  }
+
+  @all[patterns] = number
+  number
+}
+
+inline fn are_equal<n>(a: [Int; n], b: [Int; n]) -> Bool {
+  claim result == (a == b)
+
+  var differences = 0
+  for k in 0..n { differences |= a[k] ^ b[k] }
+  differences == 0
 }

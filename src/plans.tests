@@ -1,5 +1,18 @@
 import ./samples { MoveSeed, boards_in, boards_of }
 
+// Visits each group with its boards' places in the whole list, which are negative for missing ones,
+// and with the squares that they share.
+fn Plan.each_group(self, visit: fn([Int; n], Board)) {
+  for family in @families {
+    block = @blocks[family.block]
+    for at in block.from..block.to {
+      var places = [0; n]
+      for k in 0..n { places[k] = family.starts[k] + @groups[at][k] }
+      visit(places, family.rest | @rests[at])
+    }
+  }
+}
+
 fn check_plan<n>(boards: [Board], cut: Cut, seed: MoveSeed) {
   move = seed.move()
   plan = of_move<n>(Layout.of(boards, cut), move.squares, Goal { tokens: move.condition })

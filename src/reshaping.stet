@@ -21,7 +21,8 @@ fn union(left: Layout, right: Layout) -> Layout {
     high = min(left.highs.get(i) else u64.max_value(), right.highs.get(j) else u64.max_value())
     a = if left.highs.get(i) == high { left.runs[i].pattern } else { missing }
     b = if right.highs.get(j) == high { right.runs[j].pattern } else { missing }
-    pattern = known.get([a, b], () => builder.pattern(merged(left.lows(a), right.lows(b))))
+    pattern =
+      known.get([a, b]) else known.put([a, b], builder.pattern(merged(left.lows(a), right.lows(b))))
     builder.add_run(high, pattern)
     i += Int(a != missing)
     j += Int(b != missing)
@@ -53,14 +54,12 @@ pub fn agreeing(listed: Layout, square: Square, has_token: Bool) -> Layout {
   for number, run in listed.runs {
     high = listed.highs[number]
     if not is_low and board.has(high, square) != has_token { continue }
-    pattern = known.get(
-      [run.pattern],
-      () => builder.pattern(
-        listed.patterns[run.pattern].filter(
-          low => not is_low or board.has(low, square) == has_token
-        )
-      ),
-    )
+    pattern = known.get([run.pattern]) else {
+      lows = listed.patterns[run.pattern].filter(
+        low => not is_low or board.has(low, square) == has_token
+      )
+      known.put([run.pattern], builder.pattern(lows))
+    }
 
     builder.add_run(high, pattern)
   }
@@ -152,11 +151,11 @@ pub fn carried(from: Layout, weights: [Weight], to: Layout) -> List<Weight> {
     source = from.runs[next]
     old_lows = from.patterns[source.pattern]
     new_lows = to.patterns[run.pattern]
-    route = known.get([source.pattern, run.pattern], () => {
+    route = known.get([source.pattern, run.pattern]) else {
       add_shared_spans(old_lows, new_lows, edit spans)
       route_ends.push(spans.size)
-      route_ends.size - 1
-    })
+      known.put([source.pattern, run.pattern], route_ends.size - 1)
+    }
 
     for span in spans[route_ends[route - 1]..route_ends[route]] {
       old_weights = weights[source.start + span.from..][..span.size]

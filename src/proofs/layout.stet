@@ -1,3 +1,4 @@
+// Why runs and patterns make up a sorted list.
 part of layout
 
 // The halves of a board.
