@@ -20,6 +20,11 @@ pub spec fn Focus.picks(self, position: Board, token: Board) -> Bool {
 
 pub spec fn Focus.has_token(self, token: Board) -> Bool { token & ~@squares == 0 }
 
+// Its groups are some of the other's.
+pub spec fn Focus.is_within(self, other: Focus) -> Bool {
+  @squares == other.squares and @condition.also(other.condition) == @condition
+}
+
 // What this asks of a board's high squares, or of its low ones.
 pub fn Focus.on(self, half: Board) -> Focus { Focus { ..self, condition: @condition.on(half) } }
 

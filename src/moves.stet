@@ -1,5 +1,6 @@
 // The three kinds of move, and how they're written. Each move is its own inverse.
 import ./board { Board }
+import ./focus { Focus }
 import ./goals { Goal }
 
 pub table Kind | square_count: Int | usage: Str {
@@ -34,6 +35,14 @@ pub inline fn Move.acts_on(self, position: Board) -> Bool {
 
 // The condition, as a test of a board.
 pub fn Move.needs(self) -> Goal { Goal { tokens: @condition } }
+
+// The move's groups.
+pub fn Move.focus(self) -> Focus { Focus { squares: @squares, condition: @needs() } }
+
+// Those of its groups that meet a goal on every other square.
+pub fn Move.focus_on(self, goal: Goal) -> Focus {
+  Focus { squares: @squares, condition: goal.on(~@squares).also(@needs()) }
+}
 
 // Reads the words after the move's kind, as in "a1 b2 if c3".
 pub fn parse(kind: Kind, words: [Str]) -> Move {

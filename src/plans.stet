@@ -87,7 +87,7 @@ pub fn others(squares: Board) -> Board { squares & (squares -% 1) }
 
 // Groups the boards that meet the condition and have exactly one token on these n squares.
 pub fn of_move<n>(listed: Layout, squares: Board, condition: Goal) -> Plan<n> {
-  require squares.count_ones() == n, squares & (condition.tokens | condition.empty) == 0
+  require n <= 4, squares.count_ones() == n, squares & (condition.tokens | condition.empty) == 0
   claim result.scope
     == Scope { boards: listed.boards, cut: listed.cut, focus: Focus { squares, condition } }
   claim every lane in 0..n { result.tokens[lane] == token_of(squares, lane) }

@@ -1,0 +1,182 @@
+// The rules of the game, for claims to use. None of this is built into the program.
+//
+// A model has a weight for every one of the 2^64 boards, so it has no list to keep in order and
+// nothing to merge. A board that has canceled, or was never reached, has a weight of 0.
+part proofs/model
+
+import ./board { Board, Square }
+import ./branches { Weight }
+import ./focus { Focus }
+import ./goals { Goal }
+import ./moves { Move }
+import ./order { place_of, rises }
+import ./plans { token_of }
+
+pub spec fn all_boards() -> [Board] {
+  opaque
+
+  claim result.size == 1 << 64
+  claim every at in 0..result.size { result[at] == at }
+
+  range_list(0, 1 << 64).map(number => u64.wrap(number))
+}
+
+// The weights are as they're stored, which is in lowest terms times a power of two.
+pub spec type Model { weights: List<Int> }
+  claim @weights.size == all_boards().size
+
+pub spec fn Model.weight(self, position: Board) -> Int { @weights[Int(position)] }
+
+// What a list of boards and their weights stand for.
+pub spec fn Model.of(boards: [Board], weights: [Weight]) -> Model {
+  opaque
+
+  claim every position: Board {
+    result.weight(position) == weight_at(weights, place_of(boards, position))
+  }
+
+  Model { weights: all_boards().map(position => weight_at(weights, place_of(boards, position))) }
+}
+
+pub spec fn weight_at(weights: [Weight], place: Int) -> Int {
+  if 0 <= place < weights.size { weights[place] } else { 0 }
+}
+
+pub spec fn Model.after(self, move: Move) -> Model {
+  opaque
+
+  claim every position: Board { result.weight(position) == @weight_after(move, position) }
+
+  Model { weights: all_boards().map(position => @weight_after(move, position)) }
+}
+
+// A split sends a token to each other square with its weight, and keeps it with the opposite one.
+// Halving that stands in for doubling every board that the split misses.
+pub spec fn Model.weight_after(self, move: Move, position: Board) -> Int {
+  opaque
+
+  if not move.acts_on(position) { return @weight(position) }
+  match move.kind {
+    :sign => -@weight(position)
+    :swap => @weight(position ^ move.squares)
+    :split => (@group_total(move, position & ~move.squares) >> 1) - @weight(position)
+  }
+}
+
+// The weights of the four boards that have this rest, and one token on a split's squares.
+pub spec fn Model.group_total(self, split: Move, rest: Board) -> Int {
+  @weight(rest | token_of(split.squares, 0))
+    + @weight(rest | token_of(split.squares, 1))
+    + @weight(rest | token_of(split.squares, 2))
+    + @weight(rest | token_of(split.squares, 3))
+}
+
+// A split overflows if one of its halves wouldn't be whole.
+pub spec fn Model.allows(self, move: Move) -> Bool {
+  opaque
+
+  move.kind != :split or every rest: Board {
+    if move.focus().is_rest(rest) { @group_total(move, rest) % 2 == 0 }
+  }
+}
+
+// What a board adds to a total: its weight squared, 1 if it has a weight, or 1 if that isn't a
+// multiple of some power of two.
+pub spec type Measure = squared | present | not_multiple(twos: Int)
+
+pub spec fn Measure.of(self, weight: Int) -> Int {
+  opaque
+
+  claim result >= 0 and (weight != 0 or result == 0)
+
+  match self {
+    :squared => weight * weight
+    :present => Int(weight != 0)
+    :not_multiple(twos) => Int(not is_multiple(weight, twos))
+  }
+}
+
+pub spec fn is_multiple(weight: Int, twos: Int) -> Bool {
+  opaque
+
+  twos <= 0 or weight % (1 << twos) == 0
+}
+
+// Every board meets this.
+pub const anything = Goal { tokens: 0 }
+
+// Adds up the boards that meet a goal.
+pub spec fn Model.total(self, goal: Goal, measure: Measure) -> Int {
+  opaque
+
+  claim result >= 0
+
+  all_boards().sum(position => @share(goal, measure, position))
+}
+
+pub spec fn Model.share(self, goal: Goal, measure: Measure, position: Board) -> Int {
+  if goal.is_met_by(position) { measure.of(@weight(position)) } else { 0 }
+}
+
+// Adds up the board that has this token in each group.
+pub spec fn Model.lane_total(self, focus: Focus, token: Board, measure: Measure) -> Int {
+  opaque
+
+  claim result >= 0
+
+  all_boards().sum(rest => @lane_share(focus, token, measure, rest))
+}
+
+pub spec fn Model.lane_share(
+  self,
+  focus: Focus,
+  token: Board,
+  measure: Measure,
+  rest: Board,
+) -> Int {
+  if focus.is_rest(rest) { measure.of(@weight(rest | token)) } else { 0 }
+}
+
+// A move followed by its inverse, which is the same move, restores every weight.
+pub proof fn Model.move_undoes_itself(self, move: Move) {
+  require @allows(move)
+  claim @after(move).allows(move) and @after(move).after(move) == self
+
+  after = @after(move)
+  prove every rest: Board {
+    if move.kind == :split and move.focus().is_rest(rest) {
+      after.group_total(move, rest) == @group_total(move, rest)
+        and @group_total(move, rest) % 2 == 0
+    }
+  } by {
+    @group_after(move, rest)
+  }
+
+  prove every position: Board { after.after(move).weight(position) == @weight(position) } by {
+    if move.acts_on(position) {
+      acts_by_lanes(move, position)
+      @group_after(move, position & ~move.squares)
+      after.group_after(move, position & ~move.squares)
+    } else {
+      unfold @weight_after(move, position)
+      unfold after.weight_after(move, position)
+    }
+  }
+
+  after.after(move).is_same(self)
+}
+
+// A move keeps the sum of the squared weights, and doesn't change the chance of any goal that's
+// only about other squares.
+pub proof fn Model.move_keeps_chances(self, move: Move, goal: Goal) {
+  require @allows(move), move.kind == :sign or (goal.tokens | goal.empty) & move.squares == 0
+  claim @after(move).total(goal, :squared) == @total(goal, :squared)
+
+  focus = move.focus_on(goal)
+  prove focus.is_within(move.focus())
+  @total_after(move, goal, :squared)
+  @gains_cancel(move, focus)
+  if move.kind != :sign {
+    prove every token: Board { goal.on(move.squares).is_met_by(token) }
+  }
+}
