@@ -113,6 +113,8 @@ pub spec fn Layout.pattern_at(self, high: Board) -> Int {
   if number < 0 { missing } else { @runs[number].pattern }
 }
 
+pub spec fn Layout.lows_at(self, high: Board) -> [Board] { lows_of(@patterns, @pattern_at(high)) }
+
 pub spec fn lows_of(patterns: [List<Board>], pattern: Int) -> [Board] {
   if 0 <= pattern < patterns.size { patterns[pattern] } else { [] }
 }
@@ -262,6 +264,21 @@ pub inline fn Builder.add_run(edit self, high: Board, pattern: Int) {
   claim @layout.cut == old @layout.cut and @layout.patterns == old @layout.patterns
   claim @layout.boards == old @layout.boards + joined(high, @lows(pattern))
   claim every earlier in @layout.highs { earlier <= high }
+  claim every position: Board {
+    @layout.boards.has(position)
+      == ((old @layout.boards).has(position)
+        or (high_of(position, @layout.cut) == high
+          and @lows(pattern).has(low_of(position, @layout.cut))))
+  }
+
+  proof @layout.has_pattern(pattern)
+  prove every position: Board {
+    joined(high, @lows(pattern)).has(position)
+      == (high_of(position, @layout.cut) == high
+        and @lows(pattern).has(low_of(position, @layout.cut)))
+  } by {
+    run_has(high, @lows(pattern), @layout.cut, position)
+  }
 
   if pattern == missing { return }
   size = @layout.patterns[pattern].size

@@ -42,6 +42,10 @@ pub type Plan<n> {
 // What a plan was made for.
 pub spec data Scope { boards: List<Board>, cut: Cut, focus: Focus }
 
+pub spec fn Plan.is_for(self, listed: Layout) -> Bool {
+  @scope.boards == listed.boards and @scope.cut == listed.cut
+}
+
 pub spec fn are_tokens(tokens: [Board], focus: Focus) -> Bool {
   rises(tokens) and every token in tokens { focus.has_token(token) }
 }

@@ -1,31 +1,102 @@
 // Adds boards to a packed list or takes them out, and carries the weights over to the new list.
+part proofs/reshaping
+
 import ./board { Board, Square }
 import ./branches { Branch, Weight }
-import ./layout { Builder, Layout, low_mask, missing }
+import ./layout {
+  Builder, Layout, high_of, is_high, is_low, is_pattern, low_mask, low_of, lows_of, missing,
+}
+import ./order { rises }
 import ./plans { Memo, Plan }
 
 // Adds the boards that the plan's groups lack.
 pub fn completed<n>(listed: Layout, plan: Plan<n>) -> Layout {
+  proved require plan.is_for(listed)
+  claim every position in listed.boards { result.boards.has(position) }
+
+  spec squares = plan.scope.focus.squares
   var added = plan.missing_boards(0, listed.cut)
-  for lane in 1..n { added = union(added, plan.missing_boards(lane, listed.cut)) }
+  for lane in 1..n {
+    invariant added.cut == listed.cut
+    invariant every position in added.boards {
+      position & squares <= plan.tokens[lane - 1] and not listed.boards.has(position)
+    }
+
+    added = union(added, plan.missing_boards(lane, listed.cut))
+  }
+
   union(listed, added)
 }
 
 // Merges two lists that have no board in common.
 fn union(left: Layout, right: Layout) -> Layout {
   require left.cut == right.cut
+  proved require are_apart(left.boards, right.boards)
+  claim result.cut == left.cut
+  claim every position: Board {
+    result.boards.has(position) == (left.boards.has(position) or right.boards.has(position))
+  }
 
+  spec cut = left.cut
   var builder = Builder.new(left.cut), i = 0, j = 0
   var known = Memo<2>.new(max(left.patterns.size, right.patterns.size))
+  proof {
+    left.has_by_halves()
+    right.has_by_halves()
+  }
+
+  spec var end = 0
   while i < left.runs.size or j < right.runs.size {
+    invariant builder.layout.cut == cut and 0 <= i <= left.runs.size and 0 <= j <= right.runs.size
+    invariant every number, high in left.highs { (high < end) == (number < i) }
+    invariant every number, high in right.highs { (high < end) == (number < j) }
+    invariant every high in builder.layout.highs { high < end }
+    invariant every position: Board {
+      builder.layout.boards.has(position)
+        == (high_of(position, cut) < end
+          and (left.boards.has(position) or right.boards.has(position)))
+    }
+
+    invariant every pair, pattern in known.all {
+      builder.layout.is_pattern_number(pattern)
+        and is_union(
+          builder.lows(pattern),
+          lows_of(left.patterns, pair[0]),
+          lows_of(right.patterns, pair[1]),
+        )
+    }
+
     high = min(left.highs.get(i) else u64.max_value(), right.highs.get(j) else u64.max_value())
     a = if left.highs.get(i) == high { left.runs[i].pattern } else { missing }
     b = if right.highs.get(j) == high { right.runs[j].pattern } else { missing }
+    proof {
+      runs_before(left, i, high)
+      runs_before(right, j, high)
+      patterns_are_apart(left, right, high)
+      left.has_pattern(a)
+      right.has_pattern(b)
+    }
+
     pattern =
       known.get([a, b]) else known.put([a, b], builder.pattern(merged(left.lows(a), right.lows(b))))
+    prove is_union(builder.lows(pattern), left.lows_at(high), right.lows_at(high))
+    prove every position: Board {
+      if end <= high_of(position, cut) < high {
+        not left.boards.has(position) and not right.boards.has(position)
+      }
+    }
+
+    prove every position: Board {
+      if high_of(position, cut) == high {
+        builder.lows(pattern).has(low_of(position, cut))
+          == (left.boards.has(position) or right.boards.has(position))
+      }
+    }
+
     builder.add_run(high, pattern)
     i += Int(a != missing)
     j += Int(b != missing)
+    spec end = high + 1
   }
 
   builder.finish()
@@ -33,34 +104,87 @@ fn union(left: Layout, right: Layout) -> Layout {
 
 // A move usually adds only a few boards, so `right` is best the shorter.
 fn merged(left: [Board], right: [Board]) -> List<Board> {
+  proved require rises(left) and rises(right) and are_apart(left, right)
+  claim rises(result) and is_union(result, left, right)
+  claim every position in result { left.has(position) or right.has(position) }
+
   var both = List.filled(left.size + right.size, u64(0)), i = 0
+  spec var done = List<Board>()
   for j, added in right {
+    invariant 0 <= i <= left.size and both.size == left.size + right.size and both[..i + j] == done
+    invariant is_merged(done, left, i, right, j)
+
     while i < left.size and left[i] < added {
+      invariant 0 <= i <= left.size
+        and both.size == left.size + right.size
+        and both[..i + j] == done
+      invariant is_merged(done, left, i, right, j)
+
       both[i + j] = left[i]
+      proof merge_step(done, left, i, right, j)
+      spec done = done + [left[i]]
       i += 1
     }
 
     both[i + j] = added
+    proof merge_step(done, left, i, right, j)
+    spec done = done + [added]
   }
 
   both[i + right.size..].copy_from(left[i..])
+  prove both == done + left[i..]
+  proof merge_end(done, left, i, right)
   both
 }
 
 // Keeps the boards that agree with what was seen on a square.
 pub fn agreeing(listed: Layout, square: Square, has_token: Bool) -> Layout {
-  is_low = square < listed.cut
+  claim every position: Board {
+    result.boards.has(position)
+      == (listed.boards.has(position) and board.has(position, square) == has_token)
+  }
+
+  spec cut = listed.cut
+  is_in_pattern = square < listed.cut
   var builder = Builder.new(listed.cut), known = Memo<1>.new(listed.patterns.size)
+  proof listed.has_by_halves()
   for number, run in listed.runs {
+    invariant builder.layout.cut == cut
+      and every high in builder.layout.highs { is_before(high, listed, number) }
+    invariant every position: Board {
+      builder.layout.boards.has(position)
+        == (is_before(high_of(position, cut), listed, number)
+          and listed.boards.has(position)
+          and board.has(position, square) == has_token)
+    }
+
+    invariant every key, pattern in known.all {
+      builder.layout.is_pattern_number(pattern)
+        and is_kept(builder.lows(pattern), lows_of(listed.patterns, key[0]), square, has_token, cut)
+    }
+
     high = listed.highs[number]
-    if not is_low and board.has(high, square) != has_token { continue }
+    proof next_run(listed, number)
+    prove every position: Board {
+      if high_of(position, cut) == high {
+        board.has(position, square)
+          == board.has(if is_in_pattern { low_of(position, cut) } else { high }, square)
+      }
+    } by {
+      has_square_by_halves(position, square, cut)
+    }
+
+    if not is_in_pattern and board.has(high, square) != has_token { continue }
     pattern = known.get([run.pattern]) else {
       lows = listed.patterns[run.pattern].filter(
-        low => not is_low or board.has(low, square) == has_token
+        low => not is_in_pattern or board.has(low, square) == has_token
       )
+      prove rises(lows) and is_pattern(lows, cut)
+      prove is_kept(lows, lows_of(listed.patterns, run.pattern), square, has_token, cut)
       known.put([run.pattern], builder.pattern(lows))
     }
 
+    prove is_kept(builder.lows(pattern), listed.patterns[run.pattern], square, has_token, cut)
     builder.add_run(high, pattern)
   }
 

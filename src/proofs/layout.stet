@@ -250,3 +250,19 @@ proof fn run_has_pattern(high: Board, lows: [Board], cut: Cut) {
 
   lows_make_run(run, high, lows, cut)
 }
+
+pub proof fn Layout.has_by_halves(self) {
+  claim rises(@highs)
+  claim every position: Board {
+    @boards.has(position) == @lows_at(high_of(position, @cut)).has(low_of(position, @cut))
+  }
+
+  claim every position in @boards { @highs.has(high_of(position, @cut)) }
+
+  @runs_rise()
+  prove every position: Board {
+    @boards.has(position) == @lows_at(high_of(position, @cut)).has(low_of(position, @cut))
+  } by {
+    @place_by_halves(position)
+  }
+}

@@ -1,0 +1,129 @@
+// Why a reshaped list has the right boards.
+part of reshaping
+
+spec fn is_union(both: [Board], left: [Board], right: [Board]) -> Bool {
+  opaque
+
+  every position: Board {
+    both.has(position) == (left.has(position) or right.has(position))
+  }
+}
+
+spec fn are_apart(left: [Board], right: [Board]) -> Bool {
+  every position in right { not left.has(position) }
+}
+
+// These high squares come before those of run number `next`.
+spec fn is_before(high: Board, listed: Layout, next: Int) -> Bool {
+  not (0 <= next < listed.highs.size) or high < listed.highs[next]
+}
+
+// The runs before number `next` have just the boards whose high squares come before its own.
+proof fn runs_before(listed: Layout, next: Int, high: Board) {
+  require 0 <= next <= listed.runs.size, next == listed.runs.size or high <= listed.highs[next]
+  require every number in 0..next { listed.highs[number] < high }
+
+  is_here = next < listed.runs.size and listed.highs[next] == high
+  claim listed.pattern_at(high) == if is_here { listed.runs[next].pattern } else { missing }
+  claim if is_here {
+    listed.runs[next].pattern >= 0
+      and is_high(high, listed.cut)
+      and is_before(high, listed, next + 1)
+  }
+
+  listed.runs_rise()
+  if is_here {
+    listed.run_is(next)
+    order.place_is(listed.highs, next)
+  }
+}
+
+proof fn patterns_are_apart(left: Layout, right: Layout, high: Board) {
+  require left.cut == right.cut, are_apart(left.boards, right.boards), is_high(high, left.cut)
+  claim are_apart(left.lows_at(high), right.lows_at(high))
+
+  right.has_pattern(right.pattern_at(high))
+  prove every low in right.lows_at(high) { not left.lows_at(high).has(low) } by {
+    layout.halves_part(high, low, left.cut)
+    left.place_by_halves(high | low)
+    right.place_by_halves(high | low)
+  }
+}
+
+// `done` has the first i of the left boards and the first j of the right, which are the lowest.
+spec fn is_merged(done: [Board], left: [Board], i: Int, right: [Board], j: Int) -> Bool {
+  0 <= i <= left.size
+    and 0 <= j <= right.size
+    and rises(done)
+    and (every position in done {
+      (left.has(position) or right.has(position))
+        and (i == left.size or position < left[i])
+        and (j == right.size or position < right[j])
+    })
+    and (every at in 0..i { done.has(left[at]) })
+    and every at in 0..j { done.has(right[at]) }
+}
+
+proof fn merge_step(done: [Board], left: [Board], i: Int, right: [Board], j: Int) {
+  require rises(left),
+    rises(right),
+    are_apart(left, right),
+    is_merged(done, left, i, right, j),
+    j < right.size
+  claim if i < left.size and left[i] < right[j] {
+    is_merged(done + [left[i]], left, i + 1, right, j)
+  } else {
+    is_merged(done + [right[j]], left, i, right, j + 1)
+  }
+}
+
+proof fn merge_end(done: [Board], left: [Board], i: Int, right: [Board]) {
+  require rises(left), is_merged(done, left, i, right, right.size)
+
+  both = done + left[i..]
+  claim rises(both) and is_union(both, left, right)
+  claim every position in both { left.has(position) or right.has(position) }
+
+  prove every at in i..left.size { both[done.size + at - i] == left[at] }
+  prove every at in 0..left.size { both.has(left[at]) }
+  prove every at in 0..right.size { both.has(right[at]) }
+}
+
+proof fn has_square_by_halves(position: Board, square: Square, cut: layout.Cut) {
+  claim board.has(position, square)
+    == board.has(if square < cut { low_of(position, cut) } else { high_of(position, cut) }, square)
+}
+
+spec fn is_kept(kept: [Board], lows: [Board], square: Square, has_token: Bool, cut: Int) -> Bool {
+  opaque
+
+  every low: Board {
+    kept.has(low) == (lows.has(low) and (square >= cut or board.has(low, square) == has_token))
+  }
+}
+
+// What a loop over the runs needs to know of the next one.
+proof fn next_run(listed: Layout, number: Int) {
+  require 0 <= number < listed.runs.size
+
+  (high, pattern, cut) = (listed.highs[number], listed.runs[number].pattern, listed.cut)
+  claim 0 <= pattern < listed.patterns.size
+    and is_high(high, cut)
+    and is_before(high, listed, number + 1)
+  claim rises(listed.patterns[pattern])
+    and every low in listed.patterns[pattern] { is_low(low, cut) }
+  claim every position in listed.boards {
+    is_before(high_of(position, cut), listed, number + 1) == (high_of(position, cut) <= high)
+  }
+
+  claim every position: Board {
+    if high_of(position, cut) == high {
+      listed.boards.has(position) == listed.patterns[pattern].has(low_of(position, cut))
+    }
+  }
+
+  listed.has_by_halves()
+  listed.run_is(number)
+  listed.has_pattern(pattern)
+  order.place_is(listed.highs, number)
+}
