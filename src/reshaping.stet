@@ -6,7 +6,8 @@ import ./branches { Branch, Weight }
 import ./layout {
   Builder, Layout, high_of, is_high, is_low, is_pattern, low_mask, low_of, lows_of, missing,
 }
-import ./order { rises }
+import ./model { weight_at }
+import ./order { place_of, rises }
 import ./plans { Memo, Plan }
 
 // Adds the boards that the plan's groups lack.
@@ -193,20 +194,63 @@ pub fn agreeing(listed: Layout, square: Square, has_token: Bool) -> Layout {
 
 // Keeps the boards whose weights aren't 0.
 pub fn without_zeros(listed: Layout, weights: [Weight]) -> Layout {
+  claim every position: Board {
+    result.boards.has(position) == (weight_at(weights, place_of(listed.boards, position)) != 0)
+  }
+
+  spec cut = listed.cut
   var builder = Builder.new(listed.cut), kept = List<Board>()
+  proof listed.has_by_halves()
   for number, run in listed.runs {
-    lows = listed.patterns[run.pattern]
-    kept.grow_to(lows.size, 0)
-    var size = 0
-    for offset, weight in weights[run.start..][..lows.size] {
-      kept[size] = lows[offset]
-      size += Int(weight != 0)
+    invariant builder.layout.cut == cut
+      and every high in builder.layout.highs { is_before(high, listed, number) }
+    invariant every position: Board {
+      builder.layout.boards.has(position)
+        == (is_before(high_of(position, cut), listed, number)
+          and weight_at(weights, place_of(listed.boards, position)) != 0)
     }
 
+    proof next_run(listed, number)
+    lows = listed.patterns[run.pattern]
+    run_weights = weights[run.start..][..lows.size]
+    size = keep_nonzero(lows, run_weights, edit kept)
+    proof run_weights_are(listed, weights, number)
+    prove is_pattern(kept[..size], cut)
     builder.add_run(listed.highs[number], builder.pattern(kept[..size]))
   }
 
   builder.finish()
+}
+
+// Puts the boards whose weights aren't 0 at the start of `kept`, and returns how many there are.
+inline fn keep_nonzero(boards: [Board], weights: [Weight], edit kept: List<Board>) -> Size {
+  proved require rises(boards) and weights.size == boards.size
+  claim result <= kept.size and rises(kept[..result])
+  claim every position: Board {
+    kept[..result].has(position) == (weight_at(weights, place_of(boards, position)) != 0)
+  }
+
+  kept.grow_to(boards.size, 0)
+  var size = 0
+  spec var found = List<Board>()
+  for at, weight in weights {
+    invariant 0 <= size <= at
+      and kept.size >= boards.size
+      and kept[..size] == found
+      and rises(found)
+    invariant every position in found { at == boards.size or position < boards[at] }
+    invariant every position: Board {
+      found.has(position)
+        == (place_of(boards, position) < at and weight_at(weights, place_of(boards, position)) != 0)
+    }
+
+    proof order.place_is(boards, at)
+    kept[size] = boards[at]
+    size += Int(weight != 0)
+    spec found = if weight != 0 { found + [boards[at]] } else { found }
+  }
+
+  size
 }
 
 // Merges in the arrivals, which are lanes of new boards, and leaves out the weights that are 0.
@@ -264,52 +308,152 @@ fn merged_branches(left: [Branch], right: [Branch]) -> List<Branch> {
 // Returns a weight for each board of `to`, which is 0 for one that isn't in `from`.
 pub fn carried(from: Layout, weights: [Weight], to: Layout) -> List<Weight> {
   require from.cut == to.cut, weights.size == from.size
+  claim result.size == to.size
+  claim every at, position in to.boards {
+    result[at] == weight_at(weights, place_of(from.boards, position))
+  }
 
-  var result = List<Weight>.filled(to.size, 0), next = 0
+  var moved = List<Weight>.filled(to.size, 0), next = 0
   var known = Memo<2>.new(max(from.patterns.size, to.patterns.size))
   var spans = List<Span>(), route_ends: List<Int> = [0]
+  proof {
+    from.has_by_halves()
+    to.runs_rise()
+  }
+
   for number, run in to.runs {
-    while next < from.runs.size and from.highs[next] < to.highs[number] { next += 1 }
+    invariant moved.size == to.size and 0 <= next <= from.runs.size
+    invariant every earlier in 0..next { is_before(from.highs[earlier], to, number) }
+    invariant every at, position in to.boards {
+      moved[at]
+        == if at < to.start(number) {
+          weight_at(weights, place_of(from.boards, position))
+        } else {
+          0
+        }
+    }
+
+    invariant route_ends.size > 0 and route_ends[route_ends.size - 1] == spans.size
+    invariant every pair, route in known.all {
+      0 < route < route_ends.size
+        and 0 <= route_ends[route - 1] <= route_ends[route] <= spans.size
+        and are_shared(
+          spans[route_ends[route - 1]..route_ends[route]],
+          lows_of(from.patterns, pair[0]),
+          lows_of(to.patterns, pair[1]),
+        )
+    }
+
+    while next < from.runs.size and from.highs[next] < to.highs[number] {
+      invariant 0 <= next <= from.runs.size
+        and every earlier in 0..next { from.highs[earlier] < to.highs[number] }
+
+      next += 1
+    }
+
+    proof {
+      to.run_is(number)
+      run_sources(from, weights, to, number, next)
+    }
+
     if from.highs.get(next) != to.highs[number] { continue }
 
     source = from.runs[next]
     old_lows = from.patterns[source.pattern]
     new_lows = to.patterns[run.pattern]
+    proof from.run_is(next)
     route = known.get([source.pattern, run.pattern]) else {
+      spec earlier = spans
       add_shared_spans(old_lows, new_lows, edit spans)
+      prove every start in 0..=earlier.size {
+        every end in start..=earlier.size { spans[start..end] == earlier[start..end] }
+      }
+
       route_ends.push(spans.size)
       known.put([source.pattern, run.pattern], route_ends.size - 1)
     }
 
-    for span in spans[route_ends[route - 1]..route_ends[route]] {
-      old_weights = weights[source.start + span.from..][..span.size]
-      edit new_weights = result[run.start + span.to..][..span.size]
-      if span.size == 1 {
-        new_weights[0] = old_weights[0]
-      } else {
-        new_weights.copy_from(old_weights)
-      }
-    }
+    copy_spans(
+      spans[route_ends[route - 1]..route_ends[route]],
+      weights[source.start..][..old_lows.size],
+      edit moved[run.start..][..new_lows.size],
+      proof_only(old_lows),
+      proof_only(new_lows),
+    )
   }
 
-  result
+  moved
+}
+
+inline fn copy_spans(
+  spans: [Span],
+  from: [Weight],
+  edit to: [Weight],
+  old_lows: ProofOnly<List<Board>>,
+  new_lows: ProofOnly<List<Board>>,
+) {
+  proved require from.size == old_lows.size and to.size == new_lows.size and rises(old_lows)
+  proved require are_shared(spans, old_lows, new_lows) and every weight in to { weight == 0 }
+  claim every at, low in new_lows { to[at] == weight_at(from, place_of(old_lows, low)) }
+
+  for number, span in spans {
+    invariant every at, low in new_lows {
+      to[at] == weight_at(from, place_of(old_lows, low))
+        or (to[at] == 0 and every i in 0..number { not spans[i].covers(at) })
+    }
+
+    prove span.is_shared(old_lows, new_lows)
+    prove every at in span.to..span.to + span.size {
+      place_of(old_lows, new_lows[at]) == span.from + at - span.to
+    } by {
+      order.place_is(old_lows, span.from + at - span.to)
+    }
+
+    if span.size == 1 {
+      to[span.to] = from[span.from]
+    } else {
+      to[span.to..][..span.size].copy_from(from[span.from..][..span.size])
+    }
+  }
 }
 
 // Boards that are side by side in two patterns.
 data Span { from: Size, to: Size, size: Size }
 
 fn add_shared_spans(left: [Board], right: [Board], edit spans: List<Span>) {
+  proved require rises(left) and rises(right)
+  claim spans.size >= old spans.size and spans[..old spans.size] == old spans
+  claim are_shared(spans[old spans.size..], left, right)
+
   var i = 0, j = 0
+  spec var added = List<Span>()
   while i < left.size and j < right.size {
+    invariant 0 <= i <= left.size and 0 <= j <= right.size and spans == old spans + added
+    invariant every span in added { span.is_shared(left, right) }
+    invariant every at in 0..j { is_covered(added, at) or not left.has(right[at]) }
+    invariant i == 0 or j == right.size or left[i - 1] < right[j]
+
     if left[i] < right[j] {
       i += 1
     } else if left[i] > right[j] {
+      prove every at in 0..left.size { left[at] != right[j] } by { cases at < i - 1, at > i }
       j += 1
     } else {
       size = left[i..].common_prefix(right[j..]).size
-      spans.push(Span { from: i, to: j, size })
+      span = Span { from: i, to: j, size }
+      prove size > 0 and span.is_shared(left, right) and left[i + size - 1] == right[j + size - 1]
+      proof one_more_span(added, span)
+      spans.push(span)
+      spec added = added + [span]
       i += size
       j += size
     }
+  }
+
+  prove spans[old spans.size..] == added
+  prove every at in j..right.size {
+    every earlier in 0..left.size { left[earlier] < right[at] }
+  } by {
+    cases earlier == i - 1, at == j
   }
 }

@@ -127,3 +127,105 @@ proof fn next_run(listed: Layout, number: Int) {
   listed.has_pattern(pattern)
   order.place_is(listed.highs, number)
 }
+
+// A board's weight is found within its run.
+proof fn run_weights_are(listed: Layout, weights: [Weight], number: Int) {
+  require 0 <= number < listed.runs.size
+
+  run = listed.runs[number]
+  lows = lows_of(listed.patterns, run.pattern)
+
+  require run.start + lows.size <= weights.size
+
+  claim every position: Board {
+    if high_of(position, listed.cut) == listed.highs[number] {
+      weight_at(weights, place_of(listed.boards, position)) == weight_at(
+        weights[run.start..][..lows.size],
+        place_of(lows, low_of(position, listed.cut)),
+      )
+    }
+  }
+
+  listed.runs_rise()
+  order.place_is(listed.highs, number)
+  prove every position: Board {
+    if high_of(position, listed.cut) == listed.highs[number] {
+      weight_at(weights, place_of(listed.boards, position)) == weight_at(
+        weights[run.start..][..lows.size],
+        place_of(lows, low_of(position, listed.cut)),
+      )
+    }
+  } by {
+    listed.place_by_halves(position)
+  }
+}
+
+spec fn Span.covers(self, at: Int) -> Bool { @to <= at < @to + @size }
+
+spec fn Span.is_shared(self, left: [Board], right: [Board]) -> Bool {
+  @from + @size <= left.size
+    and @to + @size <= right.size
+    and every at in @to..@to + @size { right[at] == left[@from + at - @to] }
+}
+
+spec fn is_covered(spans: [Span], at: Int) -> Bool {
+  opaque
+
+  any span in spans { span.covers(at) }
+}
+
+proof fn one_more_span(spans: [Span], span: Span) {
+  claim every at: Int {
+    if is_covered(spans, at) or span.covers(at) { is_covered(spans + [span], at) }
+  }
+
+  prove (spans + [span])[spans.size] == span
+  prove every at, earlier in spans { (spans + [span])[at] == earlier }
+}
+
+// The spans have just the boards that are in both patterns.
+spec fn are_shared(spans: [Span], left: [Board], right: [Board]) -> Bool {
+  opaque
+
+  (every span in spans { span.is_shared(left, right) })
+    and every at, position in right { is_covered(spans, at) or not left.has(position) }
+}
+
+// Where the weights for one of the new list's runs come from, if the old list has that run.
+proof fn run_sources(from: Layout, weights: [Weight], to: Layout, number: Int, next: Int) {
+  require from.cut == to.cut,
+    weights.size == from.size,
+    0 <= number < to.runs.size,
+    0 <= next <= from.runs.size
+
+  high = to.highs[number]
+
+  require next == from.runs.size or high <= from.highs[next],
+    every earlier in 0..next { from.highs[earlier] < high }
+
+  start = to.start(number)
+  (old_lows, new_lows) = (from.lows_at(high), lows_of(to.patterns, to.runs[number].pattern))
+  claim from.pattern_at(high)
+    == if from.highs.get(next) == high { from.runs[next].pattern } else { missing }
+  claim every at, position in to.boards {
+    if start <= at < start + new_lows.size {
+      offset = place_of(old_lows, new_lows[at - start])
+      place_of(from.boards, position) == if offset < 0 { -1 } else { from.start(next) + offset }
+    }
+  }
+
+  runs_before(from, next, high)
+  to.run_is(number)
+  layout.run_rises(high, new_lows, to.cut)
+  from.runs_rise()
+  if from.highs.get(next) == high { order.place_is(from.highs, next) }
+  prove every at, position in to.boards {
+    if start <= at < start + new_lows.size {
+      offset = place_of(old_lows, new_lows[at - start])
+      place_of(from.boards, position) == if offset < 0 { -1 } else { from.start(next) + offset }
+    }
+  } by {
+    prove position == layout.joined(high, new_lows)[at - start]
+    from.place_by_halves(position)
+  }
+}
