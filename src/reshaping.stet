@@ -261,36 +261,146 @@ pub fn with_arrivals<n>(
   take arrivals: [List<Branch>; n],
   count: Int,
 ) -> (Layout, List<Weight>) {
-  var waiting = arrivals[0].take()
-  for lane in 1..n { waiting = merged_branches(waiting, arrivals[lane]) }
-
-  var boards = List.filled(count + 1, u64(0)), kept = List<Weight>.filled(count + 1, 0)
-  var size = 0, next = 0, due = waiting.first()?.board else u64.max_value()
-  listed.each_board((at, position) => {
-    while due < position {
-      (boards[size], kept[size]) = (due, waiting[next].weight)
-      size += 1
-      next += 1
-      due = waiting.get(next)?.board else u64.max_value()
-    }
-
-    (boards[size], kept[size]) = (position, weights[at])
-    size += Int(weights[at] != 0)
-  })
-
-  for at, branch in waiting[next..] {
-    (boards[size + at], kept[size + at]) = (branch.board, branch.weight)
+  spec lanes = old arrivals
+  proved require weights.size == listed.size and are_arrivals(lanes, listed.boards)
+  claim result.1.size == result.0.size
+  claim every at, position in result.0.boards {
+    (listed.boards.has(position)
+        and result.1[at] == weight_at(weights, place_of(listed.boards, position)))
+      or any k in 0..n {
+        lanes[k].has(Branch { board: position, weight: result.1[at] })
+      }
   }
 
+  claim every at, position in listed.boards { weights[at] == 0 or result.0.boards.has(position) }
+  claim every k in 0..n {
+    every branch in lanes[k] { result.0.boards.has(branch.board) }
+  }
+
+  waiting = in_one_lane(arrivals, proof_only(listed.boards))
+  var boards = List.filled(count + 1, u64(0)), kept = List<Weight>.filled(count + 1, 0)
+  var size = 0, next = 0, due = waiting.first()?.board else u64.max_value()
+  spec var done = Arriving { listed: listed.boards, weights, waiting }
+  proof listed.runs_rise()
+  for number, run in listed.runs {
+    invariant done.is_of(listed.boards, weights, waiting)
+      and done.is_at(listed.start(number), next)
+      and done.is_in(boards, kept, size)
+    invariant due == due_board(waiting, next)
+
+    high = listed.highs[number]
+    proof listed.run_is(number)
+    for offset, low in listed.patterns[run.pattern] {
+      invariant done.is_of(listed.boards, weights, waiting)
+        and done.is_at(run.start + offset, next)
+        and done.is_in(boards, kept, size)
+      invariant due == due_board(waiting, next)
+
+      (position, weight) = (high | low, weights[run.start + offset])
+      proof listed.board_is(number, offset)
+      while due < position {
+        invariant done.is_of(listed.boards, weights, waiting)
+          and done.is_at(run.start + offset, next)
+          and done.is_in(boards, kept, size)
+        invariant due == due_board(waiting, next)
+
+        (boards[size], kept[size]) = (due, waiting[next].weight)
+        proof done.arrive(run.start + offset, next, kept[size])
+        spec done = done.with_board(due, kept[size])
+        size += 1
+        next += 1
+        due = waiting.get(next)?.board else u64.max_value()
+      }
+
+      (boards[size], kept[size]) = (position, weight)
+      size += Int(weight != 0)
+      proof done.stay(run.start + offset, next)
+      spec done = if weight != 0 { done.with_board(position, weight) } else { done }
+    }
+  }
+
+  while next < waiting.size {
+    invariant done.is_of(listed.boards, weights, waiting)
+      and done.is_at(listed.size, next)
+      and done.is_in(boards, kept, size)
+
+    (boards[size], kept[size]) = (waiting[next].board, waiting[next].weight)
+    proof done.arrive(listed.size, next, kept[size])
+    spec done = done.with_board(boards[size], kept[size])
+    size += 1
+    next += 1
+  }
+
+  if size != count { panic("the totals count the boards") }
   boards.truncate(count)
   kept.truncate(count)
+  proof done.end(next)
   (Layout.unpacked(boards), kept)
 }
 
+// Each lane is in order, and no board is listed already or is in two lanes.
+pub spec fn are_arrivals<n>(lanes: [List<Branch>; n], listed: [Board]) -> Bool {
+  every k in 0..n {
+    branches_rise(lanes[k])
+      and (every branch in lanes[k] { not listed.has(branch.board) })
+      and every j in 0..k { branches_are_apart(lanes[j], lanes[k]) }
+  }
+}
+
+pub spec fn branches_rise(all: [Branch]) -> Bool {
+  every j in 0..all.size {
+    every i in 0..j { all[i].board < all[j].board }
+  }
+}
+
+pub spec fn branches_are_apart(left: [Branch], right: [Branch]) -> Bool {
+  every a in left {
+    every b in right { a.board != b.board }
+  }
+}
+
+inline fn in_one_lane<n>(
+  take arrivals: [List<Branch>; n],
+  listed: ProofOnly<List<Board>>,
+) -> List<Branch> {
+  spec lanes = old arrivals
+  proved require are_arrivals(lanes, listed)
+  claim branches_rise(result)
+  claim every branch in result {
+    not listed.has(branch.board) and any k in 0..n { lanes[k].has(branch) }
+  }
+
+  claim every k in 0..n {
+    every branch in lanes[k] { result.has(branch) }
+  }
+
+  var waiting = arrivals[0].take()
+  for lane in 1..n {
+    invariant branches_rise(waiting) and every branch in waiting {
+      any k in 0..lane { lanes[k].has(branch) }
+    }
+
+    invariant every k in 0..lane {
+      every branch in lanes[k] { waiting.has(branch) }
+    }
+
+    waiting = merged_branches(waiting, arrivals[lane])
+  }
+
+  waiting
+}
+
 fn merged_branches(left: [Branch], right: [Branch]) -> List<Branch> {
+  proved require branches_rise(left) and branches_rise(right) and branches_are_apart(left, right)
+  claim branches_rise(result) and every branch in result { left.has(branch) or right.has(branch) }
+  claim every branch in left { result.has(branch) }
+  claim every branch in right { result.has(branch) }
+
   var both = List<Branch>(), i = 0, j = 0
   both.reserve_exact(left.size + right.size)
   while i < left.size and j < right.size {
+    invariant are_merged(both, left, i, right, j)
+
     if left[i].board < right[j].board {
       both.push(left[i])
       i += 1
@@ -300,6 +410,7 @@ fn merged_branches(left: [Branch], right: [Branch]) -> List<Branch> {
     }
   }
 
+  proof branches_merge_end(both, left, i, right, j)
   both.extend(left[i..])
   both.extend(right[j..])
   both

@@ -266,3 +266,17 @@ pub proof fn Layout.has_by_halves(self) {
     @place_by_halves(position)
   }
 }
+
+pub proof fn Layout.board_is(self, number: Int, offset: Int) {
+  require 0 <= number < @runs.size
+
+  lows = lows_of(@patterns, @runs[number].pattern)
+
+  require 0 <= offset < lows.size
+
+  claim @start(number) + offset < @size
+    and @boards[@start(number) + offset] == @highs[number] | lows[offset]
+
+  @run_is(number)
+  prove @boards[@start(number) + offset] == joined(@highs[number], lows)[offset]
+}

@@ -229,3 +229,122 @@ proof fn run_sources(from: Layout, weights: [Weight], to: Layout, number: Int, n
     from.place_by_halves(position)
   }
 }
+
+// Arrivals.
+
+spec fn are_merged(done: [Branch], left: [Branch], i: Int, right: [Branch], j: Int) -> Bool {
+  0 <= i <= left.size
+    and 0 <= j <= right.size
+    and branches_rise(done)
+    and (every branch in done {
+      (left.has(branch) or right.has(branch))
+        and (i == left.size or branch.board < left[i].board)
+        and (j == right.size or branch.board < right[j].board)
+    })
+    and (every at in 0..i { done.has(left[at]) })
+    and every at in 0..j { done.has(right[at]) }
+}
+
+proof fn branches_merge_end(done: [Branch], left: [Branch], i: Int, right: [Branch], j: Int) {
+  require branches_rise(left),
+    branches_rise(right),
+    are_merged(done, left, i, right, j),
+    i == left.size or j == right.size
+
+  both = done + left[i..] + right[j..]
+  claim branches_rise(both) and every branch in both { left.has(branch) or right.has(branch) }
+  claim (every at in 0..left.size { both.has(left[at]) })
+    and every at in 0..right.size { both.has(right[at]) }
+
+  prove every at in i..left.size { both[done.size + at - i] == left[at] }
+  prove every at in j..right.size { both[done.size + left.size - i + at - j] == right[at] }
+}
+
+spec fn due_board(waiting: [Branch], next: Int) -> Board {
+  if 0 <= next < waiting.size { waiting[next].board } else { u64.max_value() }
+}
+
+// A list and its arrivals, and the boards and weights that have been merged from them so far.
+spec data Arriving {
+  listed: List<Board>,
+  weights: List<Weight>,
+  waiting: List<Branch>,
+  boards: List<Board> = [],
+  kept: List<Weight> = [],
+}
+
+spec fn Arriving.with_board(self, position: Board, weight: Weight) -> Arriving {
+  Arriving { ..self, boards: @boards + [position], kept: @kept + [weight] }
+}
+
+spec fn Arriving.is_of(self, listed: [Board], weights: [Weight], waiting: [Branch]) -> Bool {
+  @listed == listed and @weights == weights and @waiting == waiting
+}
+
+spec fn Arriving.is_in(self, boards: [Board], kept: [Weight], size: Int) -> Bool {
+  0 <= size <= boards.size
+    and size <= kept.size
+    and boards[..size] == @boards
+    and kept[..size] == @kept
+}
+
+spec fn Arriving.has_source(self, position: Board, weight: Weight) -> Bool {
+  (@listed.has(position) and weight == weight_at(@weights, place_of(@listed, position)))
+    or @waiting.has(Branch { board: position, weight })
+}
+
+// It has merged the list up to `at`, and the arrivals up to `next`.
+spec fn Arriving.is_at(self, at: Int, next: Int) -> Bool {
+  opaque
+
+  claim if result { 0 <= at <= @listed.size and 0 <= next <= @waiting.size }
+
+  0 <= at <= @listed.size
+    and 0 <= next <= @waiting.size
+    and @weights.size == @listed.size
+    and @kept.size == @boards.size
+    and rises(@listed)
+    and branches_rise(@waiting)
+    and (every branch in @waiting { not @listed.has(branch.board) })
+    and rises(@boards)
+    and (every j, position in @boards {
+      @has_source(position, @kept[j])
+        and (at == @listed.size or position < @listed[at])
+        and (next == @waiting.size or position < @waiting[next].board)
+    })
+    and (every i in 0..at { @weights[i] == 0 or @boards.has(@listed[i]) })
+    and every i in 0..next { @boards.has(@waiting[i].board) }
+}
+
+proof fn Arriving.arrive(self, at: Int, next: Int, weight: Weight) {
+  require @is_at(at, next), next < @waiting.size, weight == @waiting[next].weight
+  require at == @listed.size or @waiting[next].board < @listed[at]
+  claim @with_board(@waiting[next].board, weight).is_at(at, next + 1)
+
+  unfold @is_at(at, next)
+  unfold @with_board(@waiting[next].board, weight).is_at(at, next + 1)
+}
+
+proof fn Arriving.stay(self, at: Int, next: Int) {
+  require @is_at(at, next),
+    at < @listed.size,
+    at < @weights.size,
+    @listed[at] <= due_board(@waiting, next)
+
+  after = if @weights[at] != 0 { @with_board(@listed[at], @weights[at]) } else { self }
+  claim after.is_at(at + 1, next)
+
+  unfold @is_at(at, next)
+  unfold after.is_at(at + 1, next)
+  order.place_is(@listed, at)
+}
+
+proof fn Arriving.end(self, next: Int) {
+  require @is_at(@listed.size, next), next == @waiting.size
+  claim rises(@boards) and @kept.size == @boards.size and @weights.size == @listed.size
+  claim every j, position in @boards { @has_source(position, @kept[j]) }
+  claim every i, position in @listed { @weights[i] == 0 or @boards.has(position) }
+  claim every branch in @waiting { @boards.has(branch.board) }
+
+  unfold @is_at(@listed.size, next)
+}
