@@ -5,10 +5,14 @@
 //
 // A board whose weights cancel keeps its place for a while, with a weight of 0 that nothing shows.
 // A later split usually brings it back, and until then the runs still share their patterns.
+part proofs/branches
+
 import ./batches { Batch, batch_size }
 import ./board { Board, Square }
 import ./layout { Layout }
+import ./model { Model, weight_at }
 import ./moves { Move }
+import ./order { place_of, rises }
 import ./plans { Plan, width }
 import ./reshaping
 import ./sums { Interference }
@@ -32,29 +36,56 @@ pub type Branches {
   pub readonly version: Int = 0,
   tuned: Tuning = Tuning {},
 }
+  claim @weights.size == @layout.size
+
+pub spec fn Branches.model(self) -> Model { Model.of(@layout.boards, @weights) }
 
 pub fn Branches.new(start: Board, weight: Weight) -> Branches {
+  claim every position: Board {
+    result.model().weight(position) == if position == start { weight } else { 0 }
+  }
+
   Branches { layout: Frozen.of(Layout.of([start])), weights: [weight] }
 }
 
 // The weight of a board that isn't listed is 0.
 pub fn Branches.weight_of(self, position: Board) -> Int {
+  claim result == @model().weight(position)
+
   if @layout.find(position) is some(at) { @weights[at] } else { 0 }
 }
 
 // The boards that have a weight, with the weights shifted back.
 pub fn Branches.unpacked(self, shift: Shift) -> List<Branch> {
+  claim @model().is_shown_by(result, shift)
+
   var found = List<Branch>()
-  @layout.each_board((at, position) => {
-    if @weights[at] != 0 {
-      found.push(Branch { board: position, weight: @weights[at] >> shift })
+  proof {
+    @layout.runs_rise()
+    model.listed_weights(@layout.boards, @weights)
+  }
+
+  for number, run in @layout.runs {
+    invariant @is_shown_up_to(@layout.start(number), found, shift)
+
+    proof @layout.run_is(number)
+    for offset, low in @layout.patterns[run.pattern] {
+      invariant @is_shown_up_to(run.start + offset, found, shift)
+
+      proof @layout.board_is(number, offset)
+      weight = @weights[run.start + offset]
+      if weight != 0 {
+        found.push(Branch { board: @layout.highs[number] | low, weight: weight >> shift })
+      }
     }
-  })
+  }
 
   found
 }
 
 pub fn Branches.plan<n>(self, move: Move) -> Plan<n> {
+  claim result.is_for(@layout) and result.is_of(move)
+
   plans.of_move<n>(@layout, move.squares, move.needs())
 }
 
@@ -128,8 +159,7 @@ inline fn Branches.step_unpacked<n>(
   }
 
   (next, weights) = reshaping.with_arrivals(@layout, @weights, arrivals, count)
-  @weights = weights
-  @set_layout(next)
+  (@layout, @weights, @version) = (Frozen.of(next), weights, @version + 1)
 }
 
 // Given the weights of a token on a split's four squares, returns its weights afterward. It goes to
@@ -208,6 +238,9 @@ simd fn swap_groups(edit weights: [Weight], plan: Plan<2>) {
 
 // Lists every board that the move can reach, and returns its plan for that list.
 fn Branches.make_room<n>(edit self, move: Move, take plan: Plan<n>) -> Plan<n> {
+  proved require plan.is_for(@layout) and plan.is_of(move)
+  claim @model() == (old self).model() and result.is_for(@layout) and result.is_of(move)
+
   if plan.is_complete { return plan }
   @reshape(reshaping.completed(@layout, plan))
   @plan<n>(move)
@@ -232,20 +265,36 @@ pub fn Branches.agreeing(self, square: Square, has_token: Bool, odd: Int, room: 
 // Follows each change, which left `count` boards. A list that keeps reaching new boards is unlikely
 // to need the canceled ones' places again, so it gives them up sooner.
 pub fn Branches.tidy(edit self, count: Int, has_grown: Bool) {
+  claim @model() == (old self).model()
+
   if @weights.size > (if has_grown { 2 } else { 8 }) * count { @drop_zeros() }
   @tune()
 }
 
 fn Branches.drop_zeros(edit self) {
+  claim @model() == (old self).model()
+
+  spec before = @model()
   kept = reshaping.without_zeros(@layout, @weights)
+  proof {
+    model.listed_weights(@layout.boards, @weights)
+    nonzero_weights(before, @layout.boards, @weights, kept.boards)
+  }
+
   @weights.retain(weight => weight != 0)
   @weights.shrink_to_fit()
-  @set_layout(kept)
+  proof before.is_listed(kept.boards, @weights)
+  (@layout, @version) = (Frozen.of(kept), @version + 1)
 }
 
 fn Branches.reshape(edit self, take next: Layout) {
+  proved require every position in @layout.boards { next.boards.has(position) }
+  claim @model() == (old self).model()
+
+  spec before = @model()
   @weights = reshaping.carried(@layout, @weights, next)
-  @set_layout(next)
+  proof before.is_listed(next.boards, @weights)
+  (@layout, @version) = (Frozen.of(next), @version + 1)
 }
 
 // Below this cost, a better cut wouldn't pay for the search.
@@ -255,20 +304,17 @@ const least_cost_tuned = 40
 // hasn't.
 const first_wait = 16
 
-fn Branches.set_layout(edit self, take next: Layout) {
-  @version += 1
-  @layout = Frozen.of(next)
-}
-
 // Moves the cut, if the list has changed enough that it may be in the wrong place.
 fn Branches.tune(edit self) {
+  claim @model() == (old self).model()
+
   @tuned.moves_since += 1
   cost = @layout.cost()
   is_alike = @tuned.size / 3 < @layout.size < 3 * @tuned.size and cost < 3 * @tuned.cost
   is_due = @layout.is_irregular() and @tuned.moves_since > @tuned.wait
   if cost < least_cost_tuned or (is_alike and not is_due) { return }
 
-  @set_layout(@layout.best_cut())
+  (@layout, @version) = (Frozen.of(@layout.best_cut()), @version + 1)
   wait = if is_alike and @layout.is_irregular() { 2 * @tuned.wait } else { first_wait }
   @tuned = Tuning { size: @layout.size, cost: @layout.cost(), wait }
 }

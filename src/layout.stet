@@ -175,14 +175,6 @@ pub proof fn Layout.has_pattern(self, pattern: Int) {
   claim is_pattern(lows, @cut) and rises(lows) and every low in lows { is_low(low, @cut) }
 }
 
-// Visits the boards in order, each with its place in the list.
-pub inline fn Layout.each_board(self, visit: fn(Int, Board)) {
-  for number, run in @runs {
-    high = @highs[number]
-    for offset, low in @patterns[run.pattern] { visit(run.start + offset, high | low) }
-  }
-}
-
 pub fn Layout.find(self, position: Board) -> Int? {
   claim (result else -1) == place_of(@boards, position)
 

@@ -5,7 +5,7 @@
 part proofs/model
 
 import ./board { Board, Square }
-import ./branches { Weight }
+import ./branches { Branch, Shift, Weight }
 import ./focus { Focus }
 import ./goals { Goal }
 import ./moves { Move }
@@ -40,6 +40,14 @@ pub spec fn Model.of(boards: [Board], weights: [Weight]) -> Model {
 
 pub spec fn weight_at(weights: [Weight], place: Int) -> Int {
   if 0 <= place < weights.size { weights[place] } else { 0 }
+}
+
+// Each board that has a weight is shown once, in order, with that weight shifted right.
+pub spec fn Model.is_shown_by(self, shown: [Branch], shift: Shift) -> Bool {
+  boards = shown.map(branch => branch.board)
+  rises(boards)
+    and (every position: Board { boards.has(position) == (@weight(position) != 0) })
+    and every branch in shown { branch.weight == @weight(branch.board) >> shift }
 }
 
 pub spec fn Model.after(self, move: Move) -> Model {

@@ -23,3 +23,15 @@ pub proof fn place_is(boards: [Board], at: Int) {
   require rises(boards), 0 <= at < boards.size
   claim place_of(boards, boards[at]) == at
 }
+
+pub proof fn without_last(boards: [Board]) {
+  require rises(boards), boards.size > 0
+
+  last = boards[boards.size - 1]
+  claim rises(boards[..boards.size - 1]) and every position in boards { position <= last }
+  claim every position: Board {
+    boards[..boards.size - 1].has(position) == (boards.has(position) and position != last)
+  }
+
+  prove boards == boards[..boards.size - 1] + [last]
+}

@@ -14,6 +14,7 @@ import ./layout {
   Builder, Cut, Layout, Place, high_of, is_high, is_low, is_pattern, joined, low_mask, low_of,
   lows_of, missing,
 }
+import ./moves { Move }
 import ./order { place_of, rises }
 
 // Runs that meet. `starts` has each lane's run, and `rest` is their high squares without the token.
@@ -44,6 +45,17 @@ pub spec data Scope { boards: List<Board>, cut: Cut, focus: Focus }
 
 pub spec fn Plan.is_for(self, listed: Layout) -> Bool {
   @scope.boards == listed.boards and @scope.cut == listed.cut
+}
+
+// It has this move's lanes, though perhaps only some of its groups.
+pub spec fn Plan.has_lanes_of(self, move: Move) -> Bool {
+  n == move.kind.square_count
+    and @scope.focus.is_within(move.focus())
+    and every lane in 0..n { @tokens[lane] == token_of(move.squares, lane) }
+}
+
+pub spec fn Plan.is_of(self, move: Move) -> Bool {
+  @has_lanes_of(move) and @scope.focus == move.focus()
 }
 
 pub spec fn are_tokens(tokens: [Board], focus: Focus) -> Bool {

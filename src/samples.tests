@@ -81,10 +81,10 @@ pub fn boards_of(seeds: [u8]) -> List<Board> {
 
 pub fn boards_in(listed: Layout) -> List<Board> {
   var boards = List<Board>()
-  listed.each_board((at, position) => {
-    expect at == boards.size
-    boards.push(position)
-  })
+  for number, run in listed.runs {
+    expect run.start == boards.size
+    for low in listed.patterns[run.pattern] { boards.push(listed.highs[number] | low) }
+  }
 
   expect boards.size == listed.size
   boards

@@ -460,3 +460,24 @@ pub proof fn Model.gains_cancel(self, move: Move, focus: Focus) {
     rest => @group_squares(move, focus, rest),
   )
 }
+
+// A list stands for a model if it has the model's weights, and leaves out no board that has one.
+pub proof fn Model.is_listed(self, boards: [Board], weights: [Weight]) {
+  require every at, position in boards { weight_at(weights, at) == @weight(position) }
+  require every position: Board { boards.has(position) or @weight(position) == 0 }
+  claim Model.of(boards, weights) == self
+
+  Model.of(boards, weights).is_same(self)
+}
+
+pub proof fn listed_weights(boards: [Board], weights: [Weight]) {
+  require rises(boards)
+  claim every at, position in boards {
+    Model.of(boards, weights).weight(position) == weight_at(weights, at)
+      and place_of(boards, position) == at
+  }
+
+  prove every at, position in boards { place_of(boards, position) == at } by {
+    order.place_is(boards, at)
+  }
+}
