@@ -89,7 +89,13 @@ pub fn Branches.plan<n>(self, move: Move) -> Plan<n> {
   plans.of_move<n>(@layout, move.squares, move.needs())
 }
 
-pub fn Branches.change_signs(edit self, move: Move) { negate_groups(edit @weights, @plan<1>(move)) }
+pub fn Branches.change_signs(edit self, move: Move) {
+  claim @model() == (old self).model().after(move)
+
+  plan = @plan<1>(move)
+  negate_groups(edit @weights, plan)
+  proof plan.makes_move(move, @weights, old @weights)
+}
 
 // `count` is how many boards there are afterward, here and below.
 pub fn Branches.swap(edit self, move: Move, take plan: Plan<2>, count: Int) {
@@ -204,34 +210,84 @@ inline fn vector_at(weights: [Weight], place: Int) -> Vector {
 }
 
 simd fn negate_groups(edit weights: [Weight], plan: Plan<1>) {
-  for family in plan.families {
+  require plan.is_complete
+  proved require weights.size == plan.scope.boards.size
+  claim plan.is_stepped(plan.keys().size, weights, old weights)
+
+  proof plan.places_fit()
+  for number, family in plan.families {
+    invariant plan.is_stepped(plan.first(number), weights, old weights)
+
+    proof plan.has_family(number)
+    spec part = plan.stretch(number)
     block = plan.blocks[family.block]
     groups = plan.groups[block.from..block.to]
-    edit run = weights[family.starts[0]..]
+    start = family.starts[0]
     if block.is_wide {
-      for at in 0..groups.size by width {
-        for edit weight in run[groups[at][0]..][..width] { weight = -weight }
+      for vector in 0..groups.size / width {
+        invariant plan.is_stepped(part.first + width * vector, weights, old weights)
+
+        proof plan.has_vector(part, width * vector, 0)
+        negate_vector(edit weights[start + groups[width * vector][0]..][..width])
       }
     } else {
-      for group in groups { run[group[0]] = -run[group[0]] }
+      for at, group in groups {
+        invariant plan.is_stepped(part.first + at, weights, old weights)
+
+        proof plan.has_group(part, at)
+        weights[start + group[0]] = -weights[start + group[0]]
+      }
     }
   }
 }
 
+inline fn negate_vector(edit weights: [Weight]) {
+  claim every at, weight in weights { weight == -(old weights)[at] }
+
+  for edit weight in weights { weight = -weight }
+}
+
 simd fn swap_groups(edit weights: [Weight], plan: Plan<2>) {
-  for family in plan.families {
+  require plan.is_complete
+  proved require weights.size == plan.scope.boards.size
+  claim plan.is_stepped(plan.keys().size, weights, old weights)
+
+  proof plan.places_fit()
+  for number, family in plan.families {
+    invariant plan.is_stepped(plan.first(number), weights, old weights)
+
+    proof plan.has_family(number)
+    spec part = plan.stretch(number)
     block = plan.blocks[family.block]
     groups = plan.groups[block.from..block.to]
     (first, second) = (family.starts[0], family.starts[1])
     if block.is_wide {
-      for at in 0..groups.size by width {
+      for vector in 0..groups.size / width {
+        invariant plan.is_stepped(part.first + width * vector, weights, old weights)
+
+        at = width * vector
+        proof {
+          plan.has_vector(part, at, 0)
+          plan.has_vector(part, at, 1)
+        }
+
         (i, j) = (first + groups[at][0], second + groups[at][1])
+        spec before = weights
         (a, b) = (vector_at(weights, i), vector_at(weights, j))
         weights[i..][..width].copy_from(b)
         weights[j..][..width].copy_from(a)
+        proof swapped_groups(plan, part.first + at, width, i, j, weights, before, old weights)
       }
     } else {
-      for at in 0..groups.size { weights.swap(first + groups[at][0], second + groups[at][1]) }
+      for at in 0..groups.size {
+        invariant plan.is_stepped(part.first + at, weights, old weights)
+
+        proof plan.has_group(part, at)
+        (i, j) = (first + groups[at][0], second + groups[at][1])
+        spec before = weights
+        weights.swap(i, j)
+        proof swapped_groups(plan, part.first + at, 1, i, j, weights, before, old weights)
+      }
     }
   }
 }

@@ -4,16 +4,18 @@
 // can lead to equal boards. Taking the token off keeps boards in order, so groups are found by
 // dealing the sorted list into a lane for each square, and merging the lanes. That's done once for
 // the runs' high squares, and then once for each set of patterns that meet.
-part lanes, proofs/blocks, proofs/lanes, proofs/plans
+part lanes, stepping, proofs/blocks, proofs/lanes, proofs/plans, proofs/stepping
 
 import masks
 import ./board { Board }
+import ./branches { Weight }
 import ./focus { Focus }
 import ./goals { Goal }
 import ./layout {
   Builder, Cut, Layout, Place, high_of, is_high, is_low, is_pattern, joined, low_mask, low_of,
   lows_of, missing,
 }
+import ./model { Model, weight_at }
 import ./moves { Move }
 import ./order { place_of, rises }
 

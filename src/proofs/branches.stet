@@ -42,3 +42,38 @@ spec fn Branches.is_shown_up_to(self, end: Int, shown: [Branch], shift: Shift) -
     })
     and every at in 0..end { @weights[at] == 0 or boards.has(@layout.boards[at]) }
 }
+
+proof fn swapped_groups(
+  plan: Plan<2>,
+  first: Int,
+  size: Int,
+  i: Int,
+  j: Int,
+  weights: [Weight],
+  before: [Weight],
+  start: [Weight],
+) {
+  require 0 <= first, 0 < size, plan.is_stepped(first, before, start), weights.size == before.size
+  require plan.lies_at(0, first, size, i), plan.lies_at(1, first, size, j)
+  require every at, weight in weights {
+    weight
+      == if j <= at < j + size {
+        before[at - j + i]
+      } else if i <= at < i + size {
+        before[at - i + j]
+      } else {
+        before[at]
+      }
+  }
+
+  claim plan.is_stepped(first + size, weights, start)
+
+  plan.places_fit()
+  prove every at in j..j + size { weights[at] == plan.weight(start, first + at - j, 0) } by {
+    prove plan.group_at(at - j + i) >= first
+  }
+
+  prove every at in i..i + size { weights[at] == plan.weight(start, first + at - i, 1) } by {
+    prove plan.group_at(at - i + j) >= first
+  }
+}
