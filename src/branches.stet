@@ -99,21 +99,19 @@ pub fn Branches.change_signs(edit self, move: Move) {
 
 // `count` is how many boards there are afterward, here and below.
 pub fn Branches.swap(edit self, move: Move, take plan: Plan<2>, count: Int) {
-  if @is_best_unpacked(plan) {
-    return @step_unpacked(plan, count, group => [group[1], group[0]])
-  }
+  proved require plan.is_for(@layout) and plan.is_of(move)
+  claim @model() == (old self).model().after(move)
+
+  if @is_best_unpacked(plan) { return @step_unpacked(proof_only(move), plan, count) }
 
   complete = @make_room(move, plan)
+  spec before = @weights
   swap_groups(edit @weights, complete)
+  proof complete.makes_move(move, @weights, before)
 }
 
 pub fn Branches.split(edit self, move: Move, take plan: Plan<4>, shift: Shift, count: Int) {
-  if @is_best_unpacked(plan) {
-    return @step_unpacked(plan, count, group => {
-      (p, q, r, s) = mix(group[0], group[1], group[2], group[3])
-      [p, q, r, s]
-    })
-  }
+  if @is_best_unpacked(plan) { return @step_unpacked(proof_only(move), plan, count) }
 
   complete = @make_room(move, plan)
   _ = @split_in_place(complete, shift, Interference {})
@@ -141,22 +139,73 @@ fn Branches.is_best_unpacked<n>(self, plan: Plan<n>) -> Bool {
   not plan.is_complete and @layout.is_irregular()
 }
 
-inline fn Branches.step_unpacked<n>(
-  edit self,
-  plan: Plan<n>,
-  count: Int,
-  change: fn([Weight; n]) -> [Weight; n],
-) {
+inline fn Branches.step_unpacked<n>(edit self, move: ProofOnly<Move>, plan: Plan<n>, count: Int) {
+  proved require plan.is_for(@layout) and plan.is_of(move) and n > 1
+  claim @model() == (old self).model().after(move)
+
+  arrivals = step_listed(edit @weights, plan)
+  spec lanes = arrivals
+  proof arrivals_are_new(plan, arrivals, old @weights)
+  (next, weights) = reshaping.with_arrivals(@layout, @weights, arrivals, count)
+  proof arrivals_make_move(plan, move, old @weights, @weights, lanes, next.boards, weights)
+  (@layout, @weights, @version) = (Frozen.of(next), weights, @version + 1)
+}
+
+// Steps the boards that are listed, and returns each lane's others that now have weights.
+inline fn step_listed<n>(edit weights: [Weight], plan: Plan<n>) -> [List<Branch>; n] {
+  proved require weights.size == plan.scope.boards.size and (n == 2 or n == 4)
+  claim plan.is_stepped(plan.keys().size, weights, old weights)
+  claim every k in 0..n {
+    have_arrived(plan, k, plan.keys().size, result[k], old weights)
+  }
+
   var arrivals = [List<Branch>(); n]
-  for family in plan.families {
+  proof plan.places_fit()
+  prove every k in 0..n { have_arrived(plan, k, 0, arrivals[k], old weights) }
+  for number, family in plan.families {
+    invariant plan.is_stepped(plan.first(number), weights, old weights)
+    invariant every k in 0..n {
+      have_arrived(plan, k, plan.first(number), arrivals[k], old weights)
+    }
+
+    proof plan.has_family(number)
+    spec part = plan.stretch(number)
     block = plan.blocks[family.block]
     for at in block.from..block.to {
+      spec done = part.first + at - block.from
+
+      invariant plan.is_stepped(done, weights, old weights)
+      invariant every k in 0..n { have_arrived(plan, k, done, arrivals[k], old weights) }
+
+      proof plan.has_group(part, at - block.from)
       var places = [0; n], group: [Weight; n] = [0; n]
       for k in 0..n { places[k] = family.starts[k] + plan.groups[at][k] }
-      for k in 0..n { group[k] = @weights.get(places[k]) else 0 }
-      for k, weight in change(group) {
+      for k in 0..n { group[k] = weights.get(places[k]) else 0 }
+      prove every k in 0..n { max(places[k], -1) == plan.place(done, k) }
+      prove every k in 0..n { group[k] == plan.weight(old weights, done, k) } by {
+        plan.places_are()
+      }
+
+      step_group(edit group)
+      prove every k in 0..n { group[k] == plan.new_weight(old weights, done, k) } by { cases k }
+      spec before = weights
+      for k, weight in group {
+        invariant every place, now in weights {
+          now
+            == if plan.group_at(place) == done and plan.lane_at(place) < k {
+              group[plan.lane_at(place)]
+            } else {
+              before[place]
+            }
+        }
+
+        invariant every j in 0..n {
+          have_arrived(plan, j, done + Int(j < k), arrivals[j], old weights)
+        }
+
+        proof one_more_group(plan, k, done, arrivals[k], old weights, weight)
         if places[k] >= 0 {
-          @weights[places[k]] = weight
+          weights[places[k]] = weight
         } else if weight != 0 {
           arrivals[k].push(Branch { board: family.rest | plan.rests[at] | plan.tokens[k], weight })
         }
@@ -164,8 +213,23 @@ inline fn Branches.step_unpacked<n>(
     }
   }
 
-  (next, weights) = reshaping.with_arrivals(@layout, @weights, arrivals, count)
-  (@layout, @weights, @version) = (Frozen.of(next), weights, @version + 1)
+  arrivals
+}
+
+// Makes a swap on two weights, or a split on four.
+inline fn step_group(edit group: [Weight]) {
+  proved require group.size == 2 or group.size == 4
+  claim every k, weight in group {
+    weight
+      == if group.size == 2 {
+        (old group)[1 - k]
+      } else {
+        (((old group)[0] + (old group)[1] + (old group)[2] + (old group)[3]) >> 1) - (old group)[k]
+      }
+  }
+
+  if group.size == 2 { return group.swap(0, 1) }
+  (group[0], group[1], group[2], group[3]) = mix(group[0], group[1], group[2], group[3])
 }
 
 // Given the weights of a token on a split's four squares, returns its weights afterward. It goes to
