@@ -7,7 +7,7 @@
 // A later split usually brings it back, and until then the runs still share their patterns.
 part proofs/branches
 
-import ./batches { Batch, batch_size }
+import ./batches { Batch, Batches, batch_size }
 import ./board { Board, Square }
 import ./layout { Layout }
 import ./model { Model, weight_at }
@@ -125,11 +125,12 @@ pub fn Branches.split_in_place(
   take found: Interference,
 ) -> Interference {
   var batch: Batch<4> = [[0; batch_size]; 4]
-  batches.each(plan, (pieces, filled) => {
-    batches.load(plan, pieces, @weights, edit batch)
-    found.add_batch(plan, pieces, edit batch, filled, shift)
-    batches.store(plan, pieces, batch, edit @weights)
-  })
+  var batches = Batches<4>.new(proof_only(plan))
+  while batches.next(plan) {
+    batches.load(plan, @weights, edit batch)
+    found.add_batch(plan, batches.pieces, edit batch, batches.filled, shift)
+    batches.store(plan, batch, edit @weights)
+  }
 
   found
 }

@@ -2,7 +2,7 @@
 //
 // These take weights as they're stored, so their squares add up to at most 2^120, and the lowest
 // `shift` bits of each are 0.
-import ./batches { Batch, Filled, Piece, batch_size }
+import ./batches { Batch, Batches, Filled, Piece, batch_size }
 import ./board { Board, square_count }
 import ./branches { Shift, Weight, mix }
 import ./goals { Goal }
@@ -53,10 +53,11 @@ inline fn product_sum(
 // The sum of the squared weights in each of the plan's lanes.
 pub simd fn of_lanes<n>(plan: Plan<n>, weights: [Weight], shift: Shift) -> [i128; n] {
   var sums = [i128(0); n], batch: Batch<n> = [[0; batch_size]; n]
-  batches.each(plan, (pieces, filled) => {
-    batches.load(plan, pieces, weights, edit batch)
-    for k in 0..n { sums[k] += squared_sum(batch[k][..filled], shift) }
-  })
+  var batches = Batches<n>.new(proof_only(plan))
+  while batches.next(plan) {
+    batches.load(plan, weights, edit batch)
+    for k in 0..n { sums[k] += squared_sum(batch[k][..batches.filled], shift) }
+  }
 
   sums
 }
@@ -92,11 +93,12 @@ pub const most_canceled_listed = 20
 // Works out a split without making it. That overflows if a new weight wouldn't be whole.
 pub fn of_split(plan: Plan<4>, weights: [Weight], shift: Shift) -> Interference {
   var found = Interference {}, batch: Batch<4> = [[0; batch_size]; 4]
-  batches.each(plan, (pieces, filled) => {
-    batches.load(plan, pieces, weights, edit batch)
-    if shift == 0 and has_odd_total(batch, filled) { fail Overflow {} }
-    found.add_batch(plan, pieces, edit batch, filled, shift)
-  })
+  var batches = Batches<4>.new(proof_only(plan))
+  while batches.next(plan) {
+    batches.load(plan, weights, edit batch)
+    if shift == 0 and has_odd_total(batch, batches.filled) { fail Overflow {} }
+    found.add_batch(plan, batches.pieces, edit batch, batches.filled, shift)
+  }
 
   found
 }
@@ -167,10 +169,11 @@ pub fn misses_bit(plan: Plan<4>, weights: [Weight], bit: Shift) -> Bool {
   if in_all == 0 { return false }
 
   var inside = 0, batch: Batch<4> = [[0; batch_size]; 4]
-  batches.each(plan, (pieces, filled) => {
-    batches.load(plan, pieces, weights, edit batch)
-    for k in 0..4 { inside += count_bit(batch[k][..filled], bit) }
-  })
+  var batches = Batches<4>.new(proof_only(plan))
+  while batches.next(plan) {
+    batches.load(plan, weights, edit batch)
+    for k in 0..4 { inside += count_bit(batch[k][..batches.filled], bit) }
+  }
 
   in_all > inside
 }
