@@ -104,6 +104,16 @@ pub spec fn Measure.of(self, weight: Int) -> Int {
   }
 }
 
+pub spec fn Measure.sum(self, weights: [Int]) -> Int {
+  claim result >= 0
+
+  weights.sum(weight => @of(weight))
+}
+
+pub spec fn are_multiples(weights: [Weight], twos: Int) -> Bool {
+  every weight in weights { is_multiple(weight, twos) }
+}
+
 pub spec fn is_multiple(weight: Int, twos: Int) -> Bool {
   opaque
 

@@ -15,7 +15,7 @@ import ./layout {
   Builder, Cut, Layout, Place, high_of, is_high, is_low, is_pattern, joined, low_mask, low_of,
   lows_of, missing,
 }
-import ./model { Model, weight_at }
+import ./model { Measure, Model, weight_at }
 import ./moves { Move }
 import ./order { place_of, rises }
 

@@ -33,6 +33,25 @@ pub spec fn Plan.new_weight(self, weights: [Weight], group: Int, lane: Int) -> I
   (@group_total(weights, group) >> 1) - @weight(weights, group, lane)
 }
 
+// One lane's weights, before the plan is stepped and after it.
+pub spec fn Plan.lane(self, weights: [Weight], lane: Int) -> [Int] {
+  opaque
+
+  claim result.size == @keys().size
+    and every group in 0..result.size { result[group] == @weight(weights, group, lane) }
+
+  range_list(0, @keys().size).map(group => @weight(weights, group, lane))
+}
+
+pub spec fn Plan.new_lane(self, weights: [Weight], lane: Int) -> [Int] {
+  opaque
+
+  claim result.size == @keys().size
+    and every group in 0..result.size { result[group] == @new_weight(weights, group, lane) }
+
+  range_list(0, @keys().size).map(group => @new_weight(weights, group, lane))
+}
+
 pub spec fn Plan.group_total(self, weights: [Weight], group: Int) -> Int {
   @weight(weights, group, 0)
     + @weight(weights, group, 1)

@@ -2,11 +2,14 @@
 //
 // These take weights as they're stored, so their squares add up to at most 2^120, and the lowest
 // `shift` bits of each are 0.
-import ./batches { Batch, Batches, Filled, Piece, batch_size }
+part proofs/sums
+
+import ./batches { is_loaded, Batch, Batches, Filled, Piece, batch_size }
 import ./board { Board, square_count }
 import ./branches { Shift, Weight, mix }
 import ./goals { Goal }
 import ./layout { Layout }
+import ./model { Measure, are_multiples, is_multiple }
 import ./plans { Plan }
 import ./state { Overflow }
 
@@ -22,8 +25,17 @@ inline fn low_digit(weight: Weight) -> Digit { weight & ((1 << digit_bits) - 1) 
 
 inline fn squared_sum(weights: [Weight], shift: Shift) -> i128 {
   require weights.size <= batch_size
+  proved require are_multiples(weights, shift)
+  claim result == Measure.squared.sum(weights)
 
+  proof digits_square(weights)
   highs = product_sum(weights, high_digit, high_digit) << (2 * digit_bits)
+  proof if shift >= digit_bits {
+    prove every weight in weights { low_digit(weight) == 0 } by { no_low_digit(weight, shift) }
+    sum_bounds(weights, weight => high_digit(weight) * low_digit(weight), 0, 0)
+    sum_bounds(weights, weight => low_digit(weight) * low_digit(weight), 0, 0)
+  }
+
   if shift >= digit_bits { return highs }
   highs
     + (product_sum(weights, high_digit, low_digit) << (digit_bits + 1))
@@ -37,10 +49,12 @@ inline fn product_sum(
   right: fn(Weight) -> Digit,
 ) -> i128 {
   require weights.size <= batch_size
+  claim result == weights.sum(weight => left(weight) * right(weight))
 
   var upper = 0, lower = 0
   for at, weight in weights {
     invariant -at * (1 << 52) <= upper <= at * (1 << 52), 0 <= lower <= at * 255
+    invariant 256 * upper + lower == weights[..at].sum(each => left(each) * right(each))
 
     product = left(weight) * right(weight)
     upper += product >> 8
@@ -52,11 +66,31 @@ inline fn product_sum(
 
 // The sum of the squared weights in each of the plan's lanes.
 pub simd fn of_lanes<n>(plan: Plan<n>, weights: [Weight], shift: Shift) -> [i128; n] {
+  proved require are_multiples(weights, shift)
+  claim every k in 0..n { result[k] == Measure.squared.sum(plan.lane(weights, k)) }
+
   var sums = [i128(0); n], batch: Batch<n> = [[0; batch_size]; n]
   var batches = Batches<n>.new(proof_only(plan))
   while batches.next(plan) {
+    invariant batches.is_in(plan)
+    invariant every k in 0..n {
+      sums[k] == Measure.squared.sum(plan.lane(weights, k)[..batches.end(plan)])
+    }
+
     batches.load(plan, weights, edit batch)
-    for k in 0..n { sums[k] += squared_sum(batch[k][..batches.filled], shift) }
+    spec (start, end) = (batches.start(plan), batches.end(plan))
+    for k in 0..n {
+      invariant every j in 0..n {
+        sums[j] == Measure.squared.sum(plan.lane(weights, j)[..if j < k { end } else { start }])
+      }
+
+      proof {
+        row_is_loaded(batch[k], batches.filled, plan, weights, start, k, shift)
+        sum_goes_on(:squared, plan.lane(weights, k), start, end)
+      }
+
+      sums[k] += squared_sum(batch[k][..batches.filled], shift)
+    }
   }
 
   sums

@@ -481,3 +481,41 @@ pub proof fn listed_weights(boards: [Board], weights: [Weight]) {
     order.place_is(boards, at)
   }
 }
+
+pub proof fn fewer_twos(weight: Int, twos: Int, fewer: Int) {
+  require is_multiple(weight, twos), fewer <= twos <= 64
+  decreases twos - fewer
+  claim is_multiple(weight, fewer)
+
+  if fewer < twos {
+    prove is_multiple(weight, twos - 1) by {
+      unfold is_multiple(weight, twos)
+      unfold is_multiple(weight, twos - 1)
+      if twos > 1 { cases twos }
+    }
+
+    fewer_twos(weight, twos - 1, fewer)
+  }
+}
+
+pub proof fn Model.lane_by_keys(
+  self,
+  focus: Focus,
+  token: Board,
+  measure: Measure,
+  keys: [Board],
+  weights: [Int],
+) {
+  require rises(keys), weights.size == keys.size
+  require every at, key in keys { focus.is_rest(key) and weights[at] == @weight(key | token) }
+  require every rest: Board {
+    keys.has(rest) or not focus.is_rest(rest) or @weight(rest | token) == 0
+  }
+
+  claim measure.sum(weights) == @lane_total(focus, token, measure)
+
+  unfold @lane_total(focus, token, measure)
+  sparse_sum(keys, rest => @lane_share(focus, token, measure, rest))
+  prove keys.map(rest => @lane_share(focus, token, measure, rest))
+    == weights.map(weight => measure.of(weight))
+}

@@ -286,3 +286,49 @@ pub proof fn Plan.makes_move(self, move: Move, weights: [Weight], before: [Weigh
 
   after.is_listed(@scope.boards, weights)
 }
+
+// A sum over one of a plan's lanes is the model's.
+pub proof fn Plan.lane_in_model(self, weights: [Weight], lane: Int, measure: Measure) {
+  require 0 <= lane < n
+
+  before = Model.of(@scope.boards, weights)
+  claim measure.sum(@lane(weights, lane)) == before.lane_total(@scope.focus, @tokens[lane], measure)
+
+  @keys_are()
+  prove every rest: Board {
+    @keys().has(rest) or not @scope.focus.is_rest(rest) or before.weight(rest | @tokens[lane]) == 0
+  } by {
+    @scope.focus.putting_on(rest, @tokens[lane])
+  }
+
+  before.lane_by_keys(@scope.focus, @tokens[lane], measure, @keys(), @lane(weights, lane))
+}
+
+pub proof fn Plan.new_lane_in_model(
+  self,
+  move: Move,
+  weights: [Weight],
+  lane: Int,
+  measure: Measure,
+) {
+  require 0 <= lane < n, @has_lanes_of(move)
+
+  after = Model.of(@scope.boards, weights).after(move)
+  claim measure.sum(@new_lane(weights, lane))
+    == after.lane_total(@scope.focus, @tokens[lane], measure)
+
+  @keys_are()
+  prove every rest: Board {
+    @keys().has(rest) or not @scope.focus.is_rest(rest) or after.weight(rest | @tokens[lane]) == 0
+  } by {
+    @absent_group(move, weights, rest)
+  }
+
+  prove every group, key in @keys() {
+    @new_lane(weights, lane)[group] == after.weight(key | @tokens[lane])
+  } by {
+    @group_in_model(move, weights, group)
+  }
+
+  after.lane_by_keys(@scope.focus, @tokens[lane], measure, @keys(), @new_lane(weights, lane))
+}
