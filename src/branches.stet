@@ -15,7 +15,7 @@ import ./moves { Move }
 import ./order { place_of, rises }
 import ./plans { Plan, width }
 import ./reshaping
-import ./sums { Interference }
+import ./sums { Interference, Lanes }
 
 pub data Branch { board: Board, weight: Int }
 
@@ -111,27 +111,52 @@ pub fn Branches.swap(edit self, move: Move, take plan: Plan<2>, count: Int) {
 }
 
 pub fn Branches.split(edit self, move: Move, take plan: Plan<4>, shift: Shift, count: Int) {
+  proved require plan.is_for(@layout) and plan.is_of(move) and @model().has_multiples(shift)
+  claim @model() == (old self).model().after(move)
+
   if @is_best_unpacked(plan) { return @step_unpacked(proof_only(move), plan, count) }
 
   complete = @make_room(move, plan)
-  _ = @split_in_place(complete, shift, Interference {})
+  proof sums.nothing_is_added(Lanes.of(complete, @weights))
+  _ = @split_in_place(proof_only(move), complete, shift, Interference {})
 }
 
 // The plan has to be complete, and the split mustn't overflow. It adds to what's been `found`.
 pub fn Branches.split_in_place(
   edit self,
+  move: ProofOnly<Move>,
   plan: Plan<4>,
   shift: Shift,
   take found: Interference,
 ) -> Interference {
-  var batch: Batch<4> = [[0; batch_size]; 4]
-  var batches = Batches<4>.new(proof_only(plan))
+  require plan.is_complete
+  spec lanes = Lanes.of(plan, old @weights)
+  proved require plan.is_for(@layout)
+    and plan.is_of(move)
+    and @model().has_multiples(shift)
+    and found.is_of(lanes, 0, plan.keys().size)
+  claim @model() == (old self).model().after(move) and result.is_all_of(plan, old @weights)
+  claim identical(@layout, old @layout)
+    and plan.is_stepped(plan.keys().size, @weights, old @weights)
+
+  var batch: Batch<4> = [[0; batch_size]; 4], batches = Batches<4>.new(proof_only(plan))
+  proof {
+    @weights_are_multiples(shift)
+    plan.places_fit()
+  }
+
   while batches.next(plan) {
+    invariant batches.is_in(plan) and found.is_of(lanes, batches.end(plan), plan.keys().size)
+    invariant plan.is_stepped(batches.end(plan), @weights, old @weights)
+
+    spec start = batches.start(plan)
     batches.load(plan, @weights, edit batch)
-    found.add_batch(plan, batches.pieces, edit batch, batches.filled, shift)
+    proof later_groups_are_unchanged(plan, start, @weights, old @weights)
+    found.add_batch(plan, batches, edit batch, shift, proof_only(old @weights))
     batches.store(plan, batch, edit @weights)
   }
 
+  proof plan.makes_move(move, @weights, old @weights)
   found
 }
 

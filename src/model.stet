@@ -2,7 +2,7 @@
 //
 // A model has a weight for every one of the 2^64 boards, so it has no list to keep in order and
 // nothing to merge. A board that has canceled, or was never reached, has a weight of 0.
-part proofs/model
+part proofs/model, proofs/multiples
 
 import ./board { Board, Square }
 import ./branches { Branch, Shift, Weight }
@@ -118,6 +118,12 @@ pub spec fn is_multiple(weight: Int, twos: Int) -> Bool {
   opaque
 
   twos <= 0 or weight % (1 << twos) == 0
+}
+
+pub spec fn Model.has_multiples(self, twos: Int) -> Bool {
+  opaque
+
+  every position: Board { is_multiple(@weight(position), twos) }
 }
 
 // Every board meets this.

@@ -137,7 +137,7 @@ pub fn State.apply(edit self, move: Move) -> Effect {
       for_goal = @totals.goal_interference(@list, move)
       is_made_now = plan.is_complete and before.shift > 0
       found = if is_made_now {
-        @list.split_in_place(plan, before.shift, @totals.foreseen(@list, plan))
+        @list.split_in_place(proof_only(move), plan, before.shift, @totals.foreseen(@list, plan))
       } else {
         sums.of_split(plan, @list.weights, before.shift)
       }

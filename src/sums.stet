@@ -9,7 +9,8 @@ import ./board { Board, square_count }
 import ./branches { Shift, Weight, mix }
 import ./goals { Goal }
 import ./layout { Layout }
-import ./model { Measure, are_multiples, is_multiple }
+import ./model { Measure, Model, are_multiples, is_multiple }
+import ./moves { Move }
 import ./plans { Plan }
 import ./state { Overflow }
 
@@ -109,8 +110,80 @@ pub data Interference {
   is_before_known: Bool = false,
 }
 
+// The weights in each of a split's lanes, before it and after it.
+pub spec data Lanes { before: List<List<Int>>, after: List<List<Int>> }
+
+pub spec fn Lanes.of(plan: Plan<4>, weights: [Weight]) -> Lanes {
+  Lanes {
+    before: [
+      plan.lane(weights, 0),
+      plan.lane(weights, 1),
+      plan.lane(weights, 2),
+      plan.lane(weights, 3),
+    ],
+    after: [
+      plan.new_lane(weights, 0),
+      plan.new_lane(weights, 1),
+      plan.new_lane(weights, 2),
+      plan.new_lane(weights, 3),
+    ],
+  }
+}
+
+pub spec fn lane_sum(lanes: [List<Int>], lane: Int, end: Int, measure: Measure) -> Int {
+  if 0 <= lane < lanes.size and 0 <= end <= lanes[lane].size {
+    measure.sum(lanes[lane][..end])
+  } else {
+    0
+  }
+}
+
+pub spec fn lanes_sum(lanes: [List<Int>], end: Int, measure: Measure) -> Int {
+  opaque
+
+  claim result >= 0
+
+  lane_sum(lanes, 0, end, measure)
+    + lane_sum(lanes, 1, end, measure)
+    + lane_sum(lanes, 2, end, measure)
+    + lane_sum(lanes, 3, end, measure)
+}
+
+// The bits have as many twos as the weight with the fewest.
+pub spec fn are_bits_of(bits: Int, lanes: [List<Int>], end: Int) -> Bool {
+  opaque
+
+  every twos in 0..=62 {
+    is_multiple(bits, twos) == (lanes_sum(lanes, end, :not_multiple(twos)) == 0)
+  }
+}
+
+// It has added up the first `end` of the lanes' groups, of which there are `size`.
+pub spec fn Interference.is_of(self, lanes: Lanes, end: Int, size: Int) -> Bool {
+  (every k in 0..4 {
+    @before[k] == lane_sum(lanes.before, k, if @is_before_known { size } else { end }, :squared)
+  })
+    and (every k in 0..3 { @after[k] == lane_sum(lanes.after, k, end, :squared) })
+    and are_bits_of(@old_bits, lanes.before, end)
+    and are_bits_of(@new_bits, lanes.after, end)
+    and @added_boards
+      == lanes_sum(lanes.after, end, :present) - lanes_sum(lanes.before, end, :present)
+}
+
+pub spec fn Interference.is_all_of(self, plan: Plan<4>, weights: [Weight]) -> Bool {
+  @is_of(Lanes.of(plan, weights), plan.keys().size, plan.keys().size)
+}
+
+// Each of the first `end` groups adds up to an even number.
+pub spec fn are_even(plan: Plan<4>, weights: [Weight], end: Int) -> Bool {
+  every group in 0..end { plan.group_total(weights, group) % 2 == 0 }
+}
+
 // What each lane's sum gains. A split keeps the total, so the last lane loses what the others gain.
 pub fn Interference.gains(self) -> [i128; 4] {
+  claim every k in 0..3 { result[k] == @after[k] - @before[k] }
+  claim result[0] + result[1] + result[2] + result[3] == 0
+
   var gains = [i128(0); 4]
   for k in 0..3 {
     gains[k] = @after[k] - @before[k]
@@ -126,20 +199,48 @@ pub const most_canceled_listed = 20
 
 // Works out a split without making it. That overflows if a new weight wouldn't be whole.
 pub fn of_split(plan: Plan<4>, weights: [Weight], shift: Shift) -> Interference {
+  proved require are_multiples(weights, shift)
+  claim fails == not are_even(plan, weights, plan.keys().size)
+  claim if succeeds { result.is_all_of(plan, weights) }
+
   var found = Interference {}, batch: Batch<4> = [[0; batch_size]; 4]
   var batches = Batches<4>.new(proof_only(plan))
+  spec lanes = Lanes.of(plan, weights)
+  proof {
+    nothing_is_added(lanes)
+    if shift > 0 { multiples_are_even(plan, weights, shift) }
+  }
+
   while batches.next(plan) {
+    invariant batches.is_in(plan) and are_even(plan, weights, batches.end(plan))
+    invariant found.is_of(lanes, batches.end(plan), plan.keys().size)
+
     batches.load(plan, weights, edit batch)
+    spec start = batches.start(plan)
+    prove every at in 0..batches.filled {
+      batch_total(batch, at) == plan.group_total(weights, start + at)
+    }
+
     if shift == 0 and has_odd_total(batch, batches.filled) { fail Overflow {} }
-    found.add_batch(plan, batches.pieces, edit batch, batches.filled, shift)
+    prove every group in start..batches.end(plan) { plan.group_total(weights, group) % 2 == 0 } by {
+      prove batch_total(batch, group - start) == plan.group_total(weights, group)
+    }
+
+    found.add_batch(plan, batches, edit batch, shift, proof_only(weights))
   }
 
   found
 }
 
 simd fn has_odd_total(batch: Batch<4>, filled: Filled) -> Bool {
+  claim result == any at in 0..filled { batch_total(batch, at) % 2 != 0 }
+
   var bits = 0
   for at in 0..filled {
+    invariant (bits & 1 == 1) == any earlier in 0..at { batch_total(batch, earlier) % 2 != 0 }
+
+    proof odd_total(bits, batch[0][at], batch[1][at], batch[2][at], batch[3][at])
+    prove batch_total(batch, at) == batch[0][at] + batch[1][at] + batch[2][at] + batch[3][at]
     bits |= batch[0][at] ^ batch[1][at] ^ batch[2][at] ^ batch[3][at]
   }
 
@@ -150,35 +251,99 @@ simd fn has_odd_total(batch: Batch<4>, filled: Filled) -> Bool {
 pub fn Interference.add_batch(
   edit self,
   plan: Plan<4>,
-  pieces: [Piece<4>],
+  batches: Batches<4>,
   edit batch: Batch<4>,
-  filled: Filled,
   shift: Shift,
+  weights: ProofOnly<List<Weight>>,
 ) {
-  @add_mixed(edit batch, filled, shift)
-  if @canceled_boards > most_canceled_listed { return @canceled.clear() }
-  if @canceled_boards == @canceled.size { return }
+  spec lanes = Lanes.of(plan, weights)
+  spec start = batches.start(plan)
+  spec size = plan.keys().size
+  proved require batches.is_in(plan)
+    and are_multiples(weights, shift)
+    and @is_of(lanes, start, size)
+  proved require every k in 0..4 { is_loaded(batch[k], batches.filled, plan, weights, start, k) }
+  claim @is_of(lanes, batches.end(plan), size)
+  claim every k in 0..4 {
+    every at in 0..batches.filled { batch[k][at] == plan.new_weight(weights, start + at, k) }
+  }
 
+  spec stage = Stage { lanes, start, size }
+  proof stage_is_set(plan, weights, batch, start, batches.filled, shift)
+  @add_mixed(edit batch, batches.filled, shift, proof_only(stage))
+  prove every k in 0..4 {
+    every at in 0..batches.filled { batch[k][at] == plan.new_weight(weights, start + at, k) }
+  } by {
+    prove batch[k][at] == lanes.after[k][start + at]
+    cases k
+  }
+
+  if @canceled_boards > most_canceled_listed { return @canceled.clear() }
+  if @canceled_boards > @canceled.size {
+    list_canceled(plan, batches.pieces, batch, edit @canceled)
+  }
+}
+
+fn list_canceled(plan: Plan<4>, pieces: [Piece<4>], batch: Batch<4>, edit canceled: List<Board>) {
   for piece in pieces {
     for offset, rest in plan.rests[piece.from..][..piece.size] {
       at = piece.at + offset
       if batch.all(row => row[at] == 0) { continue }
       for k, token in plan.tokens {
-        if batch[k][at] == 0 { @canceled.push(piece.rest | rest | token) }
+        if batch[k][at] == 0 { canceled.push(piece.rest | rest | token) }
       }
     }
   }
 }
 
-simd fn Interference.add_mixed(edit self, edit batch: Batch<4>, filled: Filled, shift: Shift) {
+simd fn Interference.add_mixed(
+  edit self,
+  edit batch: Batch<4>,
+  filled: Filled,
+  shift: Shift,
+  stage: ProofOnly<Stage>,
+) {
+  spec lanes = stage.lanes
+  spec start = stage.start
+  proved require stage.is_set(filled, shift)
+    and stage.is_in(batch, 0, filled)
+    and @is_of(lanes, start, stage.size)
+  claim stage.is_in(batch, filled, filled) and @is_of(lanes, start + filled, stage.size)
+
   if not @is_before_known {
-    for k in 0..4 { @before[k] += squared_sum(batch[k][..filled], shift) }
+    for k in 0..4 {
+      invariant every j in 0..4 {
+        @before[j]
+          == lane_sum(lanes.before, j, if j < k { start + filled } else { start }, :squared)
+      }
+
+      proof row_adds(lanes.before, k, start, batch[k][..filled], shift)
+      @before[k] += squared_sum(batch[k][..filled], shift)
+    }
   }
 
-  var zeros_before = 0, zeros_after = 0, empty_groups = 0, old_bits = 0, new_bits = 0
+  var zeros_before = 0
+  var zeros_after = 0
+  var empty_groups = 0
+  var old_bits = @old_bits
+  var new_bits = @new_bits
   for at in 0..filled {
+    invariant stage.is_in(batch, at, filled)
+    invariant are_bits_of(old_bits, lanes.before, start + at)
+      and are_bits_of(new_bits, lanes.after, start + at)
+    invariant @added_boards + zeros_before - zeros_after
+      == lanes_sum(lanes.after, start + at, :present)
+        - lanes_sum(lanes.before, start + at, :present)
+
     (a, b, c, d) = (batch[0][at], batch[1][at], batch[2][at], batch[3][at])
     (p, q, r, s) = mix(a, b, c, d)
+    proof {
+      prove has_group(lanes.before, start + at, a, b, c, d)
+      prove has_group(lanes.after, start + at, p, q, r, s)
+      group_adds(lanes.before, start + at, old_bits, a, b, c, d)
+      group_adds(lanes.after, start + at, new_bits, p, q, r, s)
+    }
+
     zeros_before += Int(a == 0) + Int(b == 0) + Int(c == 0) + Int(d == 0)
     zeros_after += Int(p == 0) + Int(q == 0) + Int(r == 0) + Int(s == 0)
     empty_groups += Int(a | b | c | d == 0)
@@ -188,11 +353,15 @@ simd fn Interference.add_mixed(edit self, edit batch: Batch<4>, filled: Filled, 
   }
 
   for k in 0..3 {
+    invariant every j in 0..3 {
+      @after[j] == lane_sum(lanes.after, j, if j < k { start + filled } else { start }, :squared)
+    }
+
+    proof row_adds(lanes.after, k, start, batch[k][..filled], max(shift - 1, 0))
     @after[k] += squared_sum(batch[k][..filled], max(shift - 1, 0))
   }
 
-  @old_bits |= old_bits
-  @new_bits |= new_bits
+  (@old_bits, @new_bits) = (old_bits, new_bits)
   @added_boards += zeros_before - zeros_after
   @canceled_boards += zeros_after - 4 * empty_groups
 }

@@ -224,3 +224,25 @@ proof fn arrivals_make_move<n>(
 
   after.is_listed(boards, weights)
 }
+
+pub proof fn Branches.weights_are_multiples(self, shift: Shift) {
+  require @model().has_multiples(shift)
+  claim model.are_multiples(@weights, shift)
+
+  model.listed_weights(@layout.boards, @weights)
+  unfold @model().has_multiples(shift)
+  prove every at, weight in @weights { model.is_multiple(weight, shift) } by {
+    prove weight == @model().weight(@layout.boards[at])
+  }
+}
+
+proof fn later_groups_are_unchanged(plan: Plan<4>, done: Int, weights: [Weight], before: [Weight]) {
+  require plan.is_stepped(done, weights, before)
+  claim every group in done..plan.keys().size {
+    every k in 0..4 {
+      plan.weight(weights, group, k) == plan.weight(before, group, k)
+    }
+  }
+
+  plan.places_are()
+}

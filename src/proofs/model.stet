@@ -482,22 +482,6 @@ pub proof fn listed_weights(boards: [Board], weights: [Weight]) {
   }
 }
 
-pub proof fn fewer_twos(weight: Int, twos: Int, fewer: Int) {
-  require is_multiple(weight, twos), fewer <= twos <= 64
-  decreases twos - fewer
-  claim is_multiple(weight, fewer)
-
-  if fewer < twos {
-    prove is_multiple(weight, twos - 1) by {
-      unfold is_multiple(weight, twos)
-      unfold is_multiple(weight, twos - 1)
-      if twos > 1 { cases twos }
-    }
-
-    fewer_twos(weight, twos - 1, fewer)
-  }
-}
-
 pub proof fn Model.lane_by_keys(
   self,
   focus: Focus,

@@ -62,3 +62,221 @@ proof fn sum_goes_on(measure: Measure, all: [Int], start: Int, end: Int) {
 
   prove all[..end] == all[..start] + all[start..end]
 }
+
+// A split.
+
+spec fn batch_total(batch: Batch<4>, at: Int) -> Int {
+  opaque
+
+  if 0 <= at < batch_size { batch[0][at] + batch[1][at] + batch[2][at] + batch[3][at] } else { 0 }
+}
+
+proof fn odd_total(bits: Int, a: Weight, b: Weight, c: Weight, d: Weight) {
+  require Int.min_value() <= bits <= Int.max_value()
+  claim ((bits | (a ^ b ^ c ^ d)) & 1 == 1) == (bits & 1 == 1 or (a + b + c + d) % 2 != 0)
+}
+
+pub proof fn nothing_is_added(lanes: Lanes) {
+  claim every size: Int { Interference {}.is_of(lanes, 0, size) }
+  claim are_bits_of(0, lanes.before, 0) and are_bits_of(0, lanes.after, 0)
+  claim lanes_sum(lanes.before, 0, :present) == 0 and lanes_sum(lanes.after, 0, :present) == 0
+
+  prove every twos in 0..=62 {
+    is_multiple(0, twos)
+      and lanes_sum(lanes.before, 0, :not_multiple(twos)) == 0
+      and lanes_sum(lanes.after, 0, :not_multiple(twos)) == 0
+  }
+}
+
+proof fn group_has_multiples<n>(
+  plan: Plan<n>,
+  weights: [Weight],
+  group: Int,
+  lane: Int,
+  shift: Shift,
+) {
+  require are_multiples(weights, shift)
+  claim is_multiple(plan.weight(weights, group, lane), shift)
+
+  prove is_multiple(0, shift)
+}
+
+// Weights that are all even can't overflow.
+pub proof fn multiples_are_even(plan: Plan<4>, weights: [Weight], shift: Shift) {
+  require are_multiples(weights, shift), shift > 0
+  claim are_even(plan, weights, plan.keys().size)
+
+  prove every group in 0..plan.keys().size { plan.group_total(weights, group) % 2 == 0 } by {
+    prove every k in 0..4 { plan.weight(weights, group, k) % 2 == 0 } by {
+      group_has_multiples(plan, weights, group, k, shift)
+      model.fewer_twos(plan.weight(weights, group, k), shift, 1)
+      unfold is_multiple(plan.weight(weights, group, k), 1)
+    }
+  }
+}
+
+// A batch begins at group number `start` of some lanes, which have `size` groups.
+spec data Stage { lanes: Lanes, start: Int, size: Int }
+
+spec fn Stage.is_set(self, filled: Int, shift: Int) -> Bool {
+  (before, after) = (@lanes.before, @lanes.after)
+  0 <= @start
+    and @start + filled <= @size
+    and before.size == 4
+    and after.size == 4
+    and (every k in 0..4 { before[k].size == @size and after[k].size == @size })
+    and every k in 0..4 {
+      every at in 0..@size {
+        is_multiple(before[k][at], shift)
+          and is_multiple(after[k][at], max(shift - 1, 0))
+          and after[k][at]
+            == ((before[0][at] + before[1][at] + before[2][at] + before[3][at]) >> 1)
+              - before[k][at]
+      }
+    }
+}
+
+spec fn cell(lanes: [List<Int>], lane: Int, at: Int) -> Int {
+  if 0 <= lane < lanes.size and 0 <= at < lanes[lane].size { lanes[lane][at] } else { 0 }
+}
+
+// The first `mixed` of the batch's groups have their new weights, and the rest their old ones.
+spec fn Stage.is_in(self, batch: Batch<4>, mixed: Int, filled: Filled) -> Bool {
+  every k in 0..4 {
+    every at in 0..filled {
+      batch[k][at]
+        == if at < mixed {
+          cell(@lanes.after, k, @start + at)
+        } else {
+          cell(@lanes.before, k, @start + at)
+        }
+    }
+  }
+}
+
+proof fn stage_is_set(
+  plan: Plan<4>,
+  weights: [Weight],
+  batch: Batch<4>,
+  start: Int,
+  filled: Filled,
+  shift: Shift,
+) {
+  require 0 <= start, start + filled <= plan.keys().size, are_multiples(weights, shift)
+  require every k in 0..4 { is_loaded(batch[k], filled, plan, weights, start, k) }
+
+  stage = Stage { lanes: Lanes.of(plan, weights), start, size: plan.keys().size }
+  claim stage.is_set(filled, shift) and stage.is_in(batch, 0, filled)
+
+  prove every k in 0..4 {
+    stage.lanes.before[k] == plan.lane(weights, k)
+      and stage.lanes.after[k] == plan.new_lane(weights, k)
+  } by {
+    cases k
+  }
+
+  prove every k in 0..4 {
+    every at in 0..stage.size { is_multiple(plan.weight(weights, at, k), shift) }
+  } by {
+    group_has_multiples(plan, weights, at, k, shift)
+  }
+
+  prove every k in 0..4 {
+    every at in 0..stage.size {
+      is_multiple(plan.new_weight(weights, at, k), max(shift - 1, 0))
+    }
+  } by {
+    model.half_is_multiple(
+      plan.weight(weights, at, 0),
+      plan.weight(weights, at, 1),
+      plan.weight(weights, at, 2),
+      plan.weight(weights, at, 3),
+      plan.weight(weights, at, k),
+      shift,
+    )
+  }
+}
+
+proof fn row_adds(lanes: [List<Int>], lane: Int, start: Int, row: [Weight], shift: Int) {
+  require 0 <= lane < lanes.size, 0 <= start, start + row.size <= lanes[lane].size
+  require every at, weight in row { weight == cell(lanes, lane, start + at) },
+    every weight in lanes[lane] { is_multiple(weight, shift) }
+  claim are_multiples(row, shift)
+  claim lane_sum(lanes, lane, start + row.size, :squared)
+    == lane_sum(lanes, lane, start, :squared) + Measure.squared.sum(row)
+
+  prove lanes[lane][start..start + row.size] == row
+
+  sum_goes_on(:squared, lanes[lane], start, start + row.size)
+}
+
+spec fn has_group(lanes: [List<Int>], at: Int, a: Int, b: Int, c: Int, d: Int) -> Bool {
+  lanes.size == 4
+    and lanes[0].get(at) == a
+    and lanes[1].get(at) == b
+    and lanes[2].get(at) == c
+    and lanes[3].get(at) == d
+}
+
+proof fn group_adds_to(
+  lanes: [List<Int>],
+  at: Int,
+  measure: Measure,
+  a: Int,
+  b: Int,
+  c: Int,
+  d: Int,
+) {
+  require has_group(lanes, at, a, b, c, d)
+  claim lanes_sum(lanes, at + 1, measure)
+    == lanes_sum(lanes, at, measure) + measure.of(a) + measure.of(b) + measure.of(c) + measure.of(d)
+
+  unfold lanes_sum(lanes, at + 1, measure)
+  unfold lanes_sum(lanes, at, measure)
+}
+
+proof fn group_adds(lanes: [List<Int>], at: Int, bits: Int, a: Int, b: Int, c: Int, d: Int) {
+  require has_group(lanes, at, a, b, c, d), are_bits_of(bits, lanes, at)
+  require model.fits(bits), model.fits(a), model.fits(b), model.fits(c), model.fits(d)
+  claim are_bits_of(bits | (a | b | c | d), lanes, at + 1)
+  claim lanes_sum(lanes, at + 1, :present)
+    == lanes_sum(lanes, at, :present) + 4 - (Int(a == 0) + Int(b == 0) + Int(c == 0) + Int(d == 0))
+
+  group_adds_to(lanes, at, :present, a, b, c, d)
+  unfold are_bits_of(bits, lanes, at)
+  prove every twos in 0..=62 {
+    is_multiple(bits | (a | b | c | d), twos)
+      == (lanes_sum(lanes, at + 1, :not_multiple(twos)) == 0)
+  } by {
+    group_adds_to(lanes, at, :not_multiple(twos), a, b, c, d)
+    model.either_bits(a, b, twos)
+    model.either_bits(a | b, c, twos)
+    model.either_bits(a | b | c, d, twos)
+    model.either_bits(bits, a | b | c | d, twos)
+  }
+}
+
+// A split is allowed just when its plan's groups are even.
+pub proof fn even_in_model(plan: Plan<4>, move: Move, weights: [Weight]) {
+  require plan.has_lanes_of(move)
+
+  before = Model.of(plan.scope.boards, weights)
+  claim if before.allows(move) { are_even(plan, weights, plan.keys().size) }
+  claim if plan.is_of(move) and are_even(plan, weights, plan.keys().size) { before.allows(move) }
+
+  plan.keys_are()
+  unfold before.allows(move)
+  prove every group, key in plan.keys() {
+    move.focus().is_rest(key) and plan.group_total(weights, group) == before.group_total(move, key)
+  } by {
+    plan.group_in_model(move, weights, group)
+  }
+
+  prove every rest: Board {
+    if plan.scope.focus.is_rest(rest) and not plan.keys().has(rest) {
+      before.group_total(move, rest) == 0
+    }
+  } by {
+    plan.absent_group(move, weights, rest)
+  }
+}
