@@ -2,7 +2,7 @@
 //
 // A model has a weight for every one of the 2^64 boards, so it has no list to keep in order and
 // nothing to merge. A board that has canceled, or was never reached, has a weight of 0.
-part proofs/model, proofs/multiples
+part proofs/model, proofs/moves, proofs/multiples
 
 import ./board { Board, Square }
 import ./branches { Branch, Shift, Weight }
@@ -88,9 +88,14 @@ pub spec fn Model.allows(self, move: Move) -> Bool {
   }
 }
 
-// What a board adds to a total: its weight squared, 1 if it has a weight, or 1 if that isn't a
-// multiple of some power of two.
-pub spec type Measure = squared | present | not_multiple(twos: Int)
+// What a board adds to a total: its weight squared, or the same after a shift to the right, or 1
+// if the weight isn't 0, isn't a multiple of some power of two, or has some bit set.
+pub spec type Measure =
+  | squared
+  | reduced(shift: Shift)
+  | present
+  | not_multiple(twos: Int)
+  | bit(Shift)
 
 pub spec fn Measure.of(self, weight: Int) -> Int {
   opaque
@@ -99,8 +104,10 @@ pub spec fn Measure.of(self, weight: Int) -> Int {
 
   match self {
     :squared => weight * weight
+    :reduced(shift) => (weight >> shift) * (weight >> shift)
     :present => Int(weight != 0)
     :not_multiple(twos) => Int(not is_multiple(weight, twos))
+    :bit(at) => (weight >> at) & 1
   }
 }
 

@@ -126,7 +126,10 @@ pub fn State.apply(edit self, move: Move) -> Effect {
   before = @totals
   var effect = Effect {}
   change: Change = match move.kind {
-    :sign => :sign(move)
+    :sign => {
+      proof @totals.follow_sign(@list.model(), move)
+      :sign(move)
+    }
     :swap => {
       plan = @list.plan<2>(move)
       @totals.follow_swap(@list, move, plan)

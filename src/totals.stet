@@ -2,12 +2,16 @@
 // kept from turn to turn, and brought up to date from just the boards that the move acts on.
 //
 // A method that follows a turn is given the list as it was before that turn, unless it says not.
+part proofs/totals
+
 import ./board { Board, Square, square_count }
 import ./branches { Branches, Shift }
+import ./focus { Focus }
 import ./goals { Goal }
+import ./model { Model, anything, token_on }
 import ./moves { Move }
 import ./odds { Chance, Odds }
-import ./plans { Plan }
+import ./plans { Plan, token_of }
 import ./state { Effect, max_scale }
 import ./sums { Interference }
 
@@ -26,9 +30,31 @@ pub type Totals {
   goal_part: i128 = max_scale,
 }
 
+// These are the model's totals.
+pub spec fn Totals.are_of(self, model: Model) -> Bool {
+  @count == model.total(anything, :present)
+    and @whole == model.total(anything, :squared)
+    and @goal_part == model.total(@goal, :squared)
+    and are_odds_of(@parts, model)
+    and model.has_multiples(@shift)
+    and not model.has_multiples(@shift + 1)
+}
+
+spec fn are_odds_of(parts: [i128; square_count], model: Model) -> Bool {
+  opaque
+
+  every square in 0..square_count { parts[square] == model.total(token_on(square), :squared) }
+}
+
 pub fn Totals.new(start: Board) -> Totals {
+  claim result.shift == 60 and result.are_of(Model.of([start], [1 << 60]))
+
   var totals = Totals {}
-  board.each_square(start, square => totals.parts[square] = max_scale)
+  for square in 0..square_count {
+    totals.parts[square] = if board.has(start, square) { max_scale } else { 0 }
+  }
+
+  proof one_board_totals(start)
   totals
 }
 
@@ -47,27 +73,71 @@ pub fn Totals.goal_chance(self) -> Chance {
 }
 
 pub fn Totals.set_goal(edit self, list: Branches, goal: Goal) {
+  proved require @are_of(list.model())
+  claim @are_of(list.model()) and @goal == goal and @shift == old @shift
+
   @goal_part = @part_meeting(list, goal)
   @goal = goal
 }
 
 fn Totals.part_meeting(self, list: Branches, goal: Goal) -> i128 {
-  sums.of_lanes(plans.of_boards(list.layout, goal), list.weights, @shift)[0]
+  proved require list.model().has_multiples(@shift)
+  claim result == list.model().total(goal, :squared)
+
+  plan = plans.of_boards(list.layout, goal)
+  proof {
+    list.weights_are_multiples(@shift)
+    plan.boards_in_model(list.weights, :squared)
+  }
+
+  sums.of_lanes(plan, list.weights, @shift)[0]
 }
 
 pub fn Totals.follow_swap(edit self, list: Branches, move: Move, plan: Plan<2>) {
+  proved require @are_of(list.model()) and plan.is_for(list.layout) and plan.is_of(move)
+  claim @are_of(list.model().after(move)) and @goal == old @goal and @shift == old @shift
+
+  spec before = list.model()
+  proof keeps_sizes(before, move, @shift)
   if move.condition == 0 {
     @parts.swap(plan.tokens[0].trailing_zeros(), plan.tokens[1].trailing_zeros())
+    proof odds_are_swapped(before, move, old @parts, @parts)
   } else {
-    @add_gains(plan.tokens, swap_gains(list, plan, @shift))
+    add_gains(
+      edit @parts,
+      plan.tokens,
+      swap_gains(list, proof_only(move), plan, @shift),
+      proof_only(list),
+      proof_only(move),
+    )
   }
 
   if @goal_plan<2>(list, move) is some(meeting) {
-    @add_goal_gains(move, plan.tokens, swap_gains(list, meeting, @shift))
+    @goal_part += goal_gain(
+      @goal,
+      move,
+      plan.tokens,
+      swap_gains(list, proof_only(move), meeting, @shift),
+      proof_only(list),
+    )
+  } else {
+    proof before.move_keeps_chances(move, @goal)
   }
 }
 
-fn swap_gains(list: Branches, plan: Plan<2>, shift: Shift) -> [i128; 2] {
+fn swap_gains(list: Branches, move: ProofOnly<Move>, plan: Plan<2>, shift: Shift) -> [i128; 2] {
+  proved require list.model().has_multiples(shift)
+    and plan.is_for(list.layout)
+    and plan.has_lanes_of(move)
+  claim are_gains(result, list.model(), move, plan.scope.focus)
+
+  proof {
+    list.weights_are_multiples(shift)
+    plan.lane_in_model(list.weights, 0, :squared)
+    plan.lane_in_model(list.weights, 1, :squared)
+    list.model().swap_trades_lanes(move, plan.scope.focus, :squared)
+  }
+
   [low, high] = sums.of_lanes(plan, list.weights, shift)
   [high - low, low - high]
 }
@@ -96,8 +166,10 @@ pub fn Totals.follow_split(
   for_goal: Interference?,
 ) -> Effect {
   with_die = @odds_with_die(plan.tokens, found.before)
-  @add_gains(plan.tokens, found.gains())
-  if for_goal is some(meeting) { @add_goal_gains(move, plan.tokens, meeting.gains()) }
+  add_gains(edit @parts, plan.tokens, found.gains(), proof_only(list), proof_only(move))
+  if for_goal is some(meeting) {
+    @goal_part += goal_gain(@goal, move, plan.tokens, meeting.gains(), proof_only(list))
+  }
 
   // The lowest bit in use can only move by one place, since the inverse has to move it back.
   shift = @shift
@@ -130,21 +202,75 @@ fn Totals.odds_with_die(self, tokens: [Board; 4], rolled: [i128; 4]) -> Odds {
   found
 }
 
-fn Totals.add_gains<n>(edit self, tokens: [Board; n], gains: [i128; n]) {
-  for k, token in tokens { @parts[token.trailing_zeros()] += gains[k] }
+fn add_gains<n>(
+  edit parts: [i128; square_count],
+  tokens: [Board; n],
+  gains: [i128; n],
+  list: ProofOnly<Branches>,
+  move: ProofOnly<Move>,
+) {
+  spec before = list.model()
+  proved require are_odds_of(parts, before)
+    and before.allows(move)
+    and are_lanes(tokens, move)
+    and are_gains(gains, before, move, move.focus())
+  claim are_odds_of(parts, before.after(move))
+
+  for k, token in tokens {
+    invariant every square in 0..square_count {
+      parts[square] == (old parts)[square] + gains_meeting(token_on(square), tokens, gains, k)
+    }
+
+    proof one_square(move, k)
+    parts[token.trailing_zeros()] += gains[k]
+  }
+
+  prove every square in 0..square_count {
+    parts[square] == before.after(move).total(token_on(square), :squared)
+  } by {
+    before.odds_after(move, square)
+    gains_match(token_on(square), tokens, gains, before, move, move.focus())
+  }
 }
 
 // The move's groups that meet the goal on every other square, or none if it can't affect the goal.
 fn Totals.goal_plan<n>(self, list: Branches, move: Move) -> Plan<n>? {
+  claim match result {
+    some(plan) => plan.is_for(list.layout)
+      and plan.has_lanes_of(move)
+      and plan.scope.focus == move.focus_on(@goal)
+    none => (@goal.tokens | @goal.empty) & move.squares == 0
+  }
+
   if (@goal.tokens | @goal.empty) & move.squares == 0 { return none }
   plans.of_move<n>(list.layout, move.squares, @goal.on(~move.squares).also(move.needs()))
 }
 
-fn Totals.add_goal_gains<n>(edit self, move: Move, tokens: [Board; n], gains: [i128; n]) {
-  goal = @goal.on(move.squares)
+// The gains are those of the move's groups that meet the goal on every other square.
+fn goal_gain<n>(
+  goal: Goal,
+  move: Move,
+  tokens: [Board; n],
+  gains: [i128; n],
+  list: ProofOnly<Branches>,
+) -> i128 {
+  spec before = list.model()
+  proved require are_lanes(tokens, move) and are_gains(gains, before, move, move.focus_on(goal))
+  claim result == before.after(move).total(goal, :squared) - before.total(goal, :squared)
+
+  var sum: i128 = 0
   for k, token in tokens {
-    if goal.is_met_by(token) { @goal_part += gains[k] }
+    invariant sum == gains_meeting(goal.on(move.squares), tokens, gains, k)
+
+    if goal.on(move.squares).is_met_by(token) { sum += gains[k] }
   }
+
+  proof {
+    before.total_after(move, goal, :squared)
+    gains_match(goal.on(move.squares), tokens, gains, before, move, move.focus_on(goal))
+  }
+
+  sum
 }
 
 // After a look, each stored weight is divided by `odd` and shifted left by `room`. In lowest terms,

@@ -332,3 +332,14 @@ pub proof fn Plan.new_lane_in_model(
 
   after.lane_by_keys(@scope.focus, @tokens[lane], measure, @keys(), @new_lane(weights, lane))
 }
+
+pub proof fn Plan.boards_in_model(self, weights: [Weight], measure: Measure) {
+  require n == 1, @scope.focus.squares == 0
+  claim measure.sum(@lane(weights, 0))
+    == Model.of(@scope.boards, weights).total(@scope.focus.condition, measure)
+
+  prove @tokens[0] == 0 and model.lane_goal(@scope.focus, 0) == @scope.focus.condition
+
+  @lane_in_model(weights, 0, measure)
+  Model.of(@scope.boards, weights).lane_total_is(@scope.focus, 0, measure)
+}

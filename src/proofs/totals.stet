@@ -1,0 +1,152 @@
+// Why the totals that are kept from turn to turn are still the model's.
+part of totals
+
+proof fn one_board_totals(start: Board) {
+  one = Model.of([start], [1 << 60])
+  claim one.total(anything, :present) == 1 and one.has_multiples(60) and not one.has_multiples(61)
+  claim every goal: Goal {
+    one.total(goal, :squared) == if goal.is_met_by(start) { max_scale } else { 0 }
+  }
+
+  prove every position: Board {
+    one.weight(position) == if position == start { 1 << 60 } else { 0 }
+  }
+
+  prove model.is_multiple(1 << 60, 60)
+    and model.is_multiple(0, 60)
+    and not model.is_multiple(one.weight(start), 61)
+  one.total_by_keys(anything, :present, [start])
+  prove every goal: Goal {
+    one.total(goal, :squared) == if goal.is_met_by(start) { max_scale } else { 0 }
+  } by {
+    one.total_by_keys(goal, :squared, [start])
+  }
+}
+
+spec fn are_lanes(tokens: [Board], move: Move) -> Bool {
+  tokens.size == move.kind.square_count
+    and every k, token in tokens { token == token_of(move.squares, k) }
+}
+
+spec fn are_gains(gains: [i128], before: Model, move: Move, focus: Focus) -> Bool {
+  gains.size == move.kind.square_count
+    and every k, gain in gains { gain == before.gain(move, focus, k, :squared) }
+}
+
+// The gains of those of the first `end` lanes whose tokens meet a goal.
+spec fn gains_meeting(goal: Goal, tokens: [Board], gains: [i128], end: Int) -> Int {
+  decreases end
+
+  if not (0 < end <= min(tokens.size, gains.size)) { return 0 }
+  gains_meeting(goal, tokens, gains, end - 1)
+    + if goal.is_met_by(tokens[end - 1]) { gains[end - 1] } else { 0 }
+}
+
+proof fn gains_match(
+  goal: Goal,
+  tokens: [Board],
+  gains: [i128],
+  before: Model,
+  move: Move,
+  focus: Focus,
+) {
+  require are_lanes(tokens, move), are_gains(gains, before, move, focus)
+  claim gains_meeting(goal, tokens, gains, tokens.size) == before.gains_meeting(move, focus, goal)
+
+  cases move.kind
+  unfold gains_meeting(goal, tokens, gains, tokens.size) 5
+}
+
+proof fn one_square(move: Move, lane: Int) {
+  require 0 <= lane < move.kind.square_count
+
+  token = token_of(move.squares, lane)
+  claim token != 0 and every square in 0..square_count {
+    token_on(square).is_met_by(token) == (square == token.trailing_zeros())
+  }
+
+  model.tokens_are(move)
+  prove token.is_power_of_two()
+  prove every square in 0..square_count {
+    token_on(square).is_met_by(token) == (square == token.trailing_zeros())
+  } by {
+    one_bit(token, square)
+  }
+}
+
+proof fn one_bit(token: Board, square: Square) {
+  require token.is_power_of_two()
+  claim token_on(square).is_met_by(token) == (square == token.trailing_zeros())
+
+  cases square
+}
+
+proof fn keeps_sizes(before: Model, move: Move, shift: Shift) {
+  require move.kind != :split
+
+  after = before.after(move)
+  claim before.allows(move) and after.total(anything, :present) == before.total(anything, :present)
+  claim after.total(anything, :squared) == before.total(anything, :squared)
+  claim after.has_multiples(shift) == before.has_multiples(shift)
+    and after.has_multiples(shift + 1) == before.has_multiples(shift + 1)
+
+  before.is_only_permuted(move, :present)
+  before.move_keeps_chances(move, anything)
+  prove every twos in shift..=shift + 1 {
+    after.has_multiples(twos) == before.has_multiples(twos)
+  } by {
+    before.is_only_permuted(move, :not_multiple(twos))
+    before.multiples_by_total(twos)
+    after.multiples_by_total(twos)
+  }
+}
+
+// A sign change leaves every total as it was.
+pub proof fn Totals.follow_sign(self, before: Model, move: Move) {
+  require @are_of(before), move.kind == :sign
+  claim before.allows(move) and @are_of(before.after(move))
+
+  keeps_sizes(before, move, @shift)
+  before.move_keeps_chances(move, @goal)
+  prove every square in 0..square_count {
+    @parts[square] == before.after(move).total(token_on(square), :squared)
+  } by {
+    before.move_keeps_chances(move, token_on(square))
+  }
+}
+
+proof fn odds_are_swapped(
+  before: Model,
+  move: Move,
+  parts: [i128; square_count],
+  swapped: [i128; square_count],
+) {
+  (a, b) = (token_of(move.squares, 0).trailing_zeros(), token_of(move.squares, 1).trailing_zeros())
+
+  require move.kind == :swap,
+    move.condition == 0,
+    before.allows(move),
+    are_odds_of(parts, before),
+    a < square_count,
+    b < square_count
+  require every square in 0..square_count {
+    swapped[square] == parts[if square == a { b } else if square == b { a } else { square }]
+  }
+
+  claim are_odds_of(swapped, before.after(move))
+
+  before.swap_trades_lanes(move, move.focus(), :squared)
+  before.swap_misses_alike(move)
+  before.odds_by_lane(move, 0)
+  before.odds_by_lane(move, 1)
+  one_square(move, 0)
+  one_square(move, 1)
+  prove parts[a] == before.total(token_on(a), :squared)
+    and parts[b] == before.total(token_on(b), :squared)
+  prove every square in 0..square_count {
+    swapped[square] == before.after(move).total(token_on(square), :squared)
+  } by {
+    before.odds_after(move, square)
+    prove parts[square] == before.total(token_on(square), :squared)
+  }
+}
