@@ -138,14 +138,20 @@ pub fn State.apply(edit self, move: Move) -> Effect {
     :split => {
       plan = @list.plan<4>(move)
       for_goal = @totals.goal_interference(@list, move)
+      spec was = @list
       is_made_now = plan.is_complete and before.shift > 0
       found = if is_made_now {
-        @list.split_in_place(proof_only(move), plan, before.shift, @totals.foreseen(@list, plan))
+        @list.split_in_place(
+          proof_only(move),
+          plan,
+          before.shift,
+          @totals.foreseen(@list, proof_only(move), plan),
+        )
       } else {
         sums.of_split(plan, @list.weights, before.shift)
       }
 
-      effect = @totals.follow_split(@list, move, plan, found, for_goal)
+      effect = @totals.follow_split(@list, move, plan, found, for_goal, proof_only(was))
       if is_made_now {
         @list.tidy(@totals.count, has_grown: false)
         return effect

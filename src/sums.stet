@@ -7,11 +7,12 @@ part proofs/sums
 import ./batches { is_loaded, Batch, Batches, Filled, Piece, batch_size }
 import ./board { Board, square_count }
 import ./branches { Shift, Weight, mix }
+import ./focus { Focus }
 import ./goals { Goal }
 import ./layout { Layout }
-import ./model { Measure, Model, are_multiples, is_multiple }
+import ./model { Measure, Model, anything, are_multiples, is_multiple }
 import ./moves { Move }
-import ./plans { Plan }
+import ./plans { Plan, token_of }
 import ./state { Overflow }
 
 // Vectors have no 128-bit products, so each weight is taken as two digits of this many bits. Until
@@ -172,6 +173,21 @@ pub spec fn Interference.is_of(self, lanes: Lanes, end: Int, size: Int) -> Bool 
 
 pub spec fn Interference.is_all_of(self, plan: Plan<4>, weights: [Weight]) -> Bool {
   @is_of(Lanes.of(plan, weights), plan.keys().size, plan.keys().size)
+}
+
+// It's what the model says that a split does to these of its groups.
+pub spec fn Interference.describes(self, before: Model, split: Move, focus: Focus) -> Bool {
+  after = before.after(split)
+  (every k in 0..4 {
+    @before[k] == before.lane_total(focus, token_of(split.squares, k), :squared)
+  })
+    and (every k in 0..3 {
+      @after[k] == after.lane_total(focus, token_of(split.squares, k), :squared)
+    })
+    and @added_boards
+      == after.lanes_total(split, focus, :present) - before.lanes_total(split, focus, :present)
+    and before.has_bits(split, focus, @old_bits)
+    and after.has_bits(split, focus, @new_bits)
 }
 
 // Each of the first `end` groups adds up to an even number.
@@ -367,23 +383,50 @@ simd fn Interference.add_mixed(
 }
 
 // Whether some weight that the plan leaves out has this bit set.
-pub fn misses_bit(plan: Plan<4>, weights: [Weight], bit: Shift) -> Bool {
+pub fn misses_bit(plan: Plan<4>, weights: [Weight], bit: Shift, split: ProofOnly<Move>) -> Bool {
+  spec listed = Model.of(plan.scope.boards, weights)
+  proved require plan.is_of(split) and weights.size == plan.scope.boards.size
+  claim result == (listed.missed_total(split, anything, :bit(bit)) > 0)
+
+  proof {
+    model.listed_total(plan.scope.boards, weights, :bit(bit))
+    listed.whole_by_lanes(split, :bit(bit))
+    lanes_in_model(plan, split, weights, :bit(bit))
+  }
+
   in_all = count_bit(weights, bit)
   if in_all == 0 { return false }
 
   var inside = 0, batch: Batch<4> = [[0; batch_size]; 4]
   var batches = Batches<4>.new(proof_only(plan))
+  spec lanes = Lanes.of(plan, weights).before
+  prove lanes_sum(lanes, 0, :bit(bit)) == 0
   while batches.next(plan) {
+    invariant batches.is_in(plan) and inside == lanes_sum(lanes, batches.end(plan), :bit(bit))
+
     batches.load(plan, weights, edit batch)
-    for k in 0..4 { inside += count_bit(batch[k][..batches.filled], bit) }
+    proof batch_adds(plan, weights, batch, batches.start(plan), batches.filled, :bit(bit))
+    filled = batches.filled
+    inside += count_bit(batch[0][..filled], bit)
+      + count_bit(batch[1][..filled], bit)
+      + count_bit(batch[2][..filled], bit)
+      + count_bit(batch[3][..filled], bit)
   }
 
   in_all > inside
 }
 
 simd fn count_bit(weights: [Weight], bit: Shift) -> Int {
+  claim result == Measure.bit(bit).sum(weights)
+
   var count = 0
-  for weight in weights { count += (weight >> bit) & 1 }
+  for at, weight in weights {
+    invariant count == Measure.bit(bit).sum(weights[..at])
+
+    proof unfold Measure.bit(bit).of(weight)
+    count += (weight >> bit) & 1
+  }
+
   count
 }
 

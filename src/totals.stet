@@ -5,7 +5,7 @@
 part proofs/totals
 
 import ./board { Board, Square, square_count }
-import ./branches { Branches, Shift }
+import ./branches { Branches, Shift, Weight }
 import ./focus { Focus }
 import ./goals { Goal }
 import ./model { Model, anything, token_on }
@@ -13,7 +13,7 @@ import ./moves { Move }
 import ./odds { Chance, Odds }
 import ./plans { Plan, token_of }
 import ./state { Effect, max_scale }
-import ./sums { Interference }
+import ./sums { Interference, Lanes }
 
 // The stored weights' squares add up to this, which leaves no room to double them.
 type StoredScale = i128 where max_scale / 4 < it <= max_scale
@@ -144,13 +144,50 @@ fn swap_gains(list: Branches, move: ProofOnly<Move>, plan: Plan<2>, shift: Shift
 
 // What a split will do to the boards that meet the goal on every other square, if that matters.
 pub fn Totals.goal_interference(self, list: Branches, split: Move) -> Interference? {
-  sums.of_split(try @goal_plan<4>(list, split), list.weights, @shift)
+  proved require list.model().has_multiples(@shift)
+  claim if fails {
+    not list.model().allows(split)
+  } else {
+    @is_for_goal(result, list.model(), split)
+  }
+
+  plan = try @goal_plan<4>(list, split)
+  proof {
+    list.weights_are_multiples(@shift)
+    sums.even_in_model(plan, split, list.weights)
+  }
+
+  found = sums.of_split(plan, list.weights, @shift)
+  proof found.in_model(plan, split, list.weights)
+  found
+}
+
+pub spec fn Totals.is_for_goal(self, found: Interference?, before: Model, split: Move) -> Bool {
+  match found {
+    some(meeting) => meeting.describes(before, split, split.focus_on(@goal))
+    none => (@goal.tokens | @goal.empty) & split.squares == 0
+  }
 }
 
 // What's known of a split beforehand. If it acts on every board, its lanes' sums are their squares'
 // odds.
-pub fn Totals.foreseen(self, list: Branches, plan: Plan<4>) -> Interference {
+pub fn Totals.foreseen(
+  self,
+  list: Branches,
+  split: ProofOnly<Move>,
+  plan: Plan<4>,
+) -> Interference {
+  spec lanes = Lanes.of(plan, list.weights)
+  proved require @are_of(list.model()) and plan.is_for(list.layout) and plan.is_of(split)
+  claim result.is_of(lanes, 0, plan.keys().size)
+
+  proof sums.nothing_is_added(lanes)
   if not plan.is_complete or 4 * plan.group_count() < list.weights.size { return Interference {} }
+  proof {
+    lanes_are_odds(@parts, plan, split, list.weights)
+    sums.lanes_in_model(plan, split, list.weights, :squared)
+  }
+
   var found = Interference { is_before_known: true }
   for k, token in plan.tokens { found.before[k] = @parts[token.trailing_zeros()] }
   found
@@ -164,11 +201,43 @@ pub fn Totals.follow_split(
   plan: Plan<4>,
   found: Interference,
   for_goal: Interference?,
+  was: ProofOnly<Branches>,
 ) -> Effect {
+  spec before = was.model()
+  spec after = before.after(move)
+  proved require @are_of(before)
+    and before.allows(move)
+    and (list.model() == before or list.model() == after)
+  proved require plan.is_for(list.layout) and plan.is_of(move)
+  proved require found.describes(before, move, move.focus())
+    and @is_for_goal(for_goal, before, move)
+  claim @are_of(after) and @goal == old @goal
+
   with_die = @odds_with_die(plan.tokens, found.before)
-  add_gains(edit @parts, plan.tokens, found.gains(), proof_only(list), proof_only(move))
+  add_gains(
+    edit @parts,
+    plan.tokens,
+    split_gains(found, proof_only(move), proof_only(move.focus()), was),
+    was,
+    proof_only(move),
+  )
   if for_goal is some(meeting) {
-    @goal_part += goal_gain(@goal, move, plan.tokens, meeting.gains(), proof_only(list))
+    @goal_part += goal_gain(
+      @goal,
+      move,
+      plan.tokens,
+      split_gains(meeting, proof_only(move), proof_only(move.focus_on(@goal)), was),
+      was,
+    )
+  } else {
+    proof before.move_keeps_chances(move, @goal)
+  }
+
+  proof {
+    before.move_keeps_chances(move, anything)
+    before.whole_by_lanes(move, :present)
+    before.total_after(move, anything, :bit(@shift))
+    before.shift_after(move, found.old_bits, found.new_bits, @shift)
   }
 
   // The lowest bit in use can only move by one place, since the inverse has to move it back.
@@ -176,7 +245,8 @@ pub fn Totals.follow_split(
   lowest = found.new_bits.trailing_zeros()
   @shift = if lowest <= shift {
     lowest
-  } else if found.old_bits.trailing_zeros() > shift or sums.misses_bit(plan, list.weights, shift) {
+  } else if found.old_bits.trailing_zeros() > shift
+      or sums.misses_bit(plan, list.weights, shift, proof_only(move)) {
     shift
   } else {
     shift + 1
@@ -189,6 +259,23 @@ pub fn Totals.follow_split(
     canceled: found.canceled,
     with_die,
   }
+}
+
+inline fn split_gains(
+  found: Interference,
+  split: ProofOnly<Move>,
+  focus: ProofOnly<Focus>,
+  list: ProofOnly<Branches>,
+) -> [i128; 4] {
+  spec before = list.model()
+  proved require split.kind == :split
+    and before.allows(split)
+    and focus.is_within(split.focus())
+    and found.describes(before, split, focus)
+  claim are_gains(result, before, split, focus)
+
+  proof before.gains_cancel(split, focus)
+  found.gains()
 }
 
 // `rolled` has the part of each square's odds that the die would share out.

@@ -162,3 +162,15 @@ pub proof fn Model.multiples_by_total(self, twos: Int) {
     (@share(anything, :not_multiple(twos), position) == 0) == is_multiple(@weight(position), twos)
   }
 }
+
+pub proof fn listed_total(boards: [Board], weights: [Weight], measure: Measure) {
+  require rises(boards), weights.size == boards.size
+
+  listed = Model.of(boards, weights)
+  claim listed.total(anything, measure) == measure.sum(weights)
+
+  listed_weights(boards, weights)
+  listed.total_by_keys(anything, measure, boards)
+  prove boards.map(position => listed.share(anything, measure, position))
+    == weights.map(weight => measure.of(weight))
+}

@@ -549,3 +549,12 @@ proof fn both_or_neither(squares: Board, position: Board) {
 
   prove a | b == squares and a.is_power_of_two() and b.is_power_of_two()
 }
+
+pub proof fn Model.misses_nothing(self, move: Move, goal: Goal, measure: Measure) {
+  claim (@missed_total(move, goal, measure) == 0) == every position: Board {
+    move.acts_on(position) or @share(goal, measure, position) == 0
+  }
+
+  unfold @missed_total(move, goal, measure)
+  zero_sum(position => if move.acts_on(position) { 0 } else { @share(goal, measure, position) })
+}

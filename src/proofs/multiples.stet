@@ -79,3 +79,126 @@ pub proof fn product_is_multiple(factor: Int, twos: Int) {
   unfold is_multiple(factor * (1 << twos), twos)
   cases twos
 }
+
+// The bits have as many twos as the weight in these lanes that has the fewest.
+pub spec fn Model.has_bits(self, move: Move, focus: Focus, bits: Int) -> Bool {
+  opaque
+
+  every twos in 0..=62 {
+    is_multiple(bits, twos) == (@lanes_total(move, focus, :not_multiple(twos)) == 0)
+  }
+}
+
+proof fn next_bit(weight: Int, twos: Shift) {
+  require is_multiple(weight, twos)
+  claim Measure.bit(twos).of(weight) == Measure.not_multiple(twos + 1).of(weight)
+
+  unfold Measure.bit(twos).of(weight)
+  unfold Measure.not_multiple(twos + 1).of(weight)
+  unfold is_multiple(weight, twos)
+  unfold is_multiple(weight, twos + 1)
+  cases twos
+}
+
+proof fn Model.has_fewer_twos(self, twos: Int, fewer: Int) {
+  require @has_multiples(twos), fewer <= twos <= 64
+  claim @has_multiples(fewer)
+
+  unfold @has_multiples(twos)
+  prove every position: Board { is_multiple(@weight(position), fewer) } by {
+    fewer_twos(@weight(position), twos, fewer)
+  }
+}
+
+proof fn Model.split_takes_one_two(self, split: Move, twos: Int) {
+  require split.kind == :split, 1 <= twos <= 62, @has_multiples(twos)
+  claim @after(split).has_multiples(twos - 1)
+
+  unfold @has_multiples(twos)
+  prove every position: Board { is_multiple(@after(split).weight(position), twos - 1) } by {
+    (rest, squares) = (position & ~split.squares, split.squares)
+    unfold @weight_after(split, position)
+    fewer_twos(@weight(position), twos, twos - 1)
+    half_is_multiple(
+      @weight(rest | token_of(squares, 0)),
+      @weight(rest | token_of(squares, 1)),
+      @weight(rest | token_of(squares, 2)),
+      @weight(rest | token_of(squares, 3)),
+      @weight(position),
+      twos,
+    )
+  }
+}
+
+// Which powers of two divide every weight, before a split and after it.
+proof fn Model.twos_by_bits(self, split: Move, old_bits: Int, new_bits: Int, twos: Int) {
+  after = @after(split)
+
+  require fits(old_bits), fits(new_bits), 0 <= twos <= 62
+  require @has_bits(split, split.focus(), old_bits), after.has_bits(split, split.focus(), new_bits)
+
+  is_missed = @missed_total(split, anything, :not_multiple(twos)) > 0
+  claim @has_multiples(twos) == (not is_missed and old_bits.trailing_zeros() >= twos)
+  claim after.has_multiples(twos) == (not is_missed and new_bits.trailing_zeros() >= twos)
+
+  unfold @has_bits(split, split.focus(), old_bits)
+  unfold after.has_bits(split, split.focus(), new_bits)
+  multiple_by_bits(old_bits, twos)
+  multiple_by_bits(new_bits, twos)
+  @whole_by_lanes(split, :not_multiple(twos))
+  @multiples_by_total(twos)
+  after.multiples_by_total(twos)
+}
+
+// The twos that every weight has after a split can only be one more or one fewer than before, since
+// the inverse has to put them back.
+pub proof fn Model.shift_after(self, split: Move, old_bits: Int, new_bits: Int, shift: Shift) {
+  after = @after(split)
+
+  require split.kind == :split,
+    @allows(split),
+    @has_multiples(shift),
+    not @has_multiples(shift + 1),
+    fits(old_bits),
+    fits(new_bits)
+  require @has_bits(split, split.focus(), old_bits), after.has_bits(split, split.focus(), new_bits)
+
+  lowest = new_bits.trailing_zeros()
+  next = if lowest <= shift {
+    lowest
+  } else if old_bits.trailing_zeros() > shift or @missed_total(split, anything, :bit(shift)) > 0 {
+    shift
+  } else {
+    shift + 1
+  }
+
+  claim after.has_multiples(next) and not after.has_multiples(next + 1)
+
+  @twos_by_bits(split, old_bits, new_bits, shift)
+  @twos_by_bits(split, old_bits, new_bits, shift + 1)
+  if lowest <= shift {
+    @has_fewer_twos(shift, lowest)
+    @twos_by_bits(split, old_bits, new_bits, lowest)
+    @twos_by_bits(split, old_bits, new_bits, lowest + 1)
+  } else {
+    @misses_next_bit(split, shift)
+    @move_undoes_itself(split)
+    if after.has_multiples(shift + 2) { after.split_takes_one_two(split, shift + 2) }
+  }
+}
+
+proof fn Model.misses_next_bit(self, split: Move, shift: Shift) {
+  require @has_multiples(shift)
+  claim (@missed_total(split, anything, :bit(shift)) == 0)
+    == (@missed_total(split, anything, :not_multiple(shift + 1)) == 0)
+
+  unfold @has_multiples(shift)
+  prove every position: Board {
+    @share(anything, :bit(shift), position) == @share(anything, :not_multiple(shift + 1), position)
+  } by {
+    next_bit(@weight(position), shift)
+  }
+
+  @misses_nothing(split, anything, :bit(shift))
+  @misses_nothing(split, anything, :not_multiple(shift + 1))
+}

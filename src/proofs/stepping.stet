@@ -170,7 +170,7 @@ proof fn Plan.side_by_side(self, lane: Int, first: Int, size: Int, base: Int) {
 }
 
 // A complete plan's boards are all listed.
-proof fn Plan.lacks_none(self, number: Int) {
+pub proof fn Plan.lacks_none(self, number: Int) {
   require @is_complete, 0 <= number <= @families.size
   decreases number
   claim every group in 0..@first(number) {

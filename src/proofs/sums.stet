@@ -280,3 +280,90 @@ pub proof fn even_in_model(plan: Plan<4>, move: Move, weights: [Weight]) {
     plan.absent_group(move, weights, rest)
   }
 }
+
+proof fn batch_adds(
+  plan: Plan<4>,
+  weights: [Weight],
+  batch: Batch<4>,
+  start: Int,
+  filled: Filled,
+  measure: Measure,
+) {
+  require 0 <= start,
+    start + filled <= plan.keys().size,
+    every k in 0..4 { is_loaded(batch[k], filled, plan, weights, start, k) }
+
+  lanes = Lanes.of(plan, weights).before
+  claim lanes_sum(lanes, start + filled, measure)
+    == lanes_sum(lanes, start, measure)
+      + measure.sum(batch[0][..filled])
+      + measure.sum(batch[1][..filled])
+      + measure.sum(batch[2][..filled])
+      + measure.sum(batch[3][..filled])
+
+  prove every k in 0..4 {
+    measure.sum(plan.lane(weights, k)[..start + filled])
+      == measure.sum(plan.lane(weights, k)[..start]) + measure.sum(batch[k][..filled])
+  } by {
+    prove plan.lane(weights, k)[start..start + filled] == batch[k][..filled]
+    sum_goes_on(measure, plan.lane(weights, k), start, start + filled)
+  }
+
+  unfold lanes_sum(lanes, start + filled, measure)
+  unfold lanes_sum(lanes, start, measure)
+}
+
+pub proof fn lanes_in_model(plan: Plan<4>, split: Move, weights: [Weight], measure: Measure) {
+  require plan.has_lanes_of(split)
+
+  (lanes, size, focus) = (Lanes.of(plan, weights), plan.keys().size, plan.scope.focus)
+  before = Model.of(plan.scope.boards, weights)
+  after = before.after(split)
+  claim every k in 0..4 {
+    lane_sum(lanes.before, k, size, measure)
+        == before.lane_total(focus, token_of(split.squares, k), measure)
+      and lane_sum(lanes.after, k, size, measure)
+        == after.lane_total(focus, token_of(split.squares, k), measure)
+  }
+
+  claim lanes_sum(lanes.before, size, measure) == before.lanes_total(split, focus, measure)
+  claim lanes_sum(lanes.after, size, measure) == after.lanes_total(split, focus, measure)
+
+  prove every k in 0..4 {
+    lane_sum(lanes.before, k, size, measure)
+        == before.lane_total(focus, token_of(split.squares, k), measure)
+      and lane_sum(lanes.after, k, size, measure)
+        == after.lane_total(focus, token_of(split.squares, k), measure)
+  } by {
+    prove lanes.before[k] == plan.lane(weights, k)
+        and lanes.after[k] == plan.new_lane(weights, k) by {
+      cases k
+    }
+
+    plan.lane_in_model(weights, k, measure)
+    plan.new_lane_in_model(split, weights, k, measure)
+  }
+
+  unfold lanes_sum(lanes.before, size, measure)
+  unfold lanes_sum(lanes.after, size, measure)
+}
+
+pub proof fn Interference.in_model(self, plan: Plan<4>, split: Move, weights: [Weight]) {
+  require plan.has_lanes_of(split), @is_all_of(plan, weights)
+
+  (before, focus) = (Model.of(plan.scope.boards, weights), plan.scope.focus)
+  claim @describes(before, split, focus)
+
+  (lanes, size) = (Lanes.of(plan, weights), plan.keys().size)
+  lanes_in_model(plan, split, weights, :squared)
+  lanes_in_model(plan, split, weights, :present)
+  unfold are_bits_of(@old_bits, lanes.before, size)
+  unfold are_bits_of(@new_bits, lanes.after, size)
+  prove every twos in 0..=62 {
+    is_multiple(@old_bits, twos) == (before.lanes_total(split, focus, :not_multiple(twos)) == 0)
+      and is_multiple(@new_bits, twos)
+        == (before.after(split).lanes_total(split, focus, :not_multiple(twos)) == 0)
+  } by {
+    lanes_in_model(plan, split, weights, :not_multiple(twos))
+  }
+}

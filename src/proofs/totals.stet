@@ -150,3 +150,61 @@ proof fn odds_are_swapped(
     prove parts[square] == before.total(token_on(square), :squared)
   }
 }
+
+// If a complete plan has as many boards as the list, its split acts on them all. To count them,
+// this gives each a weight of 1.
+proof fn acts_on_all(plan: Plan<4>, split: Move) {
+  boards = plan.scope.boards
+
+  require plan.is_of(split), plan.is_complete, 4 * plan.keys().size >= boards.size
+
+  claim every position in boards { split.acts_on(position) }
+
+  ones = boards.map(_ => unit_weight)
+  counted = Model.of(boards, ones)
+  prove model.Measure.present.of(1) == 1
+  model.listed_total(boards, ones, :present)
+  sum_bounds(ones, weight => model.Measure.present.of(weight), 1, 1)
+  plan.lacks_none(plan.families.size)
+  prove every k in 0..4 {
+    counted.lane_total(split.focus(), token_of(split.squares, k), :present) == plan.keys().size
+  } by {
+    plan.lane_in_model(ones, k, :present)
+    sum_bounds(plan.lane(ones, k), weight => model.Measure.present.of(weight), 1, 1)
+  }
+
+  counted.whole_by_lanes(split, :present)
+  counted.misses_nothing(split, anything, :present)
+  prove every position in boards { counted.share(anything, :present, position) == 1 }
+}
+
+const unit_weight: Weight = 1
+
+proof fn lanes_are_odds(
+  parts: [i128; square_count],
+  plan: Plan<4>,
+  split: Move,
+  weights: [Weight],
+) {
+  before = Model.of(plan.scope.boards, weights)
+
+  require plan.is_of(split),
+    plan.is_complete,
+    4 * plan.keys().size >= plan.scope.boards.size,
+    are_odds_of(parts, before)
+
+  claim every k, token in plan.tokens {
+    token != 0
+      and parts[token.trailing_zeros()] == before.lane_total(split.focus(), token, :squared)
+  }
+
+  acts_on_all(plan, split)
+  unfold are_odds_of(parts, before)
+  prove every k, token in plan.tokens {
+    token != 0
+      and parts[token.trailing_zeros()] == before.lane_total(split.focus(), token, :squared)
+  } by {
+    before.odds_by_lane(split, k)
+    before.misses_nothing(split, Goal { tokens: token }, :squared)
+  }
+}
