@@ -58,7 +58,7 @@ inline fn Lane.deal(edit self, keys: [Board], focus: Focus, token: Board) {
       }
 
       at = found.trailing_zeros()
-      proof lowest_bit(found)
+      proof board.lowest_bit(found)
       prove every skipped in from + next..from + at { not focus.picks(keys[skipped], token) } by {
         prove not has_bit(found, skipped - from)
       }

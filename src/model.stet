@@ -133,6 +133,26 @@ pub spec fn Model.has_multiples(self, twos: Int) -> Bool {
   every position: Board { is_multiple(@weight(position), twos) }
 }
 
+pub spec fn divides(divisor: Int, number: Int) -> Bool {
+  opaque
+
+  divisor > 0 and number % divisor == 0
+}
+
+// The boards that meet a goal all have this odd factor and this many twos, but no more twos.
+pub spec fn Model.has_factor(self, goal: Goal, odd: Int, twos: Int) -> Bool {
+  odd > 0
+    and odd % 2 == 1
+    and (every position: Board {
+      if goal.is_met_by(position) {
+        divides(odd, @weight(position)) and is_multiple(@weight(position), twos)
+      }
+    })
+    and any position: Board {
+      goal.is_met_by(position) and not is_multiple(@weight(position), twos + 1)
+    }
+}
+
 // Every board meets this.
 pub const anything = Goal { tokens: 0 }
 

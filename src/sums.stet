@@ -2,7 +2,7 @@
 //
 // These take weights as they're stored, so their squares add up to at most 2^120, and the lowest
 // `shift` bits of each are 0.
-part proofs/sums
+part proofs/sums, proofs/surveys
 
 import ./batches { is_loaded, Batch, Batches, Filled, Piece, batch_size }
 import ./board { Board, square_count }
@@ -10,8 +10,9 @@ import ./branches { Shift, Weight, mix }
 import ./focus { Focus }
 import ./goals { Goal }
 import ./layout { Layout }
-import ./model { Measure, Model, anything, are_multiples, is_multiple }
+import ./model { Measure, Model, anything, divides, token_on, are_multiples, is_multiple }
 import ./moves { Move }
+import ./order
 import ./plans { Plan, token_of }
 import ./state { Overflow }
 
@@ -434,18 +435,57 @@ simd fn count_bit(weights: [Weight], bit: Shift) -> Int {
 // for each square that has a token.
 pub data Survey { count: Int = 0, whole: i128 = 0, parts: [i128; square_count] = [0; square_count] }
 
+pub spec fn Survey.is_of(self, listed: Model, goal: Goal) -> Bool {
+  @count == listed.total(anything.also(goal), :present)
+    and @whole == listed.total(anything.also(goal), :squared)
+    and every square in 0..square_count {
+      @parts[square] == listed.total(token_on(square).also(goal), :squared)
+    }
+}
+
 // The runs that share a pattern are added up entry by entry, and only then square by square.
 pub fn of_boards(plan: Plan<1>, weights: [Weight]) -> Survey {
+  spec listed = Model.of(plan.scope.boards, weights)
+  proved require plan.scope.focus.squares == 0
+  claim result.is_of(listed, plan.scope.focus.condition)
+
   var found = Survey {}, columns = List.filled(plan.groups.size, i128(0))
-  for family in plan.families {
+  proof {
+    plan.keys_are()
+    no_columns(columns, plan.rests)
+  }
+
+  for number, family in plan.families {
+    invariant columns.size == plan.rests.size
+      and is_surveyed(found, columns, plan, listed, plan.first(number), 0, 0, 0)
+
+    proof plan.has_family(number)
+    spec part = plan.stretch(number)
     block = plan.blocks[family.block]
     run = weights[family.starts[0]..]
-    edit sums = columns[block.from..block.to]
     var sum: i128 = 0, count = 0
     for at, group in plan.groups[block.from..block.to] {
+      invariant columns.size == plan.rests.size
+        and is_surveyed(found, columns, plan, listed, part.first + at, family.rest, sum, count)
+
+      proof plan.has_group(part, at)
       weight = run[group[0]]
       squared = i128(weight) * weight
-      sums[at] += squared
+      spec before = columns
+      columns[block.from + at] += squared
+      proof one_more_board(
+        found,
+        before,
+        columns,
+        plan,
+        weights,
+        part.first + at,
+        family.rest,
+        block.from + at,
+        sum,
+        count,
+        weight,
+      )
       sum += squared
       count += Int(weight != 0)
     }
@@ -455,43 +495,105 @@ pub fn of_boards(plan: Plan<1>, weights: [Weight]) -> Survey {
     found.count += count
   }
 
-  for at, sum in columns { found.add(plan.rests[at], sum) }
+  spec counted = found
+  for at, sum in columns {
+    invariant found.count == counted.count and found.whole == counted.whole
+    invariant every square in 0..square_count {
+      found.parts[square] == counted.parts[square] + column_sum(columns, plan.rests, square, at)
+    }
+
+    found.add(plan.rests[at], sum)
+  }
+
+  proof keys_in_model(plan, weights)
   found
 }
 
 inline fn Survey.add(edit self, squares: Board, sum: i128) {
-  board.each_square(squares, square => @parts[square] += sum)
+  claim @count == old @count and @whole == old @whole
+  claim every square in 0..square_count {
+    @parts[square] == (old @parts)[square] + if has_bit(squares, square) { sum } else { 0 }
+  }
+
+  var remaining = squares
+  while remaining != 0 {
+    invariant every square in 0..square_count {
+      (if has_bit(remaining, square) { has_bit(squares, square) })
+        and @parts[square]
+          == (old @parts)[square]
+            + if has_bit(squares, square) and not has_bit(remaining, square) { sum } else { 0 }
+    }
+
+    proof board.lowest_bit(remaining)
+    @parts[remaining.trailing_zeros()] += sum
+    remaining &= remaining - 1
+  }
 }
 
-// The greatest common divisor of the weights of the boards that meet the goal, or 0 if there are
-// none. It's at least 1 << shift, which is usually found to be the answer after a few boards.
-pub fn common_factor(listed: Layout, weights: [Weight], goal: Goal, shift: Shift) -> Int {
+// An odd number times a power of two.
+pub data Factor { odd: Int, twos: Shift }
+
+// The greatest common divisor of the weights of the boards that meet the goal, if any has a weight.
+// It's at least 1 << shift, which is usually found to be the answer after a few boards.
+pub fn common_factor(listed: Layout, weights: [Weight], goal: Goal, shift: Shift) -> Factor? {
+  spec all = Model.of(listed.boards, weights)
+  proved require weights.size == listed.size and are_multiples(weights, shift)
+  claim match result {
+    some(common) => common.twos >= shift and all.has_factor(goal, common.odd, common.twos)
+    none => every position: Board { not goal.is_met_by(position) or all.weight(position) == 0 }
+  }
+
   low = layout.low_mask(listed.cut)
   var odd = 0, bits = 0
+  proof listed.runs_rise()
   for number, run in listed.runs {
+    invariant is_odd_factor(odd, listed.boards, weights, goal, listed.start(number))
+    invariant has_fewest_twos(bits, listed.boards, weights, goal, listed.start(number))
+
+    proof {
+      listed.run_is(number)
+      run_meets(listed, number, goal)
+    }
+
     if not goal.on(~low).is_met_by(listed.highs[number]) { continue }
     lows = listed.patterns[run.pattern]
     run_weights = weights[run.start..][..lows.size]
-    bits |= bits_meeting(lows, run_weights, goal.on(low))
+    added = bits_meeting(lows, run_weights, goal.on(low))
+    proof more_bits(bits, added, listed.boards, weights, goal, run.start, lows, goal.on(low))
+    bits |= added
     for offset, weight in run_weights {
+      invariant is_odd_factor(odd, listed.boards, weights, goal, run.start + offset)
+
       if odd == 1 { break }
       if weight != 0 and goal.on(low).is_met_by(lows[offset]) {
+        spec before = odd
         odd = odd.gcd(weight >> weight.trailing_zeros())
+        proof smaller_factor(before, odd, listed.boards, weights, goal, run.start + offset)
       }
     }
 
-    if odd == 1 and bits.trailing_zeros() == shift { break }
+    if odd == 1 and bits.trailing_zeros() == shift {
+      proof no_fewer_twos(bits, listed.boards, weights, goal, listed.start(number + 1), shift)
+      break
+    }
   }
 
-  if odd == 0 { 0 } else { odd << bits.trailing_zeros() }
+  proof factor_in_model(odd, bits, listed.boards, weights, goal, shift)
+  if odd == 0 { none } else { Factor { odd, twos: bits.trailing_zeros() } }
 }
 
 simd fn bits_meeting(boards: [Board], weights: [Weight], goal: Goal) -> Int {
   require boards.size == weights.size
+  claim has_fewest_twos(result, boards, weights, goal, boards.size)
 
   var bits = 0
   for at, position in boards {
-    bits |= if (goal.tokens & ~position) | (goal.empty & position) == 0 { weights[at] } else { 0 }
+    invariant has_fewest_twos(bits, boards, weights, goal, at)
+
+    is_met = (goal.tokens & ~position) | (goal.empty & position) == 0
+    prove is_met == goal.is_met_by(position)
+    proof fewest_twos(bits, weights[at])
+    bits |= if is_met { weights[at] } else { 0 }
   }
 
   bits

@@ -13,7 +13,7 @@ import ./moves { Move }
 import ./odds { Chance, Odds }
 import ./plans { Plan, token_of }
 import ./state { Effect, max_scale }
-import ./sums { Interference, Lanes }
+import ./sums { Factor, Interference, Lanes }
 
 // The stored weights' squares add up to this, which leaves no room to double them.
 type StoredScale = i128 where max_scale / 4 < it <= max_scale
@@ -367,11 +367,9 @@ pub data Rescaling { odd: Int, room: Shift, factor: Int }
 // Some board has to agree with what was seen.
 pub fn Totals.follow_look(edit self, list: Branches, square: Square, has_token: Bool) -> Rescaling {
   seen = Goal.of_square(square, has_token)
-  common = sums.common_factor(list.layout, list.weights, seen, @shift)
-  if common == 0 { panic("what was seen was possible") }
-  twos = common.trailing_zeros()
-  odd = common >> twos
-  factor = common >> @shift
+  Factor { odd, twos } = sums.common_factor(list.layout, list.weights, seen, @shift)
+    else panic("what was seen was possible")
+  factor = odd << (twos - @shift)
 
   // Most squares are empty in most boards, so it's the others that are added up.
   var kept =

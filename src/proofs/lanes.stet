@@ -1,16 +1,6 @@
 // Why dealing and merging find each group once.
 part of plans
 
-proof fn lowest_bit(word: u64) {
-  require word != 0
-
-  at = word.trailing_zeros()
-  claim has_bit(word, at) and every bit in 0..at { not has_bit(word, bit) }
-  claim every bit in 0..64 {
-    has_bit(word & (word - 1), bit) == (has_bit(word, bit) and bit != at)
-  }
-}
-
 spec fn Lane.has_up_to(self, end: Int, keys: [Board], focus: Focus, token: Board) -> Bool {
   end <= keys.size
     and @rests.size == @places.size

@@ -202,3 +202,20 @@ proof fn Model.misses_next_bit(self, split: Move, shift: Shift) {
   @misses_nothing(split, anything, :bit(shift))
   @misses_nothing(split, anything, :not_multiple(shift + 1))
 }
+
+pub proof fn divides_product(divisor: Int, factor: Int) {
+  require divisor > 0
+  claim divides(divisor, divisor * factor) and divisor * factor / divisor == factor
+
+  unfold divides(divisor, divisor * factor)
+  division_is_unique(divisor * factor.abs(), divisor, factor.abs(), 0)
+}
+
+pub proof fn divides_multiple(divisor: Int, number: Int, factor: Int) {
+  require divides(divisor, number)
+  claim divides(divisor, number * factor) and divisor > 0 and number == divisor * (number / divisor)
+
+  unfold divides(divisor, number)
+  prove number * factor == divisor * (number / divisor * factor)
+  divides_product(divisor, number / divisor * factor)
+}
