@@ -9,6 +9,7 @@ part proofs/branches
 
 import ./batches { Batch, Batches, batch_size }
 import ./board { Board, Square }
+import ./goals { Goal }
 import ./layout { Layout }
 import ./model { Model, weight_at }
 import ./moves { Move }
@@ -395,17 +396,31 @@ fn Branches.make_room<n>(edit self, move: Move, take plan: Plan<n>) -> Plan<n> {
 // Keeps the boards that agree with what was seen on a square. Their weights are divided by `odd`,
 // and shifted left by `room`.
 pub fn Branches.agreeing(self, square: Square, has_token: Bool, odd: Int, room: Shift) -> Branches {
+  spec seen = Goal.of_square(square, has_token)
+  claim result.model() == @model().after_look(seen, odd, room)
+
   kept = reshaping.agreeing(@layout, square, has_token)
   var weights = reshaping.carried(@layout, @weights, kept)
+  rescale(edit weights, odd, room)
+  prove every position: Board {
+    seen.is_met_by(position) == (board.has(position, square) == has_token)
+  }
+
+  proof @model().after_look(seen, odd, room).is_listed(kept.boards, weights)
+  Branches { layout: Frozen.of(kept), weights, version: @version + 1, tuned: @tuned }
+}
+
+fn rescale(edit weights: [Weight], odd: Int, room: Shift) {
+  claim every at, weight in weights { weight == model.rescaled((old weights)[at], odd, room) }
+
   if odd > 1 {
     for edit weight in weights { weight /= odd }
   }
 
+  prove every at, weight in weights { weight == (old weights)[at] / max(odd, 1) }
   if room > 0 {
     for edit weight in weights { weight <<= room }
   }
-
-  Branches { layout: Frozen.of(kept), weights, version: @version + 1, tuned: @tuned }
 }
 
 // Follows each change, which left `count` boards. A list that keeps reaching new boards is unlikely

@@ -2,7 +2,7 @@
 //
 // A model has a weight for every one of the 2^64 boards, so it has no list to keep in order and
 // nothing to merge. A board that has canceled, or was never reached, has a weight of 0.
-part proofs/model, proofs/moves, proofs/multiples
+part proofs/looks, proofs/model, proofs/moves, proofs/multiples
 
 import ./board { Board, Square }
 import ./branches { Branch, Shift, Weight }
@@ -86,6 +86,35 @@ pub spec fn Model.allows(self, move: Move) -> Bool {
   move.kind != :split or every rest: Board {
     if move.focus().is_rest(rest) { @group_total(move, rest) % 2 == 0 }
   }
+}
+
+// A look keeps the boards that agree with what was seen, and rescales them all alike.
+pub spec fn Model.after_look(self, seen: Goal, odd: Int, room: Shift) -> Model {
+  opaque
+
+  claim every position: Board {
+    result.weight(position) == @weight_after_look(seen, odd, room, position)
+  }
+
+  Model { weights: all_boards().map(position => @weight_after_look(seen, odd, room, position)) }
+}
+
+pub spec fn Model.weight_after_look(
+  self,
+  seen: Goal,
+  odd: Int,
+  room: Shift,
+  position: Board,
+) -> Int {
+  if seen.is_met_by(position) { rescaled(@weight(position), odd, room) } else { 0 }
+}
+
+pub spec fn rescaled(weight: Int, odd: Int, room: Shift) -> Int {
+  opaque
+
+  claim weight != 0 or result == 0
+
+  (weight / max(odd, 1)) << room
 }
 
 // What a board adds to a total: its weight squared, or the same after a shift to the right, or 1

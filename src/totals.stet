@@ -13,7 +13,7 @@ import ./moves { Move }
 import ./odds { Chance, Odds }
 import ./plans { Plan, token_of }
 import ./state { Effect, max_scale }
-import ./sums { Factor, Interference, Lanes }
+import ./sums { Factor, Interference, Lanes, Survey }
 
 // The stored weights' squares add up to this, which leaves no room to double them.
 type StoredScale = i128 where max_scale / 4 < it <= max_scale
@@ -366,29 +366,72 @@ pub data Rescaling { odd: Int, room: Shift, factor: Int }
 
 // Some board has to agree with what was seen.
 pub fn Totals.follow_look(edit self, list: Branches, square: Square, has_token: Bool) -> Rescaling {
+  spec before = list.model()
+  proved require @are_of(before)
+  claim @are_of(before.after_look(Goal.of_square(square, has_token), result.odd, result.room))
+    and @goal == old @goal
+  claim before.after_look(Goal.of_square(square, has_token), result.odd, result.room)
+    .is_look_at(@shift, before, old @shift, Goal.of_square(square, has_token), result.factor)
+
   seen = Goal.of_square(square, has_token)
+  proof list.weights_are_multiples(@shift)
   Factor { odd, twos } = sums.common_factor(list.layout, list.weights, seen, @shift)
     else panic("what was seen was possible")
   factor = odd << (twos - @shift)
-
-  // Most squares are empty in most boards, so it's the others that are added up.
-  var kept =
-    sums.of_boards(plans.of_boards(list.layout, Goal.of_square(square, true)), list.weights)
-  if not has_token {
-    kept.count = @count - kept.count
-    kept.whole = @whole - kept.whole
-    for at, part in @parts { kept.parts[at] = part - kept.parts[at] }
-  }
+  kept = @survey(list, square, has_token)
 
   divisor = i128(odd) * odd
   whole = kept.whole / divisor
-  var room = 0
+  var room: Shift = 0
   while whole << (2 * room) <= max_scale / 4 { room += 1 }
 
+  spec after = before.after_look(seen, odd, room)
   @goal_part = (@part_meeting(list, @goal.also(seen)) / divisor) << (2 * room)
-  for at, part in kept.parts { @parts[at] = (part / divisor) << (2 * room) }
+  for at, part in kept.parts {
+    invariant every done in 0..at { @parts[done] == after.total(token_on(done), :squared) }
+
+    proof before.totals_after_look(seen, odd, twos, room, token_on(at))
+    @parts[at] = (part / divisor) << (2 * room)
+  }
+
   @whole = whole << (2 * room)
   @count = kept.count
   @shift = twos + room
+  proof {
+    before.totals_after_look(seen, odd, twos, room, anything)
+    before.totals_after_look(seen, odd, twos, room, @goal)
+    before.shift_after_look(seen, odd, twos, room)
+    before.look_in_lowest_terms(seen, odd, twos, room, old @shift)
+  }
+
   Rescaling { odd, room, factor }
+}
+
+// Adds up the boards that agree with what was seen. Most squares are empty in most boards, so it's
+// those that have a token that are read.
+fn Totals.survey(self, list: Branches, square: Square, has_token: Bool) -> Survey {
+  spec before = list.model()
+  proved require @are_of(before)
+  claim result.is_of(before, Goal.of_square(square, has_token))
+
+  full = sums.of_boards(plans.of_boards(list.layout, Goal.of_square(square, true)), list.weights)
+  if has_token { return full }
+
+  var empty = Survey { count: @count - full.count, whole: @whole - full.whole }
+  proof {
+    before.total_by_square(anything, square, :present)
+    before.total_by_square(anything, square, :squared)
+  }
+
+  for at, part in @parts {
+    invariant every done in 0..at {
+      empty.parts[done]
+        == before.total(token_on(done).also(Goal.of_square(square, false)), :squared)
+    }
+
+    proof before.total_by_square(token_on(at), square, :squared)
+    empty.parts[at] = part - full.parts[at]
+  }
+
+  empty
 }
