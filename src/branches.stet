@@ -475,7 +475,8 @@ fn Branches.tune(edit self) {
   is_due = @layout.is_irregular() and @tuned.moves_since > @tuned.wait
   if cost < least_cost_tuned or (is_alike and not is_due) { return }
 
-  (@layout, @version) = (Frozen.of(@layout.best_cut()), @version + 1)
+  best = @layout.best_cut()
+  (@layout, @version) = (Frozen.of(best), @version + 1)
   wait = if is_alike and @layout.is_irregular() { 2 * @tuned.wait } else { first_wait }
   @tuned = Tuning { size: @layout.size, cost: @layout.cost(), wait }
 }

@@ -46,11 +46,10 @@ pub fn Game.play(edit self, move: Move) -> ignorable Effect {
 // Returns whether a token was seen.
 pub fn Game.look(edit self, square: Square, edit rng: random.Rng) -> Bool {
   // What's seen is true of every board that's left, and every board that it's true of is left.
-  tested claim every branch in @state.branches() { board.has(branch.board, square) == result }
-  tested claim every was in (old @state).branches() {
-    if board.has(was.board, square) == result {
-      any branch in @state.branches() { branch.board == was.board }
-    }
+  // Each keeps its weight, but for a factor that's the same for all.
+  claim @turns.last() is some(turn) and turn.factor > 0 and every position: Board {
+    @state.weight(position) * turn.factor
+      == if board.has(position, square) == result { (old @state).weight(position) } else { 0 }
   }
 
   token = @state.odds().on(square)

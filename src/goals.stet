@@ -26,11 +26,17 @@ pub fn Goal.also(self, other: Goal) -> Goal {
 
 // Chances are exact, so rounding can't come into this.
 pub fn Goal.is_certain(self, edit state: State) -> Bool {
-  tested claim result == every branch in state.branches() {
-    @tokens & ~branch.board == 0 and @empty & ~branch.board == @empty
+  claim state.model() == (old state).model()
+  claim result == every position: Board {
+    state.weight(position) == 0 or (@tokens & ~position == 0 and @empty & ~position == @empty)
   }
 
   chance = state.chance_of(self)
+  proof state.is_sure_of(self)
+  prove every position: Board {
+    @is_met_by(position) == (@tokens & ~position == 0 and @empty & ~position == @empty)
+  }
+
   chance.part == chance.whole
 }
 

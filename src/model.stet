@@ -25,7 +25,7 @@ pub spec fn all_boards() -> [Board] {
 pub spec type Model { weights: List<Int> }
   claim @weights.size == all_boards().size
 
-pub spec fn Model.weight(self, position: Board) -> Int { @weights[Int(position)] }
+pub spec fn Model.weight(self, position: Board) -> Int { @weights.get(Int(position)) else 0 }
 
 // What a list of boards and their weights stand for.
 pub spec fn Model.of(boards: [Board], weights: [Weight]) -> Model {

@@ -4,13 +4,17 @@
 // move that overflows has nothing to put back, and nor has a turn that's tried and then undone.
 // The exception is a split that can't overflow and reaches no new board. It's made as it's worked
 // out, which saves a pass.
+part proofs/state
+
 import ./board { Board, Square }
-import ./branches { Branch, Branches }
+import ./branches { Branch, Branches, Shift }
 import ./census { Census }
 import ./goals { Goal }
 import ./listing
+import ./model { Model, anything, token_on }
 import ./moves { Move }
 import ./odds { Chance, Odds }
+import ./order { rises }
 import ./plans { Plan }
 import ./sums
 import ./totals { Rescaling, Totals }
@@ -30,12 +34,28 @@ type Change =
   | split(Move, Plan<4>)
   | look(Square, has_token: Bool, Rescaling)
 
+spec fn Change.made_to(self, before: Model) -> Model {
+  match self {
+    :sign(move) | :swap(move, _) | :split(move, _) => before.after(move)
+    :look(square, has_token, rescaling) =>
+      before.after_look(Goal.of_square(square, has_token), rescaling.odd, rescaling.room)
+  }
+}
+
+spec fn Change.is_for(self, list: Branches) -> Bool {
+  match self {
+    :sign(_) | :look(_, _, _) => true
+    :swap(move, plan) => plan.is_for(list.layout) and plan.is_of(move)
+    :split(move, plan) => plan.is_for(list.layout) and plan.is_of(move)
+  }
+}
+
 // The latest turn's change to the list, and the totals from before it.
 data Pending { change: Change, before: Totals }
 
 // A look has no inverse, so the state from before it is kept.
 type Snapshot { list: Branches, totals: Totals }
-  tested claim adds_up(@list.unpacked(@totals.shift), @totals)
+  claim @totals.are_of(@list.model())
 
 pub type State {
   list: Branches,
@@ -43,29 +63,57 @@ pub type State {
   pending: Pending? = none,
   before_looks: List<Frozen<Snapshot>> = [],
 }
-  // The chances add up to exactly one.
-  tested claim adds_up(@branches(), @totals)
-  tested claim if @pending is some(turn) { adds_up(@list.unpacked(turn.before.shift), turn.before) }
+  // The count, the scale, the odds and the goal's chance are always those of the boards.
+  claim if @pending is none { @totals.are_of(@list.model()) }
+  claim if @pending is some(turn) { @totals.are_of(turn.change.made_to(@list.model())) }
+  claim if @pending is some(turn) {
+    turn.before.are_of(@list.model()) and turn.change.is_for(@list)
+  }
 
-spec fn adds_up(all: [Branch], totals: Totals) -> Bool {
-  totals.count == all.size and totals.scale() == all.sum(branch => branch.weight * branch.weight)
+// Every board's weight, as it will be once any pending change is made.
+pub spec fn State.model(self) -> Model {
+  if @pending is some(turn) { turn.change.made_to(@list.model()) } else { @list.model() }
 }
 
+pub spec fn State.shift(self) -> Shift { @totals.shift }
+
+// A board's weight, in lowest terms.
+pub spec fn State.weight(self, position: Board) -> Int { @model().weight(position) >> @shift() }
+
+// The sum of those weights' squares, for the boards that meet a goal.
+pub spec fn State.part(self, goal: Goal) -> Int { @model().total(goal, :reduced(@shift())) }
+
 pub fn State.new(start: Board) -> State {
+  claim every position: Board { result.weight(position) == Int(position == start) }
+
   totals = Totals.new(start)
-  State { list: Branches.new(start, 1 << totals.shift), totals }
+  list = Branches.new(start, 1 << totals.shift)
+  proof list.model().is_listed([start], [1 << 60])
+  State { list, totals }
 }
 
 // How many boards there are.
 pub fn State.count(self) -> Int { @totals.count }
 
-pub fn State.scale(self) -> i128 { @totals.scale() }
+pub fn State.scale(self) -> i128 {
+  claim result == @part(anything)
 
-pub fn State.odds(self) -> Odds { @totals.odds() }
+  proof @totals.parts_are(@model())
+  @totals.scale()
+}
+
+pub fn State.odds(self) -> Odds {
+  claim result.whole == @part(anything)
+    and every square, part in result.parts { part == @part(token_on(square)) }
+
+  proof @totals.parts_are(@model())
+  @totals.odds()
+}
 
 // The weight of a board that isn't listed is 0.
 pub fn State.weight_of(self, position: Board) -> Int {
   require @is_settled()
+  claim result == @weight(position)
 
   @list.weight_of(position) >> @totals.shift
 }
@@ -74,19 +122,47 @@ pub fn State.is_settled(self) -> Bool { @pending is none }
 
 // Which boards there are, and the version of their layout.
 pub fn State.census(edit self) -> (Census, Int) {
+  claim identical(self, (old self).settled())
+
   @settle()
   (Census.new(@list.layout, @list.weights, @totals.count), @list.version)
 }
 
 // The boards in order, with weights that have no common factor.
 pub fn State.branches(self) -> List<Branch> {
-  if @pending is none { return @list.unpacked(@totals.shift) }
-  @settled().list.unpacked(@totals.shift)
+  // Each board is listed once, in order, with its weight. One whose weights cancel isn't listed.
+  claim rises(result.map(branch => branch.board))
+  claim every branch in result {
+    branch.weight != 0 and branch.weight == @weight(branch.board)
+  }
+
+  claim every position: Board {
+    @weight(position) == 0 or any branch in result { branch.board == position }
+  }
+
+  // The chances add up to exactly one, and a square's odds are those of the boards with a token
+  // there.
+  claim result.size == @count() and squared_total(result, anything) == @scale()
+  claim every square, part in @odds().parts { part == squared_total(result, token_on(square)) }
+  claim @model().is_shown_by(result, @shift())
+
+  shown = if @pending is none {
+    @list.unpacked(@totals.shift)
+  } else {
+    @settled().list.unpacked(@totals.shift)
+  }
+
+  proof @shows(shown)
+  shown
+}
+
+pub spec fn squared_total(shown: [Branch], goal: Goal) -> Int {
+  shown.sum(branch => if goal.is_met_by(branch.board) { branch.weight * branch.weight } else { 0 })
 }
 
 // The same state, with no change pending.
 pub fn State.settled(self) -> State {
-  claim identical(result.totals, @totals) and result.is_settled()
+  claim identical(result.totals, @totals) and result.is_settled() and result.model() == @model()
 
   var settled = copy self
   settled.settle()
@@ -101,11 +177,15 @@ pub fn State.write_boards<E>(edit self, write: fn([u8]) fails E) {
 
 // The latest goal's chance is kept up to date, so asking for it again costs nothing.
 pub fn State.chance_of(edit self, goal: Goal) -> Chance {
+  claim @model() == (old self).model() and @shift() == (old self).shift()
+  claim result.part == @part(goal) and result.whole == @part(anything)
+
   if goal != @totals.goal {
     @settle()
     @totals.set_goal(@list, goal)
   }
 
+  proof @totals.parts_are(@model())
   @totals.goal_chance()
 }
 
@@ -120,7 +200,10 @@ pub data Effect {
 }
 
 pub fn State.apply(edit self, move: Move) -> Effect {
+  // A move is refused just when it would overflow, and then changes nothing.
+  claim fails == not (old self).model().allows(move)
   claim if fails { identical(self, (old self).settled()) }
+  claim if succeeds { @model() == (old self).model().after(move) }
 
   @settle()
   before = @totals
@@ -132,6 +215,7 @@ pub fn State.apply(edit self, move: Move) -> Effect {
     }
     :swap => {
       plan = @list.plan<2>(move)
+      prove @list.model().allows(move)
       @totals.follow_swap(@list, move, plan)
       :swap(move, plan)
     }
@@ -139,6 +223,12 @@ pub fn State.apply(edit self, move: Move) -> Effect {
       plan = @list.plan<4>(move)
       for_goal = @totals.goal_interference(@list, move)
       spec was = @list
+      proof {
+        was.weights_are_multiples(before.shift)
+        sums.even_in_model(plan, move, was.weights)
+        if before.shift > 0 { sums.multiples_are_even(plan, was.weights, before.shift) }
+      }
+
       is_made_now = plan.is_complete and before.shift > 0
       found = if is_made_now {
         @list.split_in_place(
@@ -151,6 +241,7 @@ pub fn State.apply(edit self, move: Move) -> Effect {
         sums.of_split(plan, @list.weights, before.shift)
       }
 
+      proof found.in_model(plan, move, was.weights)
       effect = @totals.follow_split(@list, move, plan, found, for_goal, proof_only(was))
       if is_made_now {
         @list.tidy(@totals.count, has_grown: false)
@@ -167,6 +258,8 @@ pub fn State.apply(edit self, move: Move) -> Effect {
 
 // Makes the pending change to the list, if there is one.
 pub fn State.settle(edit self) {
+  claim @is_settled() and @model() == (old self).model() and identical(@totals, old @totals)
+
   Pending { change, before } = @pending.take() else return
   size = @list.weights.size
   match take change {
@@ -207,14 +300,21 @@ pub fn State.take_back_look(edit self) {
 // Keeps the boards that agree with what was seen on a square, as some must. Returns the common
 // factor that was divided out of their weights.
 pub fn State.keep_agreeing(edit self, square: Square, has_token: Bool) -> Int {
-  tested claim @branches().map(branch => branch.board)
-    == (old self).branches()
-      .map(branch => branch.board)
-      .filter(it => board.has(it, square) == has_token)
+  // Those boards keep their weights, but for that factor, and no other has a weight.
+  claim result > 0 and every position: Board {
+    @weight(position) * result
+      == if board.has(position, square) == has_token { (old self).weight(position) } else { 0 }
+  }
 
   @settle()
   before = @totals
   rescaling = @totals.follow_look(@list, square, has_token)
   @pending = Pending { change: :look(square, has_token, rescaling), before }
+  spec seen = Goal.of_square(square, has_token)
+  proof unfold @model().is_look_at(@shift(), @list.model(), before.shift, seen, rescaling.factor)
+  prove every position: Board {
+    seen.is_met_by(position) == (board.has(position, square) == has_token)
+  }
+
   rescaling.factor
 }

@@ -63,6 +63,9 @@ fn Totals.in_lowest_terms(self, sum: i128) -> i128 { sum >> (2 * @shift) }
 pub fn Totals.scale(self) -> i128 { @in_lowest_terms(@whole) }
 
 pub fn Totals.odds(self) -> Odds {
+  claim result.whole == @scale()
+    and every square, part in result.parts { part == @in_lowest_terms(@parts[square]) }
+
   var found = Odds { parts: @parts, whole: @scale() }
   for edit part in found.parts { part = @in_lowest_terms(part) }
   found

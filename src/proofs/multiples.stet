@@ -219,3 +219,65 @@ pub proof fn divides_multiple(divisor: Int, number: Int, factor: Int) {
   prove number * factor == divisor * (number / divisor * factor)
   divides_product(divisor, number / divisor * factor)
 }
+
+pub proof fn reduced_weight(weight: Int, shift: Shift) {
+  require is_multiple(weight, shift)
+  claim (weight >> shift == 0) == (weight == 0)
+    and (Measure.reduced(shift).of(weight) == 0) == (weight == 0)
+  claim Measure.squared.of(weight) == (1 << (2 * shift)) * Measure.reduced(shift).of(weight)
+
+  shifted_back(quotient(weight, shift), shift)
+  prove weight == (weight >> shift) * (1 << shift)
+  shift_of_sum(shift, shift)
+  unfold Measure.squared.of(weight)
+  unfold Measure.reduced(shift).of(weight)
+}
+
+pub proof fn Model.reduced_weights(self, shift: Shift) {
+  require @has_multiples(shift)
+  claim every position: Board {
+    (@weight(position) >> shift == 0) == (@weight(position) == 0)
+  } by {
+    unfold @has_multiples(shift)
+    reduced_weight(@weight(position), shift)
+  }
+}
+
+pub proof fn Model.reduced_total(self, goal: Goal, shift: Shift) {
+  require @has_multiples(shift)
+  claim @total(goal, :squared) >> (2 * shift) == @total(goal, :reduced(shift))
+
+  unfold @has_multiples(shift)
+  prove every position: Board {
+    @share(goal, :squared, position) == (1 << (2 * shift)) * @share(goal, :reduced(shift), position)
+  } by {
+    reduced_weight(@weight(position), shift)
+  }
+
+  @total_is_scaled(goal, :squared, 1 << (2 * shift), self, goal, :reduced(shift))
+  cases shift
+}
+
+// A goal's total is the whole just when every board that has a weight meets it.
+pub proof fn Model.is_whole(self, goal: Goal, shift: Shift) {
+  require @has_multiples(shift)
+
+  measure = Measure.reduced(shift)
+  claim (@total(goal, measure) == @total(anything, measure))
+    == every position: Board { @weight(position) == 0 or goal.is_met_by(position) }
+
+  unfold @has_multiples(shift)
+  prove every position: Board {
+    (@share(anything, measure, position) - @share(goal, measure, position) == 0)
+      == (@weight(position) == 0 or goal.is_met_by(position))
+  } by {
+    reduced_weight(@weight(position), shift)
+  }
+
+  zero_sum(position => @share(anything, measure, position) - @share(goal, measure, position))
+  unfold @total(goal, measure)
+  unfold @total(anything, measure)
+  prove all_boards()
+      .sum(position => @share(anything, measure, position) - @share(goal, measure, position))
+    == @total(anything, measure) - @total(goal, measure)
+}

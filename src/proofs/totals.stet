@@ -193,7 +193,7 @@ proof fn lanes_are_odds(
     4 * plan.keys().size >= plan.scope.boards.size,
     are_odds_of(parts, before)
 
-  claim every k, token in plan.tokens {
+  claim every token in plan.tokens {
     token != 0
       and parts[token.trailing_zeros()] == before.lane_total(split.focus(), token, :squared)
   }
@@ -207,4 +207,20 @@ proof fn lanes_are_odds(
     before.odds_by_lane(split, k)
     before.misses_nothing(split, Goal { tokens: token }, :squared)
   }
+}
+
+// In lowest terms, each total is that of the weights in lowest terms.
+pub proof fn Totals.parts_are(self, listed: Model) {
+  require @are_of(listed)
+  claim @whole >> (2 * @shift) == listed.total(anything, :reduced(@shift))
+  claim @goal_part >> (2 * @shift) == listed.total(@goal, :reduced(@shift))
+  claim every square, part in @parts {
+    part >> (2 * @shift) == listed.total(token_on(square), :reduced(@shift))
+  } by {
+    unfold are_odds_of(@parts, listed)
+    listed.reduced_total(token_on(square), @shift)
+  }
+
+  listed.reduced_total(anything, @shift)
+  listed.reduced_total(@goal, @shift)
 }

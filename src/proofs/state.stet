@@ -1,0 +1,52 @@
+// Why what can be seen of a state is what its model says.
+part of state
+
+proof fn State.shown_total(self, shown: [Branch], goal: Goal) {
+  require @model().is_shown_by(shown, @shift())
+  claim squared_total(shown, goal) == @part(goal)
+
+  (boards, measure) = (shown.map(branch => branch.board), model.Measure.reduced(@shift()))
+  @model().total_by_keys(goal, measure, boards)
+  prove every branch in shown {
+    measure.of(@model().weight(branch.board)) == branch.weight * branch.weight
+  } by {
+    unfold measure.of(@model().weight(branch.board))
+  }
+
+  prove boards.map(position => @model().share(goal, measure, position))
+    == shown.map(branch => if goal.is_met_by(branch.board) {
+      branch.weight * branch.weight
+    } else {
+      0
+    })
+}
+
+proof fn State.shows(self, shown: [Branch]) {
+  require @model().is_shown_by(shown, @shift())
+  claim every branch in shown { branch.weight != 0 }
+  claim every position: Board {
+    @weight(position) == 0 or any branch in shown { branch.board == position }
+  }
+
+  claim shown.size == @totals.count
+  claim every goal: Goal { squared_total(shown, goal) == @part(goal) } by {
+    @shown_total(shown, goal)
+  }
+
+  boards = shown.map(branch => branch.board)
+  @model().reduced_weights(@shift())
+  prove every at, branch in shown {
+    boards[at] == branch.board and @model().weight(boards[at]) != 0
+  }
+
+  @model().total_by_keys(anything, :present, boards)
+  sum_bounds(boards, position => @model().share(anything, :present, position), 1, 1)
+}
+
+pub proof fn State.is_sure_of(self, goal: Goal) {
+  claim (@part(goal) == @part(anything))
+    == every position: Board { @weight(position) == 0 or goal.is_met_by(position) }
+
+  @model().reduced_weights(@shift())
+  @model().is_whole(goal, @shift())
+}
