@@ -1,6 +1,7 @@
 // A state, and the turns that led to it.
 import random
 import ./board { Board, Square }
+import ./goals { Goal }
 import ./moves { Move }
 import ./odds { Chance }
 import ./past { Past }
@@ -16,23 +17,50 @@ pub data Turn { action: Action, factor: Int }
 
 // Takes the state that followed this turn back to the one before it.
 pub fn Turn.rewind(self, edit state: State) {
+  proved require state.steps.last() is some(step) and step.move == @move()
+  claim state.precedes(old state) and state.is_settled()
+
   match @action {
     :moved(move) => state.take_back(move)
     :looked(_) => state.take_back_look()
   }
 }
 
-// Reading the state can finish its pending change, so callers may edit it. They don't move it on.
-pub type Game { pub state: State, pub readonly turns: List<Turn>, pub readonly past: Past }
+pub spec fn Turn.move(self) -> Move? {
+  if @action is :moved(move) { move } else { none }
+}
+
+// These turns are the ones that led to the state.
+pub spec fn led_to(turns: [Turn], state: State) -> Bool {
+  state.steps.size == turns.size and every at, turn in turns { state.steps[at].move == turn.move() }
+}
+
+pub type Game { pub readonly state: State, pub readonly turns: List<Turn>, pub readonly past: Past }
+  claim led_to(@turns, @state)
 
 pub fn Game.new(start: Board, take past: Past = Past.new()) -> Game {
   Game { state: State.new(start), turns: [], past }
 }
 
+// Reading the state can finish its pending change, so these four edit the game. They don't move it
+// on.
+pub fn Game.settle(edit self) { @state.settle() }
+
+pub fn Game.chance_of(edit self, goal: Goal) -> Chance { @state.chance_of(goal) }
+
+pub fn Game.is_certain(edit self, goal: Goal) -> Bool { goal.is_certain(edit @state) }
+
+pub fn Game.write_boards<E>(edit self, write: fn([u8]) fails E) { @state.write_boards(write) }
+
 pub fn Game.play(edit self, move: Move) -> ignorable Effect {
   // A refused move changes nothing, though it may finish the turn before it.
   claim if fails {
     identical(self, Game { ..old self, state: (old @state).settled() })
+  }
+
+  claim fails == not (old @state).model().allows(move)
+  claim if succeeds {
+    @state.model() == (old @state).model().after(move) and @state.follows(old @state, move)
   }
 
   is_recorded = past.needs_census(@turns.size, is_one_to_one: move.kind != :split)
@@ -52,6 +80,8 @@ pub fn Game.look(edit self, square: Square, edit rng: random.Rng) -> Bool {
       == if board.has(position, square) == result { (old @state).weight(position) } else { 0 }
   }
 
+  claim @state.follows(old @state, none)
+
   token = @state.odds().on(square)
   saw_token = token.happens(edit rng)
   chance = if saw_token { token } else { Chance { ..token, part: token.whole - token.part } }
@@ -65,6 +95,9 @@ pub fn Game.look(edit self, square: Square, edit rng: random.Rng) -> Bool {
 
 pub fn Game.undo(edit self) {
   require @turns.size > 0
+
+  // Every board has the weight that it had before the latest turn, however many were undone since.
+  claim @state.precedes(old @state)
 
   turn = @turns.pop() else never
   turn.rewind(edit @state)

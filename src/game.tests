@@ -100,7 +100,7 @@ test "a game in rooms follows the plain rules, and so do its odds" (seed: u16) {
 
     expected = past[past.size - 1]
     expect game.state.branches() == expected
-    expect game.state.chance_of(goal).part
+    expect game.chance_of(goal).part
       == plain.squared_total(expected.filter(it => goal.is_met_by(it.board)))
     for square, part in game.state.odds().parts {
       expect part == plain.squared_total(expected.filter(it => plain.has_token(it.board, square)))

@@ -26,7 +26,7 @@ pub fn Goal.also(self, other: Goal) -> Goal {
 
 // Chances are exact, so rounding can't come into this.
 pub fn Goal.is_certain(self, edit state: State) -> Bool {
-  claim state.model() == (old state).model()
+  claim state.is_as(old state)
   claim result == every position: Board {
     state.weight(position) == 0 or (@tokens & ~position == 0 and @empty & ~position == @empty)
   }

@@ -31,7 +31,7 @@ pub type Verdict =
 pub fn explain(edit game: Game, target: Board, max_listed: Int) -> Verdict {
   require max_listed > 0
 
-  game.state.settle()
+  game.settle()
   var walk = game.past.walk(game.turns, game.state)
   weight = game.state.weight_of(target)
   if weight != 0 {

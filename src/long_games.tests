@@ -120,14 +120,14 @@ fn Trial.check_why(edit self) {
 test "a long list is exact up to overflow, and all the way back" (shape: Shape, seed: u16) {
   set_time_limit(120s)
   var trial = Trial.new(shape, seed), most_boards = 0
-  _ = trial.game.state.chance_of(trial.goal)
+  _ = trial.game.chance_of(trial.goal)
   while trial.refusals < 4 {
     match trial.rng.below(24) {
       0 => trial.look()
       1 if trial.states.size > 1 => trial.undo()
       2 => {
         trial.goal = Goal { tokens: trial.goal.empty, empty: trial.goal.tokens }
-        _ = trial.game.state.chance_of(trial.goal)
+        _ = trial.game.chance_of(trial.goal)
       }
       else => trial.play(trial.any_move())
     }

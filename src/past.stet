@@ -66,8 +66,14 @@ pub type Walk {
   entry_count: Int,
   rewound: (State, Int)? = none,
 }
+  claim game.led_to(@turns, @present)
+  claim if @rewound is some((state, reached)) {
+    0 <= reached <= @turns.size and game.led_to(@turns[..reached], state)
+  }
 
 pub fn Past.walk(self, turns: [Turn], present: State) -> Walk {
+  proved require game.led_to(turns, present)
+
   Walk { past: self, turns, present, entry_count: @entries.size }
 }
 
@@ -92,7 +98,13 @@ pub fn Walk.had(edit self, turn_count: Int, position: Board) -> Bool {
 
 fn Walk.rewind(edit self, turn_count: Int, position: Board) -> Bool {
   var (state, reached) = @rewound.take() else (copy @present, @turns.size)
-  for turn in reverse @turns[turn_count..reached] { turn.rewind(edit state) }
+  if turn_count > reached { panic("a walk only goes back") }
+  for at in reverse turn_count..reached {
+    invariant game.led_to(@turns[..at], state)
+
+    @turns[at].rewind(edit state)
+  }
+
   was_there = state.weight_of(position) != 0
   @rewound = (state, turn_count)
   was_there

@@ -56,7 +56,7 @@ fn Session.own_turns(self) -> Int { @game.turns.size - (@puzzle()?.opening.size 
 // Passes the answer to `write`, in pieces. A command that's refused writes and changes nothing.
 pub fn Session.answer<E>(edit self, command: Command, write: fn([u8]) fails E) {
   write(@reply(command))
-  if command is :boards { @game.state.write_boards(write) }
+  if command is :boards { @game.write_boards(write) }
 }
 
 // The answer, apart from a list of every board, which may be too long to hold.
@@ -155,7 +155,7 @@ fn Session.screen(edit self, with_die: Odds? = none) -> Text {
   var text = view.odds_grids(@area, @game.state.odds(), with_die)
   text.add("\n{view.board_count(@game.state)}")
   if @game.state.count() <= max_boards_shown {
-    @game.state.write_boards(lines => text.add(lines.utf8_lossy()))
+    @game.write_boards(lines => text.add(lines.utf8_lossy()))
   } else {
     text.add(". Type boards to list them.")
   }
@@ -166,14 +166,14 @@ fn Session.screen(edit self, with_die: Odds? = none) -> Text {
 }
 
 fn Session.goal_line(edit self, goal: Goal) -> Text {
-  if goal.is_certain(edit @game.state) { return "Goal: {goal}. It's certain!" }
-  chance = @game.state.chance_of(goal)
+  if @game.is_certain(goal) { return "Goal: {goal}. It's certain!" }
+  chance = @game.chance_of(goal)
   "Goal: {goal}. Its chance is {chance}."
 }
 
 // A puzzle is only solved by moves that would work every time.
 fn Session.advice(edit self, puzzle: Puzzle) -> Text {
-  if not puzzle.goal.is_certain(edit @game.state) { return view.move_menu(puzzle.allowed) }
+  if not @game.is_certain(puzzle.goal) { return view.move_menu(puzzle.allowed) }
   if @game.took_a_chance() {
     return "But that look might have gone the other way. Restart, and leave nothing to luck."
   }

@@ -42,6 +42,13 @@ spec fn Change.made_to(self, before: Model) -> Model {
   }
 }
 
+spec fn Change.move(self) -> Move? {
+  match self {
+    :sign(move) | :swap(move, _) | :split(move, _) => move
+    :look(_, _, _) => none
+  }
+}
+
 spec fn Change.is_for(self, list: Branches) -> Bool {
   match self {
     :sign(_) | :look(_, _, _) => true
@@ -57,11 +64,16 @@ data Pending { change: Change, before: Totals }
 type Snapshot { list: Branches, totals: Totals }
   claim @totals.are_of(@list.model())
 
+// A turn's move, or none for a look, and the weights from before it.
+pub spec data Step { move: Move?, before: Model }
+
+// Proofs keep every turn that hasn't been taken back in `steps`.
 pub type State {
   list: Branches,
   totals: Totals,
   pending: Pending? = none,
   before_looks: List<Frozen<Snapshot>> = [],
+  pub readonly steps: ProofOnly<List<Step>> = proof_only([]),
 }
   // The count, the scale, the odds and the goal's chance are always those of the boards.
   claim if @pending is none { @totals.are_of(@list.model()) }
@@ -69,6 +81,39 @@ pub type State {
   claim if @pending is some(turn) {
     turn.before.are_of(@list.model()) and turn.change.is_for(@list)
   }
+
+  // Each of those turns can be taken back.
+  claim if @pending is none {
+    lead_to(@steps, @list.model(), @before_looks.map(saved => saved.list.model()))
+  }
+  claim if @pending is some(turn) {
+    @steps.last() is some(step)
+      and step.before == @list.model()
+      and step.move == turn.change.move()
+      and (if step.move is some(move) { step.before.allows(move) })
+      and lead_to(
+        @steps[..@steps.size - 1],
+        @list.model(),
+        @before_looks.map(saved => saved.list.model()),
+      )
+  }
+
+spec fn State.saved(self) -> [Model] { @before_looks.map(saved => saved.list.model()) }
+
+// The steps end with these weights, and `saved` has those from before each of their looks.
+spec fn lead_to(steps: [Step], now: Model, saved: [Model]) -> Bool {
+  opaque
+
+  last = steps.last() else return true
+  earlier = steps[..steps.size - 1]
+  if last.move is some(move) {
+    last.before.allows(move)
+      and now == last.before.after(move)
+      and lead_to(earlier, last.before, saved)
+  } else {
+    saved.last() == last.before and lead_to(earlier, last.before, saved[..saved.size - 1])
+  }
+}
 
 // Every board's weight, as it will be once any pending change is made.
 pub spec fn State.model(self) -> Model {
@@ -83,8 +128,26 @@ pub spec fn State.weight(self, position: Board) -> Int { @model().weight(positio
 // The sum of those weights' squares, for the boards that meet a goal.
 pub spec fn State.part(self, goal: Goal) -> Int { @model().total(goal, :reduced(@shift())) }
 
+// It has the same weights as the other, and got them by the same turns.
+pub spec fn State.is_as(self, other: State) -> Bool {
+  @model() == other.model() and @shift() == other.shift() and @steps == other.steps
+}
+
+// It's one turn on from the other.
+pub spec fn State.follows(self, other: State, move: Move?) -> Bool {
+  @steps == other.steps + [Step { move, before: other.model() }]
+}
+
+// It's as the other was before its latest turn.
+pub spec fn State.precedes(self, other: State) -> Bool {
+  other.steps.last() is some(step)
+    and @model() == step.before
+    and @steps == other.steps[..other.steps.size - 1]
+}
+
 pub fn State.new(start: Board) -> State {
   claim every position: Board { result.weight(position) == Int(position == start) }
+  claim result.steps == []
 
   totals = Totals.new(start)
   list = Branches.new(start, 1 << totals.shift)
@@ -162,7 +225,10 @@ pub spec fn squared_total(shown: [Branch], goal: Goal) -> Int {
 
 // The same state, with no change pending.
 pub fn State.settled(self) -> State {
-  claim identical(result.totals, @totals) and result.is_settled() and result.model() == @model()
+  claim identical(result.totals, @totals)
+    and result.is_settled()
+    and result.model() == @model()
+    and result.steps == @steps
 
   var settled = copy self
   settled.settle()
@@ -171,13 +237,15 @@ pub fn State.settled(self) -> State {
 
 // Writes a line for each board, each after a line break.
 pub fn State.write_boards<E>(edit self, write: fn([u8]) fails E) {
+  claim @is_as(old self)
+
   @settle()
   listing.write_all(@list, @totals.shift, @scale(), write)
 }
 
 // The latest goal's chance is kept up to date, so asking for it again costs nothing.
 pub fn State.chance_of(edit self, goal: Goal) -> Chance {
-  claim @model() == (old self).model() and @shift() == (old self).shift()
+  claim @is_as(old self)
   claim result.part == @part(goal) and result.whole == @part(anything)
 
   if goal != @totals.goal {
@@ -203,10 +271,15 @@ pub fn State.apply(edit self, move: Move) -> Effect {
   // A move is refused just when it would overflow, and then changes nothing.
   claim fails == not (old self).model().allows(move)
   claim if fails { identical(self, (old self).settled()) }
-  claim if succeeds { @model() == (old self).model().after(move) }
+  claim if succeeds {
+    @model() == (old self).model().after(move) and @follows(old self, move)
+  }
+
+  claim if (old self).is_settled() { @saved() == (old self).saved() }
 
   @settle()
   before = @totals
+  spec step = Step { move, before: @list.model() }
   var effect = Effect {}
   change: Change = match move.kind {
     :sign => {
@@ -245,6 +318,13 @@ pub fn State.apply(edit self, move: Move) -> Effect {
       effect = @totals.follow_split(@list, move, plan, found, for_goal, proof_only(was))
       if is_made_now {
         @list.tidy(@totals.count, has_grown: false)
+        proof one_more_step(
+          @steps,
+          step,
+          @list.model(),
+          @before_looks.map(saved => saved.list.model()),
+        )
+        @steps = proof_only(@steps + [step])
         return effect
       }
 
@@ -253,15 +333,20 @@ pub fn State.apply(edit self, move: Move) -> Effect {
   }
 
   @pending = Pending { change, before }
+  @steps = proof_only(@steps + [step])
   effect
 }
 
 // Makes the pending change to the list, if there is one.
 pub fn State.settle(edit self) {
-  claim @is_settled() and @model() == (old self).model() and identical(@totals, old @totals)
+  claim @is_settled() and @is_as(old self) and identical(@totals, old @totals)
+  claim if old @pending is not some(Pending { change: :look(_, _, _), .. }) {
+    @saved() == (old self).saved()
+  }
 
   Pending { change, before } = @pending.take() else return
   size = @list.weights.size
+  spec earlier = @before_looks.map(saved => saved.list.model())
   match take change {
     :sign(move) => @list.change_signs(move)
     :swap(move, plan) => @list.swap(move, plan, @totals.count)
@@ -273,33 +358,60 @@ pub fn State.settle(edit self) {
   }
 
   @list.tidy(@totals.count, has_grown: @list.weights.size > size)
+  proof {
+    step = @steps[@steps.size - 1]
+    prove @steps == @steps[..@steps.size - 1] + [step]
+    prove @before_looks.map(saved => saved.list.model())
+      == if step.move is none { earlier + [step.before] } else { earlier }
+    one_more_step(@steps[..@steps.size - 1], step, @list.model(), earlier)
+  }
 }
 
 // Takes back the latest turn, which was this move.
 pub fn State.take_back(edit self, move: Move) {
+  proved require @steps.last() is some(step) and step.move == move
+  claim @precedes(old self) and @is_settled()
+
+  spec earlier = @steps[..@steps.size - 1]
   if @pending.take() is some(pending) {
-    @totals = pending.before
+    (@totals, @steps) = (pending.before, proof_only(earlier))
     return
+  }
+
+  spec (step, saved) = (@steps[@steps.size - 1], @saved())
+  proof {
+    unfold lead_to(@steps, @list.model(), saved)
+    step.before.move_undoes_itself(move)
   }
 
   _ = @apply(move) catch _ { panic("the earlier state fit, so it still does") }
   @settle()
+  @steps = proof_only(earlier)
 }
 
 // Takes back the latest turn, which was a look.
 pub fn State.take_back_look(edit self) {
+  proved require @steps.last() is some(step) and step.move is none
+  claim @precedes(old self) and @is_settled()
+
+  spec earlier = @steps[..@steps.size - 1]
   if @pending.take() is some(pending) {
-    @totals = pending.before
+    (@totals, @steps) = (pending.before, proof_only(earlier))
     return
   }
 
+  spec saved = @saved()
+  proof unfold lead_to(@steps, @list.model(), saved)
   Snapshot { list, totals } = (@before_looks.pop() else panic("there was a look")).into_owned()
-  (@list, @totals) = (list, totals)
+  (@list, @totals, @steps) = (list, totals, proof_only(earlier))
+  prove @before_looks.map(each => each.list.model()) == saved[..saved.size - 1]
 }
 
 // Keeps the boards that agree with what was seen on a square, as some must. Returns the common
 // factor that was divided out of their weights.
 pub fn State.keep_agreeing(edit self, square: Square, has_token: Bool) -> Int {
+  claim @follows(old self, none)
+
   // Those boards keep their weights, but for that factor, and no other has a weight.
   claim result > 0 and every position: Board {
     @weight(position) * result
@@ -310,6 +422,7 @@ pub fn State.keep_agreeing(edit self, square: Square, has_token: Bool) -> Int {
   before = @totals
   rescaling = @totals.follow_look(@list, square, has_token)
   @pending = Pending { change: :look(square, has_token, rescaling), before }
+  @steps = proof_only(@steps + [Step { move: none, before: @list.model() }])
   spec seen = Goal.of_square(square, has_token)
   proof unfold @model().is_look_at(@shift(), @list.model(), before.shift, seen, rescaling.factor)
   prove every position: Board {

@@ -50,3 +50,14 @@ pub proof fn State.is_sure_of(self, goal: Goal) {
   @model().reduced_weights(@shift())
   @model().is_whole(goal, @shift())
 }
+
+proof fn one_more_step(steps: [Step], step: Step, now: Model, saved: [Model]) {
+  require lead_to(steps, step.before, saved),
+    if step.move is some(move) { step.before.allows(move) and now == step.before.after(move) }
+
+  longer = if step.move is none { saved + [step.before] } else { saved }
+  claim lead_to(steps + [step], now, longer)
+
+  unfold lead_to(steps + [step], now, longer)
+  prove (steps + [step])[..steps.size] == steps and (saved + [step.before])[..saved.size] == saved
+}
