@@ -1,4 +1,6 @@
 // A state, and the turns that led to it.
+part promises
+
 import random
 import ./board { Board, Square }
 import ./goals { Goal }
@@ -42,6 +44,9 @@ pub fn Game.new(start: Board, take past: Past = Past.new()) -> Game {
   Game { state: State.new(start), turns: [], past }
 }
 
+// The same game, with no change to its list pending.
+pub fn Game.settled(self) -> Game { Game { ..self, state: @state.settled() } }
+
 // Reading the state can finish its pending change, so these four edit the game. They don't move it
 // on.
 pub fn Game.settle(edit self) { @state.settle() }
@@ -54,9 +59,7 @@ pub fn Game.write_boards<E>(edit self, write: fn([u8]) fails E) { @state.write_b
 
 pub fn Game.play(edit self, move: Move) -> ignorable Effect {
   // A refused move changes nothing, though it may finish the turn before it.
-  claim if fails {
-    identical(self, Game { ..old self, state: (old @state).settled() })
-  }
+  claim if fails { identical(self, (old self).settled()) }
 
   claim fails == not (old @state).model().allows(move)
   claim if succeeds {

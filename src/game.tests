@@ -107,3 +107,12 @@ test "a game in rooms follows the plain rules, and so do its odds" (seed: u16) {
     }
   }
 }
+
+test "states that differ in a board, a sign or a weight don't look alike" {
+  spread = samples.state_after("a1", "split a1 b2")
+  expect spread.looks_like(
+    samples.state_after("a1", "sign a1, split a1 b2, sign a1, sign b1, sign a2, sign b2")
+  )
+  other = each("split a1 c2", "split a1 b2, sign b1", "split a1 b2, split b2 c3")
+  expect not spread.looks_like(samples.state_after("a1", other))
+}

@@ -10,6 +10,10 @@ pub fn Goal.is_met_by(self, position: Board) -> Bool {
 }
 
 pub fn Goal.of_square(square: Square, has_token: Bool) -> Goal {
+  claim every position: Board {
+    result.is_met_by(position) == (board.has(position, square) == has_token)
+  }
+
   only = board.only(square)
   if has_token { Goal { tokens: only } } else { Goal { tokens: 0, empty: only } }
 }

@@ -94,6 +94,7 @@ fn trace_back(
   total = factor.mul_int(weight)
   var others = total
   for history in listed { others = others.sub(history.weight) }
+  if not (has_others or others.is_zero()) { panic("a board's histories add up to its weight") }
   Explanation {
     turn_count: turns.size,
     listed,

@@ -35,3 +35,10 @@ pub proof fn without_last(boards: [Board]) {
 
   prove boards == boards[..boards.size - 1] + [last]
 }
+
+pub proof fn same_boards(a: [Board], b: [Board]) {
+  require rises(a), rises(b), every position: Board { a.has(position) == b.has(position) }
+  claim a == b
+
+  same_members_sorted(a, b, (x, y) => x < y)
+}

@@ -61,6 +61,12 @@ pub fn Session.answer<E>(edit self, command: Command, write: fn([u8]) fails E) {
 
 // The answer, apart from a list of every board, which may be too long to hold.
 fn Session.reply(edit self, command: Command) -> Text {
+  // A command that's refused changes nothing.
+  claim if fails {
+    identical(self, old self)
+      or identical(self, Session { ..old self, game: (old @game).settled() })
+  }
+
   match command {
     :move(move) => @play(move)
     :pick(number) => @play(@numbered_move(number))

@@ -159,7 +159,7 @@ pub fn State.new(start: Board) -> State {
 pub fn State.count(self) -> Int { @totals.count }
 
 pub fn State.scale(self) -> i128 {
-  claim result == @part(anything)
+  claim result == @part(anything) and 0 < result <= 1 << 120
 
   proof @totals.parts_are(@model())
   @totals.scale()
@@ -223,6 +223,18 @@ pub spec fn squared_total(shown: [Branch], goal: Goal) -> Int {
   shown.sum(branch => if goal.is_met_by(branch.board) { branch.weight * branch.weight } else { 0 })
 }
 
+// Whether they have the same boards, weights, scale and odds, however those are stored.
+pub fn State.looks_like(self, other: State) -> Bool {
+  claim if @model() == other.model() { result }
+
+  (mine, others) = (@branches(), other.branches())
+  proof if @model() == other.model() { @shows_the_same(mine, other, others) }
+  mine == others
+    and @count() == other.count()
+    and @scale() == other.scale()
+    and @odds() == other.odds()
+}
+
 // The same state, with no change pending.
 pub fn State.settled(self) -> State {
   claim identical(result.totals, @totals)
@@ -271,6 +283,10 @@ pub fn State.apply(edit self, move: Move) -> Effect {
   // A move is refused just when it would overflow, and then changes nothing.
   claim fails == not (old self).model().allows(move)
   claim if fails { identical(self, (old self).settled()) }
+  claim if fails {
+    move.kind == :split and 4 * (old self).part(anything) > 1 << 120
+  }
+
   claim if succeeds {
     @model() == (old self).model().after(move) and @follows(old self, move)
   }
@@ -294,12 +310,16 @@ pub fn State.apply(edit self, move: Move) -> Effect {
     }
     :split => {
       plan = @list.plan<4>(move)
+      proof {
+        @totals.parts_are(@list.model())
+        if before.shift > 0 { @list.model().allows_when_even(move, before.shift) }
+      }
+
       for_goal = @totals.goal_interference(@list, move)
       spec was = @list
       proof {
         was.weights_are_multiples(before.shift)
         sums.even_in_model(plan, move, was.weights)
-        if before.shift > 0 { sums.multiples_are_even(plan, was.weights, before.shift) }
       }
 
       is_made_now = plan.is_complete and before.shift > 0

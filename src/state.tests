@@ -66,7 +66,6 @@ test "moves follow the plain rules, and undo themselves" (tokens: u8, seeds: Lis
 }
 
 test "a long game overflows, and every move up to and after that is exact" {
-  set_max_claim_steps(20_000_000)
   var state = State.new(start_of(each(0b1, 0b1000_0001, 0b0101_0110))), refusals = 0
   for turn in 0..900 {
     kind = moves.Kind.all[turn % 3]

@@ -100,7 +100,7 @@ proof fn next_bit(weight: Int, twos: Shift) {
   cases twos
 }
 
-proof fn Model.has_fewer_twos(self, twos: Int, fewer: Int) {
+pub proof fn Model.has_fewer_twos(self, twos: Int, fewer: Int) {
   require @has_multiples(twos), fewer <= twos <= 64
   claim @has_multiples(fewer)
 
@@ -245,6 +245,7 @@ pub proof fn Model.reduced_weights(self, shift: Shift) {
 
 pub proof fn Model.reduced_total(self, goal: Goal, shift: Shift) {
   require @has_multiples(shift)
+  claim @total(goal, :squared) == (1 << (2 * shift)) * @total(goal, :reduced(shift))
   claim @total(goal, :squared) >> (2 * shift) == @total(goal, :reduced(shift))
 
   unfold @has_multiples(shift)
@@ -280,4 +281,16 @@ pub proof fn Model.is_whole(self, goal: Goal, shift: Shift) {
   prove all_boards()
       .sum(position => @share(anything, measure, position) - @share(goal, measure, position))
     == @total(anything, measure) - @total(goal, measure)
+}
+
+// Weights that are all even can't overflow.
+pub proof fn Model.allows_when_even(self, move: Move, shift: Shift) {
+  require @has_multiples(shift), shift > 0
+  claim @allows(move)
+
+  @has_fewer_twos(shift, 1)
+  unfold @has_multiples(1)
+  prove every position: Board { @weight(position) % 2 == 0 } by {
+    unfold is_multiple(@weight(position), 1)
+  }
 }

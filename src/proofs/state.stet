@@ -61,3 +61,16 @@ proof fn one_more_step(steps: [Step], step: Step, now: Model, saved: [Model]) {
   unfold lead_to(steps + [step], now, longer)
   prove (steps + [step])[..steps.size] == steps and (saved + [step.before])[..saved.size] == saved
 }
+
+proof fn State.shows_the_same(self, shown: [Branch], other: State, others: [Branch]) {
+  require @model() == other.model(),
+    @model().is_shown_by(shown, @shift()),
+    other.model().is_shown_by(others, other.shift())
+  claim @shift() == other.shift() and shown == others
+
+  if @shift() < other.shift() { @model().has_fewer_twos(other.shift(), @shift() + 1) }
+  if @shift() > other.shift() { @model().has_fewer_twos(@shift(), other.shift() + 1) }
+  (mine, theirs) = (shown.map(branch => branch.board), others.map(branch => branch.board))
+  order.same_boards(mine, theirs)
+  prove every at in 0..shown.size { shown[at] == others[at] } by { prove mine[at] == theirs[at] }
+}

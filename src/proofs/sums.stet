@@ -102,7 +102,7 @@ proof fn group_has_multiples<n>(
 }
 
 // Weights that are all even can't overflow.
-pub proof fn multiples_are_even(plan: Plan<4>, weights: [Weight], shift: Shift) {
+proof fn multiples_are_even(plan: Plan<4>, weights: [Weight], shift: Shift) {
   require are_multiples(weights, shift), shift > 0
   claim are_even(plan, weights, plan.keys().size)
 

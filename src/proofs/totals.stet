@@ -213,6 +213,7 @@ proof fn lanes_are_odds(
 pub proof fn Totals.parts_are(self, listed: Model) {
   require @are_of(listed)
   claim @whole >> (2 * @shift) == listed.total(anything, :reduced(@shift))
+  claim 0 < @whole >> (2 * @shift) <= 1 << 120
   claim @goal_part >> (2 * @shift) == listed.total(@goal, :reduced(@shift))
   claim every square, part in @parts {
     part >> (2 * @shift) == listed.total(token_on(square), :reduced(@shift))
@@ -222,5 +223,6 @@ pub proof fn Totals.parts_are(self, listed: Model) {
   }
 
   listed.reduced_total(anything, @shift)
+  prove @whole >> (2 * @shift) > 0 by { cases @shift }
   listed.reduced_total(@goal, @shift)
 }
