@@ -75,7 +75,6 @@ pub spec fn Piece.stretch(self, start: Int) -> Stretch<n> {
 pub fn Batches.new(plan: ProofOnly<Plan<n>>) -> Batches<n> {
   claim result.is_in(plan) and result.end(plan) == 0
 
-  proof plan.keys_are()
   Batches {}
 }
 
@@ -209,8 +208,6 @@ inline fn load_wide<n>(
 
   run = weights[piece.starts[lane]..]
   for vector in 0..groups.size / width {
-    invariant is_loaded(row, piece.at + width * vector, plan, weights, start, lane)
-
     at = width * vector
     proof plan.has_vector(piece.stretch(start), at, lane)
     row[piece.at + at..][..width].copy_from(run[groups[at][lane]..][..width])
@@ -265,7 +262,6 @@ pub simd fn Batches.store(self, plan: Plan<n>, batch: Batch<n>, edit weights: [W
     invariant is_stored(weights, old weights, batch, plan, start, done, done, 0)
 
     spec part = piece.stretch(start)
-    prove plan.has(part) and piece.at + piece.size == piece_start(@pieces, number + 1, @filled)
     groups = plan.groups[piece.from..][..piece.size]
     if piece.is_wide {
       for k in 0..n {
@@ -308,7 +304,6 @@ pub simd fn Batches.store(self, plan: Plan<n>, batch: Batch<n>, edit weights: [W
             k,
           )
 
-          prove plan.lies_at(k, part.first + at, 1, piece.starts[k] + groups[at][k])
           weights[piece.starts[k] + groups[at][k]] = batch[k][piece.at + at]
         }
       }

@@ -37,17 +37,6 @@ pub inline fn each_square(board: Board, visit: fn(Square)) {
   }
 }
 
-// What each pass of that loop does.
-pub proof fn lowest_bit(word: u64) {
-  require word != 0
-
-  at = word.trailing_zeros()
-  claim has_bit(word, at) and every bit in 0..at { not has_bit(word, bit) }
-  claim every bit in 0..64 {
-    has_bit(word & (word - 1), bit) == (has_bit(word, bit) and bit != at)
-  }
-}
-
 pub fn squares(board: Board) -> List<Square> {
   var found = List<Square>()
   each_square(board, square => found.push(square))

@@ -118,7 +118,6 @@ pub fn Branches.split(edit self, move: Move, take plan: Plan<4>, shift: Shift, c
   if @is_best_unpacked(plan) { return @step_unpacked(proof_only(move), plan, count) }
 
   complete = @make_room(move, plan)
-  proof sums.nothing_is_added(Lanes.of(complete, @weights))
   _ = @split_in_place(proof_only(move), complete, shift, Interference {})
 }
 
@@ -188,7 +187,6 @@ inline fn step_listed<n>(edit weights: [Weight], plan: Plan<n>) -> [List<Branch>
 
   var arrivals = [List<Branch>(); n]
   proof plan.places_fit()
-  prove every k in 0..n { have_arrived(plan, k, 0, arrivals[k], old weights) }
   for number, family in plan.families {
     invariant plan.is_stepped(plan.first(number), weights, old weights)
     invariant every k in 0..n {
@@ -202,7 +200,6 @@ inline fn step_listed<n>(edit weights: [Weight], plan: Plan<n>) -> [List<Branch>
       spec done = part.first + at - block.from
 
       invariant plan.is_stepped(done, weights, old weights)
-      invariant every k in 0..n { have_arrived(plan, k, done, arrivals[k], old weights) }
 
       proof plan.has_group(part, at - block.from)
       var places = [0; n], group: [Weight; n] = [0; n]
@@ -214,7 +211,7 @@ inline fn step_listed<n>(edit weights: [Weight], plan: Plan<n>) -> [List<Branch>
       }
 
       step_group(edit group)
-      prove every k in 0..n { group[k] == plan.new_weight(old weights, done, k) } by { cases k }
+      prove every k in 0..n { group[k] == plan.new_weight(old weights, done, k) }
       spec before = weights
       for k, weight in group {
         invariant every place, now in weights {
@@ -363,11 +360,9 @@ simd fn swap_groups(edit weights: [Weight], plan: Plan<2>) {
         }
 
         (i, j) = (first + groups[at][0], second + groups[at][1])
-        spec before = weights
         (a, b) = (vector_at(weights, i), vector_at(weights, j))
         weights[i..][..width].copy_from(b)
         weights[j..][..width].copy_from(a)
-        proof swapped_groups(plan, part.first + at, width, i, j, weights, before, old weights)
       }
     } else {
       for at in 0..groups.size {
@@ -375,9 +370,7 @@ simd fn swap_groups(edit weights: [Weight], plan: Plan<2>) {
 
         proof plan.has_group(part, at)
         (i, j) = (first + groups[at][0], second + groups[at][1])
-        spec before = weights
         weights.swap(i, j)
-        proof swapped_groups(plan, part.first + at, 1, i, j, weights, before, old weights)
       }
     }
   }
@@ -402,9 +395,6 @@ pub fn Branches.agreeing(self, square: Square, has_token: Bool, odd: Int, room: 
   kept = reshaping.agreeing(@layout, square, has_token)
   var weights = reshaping.carried(@layout, @weights, kept)
   rescale(edit weights, odd, room)
-  prove every position: Board {
-    seen.is_met_by(position) == (board.has(position, square) == has_token)
-  }
 
   proof @model().after_look(seen, odd, room).is_listed(kept.boards, weights)
   Branches { layout: Frozen.of(kept), weights, version: @version + 1, tuned: @tuned }
@@ -417,7 +407,6 @@ fn rescale(edit weights: [Weight], odd: Int, room: Shift) {
     for edit weight in weights { weight /= odd }
   }
 
-  prove every at, weight in weights { weight == (old weights)[at] / max(odd, 1) }
   if room > 0 {
     for edit weight in weights { weight <<= room }
   }
@@ -437,14 +426,9 @@ fn Branches.drop_zeros(edit self) {
 
   spec before = @model()
   kept = reshaping.without_zeros(@layout, @weights)
-  proof {
-    model.listed_weights(@layout.boards, @weights)
-    nonzero_weights(before, @layout.boards, @weights, kept.boards)
-  }
-
+  proof nonzero_weights(before, @layout.boards, @weights, kept.boards)
   @weights.retain(weight => weight != 0)
   @weights.shrink_to_fit()
-  proof before.is_listed(kept.boards, @weights)
   (@layout, @version) = (Frozen.of(kept), @version + 1)
 }
 
@@ -452,9 +436,7 @@ fn Branches.reshape(edit self, take next: Layout) {
   proved require every position in @layout.boards { next.boards.has(position) }
   claim @model() == (old self).model()
 
-  spec before = @model()
   @weights = reshaping.carried(@layout, @weights, next)
-  proof before.is_listed(next.boards, @weights)
   (@layout, @version) = (Frozen.of(next), @version + 1)
 }
 

@@ -37,9 +37,6 @@ pub fn Goal.is_certain(self, edit state: State) -> Bool {
 
   chance = state.chance_of(self)
   proof state.is_sure_of(self)
-  prove every position: Board {
-    @is_met_by(position) == (@tokens & ~position == 0 and @empty & ~position == @empty)
-  }
 
   chance.part == chance.whole
 }

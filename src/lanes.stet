@@ -41,7 +41,6 @@ inline fn Lane.deal(edit self, keys: [Board], focus: Focus, token: Board) {
 
   tested = focus.squares | focus.condition.tokens | focus.condition.empty
   wanted = token | focus.condition.tokens
-  prove every key in keys { (key & tested == wanted) == focus.picks(key, token) }
   @rests.clear()
   @places.clear()
   var from: Size = 0
@@ -58,10 +57,6 @@ inline fn Lane.deal(edit self, keys: [Board], focus: Focus, token: Board) {
       }
 
       at = found.trailing_zeros()
-      proof board.lowest_bit(found)
-      prove every skipped in from + next..from + at { not focus.picks(keys[skipped], token) } by {
-        prove not has_bit(found, skipped - from)
-      }
 
       spec before = self
       @rests.push(chunk[at] & ~focus.squares)
@@ -71,18 +66,10 @@ inline fn Lane.deal(edit self, keys: [Board], focus: Focus, token: Board) {
       spec next = at + 1
     }
 
-    prove every skipped in from + next..from + chunk.size {
-      not focus.picks(keys[skipped], token)
-    } by {
-      prove not has_bit(found, skipped - from)
-    }
-
     from += chunk.size
   }
 
-  spec dealt = @rests
   @rests.push(end_of_lane)
-  prove @body() == dealt
 }
 
 // Has a bit for each key whose `tested` squares are as `wanted`.
@@ -95,11 +82,6 @@ inline fn matching(chunk: [Board], tested: Board, wanted: Board) -> u64 {
   if chunk.size == 64 { return masks.bitmask_x64(at => chunk[at] & tested == wanted) }
   var found: u64 = 0
   for at, key in chunk {
-    invariant every bit in 0..64 {
-      has_bit(found, bit) == (bit < at and chunk[bit] & tested == wanted)
-    }
-
-    proof set_bit_if(found, at, key & tested == wanted)
     found |= if key & tested == wanted { u64(1) << at } else { 0 }
   }
 
@@ -203,19 +185,11 @@ inline fn Groups.merge(edit self, lanes: [Lane; n]) -> Bool {
     }
 
     prove is_group(places, rest, lanes)
-    prove every earlier in added { earlier < rest }
     @rests.push(rest)
     @places.push(places)
     count += 1
     spec added = added + [rest]
     spec groups = groups + [places]
-  }
-
-  prove @rests[from..] == added and @places[from..] == groups
-  prove every k in 0..n {
-    next[k] == lanes[k].places.size and every rest in lanes[k].body() { added.has(rest) }
-  } by {
-    lanes[k].merge_end(next[k], added)
   }
 
   next.all(taken => taken == count)

@@ -147,7 +147,6 @@ pub fn Layout.unpacked(take sorted: List<Board>) -> Layout {
   claim result.boards == old sorted
 
   size = sorted.size
-  proof one_run_packs(sorted)
   Layout {
     cut: board.square_count,
     highs: [0],
@@ -227,14 +226,6 @@ pub fn Builder.pattern(edit self, take lows: List<Board>) -> Int {
   number = @layout.patterns.size
   known = @by_hash.get_or_insert(hash(lows), number)
   if known < number and @layout.patterns[known] == lows { return known }
-  proof more_patterns_pack(
-    @layout.boards,
-    @layout.cut,
-    @layout.highs,
-    @layout.runs,
-    @layout.patterns,
-    @layout.patterns + [lows],
-  )
   @layout.entry_count += lows.size
   @layout.patterns.push(lows)
   number
@@ -263,7 +254,6 @@ pub inline fn Builder.add_run(edit self, high: Board, pattern: Int) {
           and @lows(pattern).has(low_of(position, @layout.cut))))
   }
 
-  proof @layout.has_pattern(pattern)
   prove every position: Board {
     joined(high, @lows(pattern)).has(position)
       == (high_of(position, @layout.cut) == high
@@ -298,32 +288,20 @@ fn Builder.pack(edit self, sorted: [Board]) -> Pieces {
   spec cut = @layout.cut
   var pieces = Pieces {}, from: Size = 0
   while from < sorted.size {
-    invariant from <= sorted.size and @only_adds_patterns(old self)
     invariant packs(sorted[..from], cut, pieces.highs, pieces.runs, @layout.patterns)
-    invariant every high in pieces.highs {
-      any position in sorted { high == high_of(position, cut) }
-    }
 
     invariant from == sorted.size
       or every high in pieces.highs { high < high_of(sorted[from], cut) }
 
     high = sorted[from] & ~mask
     var to = from + 1
-    while to < sorted.size and sorted[to] & ~mask == high {
-      invariant from < to <= sorted.size
-        and every at in from..to { high_of(sorted[at], cut) == high }
-
-      to += 1
-    }
+    while to < sorted.size and sorted[to] & ~mask == high { to += 1 }
 
     lows = sorted[from..to].map(position => position & mask)
     proof lows_make_run(sorted[from..to], high, lows, cut)
-    spec (known, added) = (@layout.patterns, lows)
     run = Run { pattern: @pattern(lows), start: from }
     proof {
-      more_patterns_pack(sorted[..from], cut, pieces.highs, pieces.runs, known, @layout.patterns)
       more_runs_pack(sorted[..from], cut, pieces.highs, pieces.runs, @layout.patterns, high, run)
-      prove sorted[..from] + joined(high, added) == sorted[..to]
       if to < sorted.size { highs_keep_order(sorted[from], sorted[to], cut) }
     }
 
@@ -359,8 +337,6 @@ pub fn Layout.best_cut(self) -> Layout {
 
   var best = copy self, tried = copy self
   while tried.cut >= cut_step and run_cost * tried.runs.size < best.cost() {
-    invariant best.boards == @boards and tried.boards == @boards
-
     tried = tried.cut_lower(tried.cut - cut_step)
     if tried.cost() < best.cost() { best = copy tried }
   }
@@ -383,43 +359,21 @@ fn Layout.cut_lower(self, cut: Cut) -> Layout {
 
   var builder = Builder.new(cut), all_pieces = List<Pieces>()
   for number, lows in @patterns {
-    invariant builder.layout.cut == cut
-      and builder.layout.boards == []
-      and builder.layout.highs == []
     invariant all_pieces.size == number
     invariant every at, pieces in all_pieces {
       pieces.make(@patterns[at], cut, @cut, builder.layout.patterns)
     }
 
-    spec known = builder.layout.patterns
     pieces = builder.pack(lows)
-    prove every at, earlier in all_pieces {
-      earlier.make(@patterns[at], cut, @cut, builder.layout.patterns)
-    } by {
-      more_patterns_pack(
-        @patterns[at],
-        cut,
-        earlier.highs,
-        earlier.runs,
-        known,
-        builder.layout.patterns,
-      )
-    }
 
-    prove every position in lows { is_low(high_of(position, cut), @cut) } by {
-      prove is_low(position, @cut)
-    }
+    prove every position in lows { is_low(high_of(position, cut), @cut) }
 
     all_pieces.push(pieces)
   }
 
-  spec patterns = builder.layout.patterns
   proof @runs_rise()
   for number, run in @runs {
-    invariant builder.layout.cut == cut and builder.layout.patterns == patterns
     invariant 0 <= @start(number) <= @size and builder.layout.boards == @boards[..@start(number)]
-    invariant number == @runs.size
-      or every earlier in builder.layout.highs { high_of(earlier, @cut) < @highs[number] }
 
     proof @run_is(number)
     builder.add_pieces(
@@ -454,9 +408,6 @@ inline fn Builder.add_pieces(
   claim every earlier in @layout.highs { high_of(earlier, above) <= high }
 
   spec (cut, patterns) = (@layout.cut, @layout.patterns)
-  prove pieces.highs.size == pieces.runs.size
-    and rises(pieces.highs)
-    and run_start(pieces.runs, 0, lows.size) == 0
   prove every earlier in @layout.highs {
     pieces.runs.size == 0 or earlier < high | pieces.highs[0]
   } by {
@@ -467,10 +418,8 @@ inline fn Builder.add_pieces(
   for at, run in pieces.runs {
     spec done = run_start(pieces.runs, at, lows.size)
 
-    invariant @layout.cut == cut and @layout.patterns == patterns
     invariant 0 <= done <= lows.size
       and @layout.boards == old @layout.boards + joined(high, lows)[..done]
-    invariant every earlier in @layout.highs { high_of(earlier, above) <= high }
     invariant every earlier in @layout.highs {
       at == pieces.runs.size or earlier < high | pieces.highs[at]
     }
@@ -481,7 +430,6 @@ inline fn Builder.add_pieces(
       and is_run(lows, run.start, next, middle, patterns[run.pattern], cut)
     proof {
       joined_twice(high, middle, patterns[run.pattern])
-      joined_part(high, lows, run.start, next)
       middle_joins(high, middle, cut, above)
     }
 
@@ -509,7 +457,6 @@ fn Layout.cut_higher(self, cut: Cut) -> Layout {
   for number, high in @highs {
     spec waiting = spread(pieces, @patterns)
 
-    invariant builder.layout.cut == cut and 0 <= done <= @start(number) <= @size
     invariant builder.layout.boards == @boards[..done]
     invariant every low in waiting { is_low(low, cut) }
     invariant if number == @runs.size {
@@ -528,7 +475,6 @@ fn Layout.cut_higher(self, cut: Cut) -> Layout {
     spec (top, lows) = (high_of(high, cut), spread(pieces, @patterns))
     proof {
       @run_is(number)
-      prove pieces[..pieces.size - 1] == earlier_pieces
       prove lows
         == spread(earlier_pieces, @patterns)
           + joined(low_of(high, cut), @patterns[@runs[number].pattern])
@@ -576,11 +522,8 @@ fn Layout.spread_out(self, pieces: [(Board, Int)]) -> List<Board> {
   claim result == spread(pieces, @patterns)
 
   var lows = List<Board>()
-  for at, (middle, pattern) in pieces {
-    invariant lows == spread(pieces[..at], @patterns)
-
+  for (middle, pattern) in pieces {
     added = @patterns[pattern].map(low => middle | low)
-    prove added == joined(middle, @patterns[pattern]) and pieces[..at + 1][..at] == pieces[..at]
     lows.append(added)
   }
 

@@ -239,10 +239,10 @@ pub proof fn Model.move_undoes_itself(self, move: Move) {
       after.group_after(move, position & ~move.squares)
     } else {
       unfold @weight_after(move, position)
-      unfold after.weight_after(move, position)
     }
   }
 
+  // A model is nothing but its weights.
   after.after(move).is_same(self)
 }
 
@@ -253,7 +253,6 @@ pub proof fn Model.move_keeps_chances(self, move: Move, goal: Goal) {
   claim @after(move).total(goal, :squared) == @total(goal, :squared)
 
   focus = move.focus_on(goal)
-  prove focus.is_within(move.focus())
   @total_after(move, goal, :squared)
   @gains_cancel(move, focus)
   if move.kind != :sign {

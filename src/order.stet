@@ -24,21 +24,7 @@ pub proof fn place_is(boards: [Board], at: Int) {
   claim place_of(boards, boards[at]) == at
 }
 
-pub proof fn without_last(boards: [Board]) {
-  require rises(boards), boards.size > 0
-
-  last = boards[boards.size - 1]
-  claim rises(boards[..boards.size - 1]) and every position in boards { position <= last }
-  claim every position: Board {
-    boards[..boards.size - 1].has(position) == (boards.has(position) and position != last)
-  }
-
-  prove boards == boards[..boards.size - 1] + [last]
-}
-
 pub proof fn same_boards(a: [Board], b: [Board]) {
   require rises(a), rises(b), every position: Board { a.has(position) == b.has(position) }
   claim a == b
-
-  same_members_sorted(a, b, (x, y) => x < y)
 }

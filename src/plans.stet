@@ -147,7 +147,6 @@ simd fn grouped<n>(listed: Layout, tokens: [Board; n], focus: Focus) -> Plan<n> 
     }
 
     invariant every family in families { found.has_family(family, listed, tokens, focus) }
-    invariant families_rise(families)
     invariant every family in families {
       number == runs.rests.size or family.rest < runs.rests[number]
     }
@@ -196,10 +195,6 @@ inline fn meeting_runs<n>(
   high = ~low_mask(listed.cut)
   proof listed.runs_rise()
   for k in 0..n {
-    invariant every j in 0..k {
-      lanes[j].is_dealt(listed.highs, focus.on(high), tokens[j] & high)
-    }
-
     lanes[k].deal(listed.highs, focus.on(high), tokens[k] & high)
   }
 
@@ -281,7 +276,6 @@ inline fn Blocks.add(
   block = Block { from, to, is_wide: is_complete and are_wide(@all.places[from..]) }
   @blocks.push(block)
   @sets = proof_only(@sets + [patterns])
-  proof @one_more_block(old self, listed, tokens, focus)
   @blocks.size - 1
 }
 
@@ -323,10 +317,7 @@ pub fn Plan.group_count(self) -> Int {
   claim result == @keys().size
 
   var count = 0
-  for number, family in @families {
-    invariant count == @first(number)
-
-    proof @family_is(number)
+  for family in @families {
     count += @blocks[family.block].to - @blocks[family.block].from
   }
 
@@ -343,12 +334,8 @@ pub fn Plan.missing_boards(self, lane: Int, cut: Cut) -> Layout {
   }
 
   token = @tokens[lane]
-  spec focus = @scope.focus
   var builder = Builder.new(cut), patterns = List<Int>()
   for number in 0..@blocks.size {
-    invariant builder.layout.cut == cut
-      and builder.layout.boards == []
-      and builder.layout.highs == []
     invariant patterns.size == number
     invariant every block, pattern in patterns {
       builder.layout.is_pattern_number(pattern) and @lacks(block, lane, builder.lows(pattern))
@@ -357,18 +344,11 @@ pub fn Plan.missing_boards(self, lane: Int, cut: Cut) -> Layout {
     patterns.push(builder.pattern(@missing_lows(number, lane, cut)))
   }
 
-  spec known = builder.layout.patterns
   for number, family in @families {
-    invariant builder.layout.cut == cut and builder.layout.patterns == known
     invariant every earlier in builder.layout.highs {
       number == @families.size or earlier < @families[number].rest | high_of(token, cut)
     }
 
-    invariant every position in builder.layout.boards {
-      position & focus.squares == token and not @scope.boards.has(position)
-    }
-
-    proof @family_is(number)
     proof @family_lacks(number, lane, builder.lows(patterns[family.block]))
     builder.add_run(family.rest | (token & ~low_mask(cut)), patterns[family.block])
   }

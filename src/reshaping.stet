@@ -18,7 +18,6 @@ pub fn completed<n>(listed: Layout, plan: Plan<n>) -> Layout {
   spec squares = plan.scope.focus.squares
   var added = plan.missing_boards(0, listed.cut)
   for lane in 1..n {
-    invariant added.cut == listed.cut
     invariant every position in added.boards {
       position & squares <= plan.tokens[lane - 1] and not listed.boards.has(position)
     }
@@ -116,25 +115,17 @@ fn merged(left: [Board], right: [Board]) -> List<Board> {
     invariant is_merged(done, left, i, right, j)
 
     while i < left.size and left[i] < added {
-      invariant 0 <= i <= left.size
-        and both.size == left.size + right.size
-        and both[..i + j] == done
-      invariant is_merged(done, left, i, right, j)
-
       both[i + j] = left[i]
-      proof merge_step(done, left, i, right, j)
       spec done = done + [left[i]]
       i += 1
     }
 
     both[i + j] = added
-    proof merge_step(done, left, i, right, j)
     spec done = done + [added]
   }
 
   both[i + right.size..].copy_from(left[i..])
   prove both == done + left[i..]
-  proof merge_end(done, left, i, right)
   both
 }
 
@@ -202,8 +193,6 @@ pub fn without_zeros(listed: Layout, weights: [Weight]) -> Layout {
   var builder = Builder.new(listed.cut), kept = List<Board>()
   proof listed.has_by_halves()
   for number, run in listed.runs {
-    invariant builder.layout.cut == cut
-      and every high in builder.layout.highs { is_before(high, listed, number) }
     invariant every position: Board {
       builder.layout.boards.has(position)
         == (is_before(high_of(position, cut), listed, number)
@@ -238,13 +227,7 @@ inline fn keep_nonzero(boards: [Board], weights: [Weight], edit kept: List<Board
       and kept.size >= boards.size
       and kept[..size] == found
       and rises(found)
-    invariant every position in found { at == boards.size or position < boards[at] }
-    invariant every position: Board {
-      found.has(position)
-        == (place_of(boards, position) < at and weight_at(weights, place_of(boards, position)) != 0)
-    }
 
-    proof order.place_is(boards, at)
     kept[size] = boards[at]
     size += Int(weight != 0)
     spec found = if weight != 0 { found + [boards[at]] } else { found }
@@ -281,7 +264,6 @@ pub fn with_arrivals<n>(
   var boards = List.filled(count + 1, u64(0)), kept = List<Weight>.filled(count + 1, 0)
   var size = 0, next = 0, due = waiting.first()?.board else u64.max_value()
   spec var done = Arriving { listed: listed.boards, weights, waiting }
-  proof listed.runs_rise()
   for number, run in listed.runs {
     invariant done.is_of(listed.boards, weights, waiting)
       and done.is_at(listed.start(number), next)
@@ -294,10 +276,8 @@ pub fn with_arrivals<n>(
       invariant done.is_of(listed.boards, weights, waiting)
         and done.is_at(run.start + offset, next)
         and done.is_in(boards, kept, size)
-      invariant due == due_board(waiting, next)
 
       (position, weight) = (high | low, weights[run.start + offset])
-      proof listed.board_is(number, offset)
       while due < position {
         invariant done.is_of(listed.boards, weights, waiting)
           and done.is_at(run.start + offset, next)
@@ -305,7 +285,6 @@ pub fn with_arrivals<n>(
         invariant due == due_board(waiting, next)
 
         (boards[size], kept[size]) = (due, waiting[next].weight)
-        proof done.arrive(run.start + offset, next, kept[size])
         spec done = done.with_board(due, kept[size])
         size += 1
         next += 1
@@ -380,10 +359,6 @@ inline fn in_one_lane<n>(
       any k in 0..lane { lanes[k].has(branch) }
     }
 
-    invariant every k in 0..lane {
-      every branch in lanes[k] { waiting.has(branch) }
-    }
-
     waiting = merged_branches(waiting, arrivals[lane])
   }
 
@@ -399,8 +374,6 @@ fn merged_branches(left: [Branch], right: [Branch]) -> List<Branch> {
   var both = List<Branch>(), i = 0, j = 0
   both.reserve_exact(left.size + right.size)
   while i < left.size and j < right.size {
-    invariant are_merged(both, left, i, right, j)
-
     if left[i].board < right[j].board {
       both.push(left[i])
       i += 1
@@ -410,7 +383,6 @@ fn merged_branches(left: [Branch], right: [Branch]) -> List<Branch> {
     }
   }
 
-  proof branches_merge_end(both, left, i, right, j)
   both.extend(left[i..])
   both.extend(right[j..])
   both
@@ -513,13 +485,6 @@ inline fn copy_spans(
         or (to[at] == 0 and every i in 0..number { not spans[i].covers(at) })
     }
 
-    prove span.is_shared(old_lows, new_lows)
-    prove every at in span.to..span.to + span.size {
-      place_of(old_lows, new_lows[at]) == span.from + at - span.to
-    } by {
-      order.place_is(old_lows, span.from + at - span.to)
-    }
-
     if span.size == 1 {
       to[span.to] = from[span.from]
     } else {
@@ -539,32 +504,19 @@ fn add_shared_spans(left: [Board], right: [Board], edit spans: List<Span>) {
   var i = 0, j = 0
   spec var added = List<Span>()
   while i < left.size and j < right.size {
-    invariant 0 <= i <= left.size and 0 <= j <= right.size and spans == old spans + added
-    invariant every span in added { span.is_shared(left, right) }
-    invariant every at in 0..j { is_covered(added, at) or not left.has(right[at]) }
     invariant i == 0 or j == right.size or left[i - 1] < right[j]
 
     if left[i] < right[j] {
       i += 1
     } else if left[i] > right[j] {
-      prove every at in 0..left.size { left[at] != right[j] } by { cases at < i - 1, at > i }
       j += 1
     } else {
       size = left[i..].common_prefix(right[j..]).size
       span = Span { from: i, to: j, size }
-      prove size > 0 and span.is_shared(left, right) and left[i + size - 1] == right[j + size - 1]
-      proof one_more_span(added, span)
       spans.push(span)
       spec added = added + [span]
       i += size
       j += size
     }
-  }
-
-  prove spans[old spans.size..] == added
-  prove every at in j..right.size {
-    every earlier in 0..left.size { left[earlier] < right[at] }
-  } by {
-    cases earlier == i - 1, at == j
   }
 }

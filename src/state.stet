@@ -151,7 +151,6 @@ pub fn State.new(start: Board) -> State {
 
   totals = Totals.new(start)
   list = Branches.new(start, 1 << totals.shift)
-  proof list.model().is_listed([start], [1 << 60])
   State { list, totals }
 }
 
@@ -304,7 +303,6 @@ pub fn State.apply(edit self, move: Move) -> Effect {
     }
     :swap => {
       plan = @list.plan<2>(move)
-      prove @list.model().allows(move)
       @totals.follow_swap(@list, move, plan)
       :swap(move, plan)
     }
@@ -380,10 +378,8 @@ pub fn State.settle(edit self) {
   @list.tidy(@totals.count, has_grown: @list.weights.size > size)
   proof {
     step = @steps[@steps.size - 1]
-    prove @steps == @steps[..@steps.size - 1] + [step]
     prove @before_looks.map(saved => saved.list.model())
       == if step.move is none { earlier + [step.before] } else { earlier }
-    one_more_step(@steps[..@steps.size - 1], step, @list.model(), earlier)
   }
 }
 
@@ -424,7 +420,6 @@ pub fn State.take_back_look(edit self) {
   proof unfold lead_to(@steps, @list.model(), saved)
   Snapshot { list, totals } = (@before_looks.pop() else panic("there was a look")).into_owned()
   (@list, @totals, @steps) = (list, totals, proof_only(earlier))
-  prove @before_looks.map(each => each.list.model()) == saved[..saved.size - 1]
 }
 
 // Keeps the boards that agree with what was seen on a square, as some must. Returns the common
@@ -443,11 +438,6 @@ pub fn State.keep_agreeing(edit self, square: Square, has_token: Bool) -> Int {
   rescaling = @totals.follow_look(@list, square, has_token)
   @pending = Pending { change: :look(square, has_token, rescaling), before }
   @steps = proof_only(@steps + [Step { move: none, before: @list.model() }])
-  spec seen = Goal.of_square(square, has_token)
-  proof unfold @model().is_look_at(@shift(), @list.model(), before.shift, seen, rescaling.factor)
-  prove every position: Board {
-    seen.is_met_by(position) == (board.has(position, square) == has_token)
-  }
 
   rescaling.factor
 }

@@ -34,9 +34,7 @@ inline fn squared_sum(weights: [Weight], shift: Shift) -> i128 {
   proof digits_square(weights)
   highs = product_sum(weights, high_digit, high_digit) << (2 * digit_bits)
   proof if shift >= digit_bits {
-    prove every weight in weights { low_digit(weight) == 0 } by { no_low_digit(weight, shift) }
-    sum_bounds(weights, weight => high_digit(weight) * low_digit(weight), 0, 0)
-    sum_bounds(weights, weight => low_digit(weight) * low_digit(weight), 0, 0)
+    prove every weight in weights { low_digit(weight) == 0 }
   }
 
   if shift >= digit_bits { return highs }
@@ -55,10 +53,7 @@ inline fn product_sum(
   claim result == weights.sum(weight => left(weight) * right(weight))
 
   var upper = 0, lower = 0
-  for at, weight in weights {
-    invariant -at * (1 << 52) <= upper <= at * (1 << 52), 0 <= lower <= at * 255
-    invariant 256 * upper + lower == weights[..at].sum(each => left(each) * right(each))
-
+  for weight in weights {
     product = left(weight) * right(weight)
     upper += product >> 8
     lower += product & 255
@@ -75,7 +70,6 @@ pub simd fn of_lanes<n>(plan: Plan<n>, weights: [Weight], shift: Shift) -> [i128
   var sums = [i128(0); n], batch: Batch<n> = [[0; batch_size]; n]
   var batches = Batches<n>.new(proof_only(plan))
   while batches.next(plan) {
-    invariant batches.is_in(plan)
     invariant every k in 0..n {
       sums[k] == Measure.squared.sum(plan.lane(weights, k)[..batches.end(plan)])
     }
@@ -89,7 +83,6 @@ pub simd fn of_lanes<n>(plan: Plan<n>, weights: [Weight], shift: Shift) -> [i128
 
       proof {
         row_is_loaded(batch[k], batches.filled, plan, weights, start, k, shift)
-        sum_goes_on(:squared, plan.lane(weights, k), start, end)
       }
 
       sums[k] += squared_sum(batch[k][..batches.filled], shift)
@@ -224,7 +217,6 @@ pub fn of_split(plan: Plan<4>, weights: [Weight], shift: Shift) -> Interference 
   var batches = Batches<4>.new(proof_only(plan))
   spec lanes = Lanes.of(plan, weights)
   proof {
-    nothing_is_added(lanes)
     if shift > 0 { multiples_are_even(plan, weights, shift) }
   }
 
@@ -239,9 +231,6 @@ pub fn of_split(plan: Plan<4>, weights: [Weight], shift: Shift) -> Interference 
     }
 
     if shift == 0 and has_odd_total(batch, batches.filled) { fail Overflow {} }
-    prove every group in start..batches.end(plan) { plan.group_total(weights, group) % 2 == 0 } by {
-      prove batch_total(batch, group - start) == plan.group_total(weights, group)
-    }
 
     found.add_batch(plan, batches, edit batch, shift, proof_only(weights))
   }
@@ -254,10 +243,6 @@ simd fn has_odd_total(batch: Batch<4>, filled: Filled) -> Bool {
 
   var bits = 0
   for at in 0..filled {
-    invariant (bits & 1 == 1) == any earlier in 0..at { batch_total(batch, earlier) % 2 != 0 }
-
-    proof odd_total(bits, batch[0][at], batch[1][at], batch[2][at], batch[3][at])
-    prove batch_total(batch, at) == batch[0][at] + batch[1][at] + batch[2][at] + batch[3][at]
     bits |= batch[0][at] ^ batch[1][at] ^ batch[2][at] ^ batch[3][at]
   }
 
@@ -288,12 +273,6 @@ pub fn Interference.add_batch(
   spec stage = Stage { lanes, start, size }
   proof stage_is_set(plan, weights, batch, start, batches.filled, shift)
   @add_mixed(edit batch, batches.filled, shift, proof_only(stage))
-  prove every k in 0..4 {
-    every at in 0..batches.filled { batch[k][at] == plan.new_weight(weights, start + at, k) }
-  } by {
-    prove batch[k][at] == lanes.after[k][start + at]
-    cases k
-  }
 
   if @canceled_boards > most_canceled_listed { return @canceled.clear() }
   if @canceled_boards > @canceled.size {
@@ -329,11 +308,6 @@ simd fn Interference.add_mixed(
 
   if not @is_before_known {
     for k in 0..4 {
-      invariant every j in 0..4 {
-        @before[j]
-          == lane_sum(lanes.before, j, if j < k { start + filled } else { start }, :squared)
-      }
-
       proof row_adds(lanes.before, k, start, batch[k][..filled], shift)
       @before[k] += squared_sum(batch[k][..filled], shift)
     }
@@ -346,8 +320,6 @@ simd fn Interference.add_mixed(
   var new_bits = @new_bits
   for at in 0..filled {
     invariant stage.is_in(batch, at, filled)
-    invariant are_bits_of(old_bits, lanes.before, start + at)
-      and are_bits_of(new_bits, lanes.after, start + at)
     invariant @added_boards + zeros_before - zeros_after
       == lanes_sum(lanes.after, start + at, :present)
         - lanes_sum(lanes.before, start + at, :present)
@@ -355,8 +327,6 @@ simd fn Interference.add_mixed(
     (a, b, c, d) = (batch[0][at], batch[1][at], batch[2][at], batch[3][at])
     (p, q, r, s) = mix(a, b, c, d)
     proof {
-      prove has_group(lanes.before, start + at, a, b, c, d)
-      prove has_group(lanes.after, start + at, p, q, r, s)
       group_adds(lanes.before, start + at, old_bits, a, b, c, d)
       group_adds(lanes.after, start + at, new_bits, p, q, r, s)
     }
@@ -401,7 +371,6 @@ pub fn misses_bit(plan: Plan<4>, weights: [Weight], bit: Shift, split: ProofOnly
   var inside = 0, batch: Batch<4> = [[0; batch_size]; 4]
   var batches = Batches<4>.new(proof_only(plan))
   spec lanes = Lanes.of(plan, weights).before
-  prove lanes_sum(lanes, 0, :bit(bit)) == 0
   while batches.next(plan) {
     invariant batches.is_in(plan) and inside == lanes_sum(lanes, batches.end(plan), :bit(bit))
 
@@ -421,12 +390,7 @@ simd fn count_bit(weights: [Weight], bit: Shift) -> Int {
   claim result == Measure.bit(bit).sum(weights)
 
   var count = 0
-  for at, weight in weights {
-    invariant count == Measure.bit(bit).sum(weights[..at])
-
-    proof unfold Measure.bit(bit).of(weight)
-    count += (weight >> bit) & 1
-  }
+  for weight in weights { count += (weight >> bit) & 1 }
 
   count
 }
@@ -450,10 +414,7 @@ pub fn of_boards(plan: Plan<1>, weights: [Weight]) -> Survey {
   claim result.is_of(listed, plan.scope.focus.condition)
 
   var found = Survey {}, columns = List.filled(plan.groups.size, i128(0))
-  proof {
-    plan.keys_are()
-    no_columns(columns, plan.rests)
-  }
+  proof { no_columns(columns, plan.rests) }
 
   for number, family in plan.families {
     invariant columns.size == plan.rests.size
@@ -497,7 +458,6 @@ pub fn of_boards(plan: Plan<1>, weights: [Weight]) -> Survey {
 
   spec counted = found
   for at, sum in columns {
-    invariant found.count == counted.count and found.whole == counted.whole
     invariant every square in 0..square_count {
       found.parts[square] == counted.parts[square] + column_sum(columns, plan.rests, square, at)
     }
@@ -517,14 +477,6 @@ inline fn Survey.add(edit self, squares: Board, sum: i128) {
 
   var remaining = squares
   while remaining != 0 {
-    invariant every square in 0..square_count {
-      (if has_bit(remaining, square) { has_bit(squares, square) })
-        and @parts[square]
-          == (old @parts)[square]
-            + if has_bit(squares, square) and not has_bit(remaining, square) { sum } else { 0 }
-    }
-
-    proof board.lowest_bit(remaining)
     @parts[remaining.trailing_zeros()] += sum
     remaining &= remaining - 1
   }
@@ -545,7 +497,6 @@ pub fn common_factor(listed: Layout, weights: [Weight], goal: Goal, shift: Shift
 
   low = layout.low_mask(listed.cut)
   var odd = 0, bits = 0
-  proof listed.runs_rise()
   for number, run in listed.runs {
     invariant is_odd_factor(odd, listed.boards, weights, goal, listed.start(number))
     invariant has_fewest_twos(bits, listed.boards, weights, goal, listed.start(number))

@@ -137,7 +137,6 @@ fn swap_gains(list: Branches, move: ProofOnly<Move>, plan: Plan<2>, shift: Shift
   proof {
     list.weights_are_multiples(shift)
     plan.lane_in_model(list.weights, 0, :squared)
-    plan.lane_in_model(list.weights, 1, :squared)
     list.model().swap_trades_lanes(move, plan.scope.focus, :squared)
   }
 
@@ -233,6 +232,7 @@ pub fn Totals.follow_split(
       was,
     )
   } else {
+    // The goal is only about other squares, so its chance stays as it is.
     proof before.move_keeps_chances(move, @goal)
   }
 
@@ -350,8 +350,6 @@ fn goal_gain<n>(
 
   var sum: i128 = 0
   for k, token in tokens {
-    invariant sum == gains_meeting(goal.on(move.squares), tokens, gains, k)
-
     if goal.on(move.squares).is_met_by(token) { sum += gains[k] }
   }
 

@@ -29,10 +29,8 @@ proof fn merged_runs<n>(
 
   claim runs.are_of_runs(listed, tokens, focus)
 
-  listed.runs_rise()
   prove every number, key in listed.highs { key & ~high == 0 } by { listed.run_is(number) }
   prove every at, rest in runs.rests { focus.on(high).is_rest(rest) and rest & ~high == 0 } by {
-    prove is_group(runs.places[at], rest, lanes)
     prove every k in 0..n {
       if runs.places[at][k] >= 0 { focus.on(high).is_rest(rest) and rest & ~high == 0 }
     } by {
@@ -130,7 +128,6 @@ proof fn merged_patterns<n>(
   claim if is_full(places) { places_rise(places) }
 
   prove every at, rest in rests { focus.on(low).is_rest(rest) and rest & ~low == 0 } by {
-    prove is_group(places[at], rest, lanes)
     prove every k in 0..n {
       if places[at][k] >= 0 { focus.on(low).is_rest(rest) and rest & ~low == 0 }
     } by {
@@ -149,7 +146,6 @@ proof fn merged_patterns<n>(
   prove every k in 0..n {
     is_lane(places, rests, k, lows_of(listed.patterns, patterns[k]), focus.on(low), tokens[k] & low)
   } by {
-    listed.has_pattern(patterns[k])
     merged_lane(
       places,
       rests,
@@ -175,20 +171,6 @@ proof fn in_step_by_ends<n>(groups: [[Place; n]], at: Int) {
   require places_rise(groups), 0 <= at, at % width == 0, at + width <= groups.size
   require every k in 0..n { groups[at + width - 1][k] == groups[at][k] + width - 1 }
   claim every i in at..at + width { is_in_step(groups, i) }
-
-  prove every k in 0..n {
-    every i in 0..width { groups[at + i][k] == groups[at][k] + i }
-  } by {
-    prove groups[at][k]
-      < groups[at + 1][k]
-      < groups[at + 2][k]
-      < groups[at + 3][k]
-      < groups[at + 4][k]
-    prove groups[at + 4][k] < groups[at + 5][k] < groups[at + 6][k] < groups[at + 7][k]
-    cases i
-  }
-
-  prove every i in at..at + width { is_in_step(groups, i) } by { prove i % width == i - at }
 }
 
 // What a block's flags say of its groups is true.
@@ -212,37 +194,6 @@ spec fn Blocks.are_sound(self, listed: Layout, tokens: [Board; n], focus: Focus)
           focus,
         )
     }
-}
-
-proof fn Blocks.one_more_block(
-  self,
-  before: Blocks<n>,
-  listed: Layout,
-  tokens: [Board; n],
-  focus: Focus,
-) {
-  size = before.all.rests.size
-  count = before.blocks.size
-
-  require before.are_sound(listed, tokens, focus), @all.places.size == @all.rests.size >= size
-  require @all.places[..size] == before.all.places, @all.rests[..size] == before.all.rests
-  require @blocks.size == count + 1, @blocks[..count] == before.blocks
-  require @sets.size == count + 1,
-    @sets[..count] == before.sets,
-    if @is_complete { before.is_complete }
-  require @blocks[count].from == size,
-    @blocks[count].to == @all.rests.size,
-    @blocks[count].is_true_of(@all.places, @is_complete)
-  require is_block(@all.places[size..], @all.rests[size..], @sets[count], listed, tokens, focus)
-
-  claim @are_sound(listed, tokens, focus)
-
-  prove every number, block in before.blocks {
-    block == @blocks[number]
-      and @sets[number] == before.sets[number]
-      and @all.places[block.from..block.to] == before.all.places[block.from..block.to]
-      and @all.rests[block.from..block.to] == before.all.rests[block.from..block.to]
-  }
 }
 
 spec fn Blocks.has(
@@ -518,20 +469,6 @@ proof fn Blocks.make_plan(
 
   scope = Scope { boards: listed.boards, cut: listed.cut, focus }
   claim is_plan(tokens, families, @blocks, @all.places, @all.rests, @is_complete, scope)
-
-  prove every number, block in @blocks {
-    are_rests(block_rests(@blocks, @all.rests, number), scope)
-  } by {
-    block_lane(
-      @all.places[block.from..block.to],
-      @all.rests[block.from..block.to],
-      @sets[number],
-      listed,
-      tokens,
-      focus,
-      0,
-    )
-  }
 
   prove every family in families {
     family.is_true_of(

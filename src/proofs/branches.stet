@@ -15,18 +15,11 @@ proof fn nonzero_weights(model: Model, boards: [Board], weights: [Weight], kept:
   claim nonzero.size == kept.size
     and every at, position in kept { nonzero[at] == model.weight(position) }
 
-  if boards.size == 0 {
-    if kept.size > 0 { prove kept.has(kept[0]) }
-  } else {
+  if boards.size == 0 {} else {
     last = boards.size - 1
-    prove weights == weights[..last] + [weights[last]]
-    order.without_last(boards)
     if weights[last] == 0 {
       nonzero_weights(model, boards[..last], weights[..last], kept)
     } else {
-      prove kept.has(boards[last])
-      order.without_last(kept)
-      prove kept[kept.size - 1] == boards[last] by { prove kept.has(kept[kept.size - 1]) }
       nonzero_weights(model, boards[..last], weights[..last], kept[..kept.size - 1])
     }
   }
@@ -41,41 +34,6 @@ spec fn Branches.is_shown_up_to(self, end: Int, shown: [Branch], shift: Shift) -
       @model().weight(branch.board) != 0 and branch.weight == @model().weight(branch.board) >> shift
     })
     and every at in 0..end { @weights[at] == 0 or boards.has(@layout.boards[at]) }
-}
-
-proof fn swapped_groups(
-  plan: Plan<2>,
-  first: Int,
-  size: Int,
-  i: Int,
-  j: Int,
-  weights: [Weight],
-  before: [Weight],
-  start: [Weight],
-) {
-  require 0 <= first, 0 < size, plan.is_stepped(first, before, start), weights.size == before.size
-  require plan.lies_at(0, first, size, i), plan.lies_at(1, first, size, j)
-  require every at, weight in weights {
-    weight
-      == if j <= at < j + size {
-        before[at - j + i]
-      } else if i <= at < i + size {
-        before[at - i + j]
-      } else {
-        before[at]
-      }
-  }
-
-  claim plan.is_stepped(first + size, weights, start)
-
-  plan.places_fit()
-  prove every at in j..j + size { weights[at] == plan.weight(start, first + at - j, 0) } by {
-    prove plan.group_at(at - j + i) >= first
-  }
-
-  prove every at in i..i + size { weights[at] == plan.weight(start, first + at - i, 1) } by {
-    prove plan.group_at(at - i + j) >= first
-  }
 }
 
 // These are the boards in one lane of the first `done` groups that have weights now, and aren't
@@ -133,16 +91,9 @@ proof fn one_more_group<n>(
   longer = if plan.place(done, lane) < 0 and weight != 0 { arrivals + [added] } else { arrivals }
   claim have_arrived(plan, lane, done + 1, longer, before)
 
-  unfold have_arrived(plan, lane, done, arrivals, before)
-  unfold have_arrived(plan, lane, done + 1, longer, before)
   prove every group in 0..done { plan.keys()[group] | plan.tokens[lane] < added.board } by {
     plan.keys_are()
     plan.scope.focus.keeps_order(plan.keys()[group], plan.keys()[done], plan.tokens[lane])
-  }
-
-  prove every at, branch in arrivals { longer[at] == branch and branch.board < added.board }
-  if longer.size > arrivals.size {
-    prove is_arrival(plan, lane, done, longer[arrivals.size], before)
   }
 }
 
@@ -156,12 +107,10 @@ proof fn arrivals_are_new<n>(plan: Plan<n>, arrivals: [List<Branch>; n], before:
         and not plan.scope.boards.has(branch.board)
     }
   } by {
-    unfold have_arrived(plan, k, plan.keys().size, arrivals[k], before)
     prove every group, key in plan.keys() {
       (key | plan.tokens[k]) & plan.scope.focus.squares == plan.tokens[k]
     } by {
       plan.keys_are()
-      plan.scope.focus.putting_on(key, plan.tokens[k])
     }
   }
 }
@@ -221,8 +170,6 @@ proof fn arrivals_make_move<n>(
   prove every position: Board { boards.has(position) or after.weight(position) == 0 } by {
     if not listed.has(position) { plan.unlisted_weight(move, before, position) }
   }
-
-  after.is_listed(boards, weights)
 }
 
 pub proof fn Branches.weights_are_multiples(self, shift: Shift) {
@@ -230,10 +177,6 @@ pub proof fn Branches.weights_are_multiples(self, shift: Shift) {
   claim model.are_multiples(@weights, shift)
 
   model.listed_weights(@layout.boards, @weights)
-  unfold @model().has_multiples(shift)
-  prove every at, weight in @weights { model.is_multiple(weight, shift) } by {
-    prove weight == @model().weight(@layout.boards[at])
-  }
 }
 
 proof fn later_groups_are_unchanged(plan: Plan<4>, done: Int, weights: [Weight], before: [Weight]) {

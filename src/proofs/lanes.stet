@@ -29,10 +29,6 @@ proof fn Lane.one_more(
   claim @has_up_to(place + 1, keys, focus, token)
 
   focus.taking_off(keys[place], token)
-  prove every at, rest in before.rests { rest < focus.rest_of(keys[place]) } by {
-    prove keys[before.places[at]] < keys[place]
-    focus.keeps_order(rest, focus.rest_of(keys[place]), token)
-  }
 }
 
 spec fn Lane.is_merged_to(self, next: Int, added: [Board]) -> Bool {
@@ -52,23 +48,6 @@ proof fn Lane.merge_step(self, next: Int, added: [Board], rest: Board) {
   } else {
     @place_with(rest) == missing and @is_merged_to(next, added + [rest])
   }
-
-  if @rests[next] == rest {
-    order.place_is(@body(), next)
-    if next + 1 < @places.size { prove @body()[next] < @body()[next + 1] }
-  } else {
-    prove every at in 0..@places.size { @body()[at] != rest } by { cases at < next, at == next }
-  }
-}
-
-proof fn Lane.merge_end(self, next: Int, added: [Board]) {
-  require @can_merge(),
-    not @body().has(end_of_lane),
-    @is_merged_to(next, added),
-    @rests[next] == end_of_lane
-  claim next == @places.size and every rest in @body() { added.has(rest) }
-
-  if next < @places.size { prove @body()[next] == end_of_lane }
 }
 
 spec fn can_deal<n>(tokens: [Board; n], focus: Focus) -> Bool {
@@ -106,7 +85,6 @@ proof fn dealt_place(lane: Lane, keys: [Board], focus: Focus, token: Board, rest
   claim lane.place_with(rest) == place_or_missing(keys, rest | token)
 
   focus.putting_on(rest, token)
-  if lane.place_with(rest) >= 0 { order.place_is(keys, lane.place_with(rest)) }
 }
 
 proof fn dealt_rest(
@@ -121,9 +99,6 @@ proof fn dealt_rest(
     lane.place_with(rest) >= 0,
     every key in keys { key & ~half == 0 }
   claim focus.is_rest(rest) and rest & ~half == 0
-
-  at = place_of(lane.body(), rest)
-  prove keys[lane.places[at]] == rest | token and (rest | token) & ~half == 0
 }
 
 proof fn merged_lane<n>(
@@ -140,7 +115,6 @@ proof fn merged_lane<n>(
   claim is_lane(places, rests, k, keys, focus, token)
 
   prove every at, rest in rests { places[at][k] == place_or_missing(keys, rest | token) } by {
-    prove is_group(places[at], rest, lanes)
     dealt_place(lanes[k], keys, focus, token, rest)
   }
 }

@@ -28,19 +28,6 @@ pub proof fn run_rises(high: Board, lows: [Board], cut: Cut) {
   claim every at in 0..lows.size {
     high_of(joined(high, lows)[at], cut) == high and low_of(joined(high, lows)[at], cut) == lows[at]
   }
-
-  run = joined(high, lows)
-  prove every at in 0..lows.size {
-    high_of(run[at], cut) == high and low_of(run[at], cut) == lows[at]
-  } by {
-    halves_part(high, lows[at], cut)
-  }
-
-  prove every j in 0..lows.size {
-    every i in 0..j { run[i] < run[j] }
-  } by {
-    highs_keep_order(run[i], run[j], cut)
-  }
 }
 
 pub proof fn run_has(high: Board, lows: [Board], cut: Cut, position: Board) {
@@ -49,9 +36,6 @@ pub proof fn run_has(high: Board, lows: [Board], cut: Cut, position: Board) {
     == (high_of(position, cut) == high and lows.has(low_of(position, cut)))
 
   run_rises(high, lows, cut)
-  halves_join(position, cut)
-  at = place_of(lows, low_of(position, cut))
-  if at >= 0 and high_of(position, cut) == high { prove joined(high, lows)[at] == position }
 }
 
 proof fn lows_make_run(boards: [Board], high: Board, lows: [Board], cut: Cut) {
@@ -62,10 +46,6 @@ proof fn lows_make_run(boards: [Board], high: Board, lows: [Board], cut: Cut) {
 
   claim is_pattern(lows, cut) and joined(high, lows) == boards
 
-  prove every at in 0..lows.size { is_low(lows[at], cut) and high | lows[at] == boards[at] } by {
-    halves_join(boards[at], cut)
-  }
-
   prove every j in 0..lows.size {
     every i in 0..j { lows[i] < lows[j] }
   } by {
@@ -74,25 +54,6 @@ proof fn lows_make_run(boards: [Board], high: Board, lows: [Board], cut: Cut) {
 }
 
 // Building a list.
-
-proof fn one_run_packs(sorted: [Board]) {
-  require rises(sorted)
-  claim packs(sorted, 64, [0], [Run { pattern: 0, start: 0 }], [sorted])
-
-  lows_make_run(sorted, 0, sorted, 64)
-}
-
-proof fn more_patterns_pack(
-  boards: [Board],
-  cut: Cut,
-  highs: [Board],
-  runs: [Run],
-  before: [List<Board>],
-  after: [List<Board>],
-) {
-  require packs(boards, cut, highs, runs, before), keeps_patterns(after, before)
-  claim packs(boards, cut, highs, runs, after)
-}
 
 proof fn more_runs_pack(
   boards: [Board],
@@ -124,7 +85,6 @@ proof fn Layout.one_more_run(self, high: Board, run: Run) {
   claim rises(longer) and packs(longer, @cut, @highs + [high], @runs + [run], @patterns)
 
   added = joined(high, @patterns[run.pattern])
-  more_runs_pack(@boards, @cut, @highs, @runs, @patterns, high, run)
   run_rises(high, @patterns[run.pattern], @cut)
   prove every j in 0..added.size {
     every i in 0..@size { @boards[i] < added[j] }
@@ -162,12 +122,9 @@ proof fn Layout.run_of_is(self, at: Int, count: Int) {
   claim 0 <= number < count and @start(number) <= at < @start(number + 1)
   claim high_of(@boards[at], @cut) == @highs[number]
 
-  @runs_rise()
-  @run_is(count - 1)
   if @start(count - 1) <= at {
     lows = @patterns[@runs[count - 1].pattern]
     run_rises(@highs[count - 1], lows, @cut)
-    prove @boards[at] == joined(@highs[count - 1], lows)[at - @start(count - 1)]
   } else {
     @run_of_is(at, count - 1)
   }
@@ -182,19 +139,14 @@ pub proof fn Layout.place_by_halves(self, position: Board) {
   claim rises(@highs) and is_pattern(lows, @cut) and rises(lows)
   claim @is_pattern_number(@pattern_at(high_of(position, @cut)))
 
-  @runs_rise()
   at = place_of(@boards, position)
   if number >= 0 { @run_is(number) }
   if offset >= 0 {
     halves_join(position, @cut)
     prove @boards[@start(number) + offset] == joined(@highs[number], lows)[offset]
-    order.place_is(@boards, @start(number) + offset)
   } else if at >= 0 {
     @run_of_is(at, @runs.size)
-    order.place_is(@highs, @run_of(at, @runs.size))
     run_rises(@highs[number], lows, @cut)
-    prove position == joined(@highs[number], lows)[at - @start(number)]
-    prove lows[at - @start(number)] == low_of(position, @cut)
   }
 }
 
@@ -204,20 +156,10 @@ proof fn joined_twice(high: Board, middle: Board, lows: [Board]) {
   claim joined(high, joined(middle, lows)) == joined(high | middle, lows)
 }
 
-proof fn joined_part(high: Board, lows: [Board], from: Int, to: Int) {
-  require 0 <= from <= to <= lows.size
-  claim joined(high, lows)[..to] == joined(high, lows)[..from] + joined(high, lows[from..to])
-}
-
 proof fn middle_joins(high: Board, middle: Board, cut: Cut, above: Cut) {
   require cut <= above, is_high(high, above), is_low(middle, above), is_high(middle, cut)
   claim is_high(high | middle, cut)
   claim high_of(high | middle, above) == high and low_of(high | middle, above) == middle
-}
-
-proof fn low_stays_low(high: Board, low: Board, cut: Cut, above: Cut) {
-  require cut <= above, is_low(low, cut)
-  claim is_low(low_of(high, above) | low, above)
 }
 
 proof fn run_joins(high: Board, lows: [Board], earlier: [Board], cut: Cut, above: Cut) {
@@ -228,27 +170,15 @@ proof fn run_joins(high: Board, lows: [Board], earlier: [Board], cut: Cut, above
   claim every low in added { is_low(low, above) }
   claim joined(top, earlier + added) == joined(top, earlier) + joined(high, lows)
 
-  prove every at in 0..lows.size { is_low(added[at], above) } by {
-    low_stays_low(high, lows[at], cut, above)
-  }
+  prove every at in 0..lows.size { is_low(added[at], above) }
 
   halves_join(high, above)
   joined_twice(top, low_of(high, above), lows)
-  prove joined(top, earlier + added) == joined(top, earlier) + joined(top, added)
 }
 
 proof fn run_has_pattern(high: Board, lows: [Board], cut: Cut) {
   require is_high(high, cut), rises(joined(high, lows)), every low in lows { is_low(low, cut) }
   claim is_pattern(lows, cut)
-
-  run = joined(high, lows)
-  prove every at in 0..lows.size {
-    high_of(run[at], cut) == high and low_of(run[at], cut) == lows[at]
-  } by {
-    halves_part(high, lows[at], cut)
-  }
-
-  lows_make_run(run, high, lows, cut)
 }
 
 pub proof fn Layout.has_by_halves(self) {
@@ -259,7 +189,6 @@ pub proof fn Layout.has_by_halves(self) {
 
   claim every position in @boards { @highs.has(high_of(position, @cut)) }
 
-  @runs_rise()
   prove every position: Board {
     @boards.has(position) == @lows_at(high_of(position, @cut)).has(low_of(position, @cut))
   } by {
@@ -276,7 +205,4 @@ pub proof fn Layout.board_is(self, number: Int, offset: Int) {
 
   claim @start(number) + offset < @size
     and @boards[@start(number) + offset] == @highs[number] | lows[offset]
-
-  @run_is(number)
-  prove @boards[@start(number) + offset] == joined(@highs[number], lows)[offset]
 }

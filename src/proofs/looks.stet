@@ -25,9 +25,6 @@ pub proof fn Model.total_by_square(self, goal: Goal, square: Square, measure: Me
     zeros,
     zeros,
   )
-  unfold @total(goal, measure)
-  unfold @total(full, measure)
-  unfold @total(empty, measure)
 }
 
 // If each board's share is so many times its share of another total, then so is the total.
@@ -46,8 +43,6 @@ proof fn Model.total_is_scaled(
 
   claim @total(goal, measure) == times * other.total(others, by)
 
-  unfold @total(goal, measure)
-  unfold other.total(others, by)
   sum_scaled(
     all_boards(),
     times,
@@ -64,14 +59,6 @@ proof fn one_weight(weight: Int, odd: Int, room: Shift) {
   claim Measure.squared.of(weight) == odd * odd * Measure.squared.of(part)
   claim Measure.squared.of(next) == (1 << (2 * room)) * Measure.squared.of(part)
   claim Measure.present.of(next) == Measure.present.of(weight)
-
-  divides_multiple(odd, weight, 1)
-  unfold rescaled(weight, odd, 0)
-  unfold rescaled(weight, odd, room)
-  shift_of_sum(room, room)
-  unfold Measure.squared.of(weight)
-  unfold Measure.squared.of(part)
-  unfold Measure.squared.of(next)
 }
 
 pub proof fn Model.totals_after_look(
@@ -102,18 +89,12 @@ pub proof fn Model.totals_after_look(
   @total_is_scaled(kept, :squared, odd * odd, divided, goal, :squared)
   after.total_is_scaled(goal, :squared, 1 << (2 * room), divided, goal, :squared)
   after.total_is_scaled(goal, :present, 1, self, kept, :present)
-  divides_product(odd * odd, divided.total(goal, :squared))
 }
 
 proof fn doubled(number: Int, twos: Int) {
   require 0 <= twos <= 61
   claim is_multiple(2 * number, twos + 1) == is_multiple(number, twos)
   claim if is_multiple(number, twos + 1) { number % 2 == 0 }
-
-  unfold is_multiple(2 * number, twos + 1)
-  unfold is_multiple(number, twos)
-  unfold is_multiple(number, twos + 1)
-  cases twos
 }
 
 // An odd factor has no twos to give or take.
@@ -127,12 +108,6 @@ proof fn odd_times(odd: Int, number: Int, twos: Int) {
     if number % 2 == 0 {
       prove odd * number == 2 * (odd * half)
       odd_times(odd, half, twos - 1)
-      doubled(odd * half, twos - 1)
-      doubled(half, twos - 1)
-    } else {
-      prove odd * number == 2 * (odd * half + odd / 2) + 1
-      doubled(odd * number, twos - 1)
-      doubled(number, twos - 1)
     }
   }
 }
@@ -144,7 +119,6 @@ proof fn shifted_left(number: Int, twos: Int, room: Int) {
 
   if room > 0 {
     shifted_left(number, twos, room - 1)
-    prove 1 << room == 2 * (1 << (room - 1))
     doubled(number * (1 << (room - 1)), twos + room - 1)
   }
 }
@@ -162,19 +136,14 @@ pub proof fn Model.shift_after_look(self, seen: Goal, odd: Int, twos: Shift, roo
           == is_multiple(@weight(position), twos + 1)
       }
   } by {
-    prove is_multiple(0, twos + room)
     if seen.is_met_by(position) {
       part = rescaled(@weight(position), odd, 0)
-      one_weight(@weight(position), odd, room)
       odd_times(odd, part, twos)
       odd_times(odd, part, twos + 1)
       shifted_left(part, twos, room)
       shifted_left(part, twos + 1, room)
     }
   }
-
-  unfold after.has_multiples(twos + room)
-  unfold after.has_multiples(twos + room + 1)
 }
 
 // In lowest terms, the boards that agree keep their weights, but for one common factor.
@@ -194,11 +163,7 @@ pub spec fn Model.is_look_at(
   }
 }
 
-proof fn shifted_back(number: Int, twos: Shift) {
-  claim (number * (1 << twos)) >> twos == number
-
-  cases twos
-}
+proof fn shifted_back(number: Int, twos: Shift) { claim (number * (1 << twos)) >> twos == number }
 
 proof fn in_lowest_terms(weight: Int, odd: Int, twos: Shift, room: Shift, old_shift: Shift) {
   require divides(odd, weight),
@@ -211,7 +176,6 @@ proof fn in_lowest_terms(weight: Int, odd: Int, twos: Shift, room: Shift, old_sh
 
   part = rescaled(weight, odd, 0)
   one_weight(weight, odd, room)
-  divides_multiple(odd, weight, 1)
   odd_times(odd, part, twos)
   lowest = quotient(part, twos)
   shift_of_sum(twos, room)
@@ -219,7 +183,6 @@ proof fn in_lowest_terms(weight: Int, odd: Int, twos: Shift, room: Shift, old_sh
   prove rescaled(weight, odd, room) == lowest * (1 << (twos + room))
   shifted_back(lowest, twos + room)
   prove weight == lowest * (odd << (twos - old_shift)) * (1 << old_shift)
-  shifted_back(lowest * (odd << (twos - old_shift)), old_shift)
 }
 
 pub proof fn Model.look_in_lowest_terms(
@@ -235,7 +198,6 @@ pub proof fn Model.look_in_lowest_terms(
   (after, factor) = (@after_look(seen, odd, room), odd << (twos - old_shift))
   claim after.is_look_at(twos + room, self, old_shift, seen, factor)
 
-  unfold after.is_look_at(twos + room, self, old_shift, seen, factor)
   prove every position: Board {
     (after.weight(position) >> (twos + room)) * factor
       == if seen.is_met_by(position) { @weight(position) >> old_shift } else { 0 }

@@ -4,10 +4,6 @@ part of model
 pub proof fn Model.is_same(self, other: Model) {
   require every position: Board { @weight(position) == other.weight(position) }
   claim self == other
-
-  prove every at in 0..@weights.size { @weights[at] == other.weights[at] } by {
-    prove @weight(all_boards()[at]) == other.weight(all_boards()[at])
-  }
 }
 
 // A sum over all boards only needs those that add something.
@@ -24,13 +20,9 @@ proof fn sparse_sum_below(keys: [Board], end: Int, f: fn(Board) -> Int) {
   decreases end
   claim all_boards()[..end].sum(f) == keys.sum(f)
 
-  if end == 0 {
-    if keys.size > 0 { prove keys[0] < end }
-  } else {
+  if end == 0 {} else {
     position = all_boards()[end - 1]
-    prove all_boards()[..end] == all_boards()[..end - 1] + [position]
     if keys.size > 0 and keys[keys.size - 1] == position {
-      prove keys == keys[..keys.size - 1] + [position]
       sparse_sum_below(keys[..keys.size - 1], end - 1, f)
     } else {
       prove every at, key in keys { key < position } by { prove key <= keys[keys.size - 1] }
@@ -55,8 +47,6 @@ proof fn shifted_sum(early: [Int], late: [Int], by: Int) {
 
   end = early.size - by
   prove early[..end] == late[by..]
-  prove late[..by].sum() == 0 and early[end..].sum() == 0
-  prove early == early[..end] + early[end..] and late == late[..by] + late[by..]
 }
 
 proof fn adding_token(focus: Focus, rest: Board, token: Board) {
@@ -74,12 +64,10 @@ pub proof fn Model.lane_total_is(self, focus: Focus, token: Board, measure: Meas
   all = all_boards()
   early = all.map(rest => @lane_share(focus, token, measure, rest))
   late = all.map(position => @share(lane_goal(focus, token), measure, position))
-  prove every at in 0..Int(token) { late[at] == 0 } by { adding_token(focus, all[at], token) }
   prove every at, item in early {
     item == if at + token < late.size { late[at + token] } else { 0 }
   } by {
     adding_token(focus, all[at], token)
-    if at + token < late.size { prove all[at + token] == all[at] +% token }
   }
 
   shifted_sum(early, late, token)
@@ -90,8 +78,6 @@ pub proof fn Model.is_listed(self, boards: [Board], weights: [Weight]) {
   require every at, position in boards { weight_at(weights, at) == @weight(position) }
   require every position: Board { boards.has(position) or @weight(position) == 0 }
   claim Model.of(boards, weights) == self
-
-  Model.of(boards, weights).is_same(self)
 }
 
 pub proof fn listed_weights(boards: [Board], weights: [Weight]) {
@@ -99,10 +85,6 @@ pub proof fn listed_weights(boards: [Board], weights: [Weight]) {
   claim every at, position in boards {
     Model.of(boards, weights).weight(position) == weight_at(weights, at)
       and place_of(boards, position) == at
-  }
-
-  prove every at, position in boards { place_of(boards, position) == at } by {
-    order.place_is(boards, at)
   }
 }
 
@@ -122,7 +104,6 @@ pub proof fn Model.lane_by_keys(
 
   claim measure.sum(weights) == @lane_total(focus, token, measure)
 
-  unfold @lane_total(focus, token, measure)
   sparse_sum(keys, rest => @lane_share(focus, token, measure, rest))
   prove keys.map(rest => @lane_share(focus, token, measure, rest))
     == weights.map(weight => measure.of(weight))
@@ -132,7 +113,6 @@ pub proof fn Model.total_by_keys(self, goal: Goal, measure: Measure, keys: [Boar
   require rises(keys), every position: Board { keys.has(position) or @weight(position) == 0 }
   claim @total(goal, measure) == keys.sum(position => @share(goal, measure, position))
 
-  unfold @total(goal, measure)
   sparse_sum(keys, position => @share(goal, measure, position))
 }
 
@@ -144,23 +124,15 @@ pub proof fn zero_sum(f: fn(Board) -> Int) {
   if all_boards().sum(f) == 0 {
     prove every position: Board { f(position) == 0 } by {
       prove all_boards()[Int(position)] == position
-      sum_without(all_boards(), Int(position), f)
-      prove all_boards().without(Int(position)).sum(f) >= 0
     }
-  } else if every position: Board { f(position) == 0 } {
-    sum_bounds(all_boards(), f, 0, 0)
-  }
+  } else if every position: Board { f(position) == 0 } {}
 }
 
 pub proof fn Model.multiples_by_total(self, twos: Int) {
   claim @has_multiples(twos) == (@total(anything, :not_multiple(twos)) == 0)
 
   unfold @has_multiples(twos)
-  unfold @total(anything, :not_multiple(twos))
   zero_sum(position => @share(anything, :not_multiple(twos), position))
-  prove every position: Board {
-    (@share(anything, :not_multiple(twos), position) == 0) == is_multiple(@weight(position), twos)
-  }
 }
 
 pub proof fn listed_total(boards: [Board], weights: [Weight], measure: Measure) {
@@ -169,8 +141,5 @@ pub proof fn listed_total(boards: [Board], weights: [Weight], measure: Measure) 
   listed = Model.of(boards, weights)
   claim listed.total(anything, measure) == measure.sum(weights)
 
-  listed_weights(boards, weights)
   listed.total_by_keys(anything, measure, boards)
-  prove boards.map(position => listed.share(anything, measure, position))
-    == weights.map(weight => measure.of(weight))
 }

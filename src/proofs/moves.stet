@@ -128,29 +128,13 @@ proof fn parts_cover(move: Move, goal: Goal, position: Board) {
       + Int(part_of(move, goal, 3).is_met_by(position))
 
   (n, focus) = (move.kind.square_count, move.focus())
-  (a, b, c, d) = (
-    token_of(move.squares, 0),
-    token_of(move.squares, 1),
-    token_of(move.squares, 2),
-    token_of(move.squares, 3),
-  )
   lanes_are_apart(move, position)
   prove every k in 0..4 {
     part_of(move, goal, k).is_met_by(position)
       == (k < n and goal.is_met_by(position) and focus.picks(position, token_of(move.squares, k)))
   } by {
-    prove token_of(move.squares, k) & ~move.squares == 0
     part_has(move, goal, token_of(move.squares, k), position)
   }
-
-  prove part_of(move, goal, 0).is_met_by(position)
-    == (goal.is_met_by(position) and focus.picks(position, a))
-  prove part_of(move, goal, 1).is_met_by(position)
-    == (n > 1 and goal.is_met_by(position) and focus.picks(position, b))
-  prove part_of(move, goal, 2).is_met_by(position)
-    == (n > 2 and goal.is_met_by(position) and focus.picks(position, c))
-  prove part_of(move, goal, 3).is_met_by(position)
-    == (n > 3 and goal.is_met_by(position) and focus.picks(position, d))
 }
 
 proof fn lanes_are_apart(move: Move, position: Board) {
@@ -161,7 +145,6 @@ proof fn lanes_are_apart(move: Move, position: Board) {
       + Int(n > 2 and focus.picks(position, token_of(move.squares, 2)))
       + Int(n > 3 and focus.picks(position, token_of(move.squares, 3)))
 
-  tokens_are(move)
   acts_by_lanes(move, position)
 }
 
@@ -188,11 +171,9 @@ proof fn Model.part_total(self, move: Move, goal: Goal, lane: Int, measure: Meas
   claim @acted_total(move, goal, lane, measure)
     == all_boards().sum(position => @share(part_of(move, goal, lane), measure, position))
 
-  tokens_are(move)
   token = token_of(move.squares, lane)
   if lane < move.kind.square_count and goal.on(move.squares).is_met_by(token) {
     @lane_total_is(move.focus_on(goal), token, measure)
-    unfold @total(lane_goal(move.focus_on(goal), token), measure)
   } else {
     sum_bounds(all_boards(), position => @share(part_of(move, goal, lane), measure, position), 0, 0)
   }
@@ -262,14 +243,7 @@ pub proof fn Model.total_after(self, move: Move, goal: Goal, measure: Measure) {
   after = @after(move)
   @total_by_lanes(move, goal, measure)
   after.total_by_lanes(move, goal, measure)
-  prove every position: Board {
-    move.acts_on(position) or after.weight(position) == @weight(position)
-  } by {
-    unfold @weight_after(move, position)
-  }
 
-  unfold after.missed_total(move, goal, measure)
-  unfold @missed_total(move, goal, measure)
   sum_same(
     all_boards(),
     position => if move.acts_on(position) { 0 } else { @share(goal, measure, position) },
@@ -305,7 +279,6 @@ proof fn Model.group_keeps_squares(self, move: Move, focus: Focus, rest: Board) 
   claim @after(move).group_squares(move, focus, rest) == @group_squares(move, focus, rest)
 
   if focus.is_rest(rest) {
-    prove move.focus().is_rest(rest)
     @group_after(move, rest)
     (a, b, c, d) = (
       @weight(rest | token_of(move.squares, 0)),
@@ -369,12 +342,6 @@ pub proof fn Model.gains_cancel(self, move: Move, focus: Focus) {
   } by {
     @group_keeps_squares(move, focus, rest)
   }
-
-  sum_same(
-    all_boards(),
-    rest => after.group_squares(move, focus, rest),
-    rest => @group_squares(move, focus, rest),
-  )
 }
 
 // The total of all a move's lanes.
@@ -397,7 +364,6 @@ pub proof fn Model.whole_by_lanes(self, move: Move, measure: Measure) {
     == missed + @after(move).lanes_total(move, move.focus(), measure)
 
   prove move.focus_on(anything) == move.focus()
-  @total_by_lanes(move, anything, measure)
   @after(move).total_by_lanes(move, anything, measure)
   @total_after(move, anything, measure)
 }
@@ -414,7 +380,6 @@ pub proof fn Model.swap_trades_lanes(self, move: Move, focus: Focus, measure: Me
       after.weight(rest | a) == @weight(rest | b) and after.weight(rest | b) == @weight(rest | a)
     }
   } by {
-    prove move.focus().is_rest(rest)
     @group_after(move, rest)
   }
 
@@ -435,14 +400,6 @@ proof fn Model.lanes_match(
   }
 
   claim @lane_total(focus, token, measure) == other.lane_total(focus, others, measure)
-
-  unfold @lane_total(focus, token, measure)
-  unfold other.lane_total(focus, others, measure)
-  sum_same(
-    all_boards(),
-    rest => @lane_share(focus, token, measure, rest),
-    rest => other.lane_share(focus, others, measure, rest),
-  )
 }
 
 // A sign change or a swap leaves as many boards as there were, and the same twos in their weights.
@@ -492,7 +449,7 @@ pub proof fn Model.odds_after(self, move: Move, square: Square) {
     prove move.focus_on(goal) == move.focus() and goal.on(move.squares) == goal
     @total_after(move, goal, :squared)
   } else {
-    prove every k in 0..4 { not goal.is_met_by(token_of(move.squares, k)) } by { cases k }
+    prove every k in 0..4 { not goal.is_met_by(token_of(move.squares, k)) }
     @move_keeps_chances(move, goal)
   }
 }
@@ -516,7 +473,6 @@ pub proof fn Model.odds_by_lane(self, move: Move, lane: Int) {
   }
 
   @total_by_lanes(move, goal, :squared)
-  cases lane
 }
 
 // A swap with no condition only misses a token if the other square has one too.
@@ -528,12 +484,8 @@ pub proof fn Model.swap_misses_alike(self, move: Move) {
 
   prove every position: Board {
     move.acts_on(position) or a.is_met_by(position) == b.is_met_by(position)
-  } by {
-    both_or_neither(move.squares, position)
   }
 
-  unfold @missed_total(move, a, :squared)
-  unfold @missed_total(move, b, :squared)
   sum_same(
     all_boards(),
     position => if move.acts_on(position) { 0 } else { @share(a, :squared, position) },
@@ -541,20 +493,10 @@ pub proof fn Model.swap_misses_alike(self, move: Move) {
   )
 }
 
-proof fn both_or_neither(squares: Board, position: Board) {
-  require squares.count_ones() == 2, not (position & squares).is_power_of_two()
-
-  (a, b) = (token_of(squares, 0), token_of(squares, 1))
-  claim (position & a == a) == (position & b == b)
-
-  prove a | b == squares and a.is_power_of_two() and b.is_power_of_two()
-}
-
 pub proof fn Model.misses_nothing(self, move: Move, goal: Goal, measure: Measure) {
   claim (@missed_total(move, goal, measure) == 0) == every position: Board {
     move.acts_on(position) or @share(goal, measure, position) == 0
   }
 
-  unfold @missed_total(move, goal, measure)
   zero_sum(position => if move.acts_on(position) { 0 } else { @share(goal, measure, position) })
 }

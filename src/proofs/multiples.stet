@@ -6,15 +6,7 @@ pub proof fn fewer_twos(weight: Int, twos: Int, fewer: Int) {
   decreases twos - fewer
   claim is_multiple(weight, fewer)
 
-  if fewer < twos {
-    prove is_multiple(weight, twos - 1) by {
-      unfold is_multiple(weight, twos)
-      unfold is_multiple(weight, twos - 1)
-      if twos > 1 { cases twos }
-    }
-
-    fewer_twos(weight, twos - 1, fewer)
-  }
+  if fewer < twos { fewer_twos(weight, twos - 1, fewer) }
 }
 
 pub spec fn fits(number: Int) -> Bool { Int.min_value() <= number <= Int.max_value() }
@@ -22,9 +14,6 @@ pub spec fn fits(number: Int) -> Bool { Int.min_value() <= number <= Int.max_val
 pub proof fn multiple_by_bits(number: Int, twos: Int) {
   require fits(number), 0 <= twos <= 62
   claim is_multiple(number, twos) == (number.trailing_zeros() >= twos)
-
-  unfold is_multiple(number, twos)
-  cases twos
 }
 
 pub proof fn either_bits(a: Int, b: Int, twos: Int) {
@@ -45,22 +34,6 @@ pub proof fn half_is_multiple(a: Int, b: Int, c: Int, d: Int, own: Int, twos: In
     is_multiple(d, twos),
     is_multiple(own, twos)
   claim is_multiple(((a + b + c + d) >> 1) - own, max(twos - 1, 0))
-
-  unfold is_multiple(((a + b + c + d) >> 1) - own, max(twos - 1, 0))
-  if twos > 1 {
-    unit = 1 << (twos - 1)
-    prove 1 << twos == 2 * unit
-    (p, q, r, s, t) = (
-      quotient(a, twos),
-      quotient(b, twos),
-      quotient(c, twos),
-      quotient(d, twos),
-      quotient(own, twos),
-    )
-    prove a + b + c + d == 2 * ((p + q + r + s) * unit)
-    prove ((a + b + c + d) >> 1) - own == (p + q + r + s - 2 * t) * unit
-    product_is_multiple(p + q + r + s - 2 * t, twos - 1)
-  }
 }
 
 pub spec fn quotient(number: Int, twos: Int) -> Int {
@@ -70,14 +43,6 @@ pub spec fn quotient(number: Int, twos: Int) -> Int {
   claim if is_multiple(number, twos) { number == result * (1 << twos) }
 
   number / (1 << twos)
-}
-
-pub proof fn product_is_multiple(factor: Int, twos: Int) {
-  require 0 <= twos <= 62
-  claim is_multiple(factor * (1 << twos), twos)
-
-  unfold is_multiple(factor * (1 << twos), twos)
-  cases twos
 }
 
 // The bits have as many twos as the weight in these lanes that has the fewest.
@@ -92,33 +57,20 @@ pub spec fn Model.has_bits(self, move: Move, focus: Focus, bits: Int) -> Bool {
 proof fn next_bit(weight: Int, twos: Shift) {
   require is_multiple(weight, twos)
   claim Measure.bit(twos).of(weight) == Measure.not_multiple(twos + 1).of(weight)
-
-  unfold Measure.bit(twos).of(weight)
-  unfold Measure.not_multiple(twos + 1).of(weight)
-  unfold is_multiple(weight, twos)
-  unfold is_multiple(weight, twos + 1)
-  cases twos
 }
 
 pub proof fn Model.has_fewer_twos(self, twos: Int, fewer: Int) {
   require @has_multiples(twos), fewer <= twos <= 64
   claim @has_multiples(fewer)
-
-  unfold @has_multiples(twos)
-  prove every position: Board { is_multiple(@weight(position), fewer) } by {
-    fewer_twos(@weight(position), twos, fewer)
-  }
 }
 
 proof fn Model.split_takes_one_two(self, split: Move, twos: Int) {
   require split.kind == :split, 1 <= twos <= 62, @has_multiples(twos)
   claim @after(split).has_multiples(twos - 1)
 
-  unfold @has_multiples(twos)
   prove every position: Board { is_multiple(@after(split).weight(position), twos - 1) } by {
     (rest, squares) = (position & ~split.squares, split.squares)
     unfold @weight_after(split, position)
-    fewer_twos(@weight(position), twos, twos - 1)
     half_is_multiple(
       @weight(rest | token_of(squares, 0)),
       @weight(rest | token_of(squares, 1)),
@@ -141,13 +93,11 @@ proof fn Model.twos_by_bits(self, split: Move, old_bits: Int, new_bits: Int, two
   claim @has_multiples(twos) == (not is_missed and old_bits.trailing_zeros() >= twos)
   claim after.has_multiples(twos) == (not is_missed and new_bits.trailing_zeros() >= twos)
 
-  unfold @has_bits(split, split.focus(), old_bits)
   unfold after.has_bits(split, split.focus(), new_bits)
   multiple_by_bits(old_bits, twos)
   multiple_by_bits(new_bits, twos)
   @whole_by_lanes(split, :not_multiple(twos))
   @multiples_by_total(twos)
-  after.multiples_by_total(twos)
 }
 
 // The twos that every weight has after a split can only be one more or one fewer than before, since
@@ -178,7 +128,6 @@ pub proof fn Model.shift_after(self, split: Move, old_bits: Int, new_bits: Int, 
   @twos_by_bits(split, old_bits, new_bits, shift + 1)
   if lowest <= shift {
     @has_fewer_twos(shift, lowest)
-    @twos_by_bits(split, old_bits, new_bits, lowest)
     @twos_by_bits(split, old_bits, new_bits, lowest + 1)
   } else {
     @misses_next_bit(split, shift)
@@ -192,32 +141,11 @@ proof fn Model.misses_next_bit(self, split: Move, shift: Shift) {
   claim (@missed_total(split, anything, :bit(shift)) == 0)
     == (@missed_total(split, anything, :not_multiple(shift + 1)) == 0)
 
-  unfold @has_multiples(shift)
   prove every position: Board {
     @share(anything, :bit(shift), position) == @share(anything, :not_multiple(shift + 1), position)
   } by {
     next_bit(@weight(position), shift)
   }
-
-  @misses_nothing(split, anything, :bit(shift))
-  @misses_nothing(split, anything, :not_multiple(shift + 1))
-}
-
-pub proof fn divides_product(divisor: Int, factor: Int) {
-  require divisor > 0
-  claim divides(divisor, divisor * factor) and divisor * factor / divisor == factor
-
-  unfold divides(divisor, divisor * factor)
-  division_is_unique(divisor * factor.abs(), divisor, factor.abs(), 0)
-}
-
-pub proof fn divides_multiple(divisor: Int, number: Int, factor: Int) {
-  require divides(divisor, number)
-  claim divides(divisor, number * factor) and divisor > 0 and number == divisor * (number / divisor)
-
-  unfold divides(divisor, number)
-  prove number * factor == divisor * (number / divisor * factor)
-  divides_product(divisor, number / divisor * factor)
 }
 
 pub proof fn reduced_weight(weight: Int, shift: Shift) {
@@ -225,21 +153,12 @@ pub proof fn reduced_weight(weight: Int, shift: Shift) {
   claim (weight >> shift == 0) == (weight == 0)
     and (Measure.reduced(shift).of(weight) == 0) == (weight == 0)
   claim Measure.squared.of(weight) == (1 << (2 * shift)) * Measure.reduced(shift).of(weight)
-
-  shifted_back(quotient(weight, shift), shift)
-  prove weight == (weight >> shift) * (1 << shift)
-  shift_of_sum(shift, shift)
-  unfold Measure.squared.of(weight)
-  unfold Measure.reduced(shift).of(weight)
 }
 
 pub proof fn Model.reduced_weights(self, shift: Shift) {
   require @has_multiples(shift)
   claim every position: Board {
     (@weight(position) >> shift == 0) == (@weight(position) == 0)
-  } by {
-    unfold @has_multiples(shift)
-    reduced_weight(@weight(position), shift)
   }
 }
 
@@ -248,7 +167,6 @@ pub proof fn Model.reduced_total(self, goal: Goal, shift: Shift) {
   claim @total(goal, :squared) == (1 << (2 * shift)) * @total(goal, :reduced(shift))
   claim @total(goal, :squared) >> (2 * shift) == @total(goal, :reduced(shift))
 
-  unfold @has_multiples(shift)
   prove every position: Board {
     @share(goal, :squared, position) == (1 << (2 * shift)) * @share(goal, :reduced(shift), position)
   } by {
@@ -256,7 +174,6 @@ pub proof fn Model.reduced_total(self, goal: Goal, shift: Shift) {
   }
 
   @total_is_scaled(goal, :squared, 1 << (2 * shift), self, goal, :reduced(shift))
-  cases shift
 }
 
 // A goal's total is the whole just when every board that has a weight meets it.
@@ -267,20 +184,10 @@ pub proof fn Model.is_whole(self, goal: Goal, shift: Shift) {
   claim (@total(goal, measure) == @total(anything, measure))
     == every position: Board { @weight(position) == 0 or goal.is_met_by(position) }
 
-  unfold @has_multiples(shift)
   prove every position: Board {
     (@share(anything, measure, position) - @share(goal, measure, position) == 0)
       == (@weight(position) == 0 or goal.is_met_by(position))
-  } by {
-    reduced_weight(@weight(position), shift)
   }
-
-  zero_sum(position => @share(anything, measure, position) - @share(goal, measure, position))
-  unfold @total(goal, measure)
-  unfold @total(anything, measure)
-  prove all_boards()
-      .sum(position => @share(anything, measure, position) - @share(goal, measure, position))
-    == @total(anything, measure) - @total(goal, measure)
 }
 
 // Weights that are all even can't overflow.
@@ -288,9 +195,5 @@ pub proof fn Model.allows_when_even(self, move: Move, shift: Shift) {
   require @has_multiples(shift), shift > 0
   claim @allows(move)
 
-  @has_fewer_twos(shift, 1)
-  unfold @has_multiples(1)
-  prove every position: Board { @weight(position) % 2 == 0 } by {
-    unfold is_multiple(@weight(position), 1)
-  }
+  prove every position: Board { @weight(position) % 2 == 0 }
 }

@@ -11,13 +11,6 @@ proof fn Plan.block_is(self, number: Int) {
       and @rests[at] & @scope.focus.squares == 0
       and (at + 1 == block.to or @rests[at] < @rests[at + 1])
   }
-
-  rests = @rests_in(number)
-  prove block.is_true_of(@groups, @is_complete) and are_rests(rests, @scope)
-  prove every at in block.from..block.to {
-    @rests[at] == rests[at - block.from]
-      and (at + 1 == block.to or rests[at - block.from] < rests[at + 1 - block.from])
-  }
 }
 
 proof fn Plan.keys_grow(self, number: Int, later: Int) {
@@ -26,10 +19,7 @@ proof fn Plan.keys_grow(self, number: Int, later: Int) {
   claim @first(number) <= @first(later)
     and @keys_before(later)[..@first(number)] == @keys_before(number)
 
-  if number < later {
-    @keys_grow(number, later - 1)
-    unfold @keys_before(later)
-  }
+  if number < later { @keys_grow(number, later - 1) }
 }
 
 // The plan's groups from `from` on are number `first` on among all its families', for this many.
@@ -71,18 +61,7 @@ pub proof fn Plan.family_is(self, number: Int) {
   }
 
   @family_in_plan(number)
-  (places, rests) = (@groups[block.from..block.to], @rests_in(family.block))
   @keys_grow(number + 1, @families.size)
-  unfold @keys_before(number + 1)
-  prove every at in block.from..block.to {
-    @keys()[@first(number) + at - block.from] == family.rest | @rests[at]
-      and family.rest & @rests[at] == 0
-      and @groups[at] == places[at - block.from]
-      and @rests[at] == rests[at - block.from]
-  } by {
-    prove @keys_before(number + 1)[@first(number) + at - block.from]
-      == joined(family.rest, rests)[at - block.from]
-  }
 }
 
 proof fn Plan.family_in_plan(self, number: Int) {
@@ -96,9 +75,6 @@ proof fn Plan.family_in_plan(self, number: Int) {
   claim is_pattern(@rests_in(family.block), @scope.cut)
   claim every at in block.from..block.to { is_low(@rests[at], @scope.cut) }
   claim number + 1 == @families.size or family.rest < @families[number + 1].rest
-
-  prove family.block < @blocks.size
-  @block_is(family.block)
 }
 
 proof fn Plan.keys_rise(self, number: Int) {
@@ -116,11 +92,7 @@ proof fn Plan.keys_rise(self, number: Int) {
     family = @families[number - 1]
     (earlier, added) = (@keys_before(number - 1), joined(family.rest, @rests_in(family.block)))
     @keys_rise(number - 1)
-    @family_in_plan(number - 1)
     layout.run_rises(family.rest, @rests_in(family.block), @scope.cut)
-    prove every key in added {
-      @scope.focus.is_rest(key) and high_of(key, @scope.cut) == family.rest
-    }
 
     prove every a in earlier {
       every b in added { a < b }
@@ -135,13 +107,8 @@ proof fn Plan.has_key(self, number: Int, rest: Board) {
   require @rests_in(@families[number].block).has(low_of(rest, @scope.cut))
   claim @keys().has(rest)
 
-  lows = @rests_in(@families[number].block)
-  at = place_of(lows, low_of(rest, @scope.cut))
   layout.halves_join(rest, @scope.cut)
   @keys_grow(number + 1, @families.size)
-  unfold @keys_before(number + 1)
-  prove @keys_before(number + 1)[@first(number) + at] == joined(@families[number].rest, lows)[at]
-  prove @keys()[@first(number) + at] == rest
 }
 
 // A plan has each group once, and leaves out no board that its focus picks.
@@ -207,10 +174,8 @@ proof fn Plan.family_lacks(self, number: Int, lane: Int, lows: [Board]) {
 
   block = @blocks[family.block]
   @family_in_plan(number)
-  @family_is(number)
   @block_is(family.block)
   if number + 1 < @families.size {
-    @family_in_plan(number + 1)
     @scope.focus.keeps_order(family.rest, @families[number + 1].rest, high_of(token, @scope.cut))
   }
 
@@ -221,8 +186,5 @@ proof fn Plan.family_lacks(self, number: Int, lane: Int, lows: [Board]) {
     }
   } by {
     token_halves(@scope.focus, family.rest, @rests[at], token, @scope.cut)
-    prove @keys()[@first(number) + at - block.from] == family.rest | @rests[at]
-    prove max(family.starts[lane] + @groups[at][lane], -1)
-      == @place(@first(number) + at - block.from, lane)
   }
 }

@@ -30,23 +30,15 @@ proof fn runs_before(listed: Layout, next: Int, high: Board) {
       and is_high(high, listed.cut)
       and is_before(high, listed, next + 1)
   }
-
-  listed.runs_rise()
-  if is_here {
-    listed.run_is(next)
-    order.place_is(listed.highs, next)
-  }
 }
 
 proof fn patterns_are_apart(left: Layout, right: Layout, high: Board) {
   require left.cut == right.cut, are_apart(left.boards, right.boards), is_high(high, left.cut)
   claim are_apart(left.lows_at(high), right.lows_at(high))
 
-  right.has_pattern(right.pattern_at(high))
   prove every low in right.lows_at(high) { not left.lows_at(high).has(low) } by {
     layout.halves_part(high, low, left.cut)
     left.place_by_halves(high | low)
-    right.place_by_halves(high | low)
   }
 }
 
@@ -62,31 +54,6 @@ spec fn is_merged(done: [Board], left: [Board], i: Int, right: [Board], j: Int) 
     })
     and (every at in 0..i { done.has(left[at]) })
     and every at in 0..j { done.has(right[at]) }
-}
-
-proof fn merge_step(done: [Board], left: [Board], i: Int, right: [Board], j: Int) {
-  require rises(left),
-    rises(right),
-    are_apart(left, right),
-    is_merged(done, left, i, right, j),
-    j < right.size
-  claim if i < left.size and left[i] < right[j] {
-    is_merged(done + [left[i]], left, i + 1, right, j)
-  } else {
-    is_merged(done + [right[j]], left, i, right, j + 1)
-  }
-}
-
-proof fn merge_end(done: [Board], left: [Board], i: Int, right: [Board]) {
-  require rises(left), is_merged(done, left, i, right, right.size)
-
-  both = done + left[i..]
-  claim rises(both) and is_union(both, left, right)
-  claim every position in both { left.has(position) or right.has(position) }
-
-  prove every at in i..left.size { both[done.size + at - i] == left[at] }
-  prove every at in 0..left.size { both.has(left[at]) }
-  prove every at in 0..right.size { both.has(right[at]) }
 }
 
 proof fn has_square_by_halves(position: Board, square: Square, cut: layout.Cut) {
@@ -123,9 +90,7 @@ proof fn next_run(listed: Layout, number: Int) {
   }
 
   listed.has_by_halves()
-  listed.run_is(number)
   listed.has_pattern(pattern)
-  order.place_is(listed.highs, number)
 }
 
 // A board's weight is found within its run.
@@ -146,8 +111,6 @@ proof fn run_weights_are(listed: Layout, weights: [Weight], number: Int) {
     }
   }
 
-  listed.runs_rise()
-  order.place_is(listed.highs, number)
   prove every position: Board {
     if high_of(position, listed.cut) == listed.highs[number] {
       weight_at(weights, place_of(listed.boards, position)) == weight_at(
@@ -172,15 +135,6 @@ spec fn is_covered(spans: [Span], at: Int) -> Bool {
   opaque
 
   any span in spans { span.covers(at) }
-}
-
-proof fn one_more_span(spans: [Span], span: Span) {
-  claim every at: Int {
-    if is_covered(spans, at) or span.covers(at) { is_covered(spans + [span], at) }
-  }
-
-  prove (spans + [span])[spans.size] == span
-  prove every at, earlier in spans { (spans + [span])[at] == earlier }
 }
 
 // The spans have just the boards that are in both patterns.
@@ -214,51 +168,18 @@ proof fn run_sources(from: Layout, weights: [Weight], to: Layout, number: Int, n
     }
   }
 
-  runs_before(from, next, high)
-  to.run_is(number)
   layout.run_rises(high, new_lows, to.cut)
-  from.runs_rise()
-  if from.highs.get(next) == high { order.place_is(from.highs, next) }
   prove every at, position in to.boards {
     if start <= at < start + new_lows.size {
       offset = place_of(old_lows, new_lows[at - start])
       place_of(from.boards, position) == if offset < 0 { -1 } else { from.start(next) + offset }
     }
   } by {
-    prove position == layout.joined(high, new_lows)[at - start]
     from.place_by_halves(position)
   }
 }
 
 // Arrivals.
-
-spec fn are_merged(done: [Branch], left: [Branch], i: Int, right: [Branch], j: Int) -> Bool {
-  0 <= i <= left.size
-    and 0 <= j <= right.size
-    and branches_rise(done)
-    and (every branch in done {
-      (left.has(branch) or right.has(branch))
-        and (i == left.size or branch.board < left[i].board)
-        and (j == right.size or branch.board < right[j].board)
-    })
-    and (every at in 0..i { done.has(left[at]) })
-    and every at in 0..j { done.has(right[at]) }
-}
-
-proof fn branches_merge_end(done: [Branch], left: [Branch], i: Int, right: [Branch], j: Int) {
-  require branches_rise(left),
-    branches_rise(right),
-    are_merged(done, left, i, right, j),
-    i == left.size or j == right.size
-
-  both = done + left[i..] + right[j..]
-  claim branches_rise(both) and every branch in both { left.has(branch) or right.has(branch) }
-  claim (every at in 0..left.size { both.has(left[at]) })
-    and every at in 0..right.size { both.has(right[at]) }
-
-  prove every at in i..left.size { both[done.size + at - i] == left[at] }
-  prove every at in j..right.size { both[done.size + left.size - i + at - j] == right[at] }
-}
 
 spec fn due_board(waiting: [Branch], next: Int) -> Board {
   if 0 <= next < waiting.size { waiting[next].board } else { u64.max_value() }
@@ -320,9 +241,6 @@ proof fn Arriving.arrive(self, at: Int, next: Int, weight: Weight) {
   require @is_at(at, next), next < @waiting.size, weight == @waiting[next].weight
   require at == @listed.size or @waiting[next].board < @listed[at]
   claim @with_board(@waiting[next].board, weight).is_at(at, next + 1)
-
-  unfold @is_at(at, next)
-  unfold @with_board(@waiting[next].board, weight).is_at(at, next + 1)
 }
 
 proof fn Arriving.stay(self, at: Int, next: Int) {
@@ -333,10 +251,6 @@ proof fn Arriving.stay(self, at: Int, next: Int) {
 
   after = if @weights[at] != 0 { @with_board(@listed[at], @weights[at]) } else { self }
   claim after.is_at(at + 1, next)
-
-  unfold @is_at(at, next)
-  unfold after.is_at(at + 1, next)
-  order.place_is(@listed, at)
 }
 
 proof fn Arriving.end(self, next: Int) {
@@ -345,6 +259,4 @@ proof fn Arriving.end(self, next: Int) {
   claim every j, position in @boards { @has_source(position, @kept[j]) }
   claim every i, position in @listed { @weights[i] == 0 or @boards.has(position) }
   claim every branch in @waiting { @boards.has(branch.board) }
-
-  unfold @is_at(@listed.size, next)
 }

@@ -9,16 +9,7 @@ proof fn State.shown_total(self, shown: [Branch], goal: Goal) {
   @model().total_by_keys(goal, measure, boards)
   prove every branch in shown {
     measure.of(@model().weight(branch.board)) == branch.weight * branch.weight
-  } by {
-    unfold measure.of(@model().weight(branch.board))
   }
-
-  prove boards.map(position => @model().share(goal, measure, position))
-    == shown.map(branch => if goal.is_met_by(branch.board) {
-      branch.weight * branch.weight
-    } else {
-      0
-    })
 }
 
 proof fn State.shows(self, shown: [Branch]) {
@@ -35,9 +26,6 @@ proof fn State.shows(self, shown: [Branch]) {
 
   boards = shown.map(branch => branch.board)
   @model().reduced_weights(@shift())
-  prove every at, branch in shown {
-    boards[at] == branch.board and @model().weight(boards[at]) != 0
-  }
 
   @model().total_by_keys(anything, :present, boards)
   sum_bounds(boards, position => @model().share(anything, :present, position), 1, 1)
@@ -57,9 +45,6 @@ proof fn one_more_step(steps: [Step], step: Step, now: Model, saved: [Model]) {
 
   longer = if step.move is none { saved + [step.before] } else { saved }
   claim lead_to(steps + [step], now, longer)
-
-  unfold lead_to(steps + [step], now, longer)
-  prove (steps + [step])[..steps.size] == steps and (saved + [step.before])[..saved.size] == saved
 }
 
 proof fn State.shows_the_same(self, shown: [Branch], other: State, others: [Branch]) {
@@ -72,5 +57,4 @@ proof fn State.shows_the_same(self, shown: [Branch], other: State, others: [Bran
   if @shift() > other.shift() { @model().has_fewer_twos(@shift(), other.shift() + 1) }
   (mine, theirs) = (shown.map(branch => branch.board), others.map(branch => branch.board))
   order.same_boards(mine, theirs)
-  prove every at in 0..shown.size { shown[at] == others[at] } by { prove mine[at] == theirs[at] }
 }

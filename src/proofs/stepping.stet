@@ -42,9 +42,6 @@ proof fn Plan.group_has_place(self, group: Int, lane: Int) {
   @keys_are()
   @scope.focus.putting_on(@keys()[group], @tokens[lane])
   order.place_is(@keys(), group)
-  order.place_is(@tokens, lane)
-  unfold @group_at(place)
-  unfold @lane_at(place)
 }
 
 proof fn Plan.place_has_group(self, place: Int) {
@@ -58,9 +55,7 @@ proof fn Plan.place_has_group(self, place: Int) {
 
   @keys_are()
   unfold @group_at(place)
-  unfold @lane_at(place)
   order.place_is(@scope.boards, place)
-  if @lane_at(place) >= 0 { @scope.focus.taking_off(position, @tokens[@lane_at(place)]) }
 }
 
 // Each place in a group is in one of its lanes.
@@ -69,9 +64,6 @@ pub proof fn Plan.places_fit(self) {
   claim every place in 0..@scope.boards.size {
     if @group_at(place) >= 0 { @group_at(place) < @keys().size and 0 <= @lane_at(place) < n }
   }
-
-  @keys_are()
-  @places_are()
 }
 
 pub proof fn Plan.has_family(self, number: Int) {
@@ -89,16 +81,11 @@ pub proof fn Plan.has_part(self, whole: Stretch<n>, offset: Int, size: Int) {
   part = Stretch<n> { ..whole, from: whole.from + offset, first: whole.first + offset, size }
   claim @has(part)
 
-  unfold @has(whole)
   unfold @has(part)
   if whole.is_wide {
     (all, few) =
       (@groups[whole.from..whole.from + whole.size], @groups[part.from..part.from + size])
-    prove every at in 0..size { is_in_step(few, at) } by {
-      prove is_in_step(all, offset + at) and (offset + at) % width == at % width
-    }
-
-    prove is_wide(few)
+    prove every at in 0..size { is_in_step(few, at) }
   }
 }
 
@@ -124,7 +111,6 @@ pub proof fn Plan.has_group(self, part: Stretch<n>, at: Int) {
     }
   }
 
-  unfold @has(part)
   @places_are()
 }
 
@@ -141,7 +127,6 @@ pub proof fn Plan.has_vector(self, part: Stretch<n>, at: Int, lane: Int) {
   prove every group in first..first + width { @place(group, lane) == base + group - first } by {
     offset = group - part.first
     prove is_in_step(all, offset) and offset % width == offset - at
-    prove @groups[part.from + offset][lane] == @groups[part.from + at][lane] + offset - at
   }
 
   prove @place(first + width - 1, lane) == base + width - 1
@@ -177,15 +162,9 @@ pub proof fn Plan.lacks_none(self, number: Int) {
     every lane in 0..n { @place(group, lane) >= 0 }
   }
 
-  @places_fit()
   if number > 0 {
     @lacks_none(number - 1)
     @has_family(number - 1)
-    prove every group in @first(number - 1)..@first(number) {
-      every lane in 0..n { @place(group, lane) >= 0 }
-    } by {
-      @has_group(@stretch(number - 1), group - @first(number - 1))
-    }
   }
 }
 
@@ -203,7 +182,6 @@ pub proof fn Plan.group_in_model(self, move: Move, weights: [Weight], group: Int
   }
 
   @keys_are()
-  prove move.focus().is_rest(@keys()[group])
   before.group_after(move, @keys()[group])
   prove every lane in 0..n {
     @weight(weights, group, lane) == before.weight(@keys()[group] | token_of(move.squares, lane))
@@ -223,7 +201,6 @@ pub proof fn Plan.absent_group(self, move: Move, weights: [Weight], rest: Board)
   claim if n == 4 { before.group_total(move, rest) == 0 }
 
   @keys_are()
-  prove move.focus().is_rest(rest)
   before.group_after(move, rest)
   prove every lane in 0..n { before.weight(rest | token_of(move.squares, lane)) == 0 } by {
     @scope.focus.putting_on(rest, @tokens[lane])
@@ -244,7 +221,6 @@ pub proof fn Plan.listed_weights_follow(self, move: Move, weights: [Weight], bef
       @group_in_model(move, before, @group_at(place))
     } else {
       model.acts_by_lanes(move, position)
-      unfold Model.of(@scope.boards, before).weight_after(move, position)
     }
   }
 }
@@ -283,8 +259,6 @@ pub proof fn Plan.makes_move(self, move: Move, weights: [Weight], before: [Weigh
   prove every position: Board { @scope.boards.has(position) or after.weight(position) == 0 } by {
     @unlisted_weight(move, before, position)
   }
-
-  after.is_listed(@scope.boards, weights)
 }
 
 // A sum over one of a plan's lanes is the model's.
@@ -337,8 +311,6 @@ pub proof fn Plan.boards_in_model(self, weights: [Weight], measure: Measure) {
   require n == 1, @scope.focus.squares == 0
   claim measure.sum(@lane(weights, 0))
     == Model.of(@scope.boards, weights).total(@scope.focus.condition, measure)
-
-  prove @tokens[0] == 0 and model.lane_goal(@scope.focus, 0) == @scope.focus.condition
 
   @lane_in_model(weights, 0, measure)
   Model.of(@scope.boards, weights).lane_total_is(@scope.focus, 0, measure)

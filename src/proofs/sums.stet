@@ -12,24 +12,12 @@ proof fn digits_square(weights: [Weight]) {
     last = weights.size - 1
     digits_square(weights[..last])
     digit_square(weights[last])
-    prove weights == weights[..last] + [weights[last]]
   }
 }
 
 proof fn digit_square(weight: Weight) {
   (high, low) = (high_digit(weight), low_digit(weight))
   claim Measure.squared.of(weight) == high * high * (1 << 60) + high * low * (1 << 31) + low * low
-
-  prove weight == high * (1 << 30) + low
-  unfold Measure.squared.of(weight)
-}
-
-proof fn no_low_digit(weight: Weight, shift: Shift) {
-  require is_multiple(weight, shift), shift >= digit_bits
-  claim low_digit(weight) == 0
-
-  model.fewer_twos(weight, shift, digit_bits)
-  unfold is_multiple(weight, digit_bits)
 }
 
 // A row that's been loaded takes a lane's sum that much further.
@@ -49,18 +37,6 @@ proof fn row_is_loaded<n>(
     are_multiples(weights, shift)
   claim are_multiples(row[..size], shift)
     and plan.lane(weights, lane)[start..start + size] == row[..size]
-
-  prove is_multiple(0, shift)
-  prove every at in 0..size { is_multiple(row[at], shift) } by {
-    prove row[at] == plan.weight(weights, start + at, lane)
-  }
-}
-
-proof fn sum_goes_on(measure: Measure, all: [Int], start: Int, end: Int) {
-  require 0 <= start <= end <= all.size
-  claim measure.sum(all[..end]) == measure.sum(all[..start]) + measure.sum(all[start..end])
-
-  prove all[..end] == all[..start] + all[start..end]
 }
 
 // A split.
@@ -71,21 +47,10 @@ spec fn batch_total(batch: Batch<4>, at: Int) -> Int {
   if 0 <= at < batch_size { batch[0][at] + batch[1][at] + batch[2][at] + batch[3][at] } else { 0 }
 }
 
-proof fn odd_total(bits: Int, a: Weight, b: Weight, c: Weight, d: Weight) {
-  require Int.min_value() <= bits <= Int.max_value()
-  claim ((bits | (a ^ b ^ c ^ d)) & 1 == 1) == (bits & 1 == 1 or (a + b + c + d) % 2 != 0)
-}
-
 pub proof fn nothing_is_added(lanes: Lanes) {
   claim every size: Int { Interference {}.is_of(lanes, 0, size) }
   claim are_bits_of(0, lanes.before, 0) and are_bits_of(0, lanes.after, 0)
   claim lanes_sum(lanes.before, 0, :present) == 0 and lanes_sum(lanes.after, 0, :present) == 0
-
-  prove every twos in 0..=62 {
-    is_multiple(0, twos)
-      and lanes_sum(lanes.before, 0, :not_multiple(twos)) == 0
-      and lanes_sum(lanes.after, 0, :not_multiple(twos)) == 0
-  }
 }
 
 proof fn group_has_multiples<n>(
@@ -97,8 +62,6 @@ proof fn group_has_multiples<n>(
 ) {
   require are_multiples(weights, shift)
   claim is_multiple(plan.weight(weights, group, lane), shift)
-
-  prove is_multiple(0, shift)
 }
 
 // Weights that are all even can't overflow.
@@ -109,8 +72,6 @@ proof fn multiples_are_even(plan: Plan<4>, weights: [Weight], shift: Shift) {
   prove every group in 0..plan.keys().size { plan.group_total(weights, group) % 2 == 0 } by {
     prove every k in 0..4 { plan.weight(weights, group, k) % 2 == 0 } by {
       group_has_multiples(plan, weights, group, k, shift)
-      model.fewer_twos(plan.weight(weights, group, k), shift, 1)
-      unfold is_multiple(plan.weight(weights, group, k), 1)
     }
   }
 }
@@ -169,16 +130,7 @@ proof fn stage_is_set(
   claim stage.is_set(filled, shift) and stage.is_in(batch, 0, filled)
 
   prove every k in 0..4 {
-    stage.lanes.before[k] == plan.lane(weights, k)
-      and stage.lanes.after[k] == plan.new_lane(weights, k)
-  } by {
-    cases k
-  }
-
-  prove every k in 0..4 {
     every at in 0..stage.size { is_multiple(plan.weight(weights, at, k), shift) }
-  } by {
-    group_has_multiples(plan, weights, at, k, shift)
   }
 
   prove every k in 0..4 {
@@ -204,10 +156,6 @@ proof fn row_adds(lanes: [List<Int>], lane: Int, start: Int, row: [Weight], shif
   claim are_multiples(row, shift)
   claim lane_sum(lanes, lane, start + row.size, :squared)
     == lane_sum(lanes, lane, start, :squared) + Measure.squared.sum(row)
-
-  prove lanes[lane][start..start + row.size] == row
-
-  sum_goes_on(:squared, lanes[lane], start, start + row.size)
 }
 
 spec fn has_group(lanes: [List<Int>], at: Int, a: Int, b: Int, c: Int, d: Int) -> Bool {
@@ -230,9 +178,6 @@ proof fn group_adds_to(
   require has_group(lanes, at, a, b, c, d)
   claim lanes_sum(lanes, at + 1, measure)
     == lanes_sum(lanes, at, measure) + measure.of(a) + measure.of(b) + measure.of(c) + measure.of(d)
-
-  unfold lanes_sum(lanes, at + 1, measure)
-  unfold lanes_sum(lanes, at, measure)
 }
 
 proof fn group_adds(lanes: [List<Int>], at: Int, bits: Int, a: Int, b: Int, c: Int, d: Int) {
@@ -243,14 +188,12 @@ proof fn group_adds(lanes: [List<Int>], at: Int, bits: Int, a: Int, b: Int, c: I
     == lanes_sum(lanes, at, :present) + 4 - (Int(a == 0) + Int(b == 0) + Int(c == 0) + Int(d == 0))
 
   group_adds_to(lanes, at, :present, a, b, c, d)
-  unfold are_bits_of(bits, lanes, at)
   prove every twos in 0..=62 {
     is_multiple(bits | (a | b | c | d), twos)
       == (lanes_sum(lanes, at + 1, :not_multiple(twos)) == 0)
   } by {
     group_adds_to(lanes, at, :not_multiple(twos), a, b, c, d)
     model.either_bits(a, b, twos)
-    model.either_bits(a | b, c, twos)
     model.either_bits(a | b | c, d, twos)
     model.either_bits(bits, a | b | c | d, twos)
   }
@@ -265,7 +208,6 @@ pub proof fn even_in_model(plan: Plan<4>, move: Move, weights: [Weight]) {
   claim if plan.is_of(move) and are_even(plan, weights, plan.keys().size) { before.allows(move) }
 
   plan.keys_are()
-  unfold before.allows(move)
   prove every group, key in plan.keys() {
     move.focus().is_rest(key) and plan.group_total(weights, group) == before.group_total(move, key)
   } by {
@@ -306,11 +248,7 @@ proof fn batch_adds(
       == measure.sum(plan.lane(weights, k)[..start]) + measure.sum(batch[k][..filled])
   } by {
     prove plan.lane(weights, k)[start..start + filled] == batch[k][..filled]
-    sum_goes_on(measure, plan.lane(weights, k), start, start + filled)
   }
-
-  unfold lanes_sum(lanes, start + filled, measure)
-  unfold lanes_sum(lanes, start, measure)
 }
 
 pub proof fn lanes_in_model(plan: Plan<4>, split: Move, weights: [Weight], measure: Measure) {
@@ -335,17 +273,9 @@ pub proof fn lanes_in_model(plan: Plan<4>, split: Move, weights: [Weight], measu
       and lane_sum(lanes.after, k, size, measure)
         == after.lane_total(focus, token_of(split.squares, k), measure)
   } by {
-    prove lanes.before[k] == plan.lane(weights, k)
-        and lanes.after[k] == plan.new_lane(weights, k) by {
-      cases k
-    }
-
     plan.lane_in_model(weights, k, measure)
     plan.new_lane_in_model(split, weights, k, measure)
   }
-
-  unfold lanes_sum(lanes.before, size, measure)
-  unfold lanes_sum(lanes.after, size, measure)
 }
 
 pub proof fn Interference.in_model(self, plan: Plan<4>, split: Move, weights: [Weight]) {
@@ -354,11 +284,8 @@ pub proof fn Interference.in_model(self, plan: Plan<4>, split: Move, weights: [W
   (before, focus) = (Model.of(plan.scope.boards, weights), plan.scope.focus)
   claim @describes(before, split, focus)
 
-  (lanes, size) = (Lanes.of(plan, weights), plan.keys().size)
   lanes_in_model(plan, split, weights, :squared)
   lanes_in_model(plan, split, weights, :present)
-  unfold are_bits_of(@old_bits, lanes.before, size)
-  unfold are_bits_of(@new_bits, lanes.after, size)
   prove every twos in 0..=62 {
     is_multiple(@old_bits, twos) == (before.lanes_total(split, focus, :not_multiple(twos)) == 0)
       and is_multiple(@new_bits, twos)

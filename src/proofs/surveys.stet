@@ -56,9 +56,6 @@ proof fn keyed_step(plan: Plan<1>, listed: Model, goal: Goal, measure: Measure, 
   require 0 <= end < plan.keys().size
   claim keyed_sum(plan, listed, goal, measure, end + 1)
     == keyed_sum(plan, listed, goal, measure, end) + listed.share(goal, measure, plan.keys()[end])
-
-  unfold keyed_sum(plan, listed, goal, measure, end + 1)
-  unfold keyed_sum(plan, listed, goal, measure, end)
 }
 
 // The first `end` groups are in what's been found, in the columns, or in a family's running sums.
@@ -80,12 +77,6 @@ spec fn is_surveyed(
           + (if has_bit(rest, square) { sum } else { 0 })
         == keyed_sum(plan, listed, token_on(square), :squared, end)
     }
-}
-
-proof fn has_either(high: Board, low: Board, square: board.Square) {
-  require high & low == 0
-  claim Int(token_on(square).is_met_by(high | low))
-    == Int(has_bit(high, square)) + Int(has_bit(low, square))
 }
 
 proof fn one_more_board(
@@ -140,7 +131,6 @@ proof fn one_more_board(
   } by {
     keyed_step(plan, listed, token_on(square), :squared, end)
     column_grows(before, columns, plan.rests, square, columns.size, at)
-    has_either(rest, plan.rests[at], square)
   }
 }
 
@@ -151,14 +141,11 @@ proof fn keyed_in_model(plan: Plan<1>, weights: [Weight], goal: Goal, measure: M
   claim keyed_sum(plan, listed, goal, measure, plan.keys().size) == listed.total(both, measure)
 
   plan.keys_are()
-  prove plan.tokens[0] == 0
   prove every position: Board {
     both.is_met_by(position) == (goal.is_met_by(position) and plan.scope.focus.picks(position, 0))
       and plan.scope.focus.rest_of(position) == position
   }
 
-  unfold keyed_sum(plan, listed, goal, measure, plan.keys().size)
-  unfold listed.total(both, measure)
   model.sparse_sum(plan.keys(), position => listed.share(both, measure, position))
   sum_same(
     plan.keys(),
@@ -249,8 +236,6 @@ proof fn run_meets(listed: Layout, number: Int, goal: Goal) {
     }
   } by {
     listed.run_is(number)
-    listed.board_is(number, at - start)
-    listed.has_pattern(listed.runs[number].pattern)
     meets_by_halves(listed.highs[number], lows[at - start], low, goal)
   }
 }
@@ -284,16 +269,6 @@ proof fn more_bits(
   claim has_fewest_twos(bits | added, boards, weights, goal, end)
 
   fewest_twos(bits, added)
-  prove every at in 0..lows.size {
-    goal.is_met_by(boards[start + at]) == low_goal.is_met_by(lows[at])
-      and weights[start..end][at] == weights[start + at]
-  }
-
-  prove every at in start..end {
-    if goal.is_met_by(boards[at]) { twos_in(weights[at]) >= twos_in(added) }
-  } by {
-    prove weights[at] == weights[start..end][at - start]
-  }
 }
 
 proof fn odd_part(weight: Weight) {
@@ -301,8 +276,6 @@ proof fn odd_part(weight: Weight) {
 
   twos = weight.trailing_zeros()
   claim twos <= 60 and (weight >> twos) % 2 != 0 and weight == (weight >> twos) * (1 << twos)
-
-  cases twos
 }
 
 proof fn smaller_factor(
@@ -326,17 +299,6 @@ proof fn smaller_factor(
 
   odd_part(weights[at])
   prove divides(odd, part) and divides(odd, before) and divides(odd, 0)
-  model.divides_multiple(odd, part, 1 << weights[at].trailing_zeros())
-  prove odd % 2 == 1 by {
-    if odd % 2 == 0 { prove part == 2 * (odd / 2 * (part / odd)) }
-  }
-
-  prove every weight in weights {
-    if divides(before, weight) { divides(odd, weight) }
-  } by {
-    model.divides_multiple(before, weight, 1)
-    model.divides_multiple(odd, before, weight / before)
-  }
 }
 
 proof fn no_fewer_twos(
@@ -379,7 +341,6 @@ proof fn factor_in_model(
 
   model.listed_weights(boards, weights)
   if odd != 0 and twos <= 60 {
-    prove twos_in(bits) == twos and bits != 0 and is_multiple(0, twos) and divides(odd, 0)
     prove every weight in weights {
       is_multiple(weight, twos) == (twos_in(weight) >= twos)
         and is_multiple(weight, twos + 1) == (twos_in(weight) > twos)
@@ -387,10 +348,6 @@ proof fn factor_in_model(
         and divides(1, weight)
     } by {
       model.multiple_by_bits(weight, twos)
-      model.multiple_by_bits(weight, twos + 1)
-      model.multiple_by_bits(weight, shift)
     }
-
-    prove every at, position in boards { all.weight(position) == weights[at] }
   }
 }

@@ -8,13 +8,6 @@ proof fn one_board_totals(start: Board) {
     one.total(goal, :squared) == if goal.is_met_by(start) { max_scale } else { 0 }
   }
 
-  prove every position: Board {
-    one.weight(position) == if position == start { 1 << 60 } else { 0 }
-  }
-
-  prove model.is_multiple(1 << 60, 60)
-    and model.is_multiple(0, 60)
-    and not model.is_multiple(one.weight(start), 61)
   one.total_by_keys(anything, :present, [start])
   prove every goal: Goal {
     one.total(goal, :squared) == if goal.is_met_by(start) { max_scale } else { 0 }
@@ -53,7 +46,6 @@ proof fn gains_match(
   require are_lanes(tokens, move), are_gains(gains, before, move, focus)
   claim gains_meeting(goal, tokens, gains, tokens.size) == before.gains_meeting(move, focus, goal)
 
-  cases move.kind
   unfold gains_meeting(goal, tokens, gains, tokens.size) 5
 }
 
@@ -66,7 +58,6 @@ proof fn one_square(move: Move, lane: Int) {
   }
 
   model.tokens_are(move)
-  prove token.is_power_of_two()
   prove every square in 0..square_count {
     token_on(square).is_met_by(token) == (square == token.trailing_zeros())
   } by {
@@ -77,8 +68,6 @@ proof fn one_square(move: Move, lane: Int) {
 proof fn one_bit(token: Board, square: Square) {
   require token.is_power_of_two()
   claim token_on(square).is_met_by(token) == (square == token.trailing_zeros())
-
-  cases square
 }
 
 proof fn keeps_sizes(before: Model, move: Move, shift: Shift) {
@@ -90,13 +79,11 @@ proof fn keeps_sizes(before: Model, move: Move, shift: Shift) {
   claim after.has_multiples(shift) == before.has_multiples(shift)
     and after.has_multiples(shift + 1) == before.has_multiples(shift + 1)
 
-  before.is_only_permuted(move, :present)
   before.move_keeps_chances(move, anything)
   prove every twos in shift..=shift + 1 {
     after.has_multiples(twos) == before.has_multiples(twos)
   } by {
     before.is_only_permuted(move, :not_multiple(twos))
-    before.multiples_by_total(twos)
     after.multiples_by_total(twos)
   }
 }
@@ -108,11 +95,6 @@ pub proof fn Totals.follow_sign(self, before: Model, move: Move) {
 
   keeps_sizes(before, move, @shift)
   before.move_keeps_chances(move, @goal)
-  prove every square in 0..square_count {
-    @parts[square] == before.after(move).total(token_on(square), :squared)
-  } by {
-    before.move_keeps_chances(move, token_on(square))
-  }
 }
 
 proof fn odds_are_swapped(
@@ -162,9 +144,7 @@ proof fn acts_on_all(plan: Plan<4>, split: Move) {
 
   ones = boards.map(_ => unit_weight)
   counted = Model.of(boards, ones)
-  prove model.Measure.present.of(1) == 1
   model.listed_total(boards, ones, :present)
-  sum_bounds(ones, weight => model.Measure.present.of(weight), 1, 1)
   plan.lacks_none(plan.families.size)
   prove every k in 0..4 {
     counted.lane_total(split.focus(), token_of(split.squares, k), :present) == plan.keys().size
@@ -218,11 +198,9 @@ pub proof fn Totals.parts_are(self, listed: Model) {
   claim every square, part in @parts {
     part >> (2 * @shift) == listed.total(token_on(square), :reduced(@shift))
   } by {
-    unfold are_odds_of(@parts, listed)
     listed.reduced_total(token_on(square), @shift)
   }
 
   listed.reduced_total(anything, @shift)
-  prove @whole >> (2 * @shift) > 0 by { cases @shift }
   listed.reduced_total(@goal, @shift)
 }
