@@ -4,6 +4,7 @@ part promises
 import random
 import ./board { Board, Square }
 import ./goals { Goal }
+import ./model { anything, token_on }
 import ./moves { Move }
 import ./odds { Chance }
 import ./past { Past }
@@ -40,6 +41,11 @@ pub spec fn led_to(turns: [Turn], state: State) -> Bool {
 pub type Game { pub readonly state: State, pub readonly turns: List<Turn>, pub readonly past: Past }
   claim led_to(@turns, @state)
 
+  // Only a turn or an undo moves the game on.
+  claim every method except [play, look, undo] {
+    @state.is_as(old @state) and identical(@turns, old @turns) and identical(@past, old @past)
+  }
+
 pub fn Game.new(start: Board, take past: Past = Past.new()) -> Game {
   Game { state: State.new(start), turns: [], past }
 }
@@ -51,9 +57,19 @@ pub fn Game.settled(self) -> Game { Game { ..self, state: @state.settled() } }
 // on.
 pub fn Game.settle(edit self) { @state.settle() }
 
-pub fn Game.chance_of(edit self, goal: Goal) -> Chance { @state.chance_of(goal) }
+pub fn Game.chance_of(edit self, goal: Goal) -> Chance {
+  claim result.part == @state.part(goal) and result.whole == @state.part(anything)
 
-pub fn Game.is_certain(edit self, goal: Goal) -> Bool { goal.is_certain(edit @state) }
+  @state.chance_of(goal)
+}
+
+pub fn Game.is_certain(edit self, goal: Goal) -> Bool {
+  claim result == every position: Board {
+    @state.weight(position) == 0 or (goal.tokens & ~position == 0 and goal.empty & position == 0)
+  }
+
+  goal.is_certain(edit @state)
+}
 
 pub fn Game.write_boards<E>(edit self, write: fn([u8]) fails E) { @state.write_boards(write) }
 
@@ -85,14 +101,27 @@ pub fn Game.look(edit self, square: Square, edit rng: random.Rng) -> Bool {
 
   claim @state.follows(old @state, none)
 
+  // The chance that's reported is that of what was seen.
+  claim @turns.last() is some(turn)
+    and turn.action is :looked(look)
+    and look.square == square
+    and look.saw_token == result
+    and look.chance.whole == (old @state).part(anything)
+    and look.chance.part
+      == if result {
+        (old @state).part(token_on(square))
+      } else {
+        look.chance.whole - (old @state).part(token_on(square))
+      }
+
   token = @state.odds().on(square)
   saw_token = token.happens(edit rng)
   chance = if saw_token { token } else { Chance { ..token, part: token.whole - token.part } }
-  look = Look { square, saw_token, chance }
+  seen = Look { square, saw_token, chance }
   (census, version) = @state.census()
   @past.record(@turns.size, census, version)
   factor = @state.keep_agreeing(square, saw_token)
-  @turns.push(Turn { action: :looked(look), factor })
+  @turns.push(Turn { action: :looked(seen), factor })
   saw_token
 }
 

@@ -40,6 +40,13 @@ test "a list that's longer than the buffer has no seams" {
   expect listing_of(state).size > buffer_size and listing_of(state) == plain_listing(state)
 }
 
+test "a long list is lined up at the point of overflow" {
+  rooms = "split e1 f2, split g1 h2, split a7 b8, split g7 h8 if e1"
+  state = state_after("a1 e1 g1 a7 g7", rooms + ", split a1 b2, split b2 c3".repeat(28))
+  expect state.scale() == 1 << 120 and state.count() > 500
+  expect listing_of(state) == plain_listing(state)
+}
+
 test "digits are counted" (number: u64, power: u8) {
   ten = powers_of_ten[power % 19 + 1]
   for positive in [max(number, 1), ten - 1, ten] {

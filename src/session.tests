@@ -33,6 +33,11 @@ test "a goal that's only likely shows its chance" {
   expect answer_to("free a1, split a1 b2, goal not b2") == "Goal: nothing on b2. Its chance is 75%."
 }
 
+test "a goal that all but one faint board meets isn't certain" {
+  steps = "free a1, split a1 b2, split b2 c3, split c3 d4, split d4 e5, split e5 f6, split f6 g7"
+  expect answer_to("{steps}, goal not g7") == "Goal: nothing on g7. Its chance is >99.9%."
+}
+
 test "a look says what was seen, and can be undone" {
   expect answer_to("free a1, look a1")
     .starts_with("Turn 1: look a1. There's a token (a chance of 100%).")
