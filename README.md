@@ -62,24 +62,48 @@ the boards have no regularity. bench/load.py writes scripts to time it on.
   record has grown too large to keep (src/past.stet).
 
 ## What's proved
-- A move that overflows leaves the boards, their weights, the scale and the number of turns as they
-  were. That it leaves the odds alone is only tested, and so is the code that reads the boards out.
-- For one token's four weights, a split keeps their total chance, and a second split restores them,
-  if they add up to an even number as they're stored. That they do in every split that isn't refused
-  is only tested, and so is finding which boards' weights go together.
+src/model.stet gives the rules plainly, with a weight for every possible board. The tuned code is
+proved to follow them in any game, of any size. The claims to read are in src/game.stet,
+src/promises.stet and src/state.stet, and the reasons are in src/proofs/.
+
+- Every move gives every board the weight that the rules say.
+- The squared weights add up to the scale, so the chances add up to exactly one. The number of
+  boards, each square's odds and the goal's chance always match the boards.
+- The list has each board once, in order. Reading it out (`State.branches`) gives just the boards
+  that have a weight, so one that canceled is gone.
+- A move followed by its inverse is never refused, and restores the boards, their weights, the scale
+  and the odds. So does undoing any run of moves and looks.
+- A look leaves just the boards that agree with what was seen. They keep their weights, but for one
+  factor that's common to all, and the chance that's recorded for the look is exact.
+- A goal is judged certain just when every board meets it.
+- A move is refused as an overflow just when it's a split, and one of the halves that it takes of the
+  stored weights wouldn't be whole. That only happens once the scale is above 2^118.
+- A refused command leaves the boards, the odds, the goal, the turns and the record that `why` reads
+  as they were. It may finish the previous turn's change to the list, which changes no weight.
+
+The proofs stop at the numbers: reading a command and printing its answer are only tested. That
+includes the printed list of boards, which src/listing.stet writes straight from the packed list.
+They also don't show that the game never panics or hangs, only that a turn which ends is right.
+
+## What's checked as it runs
+A failed check ends the game with a panic.
+- A board's histories add up to its weight, whenever they're all listed. Otherwise the sum of the
+  others is found by subtraction.
+- What a look saw was possible, and the scale that it leaves is at most 2^120.
+- A move that's made in place has room for every board that it reaches, and a list that's rebuilt
+  has as many boards as were counted.
+- Arithmetic and indexes that the compiler couldn't prove safe.
 
 ## What's only tested
 Generated games are compared with plain versions, in src/plain.tests, src/plain_histories.tests and
-src/listing.tests. That covers:
-- that the squared weights add up to the scale, so that the chances add up to exactly one
-- the weights after each move, that the list is sorted, and that canceled boards are gone
-- that a look keeps just the boards that agree with what was seen
-- that a move followed by its inverse restores the state, right up to the point of overflow
-- that a move is refused only if it would overflow
-- each square's odds, the die's odds, the goal's chance, and that it's certain just when every board
-  meets it
-- the histories and their sums, and the list of boards
+src/listing.tests. Those are written apart from the model, so they test its rules too.
+src/long_games.tests takes regular and irregular lists of up to about a thousand boards to overflow,
+and then undoes every turn. Only these tests cover:
+- that the weights have no odd factor in common, so that they're in lowest terms, and a move is
+  refused only if the scale would then be above 2^120
+- the die's odds, and which boards are said to have canceled
+- the histories and their sums
+- the printed list of boards, and how percentages are rounded
 
 Other tests check that a look is random in the right proportions, that each puzzle's par is the
 fewest moves that solve it, and what's printed, including two whole games at 262,144 boards.
-Arithmetic and indexes that the compiler couldn't prove safe are checked as the program runs.
