@@ -1,3 +1,4 @@
+import sim
 import ./branches { Branch }
 import ./goals
 import ./plain
@@ -60,6 +61,24 @@ test "only a look that could have gone the other way takes a chance" {
   expect not game.look(63, edit rng) and not game.took_a_chance()
   _ = game.look(0, edit rng)
   expect game.took_a_chance()
+}
+
+// How much memory a look asks for, once its change to the list has been made.
+fn bytes_to_look(edit game: Game, square: Square) -> Int {
+  var rng = random.new(1)
+  game.settle()
+  sim.bytes_allocated(() => {
+    _ = game.look(square, edit rng)
+    game.settle()
+  })
+}
+
+test "a look at a square that's always empty doesn't copy the boards" {
+  var game = samples.game_after(
+    "a1 c1 e1 g1 a3 c3",
+    "split a1 b2, split c1 d2, split e1 f2, split g1 h2, split a3 b4, split c3 d4",
+  )
+  expect game.state.count() == 4096 and bytes_to_look(edit game, 63) < 4096
 }
 
 // Tokens with rooms of their own make a regular list, which the moves between rooms then disturb.
