@@ -1,6 +1,7 @@
 import sim
 import ./branches { Branch }
 import ./goals
+import ./moves { Kind }
 import ./plain
 import ./samples { Step, board_of, contents, move_of, start_of }
 
@@ -79,6 +80,28 @@ test "a look at a square that's always empty doesn't copy the boards" {
     "split a1 b2, split c1 d2, split e1 f2, split g1 h2, split a3 b4, split c3 d4",
   )
   expect game.state.count() == 4096 and bytes_to_look(edit game, 63) < 4096
+}
+
+test "a look that rules nothing out takes under a byte for each board" (seed: u16) {
+  rooms = ["a1 b1 a2 b2", "c1 d1 c2 d2", "a3 b3 a6 b6", "e4 h5 g8 h8", "f1 f2 g3 c7", "d4 d5 e5 a8"]
+  var game = Game.new(board_of("a1 c1 a3 e4 f1 d4 h1")), rng = random.new(seed)
+  for room in rooms { game.play(move_of("split {room}")) }
+  for _ in 0..rng.below(4) {
+    at = rng.below(rooms.size)
+    kind = Kind.all[rng.below(3)].name
+    game.play(samples.move_in(kind, rooms[at], rooms[(at + 1) % rooms.size], edit rng))
+  }
+
+  // This makes more squares certain, among them some that the list has canceled boards for.
+  _ = game.look(rng.below(64), edit rng)
+  before = game.state.odds()
+  for square, part in before.parts {
+    if 0 < part < before.whole { continue }
+    var tried = copy game
+    turn_bytes = 2048  // The record of turns may have to grow.
+    expect bytes_to_look(edit tried, square) < turn_bytes + game.state.count()
+    expect tried.state.odds() == before
+  }
 }
 
 // Tokens with rooms of their own make a regular list, which the moves between rooms then disturb.
