@@ -60,7 +60,7 @@ spec fn Change.is_for(self, list: Branches) -> Bool {
 // The latest turn's change to the list, and the totals from before it.
 data Pending { change: Change, before: Totals }
 
-// A look has no inverse, so the state from before it is kept.
+// A look has no inverse, so the state from before it is kept, unless it ruled nothing out.
 type Snapshot { list: Branches, totals: Totals }
   claim @totals.are_of(@list.model())
 
@@ -72,7 +72,7 @@ pub type State {
   list: Branches,
   totals: Totals,
   pending: Pending? = none,
-  before_looks: List<Frozen<Snapshot>> = [],
+  before_looks: List<Frozen<Snapshot>?> = [],
   pub readonly steps: ProofOnly<List<Step>> = proof_only([]),
 }
   // The count, the scale, the odds and the goal's chance are always those of the boards.
@@ -84,7 +84,7 @@ pub type State {
 
   // Each of those turns can be taken back.
   claim if @pending is none {
-    lead_to(@steps, @list.model(), @before_looks.map(saved => saved.list.model()))
+    lead_to(@steps, @list.model(), @before_looks.map(saved => saved?.list.model()))
   }
   claim if @pending is some(turn) {
     @steps.last() is some(step)
@@ -94,14 +94,15 @@ pub type State {
       and lead_to(
         @steps[..@steps.size - 1],
         @list.model(),
-        @before_looks.map(saved => saved.list.model()),
+        @before_looks.map(saved => saved?.list.model()),
       )
   }
 
-spec fn State.saved(self) -> [Model] { @before_looks.map(saved => saved.list.model()) }
+spec fn State.saved(self) -> [Model?] { @before_looks.map(saved => saved?.list.model()) }
 
-// The steps end with these weights, and `saved` has those from before each of their looks.
-spec fn lead_to(steps: [Step], now: Model, saved: [Model]) -> Bool {
+// The steps end with these weights, and `saved` has those from before each of their looks, or none
+// for a look that left them as they were.
+spec fn lead_to(steps: [Step], now: Model, saved: [Model?]) -> Bool {
   opaque
 
   last = steps.last() else return true
@@ -111,7 +112,9 @@ spec fn lead_to(steps: [Step], now: Model, saved: [Model]) -> Bool {
       and now == last.before.after(move)
       and lead_to(earlier, last.before, saved)
   } else {
-    saved.last() == last.before and lead_to(earlier, last.before, saved[..saved.size - 1])
+    saved.size > 0
+      and (saved[saved.size - 1] else now) == last.before
+      and lead_to(earlier, last.before, saved[..saved.size - 1])
   }
 }
 
@@ -340,7 +343,7 @@ pub fn State.apply(edit self, move: Move) -> Effect {
           @steps,
           step,
           @list.model(),
-          @before_looks.map(saved => saved.list.model()),
+          @before_looks.map(saved => saved?.list.model()),
         )
         @steps = proof_only(@steps + [step])
         return effect
@@ -364,7 +367,7 @@ pub fn State.settle(edit self) {
 
   Pending { change, before } = @pending.take() else return
   size = @list.weights.size
-  spec earlier = @before_looks.map(saved => saved.list.model())
+  spec earlier = @before_looks.map(saved => saved?.list.model())
   match take change {
     :sign(move) => @list.change_signs(move)
     :swap(move, plan) => @list.swap(move, plan, @totals.count)
@@ -378,7 +381,7 @@ pub fn State.settle(edit self) {
   @list.tidy(@totals.count, has_grown: @list.weights.size > size)
   proof {
     step = @steps[@steps.size - 1]
-    prove @before_looks.map(saved => saved.list.model())
+    prove @before_looks.map(saved => saved?.list.model())
       == if step.move is none { earlier + [step.before] } else { earlier }
   }
 }
@@ -418,8 +421,13 @@ pub fn State.take_back_look(edit self) {
 
   spec saved = @saved()
   proof unfold lead_to(@steps, @list.model(), saved)
-  Snapshot { list, totals } = (@before_looks.pop() else panic("there was a look")).into_owned()
-  (@list, @totals, @steps) = (list, totals, proof_only(earlier))
+  kept = @before_looks.pop() else panic("there was a look")
+  if take kept is some(snapshot) {
+    Snapshot { list, totals } = snapshot.into_owned()
+    (@list, @totals) = (list, totals)
+  }
+
+  @steps = proof_only(earlier)
 }
 
 // Keeps the boards that agree with what was seen on a square, as some must. Returns the common
@@ -434,10 +442,31 @@ pub fn State.keep_agreeing(edit self, square: Square, has_token: Bool) -> Int {
   }
 
   @settle()
+  spec step = Step { move: none, before: @list.model() }
+  if @all_agree(square, has_token) {
+    @before_looks.push(none)
+    @steps = proof_only(@steps + [step])
+    return 1
+  }
+
   before = @totals
   rescaling = @totals.follow_look(@list, square, has_token)
   @pending = Pending { change: :look(square, has_token, rescaling), before }
-  @steps = proof_only(@steps + [Step { move: none, before: @list.model() }])
+  @steps = proof_only(@steps + [step])
 
   rescaling.factor
+}
+
+fn State.all_agree(self, square: Square, has_token: Bool) -> Bool {
+  claim result == every position: Board {
+    @weight(position) == 0 or board.has(position, square) == has_token
+  }
+
+  proof {
+    @is_sure_of(Goal.of_square(square, has_token))
+    @model().total_by_square(anything, square, :reduced(@shift()))
+  }
+
+  token = @odds().on(square)
+  token.part == if has_token { token.whole } else { 0 }
 }

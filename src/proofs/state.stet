@@ -39,7 +39,7 @@ pub proof fn State.is_sure_of(self, goal: Goal) {
   @model().is_whole(goal, @shift())
 }
 
-proof fn one_more_step(steps: [Step], step: Step, now: Model, saved: [Model]) {
+proof fn one_more_step(steps: [Step], step: Step, now: Model, saved: [Model?]) {
   require lead_to(steps, step.before, saved),
     if step.move is some(move) { step.before.allows(move) and now == step.before.after(move) }
 
