@@ -101,6 +101,11 @@ test "every puzzle fits an 80-column terminal" {
   expect screens.all(screen => screen.lines().all(line => line.size <= 80))
 }
 
+test "canceled boards go on a line of their own if they don't fit after the move" {
+  expect answer_to("puzzle 7, 2, 1, 1").lines()[..2]
+    == ["Turn 3: split a1 b2.", "6 boards canceled: b1 c1, c1 a2, c1 b2, b1 c2, a2 c2, b2 c2."]
+}
+
 test "any command is answered, or is refused and changes nothing" (typed: List<Command>) {
   var session = Session.new(1)
   for command in typed {
