@@ -101,6 +101,16 @@ test "every puzzle fits an 80-column terminal" {
   expect screens.all(screen => screen.lines().all(line => line.size <= 80))
 }
 
+test "any twenty moves of a puzzle fit an 80-column terminal" (seed: u16) {
+  var session = Session.new(seed), rng = random.new(seed)
+  number = each(1..=puzzles.all.size)
+  _ = session.run("puzzle {number}")
+  for _ in 0..20 {
+    answer = session.run("{1 + rng.below(puzzles.all[number - 1].allowed.size)}")
+    for line in answer.lines() { expect line.size <= 80 }
+  }
+}
+
 test "canceled boards go on a line of their own if they don't fit after the move" {
   expect answer_to("puzzle 7, 2, 1, 1").lines()[..2]
     == ["Turn 3: split a1 b2.", "6 boards canceled: b1 c1, c1 a2, c1 b2, b1 c2, a2 c2, b2 c2."]
