@@ -25,6 +25,7 @@
   100%.
 - The die's odds replace only the latest split, and are drawn only if they look different.
 - The grid runs from a1 to the farthest row and column that have come into play.
+- Canceled boards are named if that fits in 80 columns, on a line of their own if need be.
 - The boards are listed after each turn if there are at most 12.
 - `why` lists up to 16 histories, and gives the sum of the others. It leaves out histories that pass
   through a board that had already canceled, since those add up to nothing.

@@ -120,7 +120,7 @@ fn Session.play(edit self, move: Move) -> Text {
 
   var report = "Turn {@game.turns.size}: {move}."
   if effect.canceled_count > 0 {
-    report.add(" {view.cancellations(effect.canceled_count, effect.canceled)}")
+    report = view.run_on(report, view.cancellations(effect.canceled_count, effect.canceled))
   }
 
   "{report}\n{@screen(effect.with_die)}"

@@ -61,6 +61,12 @@ pub fn cancellations(count: Int, listed: [Board]) -> Text {
   if names.size <= screen_width { names } else { "{summary}." }
 }
 
+// Puts a sentence after a line, or on the next one if it wouldn't fit.
+pub fn run_on(line: Str, sentence: Str) -> Text {
+  gap = if line.size + 1 + sentence.size <= screen_width { " " } else { "\n" }
+  "{line}{gap}{sentence}"
+}
+
 // Numbers the moves from 1, on as few lines as they fit.
 pub fn move_menu(allowed: [Move]) -> Text {
   var lines = List<Text>(), line = "Moves:"

@@ -1,6 +1,7 @@
 #!/bin/sh
 # Plays 200 turns at about a quarter of a million boards, with the tokens' squares side by side and
-# then scattered. The sums are of what the plain version printed, before the program was tuned.
+# then scattered. The sums are of what the plain version printed, before the program was tuned, but
+# with the boards that turn 125 cancels on a line of their own.
 set -eu
 
 # Square k of room r is at 4r + k in the list of squares.
@@ -36,5 +37,5 @@ side_by_side='a1 b1 a2 b2 c1 d1 c2 d2 e1 f1 e2 f2 a3 b3 a4 b4 e3 f3 e4 f4 c5 d5 
 scattered='a1 c3 f6 h8 b1 g2 d5 a7 c1 e4 b6 f8 h1 a2 g5 c7 d2 b3 h4 e7 e1 f3 a5 d8 f2 c4 e5 g7
   g1 d3 c6 b8 b2 h3 a4 h6'
 
-[ "$(game "$(echo $side_by_side)")" = '1273927380 18153789' ]
-[ "$(game "$(echo $scattered)")" = '2037554968 18154717' ]
+[ "$(game "$(echo $side_by_side)")" = '3366411627 18153789' ]
+[ "$(game "$(echo $scattered)")" = '2648984315 18154717' ]
