@@ -47,6 +47,9 @@ pub type Game { pub readonly state: State, pub readonly turns: List<Turn>, pub r
   }
 
 pub fn Game.new(start: Board, take past: Past = Past.new()) -> Game {
+  claim every position: Board { result.state.weight(position) == Int(position == start) }
+  claim result.turns.is_empty()
+
   Game { state: State.new(start), turns: [], past }
 }
 

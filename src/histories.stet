@@ -30,6 +30,7 @@ pub type Verdict =
 
 pub fn explain(edit game: Game, target: Board, max_listed: Int) -> Verdict {
   require max_listed > 0
+  claim game.state.is_as(old game.state)
 
   game.settle()
   var walk = game.past.walk(game.turns, game.state)

@@ -67,6 +67,9 @@ fn Session.reply(edit self, command: Command) -> Text {
       or identical(self, Session { ..old self, game: (old @game).settled() })
   }
 
+  // One that is answered does to the boards just what it says.
+  claim if succeeds { @obeyed(old self, command) }
+
   match command {
     :move(move) => @play(move)
     :pick(number) => @play(@numbered_move(number))
@@ -88,6 +91,42 @@ fn Session.reply(edit self, command: Command) -> Text {
     :help => commands.help
     :quit => "Goodbye."
   }
+}
+
+spec fn Session.obeyed(self, before: Session, command: Command) -> Bool {
+  (now, was) = (@game.state, before.game.state)
+  match command {
+    :move(move) => @made(before, move)
+    :pick(number) => before.puzzle() is some(puzzle) and @made(before, puzzle.allowed[number - 1])
+    :look(square) => @looked(before, square)
+    :undo => now.precedes(was)
+    :show | :boards | :why(_) | :puzzles | :goal(_) | :help | :quit => now.is_as(was)
+    :free(start) => @begins_with(start)
+    :restart => if before.mode is :free(start) { @begins_with(start) }
+    :puzzle(_) | :next => true  // A puzzle's opening is only tested.
+  }
+}
+
+spec fn Session.made(self, before: Session, move: Move) -> Bool {
+  (now, was) = (@game.state, before.game.state)
+  now.follows(was, move) and now.model() == was.model().after(move)
+}
+
+// The boards that agree with what's reported keep their weights, but for a common factor.
+spec fn Session.looked(self, before: Session, square: Square) -> Bool {
+  (now, was) = (@game.state, before.game.state)
+  now.follows(was, none)
+    and @game.turns.last() is some(turn)
+    and turn.action is :looked(look)
+    and turn.factor > 0
+    and every position: Board {
+      now.weight(position) * turn.factor
+        == if board.has(position, square) == look.saw_token { was.weight(position) } else { 0 }
+    }
+}
+
+spec fn Session.begins_with(self, start: Board) -> Bool {
+  every position: Board { @game.state.weight(position) == Int(position == start) }
 }
 
 fn Session.start(edit self, mode: Mode) -> Text {
