@@ -255,7 +255,6 @@ pub simd fn Batches.store(self, plan: Plan<n>, batch: Batch<n>, edit weights: [W
   }
 
   spec start = @start(plan)
-  proof plan.places_fit()
   for number, piece in @pieces {
     spec done = start + piece_start(@pieces, number, @filled)
 

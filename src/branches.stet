@@ -186,7 +186,6 @@ inline fn step_listed<n>(edit weights: [Weight], plan: Plan<n>) -> [List<Branch>
   }
 
   var arrivals = [List<Branch>(); n]
-  proof plan.places_fit()
   for number, family in plan.families {
     invariant plan.is_stepped(plan.first(number), weights, old weights)
     invariant every k in 0..n {
@@ -205,13 +204,9 @@ inline fn step_listed<n>(edit weights: [Weight], plan: Plan<n>) -> [List<Branch>
       var places = [0; n], group: [Weight; n] = [0; n]
       for k in 0..n { places[k] = family.starts[k] + plan.groups[at][k] }
       for k in 0..n { group[k] = weights.get(places[k]) else 0 }
-      prove every k in 0..n { max(places[k], -1) == plan.place(done, k) }
-      prove every k in 0..n { group[k] == plan.weight(old weights, done, k) } by {
-        plan.places_are()
-      }
+      prove every k in 0..n { group[k] == plan.weight(old weights, done, k) }
 
       step_group(edit group)
-      prove every k in 0..n { group[k] == plan.new_weight(old weights, done, k) }
       spec before = weights
       for k, weight in group {
         invariant every place, now in weights {

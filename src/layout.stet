@@ -425,9 +425,6 @@ inline fn Builder.add_pieces(
     }
 
     middle = pieces.highs[at]
-    spec next = run_start(pieces.runs, at + 1, lows.size)
-    prove 0 <= run.pattern < patterns.size
-      and is_run(lows, run.start, next, middle, patterns[run.pattern], cut)
     proof {
       joined_twice(high, middle, patterns[run.pattern])
       middle_joins(high, middle, cut, above)

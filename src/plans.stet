@@ -193,7 +193,6 @@ inline fn meeting_runs<n>(
   claim result.are_of_runs(listed, tokens, focus)
 
   high = ~low_mask(listed.cut)
-  proof listed.runs_rise()
   for k in 0..n {
     lanes[k].deal(listed.highs, focus.on(high), tokens[k] & high)
   }

@@ -293,7 +293,7 @@ pub fn with_arrivals<n>(
 
       (boards[size], kept[size]) = (position, weight)
       size += Int(weight != 0)
-      proof done.stay(run.start + offset, next)
+      proof done.stay(run.start + offset, next)  // Every arrival before this board is in.
       spec done = if weight != 0 { done.with_board(position, weight) } else { done }
     }
   }
@@ -504,6 +504,7 @@ fn add_shared_spans(left: [Board], right: [Board], edit spans: List<Span>) {
   var i = 0, j = 0
   spec var added = List<Span>()
   while i < left.size and j < right.size {
+    // No board that `left` has passed can still be matched.
     invariant i == 0 or j == right.size or left[i - 1] < right[j]
 
     if left[i] < right[j] {

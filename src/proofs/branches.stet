@@ -93,7 +93,6 @@ proof fn one_more_group<n>(
 
   prove every group in 0..done { plan.keys()[group] | plan.tokens[lane] < added.board } by {
     plan.keys_are()
-    plan.scope.focus.keeps_order(plan.keys()[group], plan.keys()[done], plan.tokens[lane])
   }
 }
 
@@ -163,8 +162,6 @@ proof fn arrivals_make_move<n>(
         or plan.new_weight(before, group, k) == 0
         or boards.has(key | plan.tokens[k])
     }
-  } by {
-    unfold have_arrived(plan, k, plan.keys().size, arrivals[k], before)
   }
 
   prove every position: Board { boards.has(position) or after.weight(position) == 0 } by {

@@ -48,8 +48,6 @@ proof fn lows_make_run(boards: [Board], high: Board, lows: [Board], cut: Cut) {
 
   prove every j in 0..lows.size {
     every i in 0..j { lows[i] < lows[j] }
-  } by {
-    highs_keep_order(boards[i], boards[j], cut)
   }
 }
 
@@ -143,7 +141,6 @@ pub proof fn Layout.place_by_halves(self, position: Board) {
   if number >= 0 { @run_is(number) }
   if offset >= 0 {
     halves_join(position, @cut)
-    prove @boards[@start(number) + offset] == joined(@highs[number], lows)[offset]
   } else if at >= 0 {
     @run_of_is(at, @runs.size)
     run_rises(@highs[number], lows, @cut)

@@ -119,7 +119,7 @@ proof fn shifted_left(number: Int, twos: Int, room: Int) {
 
   if room > 0 {
     shifted_left(number, twos, room - 1)
-    doubled(number * (1 << (room - 1)), twos + room - 1)
+    doubled(number * (1 << (room - 1)), twos + room - 1)  // The last place adds one more two.
   }
 }
 
@@ -180,7 +180,6 @@ proof fn in_lowest_terms(weight: Int, odd: Int, twos: Shift, room: Shift, old_sh
   lowest = quotient(part, twos)
   shift_of_sum(twos, room)
   shift_of_sum(twos - old_shift, old_shift)
-  prove rescaled(weight, odd, room) == lowest * (1 << (twos + room))
   shifted_back(lowest, twos + room)
   prove weight == lowest * (odd << (twos - old_shift)) * (1 << old_shift)
 }

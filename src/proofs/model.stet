@@ -25,7 +25,6 @@ proof fn sparse_sum_below(keys: [Board], end: Int, f: fn(Board) -> Int) {
     if keys.size > 0 and keys[keys.size - 1] == position {
       sparse_sum_below(keys[..keys.size - 1], end - 1, f)
     } else {
-      prove every at, key in keys { key < position } by { prove key <= keys[keys.size - 1] }
       sparse_sum_below(keys, end - 1, f)
     }
   }
@@ -120,18 +119,11 @@ pub proof fn Model.total_by_keys(self, goal: Goal, measure: Measure, keys: [Boar
 pub proof fn zero_sum(f: fn(Board) -> Int) {
   require every position: Board { f(position) >= 0 }
   claim (all_boards().sum(f) == 0) == every position: Board { f(position) == 0 }
-
-  if all_boards().sum(f) == 0 {
-    prove every position: Board { f(position) == 0 } by {
-      prove all_boards()[Int(position)] == position
-    }
-  } else if every position: Board { f(position) == 0 } {}
 }
 
 pub proof fn Model.multiples_by_total(self, twos: Int) {
   claim @has_multiples(twos) == (@total(anything, :not_multiple(twos)) == 0)
 
-  unfold @has_multiples(twos)
   zero_sum(position => @share(anything, :not_multiple(twos), position))
 }
 

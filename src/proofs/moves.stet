@@ -144,8 +144,6 @@ proof fn lanes_are_apart(move: Move, position: Board) {
       + Int(n > 1 and focus.picks(position, token_of(move.squares, 1)))
       + Int(n > 2 and focus.picks(position, token_of(move.squares, 2)))
       + Int(n > 3 and focus.picks(position, token_of(move.squares, 3)))
-
-  acts_by_lanes(move, position)
 }
 
 pub spec fn Model.missed_total(self, move: Move, goal: Goal, measure: Measure) -> Int {
@@ -174,8 +172,6 @@ proof fn Model.part_total(self, move: Move, goal: Goal, lane: Int, measure: Meas
   token = token_of(move.squares, lane)
   if lane < move.kind.square_count and goal.on(move.squares).is_met_by(token) {
     @lane_total_is(move.focus_on(goal), token, measure)
-  } else {
-    sum_bounds(all_boards(), position => @share(part_of(move, goal, lane), measure, position), 0, 0)
   }
 }
 

@@ -90,7 +90,6 @@ proof fn next_run(listed: Layout, number: Int) {
   }
 
   listed.has_by_halves()
-  listed.has_pattern(pattern)
 }
 
 // A board's weight is found within its run.

@@ -81,7 +81,6 @@ pub proof fn Plan.has_part(self, whole: Stretch<n>, offset: Int, size: Int) {
   part = Stretch<n> { ..whole, from: whole.from + offset, first: whole.first + offset, size }
   claim @has(part)
 
-  unfold @has(part)
   if whole.is_wide {
     (all, few) =
       (@groups[whole.from..whole.from + whole.size], @groups[part.from..part.from + size])
