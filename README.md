@@ -47,12 +47,15 @@ That ends with:
     They add up to 0, so the board canceled.
 
 It exits with 1 if a line of a script was refused, and with 2 for a bad option, or if it can't read
-or write.
+a line or write an answer. If memory runs out it exits with 102, unless the system ends it first.
 
 ## Speed
-With 262,144 boards, a turn takes about a tenth of a millisecond, including its odds, and a whole
-game fits in 5 to 7 MB. It takes up to about a millisecond if the tokens have roamed so freely that
-the boards have no regularity. bench/load.py writes scripts to time it on.
+With 262,144 boards, a turn takes about a tenth of a millisecond, including its odds, and the game
+fits in 5 to 7 MB. Each look that rules out some boards adds 2 MB, which is kept for undo.
+
+If the tokens have roamed so freely that the boards have no regularity, a turn usually takes 1 or
+2 ms and now and then 60, the game takes up to 60 MB, and `why` takes up to a second for each
+thousand turns. bench/load.py writes scripts to time it on.
 
 - The sorted list is stored as runs of boards with the same high squares, and runs share their low
   ones (src/layout.stet). A move finds which boards meet once for each such pattern
@@ -63,8 +66,8 @@ the boards have no regularity. bench/load.py writes scripts to time it on.
 
 ## What's proved
 src/model.stet gives the rules plainly, with a weight for every possible board. The tuned code is
-proved to follow them in any game, of any size. The claims to read are in src/game.stet,
-src/promises.stet and src/state.stet, and the reasons are in src/proofs/.
+proved to follow them in any game, of any size. The claims to read are in src/session.stet,
+src/game.stet, src/promises.stet and src/state.stet, and the reasons are in src/proofs/.
 
 - Every move gives every board the weight that the rules say.
 - The squared weights add up to the scale, so the chances add up to exactly one. The number of
@@ -78,11 +81,14 @@ src/promises.stet and src/state.stet, and the reasons are in src/proofs/.
 - A goal is judged certain just when every board meets it.
 - A move is refused as an overflow just when it's a split, and one of the halves that it takes of the
   stored weights wouldn't be whole. That only happens once the scale is above 2^118.
+- A move, a look or an undo that's answered does just that to the boards, and a command that only
+  asks, such as `why`, changes no weight. Free play starts and restarts on the board that was named.
 - A refused command leaves the boards, the odds, the goal, the turns and the record that `why` reads
   as they were. It may finish the previous turn's change to the list, which changes no weight.
 
 The proofs stop at the numbers: reading a command and printing its answer are only tested. That
 includes the printed list of boards, which src/listing.stet writes straight from the packed list.
+So are a puzzle's opening, which moves it allows, and when it counts as solved.
 They also don't show that the game never panics or hangs, only that a turn which ends is right.
 
 ## What's checked as it runs
@@ -102,8 +108,9 @@ and then undoes every turn. Only these tests cover:
 - that the weights have no odd factor in common, so that they're in lowest terms, and a move is
   refused only if the scale would then be above 2^120
 - the die's odds, and which boards are said to have canceled
-- the histories and their sums
+- the histories and their sums, and the factor for each move that those sums are worked out from
 - the printed list of boards, and how percentages are rounded
 
-Other tests check that a look is random in the right proportions, that each puzzle's par is the
-fewest moves that solve it, and what's printed, including two whole games at 262,144 boards.
+Other tests check that a look is random in the right proportions, that one which rules nothing out
+doesn't copy the boards, that each puzzle's par is the fewest moves that solve it, and what's
+printed, including two whole games at 262,144 boards.

@@ -3,10 +3,10 @@
     python3 bench/load.py PROGRAM KIND GAMES > script
     time PROGRAM --seed 1 < script > /dev/null
 
-The kinds blocks, rectangles and scattered are TICKET.md's load, and differ in where each token's
-four squares lie. The others are unlike it: in roaming, the tokens go anywhere and the list of boards
-changes on every turn, and small is a long game with few boards. PROGRAM plays along, so that a move
-which would leave too many or too few boards can be left out.
+The kinds blocks, rectangles and scattered play 200 turns with nine tokens, and differ in where each
+token's four squares lie. In roaming, the tokens go anywhere and the list of boards changes on every
+turn, and small is a long game with few boards. PROGRAM plays along, so that a move which would
+leave too many or too few boards can be left out.
 """
 import random
 import re
@@ -65,7 +65,7 @@ def any_move(squares, others):
     return f"{verb} {names(chosen)}" + (f" if {names([condition])}" if rng.random() < 0.5 else "")
 
 
-def ticket_game():
+def rooms_game():
     rooms = choose_rooms()
     play(f"free {names(room[0] for room in rooms)}")
     play(f"goal {names(room[3] for room in rooms[:2])} not {names([rooms[2][1]])}")
@@ -102,6 +102,6 @@ for _ in range(games):
     elif kind == "small":
         roaming_game(2, [0, 1, 2, 8, 9, 10], 3000)
     else:
-        ticket_game()
+        rooms_game()
 player.stdin.close()
 player.wait()
