@@ -1,20 +1,11 @@
 # Notes
 
 ## Open questions
-- **What is a split?** SPEC.md doesn't say. A split between two squares would have to multiply the
-  boards that it misses by the square root of 2, which isn't whole. So a split here is among four
-  squares, and those boards are multiplied by 2.
 - **What overflows?** It's taken to mean the numbers. SPEC.md gives no limit on how many boards
   there may be, so there's none, and a game that outgrows the machine's memory ends. That's easy to
   do: each token that's split on squares of its own takes four times as much, so 13 take 0.5 GB and
   16 need over 32 GB. The alternative is to refuse a split that would leave more than some number of
   boards. Should it, and what number?
-- **How far back must undo go?** It goes back to the start, so each look that rules out some boards
-  keeps a copy of the list. With 262,144 boards, 1,000 such looks take 2 GB. The alternatives are to
-  limit undo, or to replay the game to undo an old look, which is slow.
-- **How literal is "a sorted list of bitboards"?** It's taken to allow packing. The boards are kept
-  in order with an integer weight each, but neighbors share their high squares, and a canceled board
-  may keep its place for a while, with a weight of 0 that's never counted or shown.
 
 ## Rules that must always hold
 1. The chances of all boards add up to exactly one.
@@ -26,6 +17,11 @@
 7. The histories that I'm shown for a board add up to its weight.
 
 ## Other rules
+- A split is among four squares. It multiplies the boards that it misses by 2, which keeps their
+  weights whole.
+- Undo goes back to the start, with no limit, whatever memory the looks keep for it.
+- The sorted list may be packed. Neighbors share their high squares, and a canceled board may keep
+  its place for a while, with a weight of 0 that's never counted or shown.
 - Weights are kept in lowest terms. A move overflows if the scale would then be above 2^120.
 - A percentage is rounded to a tenth, but shows as `<0.1%` or `>99.9%` in place of a false 0% or
   100%.
