@@ -1,0 +1,85 @@
+// Plays at the real limit on the number of boards.
+import ./commands
+import ./session { Session }
+
+const too_many = "That would leave more than 4,194,304 boards, so the move is refused."
+
+// The sixteen 2 by 2 blocks, each named by two corners.
+const blocks: List<Text> = [
+  "a1 b2", "c1 d2", "e1 f2", "g1 h2", "a3 b4", "c3 d4", "e3 f4", "g3 h4",
+  "a5 b6", "c5 d6", "e5 f6", "g5 h6", "a7 b8", "c7 d8", "e7 f8", "g7 h8",
+]
+
+// Returns the answer, or why the line was refused.
+fn say(edit session: Session, line: Str) -> Text {
+  var answer = List<u8>()
+  command = commands.parse(line) else panic("a blank line")
+  session.answer(command, piece => answer.extend(piece)) catch refusal { return "{refusal}" }
+  answer.into_text() else panic("it's text")
+}
+
+fn tokens_in(rooms: [Text]) -> Text { rooms.map(room => "{room[..2]}").join(" ") }
+
+fn free_play(tokens: Str) -> Session {
+  var session = Session.new(1)
+  expect say(edit session, "free {tokens}").starts_with("Free play.")
+  session
+}
+
+fn split_each(edit session: Session, rooms: [Text]) {
+  for room in rooms { expect say(edit session, "split {room}").starts_with("Turn") }
+}
+
+fn expect_turn(edit session: Session, line: Str, report: Str, count: Str = "4,194,304") {
+  answer = say(edit session, line)
+  expect answer.lines()[0] == report and answer.contains("\n{count} boards, scale")
+}
+
+fn expect_refusal(edit session: Session, line: Str, message: Str = too_many) {
+  before = say(edit session, "show")
+  expect say(edit session, line) == message
+  expect say(edit session, "show") == before
+}
+
+test "a split that would leave too many boards is refused, and play goes on" {
+  var session = free_play(tokens_in(blocks))
+  split_each(edit session, blocks[..11])
+  for block in blocks[11..] { expect_refusal(edit session, "split {block}") }
+  expect_turn(
+    edit session,
+    "split a1 b2",
+    "Turn 12: split a1 b2. 3,145,728 boards canceled.",
+    "1,048,576",
+  )
+  expect_turn(edit session, "split g5 h6", "Turn 13: split g5 h6.")
+}
+
+test "three boards too many are refused, but no swap, sign, look or undo is" {
+  var session = free_play(tokens_in(blocks[..12]))
+  _ = say(edit session, "goal g5")
+  split_each(edit session, blocks[..11])
+  on_one_board = "split g5 h6 if {tokens_in(blocks[..11])}"
+  expect_refusal(edit session, on_one_board)
+  expect_turn(edit session, "undo", "Turn 11 is undone.", "1,048,576")
+  expect_turn(edit session, "split e5 f6", "Turn 11: split e5 f6.")
+  expect_refusal(edit session, on_one_board)
+  expect_turn(edit session, "swap g5 h5 if a1", "Turn 12: swap g5 h5 if a1.")
+  expect_turn(edit session, "sign h5", "Turn 13: sign h5.")
+  expect_turn(edit session, "look h8", "Turn 14: look h8. It's empty (a chance of 100%).")
+}
+
+test "boards that cancel in a split, or canceled earlier, don't count toward the limit" {
+  var session = free_play(tokens_in(blocks[..12]))
+  split_each(edit session, blocks[1..11])
+  expect_turn(edit session, "split a1 b2", "Turn 11: split a1 b2.")
+  expect_turn(edit session, "swap g5 h5 if a2", "Turn 12: swap g5 h5 if a2.")
+  expect_turn(edit session, "swap g5 h5 if b2", "Turn 13: swap g5 h5 if b2.")
+  for turn in 14..=16 {
+    expect_turn(edit session, "split a1 b2", "Turn {turn}: split a1 b2. 4,194,304 boards canceled.")
+  }
+
+  expect_turn(edit session, "swap g5 g6 if b1", "Turn 17: swap g5 g6 if b1.")
+  expect_refusal(edit session, "split a1 b2")
+  expect_turn(edit session, "undo", "Turn 17 is undone.")
+  expect_turn(edit session, "split a1 b2", "Turn 17: split a1 b2. 4,194,304 boards canceled.")
+}
