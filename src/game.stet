@@ -80,7 +80,7 @@ pub fn Game.play(edit self, move: Move) -> ignorable Effect {
   // A refused move changes nothing, though it may finish the turn before it.
   claim if fails { identical(self, (old self).settled()) }
 
-  claim fails == not (old @state).model().allows(move)
+  claim fails == (old @state).model().refuses(move)
   claim if succeeds {
     @state.model() == (old @state).model().after(move) and @state.follows(old @state, move)
   }

@@ -88,6 +88,14 @@ pub spec fn Model.allows(self, move: Move) -> Bool {
   }
 }
 
+// A game may have this many boards, counting just those that have a weight.
+pub spec fn Model.is_within_limit(self) -> Bool { @total(anything, :present) <= 4_194_304 }
+
+// A move is refused just when the weights would overflow, or the number of boards would.
+pub spec fn Model.refuses(self, move: Move) -> Bool {
+  not @allows(move) or (move.kind == :split and not @after(move).is_within_limit())
+}
+
 // A look keeps the boards that agree with what was seen, and rescales them all alike.
 pub spec fn Model.after_look(self, seen: Goal, odd: Int, room: Shift) -> Model {
   opaque

@@ -82,6 +82,10 @@ pub type State {
     turn.before.are_of(@list.model()) and turn.change.is_for(@list)
   }
 
+  // There are never too many boards.
+  claim if @pending is none { @list.model().is_within_limit() }
+  claim if @pending is some(turn) { turn.change.made_to(@list.model()).is_within_limit() }
+
   // Each of those turns can be taken back.
   claim if @pending is none {
     lead_to(@steps, @list.model(), @before_looks.map(saved => saved?.list.model()))
@@ -283,9 +287,9 @@ pub data Effect {
 
 pub fn State.apply(edit self, move: Move) -> Effect {
   // A move is refused just when it would overflow, and then changes nothing.
-  claim fails == not (old self).model().allows(move)
+  claim fails == (old self).model().refuses(move)
   claim if fails { identical(self, (old self).settled()) }
-  claim if fails {
+  claim if not (old self).model().allows(move) {
     move.kind == :split and 4 * (old self).part(anything) > 1 << 120
   }
 
