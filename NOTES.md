@@ -1,20 +1,16 @@
 # Notes
 
-## Open questions
-- **What overflows?** It's taken to mean the numbers. SPEC.md gives no limit on how many boards
-  there may be, so there's none, and a game that outgrows the machine's memory ends. That's easy to
-  do: each token that's split on squares of its own takes four times as much, so 13 take 0.5 GB and
-  16 need over 32 GB. The alternative is to refuse a split that would leave more than some number of
-  boards. Should it, and what number?
-
 ## Rules that must always hold
 1. The chances of all boards add up to exactly one.
-2. A move followed by its inverse puts back the very same boards, weights and scale.
+2. A move followed by its inverse is never refused, and puts back the very same boards, weights and
+   scale.
 3. Each board is listed once, in order, and a board whose weights cancel isn't listed at all.
 4. After I look at a square, just the boards that agree with what I saw are left.
-5. A move that would overflow is refused, and changes nothing.
+5. A move that would overflow is refused, and a refused move changes nothing.
 6. I'm told that my goal is certain only when it is, and never because of rounding.
 7. The histories that I'm shown for a board add up to its weight.
+8. A game never has more than 4,194,304 boards, and a split is refused for their number only if it
+   would leave more.
 
 ## Other rules
 - A split is among four squares. It multiplies the boards that it misses by 2, which keeps their
@@ -23,6 +19,8 @@
 - The sorted list may be packed. Neighbors share their high squares, and a canceled board may keep
   its place for a while, with a weight of 0 that's never counted or shown.
 - Weights are kept in lowest terms. A move overflows if the scale would then be above 2^120.
+- Overflow covers the number of boards too. If the weights would overflow as well, it's their message
+  that's given.
 - A percentage is rounded to a tenth, but shows as `<0.1%` or `>99.9%` in place of a false 0% or
   100%.
 - The die's odds replace only the latest split, and are drawn only if they look different.

@@ -25,6 +25,9 @@ It starts on the first of seven puzzles. Type a move or its number, or `help` fo
 
 A move acts on the boards that have exactly one token on its squares, and is its own inverse.
 
+A game can have up to 4,194,304 boards, not counting those that canceled. A split that would leave
+more is refused, as is one that would overflow the weights. That takes no turn, and you play on.
+
 The game also reads a script, in which `#` starts a comment. `--seed N` makes its looks repeat.
 
     printf 'free a1\nsplit a1 b2\nsplit a1 b2\nwhy b2\n' | tmp/main

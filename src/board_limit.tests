@@ -83,3 +83,33 @@ test "boards that cancel in a split, or canceled earlier, don't count toward the
   expect_turn(edit session, "undo", "Turn 17 is undone.")
   expect_turn(edit session, "split a1 b2", "Turn 17: split a1 b2. 4,194,304 boards canceled.")
 }
+
+// Such a split is made in place, so it has to be taken back.
+test "a split is refused if it brings back too many canceled boards" {
+  var session = free_play(tokens_in(blocks[..12]))
+  split_each(edit session, blocks[..11])
+  script = "swap g5 h5 if a2, swap g5 h5 if b2, split a1 b2, split a1 b2, swap g5 h5 if b2"
+  for line in script.split(',') {
+    expect say(edit session, line).contains("4,194,304 boards, scale")
+  }
+
+  why = "why {tokens_in(blocks[..11])} h5"
+  histories = say(edit session, why)
+  expect_refusal(edit session, "split a1 b2")
+  expect histories.starts_with("Histories") and say(edit session, why) == histories
+  for _ in 0..16 { expect say(edit session, "undo").starts_with("Turn") }
+  expect say(edit session, "boards").starts_with("1 board, scale 1\n  +1")
+}
+
+test "if the weights would overflow too, their message is given" {
+  (turns, message) =
+    each((50, too_many), (51, "That would overflow the weights, so the move is refused."))
+  var session = free_play("a1 {tokens_in(blocks[6..])}")
+  for turn in 0..turns {
+    split_each(edit session, [if turn % 2 == 0 { "a1 b2" } else { "b2 c3" }])
+  }
+
+  split_each(edit session, blocks[6..15])
+  expect say(edit session, "show").contains("1,835,008 boards, scale {i128(1) << (2 * turns + 18)}")
+  expect_refusal(edit session, "split g7 h8", message)
+}

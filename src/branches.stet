@@ -160,6 +160,29 @@ pub fn Branches.split_in_place(
   found
 }
 
+// Takes back a split that was just made in place, by making it again.
+pub fn Branches.take_back_split(
+  edit self,
+  move: ProofOnly<Move>,
+  plan: Plan<4>,
+  was: ProofOnly<Branches>,
+) {
+  require plan.is_complete
+  proved require plan.is_for(@layout) and plan.is_of(move) and was.model().allows(move)
+  proved require @model() == was.model().after(move)
+    and identical(@layout, was.layout)
+    and @version == was.version
+    and @tuned == was.tuned
+  claim identical(self, was)
+
+  _ = @split_in_place(move, plan, shift: 0, Interference {})
+  proof {
+    was.model().move_undoes_itself(move)
+    model.listed_weights(@layout.boards, @weights)
+    model.listed_weights(@layout.boards, was.weights)
+  }
+}
+
 // Whether a move reaches new boards in a list whose runs share too little to be worth keeping.
 fn Branches.is_best_unpacked<n>(self, plan: Plan<n>) -> Bool {
   not plan.is_complete and @layout.is_irregular()

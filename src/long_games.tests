@@ -72,7 +72,7 @@ fn Trial.any_move(edit self) -> Move {
 fn Trial.play(edit self, move: Move) {
   after = plain.after(@expected(), move)
   if plain.squared_total(after) > 1 << 120 {
-    expect @game.play(move) fails Overflow {}
+    expect @game.play(move) fails Overflow.weights
     @refusals += 1
     return
   }

@@ -58,7 +58,7 @@ test "a move that overflows is refused, and play goes on" {
   _ = session.run("free a1" + ", split a1 b2, split b2 c3".repeat(30))
   before = session.run("show")
   expect before.contains("scale {i128(1) << 120}")
-  expect session.run("split a1 b2") fails state.Overflow {}
+  expect session.run("split a1 b2") fails state.Overflow.weights
   expect session.run("show") == before
   expect session.run("undo, ".repeat(60) + "boards").starts_with("1 board, scale 1\n")
 }

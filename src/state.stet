@@ -2,8 +2,8 @@
 //
 // A turn's totals are worked out at once, but the list isn't changed until something needs it. So a
 // move that overflows has nothing to put back, and nor has a turn that's tried and then undone.
-// The exception is a split that can't overflow and reaches no new board. It's made as it's worked
-// out, which saves a pass.
+// The exception is a split that can't overflow the weights, and whose boards all have places in the
+// list. It's made as it's worked out, which saves a pass, and taken back if it leaves too many.
 part proofs/state
 
 import ./board { Board, Square }
@@ -22,10 +22,18 @@ import ./totals { Rescaling, Totals }
 // This keeps each weight within 2^60, which leaves room in an Int to work out any split.
 pub const max_scale: i128 = 1 << 120
 
-pub data Overflow {}
+pub const max_boards = 1 << 22
+
+pub type Overflow = weights | boards
 
 pub Overflow is Shown {
-  fn text(self) -> Text { "That would overflow the weights, so the move is refused." }
+  fn text(self) -> Text {
+    match self {
+      :weights => "That would overflow the weights, so the move is refused."
+      :boards =>
+        "That would leave more than {max_boards.with_commas()} boards, so the move is refused."
+    }
+  }
 }
 
 type Change =
@@ -83,7 +91,7 @@ pub type State {
   }
 
   // There are never too many boards.
-  claim if @pending is none { @list.model().is_within_limit() }
+  claim @list.model().is_within_limit()
   claim if @pending is some(turn) { turn.change.made_to(@list.model()).is_within_limit() }
 
   // Each of those turns can be taken back.
@@ -111,15 +119,16 @@ spec fn lead_to(steps: [Step], now: Model, saved: [Model?]) -> Bool {
 
   last = steps.last() else return true
   earlier = steps[..steps.size - 1]
-  if last.move is some(move) {
-    last.before.allows(move)
-      and now == last.before.after(move)
-      and lead_to(earlier, last.before, saved)
-  } else {
-    saved.size > 0
-      and (saved[saved.size - 1] else now) == last.before
-      and lead_to(earlier, last.before, saved[..saved.size - 1])
-  }
+  last.before.is_within_limit()
+    and if last.move is some(move) {
+      last.before.allows(move)
+        and now == last.before.after(move)
+        and lead_to(earlier, last.before, saved)
+    } else {
+      saved.size > 0
+        and (saved[saved.size - 1] else now) == last.before
+        and lead_to(earlier, last.before, saved[..saved.size - 1])
+    }
 }
 
 // Every board's weight, as it will be once any pending change is made.
@@ -289,7 +298,8 @@ pub fn State.apply(edit self, move: Move) -> Effect {
   // A move is refused just when it would overflow, and then changes nothing.
   claim fails == (old self).model().refuses(move)
   claim if fails { identical(self, (old self).settled()) }
-  claim if not (old self).model().allows(move) {
+  claim (fails Overflow.weights) == not (old self).model().allows(move)
+  claim if fails Overflow.weights {
     move.kind == :split and 4 * (old self).part(anything) > 1 << 120
   }
 
@@ -339,7 +349,20 @@ pub fn State.apply(edit self, move: Move) -> Effect {
         sums.of_split(plan, @list.weights, before.shift)
       }
 
-      proof found.in_model(plan, move, was.weights)
+      proof {
+        found.in_model(plan, move, was.weights)
+        was.model().whole_by_lanes(move, :present)
+        was.model().total_after(move, anything, :present)
+      }
+
+      if @totals.count + found.added_boards > max_boards {
+        if is_made_now {
+          @list.take_back_split(proof_only(move), plan, proof_only(was))
+        }
+
+        fail Overflow.boards
+      }
+
       effect = @totals.follow_split(@list, move, plan, found, for_goal, proof_only(was))
       if is_made_now {
         @list.tidy(@totals.count, has_grown: false)
@@ -407,6 +430,7 @@ pub fn State.take_back(edit self, move: Move) {
     step.before.move_undoes_itself(move)
   }
 
+  prove not @model().refuses(move)  // So undo is never refused.
   _ = @apply(move) catch _ { panic("the earlier state fit, so it still does") }
   @settle()
   @steps = proof_only(earlier)

@@ -40,7 +40,7 @@ fn check_move(edit state: State, move: Move) -> Bool {
   before = copy state
   expected = plain.after(before.branches(), move)
   if plain.squared_total(expected) > 1 << 120 {
-    expect state.apply(move) fails Overflow {}
+    expect state.apply(move) fails Overflow.weights
     expect contents(state) == contents(before)
     return false
   }

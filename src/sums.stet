@@ -210,7 +210,7 @@ pub const most_canceled_listed = 20
 // Works out a split without making it. That overflows if a new weight wouldn't be whole.
 pub fn of_split(plan: Plan<4>, weights: [Weight], shift: Shift) -> Interference {
   proved require are_multiples(weights, shift)
-  claim fails == not are_even(plan, weights, plan.keys().size)
+  claim if are_even(plan, weights, plan.keys().size) { succeeds } else { fails Overflow.weights }
   claim if succeeds { result.is_all_of(plan, weights) }
 
   var found = Interference {}, batch: Batch<4> = [[0; batch_size]; 4]
@@ -230,7 +230,7 @@ pub fn of_split(plan: Plan<4>, weights: [Weight], shift: Shift) -> Interference 
       batch_total(batch, at) == plan.group_total(weights, start + at)
     }
 
-    if shift == 0 and has_odd_total(batch, batches.filled) { fail Overflow {} }
+    if shift == 0 and has_odd_total(batch, batches.filled) { fail Overflow.weights }
 
     found.add_batch(plan, batches, edit batch, shift, proof_only(weights))
   }

@@ -12,7 +12,7 @@ import ./model { Model, anything, token_on }
 import ./moves { Move }
 import ./odds { Chance, Odds }
 import ./plans { Plan, token_of }
-import ./state { Effect, max_scale }
+import ./state { Effect, Overflow, max_scale }
 import ./sums { Factor, Interference, Lanes, Survey }
 
 // The stored weights' squares add up to this, which leaves no room to double them.
@@ -148,7 +148,7 @@ fn swap_gains(list: Branches, move: ProofOnly<Move>, plan: Plan<2>, shift: Shift
 pub fn Totals.goal_interference(self, list: Branches, split: Move) -> Interference? {
   proved require list.model().has_multiples(@shift)
   claim if fails {
-    not list.model().allows(split)
+    fails Overflow.weights and not list.model().allows(split)
   } else {
     @is_for_goal(result, list.model(), split)
   }
@@ -371,6 +371,7 @@ pub fn Totals.follow_look(edit self, list: Branches, square: Square, has_token: 
   proved require @are_of(before)
   claim @are_of(before.after_look(Goal.of_square(square, has_token), result.odd, result.room))
     and @goal == old @goal
+    and @count <= old @count
   claim before.after_look(Goal.of_square(square, has_token), result.odd, result.room)
     .is_look_at(@shift, before, old @shift, Goal.of_square(square, has_token), result.factor)
 
@@ -399,6 +400,7 @@ pub fn Totals.follow_look(edit self, list: Branches, square: Square, has_token: 
   @count = kept.count
   @shift = twos + room
   proof {
+    before.total_by_square(anything, square, :present)
     before.totals_after_look(seen, odd, twos, room, anything)
     before.totals_after_look(seen, odd, twos, room, @goal)
     before.shift_after_look(seen, odd, twos, room)

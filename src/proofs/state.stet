@@ -41,6 +41,7 @@ pub proof fn State.is_sure_of(self, goal: Goal) {
 
 proof fn one_more_step(steps: [Step], step: Step, now: Model, saved: [Model?]) {
   require lead_to(steps, step.before, saved),
+    step.before.is_within_limit(),
     if step.move is some(move) { step.before.allows(move) and now == step.before.after(move) }
 
   longer = if step.move is none { saved + [step.before] } else { saved }
