@@ -1,6 +1,13 @@
 // Plays at the real limit on the number of boards.
+import random
+import ./branches { Branch }
 import ./commands
+import ./game { Game }
+import ./moves { Kind }
+import ./plain
+import ./samples { MoveSeed, arena, board_of, move_of, start_of }
 import ./session { Session }
+import ./state { Overflow }
 
 const too_many = "That would leave more than 4,194,304 boards, so the move is refused."
 
@@ -112,4 +119,58 @@ test "if the weights would overflow too, their message is given" {
   split_each(edit session, blocks[6..15])
   expect say(edit session, "show").contains("1,835,008 boards, scale {i128(1) << (2 * turns + 18)}")
   expect_refusal(edit session, "split g7 h8", message)
+}
+
+// Nine tokens are spread outside the arena. That leaves room for 16 boards of the two that play in
+// it, which are few enough for the plain rules to follow.
+test "games at the limit follow the plain rules" {
+  set_time_limit(120s)
+  rooms = blocks[1..7] + blocks[9..12]
+  (start, copies) = (start_of(0b1000_0001), 1 << 18)
+  var game = Game.new(start | board_of(tokens_in(rooms))), rng = random.new(each(0..4))
+  for room in rooms { game.play(move_of("split {room}")) }
+  var states: List<List<Branch>> = [[Branch { board: start, weight: 1 }]], refusals = 0
+  for _ in 0..80 {
+    before = copy states[states.size - 1]
+    match rng.below(12) {
+      0 if states.size > 1 => {
+        game.undo()
+        states.pop()
+      }
+      1 => {
+        square = arena[rng.below(arena.size)]
+        saw_token = game.look(square, edit rng)
+        states.push(
+          plain.tidied(before.filter(it => plain.has_token(it.board, square) == saw_token))
+        )
+      }
+      choice => {
+        kind = if choice < 9 { Kind.split } else { Kind.all[rng.below(2)] }
+        move = MoveSeed {
+          kind,
+          shuffle: u16(rng.below(60_000)),
+          has_condition: rng.below(2) == 0,
+        }.move()
+
+        after = plain.after(before, move)
+        if plain.overflow(after, copies) is some(reason) {
+          expect game.play(move) fails Overflow(given) and given == reason
+          refusals += Int(reason == :boards)
+        } else {
+          game.play(move)
+          states.push(after)
+        }
+      }
+    }
+
+    expected = states[states.size - 1]
+    expect game.state.count() == copies * expected.size
+    expect game.state.scale() == copies * plain.squared_total(expected)
+    for square in arena {
+      expect game.state.odds().parts[square]
+        == copies * plain.squared_total(expected.filter(it => plain.has_token(it.board, square)))
+    }
+  }
+
+  expect refusals > 0
 }

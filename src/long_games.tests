@@ -71,8 +71,8 @@ fn Trial.any_move(edit self) -> Move {
 
 fn Trial.play(edit self, move: Move) {
   after = plain.after(@expected(), move)
-  if plain.squared_total(after) > 1 << 120 {
-    expect @game.play(move) fails Overflow.weights
+  if plain.overflow(after) is some(reason) {
+    expect @game.play(move) fails Overflow(given) and given == reason
     @refusals += 1
     return
   }

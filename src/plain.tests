@@ -2,6 +2,7 @@
 // nothing in the real modules.
 import ./branches { Branch }
 import ./moves { Move }
+import ./state { Overflow }
 
 pub fn has_token(position: u64, square: Int) -> Bool { (position >> square) & 1 == 1 }
 
@@ -62,6 +63,13 @@ pub fn squared_total(branches: [Branch]) -> i128 {
   var total: i128 = 0
   for branch in branches { total += i128(branch.weight) * branch.weight }
   total
+}
+
+// Why a move that would leave these boards is refused, if it is. Other tokens may have been spread
+// evenly over squares of their own, which makes `copies` of each board.
+pub fn overflow(left: [Branch], copies: Int = 1) -> Overflow? {
+  if squared_total(left) > (i128(1) << 120) / copies { return Overflow.weights }
+  if left.size * copies > 4_194_304 { Overflow.boards } else { none }
 }
 
 pub fn percentage(part: i128, whole: i128) -> Text {

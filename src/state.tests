@@ -39,8 +39,8 @@ test "a board that's all but full isn't mistaken for the end of a lane" {
 fn check_move(edit state: State, move: Move) -> Bool {
   before = copy state
   expected = plain.after(before.branches(), move)
-  if plain.squared_total(expected) > 1 << 120 {
-    expect state.apply(move) fails Overflow.weights
+  if plain.overflow(expected) is some(reason) {
+    expect state.apply(move) fails Overflow(given) and given == reason
     expect contents(state) == contents(before)
     return false
   }

@@ -1,0 +1,25 @@
+#!/bin/sh
+# Splits sixteen tokens in the built program, which refuses the last five, and plays on at the limit.
+set -eu
+
+blocks='a1 b2,c1 d2,e1 f2,g1 h2,a3 b4,c3 d4,e3 f4,g3 h4,a5 b6,c5 d6,e5 f6,g5 h6,a7 b8,c7 d8,e7 f8,g7 h8'
+start=$(echo "$blocks" | sed 's/ [a-h][1-8]//g; s/,/ /g')
+
+{
+  echo "free $start"
+  echo "$blocks" | tr , '\n' | sed 's/^/split /'
+  printf '%s\n' 'split a1 b2' 'split g5 h6' 'look c1' 'undo' "why $start"
+} > script
+
+code=0
+"$PROGRAM" --seed 1 < script > out 2> err || code=$?
+[ "$code" = 1 ]
+
+for line in 13 14 15 16 17; do
+  echo "line $line: That would leave more than 4,194,304 boards, so the move is refused."
+done | cmp - err
+
+grep -qF 'Turn 12: split a1 b2. 3,145,728 boards canceled.' out
+grep -qF 'Turn 14 is undone.' out
+[ "$(grep -cF '4,194,304 boards, scale 4194304.' out)" = 3 ]
+grep -qF 'They add up to -4, or -1 in lowest terms.' out
