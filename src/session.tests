@@ -126,3 +126,11 @@ test "any command is answered, or is refused and changes nothing" (typed: List<C
     }
   }
 }
+
+test "a goal that ends with not is refused as a bare one is, and the goal stays" {
+  var session = Session.new(1)
+  before = session.run("free a1, goal b2, show")
+  expect session.run(each("goal", "goal not", "goal a1 not")) fails commands.BadCommand { message }
+    and message == "goal takes some squares, as in: goal b2 not c1"
+  expect session.run("show") == before
+}
