@@ -1,4 +1,4 @@
-import ./samples { board_of, move_of }
+import ./samples { MoveSeed, board_of, move_of, start_of }
 
 expect parse(each("", " \t", "# sign a1")) is none
 expect parse("  Swap A1 b1 IF c1  # a comment") == :move(move_of("swap a1 b1 if c1"))
@@ -8,3 +8,24 @@ expect parse("why a1 c1") == :why(board_of("a1 c1"))
 expect parse(
   each("look", "look a1 b1", "why", "free", "goal", "undo a1", "jump")
 ) fails BadCommand { .. }
+
+test "a command that's cut short is still one, or gets an example" (seed: MoveSeed, tokens: u8) {
+  (full, empty) = (board.name(start_of(tokens)), board.name(start_of(~tokens) | board_of("c1")))
+  line = each(
+    "{seed.move()}",
+    "goal {full} not {empty}",
+    "why {empty}",
+    "free {empty}",
+    "look a1",
+    "puzzle 1",
+  )
+  expect parse(line) is not none
+
+  words = line.words().list()
+  for end in 1..words.size {
+    _ = parse(words[..end].join(" ")) catch refusal {
+      expect "{refusal}".contains(", as in: ")
+      continue
+    }
+  }
+}
