@@ -38,4 +38,6 @@
 - A refused line is reported on standard error and changes nothing, and the game goes on.
 - A script's answers may be written several at a time, but always before the game waits for more
   input or reports a refused line.
+- A goal with no squares after its `not` is refused as a bare `goal` is. A bad square is reported
+  first, and a second `not` counts as one.
 - Commands and squares can be in either case.

@@ -72,7 +72,9 @@ pub fn parse(line: Str) -> Command? {
     ["puzzle", digits] if digits.to_int() is some(number) => :puzzle(number)
     ["next"] => :next
     ["free", _, ..] => :free(board.parse(rest))
-    ["goal", _, ..] => :goal(goals.parse(rest))
+    ["goal", _, ..] => :goal(goals.parse(rest) catch goals.NothingAfterNot {} {
+      fail BadCommand { message: usage(verb) }
+    })
     ["help"] => :help
     ["quit"] => :quit
     [digits] if digits.to_int() is some(number) => :pick(number)

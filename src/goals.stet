@@ -41,11 +41,13 @@ pub fn Goal.is_certain(self, edit state: State) -> Bool {
   chance.part == chance.whole
 }
 
+pub data NothingAfterNot {}
+
 // Reads words such as "a1 b2 not c1 c2".
 pub fn parse(words: [Str]) -> Goal {
   end = words.find("not") else return Goal { tokens: board.parse(words) }
   goal = Goal { tokens: board.parse(words[..end]), empty: board.parse(words[end + 1..]) }
-  if goal.empty == 0 { fail BadSquare.unknown("not") }
+  if goal.empty == 0 { fail NothingAfterNot {} }
   if goal.tokens & goal.empty != 0 {
     fail BadSquare.repeated(board.name(goal.tokens & goal.empty))
   }

@@ -4,7 +4,7 @@ import ./samples { StateSeed, board_of, start_of, state_after }
 expect parse(["a1"]).text() == "a token on a1"
 expect parse(["b2", "a1", "not", "c1"]).text() == "tokens on a1 b2 and nothing on c1"
 expect parse(["not", "c1"]) == Goal { tokens: 0, empty: board_of("c1") }
-expect parse(["a1", "not"]) fails :unknown("not")
+expect parse(["a1", "not"]) fails NothingAfterNot {}
 expect parse(["a1", "not", "a1"]) fails :repeated("a1")
 
 test "a goal can be certain while the board isn't" {
