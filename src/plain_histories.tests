@@ -1,4 +1,5 @@
-// Explains a board plainly, from a list of every state that the game has been in.
+// Explains a board plainly, from a list of every state that the game has been in. Of each turn, it
+// reads only the action.
 import big { Integer }
 import ./board { Board }
 import ./branches { Branch }
@@ -18,6 +19,13 @@ fn sources(turn: Turn, position: Board, before: [Branch]) -> List<(Board, Int)> 
   }
 
   all.filter(((source, _)) => weight_of(before, source) != 0)
+}
+
+// What a turn's weights were divided by. Any board that's left shows it, so this takes the first.
+fn factor_of(turn: Turn, before: [Branch], after: [Branch]) -> Int {
+  sum = sources(turn, after[0].board, before)
+    .sum(((source, multiplier)) => multiplier * weight_of(before, source))
+  sum / after[0].weight
 }
 
 // `states` has the state before the first turn, and after each one.
@@ -45,7 +53,7 @@ fn trace_back(
   var factor = Integer.from_int(1), has_others = false
   var listed: List<History> = [History { boards: [target], weight: factor }]
   for at, turn in reverse turns {
-    factor = factor.mul_int(turn.factor)
+    factor = factor.mul_int(factor_of(turn, states[at], states[at + 1]))
     listed = listed.flat_map(
       history => sources(turn, history.boards[0], states[at])
         .map(((source, multiplier)) => History {

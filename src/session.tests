@@ -134,3 +134,9 @@ test "a goal that ends with not is refused as a bare one is, and the goal stays"
     and message == "goal takes some squares, as in: goal b2 not c1"
   expect session.run("show") == before
 }
+
+test "histories add up to the weight at the largest scale" {
+  answer = answer_to("free a1" + ", split a1 b2, split b2 c3".repeat(30) + ", why a1")
+  expect answer.lines().last_items(2)
+    == ["  +1112272449232976826  all the others together", "They add up to +1112272455943863226."]
+}
