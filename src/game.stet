@@ -85,6 +85,12 @@ pub fn Game.play(edit self, move: Move) -> ignorable Effect {
     @state.model() == (old @state).model().after(move) and @state.follows(old @state, move)
   }
 
+  // The turn is recorded with the factor that `why` needs, and no earlier one changes.
+  claim if succeeds {
+    @turns == old @turns + [Turn { action: :moved(move), factor: result.factor }]
+      and @state.sums_histories(old @state, move, result.factor)
+  }
+
   is_recorded = past.needs_census(@turns.size, is_one_to_one: move.kind != :split)
   taken = if is_recorded { some(@state.census()) } else { none }
   effect = @state.apply(move)
@@ -102,7 +108,7 @@ pub fn Game.look(edit self, square: Square, edit rng: random.Rng) -> Bool {
       == if board.has(position, square) == result { (old @state).weight(position) } else { 0 }
   }
 
-  claim @state.follows(old @state, none)
+  claim @state.follows(old @state, none) and @turns[..@turns.size - 1] == old @turns
 
   // The chance that's reported is that of what was seen.
   claim @turns.last() is some(turn)
@@ -132,7 +138,7 @@ pub fn Game.undo(edit self) {
   require @turns.size > 0
 
   // Every board has the weight that it had before the latest turn, however many were undone since.
-  claim @state.precedes(old @state)
+  claim @state.precedes(old @state) and @turns == (old @turns)[..old @turns.size - 1]
 
   turn = @turns.pop() else never
   turn.rewind(edit @state)

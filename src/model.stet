@@ -79,6 +79,21 @@ pub spec fn Model.group_total(self, split: Move, rest: Board) -> Int {
     + @weight(rest | token_of(split.squares, 3))
 }
 
+// What a board's histories add up to after a move, if the weights before it are shifted right. A
+// split doubles the boards that it misses, and nothing is divided.
+pub spec fn Model.history_sum(self, shift: Shift, move: Move, position: Board) -> Int {
+  own = @weight(position) >> shift
+  if not move.acts_on(position) {
+    return if move.kind == :split { 2 * own } else { own }
+  }
+
+  match move.kind {
+    :sign => -own
+    :swap => @weight(position ^ move.squares) >> shift
+    :split => (@group_total(move, position & ~move.squares) >> shift) - 2 * own
+  }
+}
+
 // A split overflows if one of its halves wouldn't be whole.
 pub spec fn Model.allows(self, move: Move) -> Bool {
   opaque

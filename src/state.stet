@@ -144,6 +144,13 @@ pub spec fn State.weight(self, position: Board) -> Int { @model().weight(positio
 // The sum of those weights' squares, for the boards that meet a goal.
 pub spec fn State.part(self, goal: Goal) -> Int { @model().total(goal, :reduced(@shift())) }
 
+// Each board's weight times the factor is the sum of the histories that the move brought to it.
+pub spec fn State.sums_histories(self, before: State, move: Move, factor: Int) -> Bool {
+  factor > 0 and every position: Board {
+    @weight(position) * factor == before.model().history_sum(before.shift(), move, position)
+  }
+}
+
 // It has the same weights as the other, and got them by the same turns.
 pub spec fn State.is_as(self, other: State) -> Bool {
   @model() == other.model() and @shift() == other.shift() and @steps == other.steps
@@ -307,6 +314,7 @@ pub fn State.apply(edit self, move: Move) -> Effect {
     @model() == (old self).model().after(move) and @follows(old self, move)
   }
 
+  claim if succeeds { @sums_histories(old self, move, result.factor) }
   claim if (old self).is_settled() { @saved() == (old self).saved() }
 
   @settle()
@@ -364,6 +372,7 @@ pub fn State.apply(edit self, move: Move) -> Effect {
       }
 
       effect = @totals.follow_split(@list, move, plan, found, for_goal, proof_only(was))
+      proof was.model().split_in_lowest_terms(move, before.shift, @totals.shift)
       if is_made_now {
         @list.tidy(@totals.count, has_grown: false)
         proof one_more_step(
@@ -380,6 +389,7 @@ pub fn State.apply(edit self, move: Move) -> Effect {
     }
   }
 
+  proof if move.kind != :split { step.before.keeps_lowest_terms(move, before.shift) }
   @pending = Pending { change, before }
   @steps = proof_only(@steps + [step])
   effect

@@ -214,6 +214,7 @@ pub fn Totals.follow_split(
   proved require found.describes(before, move, move.focus())
     and @is_for_goal(for_goal, before, move)
   claim @are_of(after) and @goal == old @goal
+  claim @shift + 1 >= old @shift and result.factor == 1 << (@shift + 1 - old @shift)
 
   with_die = @odds_with_die(plan.tokens, found.before)
   add_gains(

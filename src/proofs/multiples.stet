@@ -197,3 +197,48 @@ pub proof fn Model.allows_when_even(self, move: Move, shift: Shift) {
 
   prove every position: Board { @weight(position) % 2 == 0 }
 }
+
+proof fn doubled_in_lowest_terms(weight: Int, old_shift: Shift, shift: Shift) {
+  require is_multiple(weight, shift), shift + 1 >= old_shift
+  claim (weight >> shift) * (1 << (shift + 1 - old_shift)) == (2 * weight) >> old_shift
+
+  lowest = quotient(weight, shift)
+  shifted_back(lowest, shift)
+  shift_of_sum(shift + 1 - old_shift, old_shift)
+  prove 2 * weight == lowest * (1 << (shift + 1 - old_shift)) * (1 << old_shift)
+  shifted_back(lowest * (1 << (shift + 1 - old_shift)), old_shift)
+}
+
+proof fn less_twice(total: Int, own: Int, shift: Shift) {
+  require is_multiple(own, shift)
+  claim (2 * own) >> shift == 2 * (own >> shift)
+  claim (total - 2 * own) >> shift == (total >> shift) - 2 * (own >> shift)
+}
+
+// A split stores half of each sum, so its factor is 2, times 2 for each place that the shift gains.
+pub proof fn Model.split_in_lowest_terms(self, split: Move, old_shift: Shift, shift: Shift) {
+  after = @after(split)
+
+  require split.kind == :split, @allows(split), shift + 1 >= old_shift
+  require @has_multiples(old_shift), after.has_multiples(shift)
+
+  claim every position: Board {
+    (after.weight(position) >> shift) * (1 << (shift + 1 - old_shift))
+      == @history_sum(old_shift, split, position)
+  } by {
+    unfold @weight_after(split, position)
+    unfold @allows(split)
+    acts_by_lanes(split, position)
+    doubled_in_lowest_terms(after.weight(position), old_shift, shift)
+    less_twice(@group_total(split, position & ~split.squares), @weight(position), old_shift)
+  }
+}
+
+pub proof fn Model.keeps_lowest_terms(self, move: Move, shift: Shift) {
+  require move.kind != :split, @has_multiples(shift)
+  claim every position: Board {
+    @after(move).weight(position) >> shift == @history_sum(shift, move, position)
+  } by {
+    unfold @weight_after(move, position)
+  }
+}
