@@ -1,3 +1,4 @@
+import ./plain
 import ./state
 
 // Runs commands that are written with commas between them, and returns the last answer.
@@ -63,10 +64,15 @@ test "a move that overflows is refused, and play goes on" {
   expect session.run("undo, ".repeat(60) + "boards").starts_with("1 board, scale 1\n")
 }
 
+fn solution_to(number: Int) -> Text {
+  digits = ["1", "1251", "4231", "124341", "1243421", "13412452", "2141412"][number - 1]
+  digits.char_list().map(digit => "{digit}").join(",")
+}
+
 test "the puzzles can be played through in par" {
   var session = Session.new(1)
-  for at, solution in ["1", "1251", "4231", "124341", "1243421", "13412452", "2141412"] {
-    answer = session.run(solution.char_list().map(digit => "{digit}").join(","))
+  for at in 0..puzzles.all.size {
+    answer = session.run(solution_to(at + 1))
     expect answer.contains("Solved in {puzzles.all[at].par} turn")
     expect answer.contains("the last puzzle") == (at == puzzles.all.size - 1)
     _ = session.run("next")
@@ -139,4 +145,49 @@ test "histories add up to the weight at the largest scale" {
   answer = answer_to("free a1" + ", split a1 b2, split b2 c3".repeat(30) + ", why a1")
   expect answer.lines().last_items(2)
     == ["  +1112272449232976826  all the others together", "They add up to +1112272455943863226."]
+}
+
+test "later turns don't make up for a lucky look" {
+  var session = Session.new(4)
+  expect session.run("look a1").contains("It's certain!")
+  for _ in 0..100 {
+    answer = session.run("1, 1")
+    expect answer.ends_with(
+      "It's certain!\nBut that look might have gone the other way. Restart, and leave nothing to luck."
+    )
+  }
+
+  expect session.run("undo, ".repeat(201) + "1").contains("Solved in 1 turn")
+}
+
+// Play begins at the puzzle's solution, so that its goal is often certain.
+test "a puzzle is solved just when its goal is certain, and no look was in doubt" (seed: u16) {
+  number = each(1..=puzzles.all.size)
+  puzzle = puzzles.all[number - 1]
+  var session = Session.new(seed), rng = random.new(seed)
+  _ = session.run("puzzle {number}, {solution_to(number)}")
+  var in_doubt = List.filled(puzzle.par, false), move = 1
+  for _ in 0..20 {
+    before = session.game.state.branches()
+    line = match rng.below(6) {
+      0 if in_doubt.pop() is not none => "undo"
+      1 | 2 => {
+        square = rng.choice(board.squares(puzzle.area())) else panic("a puzzle has squares")
+        full = before.count(branch => plain.has_token(branch.board, square))
+        in_doubt.push(0 < full < before.size)
+        "look {board.square_name(square)}"
+      }
+      choice => {
+        if choice == 3 { move = 1 + rng.below(puzzle.allowed.size) }
+        in_doubt.push(false)
+        "{move}"
+      }
+    }
+
+    answer = session.run(line)
+    is_certain = session.game.state.branches()
+      .all(branch => plain.meets(branch.board, puzzle.goal.tokens, puzzle.goal.empty))
+    expect answer.contains("Solved") == (is_certain and not in_doubt.has(true))
+    expect answer.contains("leave nothing to luck") == (is_certain and in_doubt.has(true))
+  }
 }
