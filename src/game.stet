@@ -41,6 +41,13 @@ pub spec fn led_to(turns: [Turn], state: State) -> Bool {
 pub type Game { pub readonly state: State, pub readonly turns: List<Turn>, pub readonly past: Past }
   claim led_to(@turns, @state)
 
+  // A look is recorded as less than certain just if it could have gone the other way.
+  claim every at, turn in @turns {
+    if turn.action is :looked(look) {
+      (look.chance.part < look.chance.whole) == @state.steps[at].before.is_in_doubt(look.square)
+    }
+  }
+
   // Only a turn or an undo moves the game on.
   claim every method except [play, look, undo] {
     @state.is_as(old @state) and identical(@turns, old @turns) and identical(@past, old @past)
@@ -123,6 +130,7 @@ pub fn Game.look(edit self, square: Square, edit rng: random.Rng) -> Bool {
         look.chance.whole - (old @state).part(token_on(square))
       }
 
+  proof @state.doubt_by_odds(square)
   token = @state.odds().on(square)
   saw_token = token.happens(edit rng)
   chance = if saw_token { token } else { Chance { ..token, part: token.whole - token.part } }
@@ -145,7 +153,16 @@ pub fn Game.undo(edit self) {
   @past.forget(@turns.size)
 }
 
+// Some look that hasn't been undone was at a square that the boards then disagreed about.
+pub spec fn Game.has_look_in_doubt(self) -> Bool {
+  any at, turn in @turns {
+    turn.action is :looked(look) and @state.steps[at].before.is_in_doubt(look.square)
+  }
+}
+
 // Whether some look could have gone the other way.
 pub fn Game.took_a_chance(self) -> Bool {
+  claim result == @has_look_in_doubt()
+
   @turns.any(turn => turn.action is :looked(look) and look.chance.part < look.chance.whole)
 }

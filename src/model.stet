@@ -111,6 +111,14 @@ pub spec fn Model.refuses(self, move: Move) -> Bool {
   not @allows(move) or (move.kind == :split and not @after(move).is_within_limit())
 }
 
+// A look at this square could go either way, since the boards don't all agree about it.
+pub spec fn Model.is_in_doubt(self, square: Square) -> Bool {
+  opaque
+
+  (any position: Board { @weight(position) != 0 and board.has(position, square) })
+    and any position: Board { @weight(position) != 0 and not board.has(position, square) }
+}
+
 // A look keeps the boards that agree with what was seen, and rescales them all alike.
 pub spec fn Model.after_look(self, seen: Goal, odd: Int, room: Shift) -> Model {
   opaque

@@ -216,11 +216,20 @@ fn Session.goal_line(edit self, goal: Goal) -> Text {
   "Goal: {goal}. Its chance is {chance}."
 }
 
-// A puzzle is only solved by moves that would work every time.
 fn Session.advice(edit self, puzzle: Puzzle) -> Text {
   if not @game.is_certain(puzzle.goal) { return view.move_menu(puzzle.allowed) }
   if @game.took_a_chance() {
     return "But that look might have gone the other way. Restart, and leave nothing to luck."
+  }
+
+  @congratulations(puzzle)
+}
+
+fn Session.congratulations(self, puzzle: Puzzle) -> Text {
+  // A puzzle is only solved by moves that would work every time.
+  proved require not @game.has_look_in_doubt()
+  proved require every position: Board {
+    @game.state.weight(position) == 0 or puzzle.goal.is_met_by(position)
   }
 
   onward = if @mode == :puzzle(puzzles.all.size) {

@@ -39,6 +39,16 @@ pub proof fn State.is_sure_of(self, goal: Goal) {
   @model().is_whole(goal, @shift())
 }
 
+pub proof fn State.doubt_by_odds(self, square: Square) {
+  claim @model().is_in_doubt(square) == (0 < @part(token_on(square)) < @part(anything))
+
+  unfold @model().is_in_doubt(square)
+  @model().reduced_weights(@shift())
+  @is_sure_of(Goal.of_square(square, true))
+  @is_sure_of(Goal.of_square(square, false))
+  @model().total_by_square(anything, square, :reduced(@shift()))
+}
+
 proof fn one_more_step(steps: [Step], step: Step, now: Model, saved: [Model?]) {
   require lead_to(steps, step.before, saved),
     step.before.is_within_limit(),
