@@ -360,7 +360,6 @@ pub fn State.apply(edit self, move: Move) -> Effect {
       proof {
         found.in_model(plan, move, was.weights)
         was.model().whole_by_lanes(move, :present)
-        was.model().total_after(move, anything, :present)
       }
 
       if @totals.count + found.added_boards > max_boards {

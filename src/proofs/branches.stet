@@ -148,7 +148,6 @@ proof fn arrivals_make_move<n>(
   prove every k in 0..n {
     every branch in arrivals[k] { branch.weight == after.weight(branch.board) }
   } by {
-    unfold have_arrived(plan, k, plan.keys().size, arrivals[k], before)
     prove every group in 0..plan.keys().size {
       if is_arrival(plan, k, group, branch, before) { branch.weight == after.weight(branch.board) }
     } by {

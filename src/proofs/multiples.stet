@@ -202,11 +202,7 @@ proof fn doubled_in_lowest_terms(weight: Int, old_shift: Shift, shift: Shift) {
   require is_multiple(weight, shift), shift + 1 >= old_shift
   claim (weight >> shift) * (1 << (shift + 1 - old_shift)) == (2 * weight) >> old_shift
 
-  lowest = quotient(weight, shift)
-  shifted_back(lowest, shift)
   shift_of_sum(shift + 1 - old_shift, old_shift)
-  prove 2 * weight == lowest * (1 << (shift + 1 - old_shift)) * (1 << old_shift)
-  shifted_back(lowest * (1 << (shift + 1 - old_shift)), old_shift)
 }
 
 proof fn less_twice(total: Int, own: Int, shift: Shift) {
@@ -238,7 +234,5 @@ pub proof fn Model.keeps_lowest_terms(self, move: Move, shift: Shift) {
   require move.kind != :split, @has_multiples(shift)
   claim every position: Board {
     @after(move).weight(position) >> shift == @history_sum(shift, move, position)
-  } by {
-    unfold @weight_after(move, position)
   }
 }

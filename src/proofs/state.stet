@@ -43,7 +43,6 @@ pub proof fn State.doubt_by_odds(self, square: Square) {
   claim @model().is_in_doubt(square) == (0 < @part(token_on(square)) < @part(anything))
 
   unfold @model().is_in_doubt(square)
-  @model().reduced_weights(@shift())
   @is_sure_of(Goal.of_square(square, true))
   @is_sure_of(Goal.of_square(square, false))
   @model().total_by_square(anything, square, :reduced(@shift()))
