@@ -60,6 +60,11 @@ If the tokens have roamed so freely that the boards have no regularity, a turn u
 2 ms and now and then 60, the game takes up to 60 MB, and `why` takes up to a second for each
 thousand turns. bench/load.py writes scripts to time it on.
 
+At the limit of 4,194,304 boards, a regular game takes 35 to 170 MB and about 10 ms for a split. One
+that roamed there for 600 turns took 470 MB, up to half a second for a turn, and 4 seconds for `why`.
+A look that rules out some boards then keeps 32 MB or more, and undo has no limit, so enough of
+those can still use up the memory.
+
 - The sorted list is stored as runs of boards with the same high squares, and runs share their low
   ones (src/layout.stet). A move finds which boards meet once for each such pattern
   (src/plans.stet), and then changes the weights in place (src/branches.stet).
@@ -82,8 +87,14 @@ src/game.stet, src/promises.stet and src/state.stet, and the reasons are in src/
 - A look leaves just the boards that agree with what was seen. They keep their weights, but for one
   factor that's common to all, and the chance that's recorded for the look is exact.
 - A goal is judged certain just when every board meets it.
-- A move is refused as an overflow just when it's a split, and one of the halves that it takes of the
-  stored weights wouldn't be whole. That only happens once the scale is above 2^118.
+- A move is refused for its weights just when it's a split, and one of the halves that it takes of
+  the stored weights wouldn't be whole. That only happens once the scale is above 2^118.
+- A game never has more than 4,194,304 boards. A move is refused for their number just when it's a
+  split that would leave more, and its weights fit. Undo never overflows in either way.
+- Each turn is recorded with the factor that its weights were divided by: a board's weight times
+  that factor is the sum of what the turn brought to it. `why` works out its sums from those factors.
+- A puzzle is only called solved if its goal is certain, and the boards all agreed about each look
+  that hasn't been undone.
 - A move, a look or an undo that's answered does just that to the boards, and a command that only
   asks, such as `why`, changes no weight. Free play starts and restarts on the board that was named.
 - A refused command leaves the boards, the odds, the goal, the turns and the record that `why` reads
@@ -91,7 +102,7 @@ src/game.stet, src/promises.stet and src/state.stet, and the reasons are in src/
 
 The proofs stop at the numbers: reading a command and printing its answer are only tested. That
 includes the printed list of boards, which src/listing.stet writes straight from the packed list.
-So are a puzzle's opening, which moves it allows, and when it counts as solved.
+So are a puzzle's opening, which moves it allows, and that she's told when she has solved it.
 They also don't show that the game never panics or hangs, only that a turn which ends is right.
 
 ## What's checked as it runs
@@ -107,13 +118,14 @@ A failed check ends the game with a panic.
 Generated games are compared with plain versions, in src/plain.tests, src/plain_histories.tests and
 src/listing.tests. Those are written apart from the model, so they test its rules too.
 src/long_games.tests takes regular and irregular lists of up to about a thousand boards to overflow,
-and then undoes every turn. Only these tests cover:
-- that the weights have no odd factor in common, so that they're in lowest terms, and a move is
-  refused only if the scale would then be above 2^120
+and then undoes every turn, and src/board_limit.tests plays at 4,194,304 boards. Only these tests
+cover:
+- that the weights have no odd factor in common, so that they're in lowest terms, and that they
+  overflow only if the scale would then be above 2^120
 - the die's odds, and which boards are said to have canceled
-- the histories and their sums, and the factor for each move that those sums are worked out from
+- which histories `why` lists, and the sums that it works out from the turns' factors
 - the printed list of boards, and how percentages are rounded
 
 Other tests check that a look is random in the right proportions, that one which rules nothing out
 doesn't copy the boards, that each puzzle's par is the fewest moves that solve it, and what's
-printed, including two whole games at 262,144 boards.
+printed, including two whole games at 262,144 boards and the refusals at the limit.
