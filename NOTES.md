@@ -19,8 +19,8 @@
 - The sorted list may be packed. Neighbors share their high squares, and a canceled board may keep
   its place for a while, with a weight of 0 that's never counted or shown.
 - Weights are kept in lowest terms. A move overflows if the scale would then be above 2^120.
-- Overflow covers the number of boards too. If the weights would overflow as well, it's their message
-  that's given.
+- Overflow covers the number of boards too. If the weights would overflow as well, their message is
+  given.
 - A percentage is rounded to a tenth, but shows as `<0.1%` or `>99.9%` in place of a false 0% or
   100%.
 - The die's odds replace only the latest split, and are drawn only if they look different.

@@ -61,9 +61,9 @@ If the tokens have roamed so freely that the boards have no regularity, a turn u
 thousand turns. bench/load.py writes scripts to time it on.
 
 At the limit of 4,194,304 boards, a regular game takes 35 to 170 MB and about 10 ms for a split. One
-that roamed there for 600 turns took 470 MB, up to half a second for a turn, and 4 seconds for `why`.
-A look that rules out some boards then keeps 32 MB or more, and undo has no limit, so enough of
-those can still use up the memory.
+that roamed there for 600 turns took 470 MB, up to half a second for a turn, and 4 seconds for
+`why`. A look that rules out some boards then keeps 32 MB or more, and undo has no limit, so enough
+of those can still use up the memory.
 
 - The sorted list is stored as runs of boards with the same high squares, and runs share their low
   ones (src/layout.stet). A move finds which boards meet once for each such pattern
@@ -92,7 +92,7 @@ src/game.stet, src/promises.stet and src/state.stet, and the reasons are in src/
 - A game never has more than 4,194,304 boards. A move is refused for their number just when it's a
   split that would leave more, and its weights fit. Undo never overflows in either way.
 - Each turn is recorded with the factor that its weights were divided by: a board's weight times
-  that factor is the sum of what the turn brought to it. `why` works out its sums from those factors.
+  that factor is the sum of what the turn brought to it. `why` works out its sums from these.
 - A puzzle is only called solved if its goal is certain, and the boards all agreed about each look
   that hasn't been undone.
 - A move, a look or an undo that's answered does just that to the boards, and a command that only
