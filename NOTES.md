@@ -11,6 +11,12 @@
 7. The histories that I'm shown for a board add up to its weight.
 8. A game never has more than 4,194,304 boards, and a split is refused for their number only if it
    would leave more.
+9. In a comparison, the chances of all the outcomes add up to exactly one, both by the game's rules
+   and with dice.
+10. My own outcome's exact chance is the product of my looks' chances, and the goal's chance in its
+    row is the one that `show` gives.
+11. Comparing changes nothing, answered or refused: not the boards, the turns, or what later looks
+    see under `--seed`.
 
 ## Other rules
 - A split is among four squares. It multiplies the boards that it misses by 2, which keeps their
@@ -41,3 +47,17 @@
 - A goal with no squares after its `not` is refused as a bare `goal` is. A bad square is reported
   first, and a second `not` counts as one.
 - Commands and squares can be in either case.
+- `compare` repeats the game's turns from the starting board, whatever its looks see. A puzzle's
+  opening counts, and undone and refused turns don't. Different outcomes never interfere.
+- With dice, a split that acts sends the token to each of its squares with chance 1/4, a sign does
+  nothing, and nothing cancels.
+- `compare` always draws both grids. They're stacked if they don't fit side by side in 80 columns.
+- Its table is left out if there's no look, though a certain one counts. It has a row for each
+  outcome that's possible with dice. Her own comes first, and the rest go by exact chance, then by
+  exact chance with dice, then `token` before `empty` at the first look where they differ.
+- After 16 rows the other outcomes are pooled, even if there's just one. A row is never wrapped.
+- The goal's chance in a row is given that row's outcomes, and is `-` if they can't happen. With no
+  goal, its columns and the last line are left out.
+- `compare` is refused for more than 60 splits, counting those that act on no board. Otherwise it's
+  refused if dice would make more than 4,194,304 boards after any turn, counting a board once for
+  each outcome that allows it. There's no limit on other turns.
