@@ -38,7 +38,12 @@ pub spec fn led_to(turns: [Turn], state: State) -> Bool {
   state.steps.size == turns.size and every at, turn in turns { state.steps[at].move == turn.move() }
 }
 
-pub type Game { pub readonly state: State, pub readonly turns: List<Turn>, pub readonly past: Past }
+pub type Game {
+  pub readonly start: Board,
+  pub readonly state: State,
+  pub readonly turns: List<Turn>,
+  pub readonly past: Past,
+}
   claim led_to(@turns, @state)
 
   // A look is recorded as less than certain just if it could have gone the other way.
@@ -57,7 +62,7 @@ pub fn Game.new(start: Board, take past: Past = Past.new()) -> Game {
   claim every position: Board { result.state.weight(position) == Int(position == start) }
   claim result.turns.is_empty()
 
-  Game { state: State.new(start), turns: [], past }
+  Game { start, state: State.new(start), turns: [], past }
 }
 
 // The same game, with no change to its list pending.

@@ -104,3 +104,25 @@ pub fn move_in(kind: Str, room: Str, other: Str, edit rng: random.Rng) -> Move {
   condition = if rng.below(2) == 0 { "" } else { " if {other.words().list()[rng.below(4)]}" }
   move_of("{kind} {squares[..count].join(" ")}{condition}")
 }
+
+pub type TurnCount = Int where 0 <= it <= 16
+
+// A game in the arena with many splits, and with looks and undos.
+pub data GameSeed { tokens: u8, shuffle: u16, turn_count: TurnCount }
+
+pub fn GameSeed.game(self) -> Game {
+  var game = Game.new(start_of(@tokens)), rng = random.new(@shuffle)
+  while game.turns.size < @turn_count {
+    match rng.below(10) {
+      0 if game.turns.size > 0 => game.undo()
+      1..=3 => _ = game.look(arena[rng.below(8)], edit rng)
+      choice => {
+        kind: Kind = if choice == 4 { :sign } else if choice == 5 { :swap } else { :split }
+        shuffle = u16(rng.below(1 << 16))
+        game.play(MoveSeed { kind, shuffle, has_condition: rng.below(4) == 0 }.move())
+      }
+    }
+  }
+
+  game
+}
