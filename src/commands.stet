@@ -12,6 +12,7 @@ pub type Command =
   | show
   | boards
   | why(Board)
+  | compare
   | puzzles
   | puzzle(number: Int)
   | next
@@ -41,6 +42,7 @@ pub const help = """
 
     look a1         See if there's a token, and keep just the boards that agree.
     why a1 c1       List the histories of the board with just these tokens.
+    compare         See every way your turns could go, and the same with dice.
     boards          List every board.
     show            Draw the odds again.
     undo            Take back a move or a look.
@@ -68,6 +70,7 @@ pub fn parse(line: Str) -> Command? {
     ["show"] => :show
     ["boards"] => :boards
     ["why", _, ..] => :why(board.parse(rest))
+    ["compare"] => :compare
     ["puzzles"] => :puzzles
     ["puzzle", digits] if digits.to_int() is some(number) => :puzzle(number)
     ["next"] => :next

@@ -6,7 +6,7 @@ expect parse("look b1") == :look(1)
 expect parse("why a1 c1") == :why(board_of("a1 c1"))
 
 expect parse(
-  each("look", "look a1 b1", "why", "free", "goal", "undo a1", "jump")
+  each("look", "look a1 b1", "why", "free", "goal", "undo a1", "compare a1", "jump")
 ) fails BadCommand { .. }
 
 test "a command that's cut short is still one, or gets an example" (seed: MoveSeed, tokens: u8) {

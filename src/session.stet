@@ -2,6 +2,7 @@
 import random
 import ./board { Board, Square }
 import ./commands { Command }
+import ./comparison { Comparison }
 import ./game { Game }
 import ./goals { Goal }
 import ./histories
@@ -82,6 +83,7 @@ fn Session.reply(edit self, command: Command) -> Text {
       found = histories.explain(edit @game, target, max_histories_shown)
       view.verdict(@game.turns, target, found)
     }
+    :compare => @compare()
     :puzzles => puzzle_list()
     :puzzle(number) => @start(:puzzle(PuzzleNumber.of(number) else fail Refusal.no_such_puzzle))
     :next =>
@@ -100,7 +102,7 @@ spec fn Session.obeyed(self, before: Session, command: Command) -> Bool {
     :pick(number) => before.puzzle() is some(puzzle) and @made(before, puzzle.allowed[number - 1])
     :look(square) => @looked(before, square)
     :undo => now.precedes(was)
-    :show | :boards | :why(_) | :puzzles | :goal(_) | :help | :quit => now.is_as(was)
+    :show | :boards | :why(_) | :compare | :puzzles | :goal(_) | :help | :quit => now.is_as(was)
     :free(start) => @begins_with(start)
     :restart => if before.mode is :free(start) { @begins_with(start) }
     :puzzle(_) | :next => true  // A puzzle's opening is only tested.
@@ -179,6 +181,10 @@ fn Session.undo(edit self) -> Text {
   if @own_turns() == 0 { fail Refusal.nothing_to_undo }
   @game.undo()
   "Turn {@game.turns.size + 1} is undone.\n{@screen()}"
+}
+
+fn Session.compare(self) -> Text {
+  view.comparison_report(@game.turns, @area, @goal, Comparison.of(@game, @goal))
 }
 
 fn puzzle_list() -> Text {

@@ -2,10 +2,12 @@
 import big { Integer }
 import unicode
 import ./board { Board, side }
+import ./comparison { Comparison }
 import ./game { Turn }
+import ./goals { Goal }
 import ./histories { Explanation, History, Verdict }
 import ./moves { Move }
-import ./odds { Odds }
+import ./odds { Chance, Odds }
 import ./state { State }
 
 const cell_width = 7
@@ -18,7 +20,11 @@ pub fn odds_grids(area: Board, actual: Odds, with_die: Odds?) -> Text {
   if with_die is not some(rolled) { return left.join("\n") }
   right = grid("If that split had been a die roll", area, rolled)
   if left[1..] == right[1..] { return left.join("\n") }
+  paired(left, right)
+}
 
+// Puts two grids side by side, or one above the other if they don't fit.
+fn paired(left: List<Text>, right: List<Text>) -> Text {
   indent = left[1].size + cell_width
   if right.any(line => indent + line.size > screen_width) { return (left + right).join("\n") }
   List.filled_by(left.size, row => left[row].pad_end(indent) + right[row]).join("\n")
@@ -47,6 +53,24 @@ fn grid(title: Str, area: Board, chances: Odds) -> List<Text> {
 
 fn grid_line(label: Str, cells: [Text]) -> Text {
   "  {label}{cells.map(cell => cell.pad_start(cell_width)).join("")}"
+}
+
+pub fn comparison_report(turns: [Turn], area: Board, goal: Goal?, found: Comparison) -> Text {
+  var lines: List<Text> = [
+    "Repeating {counted(turns.size, "turn", "turns")} from the start:",
+    paired(
+      grid("Over all runs", area, found.by_rules),
+      grid("If every split were a die roll", area, found.with_dice),
+    ),
+  ]
+
+  if goal is some(wanted) {
+    by_rules = Chance { part: found.overall.at_goal.rules, whole: found.scale }
+    with_dice = Chance { part: found.overall.at_goal.dice, whole: found.scale }
+    lines.push("Goal: {wanted}. Its chance is {by_rules}, or {with_dice} with dice.")
+  }
+
+  lines.join("\n")
 }
 
 pub fn board_count(state: State) -> Text {
