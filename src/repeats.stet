@@ -25,8 +25,12 @@ pub TooLarge is Shown {
   }
 }
 
-// Its chance is its weight squared over the scale, and with dice it's `dice` over the scale.
-pub data Entry { outcome: Size, board: Board, weight: Int, dice: i128 }
+// One way that the dice can fall, with two bits for each split and the first split's lowest.
+pub type Rolls = i128
+
+// Its chance is its weight squared over the scale, and with dice it's `dice` over the scale. The
+// rolls lead to this outcome and board. They stand in for the sightings, which have no limit.
+pub data Entry { outcome: Size, board: Board, weight: Int, dice: i128, rolls: Rolls }
 
 // The outcomes are numbered in order of their sightings, with a token before an empty square. `own`
 // is the one that the game itself had.
@@ -40,7 +44,10 @@ pub type Repeats {
 pub fn Repeats.of(start: Board, turns: [Turn], max_entries: Int = state.max_boards) -> Repeats {
   if turns.count(turn => is_split(turn.action)) > max_splits { fail TooLarge.splits }
 
-  var repeats = Repeats { entries: [Entry { outcome: 0, board: start, weight: 1, dice: 1 }] }
+  var repeats = Repeats {
+    entries: [Entry { outcome: 0, board: start, weight: 1, dice: 1, rolls: 0 }],
+  }
+
   for turn in turns {
     match turn.action {
       :moved(move) => match move.kind {
@@ -53,6 +60,31 @@ pub fn Repeats.of(start: Board, turns: [Turn], max_entries: Int = state.max_boar
   }
 
   repeats
+}
+
+// A square that was looked at, and whether it had a token.
+pub data Sighting { square: Square, saw_token: Bool }
+
+// What the looks see if the dice fall this way.
+pub fn sightings(start: Board, turns: [Turn], rolls: Rolls) -> List<Sighting> {
+  var position = start, later_rolls = rolls, seen = List<Sighting>()
+  for turn in turns {
+    match turn.action {
+      :moved(move) => match move.kind {
+        :sign => {}
+        :swap => if move.acts_on(position) { position ^= move.squares }
+        :split => {
+          token = tokens_of(move)[Int(later_rolls % 4)]
+          if move.acts_on(position) { position = (position & ~move.squares) | token }
+          later_rolls /= 4
+        }
+      }
+      :looked(look) =>
+        seen.push(Sighting { square: look.square, saw_token: board.has(position, look.square) })
+    }
+  }
+
+  seen
 }
 
 fn is_split(action: Action) -> Bool { action is :moved(move) and move.kind == :split }
@@ -70,7 +102,7 @@ fn Repeats.swap(edit self, move: Move) {
 }
 
 // An outcome's boards that differ only in which of a split's squares has the token.
-data Group { weights: [Int; 4] = [0; 4], dice: i128 = 0 }
+data Group { rolls: Rolls, weights: [Int; 4] = [0; 4], dice: i128 = 0 }
 
 // Only a split adds entries.
 fn Repeats.split(edit self, move: Move, max_entries: Int) {
@@ -78,7 +110,8 @@ fn Repeats.split(edit self, move: Move, max_entries: Int) {
   var groups = Map<(Size, Board), Group>(), missed = 0
   for entry in @entries {
     if move.acts_on(entry.board) {
-      edit group = groups.get_or_insert((entry.outcome, entry.board & ~move.squares), Group {})
+      key = (entry.outcome, entry.board & ~move.squares)
+      edit group = groups.get_or_insert(key, Group { rolls: entry.rolls })
       group.weights[lane_of(tokens, entry.board & move.squares)] = entry.weight
       group.dice += entry.dice
     } else {
@@ -98,7 +131,8 @@ fn Repeats.split(edit self, move: Move, max_entries: Int) {
     total = group.weights.sum()
     for lane, token in tokens {
       weight = total - 2 * group.weights[lane]
-      @entries.push(Entry { outcome, board: rest | token, weight, dice: group.dice })
+      rolls = group.rolls + lane * @scale
+      @entries.push(Entry { outcome, board: rest | token, weight, dice: group.dice, rolls })
     }
   }
 

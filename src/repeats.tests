@@ -20,6 +20,15 @@ test "every outcome has the boards and chances that the plain rules give" (seed:
   expect expected.outcomes[found.own].seen == plain_repeats.own_sightings(played.turns)
 }
 
+test "each entry's rolls give its outcome's sightings" (seed: GameSeed) {
+  played = seed.game()
+  expected = plain_repeats.repeated(played.start, played.turns)
+  for entry in Repeats.of(played.start, played.turns).entries {
+    expect sightings(played.start, played.turns, entry.rolls).map(seen => seen.saw_token)
+      == expected.outcomes[entry.outcome].seen
+  }
+}
+
 test "it's refused just when some turn leaves too many boards with dice" (seed: GameSeed) {
   played = seed.game()
   most = plain_repeats.repeated(played.start, played.turns).most_boards
