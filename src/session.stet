@@ -13,6 +13,7 @@ import ./view
 
 const max_boards_shown = 12
 const max_histories_shown = 16
+const max_outcomes_shown = 16
 
 pub table Refusal   | message: Str {
   nothing_to_undo   | "There's nothing to undo."
@@ -184,7 +185,8 @@ fn Session.undo(edit self) -> Text {
 }
 
 fn Session.compare(self) -> Text {
-  view.comparison_report(@game.turns, @area, @goal, Comparison.of(@game, @goal))
+  found = Comparison.of(@game, @goal, max_outcomes_shown)
+  view.comparison_report(@game.turns, @area, @goal, found)
 }
 
 fn puzzle_list() -> Text {

@@ -2,7 +2,7 @@
 import big { Integer }
 import unicode
 import ./board { Board, side }
-import ./comparison { Comparison }
+import ./comparison { Comparison, Row, Tally }
 import ./game { Turn }
 import ./goals { Goal }
 import ./histories { Explanation, History, Verdict }
@@ -11,6 +11,7 @@ import ./odds { Chance, Odds }
 import ./state { State }
 
 const cell_width = 7
+const table_cell_width = 8
 const screen_width = 80
 
 // Draws the odds on the smallest rectangle from a1 that covers `area`. If a die would have given
@@ -64,6 +65,7 @@ pub fn comparison_report(turns: [Turn], area: Board, goal: Goal?, found: Compari
     ),
   ]
 
+  if not found.own.seen.is_empty() { lines.push(outcome_table(found, has_goal: goal is not none)) }
   if goal is some(wanted) {
     by_rules = Chance { part: found.overall.at_goal.rules, whole: found.scale }
     with_dice = Chance { part: found.overall.at_goal.dice, whole: found.scale }
@@ -71,6 +73,45 @@ pub fn comparison_report(turns: [Turn], area: Board, goal: Goal?, found: Compari
   }
 
   lines.join("\n")
+}
+
+fn outcome_table(found: Comparison, has_goal: Bool) -> Text {
+  var rows: List<(Tally, Text)> = [(found.own.tally, "{sightings(found.own)} (this game)")]
+  for row in found.likeliest { rows.push((row.tally, sightings(row))) }
+  if found.others is some(pooled) { rows.push((pooled, "all the others together")) }
+
+  columns = if has_goal { 4 } else { 2 }
+  headings: [Str; 4] = ["Chance", "Dice", "Goal", "Dice"]
+  var lines: List<Text> = [table_line(headings[..columns], "Seen")]
+  for (tally, seen) in rows {
+    cells = [
+      percentage(tally.all.rules, found.scale),
+      percentage(tally.all.dice, found.scale),
+      percentage(tally.at_goal.rules, tally.all.rules),
+      percentage(tally.at_goal.dice, tally.all.dice),
+    ]
+
+    lines.push(table_line(cells[..columns], seen))
+  }
+
+  lines.join("\n")
+}
+
+fn table_line(cells: [Str], seen: Str) -> Text {
+  "{cells.map(cell => cell.pad_start(table_cell_width)).join("")}  {seen}"
+}
+
+// There's no chance given something that can't happen.
+fn percentage(part: i128, whole: i128) -> Str {
+  if whole == 0 { "-" } else { Chance { part, whole }.label() }
+}
+
+fn sightings(row: Row) -> Text {
+  row.seen
+    .map(
+      seen => "{board.square_name(seen.square)} {if seen.saw_token { "token" } else { "empty" }}"
+    )
+    .join(", ")
 }
 
 pub fn board_count(state: State) -> Text {
