@@ -53,6 +53,7 @@ fn converse(edit session: Session, is_typed: Bool) -> Int {
     {
       command = commands.parse(line.utf8_lossy()) else continue
       has_quit = command is :quit
+      if command is :compare { output.flush() }  // It may be as slow, however few boards she has.
       session.answer(command, piece => output.add(piece))
       output.add("\n\n")
     } catch refusal {
