@@ -42,6 +42,9 @@ pub type Repeats {
 }
 
 pub fn Repeats.of(start: Board, turns: [Turn], max_entries: Int = state.max_boards) -> Repeats {
+  claim (fails TooLarge.splits)
+    == (turns.count(turn => turn.action is :moved(move) and move.kind == :split) > 60)
+
   if turns.count(turn => is_split(turn.action)) > max_splits { fail TooLarge.splits }
 
   var repeats = Repeats {

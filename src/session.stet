@@ -72,6 +72,9 @@ fn Session.reply(edit self, command: Command) -> Text {
   // One that is answered does to the boards just what it says.
   claim if succeeds { @obeyed(old self, command) }
 
+  // Comparing changes nothing at all, not even what later looks will see.
+  claim if command is :compare { identical(self, old self) }
+
   match command {
     :move(move) => @play(move)
     :pick(number) => @play(@numbered_move(number))
