@@ -55,17 +55,39 @@ pub data Comparison {
 pub fn Comparison.of(played: Game, goal: Goal?, max_rows: Int) -> Comparison {
   require max_rows >= 1
 
-  repeated = Repeats.of(played.start, played.turns)
-  var tallies = List.filled(repeated.outcome_count, Tally {}), overall = Tally {}
-  for entry in repeated.entries {
-    tally = tally_of(entry, goal)
-    tallies[entry.outcome] = tallies[entry.outcome].plus(tally)
-    overall = overall.plus(tally)
+  // The rows' chances add up to exactly one, by the game's rules and with dice.
+  claim if succeeds {
+    result.own.tally.all.rules
+        + result.likeliest.sum(row => row.tally.all.rules)
+        + (result.others?.all.rules else 0)
+      == result.scale
   }
+
+  claim if succeeds {
+    result.own.tally.all.dice
+        + result.likeliest.sum(row => row.tally.all.dice)
+        + (result.others?.all.dice else 0)
+      == result.scale
+  }
+
+  repeated = Repeats.of(played.start, played.turns)
+  tallies = tallies_of(repeated, goal)
+  var overall = Tally {}
+  for tally in tallies { overall = overall.plus(tally) }
 
   own = row(played, repeated, repeated.own, tallies[repeated.own])
   var likeliest = List<Row>(), others = overall.minus(own.tally)
-  for outcome in likeliest_outcomes(tallies, repeated.own, max_rows - 1) {
+  best = likeliest_outcomes(tallies, repeated.own, max_rows - 1)
+  for at, outcome in best {
+    invariant likeliest.sum(row => row.tally.all.rules)
+      == best[..at].sum(other => rules_at(tallies, other))
+    invariant likeliest.sum(row => row.tally.all.dice)
+      == best[..at].sum(other => dice_at(tallies, other))
+    invariant others.all.rules
+      == overall.all.rules - own.tally.all.rules - likeliest.sum(row => row.tally.all.rules)
+    invariant others.all.dice
+      == overall.all.dice - own.tally.all.dice - likeliest.sum(row => row.tally.all.dice)
+
     likeliest.push(row(played, repeated, outcome, tallies[outcome]))
     others = others.minus(tallies[outcome])
   }
@@ -82,6 +104,23 @@ pub fn Comparison.of(played: Game, goal: Goal?, max_rows: Int) -> Comparison {
   }
 }
 
+// A tally for each outcome.
+fn tallies_of(repeated: Repeats, goal: Goal?) -> List<Tally> {
+  // The chances of all the outcomes add up to exactly one, by the game's rules and with dice.
+  claim result.sum(tally => tally.all.rules) == repeated.scale
+  claim result.sum(tally => tally.all.dice) == repeated.scale
+
+  var tallies = List.filled(repeated.outcome_count, Tally {})
+  for at, entry in repeated.entries {
+    invariant tallies.sum(tally => tally.all.rules) == repeats.squares_of(repeated.entries[..at])
+    invariant tallies.sum(tally => tally.all.dice) == repeats.dice_of(repeated.entries[..at])
+
+    tallies[entry.outcome] = tallies[entry.outcome].plus(tally_of(entry, goal))
+  }
+
+  tallies
+}
+
 fn row(played: Game, repeated: Repeats, outcome: Int, tally: Tally) -> Row {
   entry = repeated.entries.first_where(entry => entry.outcome == outcome)
     else panic("every outcome has a board")
@@ -91,8 +130,23 @@ fn row(played: Game, repeated: Repeats, outcome: Int, tally: Tally) -> Row {
 // At most `count` outcomes, from the likeliest down. Those that tie stay in order of their
 // sightings.
 fn likeliest_outcomes(tallies: [Tally], left_out: Int, count: Int) -> List<Int> {
+  require 0 <= left_out < tallies.size
+
+  // If there's room for them all, none is lost.
+  claim if tallies.size <= count + 1 { have_the_rest(result, tallies, left_out) }
+
   var best = List<Int>()
   for outcome, tally in tallies {
+    invariant if tallies.size <= count + 1 {
+      best.size == outcome - Int(left_out < outcome)
+        and best.sum(other => rules_at(tallies, other))
+            + (if left_out < outcome { rules_at(tallies, left_out) } else { 0 })
+          == tallies[..outcome].sum(each => each.all.rules)
+        and best.sum(other => dice_at(tallies, other))
+            + (if left_out < outcome { dice_at(tallies, left_out) } else { 0 })
+          == tallies[..outcome].sum(each => each.all.dice)
+    }
+
     if outcome == left_out { continue }
     place = best.partition_point(other => not tally.all.is_above(tallies[other].all))
     if place < count {
@@ -102,6 +156,17 @@ fn likeliest_outcomes(tallies: [Tally], left_out: Int, count: Int) -> List<Int> 
   }
 
   best
+}
+
+spec fn rules_at(tallies: [Tally], outcome: Int) -> Int { tallies.get(outcome)?.all.rules else 0 }
+
+spec fn dice_at(tallies: [Tally], outcome: Int) -> Int { tallies.get(outcome)?.all.dice else 0 }
+
+spec fn have_the_rest(best: [Int], tallies: [Tally], left_out: Int) -> Bool {
+  best.sum(other => rules_at(tallies, other)) + rules_at(tallies, left_out)
+      == tallies.sum(each => each.all.rules)
+    and best.sum(other => dice_at(tallies, other)) + dice_at(tallies, left_out)
+      == tallies.sum(each => each.all.dice)
 }
 
 // Each square's odds over all the outcomes, by the rules and then with dice.

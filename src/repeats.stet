@@ -3,10 +3,14 @@
 // An outcome is what all the looks saw. The list has an entry for each outcome and each board that
 // dice allow in it, which includes every board that the rules do. It's in no order, and isn't kept
 // in lowest terms, so that all the outcomes and both kinds of chance share one scale.
+part proofs/repeats
+
+import arrays
 import ./board { Board, Square }
 import ./game { Action, Turn }
+import ./model
 import ./moves { Move }
-import ./plans { lowest, others }
+import ./plans { lowest, others, token_of }
 import ./state
 
 // Each split multiplies the scale by 4, so this keeps it within `state.max_scale`.
@@ -40,6 +44,11 @@ pub type Repeats {
   pub readonly outcome_count: Size = 1,
   pub readonly own: Size = 0,
 }
+  // The chances add up to exactly one, by the game's rules and with dice.
+  claim squares_of(@entries) == @scale and dice_of(@entries) == @scale
+
+  // No board is listed twice for an outcome.
+  claim are_distinct(@entries)
 
 pub fn Repeats.of(start: Board, turns: [Turn], max_entries: Int = state.max_boards) -> Repeats {
   claim (fails TooLarge.splits)
@@ -99,51 +108,150 @@ fn Repeats.change_signs(edit self, move: Move) {
 }
 
 fn Repeats.swap(edit self, move: Move) {
+  proved require move.kind == :swap
+
+  spec before = @entries
   for edit entry in @entries {
     if move.acts_on(entry.board) { entry.board ^= move.squares }
   }
+
+  prove every at, entry in before {
+    @entries[at] == Entry { ..entry, board: swapped(move, entry.board) }
+  }
+
+  prove every position: Board { swapped(move, swapped(move, position)) == position } by {
+    swap_undoes_itself(move, position)
+  }
 }
 
-// An outcome's boards that differ only in which of a split's squares has the token.
+// An outcome's boards that differ only in which of a split's squares has the token. Its key is the
+// outcome, and the rest of the board.
 data Group { rolls: Rolls, weights: [Int; 4] = [0; 4], dice: i128 = 0 }
+type Groups = Map<(Size, Board), Group>
 
 // Only a split adds entries.
 fn Repeats.split(edit self, move: Move, max_entries: Int) {
-  tokens = tokens_of(move)
-  var groups = Map<(Size, Board), Group>(), missed = 0
-  for entry in @entries {
-    if move.acts_on(entry.board) {
-      key = (entry.outcome, entry.board & ~move.squares)
-      edit group = groups.get_or_insert(key, Group { rolls: entry.rolls })
-      group.weights[lane_of(tokens, entry.board & move.squares)] = entry.weight
-      group.dice += entry.dice
+  proved require move.kind == :split
+  claim if succeeds { @scale == 4 * old @scale }
+  claim never (fails TooLarge.splits)
+
+  groups = grouped(@entries, move, max_entries)
+  keep_missed(edit @entries, move)
+  add_groups(edit @entries, groups, move, @scale)
+  @scale *= 4
+}
+
+// Fails as soon as it's known that the split would leave too many entries.
+fn grouped(entries: [Entry], split: Move, max_entries: Int) -> Groups {
+  proved require split.kind == :split and are_distinct(entries)
+  claim if succeeds { are_groups_of(result, entries, split) }
+  claim never (fails TooLarge.splits)
+
+  tokens = tokens_of(split)
+  var groups = Groups(), missed = 0
+  for at, entry in entries {
+    invariant are_groups_of(groups, entries[..at], split)
+
+    spec earlier = groups
+    if split.acts_on(entry.board) {
+      key = (entry.outcome, entry.board & ~split.squares)
+      lane = lane_of(tokens, entry.board & split.squares)
+      proof {
+        place_in_group(split, entry.board, lane)
+        not_listed(entries[..at], entry.outcome, entry.board)
+        prove has_lanes(groups, entries[..at], split, key.0, key.1)
+      }
+
+      put_in_group(edit groups, key, lane, entry)
+      proof one_more_grouped(earlier, groups, entries[..at], entry, split, lane)
     } else {
       missed += 1
+      proof one_more_missed(groups, entries[..at], entry, split)
     }
 
+    prove entries[..at + 1] == entries[..at] + [entry]
     if missed + 4 * groups.size > max_entries { fail TooLarge.boards }
   }
 
-  @entries.retain(entry => not move.acts_on(entry.board))
-  for edit entry in @entries {
+  groups
+}
+
+fn put_in_group(edit groups: Groups, key: (Size, Board), lane: Int, entry: Entry) {
+  proved require 0 <= lane < 4 and lane_weight(groups, key, lane) == 0
+  claim has_added(groups, old groups, key, lane, entry)
+
+  edit group = groups.get_or_insert(key, Group { rolls: entry.rolls })
+  group.weights[lane] = entry.weight
+  group.dice += entry.dice
+}
+
+fn keep_missed(edit entries: List<Entry>, split: Move) {
+  proved require are_distinct(entries)
+  claim are_distinct(entries)
+  claim every entry in entries { not split.acts_on(entry.board) }
+  claim squares_of(entries) == 4 * (squares_of(old entries) - acted_squares(old entries, split))
+  claim dice_of(entries) == 4 * (dice_of(old entries) - acted_dice(old entries, split))
+
+  proof missed_totals(entries, split)
+  entries.retain(entry => not split.acts_on(entry.board))
+  spec missed = entries
+  for edit entry in entries {
     entry.weight *= 2
     entry.dice *= 4
   }
 
-  for (outcome, rest), group in groups {
-    total = group.weights.sum()
-    for lane, token in tokens {
-      weight = total - 2 * group.weights[lane]
-      rolls = group.rolls + lane * @scale
-      @entries.push(Entry { outcome, board: rest | token, weight, dice: group.dice, rolls })
+  proof doubled_totals(missed, entries)
+}
+
+// The scale is the one from before the split, which is also the place of its two bits in the rolls.
+fn add_groups(edit entries: List<Entry>, groups: Groups, split: Move, scale: i128) {
+  proved require split.kind == :split and are_distinct(entries)
+  proved require every entry in entries { not split.acts_on(entry.board) }
+  proved require every key, _ in groups { split.focus().is_rest(key.1) }
+  claim are_distinct(entries)
+  claim squares_of(entries) == squares_of(old entries) + 4 * group_squares(groups)
+  claim dice_of(entries) == dice_of(old entries) + 4 * group_dice(groups)
+
+  tokens = tokens_of(split)
+  for key, group in groups {
+    invariant are_distinct(entries)
+    invariant every entry in entries {
+      not split.acts_on(entry.board) or not _rest.has((entry.outcome, entry.board & ~split.squares))
     }
+
+    proof {
+      tokens_rise(split)
+      group_boards(split, key.1)
+    }
+
+    entries.extend(group.spread(key.0, key.1, tokens, scale))
+  }
+}
+
+fn Group.spread(self, outcome: Size, rest: Board, tokens: [Board; 4], scale: i128) -> [Entry; 4] {
+  claim every lane, entry in result {
+    entry.outcome == outcome
+      and entry.board == rest | tokens[lane]
+      and entry.weight == @weights.sum() - 2 * @weights[lane]
   }
 
-  @scale *= 4
+  claim squares_of(result) == 4 * @squares()
+  claim dice_of(result) == 4 * @dice
+
+  total = @weights.sum()
+  arrays.map([0, 1, 2, 3], lane => Entry {
+    outcome,
+    board: rest | tokens[lane],
+    weight: total - 2 * @weights[lane],
+    dice: @dice,
+    rolls: @rolls + lane * scale,
+  })
 }
 
 // A split's squares from the lowest up, each as a board with just that token.
 fn tokens_of(split: Move) -> [Board; 4] {
+  claim every lane, token in result { token == token_of(split.squares, lane) }
+
   three = others(split.squares)
   two = others(three)
   [lowest(split.squares), lowest(three), lowest(two), lowest(others(two))]
@@ -155,24 +263,58 @@ fn lane_of(tokens: [Board; 4], token: Board) -> Int {
 
 // Each outcome goes on in two ways, and those that some board allows become the new outcomes.
 fn Repeats.look(edit self, square: Square, saw_token: Bool) {
-  var is_possible = List.filled(2 * @outcome_count, false)
-  for entry in @entries {
-    is_possible[way(entry.outcome, board.has(entry.board, square))] = true
-  }
+  claim @scale == old @scale
 
-  var numbers = List<Size>(), count = 0
-  for is_kept in is_possible {
-    numbers.push(count)
-    count += Int(is_kept)
-  }
+  is_possible = possible_ways(@entries, @outcome_count, square)
+  if not is_possible[way(@own, saw_token)] { panic("dice allow whatever the rules do") }
 
+  (numbers, count) = numbered(is_possible)
+  spec before = @entries
   for edit entry in @entries {
     entry.outcome = numbers[way(entry.outcome, board.has(entry.board, square))]
   }
 
-  if not is_possible[way(@own, saw_token)] { panic("dice allow whatever the rules do") }
+  prove every at, entry in before {
+    @entries[at]
+      == Entry { ..entry, outcome: numbers[way(entry.outcome, board.has(entry.board, square))] }
+  }
+
   @own = numbers[way(@own, saw_token)]
   @outcome_count = count
+}
+
+fn possible_ways(entries: [Entry], outcome_count: Size, square: Square) -> List<Bool> {
+  claim every entry in entries {
+    result.get(way(entry.outcome, board.has(entry.board, square))) == true
+  }
+
+  var is_possible = List.filled(2 * outcome_count, false)
+  for entry in entries {
+    is_possible[way(entry.outcome, board.has(entry.board, square))] = true
+  }
+
+  is_possible
+}
+
+// Numbers the ways that are possible, and says how many there are.
+fn numbered(is_possible: [Bool]) -> (List<Size>, Size) {
+  claim result.0.size == is_possible.size
+  claim every j in 0..is_possible.size {
+    every i in 0..j { not is_possible[i] or result.0[i] < result.0[j] }
+  }
+
+  var numbers = List<Size>(), count = 0
+  for at, is_kept in is_possible {
+    invariant numbers.size == at and every i in 0..at { not is_possible[i] or numbers[i] < count }
+    invariant every j in 0..at {
+      every i in 0..j { not is_possible[i] or numbers[i] < numbers[j] }
+    }
+
+    numbers.push(count)
+    count += Int(is_kept)
+  }
+
+  (numbers, count)
 }
 
 fn way(outcome: Size, has_token: Bool) -> Int { 2 * outcome + Int(not has_token) }
