@@ -1,10 +1,10 @@
 // A state, and the turns that led to it.
-part promises
+part promises, proofs/game
 
 import random
 import ./board { Board, Square }
 import ./goals { Goal }
-import ./model { anything, token_on }
+import ./model { Model, Ratio, anything, token_on }
 import ./moves { Move }
 import ./odds { Chance }
 import ./past { Past }
@@ -53,6 +53,11 @@ pub type Game {
     }
   }
 
+  // Repeating the turns with the same sightings leads to these boards, and the chance of that is
+  // the product of the looks' chances. It was so before each turn too.
+  claim is_own_outcome(@start, @turns, @state.model())
+  claim were_own_outcomes(@start, @turns, @state.steps)
+
   // Only a turn or an undo moves the game on.
   claim every method except [play, look, undo] {
     @state.is_as(old @state) and identical(@turns, old @turns) and identical(@past, old @past)
@@ -62,7 +67,9 @@ pub fn Game.new(start: Board, take past: Past = Past.new()) -> Game {
   claim every position: Board { result.state.weight(position) == Int(position == start) }
   claim result.turns.is_empty()
 
-  Game { start, state: State.new(start), turns: [], past }
+  first = State.new(start)
+  proof own_at_start(start, first)
+  Game { start, state: first, turns: [], past }
 }
 
 // The same game, with no change to its list pending.
@@ -103,11 +110,15 @@ pub fn Game.play(edit self, move: Move) -> ignorable Effect {
       and @state.sums_histories(old @state, move, result.factor)
   }
 
+  spec was = @state
   is_recorded = past.needs_census(@turns.size, is_one_to_one: move.kind != :split)
   taken = if is_recorded { some(@state.census()) } else { none }
   effect = @state.apply(move)
   if take taken is some((census, version)) { @past.record(@turns.size, census, version) }
-  @turns.push(Turn { action: :moved(move), factor: effect.factor })
+  turn = Turn { action: :moved(move), factor: effect.factor }
+  proof own_after_move(@start, @turns, was.model(), turn, move)
+  proof one_more_outcome(@start, @turns, turn, was.steps, state.Step { move, before: was.model() })
+  @turns.push(turn)
   effect
 }
 
@@ -135,7 +146,9 @@ pub fn Game.look(edit self, square: Square, edit rng: random.Rng) -> Bool {
         look.chance.whole - (old @state).part(token_on(square))
       }
 
+  spec was = @state
   proof @state.doubt_by_odds(square)
+  proof was.model().total_by_square(anything, square, :reduced(was.shift()))
   token = @state.odds().on(square)
   saw_token = token.happens(edit rng)
   chance = if saw_token { token } else { Chance { ..token, part: token.whole - token.part } }
@@ -143,7 +156,14 @@ pub fn Game.look(edit self, square: Square, edit rng: random.Rng) -> Bool {
   (census, version) = @state.census()
   @past.record(@turns.size, census, version)
   factor = @state.keep_agreeing(square, saw_token)
-  @turns.push(Turn { action: :looked(seen), factor })
+  turn = Turn { action: :looked(seen), factor }
+  proof own_after_look(@start, @turns, was, @state, turn, seen)
+  proof one_more_outcome(@start, @turns, turn, was.steps, state.Step {
+    move: none,
+    before: was.model(),
+  })
+
+  @turns.push(turn)
   saw_token
 }
 
@@ -153,6 +173,7 @@ pub fn Game.undo(edit self) {
   // Every board has the weight that it had before the latest turn, however many were undone since.
   claim @state.precedes(old @state) and @turns == (old @turns)[..old @turns.size - 1]
 
+  proof unfold were_own_outcomes(@start, @turns, @state.steps)
   turn = @turns.pop() else never
   turn.rewind(edit @state)
   @past.forget(@turns.size)

@@ -2,7 +2,7 @@
 //
 // A model has a weight for every one of the 2^64 boards, so it has no list to keep in order and
 // nothing to merge. A board that has canceled, or was never reached, has a weight of 0.
-part proofs/looks, proofs/model, proofs/moves, proofs/multiples
+part proofs/looks, proofs/model, proofs/moves, proofs/multiples, proofs/proportions
 
 import ./board { Board, Square }
 import ./branches { Branch, Shift, Weight }
@@ -91,6 +91,37 @@ pub spec fn Model.history_sum(self, shift: Shift, move: Move, position: Board) -
     :sign => -own
     :swap => @weight(position ^ move.squares) >> shift
     :split => (@group_total(move, position & ~move.squares) >> shift) - 2 * own
+  }
+}
+
+// A repeat of the game starts with one board, and is never put in lowest terms. A move leaves each
+// board the sum of its histories, and a look leaves the boards that agree as they were.
+pub spec fn Model.starting(start: Board) -> Model {
+  opaque
+
+  claim every position: Board { result.weight(position) == Int(position == start) }
+
+  Model { weights: all_boards().map(position => Int(position == start)) }
+}
+
+pub spec fn Model.summed(self, move: Move) -> Model {
+  opaque
+
+  claim every position: Board { result.weight(position) == @history_sum(0, move, position) }
+
+  Model { weights: all_boards().map(position => @history_sum(0, move, position)) }
+}
+
+pub spec fn Model.agreeing(self, seen: Goal) -> Model {
+  opaque
+
+  claim every position: Board {
+    result.weight(position) == if seen.is_met_by(position) { @weight(position) } else { 0 }
+  }
+
+  Model {
+    weights: all_boards()
+      .map(position => if seen.is_met_by(position) { @weight(position) } else { 0 }),
   }
 }
 

@@ -68,3 +68,23 @@ proof fn State.shows_the_same(self, shown: [Branch], other: State, others: [Bran
   (mine, theirs) = (shown.map(branch => branch.board), others.map(branch => branch.board))
   order.same_boards(mine, theirs)
 }
+
+pub proof fn State.is_multiple_of_weights(self) {
+  claim @model().has_multiples(@shift())
+  claim every position: Board {
+    @model().weight(position) == @weight(position) * (1 << @shift())
+  }
+
+  @model().shifts_back(@shift())
+}
+
+// Any weights that are in proportion to the state's give a goal the same chance.
+pub proof fn State.has_chances_of(self, other: Model, goal: Goal) {
+  require other.is_like(@model())
+  claim other.total(anything, :squared) > 0
+  claim other.total(goal, :squared) * @part(anything)
+    == other.total(anything, :squared) * @part(goal)
+
+  @totals.parts_are(@model())
+  other.same_chances(@model(), @shift(), goal)
+}
