@@ -2,6 +2,7 @@
 import ./board { square_count }
 import ./game { Game }
 import ./goals { Goal }
+import ./model { anything }
 import ./odds { Odds }
 import ./repeats { Entry, Repeats, Sighting }
 
@@ -70,8 +71,27 @@ pub fn Comparison.of(played: Game, goal: Goal?, max_rows: Int) -> Comparison {
       == result.scale
   }
 
+  // The own outcome's chance is the product of the looks' chances.
+  claim if succeeds {
+    result.own.tally.all.rules > 0
+      and result.own.tally.all.rules * game.product_of_wholes(played.turns)
+        == result.scale * game.product_of_parts(played.turns)
+  }
+
+  // Given that outcome, the goal has the chance that it has in the game.
+  claim if succeeds and goal is some(wanted) {
+    result.own.tally.at_goal.rules * played.state.part(anything)
+      == result.own.tally.all.rules * played.state.part(wanted)
+  }
+
   repeated = Repeats.of(played.start, played.turns)
   tallies = tallies_of(repeated, goal)
+  proof {
+    repeated.own_total(game.own_weights(played.start, played.turns), anything)
+    repeated.own_total(game.own_weights(played.start, played.turns), goal else anything)
+    played.has_own_chances(goal else anything)
+  }
+
   var overall = Tally {}
   for tally in tallies { overall = overall.plus(tally) }
 
@@ -109,11 +129,13 @@ fn tallies_of(repeated: Repeats, goal: Goal?) -> List<Tally> {
   // The chances of all the outcomes add up to exactly one, by the game's rules and with dice.
   claim result.sum(tally => tally.all.rules) == repeated.scale
   claim result.sum(tally => tally.all.dice) == repeated.scale
+  claim every outcome, tally in result { tally.is_of(repeated.entries, outcome, goal) }
 
   var tallies = List.filled(repeated.outcome_count, Tally {})
   for at, entry in repeated.entries {
     invariant tallies.sum(tally => tally.all.rules) == repeats.squares_of(repeated.entries[..at])
     invariant tallies.sum(tally => tally.all.dice) == repeats.dice_of(repeated.entries[..at])
+    invariant every outcome, tally in tallies { tally.is_of(repeated.entries[..at], outcome, goal) }
 
     tallies[entry.outcome] = tallies[entry.outcome].plus(tally_of(entry, goal))
   }
@@ -156,6 +178,13 @@ fn likeliest_outcomes(tallies: [Tally], left_out: Int, count: Int) -> List<Int> 
   }
 
   best
+}
+
+spec fn Tally.is_of(self, entries: [Entry], outcome: Int, goal: Goal?) -> Bool {
+  @all.rules == repeats.squares_in(entries, outcome, anything)
+    and if goal is some(wanted) {
+      @at_goal.rules == repeats.squares_in(entries, outcome, wanted)
+    }
 }
 
 spec fn rules_at(tallies: [Tally], outcome: Int) -> Int { tallies.get(outcome)?.all.rules else 0 }

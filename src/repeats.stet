@@ -8,7 +8,8 @@ part proofs/repeats
 import arrays
 import ./board { Board, Square }
 import ./game { Action, Turn }
-import ./model
+import ./goals { Goal }
+import ./model { Model }
 import ./moves { Move }
 import ./plans { lowest, others, token_of }
 import ./state
@@ -54,13 +55,24 @@ pub fn Repeats.of(start: Board, turns: [Turn], max_entries: Int = state.max_boar
   claim (fails TooLarge.splits)
     == (turns.count(turn => turn.action is :moved(move) and move.kind == :split) > 60)
 
+  // The game's own outcome has the weights that the rules give it.
+  claim if succeeds {
+    result.has_own(game.own_weights(start, turns)) and result.scale == game.full_scale(turns)
+  }
+
   if turns.count(turn => is_split(turn.action)) > max_splits { fail TooLarge.splits }
 
   var repeats = Repeats {
     entries: [Entry { outcome: 0, board: start, weight: 1, dice: 1, rolls: 0 }],
   }
 
-  for turn in turns {
+  proof unfold game.own_weights(start, [])
+  for at, turn in turns {
+    invariant repeats.has_own(game.own_weights(start, turns[..at]))
+    invariant repeats.scale == game.full_scale(turns[..at])
+
+    prove turns[..at + 1] == turns[..at] + [turn]
+    proof game.one_more_turn(start, turns[..at], turn)
     match turn.action {
       :moved(move) => match move.kind {
         :sign => repeats.change_signs(move)
@@ -102,13 +114,20 @@ pub fn sightings(start: Board, turns: [Turn], rolls: Rolls) -> List<Sighting> {
 fn is_split(action: Action) -> Bool { action is :moved(move) and move.kind == :split }
 
 fn Repeats.change_signs(edit self, move: Move) {
+  proved require move.kind == :sign
+  claim @follows(old self, move)
+
+  spec before = self
   for edit entry in @entries {
     if move.acts_on(entry.board) { entry.weight = -entry.weight }
   }
+
+  proof follows_sign(before.entries, @entries, @own, move)
 }
 
 fn Repeats.swap(edit self, move: Move) {
   proved require move.kind == :swap
+  claim @follows(old self, move)
 
   spec before = @entries
   for edit entry in @entries {
@@ -119,6 +138,7 @@ fn Repeats.swap(edit self, move: Move) {
     @entries[at] == Entry { ..entry, board: swapped(move, entry.board) }
   }
 
+  proof follows_swap(before, @entries, @own, move)
   prove every position: Board { swapped(move, swapped(move, position)) == position } by {
     swap_undoes_itself(move, position)
   }
@@ -132,12 +152,15 @@ type Groups = Map<(Size, Board), Group>
 // Only a split adds entries.
 fn Repeats.split(edit self, move: Move, max_entries: Int) {
   proved require move.kind == :split
-  claim if succeeds { @scale == 4 * old @scale }
+  claim if succeeds { @follows(old self, move) }
   claim never (fails TooLarge.splits)
 
   groups = grouped(@entries, move, max_entries)
+  spec before = @entries
   keep_missed(edit @entries, move)
+  spec missed = @entries
   add_groups(edit @entries, groups, move, @scale)
+  proof follows_split(before, missed, @entries, groups, @own, move)
   @scale *= 4
 }
 
@@ -191,7 +214,9 @@ fn keep_missed(edit entries: List<Entry>, split: Move) {
   claim every entry in entries { not split.acts_on(entry.board) }
   claim squares_of(entries) == 4 * (squares_of(old entries) - acted_squares(old entries, split))
   claim dice_of(entries) == 4 * (dice_of(old entries) - acted_dice(old entries, split))
+  claim are_missed(entries, old entries, split)
 
+  spec before = entries
   proof missed_totals(entries, split)
   entries.retain(entry => not split.acts_on(entry.board))
   spec missed = entries
@@ -201,6 +226,15 @@ fn keep_missed(edit entries: List<Entry>, split: Move) {
   }
 
   proof doubled_totals(missed, entries)
+  prove every outcome: Size {
+    every position: Board {
+      weight_in(entries, outcome, position)
+        == if split.acts_on(position) { 0 } else { 2 * weight_in(before, outcome, position) }
+    }
+  } by {
+    missed_weights(before, split, outcome, position)
+    moved_weights(missed, entries, outcome, position, outcome, position, 2)
+  }
 }
 
 // The scale is the one from before the split, which is also the place of its two bits in the rolls.
@@ -211,10 +245,29 @@ fn add_groups(edit entries: List<Entry>, groups: Groups, split: Move, scale: i12
   claim are_distinct(entries)
   claim squares_of(entries) == squares_of(old entries) + 4 * group_squares(groups)
   claim dice_of(entries) == dice_of(old entries) + 4 * group_dice(groups)
+  claim every outcome: Size {
+    every position: Board {
+      weight_in(entries, outcome, position)
+        == weight_in(old entries, outcome, position) + weight_from(groups, split, outcome, position)
+    }
+  }
 
   tokens = tokens_of(split)
+  spec before = entries
   for key, group in groups {
     invariant are_distinct(entries)
+    invariant every outcome: Size {
+      every position: Board {
+        weight_in(entries, outcome, position)
+          == weight_in(before, outcome, position)
+            + if _rest.has((outcome, position & ~split.squares)) {
+              0
+            } else {
+              weight_from(groups, split, outcome, position)
+            }
+      }
+    }
+
     invariant every entry in entries {
       not split.acts_on(entry.board) or not _rest.has((entry.outcome, entry.board & ~split.squares))
     }
@@ -224,7 +277,22 @@ fn add_groups(edit entries: List<Entry>, groups: Groups, split: Move, scale: i12
       group_boards(split, key.1)
     }
 
-    entries.extend(group.spread(key.0, key.1, tokens, scale))
+    spread = group.spread(key.0, key.1, tokens, scale)
+    prove every outcome: Size {
+      every position: Board {
+        weight_in(entries + spread, outcome, position)
+          == weight_in(entries, outcome, position)
+            + if key == (outcome, position & ~split.squares) {
+              weight_from(groups, split, outcome, position)
+            } else {
+              0
+            }
+      }
+    } by {
+      spread_weights(spread, groups, key, split, outcome, position)
+    }
+
+    entries.extend(spread)
   }
 }
 
@@ -264,6 +332,11 @@ fn lane_of(tokens: [Board; 4], token: Board) -> Int {
 // Each outcome goes on in two ways, and those that some board allows become the new outcomes.
 fn Repeats.look(edit self, square: Square, saw_token: Bool) {
   claim @scale == old @scale
+  claim every weights: Model {
+    if (old self).has_own(weights) {
+      @has_own(weights.agreeing(Goal.of_square(square, saw_token)))
+    }
+  }
 
   is_possible = possible_ways(@entries, @outcome_count, square)
   if not is_possible[way(@own, saw_token)] { panic("dice allow whatever the rules do") }
@@ -277,6 +350,25 @@ fn Repeats.look(edit self, square: Square, saw_token: Bool) {
   prove every at, entry in before {
     @entries[at]
       == Entry { ..entry, outcome: numbers[way(entry.outcome, board.has(entry.board, square))] }
+  }
+
+  prove every position: Board {
+    weight_in(@entries, numbers[way(@own, saw_token)], position)
+      == if board.has(position, square) == saw_token {
+        weight_in(before, @own, position)
+      } else {
+        0
+      }
+  } by {
+    moved_weights(
+      before,
+      @entries,
+      @own,
+      position,
+      numbers[way(@own, saw_token)],
+      position,
+      Int(board.has(position, square) == saw_token),
+    )
   }
 
   @own = numbers[way(@own, saw_token)]
