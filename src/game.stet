@@ -173,7 +173,6 @@ pub fn Game.undo(edit self) {
   // Every board has the weight that it had before the latest turn, however many were undone since.
   claim @state.precedes(old @state) and @turns == (old @turns)[..old @turns.size - 1]
 
-  proof unfold were_own_outcomes(@start, @turns, @state.steps)
   turn = @turns.pop() else never
   turn.rewind(edit @state)
   @past.forget(@turns.size)

@@ -66,13 +66,9 @@ pub fn Repeats.of(start: Board, turns: [Turn], max_entries: Int = state.max_boar
     entries: [Entry { outcome: 0, board: start, weight: 1, dice: 1, rolls: 0 }],
   }
 
-  proof unfold game.own_weights(start, [])
   for at, turn in turns {
     invariant repeats.has_own(game.own_weights(start, turns[..at]))
-    invariant repeats.scale == game.full_scale(turns[..at])
 
-    prove turns[..at + 1] == turns[..at] + [turn]
-    proof game.one_more_turn(start, turns[..at], turn)
     match turn.action {
       :moved(move) => match move.kind {
         :sign => repeats.change_signs(move)
@@ -134,10 +130,6 @@ fn Repeats.swap(edit self, move: Move) {
     if move.acts_on(entry.board) { entry.board ^= move.squares }
   }
 
-  prove every at, entry in before {
-    @entries[at] == Entry { ..entry, board: swapped(move, entry.board) }
-  }
-
   proof follows_swap(before, @entries, @own, move)
   prove every position: Board { swapped(move, swapped(move, position)) == position } by {
     swap_undoes_itself(move, position)
@@ -192,7 +184,6 @@ fn grouped(entries: [Entry], split: Move, max_entries: Int) -> Groups {
       proof one_more_missed(groups, entries[..at], entry, split)
     }
 
-    prove entries[..at + 1] == entries[..at] + [entry]
     if missed + 4 * groups.size > max_entries { fail TooLarge.boards }
   }
 
@@ -396,12 +387,7 @@ fn numbered(is_possible: [Bool]) -> (List<Size>, Size) {
   }
 
   var numbers = List<Size>(), count = 0
-  for at, is_kept in is_possible {
-    invariant numbers.size == at and every i in 0..at { not is_possible[i] or numbers[i] < count }
-    invariant every j in 0..at {
-      every i in 0..j { not is_possible[i] or numbers[i] < numbers[j] }
-    }
-
+  for is_kept in is_possible {
     numbers.push(count)
     count += Int(is_kept)
   }

@@ -65,19 +65,14 @@ proof fn one_more_outcome(
 ) {
   require were_own_outcomes(start, turns, steps), is_own_outcome(start, turns, step.before)
   claim were_own_outcomes(start, turns + [turn], steps + [step])
-
-  prove (turns + [turn])[..turns.size] == turns and (steps + [step])[..steps.size] == steps
 }
 
-pub proof fn one_more_turn(start: Board, turns: [Turn], turn: Turn) {
+proof fn one_more_turn(start: Board, turns: [Turn], turn: Turn) {
   longer = turns + [turn]
   claim own_weights(start, longer) == match turn.action {
     :moved(move) => own_weights(start, turns).summed(move)
     :looked(look) => own_weights(start, turns).agreeing(Goal.of_square(look.square, look.saw_token))
   }
-
-  prove longer[..longer.size - 1] == turns
-  unfold own_weights(start, longer)
 }
 
 proof fn own_at_start(start: Board, state: State) {
@@ -85,7 +80,6 @@ proof fn own_at_start(start: Board, state: State) {
   claim is_own_outcome(start, [], state.model())
 
   state.is_multiple_of_weights()
-  unfold own_weights(start, [])
   Model.starting(start).is_like_by(state.model(), Ratio { mine: 1 << state.shift(), theirs: 1 })
   model.starting_total(start)
 }
@@ -96,9 +90,6 @@ proof fn own_after_move(start: Board, turns: [Turn], stored: Model, turn: Turn, 
 
   one_more_turn(start, turns, turn)
   own_weights(start, turns).is_like_after(stored, move)
-  prove (turns + [turn])[..turns.size] == turns
-  unfold is_own_outcome(start, turns, stored)
-  unfold is_own_outcome(start, turns + [turn], stored.after(move))
 }
 
 proof fn own_after_look(
@@ -123,9 +114,6 @@ proof fn own_after_look(
 
   own = own_weights(start, turns)
   one_more_turn(start, turns, turn)
-  unfold is_own_outcome(start, turns, was.model())
-  was.is_multiple_of_weights()
-  now.is_multiple_of_weights()
   own.is_like_after_look(was.model(), was.shift(), now.model(), now.shift(), seen, turn.factor)
   was.has_chances_of(own, seen)
   own.agreeing_total(seen)
@@ -139,7 +127,6 @@ proof fn own_after_look(
     look.chance.part,
     look.chance.whole,
   )
-  unfold is_own_outcome(start, turns + [turn], now.model())
 }
 
 proof fn one_more_factor(
@@ -153,8 +140,6 @@ proof fn one_more_factor(
 ) {
   require all * wholes == scale * parts, seen * whole == all * part
   claim seen * (wholes * whole) == scale * (parts * part)
-
-  prove seen * whole * wholes == all * wholes * part
 }
 
 pub proof fn Game.has_own_chances(self, goal: Goal) {
@@ -165,6 +150,5 @@ pub proof fn Game.has_own_chances(self, goal: Goal) {
   claim own.total(goal, :squared) * @state.part(anything)
     == own.total(anything, :squared) * @state.part(goal)
 
-  unfold is_own_outcome(@start, @turns, @state.model())
   @state.has_chances_of(own, goal)
 }

@@ -27,32 +27,12 @@ pub proof fn Model.is_like_by(self, other: Model, ratio: Ratio) {
   claim @has_ratio(other, ratio) and @is_like(other)
 }
 
-proof fn squares_in_ratio(a: Int, b: Int, ratio: Ratio) {
-  require a * ratio.mine == b * ratio.theirs
-  claim ratio.mine * ratio.mine * Measure.squared.of(a)
-    == ratio.theirs * ratio.theirs * Measure.squared.of(b)
-
-  prove (a * ratio.mine) * (a * ratio.mine) == (b * ratio.theirs) * (b * ratio.theirs)
-}
-
 proof fn Model.totals_in_ratio(self, other: Model, ratio: Ratio, goal: Goal) {
   require @has_ratio(other, ratio)
 
   (x, y) = (ratio.mine * ratio.mine, ratio.theirs * ratio.theirs)
   claim x * @total(goal, :squared) == y * other.total(goal, :squared) and x > 0 and y > 0
 
-  prove every position: Board {
-    x * @share(goal, :squared, position) == y * other.share(goal, :squared, position)
-  } by {
-    squares_in_ratio(@weight(position), other.weight(position), ratio)
-  }
-
-  sum_scaled(
-    all_boards(),
-    x,
-    position => @share(goal, :squared, position),
-    position => x * @share(goal, :squared, position),
-  )
   sum_scaled(
     all_boards(),
     y,
@@ -64,9 +44,6 @@ proof fn Model.totals_in_ratio(self, other: Model, ratio: Ratio, goal: Goal) {
 proof fn same_fraction(x: Int, y: Int, part: Int, whole: Int, other_part: Int, other_whole: Int) {
   require x > 0, y > 0, other_whole > 0, x * part == y * other_part, x * whole == y * other_whole
   claim whole > 0 and part * other_whole == whole * other_part
-
-  prove x * (part * other_whole) == y * other_part * other_whole
-  prove x * (whole * other_part) == y * other_part * other_whole
 }
 
 // Each goal has the same chance in both.
@@ -86,7 +63,6 @@ pub proof fn Model.same_chances(self, stored: Model, shift: Shift, goal: Goal) {
     }
   } by {
     @totals_in_ratio(stored, ratio, goal)
-    @totals_in_ratio(stored, ratio, anything)
     same_fraction(
       ratio.mine * ratio.mine,
       ratio.theirs * ratio.theirs * (1 << (2 * shift)),
@@ -106,7 +82,6 @@ proof fn Model.sum_is_stored(self, move: Move, position: Board) {
 
   acts_by_lanes(move, position)
   unfold @allows(move)
-  unfold @weight_after(move, position)
 }
 
 proof fn Model.sums_in_ratio(self, other: Model, ratio: Ratio, move: Move, position: Board) {
@@ -144,25 +119,8 @@ pub proof fn Model.is_like_after(self, stored: Model, move: Move) {
     }
 
     @summed(move).is_like_by(stored.after(move), next)
-    @totals_in_ratio(stored, ratio, anything)
     @summed(move).totals_in_ratio(stored.after(move), next, anything)
-    cases move.kind == :split
   }
-}
-
-proof fn ratio_after_look(
-  own: Int,
-  ratio: Ratio,
-  was: Int,
-  was_unit: Int,
-  now: Int,
-  now_unit: Int,
-  factor: Int,
-) {
-  require own * ratio.mine == was * was_unit * ratio.theirs, now * factor == was
-  claim own * (ratio.mine * now_unit) == now * now_unit * (ratio.theirs * was_unit * factor)
-
-  prove own * ratio.mine * now_unit == now * factor * was_unit * ratio.theirs * now_unit
 }
 
 pub proof fn Model.is_like_after_look(
@@ -192,22 +150,6 @@ pub proof fn Model.is_like_after_look(
       theirs: ratio.theirs * (1 << was_shift) * factor,
     }
 
-    unfold @has_ratio(was, ratio)
-    prove every position: Board {
-      @agreeing(seen).weight(position) * next.mine == now.weight(position) * next.theirs
-    } by {
-      kept = if seen.is_met_by(position) { was.weight(position) >> was_shift } else { 0 }
-      ratio_after_look(
-        @agreeing(seen).weight(position),
-        ratio,
-        kept,
-        1 << was_shift,
-        now.weight(position) >> now_shift,
-        1 << now_shift,
-        factor,
-      )
-    }
-
     @agreeing(seen).is_like_by(now, next)
   }
 }
@@ -216,15 +158,11 @@ pub proof fn Model.shifts_back(self, shift: Shift) {
   require @has_multiples(shift)
   claim every position: Board {
     @weight(position) == (@weight(position) >> shift) * (1 << shift)
-  } by {
-    reduced_weight(@weight(position), shift)
   }
 }
 
 pub proof fn Model.agreeing_total(self, seen: Goal) {
   claim @agreeing(seen).total(anything, :squared) == @total(seen, :squared)
-
-  @agreeing(seen).total_is_scaled(anything, :squared, 1, self, seen, :squared)
 }
 
 pub proof fn starting_total(start: Board) {

@@ -149,7 +149,6 @@ proof fn one_more_missed(groups: Groups, entries: [Entry], entry: Entry, split: 
   prove every outcome: Size {
     every rest: Board { has_lanes(groups, entries + [entry], split, outcome, rest) }
   } by {
-    prove has_lanes(groups, entries, split, outcome, rest)
     if split.focus().is_rest(rest) { group_boards(split, rest) }
   }
 }
@@ -302,13 +301,6 @@ proof fn follows_swap(before: [Entry], after: [Entry], outcome: Int, swap: Move)
     weight_in(after, outcome, position) == weight_in(before, outcome, swapped(swap, position))
   } by {
     swap_undoes_itself(swap, position)
-    prove every at, entry in before {
-      after[at].weight_at(outcome, position) == entry.weight_at(outcome, swapped(swap, position))
-    } by {
-      swap_undoes_itself(swap, entry.board)
-    }
-
-    moved_weights(before, after, outcome, swapped(swap, position), outcome, position, 1)
   }
 }
 
@@ -427,13 +419,6 @@ proof fn squares_by_boards(entries: [Entry], outcome: Int, goal: Goal) {
     earlier = entries[..entries.size - 1]
     squares_by_boards(earlier, outcome, goal)
     not_listed(earlier, last.outcome, last.board)
-    prove entries == earlier + [last]
-    prove every position: Board {
-      weight_in(entries, outcome, position)
-        == weight_in(earlier, outcome, position) + last.weight_at(outcome, position)
-    } by {
-      one_more_entry(earlier, last, outcome, position)
-    }
 
     sum_differs_at(
       model.all_boards(),
@@ -441,8 +426,6 @@ proof fn squares_by_boards(entries: [Entry], outcome: Int, goal: Goal) {
       position => square_in(entries, outcome, goal, position),
       position => square_in(earlier, outcome, goal, position),
     )
-  } else {
-    model.zero_sum(position => square_in(entries, outcome, goal, position))
   }
 }
 

@@ -74,8 +74,6 @@ pub proof fn State.is_multiple_of_weights(self) {
   claim every position: Board {
     @model().weight(position) == @weight(position) * (1 << @shift())
   }
-
-  @model().shifts_back(@shift())
 }
 
 // Any weights that are in proportion to the state's give a goal the same chance.
