@@ -1,7 +1,8 @@
 import big { Integer }
+import random
 import ./plain
 import ./plain_repeats { Outcome }
-import ./samples { GameSeed, start_of }
+import ./samples { GameSeed, MoveSeed, start_of }
 
 data GoalSeed { tokens: u8, empty: u8, asked: u8 }
 
@@ -30,8 +31,7 @@ fn plain_tally(outcomes: [Outcome], goal: Goal) -> Tally {
   }
 }
 
-test "the rows and the grids are those of the plain rules" (seed: GameSeed, wanted: GoalSeed) {
-  (played, goal, max_rows) = (seed.game(), wanted.goal(), each(1, 3, 16))
+fn expect_plain_answer(played: Game, goal: Goal, max_rows: Int) {
   found = Comparison.of(played, goal, max_rows)
   expected = plain_repeats.repeated(played.start, played.turns)
   own = plain_repeats.own_sightings(played.turns)
@@ -51,6 +51,22 @@ test "the rows and the grids are those of the plain rules" (seed: GameSeed, want
     expect Parts { rules: found.by_rules.parts[square], dice: found.with_dice.parts[square] }
       == plain_parts(ranked, u64(1) << square, 0)
   }
+}
+
+test "the rows and the grids are those of the plain rules" (seed: GameSeed, wanted: GoalSeed) {
+  expect_plain_answer(seed.game(), wanted.goal(), max_rows: each(1, 3, 16))
+}
+
+test "they still are at 60 splits, with looks early and late" {
+  var played = Game.new(start_of(each(0b1, 0b1001, 0b1010_0001))), rng = random.new(each(0..4))
+  for count in 1..=60 {
+    played.play(
+      MoveSeed { kind: :split, shuffle: u16(rng.below(1 << 16)), has_condition: false }.move()
+    )
+    if count is 2 | 31 | 33 | 59 | 60 { _ = played.look(samples.arena[rng.below(8)], edit rng) }
+  }
+
+  expect_plain_answer(played, Goal { tokens: 1 }, max_rows: 16)
 }
 
 test "the outcomes' chances add up to exactly one" (seed: GameSeed) {
@@ -75,5 +91,5 @@ test "her own row has her looks' chances and her goal's" (seed: GameSeed, wanted
   expect left == right
 
   shown = played.chance_of(wanted.goal())
-  expect own.at_goal.rules * shown.whole == shown.part * own.all.rules  // These are at most 2^64.
+  expect own.at_goal.rules * shown.whole == shown.part * own.all.rules
 }
