@@ -18,6 +18,7 @@ It starts on the first of seven puzzles. Type a move or its number, or `help` fo
 | `sign a1 if c1` | Make any move depend on tokens elsewhere |
 | `look a1` | See whether there's a token, and keep just the boards that agree |
 | `why a1 c1` | List the histories of the board with just those tokens, even if it canceled |
+| `compare` | Work out every way your turns could go, and the same with dice |
 | `boards`, `show` | List every board, or draw the odds again |
 | `undo`, `restart` | Take back a turn, or all of them |
 | `puzzles`, `puzzle 3`, `next` | Choose a puzzle |
@@ -52,6 +53,36 @@ That ends with:
 It exits with 1 if a line of a script was refused, and with 2 for a bad option, or if it can't read
 a line or write an answer. If memory runs out it exits with 102, unless the system ends it first.
 
+## Comparing with ordinary chance
+`compare` works out exactly what would happen if you repeated your turns from the starting board,
+making the same moves and looks whatever you saw. A puzzle's opening counts, and undone and refused
+turns don't. Each chance is given by the game's rules, and then *with dice*: a split sends the token
+to each of its four squares with chance 1/4, signs do nothing, and nothing cancels. Comparing takes
+no turn, and changes nothing.
+
+After `free a1`, `goal a1`, `split a1 b2`, `look b1` (empty) and `split a1 b2`, it prints:
+
+    Repeating 3 turns from the start:
+    Over all runs           If every split were a die roll
+      2  12.5%  12.5%         2    25%    25%
+      1  62.5%  12.5%         1    25%    25%
+             a      b                a      b
+      Chance    Dice    Goal    Dice  Seen
+         75%     75%     75%     25%  b1 empty (this game)
+         25%     25%     25%     25%  b1 token
+    Goal: a token on a1. Its chance is 62.5%, or 25% with dice.
+
+Without the look the goal would be certain, so that's what looking cost.
+
+An *outcome* is what all the looks saw, in order. The grids and the last line cover all outcomes,
+which never interfere. If there was a look, the table has a row for each outcome that dice allow,
+with its two chances and then the goal's, given that outcome, or `-` if it can't happen. Yours comes
+first, and then the likeliest. After 16 rows, the others are pooled.
+
+A game can't be compared if it has more than 60 splits, or if dice would make more than 4,194,304
+boards after any turn, counting a board once for each outcome that allows it. Nothing cancels with
+dice, so that can be far more than your own game has.
+
 ## Speed
 With 262,144 boards, a turn takes about a tenth of a millisecond, including its odds, and the game
 fits in 5 to 7 MB. Each look that rules out some boards adds 2 MB, which is kept for undo.
@@ -65,17 +96,23 @@ that roamed there for 600 turns took 470 MB, up to half a second for a turn, and
 `why`. A look that rules out some boards then keeps 32 MB or more, and undo has no limit, so enough
 of those can still use up the memory.
 
+`compare` repeats every turn on all the boards that dice would make. For 100 turns with 262,144 of
+them, it takes about a quarter of a second and 40 MB. At its limit, 100 turns take up to 10 seconds
+and 600 MB, and each further look adds about 30 ms.
+
 - The sorted list is stored as runs of boards with the same high squares, and runs share their low
   ones (src/layout.stet). A move finds which boards meet once for each such pattern
   (src/plans.stet), and then changes the weights in place (src/branches.stet).
 - The odds are updated from just the boards that a move acts on (src/totals.stet, src/sums.stet).
 - `why` reads a record of which boards there were at each split, and only rewinds the game if that
   record has grown too large to keep (src/past.stet).
+- `compare` has an unsorted list of its own, for all the outcomes at once (src/repeats.stet).
 
 ## What's proved
 src/model.stet gives the rules plainly, with a weight for every possible board. The tuned code is
 proved to follow them in any game, of any size. The claims to read are in src/session.stet,
-src/game.stet, src/promises.stet and src/state.stet, and the reasons are in src/proofs/.
+src/game.stet, src/promises.stet, src/state.stet, src/comparison.stet and src/repeats.stet, and the
+reasons are in src/proofs/.
 
 - Every move gives every board the weight that the rules say.
 - The squared weights add up to the scale, so the chances add up to exactly one. The number of
@@ -99,6 +136,12 @@ src/game.stet, src/promises.stet and src/state.stet, and the reasons are in src/
   asks, such as `why`, changes no weight. Free play starts and restarts on the board that was named.
 - A refused command leaves the boards, the odds, the goal, the turns and the record that `why` reads
   as they were. It may finish the previous turn's change to the list, which changes no weight.
+- In a comparison, the chances of all the outcomes add up to exactly one, by the game's rules and
+  with dice. So do those of the table's rows.
+- The exact chance in her own row is the product of her looks' chances, and the goal's chance there
+  is the one that it has in the game. Both are by the game's rules, and not with dice.
+- Comparing changes nothing at all, answered or refused, including what later looks will see. It's
+  refused for its splits just when there are more than 60.
 
 The proofs stop at the numbers: reading a command and printing its answer are only tested. That
 includes the printed list of boards, which src/listing.stet writes straight from the packed list.
@@ -112,11 +155,13 @@ A failed check ends the game with a panic.
 - What a look saw was possible, and the scale that it leaves is at most 2^120.
 - A move that's made in place has room for every board that it reaches, and a list that's rebuilt
   has as many boards as were counted.
+- In a comparison, dice allow her own outcome, and each outcome that gets a row has a board.
 - Arithmetic and indexes that the compiler couldn't prove safe.
 
 ## What's only tested
-Generated games are compared with plain versions, in src/plain.tests, src/plain_histories.tests and
-src/listing.tests. Those are written apart from the model, so they test its rules too.
+Generated games are compared with plain versions, in src/plain.tests, src/plain_histories.tests,
+src/plain_repeats.tests and src/listing.tests. Those are written apart from the model, so they test
+its rules too.
 src/long_games.tests takes regular and irregular lists of up to about a thousand boards to overflow,
 and then undoes every turn, and src/board_limit.tests plays at 4,194,304 boards. Only these tests
 cover:
@@ -124,8 +169,11 @@ cover:
   overflow only if the scale would then be above 2^120
 - the die's odds, and which boards are said to have canceled
 - which histories `why` lists, and the sums that it works out from the turns' factors
+- in a comparison, each chance with dice, the other outcomes' chances, the grids and the last line
+- which outcomes get a row, their order and their sightings, and the refusal for too many boards
 - the printed list of boards, and how percentages are rounded
 
 Other tests check that a look is random in the right proportions, that one which rules nothing out
 doesn't copy the boards, that each puzzle's par is the fewest moves that solve it, and what's
 printed, including two whole games at 262,144 boards and the refusals at the limit.
+test/compare.sh compares games at 262,144 boards, at the limit and just past it.
