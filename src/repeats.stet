@@ -5,7 +5,6 @@
 // in lowest terms, so that all the outcomes and both kinds of chance share one scale.
 part proofs/repeats
 
-import arrays
 import ./board { Board, Square }
 import ./game { Action, Turn }
 import ./goals { Goal }
@@ -297,14 +296,18 @@ fn Group.spread(self, outcome: Size, rest: Board, tokens: [Board; 4], scale: i12
   claim squares_of(result) == 4 * @squares()
   claim dice_of(result) == 4 * @dice
 
-  total = @weights.sum()
-  arrays.map([0, 1, 2, 3], lane => Entry {
-    outcome,
-    board: rest | tokens[lane],
-    weight: total - 2 * @weights[lane],
-    dice: @dice,
-    rolls: @rolls + lane * scale,
-  })
+  [
+    @entry(outcome, rest | tokens[0], 0, scale),
+    @entry(outcome, rest | tokens[1], 1, scale),
+    @entry(outcome, rest | tokens[2], 2, scale),
+    @entry(outcome, rest | tokens[3], 3, scale),
+  ]
+}
+
+// A token brings its weight to each other square, and the opposite one to its own.
+fn Group.entry(self, outcome: Size, position: Board, lane: Int, scale: i128) -> Entry {
+  weight = @weights.sum() - 2 * @weights[lane]
+  Entry { outcome, board: position, weight, dice: @dice, rolls: @rolls + lane * scale }
 }
 
 // A split's squares from the lowest up, each as a board with just that token.
