@@ -1,5 +1,10 @@
 # Notes
 
+## Open question
+What should a chosen look do if no board agrees with it, as with `look c3 token` when c3 is always
+empty? The ticket doesn't say. Seeing it would leave no boards, which breaks rule 1, so it's
+refused.
+
 ## Rules that must always hold
 1. The chances of all boards add up to exactly one.
 2. A move followed by its inverse is never refused, and puts back the very same boards, weights and
@@ -16,6 +21,10 @@
 10. My own outcome's exact chance is the product of my looks' chances, and the goal's chance in its
     row is the one that `show` gives.
 11. Comparing changes nothing, answered or refused: not the boards, the turns, or what later looks
+    see under `--seed`.
+12. A chosen look leaves the same boards, weights and scale as an ordinary look that saw the same
+    thing.
+13. Choosing draws nothing at random, so a chosen look that I undo doesn't change what later looks
     see under `--seed`.
 
 ## Other rules
@@ -39,14 +48,19 @@
 - A puzzle allows only its listed moves, and any look. Its opening counts in the turn numbers, but
   not toward par, and can't be undone.
 - A puzzle isn't solved while the game includes a look that could have gone the other way.
-- Undoing a look and looking again draws afresh.
+- Undoing a look and looking again draws afresh, unless the new look is chosen.
+- A chosen look reports the chance that an ordinary one had of seeing the same, and from then on
+  counts as one: for `undo`, `why`, `compare`, and whether a puzzle is solved.
+- A chosen look is refused just when its exact chance is 0. Any other can be chosen, however faint.
+- A bare `look`, or one with anything but `token` or `empty` after its square, is told what `look`
+  takes, even if the square is bad too. In `look token`, the word is a bad square.
 - Any puzzle can be started at any time, `next` wraps around, and nothing is saved.
 - A refused line is reported on standard error and changes nothing, and the game goes on.
 - A script's answers may be written several at a time, but always before the game waits for more
   input or reports a refused line.
 - A goal with no squares after its `not` is refused as a bare `goal` is. A bad square is reported
   first, and a second `not` counts as one.
-- Commands and squares can be in either case.
+- Commands, squares, `token` and `empty` can be in either case.
 - `compare` repeats the game's turns from the starting board, whatever its looks see. A puzzle's
   opening counts, and undone and refused turns don't. Different outcomes never interfere.
 - With dice, a split that acts sends the token to each of its squares with chance 1/4, a sign does
