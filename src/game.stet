@@ -59,7 +59,7 @@ pub type Game {
   claim were_own_outcomes(@start, @turns, @state.steps)
 
   // Only a turn or an undo moves the game on.
-  claim every method except [play, look, undo] {
+  claim every method except [play, look, see, undo] {
     @state.is_as(old @state) and identical(@turns, old @turns) and identical(@past, old @past)
   }
 
@@ -122,36 +122,69 @@ pub fn Game.play(edit self, move: Move) -> ignorable Effect {
   effect
 }
 
-// Returns whether a token was seen.
+// Draws what's seen, and returns whether it was a token.
 pub fn Game.look(edit self, square: Square, edit rng: random.Rng) -> Bool {
-  // What's seen is true of every board that's left, and every board that it's true of is left.
-  // Each keeps its weight, but for a factor that's the same for all.
-  claim @turns.last() is some(turn) and turn.factor > 0 and every position: Board {
-    @state.weight(position) * turn.factor
-      == if board.has(position, square) == result { (old @state).weight(position) } else { 0 }
-  }
+  claim @has_seen(old self, square, result)
 
-  claim @state.follows(old @state, none) and @turns[..@turns.size - 1] == old @turns
+  saw_token = @state.odds().on(square).happens(edit rng)
+  @see(square, saw_token) catch _ { panic("what's drawn is possible") }
+  saw_token
+}
 
-  // The chance that's reported is that of what was seen.
-  claim @turns.last() is some(turn)
+// It's one look on from the other game.
+spec fn Game.has_seen(self, before: Game, square: Square, saw_token: Bool) -> Bool {
+  (now, was) = (@state, before.state)
+  now.follows(was, none)
+    and @turns[..@turns.size - 1] == before.turns
+    and @turns.last() is some(turn)
+    // What's seen is true of every board that's left, and every board that it's true of is left.
+    // Each keeps its weight, but for a factor that's the same for all.
+    and turn.factor > 0
+    and (every position: Board {
+      now.weight(position) * turn.factor
+        == if board.has(position, square) == saw_token { was.weight(position) } else { 0 }
+    })
+    // The chance that's reported is that of what was seen.
     and turn.action is :looked(look)
     and look.square == square
-    and look.saw_token == result
-    and look.chance.whole == (old @state).part(anything)
+    and look.saw_token == saw_token
+    and look.chance.whole == was.part(anything)
     and look.chance.part
-      == if result {
-        (old @state).part(token_on(square))
+      == if saw_token {
+        was.part(token_on(square))
       } else {
-        look.chance.whole - (old @state).part(token_on(square))
+        look.chance.whole - was.part(token_on(square))
       }
+}
+
+// No board agrees with what a look was to see.
+pub type CannotSee = token(Square) | empty(Square)
+
+pub CannotSee is Shown {
+  fn text(self) -> Text {
+    match self {
+      :token(square) =>
+        "No board has a token on {board.square_name(square)}, so a look can't see one."
+      :empty(square) =>
+        "Every board has a token on {board.square_name(square)}, so a look can't find it empty."
+    }
+  }
+}
+
+// Makes a look that sees this, whether it was drawn or chosen.
+pub fn Game.see(edit self, square: Square, saw_token: Bool) {
+  claim if succeeds { @has_seen(old self, square, saw_token) }
+  claim if fails { identical(self, old self) }
 
   spec was = @state
   proof @state.doubt_by_odds(square)
   proof was.model().total_by_square(anything, square, :reduced(was.shift()))
   token = @state.odds().on(square)
-  saw_token = token.happens(edit rng)
   chance = if saw_token { token } else { Chance { ..token, part: token.whole - token.part } }
+  if chance.part == 0 {
+    fail if saw_token { CannotSee.token(square) } else { CannotSee.empty(square) }
+  }
+
   seen = Look { square, saw_token, chance }
   (census, version) = @state.census()
   @past.record(@turns.size, census, version)
@@ -164,7 +197,6 @@ pub fn Game.look(edit self, square: Square, edit rng: random.Rng) -> Bool {
   })
 
   @turns.push(turn)
-  saw_token
 }
 
 pub fn Game.undo(edit self) {
