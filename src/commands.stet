@@ -6,7 +6,7 @@ import ./moves { Kind, Move }
 pub type Command =
   | move(Move)
   | pick(move_number: Int)
-  | look(Square)
+  | look(Square, chosen: Bool?)  // Whether it's to see a token, if she said.
   | undo
   | restart
   | show
@@ -41,6 +41,7 @@ pub const help = """
     2               In a puzzle, make the move that has this number.
 
     look a1         See if there's a token, and keep just the boards that agree.
+    look a1 token   Choose what the look sees: token or empty.
     why a1 c1       List the histories of the board with just these tokens.
     compare         See every way your turns could go, and the same with dice.
     boards          List every board.
@@ -64,7 +65,9 @@ pub fn parse(line: Str) -> Command? {
   if Kind.from_name(verb) is some(kind) { return :move(moves.parse(kind, rest)) }
 
   match words {
-    ["look", square] => :look(board.parse_square(square))
+    ["look", square] => :look(board.parse_square(square), none)
+    ["look", square, "token"] => :look(board.parse_square(square), true)
+    ["look", square, "empty"] => :look(board.parse_square(square), false)
     ["undo"] => :undo
     ["restart"] => :restart
     ["show"] => :show
@@ -86,7 +89,7 @@ pub fn parse(line: Str) -> Command? {
 }
 
 table usage(verb: Str) -> Str {
-  "look"   => "look takes one square, as in: look a1"
+  "look"   => "look takes one square, and may add token or empty, as in: look a1 token"
   "why"    => "why takes the squares of a board's tokens, as in: why a1"
   "puzzle" => "puzzle takes a number, as in: puzzle 3"
   "free"   => "free takes the squares that start with a token, as in: free a1 c1"

@@ -78,7 +78,7 @@ fn Session.reply(edit self, command: Command) -> Text {
   match command {
     :move(move) => @play(move)
     :pick(number) => @play(@numbered_move(number))
-    :look(square) => @look(square)
+    :look(square, chosen) => @look(square, chosen)
     :undo => @undo()
     :restart => @restart()
     :show => @introduction()
@@ -104,7 +104,7 @@ spec fn Session.obeyed(self, before: Session, command: Command) -> Bool {
   match command {
     :move(move) => @made(before, move)
     :pick(number) => before.puzzle() is some(puzzle) and @made(before, puzzle.allowed[number - 1])
-    :look(square) => @looked(before, square)
+    :look(square, chosen) => @looked(before, square, chosen)
     :undo => now.precedes(was)
     :show | :boards | :why(_) | :compare | :puzzles | :goal(_) | :help | :quit => now.is_as(was)
     :free(start) => @begins_with(start)
@@ -118,12 +118,14 @@ spec fn Session.made(self, before: Session, move: Move) -> Bool {
   now.follows(was, move) and now.model() == was.model().after(move)
 }
 
-// The boards that agree with what's reported keep their weights, but for a common factor.
-spec fn Session.looked(self, before: Session, square: Square) -> Bool {
+// The boards that agree with what's reported keep their weights, but for a common factor. If she
+// chose what to see, that's what's reported.
+spec fn Session.looked(self, before: Session, square: Square, chosen: Bool?) -> Bool {
   (now, was) = (@game.state, before.game.state)
   now.follows(was, none)
     and @game.turns.last() is some(turn)
     and turn.action is :looked(look)
+    and (if chosen is some(has_token) { look.saw_token == has_token })
     and turn.factor > 0
     and every position: Board {
       now.weight(position) * turn.factor
@@ -171,14 +173,20 @@ fn Session.play(edit self, move: Move) -> Text {
   "{report}\n{@screen(effect.with_die)}"
 }
 
-fn Session.look(edit self, square: Square) -> Text {
-  _ = @game.look(square, edit @rng)
+fn Session.look(edit self, square: Square, chosen: Bool?) -> Text {
+  var typed = "look {board.square_name(square)}"
+  if chosen is some(has_token) {
+    @game.see(square, has_token)
+    typed.add(" {view.sighting_word(has_token)}")
+  } else {
+    _ = @game.look(square, edit @rng)
+  }
+
   @area |= board.only(square)
 
   :looked(look) = @game.turns[@game.turns.size - 1].action else panic("the look was recorded")
   seen = if look.saw_token { "There's a token" } else { "It's empty" }
-  "Turn {@game.turns.size}: look {board.square_name(square)}. {seen} (a chance of {look.chance}).\n"
-    + @screen()
+  "Turn {@game.turns.size}: {typed}. {seen} (a chance of {look.chance}).\n" + @screen()
 }
 
 fn Session.undo(edit self) -> Text {

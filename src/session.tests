@@ -48,6 +48,46 @@ test "a look says what was seen, and can be undone" {
     == answer_to("free a1, split a1 b2, show")
 }
 
+expect answer_to("help").contains("\n  look a1 token   ")
+
+test "a chosen look sees what was named, and reports the chance of that" {
+  expect answer_to("free a1, goal a1, split a1 b2, look b1 token") == """
+    Turn 2: look b1 token. There's a token (a chance of 25%).
+    Odds
+      2      .      .
+      1      .   100%
+             a      b
+    1 board, scale 1
+      +1          |++++++++  100%  b1
+    Goal: a token on a1. Its chance is 0%.
+    """
+  expect answer_to("free a1, goal a1, split a1 b2, LOOK B1 Empty") == """
+    Turn 2: look b1 empty. It's empty (a chance of 75%).
+    Odds
+      2  33.3%  33.3%
+      1  33.3%      .
+             a      b
+    3 boards, scale 3
+      -1     -----|          33.3%  a1
+      +1          |+++++     33.3%  a2
+      +1          |+++++     33.3%  b2
+    Goal: a token on a1. Its chance is 33.3%.
+    """
+}
+
+test "a chosen look that no board agrees with is refused, and changes nothing" {
+  (line, message) = each(
+    ("look h8 token", "No board has a token on h8, so a look can't see one."),
+    ("look b1 token", "No board has a token on b1, so a look can't see one."),  // It canceled.
+    ("look a1 empty", "Every board has a token on a1, so a look can't find it empty."),
+  )
+  var session = Session.new(1)
+  before = session.run("free a1, split a1 b2, split a1 b2, show")
+  expect session.run(line) fails game.CannotSee(refusal) and "{refusal}" == message
+  expect session.run("show") == before
+  expect session.run("undo").starts_with("Turn 2 is undone.")
+}
+
 test "a long list of boards is only shown on request" {
   script = "free a1 c1, split a1 b2, split c1 d2"
   expect answer_to(script).ends_with("16 boards, scale 16. Type boards to list them.")

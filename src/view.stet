@@ -108,10 +108,12 @@ fn percentage(part: i128, whole: i128) -> Str {
 
 fn sightings(row: Row) -> Text {
   row.seen
-    .map(
-      seen => "{board.square_name(seen.square)} {if seen.saw_token { "token" } else { "empty" }}"
-    )
+    .map(seen => "{board.square_name(seen.square)} {sighting_word(seen.saw_token)}")
     .join(", ")
+}
+
+pub fn sighting_word(saw_token: Bool) -> Str {
+  if saw_token { "token" } else { "empty" }
 }
 
 pub fn board_count(state: State) -> Text {
