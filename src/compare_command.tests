@@ -4,7 +4,7 @@ import ./session { Session }
 
 // Runs commands that are written with commas between them. Returns each answer, or why the command
 // was refused.
-fn answers(script: Str, seed: Int = 1) -> List<Text> {
+pub fn answers(script: Str, seed: Int = 1) -> List<Text> {
   var session = Session.new(seed), found = List<Text>()
   for line in script.split(',') {
     var answer = List<u8>()
@@ -16,7 +16,7 @@ fn answers(script: Str, seed: Int = 1) -> List<Text> {
   found
 }
 
-fn compared(script: Str, seed: Int = 1) -> Text {
+pub fn compared(script: Str, seed: Int = 1) -> Text {
   answers("{script}, compare", seed).last() else panic("there's an answer")
 }
 

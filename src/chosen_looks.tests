@@ -1,0 +1,151 @@
+// Once it's made, a chosen look counts as an ordinary one, and it draws nothing at random.
+import ./board
+import ./compare_command { answers, compared }
+import ./samples { ArenaIndex, Step, arena, start_of }
+
+fn answer_to(script: Str) -> Text { answers(script).last() else panic("there's an answer") }
+
+test "why and compare follow the outcome that was chosen" {
+  script = "free a1, goal a1, split a1 b2, look b1 token"
+  expect answer_to("{script}, why a1") == "The look at turn 2 ruled out a1."
+  expect compared("{script}, split a1 b2") == """
+    Repeating 3 turns from the start:
+    Over all runs           If every split were a die roll
+      2  12.5%  12.5%         2    25%    25%
+      1  62.5%  12.5%         1    25%    25%
+             a      b                a      b
+      Chance    Dice    Goal    Dice  Seen
+         25%     25%     25%     25%  b1 token (this game)
+         75%     75%     75%     25%  b1 empty
+    Goal: a token on a1. Its chance is 62.5%, or 25% with dice.
+    """
+  expect compared("{script}, split a1 b2, undo, undo, look b1 empty, split a1 b2") == """
+    Repeating 3 turns from the start:
+    Over all runs           If every split were a die roll
+      2  12.5%  12.5%         2    25%    25%
+      1  62.5%  12.5%         1    25%    25%
+             a      b                a      b
+      Chance    Dice    Goal    Dice  Seen
+         75%     75%     75%     25%  b1 empty (this game)
+         25%     25%     25%     25%  b1 token
+    Goal: a token on a1. Its chance is 62.5%, or 25% with dice.
+    """
+}
+
+test "a chosen look keeps a puzzle unsolved, unless it was certain" {
+  expect answer_to("look a1 token").ends_with(
+    "It's certain!\nBut that look might have gone the other way. Restart, and leave nothing to luck."
+  )
+  expect answer_to("look a1 token, undo, 1, look b2 empty").contains("Solved in 2 turns (par 1).")
+}
+
+test "a puzzle's witness can be made to say either" {
+  script = "puzzle 3, 1, look d2 token"
+  expect answer_to(script).starts_with("Turn 4: look d2 token. There's a token (a chance of 25%).")
+  expect answer_to("{script}, why b2 d1") == "The look at turn 4 ruled out d1 b2."
+  expect compared("{script}, undo, look d2 empty") == """
+    Repeating 4 turns from the start:
+    Over all runs                         If every split were a die roll
+      2  12.5%  12.5%      .    25%         2    25%    25%      .    25%
+      1  62.5%  12.5%      .    75%         1    25%    25%      .    75%
+             a      b      c      d                a      b      c      d
+      Chance    Dice    Goal    Dice  Seen
+         75%     75%    8.3%     25%  d2 empty (this game)
+         25%     25%     25%     25%  d2 token
+    Goal: a token on b2. Its chance is 12.5%, or 25% with dice.
+    """
+}
+
+test "a faint sighting can be chosen" {
+  spread = "free a1, split a1 b2, split b2 c3, split c3 d4, split d4 e5, split e5 f6, split f6 g7, split g7 h8"
+  found =
+    answers("{spread}, look h8 token, why h8, undo, look h8 empty, look b1 token, why b1")[8..]
+  expect found[0].starts_with("Turn 8: look h8 token. There's a token (a chance of <0.1%).")
+  expect found[0].contains("\n1 board, scale 1\n") and found[1].ends_with("They add up to +1.")
+  expect found[3].starts_with("Turn 8: look h8 empty. It's empty (a chance of >99.9%).")
+  expect found[3].contains("\n21 boards, scale 16383.")
+  expect found[4].starts_with("Turn 9: look b1 token. There's a token (a chance of 25%).")
+  expect found[5].ends_with("They add up to +64, or +1 in lowest terms.")
+}
+
+test "a game of 262,144 boards can be narrowed down by choice" {
+  found = answers(
+    "free a1 c1 e1 a3 c3 e3 a5 c5 e5, goal b2 f6, split a1 b2, split c1 d2, split e1 f2, "
+      + "split a3 b4, split c3 d4, split e3 f4, split a5 b6, split c5 d6, split e5 f6, "
+      + "swap c1 d2 if b2, look b2 token, look e5 empty, look f6 token, compare, undo"
+  )[12..]
+  expect found[0].contains("(a chance of 25%).")
+    and found[0].contains("65,536 boards, scale 65536.")
+  expect found[1].contains("(a chance of 75%).")
+    and found[1].contains("49,152 boards, scale 49152.")
+  expect found[2].contains("(a chance of 33.3%).") and found[2].ends_with("It's certain!")
+  expect found[3].lines().last_items(6) == [
+    "   37.5%   37.5%      0%      0%  b2 empty, e5 empty, f6 empty",
+    "   18.8%   18.8%      0%      0%  b2 empty, e5 token, f6 empty",
+    "   18.8%   18.8%      0%      0%  b2 empty, e5 empty, f6 token",
+    "   12.5%   12.5%      0%      0%  b2 token, e5 empty, f6 empty",
+    "    6.3%    6.3%      0%      0%  b2 token, e5 token, f6 empty",
+    "Goal: tokens on b2 f6. Its chance is 6.3%, or 6.3% with dice.",
+  ]
+  expect found[4].lines()[1..] == found[1].lines()[1..]
+}
+
+test "a seed's looks are the same after chosen ones that were undone" {
+  six_looks = ", look a1, undo".repeat(6)
+  script = "free a1, split a1 b2, look b1 token, undo{six_looks}, look a2 empty, look a2 empty, undo, undo{six_looks}"
+  seen = answers(script, seed: 4)
+    .filter(answer => answer.starts_with("Turn 2: look a1. "))
+    .map(answer => Int(answer.contains("There's a token")))
+  expect seen == [1, 0, 0, 1, 0, 0, 0, 1, 0, 0, 0, 0]
+}
+
+fn lines_of(tokens: u8, steps: [Step]) -> List<Text> {
+  var lines: List<Text> = ["free c1 {board.name(start_of(tokens))}", "goal a1"]
+  for step in steps.first_items(12) {
+    lines.push(match step {
+      :move(seed) => "{seed.move()}"
+      :look(index) => "look {board.square_name(arena[index])}"
+      :undo => "undo"
+    })
+  }
+
+  lines
+}
+
+test "choosing what each look saw changes no answer, but for that word" (
+  tokens: u8,
+  steps: List<Step>,
+  seed: u8,
+) {
+  var lines =
+    lines_of(tokens, steps) + ["boards", "why c1 {board.name(start_of(tokens))}", "compare"]
+  var expected = answers(lines.join(","), seed)
+  for at in 0..lines.size {
+    if not lines[at].starts_with("look") { continue }
+    chosen =
+      "{lines[at]} {if expected[at].contains("There's a token") { "token" } else { "empty" }}"
+    expected[at] = expected[at].replace(lines[at], chosen)
+    lines[at] = chosen
+  }
+
+  expect answers(lines.join(","), seed: Int(seed) + 1) == expected
+}
+
+test "no chosen look draws, whether it's undone or refused" (
+  tokens: u8,
+  steps: List<Step>,
+  index: ArenaIndex,
+  seed: u8,
+) {
+  script = lines_of(tokens, steps).join(",")
+  look = "look {board.square_name(arena[index])} {each("token", "empty")}"
+  tried = if answers("{script}, {look}", seed).last()?.starts_with("Turn") == true {
+    "{look}, undo"
+  } else {
+    look
+  }
+
+  later = "free a1, split a1 b2" + ", look a1, undo".repeat(16)
+  expect answers("{script}, {tried}, {later}", seed).last_items(32)
+    == answers("{script}, {later}", seed).last_items(32)
+}
