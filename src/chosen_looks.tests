@@ -1,7 +1,7 @@
 // Once it's made, a chosen look counts as an ordinary one, and it draws nothing at random.
 import ./board
 import ./compare_command { answers, compared }
-import ./samples { ArenaIndex, Step, arena, start_of }
+import ./samples { ArenaIndex, Step, arena, board_of, start_of }
 
 fn answer_to(script: Str) -> Text { answers(script).last() else panic("there's an answer") }
 
@@ -66,6 +66,25 @@ test "a faint sighting can be chosen" {
   expect found[3].contains("\n21 boards, scale 16383.")
   expect found[4].starts_with("Turn 9: look b1 token. There's a token (a chance of 25%).")
   expect found[5].ends_with("They add up to +64, or +1 in lowest terms.")
+}
+
+// A second token moves on for as long as every split has left the first on b2.
+test "so can one that would never come up, at the largest scale" {
+  trail = board.squares(~board_of("a1 b1 a2 b2")).map(board.square_name)
+  var script = "free b2 c1"
+  for at in 0..trail.size - 1 {
+    script.add(", split a1 b2 if {trail[at]}, swap {trail[at]} {trail[at + 1]} if b2")
+  }
+
+  found = answers(
+    "{script}, split a1 b2 if h8, show, look h8 token, look a1 token, why a1 h8, compare, undo, undo, show"
+  )[120..]
+  expect found[0].contains("scale {i128(1) << 120}.")
+  expect found[1].starts_with("Turn 120: look h8 token. There's a token (a chance of <0.1%).")
+  expect found[1].contains("\n4 boards, scale 4\n") and found[2].contains("\n1 board, scale 1\n")
+  expect found[3].ends_with("They add up to -1.")
+  expect found[4].contains("\n   <0.1%   <0.1%  h8 token, a1 token (this game)\n")
+  expect found[7] == found[0]
 }
 
 test "a game of 262,144 boards can be narrowed down by choice" {

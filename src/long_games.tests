@@ -88,6 +88,22 @@ fn Trial.look(edit self) {
   @states.push(plain.tidied(kept))
 }
 
+// Chooses the least likely thing that a look could see, which random looks would seldom reach.
+fn Trial.see_faintest(edit self) {
+  var sightings = List<(Square, Bool, List<Branch>)>()
+  for square in @squares {
+    for has_token in [true, false] {
+      kept = @expected().filter(branch => plain.has_token(branch.board, square) == has_token)
+      if not kept.is_empty() { sightings.push((square, has_token, kept)) }
+    }
+  }
+
+  (square, has_token, kept) =
+    sightings.min_by(it => plain.squared_total(it.2)) else panic("there's a board")
+  @game.see(square, has_token)
+  @states.push(plain.tidied(kept))
+}
+
 fn Trial.undo(edit self) {
   @game.undo()
   @states.pop()
@@ -137,6 +153,12 @@ test "a long list is exact up to overflow, and all the way back" (shape: Shape, 
   }
 
   expect most_boards >= 128 and trial.states.size > 60
+  trial.check_why()
+  for _ in 0..3 {
+    trial.see_faintest()
+    trial.check()
+  }
+
   trial.check_why()
   while trial.states.size > 1 {
     trial.undo()

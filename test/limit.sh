@@ -23,3 +23,25 @@ grep -qF 'Turn 12: split a1 b2. 3,145,728 boards canceled.' out
 grep -qF 'Turn 14 is undone.' out
 [ "$(grep -cF '4,194,304 boards, scale 4194304.' out)" = 3 ]
 grep -qF 'They add up to -4, or -1 in lowest terms.' out
+
+# A look can be chosen at the limit too, unless no board agrees with it.
+{
+  echo "free $start"
+  echo "$blocks" | tr , '\n' | sed -n '1,11s/^/split /p'
+  printf '%s\n' 'look c1 token' 'undo' 'look h8 token' 'look c1 empty'
+} > script
+
+code=0
+"$PROGRAM" < script > out 2> err || code=$?
+[ "$code" = 1 ]
+echo "line 15: No board has a token on h8, so a look can't see one." | cmp - err
+
+grep -E '^Turn|boards, scale' out | tail -n 6 > turns
+cmp - turns <<'END'
+Turn 12: look c1 token. There's a token (a chance of 25%).
+1,048,576 boards, scale 1048576. Type boards to list them.
+Turn 12 is undone.
+4,194,304 boards, scale 4194304. Type boards to list them.
+Turn 12: look c1 empty. It's empty (a chance of 75%).
+3,145,728 boards, scale 3145728. Type boards to list them.
+END
