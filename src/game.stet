@@ -174,9 +174,13 @@ pub CannotSee is Shown {
 // Makes a look that sees this, whether it was drawn or chosen.
 pub fn Game.see(edit self, square: Square, saw_token: Bool) {
   claim if succeeds { @has_seen(old self, square, saw_token) }
+
+  // It's refused just when it would leave no boards, and then changes nothing.
+  claim fails == (old @state).rules_out(square, saw_token)
   claim if fails { identical(self, old self) }
 
   spec was = @state
+  proof @state.is_sure_of(Goal.of_square(square, not saw_token))
   proof @state.doubt_by_odds(square)
   proof was.model().total_by_square(anything, square, :reduced(was.shift()))
   token = @state.odds().on(square)

@@ -13,6 +13,21 @@ pub fn inverse_restores(take game: Game, move: Move) -> Bool {
   game.state.looks_like(before)
 }
 
+// Whatever an ordinary look sees could have been chosen, and that leaves the very same game: its
+// boards, weights and scale, its turns with their chances, and what it keeps for `undo` and `why`.
+pub fn choosing_is_looking(
+  take game: Game,
+  square: Square,
+  edit rng: random.Rng,
+) -> ProofOnly<Bool> {
+  claim succeeds and result
+
+  var chosen = copy game
+  saw_token = game.look(square, edit rng)
+  chosen.see(square, saw_token)
+  proof_only(identical(chosen, game))
+}
+
 // Any run of turns can be undone, which restores the state.
 pub fn undoing_restores(take game: Game, turns: [Planned], edit rng: random.Rng) -> Bool {
   claim result
@@ -25,6 +40,7 @@ pub fn undoing_restores(take game: Game, turns: [Planned], edit rng: random.Rng)
     match turn {
       :move(move) => game.play(move) catch _ { continue }
       :look(square) => _ = game.look(square, edit rng)
+      :see(square, has_token) => game.see(square, has_token) catch _ { continue }
     }
 
     taken += 1
@@ -40,7 +56,7 @@ pub fn undoing_restores(take game: Game, turns: [Planned], edit rng: random.Rng)
   game.state.looks_like(before)
 }
 
-pub type Planned = move(Move) | look(Square)
+pub type Planned = move(Move) | look(Square) | see(Square, has_token: Bool)
 
 spec fn is_on_from(state: State, before: State, taken: Int) -> Bool {
   start = before.steps.size

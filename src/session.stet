@@ -75,6 +75,14 @@ fn Session.reply(edit self, command: Command) -> Text {
   // Comparing changes nothing at all, not even what later looks will see.
   claim if command is :compare { identical(self, old self) }
 
+  // A chosen look is refused just when no board agrees with it.
+  claim if command is :look(square, some(has_token)) {
+    fails == (old @game).state.rules_out(square, has_token)
+  }
+
+  // Only a look that isn't chosen draws anything at random.
+  claim if command is not :look(_, none) { identical(@rng, old @rng) }
+
   match command {
     :move(move) => @play(move)
     :pick(number) => @play(@numbered_move(number))

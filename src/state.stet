@@ -144,6 +144,13 @@ pub spec fn State.weight(self, position: Board) -> Int { @model().weight(positio
 // The sum of those weights' squares, for the boards that meet a goal.
 pub spec fn State.part(self, goal: Goal) -> Int { @model().total(goal, :reduced(@shift())) }
 
+// No board agrees with seeing this.
+pub spec fn State.rules_out(self, square: Square, has_token: Bool) -> Bool {
+  every position: Board {
+    @weight(position) == 0 or board.has(position, square) != has_token
+  }
+}
+
 // Each board's weight times the factor is the sum of the histories that the move brought to it.
 pub spec fn State.sums_histories(self, before: State, move: Move, factor: Int) -> Bool {
   factor > 0 and every position: Board {
