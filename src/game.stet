@@ -117,6 +117,8 @@ pub fn Game.play(edit self, move: Move) -> ignorable Effect {
   if take taken is some((census, version)) { @past.record(@turns.size, census, version) }
   turn = Turn { action: :moved(move), factor: effect.factor }
   proof own_after_move(@start, @turns, was.model(), turn, move)
+
+  // The game was its own outcome before this turn too, which an undo relies on.
   proof one_more_outcome(@start, @turns, turn, was.steps, state.Step { move, before: was.model() })
   @turns.push(turn)
   effect

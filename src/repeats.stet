@@ -66,6 +66,7 @@ pub fn Repeats.of(start: Board, turns: [Turn], max_entries: Int = state.max_boar
   }
 
   for at, turn in turns {
+    // Her own outcome has the weights that the turns so far lead to.
     invariant repeats.has_own(game.own_weights(start, turns[..at]))
 
     match turn.action {

@@ -81,7 +81,6 @@ proof fn Model.sum_is_stored(self, move: Move, position: Board) {
     == (if move.kind == :split { 2 } else { 1 }) * @after(move).weight(position)
 
   acts_by_lanes(move, position)
-  unfold @allows(move)
 }
 
 proof fn Model.sums_in_ratio(self, other: Model, ratio: Ratio, move: Move, position: Board) {
