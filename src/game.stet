@@ -128,7 +128,7 @@ pub fn Game.play(edit self, move: Move) -> ignorable Effect {
 pub fn Game.look(edit self, square: Square, edit rng: random.Rng) -> Bool {
   claim @has_seen(old self, square, result)
 
-  saw_token = @state.odds().on(square).happens(edit rng)
+  saw_token = @state.token_chance(square).happens(edit rng)
   @see(square, saw_token) catch _ { panic("what's drawn is possible") }
   saw_token
 }
@@ -185,7 +185,7 @@ pub fn Game.see(edit self, square: Square, saw_token: Bool) {
   proof @state.is_sure_of(Goal.of_square(square, not saw_token))
   proof @state.doubt_by_odds(square)
   proof was.model().total_by_square(anything, square, :reduced(was.shift()))
-  token = @state.odds().on(square)
+  token = @state.token_chance(square)
   chance = if saw_token { token } else { Chance { ..token, part: token.whole - token.part } }
   if chance.part == 0 {
     fail if saw_token { CannotSee.token(square) } else { CannotSee.empty(square) }

@@ -202,6 +202,14 @@ pub fn State.odds(self) -> Odds {
   @totals.odds()
 }
 
+// The odds of just one square.
+pub fn State.token_chance(self, square: Square) -> Chance {
+  claim result.whole == @part(anything) and result.part == @part(token_on(square))
+
+  proof @totals.parts_are(@model())
+  @totals.token_chance(square)
+}
+
 // The weight of a board that isn't listed is 0.
 pub fn State.weight_of(self, position: Board) -> Int {
   require @is_settled()

@@ -71,6 +71,10 @@ pub fn Totals.odds(self) -> Odds {
   found
 }
 
+pub fn Totals.token_chance(self, square: Square) -> Chance {
+  Chance { part: @in_lowest_terms(@parts[square]), whole: @scale() }
+}
+
 pub fn Totals.goal_chance(self) -> Chance {
   Chance { part: @in_lowest_terms(@goal_part), whole: @scale() }
 }
