@@ -17,6 +17,7 @@ It starts on the first of seven puzzles. Type a move or its number, or `help` fo
 | `sign a1` | Negate the weight of each board with a token there |
 | `sign a1 if c1` | Make any move depend on tokens elsewhere |
 | `look a1` | See whether there's a token, and keep just the boards that agree |
+| `look a1 token`, `look a1 empty` | Choose what the look sees |
 | `why a1 c1` | List the histories of the board with just those tokens, even if it canceled |
 | `compare` | Work out every way your turns could go, and the same with dice |
 | `boards`, `show` | List every board, or draw the odds again |
@@ -52,6 +53,21 @@ That ends with:
 
 It exits with 1 if a line of a script was refused, and with 2 for a bad option, or if it can't read
 a line or write an answer. If memory runs out it exits with 102, unless the system ends it first.
+
+## Choosing what a look sees
+`look b1` is random. To follow one outcome, add `token` or `empty`, in a puzzle or in free play. The
+look sees what you named, keeps just the boards that agree, and reports the chance that an ordinary
+look had of seeing it. After `free a1` and `split a1 b2`, the two answers would begin:
+
+    Turn 2: look b1 token. There's a token (a chance of 25%).
+    Turn 2: look b1 empty. It's empty (a chance of 75%).
+
+From then on it counts as an ordinary look that saw the same thing: for `undo`, `why`, `compare`,
+and whether a puzzle is solved. Choosing draws nothing at random, so a chosen look that you undo
+doesn't change what later looks see under `--seed`.
+
+You can choose anything that has a chance, however small. If no board agrees, the look is refused
+and takes no turn. That includes some outcomes that `compare` lists, since only dice allow them.
 
 ## Comparing with ordinary chance
 `compare` works out exactly what would happen if you repeated your turns from the starting board,
@@ -123,6 +139,10 @@ reasons are in src/proofs/.
   and the odds. So does undoing any run of moves and looks.
 - A look leaves just the boards that agree with what was seen. They keep their weights, but for one
   factor that's common to all, and the chance that's recorded for the look is exact.
+- A chosen look sees what was named, and is refused just when no board agrees. It leaves the very
+  same boards, weights, scale and record of turns as an ordinary look that saw the same thing.
+- Only a look that isn't chosen draws at random. No other command changes the draws that are to
+  come, whether it's answered or refused.
 - A goal is judged certain just when every board meets it.
 - A move is refused for its weights just when it's a split, and one of the halves that it takes of
   the stored weights wouldn't be whole. That only happens once the scale is above 2^118.
@@ -152,7 +172,7 @@ They also don't show that the game never panics or hangs, only that a turn which
 A failed check ends the game with a panic.
 - A board's histories add up to its weight, whenever they're all listed. Otherwise the sum of the
   others is found by subtraction.
-- What a look saw was possible, and the scale that it leaves is at most 2^120.
+- What a random look saw was possible, and the scale that any look leaves is at most 2^120.
 - A move that's made in place has room for every board that it reaches, and a list that's rebuilt
   has as many boards as were counted.
 - In a comparison, dice allow her own outcome, and each outcome that gets a row has a board.
@@ -176,4 +196,5 @@ cover:
 Other tests check that a look is random in the right proportions, that one which rules nothing out
 doesn't copy the boards, that each puzzle's par is the fewest moves that solve it, and what's
 printed, including two whole games at 262,144 boards and the refusals at the limit.
+src/chosen_looks.tests checks that choosing what each look saw changes no later answer.
 test/compare.sh compares games at 262,144 boards, at the limit and just past it.
