@@ -125,48 +125,59 @@ and 600 MB, and each further look adds about 30 ms.
 - `compare` has an unsorted list of its own, for all the outcomes at once (src/repeats.stet).
 
 ## What's proved
-src/model.stet gives the rules plainly, with a weight for every possible board. The tuned code is
-proved to follow them in any game, of any size. The claims to read are in src/session.stet,
-src/game.stet, src/promises.stet, src/state.stet, src/comparison.stet and src/repeats.stet, and the
-reasons are in src/proofs/.
+These rules are proved for every game, of any size. They're about the exact numbers that the game
+works out, before any is rounded or printed.
 
+Boards and moves:
 - Every move gives every board the weight that the rules say.
-- The squared weights add up to the scale, so the chances add up to exactly one. The number of
-  boards, each square's odds and the goal's chance always match the boards.
-- The list has each board once, in order. Reading it out (`State.branches`) gives just the boards
-  that have a weight, so one that canceled is gone.
-- A move followed by its inverse is never refused, and restores the boards, their weights, the scale
-  and the odds. So does undoing any run of moves and looks.
-- A look leaves just the boards that agree with what was seen. They keep their weights, but for one
-  factor that's common to all, and the chance that's recorded for the look is exact.
-- A chosen look sees what was named, and is refused just when no board agrees. It leaves the very
-  same boards, weights, scale and record of turns as an ordinary look that saw the same thing.
+- The chances of all the boards add up to exactly one. The number of boards, each square's odds and
+  the goal's chance always match the boards.
+- The game keeps each board once, in order. One that canceled has no weight, and isn't counted.
+- A move followed by its inverse restores the boards, their weights, the scale and the odds. So does
+  undoing any run of moves and looks. Neither can overflow.
+- A board's weight after a turn is the sum of what the turn brought to it, divided by a factor
+  that's the same for all boards, and is recorded. What `why` makes of that is only tested.
+
+Looks, goals and puzzles:
+- A look leaves just the boards that agree with what was seen, with their weights in the same
+  proportions. The chance that it gives for seeing that is exact.
+- A chosen look sees what you named, and is refused just when no board agrees. It leaves the very
+  same boards, weights, scale and turns as an ordinary look that saw the same thing.
 - Only a look that isn't chosen draws at random. No other command changes the draws that are to
   come, whether it's answered or refused.
 - A goal is judged certain just when every board meets it.
-- A move is refused for its weights just when it's a split, and one of the halves that it takes of
-  the stored weights wouldn't be whole. That only happens once the scale is above 2^118.
-- A game never has more than 4,194,304 boards. A move is refused for their number just when it's a
-  split that would leave more, and its weights fit. Undo never overflows in either way.
-- Each turn is recorded with the factor that its weights were divided by: a board's weight times
-  that factor is the sum of what the turn brought to it. `why` works out its sums from these.
-- A puzzle is only called solved if its goal is certain, and the boards all agreed about each look
-  that hasn't been undone.
-- A move, a look or an undo that's answered does just that to the boards, and a command that only
-  asks, such as `why`, changes no weight. Free play starts and restarts on the board that was named.
-- A refused command leaves the boards, the odds, the goal, the turns and the record that `why` reads
-  as they were. It may finish the previous turn's change to the list, which changes no weight.
-- In a comparison, the chances of all the outcomes add up to exactly one, by the game's rules and
-  with dice. So do those of the table's rows.
-- The exact chance in her own row is the product of her looks' chances, and the goal's chance there
-  is the one that it has in the game. Both are by the game's rules, and not with dice.
-- Comparing changes nothing at all, answered or refused, including what later looks will see. It's
-  refused for its splits just when there are more than 60.
+- A puzzle is only called solved if its goal is certain, and none of your looks could have gone the
+  other way. Looks that you undid don't count.
 
-The proofs stop at the numbers: reading a command and printing its answer are only tested. That
-includes the printed list of boards, which src/listing.stet writes straight from the packed list.
-So are a puzzle's opening, which moves it allows, and that she's told when she has solved it.
+Commands and limits:
+- A move, a look or an undo that's answered does just that to the boards, and a command that only
+  asks, such as `why`, changes no weight. Free play starts on the board that you named.
+- A refused command leaves the boards, the odds, the goal, the turns and the histories as they were.
+- Only a split can overflow the weights, and only once the scale is above 2^118. That it's refused
+  just when the scale would pass 2^120 is only tested.
+- A game never has more than 4,194,304 boards. A move is refused for their number just when it's a
+  split that would leave more, and doesn't overflow the weights too.
+
+Comparing:
+- The chances of all the outcomes add up to exactly one, by the game's rules and with dice. So do
+  those of the table's rows.
+- By the game's rules, the chance in your own row is the product of your looks' chances, and the
+  goal's chance there is the one that it has in your game.
+- Comparing changes nothing at all, answered or refused. It's refused for its splits just when there
+  are more than 60.
+
+The proofs leave these to the tests:
+- reading what you type, and printing every answer, including that the printed list of boards is in
+  order and leaves out those that canceled
+- that a move or `undo` isn't refused for some other reason, so that you can undo back to the start
+- that the game remembers the goal that you set, and the board that `restart` goes back to
+- a puzzle's opening, which moves it allows, and that you're told when you have solved it
+
 They also don't show that the game never panics or hangs, only that a turn which ends is right.
+
+src/model.stet gives the rules plainly, with a weight for every possible board. The claims to read
+are in src/session.stet, src/game.stet, src/promises.stet, src/state.stet, src/comparison.stet and
+src/repeats.stet, and the reasons are in src/proofs/.
 
 ## What's checked as it runs
 A failed check ends the game with a panic.
@@ -175,7 +186,7 @@ A failed check ends the game with a panic.
 - What a random look saw was possible, and the scale that any look leaves is at most 2^120.
 - A move that's made in place has room for every board that it reaches, and a list that's rebuilt
   has as many boards as were counted.
-- In a comparison, dice allow her own outcome, and each outcome that gets a row has a board.
+- In a comparison, dice allow your own outcome, and each outcome that gets a row has a board.
 - Arithmetic and indexes that the compiler couldn't prove safe.
 
 ## What's only tested
