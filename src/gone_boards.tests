@@ -1,0 +1,51 @@
+// What `why` says of a board that's gone.
+import ./compare_command { answers }
+
+fn answer_to(script: Str) -> Text { answers(script).last() else panic("there's an answer") }
+
+fn no_history(name: Str) -> Text { "No history that's left ends with tokens on just {name}." }
+
+test "a swap is named if it's the latest turn that removed the board, until it's undone" {
+  canceled = "free a1, split a1 b2, split a1 b2"
+  expect answer_to("{canceled}, swap a1 b2, why a1") == "The swap at turn 3 turned a1 into b2."
+
+  moved = "{canceled}, swap a1 b2, swap a1 b2"
+  expect answer_to("{moved}, why b2") == "The swap at turn 4 turned b2 into a1."
+  expect answer_to("{moved}, why b1") == answer_to("{canceled}, why b1")
+  expect answer_to("{moved}, why c3") == no_history("c3")
+  expect answer_to("{moved}, undo, undo, why b2") == answer_to("{canceled}, why b2")
+}
+
+test "a swap in a puzzle's opening counts" {
+  expect answer_to(each("puzzle 3, why b1 d1", "puzzle 3, 2, why b1 d1"))
+    == "The swap at turn 2 turned b1 d1 into b1 d2."
+  expect answer_to("puzzle 3, 2, 4, why b1 d2") == "The swap at turn 4 turned b1 d2 into b1 d1."
+  expect answer_to("puzzle 3, 2, 4, why a1 d2") == no_history("a1 d2")
+}
+
+test "a swap says what the board became at that turn, and only if the board was there" {
+  var script = "free a1, swap a1 b1"
+  expect answer_to("{script}, why a1") == "The swap at turn 1 turned a1 into b1."
+
+  script.add(", split a1 b2, look a1 empty")
+  expect answer_to("{script}, why a1") == "The look at turn 3 ruled out a1."
+
+  script.add(", swap a1 b1")
+  expect answer_to("{script}, why b1") == "The swap at turn 4 turned b1 into a1."
+
+  script.add(", swap b1 c3, swap a1 d4, look d4 empty")
+  expect answers("{script}, why b1, why a1, why c3, why d4").last_items(4) == [
+    "The swap at turn 4 turned b1 into a1.",
+    "The swap at turn 6 turned a1 into d4.",
+    no_history("c3"),
+    "The look at turn 7 ruled out d4.",
+  ]
+}
+
+test "a swap is found among 262,144 boards, and its line isn't wrapped" {
+  script = "free a1 c1 e1 a3 c3 e3 a5 c5 e5, split a1 b2, split c1 d2, split e1 f2, split a3 b4, "
+    + "split c3 d4, split e3 f4, split a5 b6, split c5 d6, split e5 f6, swap a1 h8 if c1, "
+    + "sign h8, split e5 f6, split e5 f6, split a3 b4, split a3 b4"
+  expect answer_to("{script}, why a1 c1 e1 b3 c3 e3 a5 c5 f6")
+    == "The swap at turn 10 turned a1 c1 e1 b3 c3 e3 a5 c5 f6 into c1 e1 b3 c3 e3 a5 c5 f6 h8."
+}
