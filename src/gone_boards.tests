@@ -1,5 +1,15 @@
 // What `why` says of a board that's gone.
+import random
+import ./board { Board }
+import ./branches { Branch }
 import ./compare_command { answers }
+import ./game { Game }
+import ./histories
+import ./past { Past }
+import ./plain
+import ./puzzles
+import ./samples { Step, arena, start_of }
+import ./view
 
 fn answer_to(script: Str) -> Text { answers(script).last() else panic("there's an answer") }
 
@@ -48,4 +58,81 @@ test "a swap is found among 262,144 boards, and its line isn't wrapped" {
     + "sign h8, split e5 f6, split e5 f6, split a3 b4, split a3 b4"
   expect answer_to("{script}, why a1 c1 e1 b3 c3 e3 a5 c5 f6")
     == "The swap at turn 10 turned a1 c1 e1 b3 c3 e3 a5 c5 f6 into c1 e1 b3 c3 e3 a5 c5 f6 h8."
+}
+
+// Plays the turns forward by the plain rules. For each board that's there or was ever removed, this
+// returns the line that `why` should begin with. Each turn overwrites what earlier ones said.
+fn first_lines(played: Game) -> Map<Board, Text> {
+  var lines = Map<Board, Text>(), now: List<Branch> = [Branch { board: played.start, weight: 1 }]
+  for at, turn in played.turns {
+    match turn.action {
+      :looked(look) => {
+        for branch in now {
+          if plain.has_token(branch.board, look.square) == look.saw_token { continue }
+          lines[branch.board] = "The look at turn {at + 1} ruled out {board.name(branch.board)}."
+        }
+
+        now = now.filter(branch => plain.has_token(branch.board, look.square) == look.saw_token)
+      }
+      :moved(move) => {
+        for lost in plain.canceled(now, move) {
+          lines[lost] = "Histories of {board.name(lost)}, as of turn {at + 1}:"
+        }
+
+        after = plain.after(now, move)
+        for branch in now {
+          if move.kind != :swap or after.any(kept => kept.board == branch.board) { continue }
+          became = board.name(plain.outcomes(branch.board, move)[0].0)
+          lines[branch.board] =
+            "The swap at turn {at + 1} turned {board.name(branch.board)} into {became}."
+        }
+
+        now = after
+      }
+    }
+  }
+
+  for branch in now {
+    lines[branch.board] = "Histories of {board.name(branch.board)}:"
+  }
+
+  lines
+}
+
+// Asks about every board on these squares that has as many tokens as the game.
+fn check_every_board(edit played: Game, area: Board) {
+  var targets: List<Board> = [0]
+  for square in board.squares(area) { targets += targets.map(it => it | board.only(square)) }
+
+  expected = first_lines(played)
+  for target in targets.filter(it => it.count_ones() == played.start.count_ones()) {
+    found = histories.explain(edit played, target, 1)
+    answer = view.verdict(played.turns, target, found)
+    expect answer.lines()[0] == (expected.get(target) else no_history(board.name(target)))
+  }
+}
+
+test "why names the latest turn that removed a board, and finds no history only if none did" (
+  tokens: u8,
+  steps: List<Step>,
+) {
+  var played = Game.new(start_of(tokens), Past.new(each(0, 1 << 20))), rng = random.new(tokens)
+  for step in steps {
+    match step {
+      :move(seed) => played.play(seed.move()) catch _ { continue }
+      :look(index) => _ = played.look(arena[index], edit rng)
+      :undo => if played.turns.size > 0 { played.undo() }
+    }
+  }
+
+  check_every_board(edit played, start_of(0xff))
+}
+
+test "why does the same at every turn of a puzzle, counting its opening" (seed: u16) {
+  puzzle = puzzles.all[each(0..puzzles.all.size)]
+  var played = puzzle.new_game(), rng = random.new(seed)
+  for _ in 0..10 {
+    check_every_board(edit played, puzzle.area())
+    played.play(puzzle.allowed[rng.below(puzzle.allowed.size)])
+  }
 }
