@@ -26,6 +26,8 @@ refused.
     thing.
 13. Choosing draws nothing at random, so a chosen look that I undo doesn't change what later looks
     see under `--seed`.
+14. For a board that's gone, `why` names the latest turn that removed it, and says that no history
+    ends there only if no turn did.
 
 ## Other rules
 - A split is among four squares. It multiplies the boards that it misses by 2, which keeps their
@@ -44,7 +46,11 @@ refused.
 - The boards are listed after each turn if there are at most 12.
 - `why` lists up to 16 histories, and gives the sum of the others. It leaves out histories that pass
   through a board that had already canceled, since those add up to nothing.
-- For a board that's gone, `why` explains the latest split or look that removed it.
+- A look removes a board that it rules out. A split removes one whose weights cancel there, even if
+  it wasn't there before. A swap removes one that was there before that turn and isn't after it. A
+  puzzle's opening counts, and undone turns don't.
+- For a swap, `why` gives just the turn, the board, and the board that it became at that turn. The
+  line is never wrapped.
 - A puzzle allows only its listed moves, and any look. Its opening counts in the turn numbers, but
   not toward par, and can't be undone.
 - A puzzle isn't solved while the game includes a look that could have gone the other way.

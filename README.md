@@ -18,7 +18,7 @@ It starts on the first of seven puzzles. Type a move or its number, or `help` fo
 | `sign a1 if c1` | Make any move depend on tokens elsewhere |
 | `look a1` | See whether there's a token, and keep just the boards that agree |
 | `look a1 token`, `look a1 empty` | Choose what the look sees |
-| `why a1 c1` | List the histories of the board with just those tokens, even if it canceled |
+| `why a1 c1` | List the histories of the board with just those tokens. If it's gone, explain the latest split, look or swap that removed it |
 | `compare` | Work out every way your turns could go, and the same with dice |
 | `boards`, `show` | List every board, or draw the odds again |
 | `undo`, `restart` | Take back a turn, or all of them |
@@ -191,8 +191,8 @@ A failed check ends the game with a panic.
 
 ## What's only tested
 Generated games are compared with plain versions, in src/plain.tests, src/plain_histories.tests,
-src/plain_repeats.tests and src/listing.tests. Those are written apart from the model, so they test
-its rules too.
+src/gone_boards.tests, src/plain_repeats.tests and src/listing.tests. Those are written apart from
+the model, so they test its rules too.
 src/long_games.tests takes regular and irregular lists of up to about a thousand boards to overflow,
 and then undoes every turn, and src/board_limit.tests plays at 4,194,304 boards. Only these tests
 cover:
@@ -200,6 +200,7 @@ cover:
   overflow only if the scale would then be above 2^120
 - the die's odds, and which boards are said to have canceled
 - which histories `why` lists, and the sums that it works out from the turns' factors
+- which turn `why` names for a board that's gone, and what it says that a swap made of it
 - in a comparison, each chance with dice, the other outcomes' chances, the grids and the last line
 - which outcomes get a row, their order and their sightings, and the refusal for too many boards
 - the printed list of boards, and how percentages are rounded

@@ -26,7 +26,8 @@ pub type Verdict =
   | present(Explanation)
   | canceled(Explanation)  // The last time that its weights canceled.
   | ruled_out(turn_number: Int)
-  | absent
+  | swapped(turn_number: Int, became: Board)
+  | absent  // It has never been there, and has never canceled.
 
 pub fn explain(edit game: Game, target: Board, max_listed: Int) -> Verdict {
   require max_listed > 0
@@ -39,13 +40,12 @@ pub fn explain(edit game: Game, target: Board, max_listed: Int) -> Verdict {
     return :present(trace_back(game.turns, edit walk, target, weight, max_listed))
   }
 
-  // Go back to the last split or look that removed this board.
+  // Go back to the latest turn that removed this board. It isn't there after any turn on the way.
   for at, turn in reverse game.turns {
-    if not sources(turn, target).any(source => walk.had(at, source.board)) {
-      if walk.had(at, target) { break }  // A swap only moved it away.
-    } else if turn.action is :looked(_) {
-      return :ruled_out(at + 1)
-    } else {
+    if turn.action is :moved(move) and move.kind == :swap {
+      if walk.had(at, target) { return :swapped(at + 1, target ^ move.squares) }
+    } else if sources(turn, target).any(source => walk.had(at, source.board)) {
+      if turn.action is :looked(_) { return :ruled_out(at + 1) }
       return :canceled(trace_back(game.turns[..at + 1], edit walk, target, 0, max_listed))
     }
   }

@@ -25,7 +25,7 @@ test "a board that canceled earlier is explained as of that turn" {
 
 test "a board that was only moved away hasn't canceled" {
   var game = game_after("a1", "split a1 b2, split a1 b2, swap a1 b2, swap b2 c3")
-  expect explain(edit game, board_of("b2"), 9) is :absent
+  expect explain(edit game, board_of("b2"), 9) == :swapped(4, board_of("c3"))
 }
 
 test "a look rules a board out" {

@@ -35,7 +35,13 @@ pub fn explain(turns: [Turn], states: [List<Branch>], target: Board, max_listed:
   }
 
   for at, turn in reverse turns {
-    if weight_of(states[at + 1], target) != 0 { break }
+    if turn.action is :moved(move)
+        and move.kind == :swap
+        and weight_of(states[at], target) != 0
+        and weight_of(states[at + 1], target) == 0 {
+      return :swapped(at + 1, plain.outcomes(target, move)[0].0)
+    }
+
     if sources(turn, target, states[at]).is_empty() { continue }
     if turn.action is :looked(_) { return :ruled_out(at + 1) }
     return :canceled(trace_back(turns[..at + 1], states, target, max_listed))

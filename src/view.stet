@@ -163,6 +163,8 @@ pub fn verdict(turns: [Turn], target: Board, found: Verdict) -> Text {
     :canceled(explanation) => "Histories of {name}, as of turn {explanation.turn_count}:\n{history_list(turns, explanation)}\n"
       + "They add up to 0, so the board canceled."
     :ruled_out(turn_number) => "The look at turn {turn_number} ruled out {name}."
+    :swapped(turn_number, became) =>
+      "The swap at turn {turn_number} turned {name} into {board.name(became)}."
     :absent => "No history that's left ends with tokens on just {name}."
   }
 }
