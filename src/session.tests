@@ -231,3 +231,35 @@ test "a puzzle is solved just when its goal is certain, and no look was in doubt
     expect answer.contains("leave nothing to luck") == (is_certain and in_doubt.has(true))
   }
 }
+
+test "show lists the moves of a puzzle that's solved, or certain by luck" {
+  (turn, ending) =
+    each(("1", "Type next to go on."), ("look a1 token", "Restart, and leave nothing to luck."))
+  var session = Session.new(1)
+  expect session.run(turn).ends_with(ending)
+  expect session.run(each("sign a1", "2")) fails Refusal.no_such_move
+  expect session.run("show").ends_with("{ending}\nMoves:  [1] split a1 b2")
+  expect session.run("undo, show") == answer_to("show")
+}
+
+test "the list of moves comes after all else that show says" {
+  expect answer_to("puzzle 2, 1, 2, 5, 1, show") == """
+    Puzzle 2 of 7: Hidden signs (par 4)
+    A sign move negates the weight of each board with a token on its square. The
+    odds don't change at all, yet the next split can tell. Steer the token to b2.
+
+    Odds
+      2      .   100%
+      1      .      .
+             a      b
+    1 board, scale 1
+      +1          |++++++++  100%  b2
+    Goal: a token on b2. It's certain!
+    Solved in 4 turns (par 4).
+    A split finds the odd sign out. That's Grover's search, among four squares.
+    Type next to go on.
+    Moves:  [1] split a1 b2  [2] sign a1  [3] sign b1  [4] sign a2  [5] sign b2
+    """
+}
+
+expect answer_to("free a1, goal a1, show").ends_with("Goal: a token on a1. It's certain!")
