@@ -83,6 +83,11 @@ fn Session.reply(edit self, command: Command) -> Text {
   // Only a look that isn't chosen draws anything at random.
   claim if command is not :look(_, none) { identical(@rng, old @rng) }
 
+  // A move that a puzzle doesn't allow sends her to `show`, which always ends with those it does.
+  claim if command is :show and (old self).puzzle() is some(puzzle) {
+    succeeds and result.ends_with(view.move_menu(puzzle.allowed))
+  }
+
   match command {
     :move(move) => @play(move)
     :pick(number) => @play(@numbered_move(number))

@@ -263,3 +263,19 @@ test "the list of moves comes after all else that show says" {
 }
 
 expect answer_to("free a1, goal a1, show").ends_with("Goal: a token on a1. It's certain!")
+
+// Play begins at the puzzle's solution here too. The list is read back as a player would read it.
+test "when a refusal sends her to show, it ends with every move, once" (seed: u16) {
+  number = each(1..=puzzles.all.size)
+  puzzle = puzzles.all[number - 1]
+  var session = Session.new(seed), rng = random.new(seed)
+  _ = session.run("puzzle {number}, {solution_to(number)}")
+  lines = ["undo", "undo", "1", "{puzzle.allowed.size}", "look a1", "look b2 token", "restart"]
+  for _ in 0..12 {
+    expect session.run("sign h8") fails Refusal(refusal) and "{refusal}".contains("Type show")
+    [_, menu] = session.run("show").split_text("\nMoves:").list() else panic("there's one list")
+    expect menu.words().list().join(" ")
+      == List.filled_by(puzzle.allowed.size, at => "[{at + 1}] {puzzle.allowed[at]}").join(" ")
+    _ = session.run(lines[rng.below(lines.size)]) catch _ { continue }
+  }
+}
