@@ -28,6 +28,7 @@ refused.
     see under `--seed`.
 14. For a board that's gone, `why` names the latest turn that removed it, and says that no history
     ends there only if no turn did.
+15. Whenever a refusal tells me to type `show` to see a puzzle's moves, `show` lists them all.
 
 ## Other rules
 - A split is among four squares. It multiplies the boards that it misses by 2, which keeps their
@@ -53,6 +54,8 @@ refused.
   line is never wrapped.
 - A puzzle allows only its listed moves, and any look. Its opening counts in the turn numbers, but
   not toward par, and can't be undone.
+- In a puzzle, `show` always ends with the list of moves. The answer to a move, a look or `undo`
+  leaves it out when the goal is certain.
 - A puzzle isn't solved while the game includes a look that could have gone the other way.
 - Undoing a look and looking again draws afresh, unless the new look is chosen.
 - A chosen look reports the chance that an ordinary one had of seeing the same, and from then on

@@ -20,7 +20,7 @@ It starts on the first of seven puzzles. Type a move or its number, or `help` fo
 | `look a1 token`, `look a1 empty` | Choose what the look sees |
 | `why a1 c1` | List the histories of the board with just those tokens. If it's gone, explain the latest split, look or swap that removed it |
 | `compare` | Work out every way your turns could go, and the same with dice |
-| `boards`, `show` | List every board, or draw the odds again |
+| `boards`, `show` | List every board, or draw the odds again and list a puzzle's moves |
 | `undo`, `restart` | Take back a turn, or all of them |
 | `puzzles`, `puzzle 3`, `next` | Choose a puzzle |
 | `free a1 c1`, `goal b2 not c1` | Play freely on 8 by 8 squares, and set your own goal |
@@ -148,6 +148,8 @@ Looks, goals and puzzles:
 - A goal is judged certain just when every board meets it.
 - A puzzle is only called solved if its goal is certain, and none of your looks could have gone the
   other way. Looks that you undid don't count.
+- In a puzzle, `show` always ends with the list of moves, even once the goal is certain. That the
+  list names every move is only tested.
 
 Commands and limits:
 - A move, a look or an undo that's answered does just that to the boards, and a command that only

@@ -225,10 +225,21 @@ fn puzzle_list() -> Text {
 pub fn Session.introduction(edit self) -> Text {
   :puzzle(number) = @mode else return "Free play.\n{@screen()}"
   puzzle = puzzles.all[number - 1]
-  "Puzzle {number} of {puzzles.all.size}: {puzzle.title} (par {puzzle.par})\n{puzzle.story}\n\n{@screen()}"
+  var text = "Puzzle {number} of {puzzles.all.size}: {puzzle.title} (par {puzzle.par})\n"
+  text.add("{puzzle.story}\n\n{@standing()}\n")
+  if @ending(puzzle) is some(ending) { text.add("{ending}\n") }
+  text + view.move_menu(puzzle.allowed)
 }
 
+// What's shown after a turn. In a puzzle, an ending takes the place of the list of moves.
 fn Session.screen(edit self, with_die: Odds? = none) -> Text {
+  text = @standing(with_die)
+  puzzle = @puzzle() else return text
+  "{text}\n{@ending(puzzle) else view.move_menu(puzzle.allowed)}"
+}
+
+// The odds, the boards and the goal.
+fn Session.standing(edit self, with_die: Odds? = none) -> Text {
   var text = view.odds_grids(@area, @game.state.odds(), with_die)
   text.add("\n{view.board_count(@game.state)}")
   if @game.state.count() <= max_boards_shown {
@@ -238,7 +249,6 @@ fn Session.screen(edit self, with_die: Odds? = none) -> Text {
   }
 
   if @goal is some(goal) { text.add("\n{@goal_line(goal)}") }
-  if @puzzle() is some(puzzle) { text.add("\n{@advice(puzzle)}") }
   text
 }
 
@@ -248,8 +258,9 @@ fn Session.goal_line(edit self, goal: Goal) -> Text {
   "Goal: {goal}. Its chance is {chance}."
 }
 
-fn Session.advice(edit self, puzzle: Puzzle) -> Text {
-  if not @game.is_certain(puzzle.goal) { return view.move_menu(puzzle.allowed) }
+// What she's told once the puzzle's goal is certain.
+fn Session.ending(edit self, puzzle: Puzzle) -> Text? {
+  if not @game.is_certain(puzzle.goal) { return none }
   if @game.took_a_chance() {
     return "But that look might have gone the other way. Restart, and leave nothing to luck."
   }
