@@ -50,3 +50,39 @@ test "a program that waits for each answer gets it before the next line is read"
     expect game.wait_for_exit(1s) == 0 and game.stdout().contains("Turn 2: sign a1.")
   })
 }
+
+test "a command with a word too many is refused by its name, and the game goes on" with scenarios {
+  with_game(() => {
+    start = "free a1\nsplit a1 b2\n"
+    played = run_command("", input: "{start}undo 3\nshow a1\nboards\nundo # just one\n")
+    expect played.stderr == """
+      line 3: undo takes nothing after it, so type just: undo
+      line 4: show takes nothing after it, so type just: show
+
+      """
+    expect played.exit_code == 1
+    expect played.stdout == run_command("", input: "{start}boards\nundo\n").stdout
+  })
+}
+
+test "every command that takes nothing says so, and other words aren't commands" with scenarios {
+  with_game(() => {
+    start = "free a1\nsplit a1 b2\n"
+    slips = "restart now\nnext 2\npuzzles 2\nboards 4\ncompare a1 b2\nhelp me\nQUIT Now\n1 2\nxyz\n"
+    played = run_command("", input: "{start}{slips}show\n")
+    expect played.stderr == """
+      line 3: restart takes nothing after it, so type just: restart
+      line 4: next takes nothing after it, so type just: next
+      line 5: puzzles takes nothing after it, so type just: puzzles
+      line 6: boards takes nothing after it, so type just: boards
+      line 7: compare takes nothing after it, so type just: compare
+      line 8: help takes nothing after it, so type just: help
+      line 9: quit takes nothing after it, so type just: quit
+      line 10: That isn't a command. Type help to list them.
+      line 11: That isn't a command. Type help to list them.
+
+      """
+    expect played.exit_code == 1
+    expect played.stdout == run_command("", input: "{start}show\n").stdout
+  })
+}
