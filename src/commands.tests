@@ -50,3 +50,50 @@ test "a command that's cut short is still one, or gets an example" (seed: MoveSe
     }
   }
 }
+
+// The words that begin the examples in `help`, so that a new command is tried too, and the three
+// that have no line of their own there.
+fn verbs() -> List<Text> {
+  var found: List<Text> = ["next", "puzzle", "help"]
+  for line in help.lines() {
+    if line.starts_with("  ") and line[2].is_letter() { found.push_unique(line[2..].cut(' ').0) }
+  }
+
+  found
+}
+
+const stray_words: List<Text> = ["a1", "B2", "z9", "3", "token", "if", "not", "undo", "now"]
+
+test "a command is never called no command, whatever follows it" (picks: List<u8>) {
+  verb = verbs()[each(0..verbs().size)]
+  rest = picks.map(pick => stray_words[Int(pick) % stray_words.size]).join(" ")
+  line = "{each(verb, verb.upper_ascii())} {rest}{each("", "# a1")}"
+  _ = parse(line) catch refusal {
+    expect not "{refusal}".contains("isn't a command")
+    none
+  }
+
+  // If it's whole by itself, then it takes a comment and nothing else.
+  alone = parse(verb) catch _ { return }
+  if picks.is_empty() {
+    expect parse(line) == alone
+  } else {
+    expect parse(line) fails BadCommand { message }
+      and message == "{verb} takes nothing after it, so type just: {verb}"
+  }
+}
+
+test "no command is taken with a word too many" (seed: MoveSeed) {
+  line = each(
+    "{seed.move()}",
+    "1",
+    "look a1",
+    "look a1 empty",
+    "why a1",
+    "free a1",
+    "goal a1 not b1",
+    "puzzle 1",
+  )
+  expect parse(line) is not none
+  expect parse("{line} {each("now", "3", "undo")}") fails _
+}
