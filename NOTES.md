@@ -29,6 +29,7 @@ refused.
 14. For a board that's gone, `why` names the latest turn that removed it, and says that no history
     ends there only if no turn did.
 15. Whenever a refusal tells me to type `show` to see a puzzle's moves, `show` lists them all.
+16. A line with a word too many changes nothing, and the game goes on.
 
 ## Other rules
 - A split is among four squares. It multiplies the boards that it misses by 2, which keeps their
@@ -65,6 +66,9 @@ refused.
   takes, even if the square is bad too. In `look token`, the word is a bad square.
 - Any puzzle can be started at any time, `next` wraps around, and nothing is saved.
 - A refused line is reported on standard error and changes nothing, and the game goes on.
+- If `undo`, `restart`, `show`, `boards`, `compare`, `puzzles`, `next`, `help` or `quit` has more
+  words after it, the refusal names it in lower case, and says that it takes nothing. A comment
+  isn't a word.
 - A script's answers may be written several at a time, but always before the game waits for more
   input or reports a refused line.
 - A goal with no squares after its `not` is refused as a bare `goal` is. A bad square is reported

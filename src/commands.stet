@@ -63,29 +63,38 @@ pub fn parse(line: Str) -> Command? {
   verb = try words.first()
   rest = words[1..]
   if Kind.from_name(verb) is some(kind) { return :move(moves.parse(kind, rest)) }
+  if bare_command(verb) is some(command) {
+    if rest.is_empty() { return command }
+    fail BadCommand { message: "{verb} takes nothing after it, so type just: {verb}" }
+  }
 
   match words {
     ["look", square] => :look(board.parse_square(square), none)
     ["look", square, "token"] => :look(board.parse_square(square), true)
     ["look", square, "empty"] => :look(board.parse_square(square), false)
-    ["undo"] => :undo
-    ["restart"] => :restart
-    ["show"] => :show
-    ["boards"] => :boards
     ["why", _, ..] => :why(board.parse(rest))
-    ["compare"] => :compare
-    ["puzzles"] => :puzzles
     ["puzzle", digits] if digits.to_int() is some(number) => :puzzle(number)
-    ["next"] => :next
     ["free", _, ..] => :free(board.parse(rest))
     ["goal", _, ..] => :goal(goals.parse(rest) catch goals.NothingAfterNot {} {
       fail BadCommand { message: usage(verb) }
     })
-    ["help"] => :help
-    ["quit"] => :quit
     [digits] if digits.to_int() is some(number) => :pick(number)
     else => fail BadCommand { message: usage(verb) }
   }
+}
+
+// The commands that take nothing after them.
+table bare_command(verb: Str) -> Command? {
+  "undo"    => :undo
+  "restart" => :restart
+  "show"    => :show
+  "boards"  => :boards
+  "compare" => :compare
+  "puzzles" => :puzzles
+  "next"    => :next
+  "help"    => :help
+  "quit"    => :quit
+  else      => none
 }
 
 table usage(verb: Str) -> Str {
