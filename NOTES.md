@@ -1,10 +1,5 @@
 # Notes
 
-## Open question
-What should a chosen look do if no board agrees with it, as with `look c3 token` when c3 is always
-empty? The ticket doesn't say. Seeing it would leave no boards, which breaks rule 1, so it's
-refused.
-
 ## Rules that must always hold
 1. The chances of all boards add up to exactly one.
 2. A move followed by its inverse is never refused, and puts back the very same boards, weights and
@@ -61,7 +56,8 @@ refused.
 - Undoing a look and looking again draws afresh, unless the new look is chosen.
 - A chosen look reports the chance that an ordinary one had of seeing the same, and from then on
   counts as one: for `undo`, `why`, `compare`, and whether a puzzle is solved.
-- A chosen look is refused just when its exact chance is 0. Any other can be chosen, however faint.
+- A chosen look is refused just when no board agrees with it, even if `compare` lists that outcome,
+  and then changes nothing. Any other can be chosen, however faint.
 - A bare `look`, or one with anything but `token` or `empty` after its square, is told what `look`
   takes, even if the square is bad too. In `look token`, the word is a bad square.
 - Any puzzle can be started at any time, `next` wraps around, and nothing is saved.

@@ -56,6 +56,16 @@ test "a puzzle's witness can be made to say either" {
     """
 }
 
+test "an outcome that only dice allow can't be chosen, though compare lists it" {
+  script = "free a1, split a1 b2, split a1 b2"
+  expect compared("{script}, look b1").ends_with("\n      0%     25%  b1 token")
+  expect answers("{script}, look b1, compare, undo, look b1 token, look a1 empty, show")[6..] == [
+    "No board has a token on b1, so a look can't see one.",
+    "Every board has a token on a1, so a look can't find it empty.",
+    answer_to("{script}, show"),
+  ]
+}
+
 test "a faint sighting can be chosen" {
   spread = "free a1, split a1 b2, split b2 c3, split c3 d4, split d4 e5, split e5 f6, split f6 g7, split g7 h8"
   found =
