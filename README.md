@@ -100,21 +100,28 @@ boards after any turn, counting a board once for each outcome that allows it. No
 dice, so that can be far more than your own game has.
 
 ## Speed
+These are rough figures from a few games. Yours may take longer, depending on the game and the
+machine.
+
 With 262,144 boards, a turn takes about a tenth of a millisecond, including its odds, and the game
 fits in 5 to 7 MB. Each look that rules out some boards adds 2 MB, which is kept for undo.
 
 If the tokens have roamed so freely that the boards have no regularity, a turn usually takes 1 or
-2 ms and now and then 60, the game takes up to 60 MB, and `why` takes up to a second for each
-thousand turns. bench/load.py writes scripts to time it on.
+2 ms and now and then about 60, the game takes about 60 MB, and `why` takes roughly 1 or 2 seconds
+for each thousand turns. bench/load.py writes scripts to time it on.
 
-At the limit of 4,194,304 boards, a regular game takes 35 to 170 MB and about 10 ms for a split. One
-that roamed there for 600 turns took 470 MB, up to half a second for a turn, and 4 seconds for
-`why`. A look that rules out some boards then keeps 32 MB or more, and undo has no limit, so enough
-of those can still use up the memory.
+At the limit of 4,194,304 boards, a regular game takes 35 to 170 MB and about 10 ms for a split.
+Games that roamed there for a few hundred turns took about 470 MB, roughly half a second to a second
+for their slowest turns, and 4 to 8 seconds for `why`. A look that rules out some boards then keeps
+32 MB or more, and undo has no limit, so enough of those can still use up the memory.
 
 `compare` repeats every turn on all the boards that dice would make. For 100 turns with 262,144 of
-them, it takes about a quarter of a second and 40 MB. At its limit, 100 turns take up to 10 seconds
-and 600 MB, and each further look adds about 30 ms.
+them, it takes about a quarter of a second and 40 MB. At its limit, 100 turns have taken roughly 10
+to 18 seconds and 600 MB, and each further look adds about 30 ms.
+
+`compare` takes longer with every turn, however few boards you have. Split each of 11 tokens twice
+in a block of its own, and then make 1,000 swaps: you have one board, but `compare` takes about 10
+seconds. Ctrl-C doesn't just stop the comparison. It ends the game, and nothing is saved.
 
 - The sorted list is stored as runs of boards with the same high squares, and runs share their low
   ones (src/layout.stet). A move finds which boards meet once for each such pattern
