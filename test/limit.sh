@@ -45,3 +45,14 @@ Turn 12 is undone.
 Turn 12: look c1 empty. It's empty (a chance of 75%).
 3,145,728 boards, scale 3145728. Type boards to list them.
 END
+
+# At the limit, why finds a swap that's hundreds of turns back.
+others='c1 e1 g1 a3 c3 e3 g3 a5 c5 e5 g5 a7 c7 e7 g7'
+{
+  echo "free $start"
+  echo "$blocks" | tr , '\n' | sed -n '1,11s/^/split /p'
+  echo 'swap a1 h8 if c1'
+  for _ in $(seq 200); do echo 'sign h8'; done
+  echo "why $start"
+} | "$PROGRAM" > out
+grep -qxF "The swap at turn 12 turned a1 $others into $others h8." out
