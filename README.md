@@ -8,7 +8,8 @@ of reaching a board have opposite weights, they cancel. Your job is to make the 
     stet build
     tmp/main
 
-It starts on the first of seven puzzles. Type a move or its number, or `help` for the rules.
+It starts on the first of seven puzzles. Type a move or its number, or `help` for the rules. A
+puzzle allows only its listed moves, and any look.
 
 | Type | To |
 |-|-|
