@@ -1,11 +1,11 @@
 // Plays at the real limit on the number of boards.
 import random
 import ./branches { Branch }
-import ./commands
 import ./game { Game }
 import ./moves { Kind }
 import ./plain
 import ./samples { MoveSeed, arena, board_of, move_of, start_of }
+import ./scripts { expect_refusal, play }
 import ./session { Session }
 import ./state { Overflow }
 
@@ -17,41 +17,29 @@ const blocks: List<Text> = [
   "a5 b6", "c5 d6", "e5 f6", "g5 h6", "a7 b8", "c7 d8", "e7 f8", "g7 h8",
 ]
 
-// Returns the answer, or why the line was refused.
-fn say(edit session: Session, line: Str) -> Text {
-  var answer = List<u8>()
-  command = commands.parse(line) else panic("a blank line")
-  session.answer(command, piece => answer.extend(piece)) catch refusal { return "{refusal}" }
-  answer.into_text() else panic("it's text")
-}
-
 fn tokens_in(rooms: [Text]) -> Text { rooms.map(room => "{room[..2]}").join(" ") }
 
 fn free_play(tokens: Str) -> Session {
   var session = Session.new(1)
-  expect say(edit session, "free {tokens}").starts_with("Free play.")
+  expect play(edit session, "free {tokens}").starts_with("Free play.")
   session
 }
 
 fn split_each(edit session: Session, rooms: [Text]) {
-  for room in rooms { expect say(edit session, "split {room}").starts_with("Turn") }
+  for room in rooms {
+    expect play(edit session, "split {room}").starts_with("Turn")
+  }
 }
 
 fn expect_turn(edit session: Session, line: Str, report: Str, count: Str = "4,194,304") {
-  answer = say(edit session, line)
+  answer = play(edit session, line)
   expect answer.lines()[0] == report and answer.contains("\n{count} boards, scale")
-}
-
-fn expect_refusal(edit session: Session, line: Str, message: Str = too_many) {
-  before = say(edit session, "show")
-  expect say(edit session, line) == message
-  expect say(edit session, "show") == before
 }
 
 test "a split that would leave too many boards is refused, and play goes on" {
   var session = free_play(tokens_in(blocks))
   split_each(edit session, blocks[..11])
-  for block in blocks[11..] { expect_refusal(edit session, "split {block}") }
+  for block in blocks[11..] { expect_refusal(edit session, "split {block}", too_many) }
   expect_turn(
     edit session,
     "split a1 b2",
@@ -63,13 +51,13 @@ test "a split that would leave too many boards is refused, and play goes on" {
 
 test "three boards too many are refused, but no swap, sign, look or undo is" {
   var session = free_play(tokens_in(blocks[..12]))
-  _ = say(edit session, "goal g5")
+  _ = play(edit session, "goal g5")
   split_each(edit session, blocks[..11])
   on_one_board = "split g5 h6 if {tokens_in(blocks[..11])}"
-  expect_refusal(edit session, on_one_board)
+  expect_refusal(edit session, on_one_board, too_many)
   expect_turn(edit session, "undo", "Turn 11 is undone.", "1,048,576")
   expect_turn(edit session, "split e5 f6", "Turn 11: split e5 f6.")
-  expect_refusal(edit session, on_one_board)
+  expect_refusal(edit session, on_one_board, too_many)
   expect_turn(edit session, "swap g5 h5 if a1", "Turn 12: swap g5 h5 if a1.")
   expect_turn(edit session, "sign h5", "Turn 13: sign h5.")
   expect_turn(edit session, "look h8", "Turn 14: look h8. It's empty (a chance of 100%).")
@@ -86,7 +74,7 @@ test "boards that cancel in a split, or canceled earlier, don't count toward the
   }
 
   expect_turn(edit session, "swap g5 g6 if b1", "Turn 17: swap g5 g6 if b1.")
-  expect_refusal(edit session, "split a1 b2")
+  expect_refusal(edit session, "split a1 b2", too_many)
   expect_turn(edit session, "undo", "Turn 17 is undone.")
   expect_turn(edit session, "split a1 b2", "Turn 17: split a1 b2. 4,194,304 boards canceled.")
 }
@@ -97,15 +85,15 @@ test "a split is refused if it brings back too many canceled boards" {
   split_each(edit session, blocks[..11])
   script = "swap g5 h5 if a2, swap g5 h5 if b2, split a1 b2, split a1 b2, swap g5 h5 if b2"
   for line in script.split(',') {
-    expect say(edit session, line).contains("4,194,304 boards, scale")
+    expect play(edit session, line).contains("4,194,304 boards, scale")
   }
 
   why = "why {tokens_in(blocks[..11])} h5"
-  histories = say(edit session, why)
-  expect_refusal(edit session, "split a1 b2")
-  expect histories.starts_with("Histories") and say(edit session, why) == histories
-  for _ in 0..16 { expect say(edit session, "undo").starts_with("Turn") }
-  expect say(edit session, "boards").starts_with("1 board, scale 1\n  +1")
+  histories = play(edit session, why)
+  expect_refusal(edit session, "split a1 b2", too_many)
+  expect histories.starts_with("Histories") and play(edit session, why) == histories
+  for _ in 0..16 { expect play(edit session, "undo").starts_with("Turn") }
+  expect play(edit session, "boards").starts_with("1 board, scale 1\n  +1")
 }
 
 test "if the weights would overflow too, their message is given" {
@@ -117,7 +105,8 @@ test "if the weights would overflow too, their message is given" {
   }
 
   split_each(edit session, blocks[6..15])
-  expect say(edit session, "show").contains("1,835,008 boards, scale {i128(1) << (2 * turns + 18)}")
+  expect play(edit session, "show")
+    .contains("1,835,008 boards, scale {i128(1) << (2 * turns + 18)}")
   expect_refusal(edit session, "split g7 h8", message)
 }
 

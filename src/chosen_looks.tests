@@ -1,9 +1,8 @@
 // Once it's made, a chosen look counts as an ordinary one, and it draws nothing at random.
 import ./board
-import ./compare_command { answers, compared }
+import ./compare_command { compared }
 import ./samples { ArenaIndex, Step, arena, board_of, start_of }
-
-fn answer_to(script: Str) -> Text { answers(script).last() else panic("there's an answer") }
+import ./scripts { answer_to, answers, answers_or_refusals }
 
 test "why and compare follow the outcome that was chosen" {
   script = "free a1, goal a1, split a1 b2, look b1 token"
@@ -59,11 +58,14 @@ test "a puzzle's witness can be made to say either" {
 test "an outcome that only dice allow can't be chosen, though compare lists it" {
   script = "free a1, split a1 b2, split a1 b2"
   expect compared("{script}, look b1").ends_with("\n      0%     25%  b1 token")
-  expect answers("{script}, look b1, compare, undo, look b1 token, look a1 empty, show")[6..] == [
-    "No board has a token on b1, so a look can't see one.",
-    "Every board has a token on a1, so a look can't find it empty.",
-    answer_to("{script}, show"),
-  ]
+  expect answers_or_refusals(
+    "{script}, look b1, compare, undo, look b1 token, look a1 empty, show"
+  )[6..]
+    == [
+      "No board has a token on b1, so a look can't see one.",
+      "Every board has a token on a1, so a look can't find it empty.",
+      answer_to("{script}, show"),
+    ]
 }
 
 test "a faint sighting can be chosen" {
@@ -148,7 +150,7 @@ test "choosing what each look saw changes no answer, but for that word" (
 ) {
   var lines =
     lines_of(tokens, steps) + ["boards", "why c1 {board.name(start_of(tokens))}", "compare"]
-  var expected = answers(lines.join(","), seed)
+  var expected = answers_or_refusals(lines.join(","), seed)
   for at in 0..lines.size {
     if not lines[at].starts_with("look") { continue }
     chosen =
@@ -157,7 +159,7 @@ test "choosing what each look saw changes no answer, but for that word" (
     lines[at] = chosen
   }
 
-  expect answers(lines.join(","), seed: Int(seed) + 1) == expected
+  expect answers_or_refusals(lines.join(","), seed: Int(seed) + 1) == expected
 }
 
 test "no chosen look draws, whether it's undone or refused" (
@@ -168,13 +170,13 @@ test "no chosen look draws, whether it's undone or refused" (
 ) {
   script = lines_of(tokens, steps).join(",")
   look = "look {board.square_name(arena[index])} {each("token", "empty")}"
-  tried = if answers("{script}, {look}", seed).last()?.starts_with("Turn") == true {
+  tried = if answers_or_refusals("{script}, {look}", seed).last()?.starts_with("Turn") == true {
     "{look}, undo"
   } else {
     look
   }
 
   later = "free a1, split a1 b2" + ", look a1, undo".repeat(16)
-  expect answers("{script}, {tried}, {later}", seed).last_items(32)
-    == answers("{script}, {later}", seed).last_items(32)
+  expect answers_or_refusals("{script}, {tried}, {later}", seed).last_items(32)
+    == answers_or_refusals("{script}, {later}", seed).last_items(32)
 }

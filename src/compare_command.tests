@@ -1,26 +1,10 @@
 // What `compare` prints.
-import ./commands
-import ./session { Session }
+import ./repeats { TooLarge }
+import ./scripts { answer_to, answers_or_refusals }
 
-// Runs commands that are written with commas between them. Returns each answer, or why the command
-// was refused.
-pub fn answers(script: Str, seed: Int = 1) -> List<Text> {
-  var session = Session.new(seed), found = List<Text>()
-  for line in script.split(',') {
-    var answer = List<u8>()
-    command = commands.parse(line) else panic("a blank line")
-    session.answer(command, piece => answer.extend(piece)) catch e { answer.extend("{e}") }
-    found.push(answer.into_text() else panic("it's text"))
-  }
+pub fn compared(script: Str, seed: Int = 1) -> Text { answer_to("{script}, compare", seed) }
 
-  found
-}
-
-pub fn compared(script: Str, seed: Int = 1) -> Text {
-  answers("{script}, compare", seed).last() else panic("there's an answer")
-}
-
-expect answers("help")[0].contains("\n  compare  ")
+expect answer_to("help").contains("\n  compare  ")
 
 test "undone turns don't count" {
   script = "free a1, goal a1, split a1 b2, look b1, split a1 b2, undo, undo, split a1 b2"
@@ -47,7 +31,9 @@ test "both grids are drawn even if they're the same" {
 
 test "a puzzle's opening counts, and a refused move doesn't" {
   expect compared("puzzle 1").starts_with("Repeating 1 turn from the start:\n")
-  expect compared("puzzle 3, 1, sign b1") == """
+  found = answers_or_refusals("puzzle 3, 1, sign b1, compare")
+  expect found[2].starts_with("That isn't one of this puzzle's moves.")
+  expect found[3] == """
     Repeating 3 turns from the start:
     Over all runs                         If every split were a die roll
       2  12.5%  12.5%      .    25%         2    25%    25%      .    25%
@@ -85,7 +71,8 @@ test "wide grids are stacked, and with no goal there's no last line" {
 const too_many_splits = "There are more than 60 splits, so the game can't be compared."
 
 test "a game with 61 splits is refused" {
-  expect compared("free a1" + ", split a1 b2".repeat(61)) == too_many_splits
+  expect compared("free a1" + ", split a1 b2".repeat(61)) fails TooLarge(refusal)
+    and "{refusal}" == too_many_splits
 }
 
 // The table, and the line after it.
@@ -208,7 +195,7 @@ test "a faint outcome isn't rounded away" {
 
 test "a game with 60 splits is answered" {
   script = "free a1, goal c3" + ", split a1 b2, split b2 c3".repeat(30) + ", split b2 c3"
-  expect compared(script) == too_many_splits
+  expect compared(script) fails TooLarge(refusal) and "{refusal}" == too_many_splits
   expect compared("{script}, undo, look b2") == """
     Repeating 61 turns from the start:
     Over all runs                  If every split were a die roll
@@ -237,8 +224,8 @@ test "comparing changes no other answer, even if it's refused" (seed: u16) {
   turns = "split a1 b2, look a1, split b1 c2, look c2, undo, swap a1 c1, split a1 b2, look b2"
   rest = "{turns}, why a1 c1, boards, undo, look b1, show"
   before = opening.count(",") + 1
-  with_compare = answers("{opening}, {rest.replace(",", ", compare,")}", seed)[before..]
-  for at, answer in answers("{opening}, {rest}", seed)[before..] {
+  with_compare = answers_or_refusals("{opening}, {rest.replace(",", ", compare,")}", seed)[before..]
+  for at, answer in answers_or_refusals("{opening}, {rest}", seed)[before..] {
     expect with_compare[2 * at] == answer
   }
 

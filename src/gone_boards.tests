@@ -2,16 +2,14 @@
 import random
 import ./board { Board }
 import ./branches { Branch }
-import ./compare_command { answers }
 import ./game { Game }
 import ./histories
 import ./past { Past }
 import ./plain
 import ./puzzles
 import ./samples { Step, arena, start_of }
+import ./scripts { answer_to, answers }
 import ./view
-
-fn answer_to(script: Str) -> Text { answers(script).last() else panic("there's an answer") }
 
 fn no_history(name: Str) -> Text { "No history that's left ends with tokens on just {name}." }
 

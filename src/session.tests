@@ -1,21 +1,6 @@
 import ./plain
+import ./scripts { answer_to, play }
 import ./state
-
-// Runs commands that are written with commas between them, and returns the last answer.
-fn Session.run(edit self, script: Str) -> Text {
-  var answer = List<u8>()
-  for line in script.split(',') {
-    answer.clear()
-    @answer(commands.parse(line) else panic("a blank line"), piece => answer.extend(piece))
-  }
-
-  answer.into_text() else panic("it's text")
-}
-
-fn answer_to(script: Str) -> Text {
-  var session = Session.new(1)
-  session.run(script)
-}
 
 test "a move shows the odds, the boards and the goal" {
   expect answer_to("free a1, goal b2, split a1 b2, sign a1, sign b2, split a1 b2") == """
@@ -82,10 +67,10 @@ test "a chosen look that no board agrees with is refused, and changes nothing" {
     ("look a1 empty", "Every board has a token on a1, so a look can't find it empty."),
   )
   var session = Session.new(1)
-  before = session.run("free a1, split a1 b2, split a1 b2, show")
-  expect session.run(line) fails game.CannotSee(refusal) and "{refusal}" == message
-  expect session.run("show") == before
-  expect session.run("undo").starts_with("Turn 2 is undone.")
+  before = play(edit session, "free a1, split a1 b2, split a1 b2, show")
+  expect play(edit session, line) fails game.CannotSee(refusal) and "{refusal}" == message
+  expect play(edit session, "show") == before
+  expect play(edit session, "undo").starts_with("Turn 2 is undone.")
 }
 
 test "a long list of boards is only shown on request" {
@@ -96,12 +81,12 @@ test "a long list of boards is only shown on request" {
 
 test "a move that overflows is refused, and play goes on" {
   var session = Session.new(1)
-  _ = session.run("free a1" + ", split a1 b2, split b2 c3".repeat(30))
-  before = session.run("show")
+  _ = play(edit session, "free a1" + ", split a1 b2, split b2 c3".repeat(30))
+  before = play(edit session, "show")
   expect before.contains("scale {i128(1) << 120}")
-  expect session.run("split a1 b2") fails state.Overflow.weights
-  expect session.run("show") == before
-  expect session.run("undo, ".repeat(60) + "boards").starts_with("1 board, scale 1\n")
+  expect play(edit session, "split a1 b2") fails state.Overflow.weights
+  expect play(edit session, "show") == before
+  expect play(edit session, "undo, ".repeat(60) + "boards").starts_with("1 board, scale 1\n")
 }
 
 fn solution_to(number: Int) -> Text {
@@ -112,10 +97,10 @@ fn solution_to(number: Int) -> Text {
 test "the puzzles can be played through in par" {
   var session = Session.new(1)
   for at in 0..puzzles.all.size {
-    answer = session.run(solution_to(at + 1))
+    answer = play(edit session, solution_to(at + 1))
     expect answer.contains("Solved in {puzzles.all[at].par} turn")
     expect answer.contains("the last puzzle") == (at == puzzles.all.size - 1)
-    _ = session.run("next")
+    _ = play(edit session, "next")
   }
 
   expect session.mode == :puzzle(1)
@@ -131,8 +116,8 @@ test "a puzzle keeps to its own moves, goal and opening" {
 }
 
 test "a lucky look doesn't solve a puzzle" {
-  var session = Session.new(1), answer = session.run("look a1")
-  while not answer.contains("It's certain!") { answer = session.run("undo, look a1") }
+  var session = Session.new(1), answer = play(edit session, "look a1")
+  while not answer.contains("It's certain!") { answer = play(edit session, "undo, look a1") }
   expect answer.contains("leave nothing to luck") and not answer.contains("Solved")
 }
 
@@ -150,9 +135,9 @@ test "every puzzle fits an 80-column terminal" {
 test "any twenty moves of a puzzle fit an 80-column terminal" (seed: u16) {
   var session = Session.new(seed), rng = random.new(seed)
   number = each(1..=puzzles.all.size)
-  _ = session.run("puzzle {number}")
+  _ = play(edit session, "puzzle {number}")
   for _ in 0..20 {
-    answer = session.run("{1 + rng.below(puzzles.all[number - 1].allowed.size)}")
+    answer = play(edit session, "{1 + rng.below(puzzles.all[number - 1].allowed.size)}")
     for line in answer.lines() { expect line.size <= 80 }
   }
 }
@@ -175,10 +160,12 @@ test "any command is answered, or is refused and changes nothing" (typed: List<C
 
 test "a goal that ends with not is refused as a bare one is, and the goal stays" {
   var session = Session.new(1)
-  before = session.run("free a1, goal b2, show")
-  expect session.run(each("goal", "goal not", "goal a1 not")) fails commands.BadCommand { message }
-    and message == "goal takes some squares, as in: goal b2 not c1"
-  expect session.run("show") == before
+  before = play(edit session, "free a1, goal b2, show")
+  expect play(edit session, each("goal", "goal not", "goal a1 not")) fails commands.BadCommand {
+    message,
+  } and message == "goal takes some squares, as in: goal b2 not c1"
+
+  expect play(edit session, "show") == before
 }
 
 test "histories add up to the weight at the largest scale" {
@@ -189,15 +176,15 @@ test "histories add up to the weight at the largest scale" {
 
 test "later turns don't make up for a lucky look" {
   var session = Session.new(4)
-  expect session.run("look a1").contains("It's certain!")
+  expect play(edit session, "look a1").contains("It's certain!")
   for _ in 0..100 {
-    answer = session.run("1, 1")
+    answer = play(edit session, "1, 1")
     expect answer.ends_with(
       "It's certain!\nBut that look might have gone the other way. Restart, and leave nothing to luck."
     )
   }
 
-  expect session.run("undo, ".repeat(201) + "1").contains("Solved in 1 turn")
+  expect play(edit session, "undo, ".repeat(201) + "1").contains("Solved in 1 turn")
 }
 
 // Play begins at the puzzle's solution, so that its goal is often certain.
@@ -205,7 +192,7 @@ test "a puzzle is solved just when its goal is certain, and no look was in doubt
   number = each(1..=puzzles.all.size)
   puzzle = puzzles.all[number - 1]
   var session = Session.new(seed), rng = random.new(seed)
-  _ = session.run("puzzle {number}, {solution_to(number)}")
+  _ = play(edit session, "puzzle {number}, {solution_to(number)}")
   var in_doubt = List.filled(puzzle.par, false), move = 1
   for _ in 0..20 {
     before = session.game.state.branches()
@@ -224,7 +211,7 @@ test "a puzzle is solved just when its goal is certain, and no look was in doubt
       }
     }
 
-    answer = session.run(line)
+    answer = play(edit session, line)
     is_certain = session.game.state.branches()
       .all(branch => plain.meets(branch.board, puzzle.goal.tokens, puzzle.goal.empty))
     expect answer.contains("Solved") == (is_certain and not in_doubt.has(true))
@@ -236,10 +223,10 @@ test "show lists the moves of a puzzle that's solved, or certain by luck" {
   (turn, ending) =
     each(("1", "Type next to go on."), ("look a1 token", "Restart, and leave nothing to luck."))
   var session = Session.new(1)
-  expect session.run(turn).ends_with(ending)
-  expect session.run(each("sign a1", "2")) fails Refusal.no_such_move
-  expect session.run("show").ends_with("{ending}\nMoves:  [1] split a1 b2")
-  expect session.run("undo, show") == answer_to("show")
+  expect play(edit session, turn).ends_with(ending)
+  expect play(edit session, each("sign a1", "2")) fails Refusal.no_such_move
+  expect play(edit session, "show").ends_with("{ending}\nMoves:  [1] split a1 b2")
+  expect play(edit session, "undo, show") == answer_to("show")
 }
 
 test "the list of moves comes after all else that show says" {
@@ -269,13 +256,15 @@ test "when a refusal sends her to show, it ends with every move, once" (seed: u1
   number = each(1..=puzzles.all.size)
   puzzle = puzzles.all[number - 1]
   var session = Session.new(seed), rng = random.new(seed)
-  _ = session.run("puzzle {number}, {solution_to(number)}")
+  _ = play(edit session, "puzzle {number}, {solution_to(number)}")
   lines = ["undo", "undo", "1", "{puzzle.allowed.size}", "look a1", "look b2 token", "restart"]
   for _ in 0..12 {
-    expect session.run("sign h8") fails Refusal(refusal) and "{refusal}".contains("Type show")
-    [_, menu] = session.run("show").split_text("\nMoves:").list() else panic("there's one list")
+    expect play(edit session, "sign h8") fails Refusal(refusal)
+      and "{refusal}".contains("Type show")
+    [_, menu] =
+      play(edit session, "show").split_text("\nMoves:").list() else panic("there's one list")
     expect menu.words().list().join(" ")
       == List.filled_by(puzzle.allowed.size, at => "[{at + 1}] {puzzle.allowed[at]}").join(" ")
-    _ = session.run(lines[rng.below(lines.size)]) catch _ { continue }
+    _ = play(edit session, lines[rng.below(lines.size)]) catch _ { continue }
   }
 }
