@@ -4,20 +4,15 @@ import ./branches { Branch }
 import ./game { Game }
 import ./moves { Kind }
 import ./plain
-import ./samples { MoveSeed, arena, board_of, move_of, start_of }
+import ./samples { MoveSeed, arena, block_corners, board_of, move_of, split_blocks, start_of }
 import ./scripts { expect_refusal, play }
 import ./session { Session }
 import ./state { Overflow }
 
 const too_many = "That would leave more than 4,194,304 boards, so the move is refused."
 
-// The sixteen 2 by 2 blocks, each named by two corners.
-const blocks: List<Text> = [
-  "a1 b2", "c1 d2", "e1 f2", "g1 h2", "a3 b4", "c3 d4", "e3 f4", "g3 h4",
-  "a5 b6", "c5 d6", "e5 f6", "g5 h6", "a7 b8", "c7 d8", "e7 f8", "g7 h8",
-]
-
-fn tokens_in(rooms: [Text]) -> Text { rooms.map(room => "{room[..2]}").join(" ") }
+// The bottom left corners of some of the sixteen blocks.
+fn corners(from: Int, to: Int) -> Text { block_corners[from..to].join(" ") }
 
 fn free_play(tokens: Str) -> Session {
   var session = Session.new(1)
@@ -25,10 +20,8 @@ fn free_play(tokens: Str) -> Session {
   session
 }
 
-fn split_each(edit session: Session, rooms: [Text]) {
-  for room in rooms {
-    expect play(edit session, "split {room}").starts_with("Turn")
-  }
+fn split_each(edit session: Session, script: Str) {
+  for line in script.split(',') { expect play(edit session, line).starts_with("Turn") }
 }
 
 fn expect_turn(edit session: Session, line: Str, report: Str, count: Str = "4,194,304") {
@@ -37,9 +30,9 @@ fn expect_turn(edit session: Session, line: Str, report: Str, count: Str = "4,19
 }
 
 test "a split that would leave too many boards is refused, and play goes on" {
-  var session = free_play(tokens_in(blocks))
-  split_each(edit session, blocks[..11])
-  for block in blocks[11..] { expect_refusal(edit session, "split {block}", too_many) }
+  var session = free_play(corners(0, 16))
+  split_each(edit session, split_blocks(corners(0, 11)))
+  for corner in block_corners[11..] { expect_refusal(edit session, split_blocks(corner), too_many) }
   expect_turn(
     edit session,
     "split a1 b2",
@@ -50,10 +43,10 @@ test "a split that would leave too many boards is refused, and play goes on" {
 }
 
 test "three boards too many are refused, but no swap, sign, look or undo is" {
-  var session = free_play(tokens_in(blocks[..12]))
+  var session = free_play(corners(0, 12))
   _ = play(edit session, "goal g5")
-  split_each(edit session, blocks[..11])
-  on_one_board = "split g5 h6 if {tokens_in(blocks[..11])}"
+  split_each(edit session, split_blocks(corners(0, 11)))
+  on_one_board = "split g5 h6 if {corners(0, 11)}"
   expect_refusal(edit session, on_one_board, too_many)
   expect_turn(edit session, "undo", "Turn 11 is undone.", "1,048,576")
   expect_turn(edit session, "split e5 f6", "Turn 11: split e5 f6.")
@@ -64,8 +57,8 @@ test "three boards too many are refused, but no swap, sign, look or undo is" {
 }
 
 test "boards that cancel in a split, or canceled earlier, don't count toward the limit" {
-  var session = free_play(tokens_in(blocks[..12]))
-  split_each(edit session, blocks[1..11])
+  var session = free_play(corners(0, 12))
+  split_each(edit session, split_blocks(corners(1, 11)))
   expect_turn(edit session, "split a1 b2", "Turn 11: split a1 b2.")
   expect_turn(edit session, "swap g5 h5 if a2", "Turn 12: swap g5 h5 if a2.")
   expect_turn(edit session, "swap g5 h5 if b2", "Turn 13: swap g5 h5 if b2.")
@@ -81,14 +74,14 @@ test "boards that cancel in a split, or canceled earlier, don't count toward the
 
 // Such a split is made in place, so it has to be taken back.
 test "a split is refused if it brings back too many canceled boards" {
-  var session = free_play(tokens_in(blocks[..12]))
-  split_each(edit session, blocks[..11])
+  var session = free_play(corners(0, 12))
+  split_each(edit session, split_blocks(corners(0, 11)))
   script = "swap g5 h5 if a2, swap g5 h5 if b2, split a1 b2, split a1 b2, swap g5 h5 if b2"
   for line in script.split(',') {
     expect play(edit session, line).contains("4,194,304 boards, scale")
   }
 
-  why = "why {tokens_in(blocks[..11])} h5"
+  why = "why {corners(0, 11)} h5"
   histories = play(edit session, why)
   expect_refusal(edit session, "split a1 b2", too_many)
   expect histories.starts_with("Histories") and play(edit session, why) == histories
@@ -99,12 +92,12 @@ test "a split is refused if it brings back too many canceled boards" {
 test "if the weights would overflow too, their message is given" {
   (turns, message) =
     each((50, too_many), (51, "That would overflow the weights, so the move is refused."))
-  var session = free_play("a1 {tokens_in(blocks[6..])}")
+  var session = free_play("a1 {corners(6, 16)}")
   for turn in 0..turns {
-    split_each(edit session, [if turn % 2 == 0 { "a1 b2" } else { "b2 c3" }])
+    split_each(edit session, if turn % 2 == 0 { "split a1 b2" } else { "split b2 c3" })
   }
 
-  split_each(edit session, blocks[6..15])
+  split_each(edit session, split_blocks(corners(6, 15)))
   expect play(edit session, "show")
     .contains("1,835,008 boards, scale {i128(1) << (2 * turns + 18)}")
   expect_refusal(edit session, "split g7 h8", message)
@@ -114,10 +107,10 @@ test "if the weights would overflow too, their message is given" {
 // it, which are few enough for the plain rules to follow.
 test "games at the limit follow the plain rules" {
   set_time_limit(120s)
-  rooms = blocks[1..7] + blocks[9..12]
+  outside = "{corners(1, 7)} {corners(9, 12)}"
   (start, copies) = (start_of(0b1000_0001), 1 << 18)
-  var game = Game.new(start | board_of(tokens_in(rooms))), rng = random.new(each(0..4))
-  for room in rooms { game.play(move_of("split {room}")) }
+  var game = Game.new(start | board_of(outside)), rng = random.new(each(0..4))
+  for corner in outside.words() { game.play(move_of(split_blocks(corner))) }
   var states: List<List<Branch>> = [[Branch { board: start, weight: 1 }]], refusals = 0
   for _ in 0..80 {
     before = copy states[states.size - 1]

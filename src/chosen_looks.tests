@@ -1,7 +1,7 @@
 // Once it's made, a chosen look counts as an ordinary one, and it draws nothing at random.
 import ./board
 import ./compare_command { compared }
-import ./samples { ArenaIndex, Step, arena, board_of, start_of }
+import ./samples { ArenaIndex, Step, arena, board_of, nine_tokens, split_blocks, start_of }
 import ./scripts { answer_to, answers, answers_or_refusals }
 
 test "why and compare follow the outcome that was chosen" {
@@ -101,8 +101,7 @@ test "so can one that would never come up, at the largest scale" {
 
 test "a game of 262,144 boards can be narrowed down by choice" {
   found = answers(
-    "free a1 c1 e1 a3 c3 e3 a5 c5 e5, goal b2 f6, split a1 b2, split c1 d2, split e1 f2, "
-      + "split a3 b4, split c3 d4, split e3 f4, split a5 b6, split c5 d6, split e5 f6, "
+    "free {nine_tokens}, goal b2 f6, {split_blocks(nine_tokens)}, "
       + "swap c1 d2 if b2, look b2 token, look e5 empty, look f6 token, compare, undo"
   )[12..]
   expect found[0].contains("(a chance of 25%).")

@@ -3,7 +3,7 @@ import ./branches { Branch }
 import ./goals
 import ./moves { Kind }
 import ./plain
-import ./samples { GameSeed, Step, board_of, contents, move_of, start_of }
+import ./samples { GameSeed, Step, block_at, board_of, contents, move_of, start_of }
 
 test "looks and undos follow the plain rules" (tokens: u8, steps: List<Step>, seed: u8) {
   var game = Game.new(start_of(tokens)), rng = random.new(seed), past = List<State>()
@@ -98,15 +98,20 @@ fn bytes_to_look(edit game: Game, square: Square) -> Int {
 }
 
 test "a look at a square that's always empty doesn't copy the boards" {
-  var game = samples.game_after(
-    "a1 c1 e1 g1 a3 c3",
-    "split a1 b2, split c1 d2, split e1 f2, split g1 h2, split a3 b4, split c3 d4",
-  )
+  tokens = "a1 c1 e1 g1 a3 c3"
+  var game = samples.game_after(tokens, samples.split_blocks(tokens))
   expect game.state.count() == 4096 and bytes_to_look(edit game, 63) < 4096
 }
 
 test "a look that rules nothing out takes under a byte for each board" (seed: u16) {
-  rooms = ["a1 b1 a2 b2", "c1 d1 c2 d2", "a3 b3 a6 b6", "e4 h5 g8 h8", "f1 f2 g3 c7", "d4 d5 e5 a8"]
+  rooms = [
+    block_at("a1"),
+    block_at("c1"),
+    "a3 b3 a6 b6",
+    "e4 h5 g8 h8",
+    "f1 f2 g3 c7",
+    "d4 d5 e5 a8",
+  ]
   var game = Game.new(board_of("a1 c1 a3 e4 f1 d4 h1")), rng = random.new(seed)
   for room in rooms { game.play(move_of("split {room}")) }
   for _ in 0..rng.below(4) {
@@ -130,7 +135,7 @@ test "a look that rules nothing out takes under a byte for each board" (seed: u1
 // Tokens with rooms of their own make a regular list, which the moves between rooms then disturb.
 test "a game in rooms follows the plain rules, and so do its odds" (seed: u16) {
   set_time_limit(120s)
-  rooms = ["a1 b1 a2 b2", "c1 d1 c2 d2", "a3 b3 a6 b6", "e4 h5 g8 h8"]
+  rooms = [block_at("a1"), block_at("c1"), "a3 b3 a6 b6", "e4 h5 g8 h8"]
   var game = Game.new(board_of("a1 c1 a3 e4")), rng = random.new(seed)
   for room in rooms { game.play(move_of("split {room}")) }
   var past: List<List<Branch>> = [game.state.branches()]

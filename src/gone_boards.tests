@@ -7,7 +7,7 @@ import ./histories
 import ./past { Past }
 import ./plain
 import ./puzzles
-import ./samples { Step, arena, start_of }
+import ./samples { Step, arena, nine_tokens, split_blocks, start_of }
 import ./scripts { answer_to, answers }
 import ./view
 
@@ -51,8 +51,7 @@ test "a swap says what the board became at that turn, and only if the board was 
 }
 
 test "a swap is found among 262,144 boards, and its line isn't wrapped" {
-  script = "free a1 c1 e1 a3 c3 e3 a5 c5 e5, split a1 b2, split c1 d2, split e1 f2, split a3 b4, "
-    + "split c3 d4, split e3 f4, split a5 b6, split c5 d6, split e5 f6, swap a1 h8 if c1, "
+  script = "free {nine_tokens}, {split_blocks(nine_tokens)}, swap a1 h8 if c1, "
     + "sign h8, split e5 f6, split e5 f6, split a3 b4, split a3 b4"
   expect answer_to("{script}, why a1 c1 e1 b3 c3 e3 a5 c5 f6")
     == "The swap at turn 10 turned a1 c1 e1 b3 c3 e3 a5 c5 f6 into c1 e1 b3 c3 e3 a5 c5 f6 h8."

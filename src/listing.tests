@@ -1,6 +1,6 @@
 import unicode
 import ./plain
-import ./samples { StateSeed, listing_of, state_after }
+import ./samples { StateSeed, listing_of, split_blocks, state_after }
 import ./state { State }
 
 fn plain_listing(state: State) -> Text {
@@ -32,16 +32,12 @@ test "weights of every width are lined up" {
 }
 
 test "a list that's longer than the buffer has no seams" {
-  state = state_after(
-    "a1 c1 e1 g1 a7 g7",
-    "split a1 b2, split c1 d2, split e1 f2, split g1 h2, split a7 b8, split g7 h8 if a1",
-  )
-
+  state = state_after("a1 c1 e1 g1 a7 g7", split_blocks("a1 c1 e1 g1 a7") + ", split g7 h8 if a1")
   expect listing_of(state).size > buffer_size and listing_of(state) == plain_listing(state)
 }
 
 test "a long list is lined up at the point of overflow" {
-  rooms = "split e1 f2, split g1 h2, split a7 b8, split g7 h8 if e1"
+  rooms = split_blocks("e1 g1 a7") + ", split g7 h8 if e1"
   state = state_after("a1 e1 g1 a7 g7", rooms + ", split a1 b2, split b2 c3".repeat(28))
   expect state.scale() == 1 << 120 and state.count() > 500
   expect listing_of(state) == plain_listing(state)

@@ -15,6 +15,24 @@ pub fn move_of(text: Str) -> Move {
   moves.parse(Kind.from_name(words[0]) else panic("{text} isn't a move"), words[1..])
 }
 
+// The board has sixteen 2 by 2 blocks, each named by its bottom left corner.
+pub const block_corners: List<Text> =
+  List.filled_by(16, at => board.square_name(16 * (at / 4) + 2 * (at % 4)))
+
+// A block's four squares, as in "a1 b1 a2 b2".
+pub fn block_at(corner: Str) -> Text {
+  square = board.parse_square(corner)
+  board.name(board.corners(square, square + board.side + 1))
+}
+
+// Splits the blocks at these corners in turn, with commas between the moves.
+pub fn split_blocks(corners: Str) -> Text {
+  corners.words().map(corner => "split {block_at(corner)}").join(", ")
+}
+
+// Splitting these tokens' blocks makes 262,144 boards.
+pub const nine_tokens = "a1 c1 e1 a3 c3 e3 a5 c5 e5"
+
 // Generated games use only these squares, so that their moves overlap. They include both ends of
 // the word.
 pub const arena: [Square; 8] = [0, 1, 8, 9, 31, 32, 62, 63]

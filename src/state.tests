@@ -85,9 +85,9 @@ test "a board's weight is found, or is 0" {
 
 // Five tokens have their own squares, so the runs are long enough to be stepped by vectors.
 test "moves on a long list follow the plain rules" (seed: u8) {
-  rooms = ["a1 b1 a2 b2", "c1 d1 c2 d2", "a3 b3 a4 b4", "a5 b5 a6 b6", "g7 h7 g8 h8"]
-  var state = State.new(board_of("a1 c1 a3 a5 g7")), rng = random.new(seed)
-  for room in rooms { _ = state.apply(move_of("split {room}")) }
+  tokens = "a1 c1 a3 a5 g7"
+  rooms = tokens.words().map(corner => samples.block_at(corner))
+  var state = state_after(tokens, samples.split_blocks(tokens)), rng = random.new(seed)
   for kind in ["sign", "swap", "split"] {
     at = rng.below(rooms.size)
     move = samples.move_in(kind, rooms[at], rooms[(at + 1 + rng.below(4)) % rooms.size], edit rng)

@@ -1,10 +1,9 @@
 #!/bin/sh
 # Compares large games in the built program, up to the limit on boards and just past it.
 set -eu
+. "$(dirname "$0")/blocks.sh"
 
-start='free a1 c1 e1 g1 a3 c3 e3 g3 a5 c5 e5 g5'
-blocks='a1 b2,c1 d2,e1 f2,g1 h2,a3 b4,c3 d4,e3 f4,g3 h4,a5 b6,c5 d6,e5 f6,g5 h6'
-spread() { echo "$blocks" | tr , '\n' | sed -n "$1s/^/split /p"; }
+start="free $(corners 1,12)"
 repeat() { count=$1; shift; for _ in $(seq "$count"); do printf '%s\n' "$@"; done; }
 
 refused_at() {

@@ -1,17 +1,9 @@
 #!/bin/sh
 # Steps more than a hundred thousand boards through the built program, and back down to one.
 set -eu
+. "$(dirname "$0")/blocks.sh"
 
-start='a1 c1 e1 g1 a3 c3 e3 g3 a5'
-spread='split a1 b2
-split c1 d2
-split e1 f2
-split g1 h2
-split a3 b4
-split c3 d4
-split e3 f4
-split g3 h4
-split a5 b6'
+start=$(corners 1,9)
 stir='sign c3
 swap b1 g4
 split b1 c2
@@ -19,7 +11,7 @@ split b4 c5 if a1
 swap a1 h8 if d2'
 
 {
-  echo "$spread"
+  spread 1,9
   echo "$stir"
 } > forward
 
@@ -44,5 +36,5 @@ grep -qF 'Turn 20: split a5 b6. 196,608 boards canceled.' out
 grep -qF 'all the others together' out
 tail -n 2 out | grep -qF 'or +1 in lowest terms.'
 
-{ echo "free $start"; echo "$spread"; echo boards; } | "$PROGRAM" > out
+{ echo "free $start"; spread 1,9; echo boards; } | "$PROGRAM" > out
 [ "$(grep -c '<0.1%' out)" = 262144 ]

@@ -1,13 +1,13 @@
 #!/bin/sh
 # Splits sixteen tokens in the built program, which refuses the last five, and plays on at the limit.
 set -eu
+. "$(dirname "$0")/blocks.sh"
 
-blocks='a1 b2,c1 d2,e1 f2,g1 h2,a3 b4,c3 d4,e3 f4,g3 h4,a5 b6,c5 d6,e5 f6,g5 h6,a7 b8,c7 d8,e7 f8,g7 h8'
-start=$(echo "$blocks" | sed 's/ [a-h][1-8]//g; s/,/ /g')
+start=$(corners 1,16)
 
 {
   echo "free $start"
-  echo "$blocks" | tr , '\n' | sed 's/^/split /'
+  spread 1,16
   printf '%s\n' 'split a1 b2' 'split g5 h6' 'look c1' 'undo' "why $start"
 } > script
 
@@ -27,7 +27,7 @@ grep -qF 'They add up to -4, or -1 in lowest terms.' out
 # A look can be chosen at the limit too, unless no board agrees with it.
 {
   echo "free $start"
-  echo "$blocks" | tr , '\n' | sed -n '1,11s/^/split /p'
+  spread 1,11
   printf '%s\n' 'look c1 token' 'undo' 'look h8 token' 'look c1 empty'
 } > script
 
@@ -47,10 +47,10 @@ Turn 12: look c1 empty. It's empty (a chance of 75%).
 END
 
 # At the limit, why finds a swap that's hundreds of turns back.
-others='c1 e1 g1 a3 c3 e3 g3 a5 c5 e5 g5 a7 c7 e7 g7'
+others=$(corners 2,16)
 {
   echo "free $start"
-  echo "$blocks" | tr , '\n' | sed -n '1,11s/^/split /p'
+  spread 1,11
   echo 'swap a1 h8 if c1'
   for _ in $(seq 200); do echo 'sign h8'; done
   echo "why $start"
