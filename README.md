@@ -201,7 +201,7 @@ A failed check ends the game with a panic.
 
 ## What's only tested
 Generated games are compared with plain versions, in src/plain.tests, src/plain_histories.tests,
-src/gone_boards.tests, src/plain_repeats.tests and src/listing.tests. Those are written apart from
+src/why_command.tests, src/plain_repeats.tests and src/listing.tests. Those are written apart from
 the model, so they test its rules too.
 src/long_games.tests takes regular and irregular lists of up to about a thousand boards to overflow,
 and then undoes every turn, and src/board_limit.tests plays at 4,194,304 boards. Only these tests

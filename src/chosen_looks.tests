@@ -1,13 +1,82 @@
-// Once it's made, a chosen look counts as an ordinary one, and it draws nothing at random.
+// A chosen look sees what was named, or is refused. Once it's made it counts as an ordinary one,
+// and it draws nothing at random.
 import ./board
-import ./compare_command { compared }
-import ./samples { ArenaIndex, Step, arena, board_of, nine_tokens, split_blocks, start_of }
-import ./scripts { answer_to, answers, answers_or_refusals }
+import ./game { CannotSee, Look }
+import ./odds { Chance }
+import ./plain
+import ./samples {
+  ArenaIndex, GameSeed, Step, arena, board_of, contents, nine_tokens, split_blocks, start_of,
+}
+import ./scripts { answer_to, answers, answers_or_refusals, play }
+import ./session { Session }
+
+expect answer_to("help").contains("\n  look a1 token   ")
+
+test "a chosen look sees what was named, and reports the chance of that" {
+  expect answer_to("free a1, goal a1, split a1 b2, look b1 token") == """
+    Turn 2: look b1 token. There's a token (a chance of 25%).
+    Odds
+      2      .      .
+      1      .   100%
+             a      b
+    1 board, scale 1
+      +1          |++++++++  100%  b1
+    Goal: a token on a1. Its chance is 0%.
+    """
+  expect answer_to("free a1, goal a1, split a1 b2, LOOK B1 Empty") == """
+    Turn 2: look b1 empty. It's empty (a chance of 75%).
+    Odds
+      2  33.3%  33.3%
+      1  33.3%      .
+             a      b
+    3 boards, scale 3
+      -1     -----|          33.3%  a1
+      +1          |+++++     33.3%  a2
+      +1          |+++++     33.3%  b2
+    Goal: a token on a1. Its chance is 33.3%.
+    """
+}
+
+test "a chosen look that no board agrees with is refused, and changes nothing" {
+  (line, message) = each(
+    ("look h8 token", "No board has a token on h8, so a look can't see one."),
+    ("look b1 token", "No board has a token on b1, so a look can't see one."),  // It canceled.
+    ("look a1 empty", "Every board has a token on a1, so a look can't find it empty."),
+  )
+  var session = Session.new(1)
+  before = play(edit session, "free a1, split a1 b2, split a1 b2, show")
+  expect play(edit session, line) fails CannotSee(refusal) and "{refusal}" == message
+  expect play(edit session, "show") == before
+  expect play(edit session, "undo").starts_with("Turn 2 is undone.")
+}
+
+test "a chosen look follows the plain rules, or is refused if no board agrees" (seed: GameSeed) {
+  before = seed.game()
+  boards = before.state.branches()
+  for square in arena {
+    for has_token in [true, false] {
+      var played = copy before
+      kept = boards.filter(branch => plain.has_token(branch.board, square) == has_token)
+      if kept.is_empty() {
+        expect played.see(square, has_token) fails CannotSee(_)
+      } else {
+        played.see(square, has_token)
+        chance = Chance { part: plain.squared_total(kept), whole: plain.squared_total(boards) }
+        expect played.turns.last()?.action == :looked(Look { square, saw_token: has_token, chance })
+        expect played.state.branches() == plain.tidied(kept)
+        expect played.state.scale() == plain.squared_total(plain.tidied(kept))
+        played.undo()
+      }
+
+      expect contents(played.state) == contents(before.state) and played.turns == before.turns
+    }
+  }
+}
 
 test "why and compare follow the outcome that was chosen" {
   script = "free a1, goal a1, split a1 b2, look b1 token"
   expect answer_to("{script}, why a1") == "The look at turn 2 ruled out a1."
-  expect compared("{script}, split a1 b2") == """
+  expect answer_to("{script}, split a1 b2, compare") == """
     Repeating 3 turns from the start:
     Over all runs           If every split were a die roll
       2  12.5%  12.5%         2    25%    25%
@@ -18,7 +87,7 @@ test "why and compare follow the outcome that was chosen" {
          75%     75%     75%     25%  b1 empty
     Goal: a token on a1. Its chance is 62.5%, or 25% with dice.
     """
-  expect compared("{script}, split a1 b2, undo, undo, look b1 empty, split a1 b2") == """
+  expect answer_to("{script}, split a1 b2, undo, undo, look b1 empty, split a1 b2, compare") == """
     Repeating 3 turns from the start:
     Over all runs           If every split were a die roll
       2  12.5%  12.5%         2    25%    25%
@@ -42,7 +111,7 @@ test "a puzzle's witness can be made to say either" {
   script = "puzzle 3, 1, look d2 token"
   expect answer_to(script).starts_with("Turn 4: look d2 token. There's a token (a chance of 25%).")
   expect answer_to("{script}, why b2 d1") == "The look at turn 4 ruled out d1 b2."
-  expect compared("{script}, undo, look d2 empty") == """
+  expect answer_to("{script}, undo, look d2 empty, compare") == """
     Repeating 4 turns from the start:
     Over all runs                         If every split were a die roll
       2  12.5%  12.5%      .    25%         2    25%    25%      .    25%
@@ -57,7 +126,7 @@ test "a puzzle's witness can be made to say either" {
 
 test "an outcome that only dice allow can't be chosen, though compare lists it" {
   script = "free a1, split a1 b2, split a1 b2"
-  expect compared("{script}, look b1").ends_with("\n      0%     25%  b1 token")
+  expect answer_to("{script}, look b1, compare").ends_with("\n      0%     25%  b1 token")
   expect answers_or_refusals(
     "{script}, look b1, compare, undo, look b1 token, look a1 empty, show"
   )[6..]

@@ -2,7 +2,7 @@
 import ./repeats { TooLarge }
 import ./scripts { answer_to, answers_or_refusals }
 
-pub fn compared(script: Str, seed: Int = 1) -> Text { answer_to("{script}, compare", seed) }
+fn compared(script: Str, seed: Int = 1) -> Text { answer_to("{script}, compare", seed) }
 
 expect answer_to("help").contains("\n  compare  ")
 

@@ -3,7 +3,7 @@ import ./branches { Branch }
 import ./goals
 import ./moves { Kind }
 import ./plain
-import ./samples { GameSeed, Step, block_at, board_of, contents, move_of, start_of }
+import ./samples { Step, block_at, board_of, contents, move_of, start_of }
 
 test "looks and undos follow the plain rules" (tokens: u8, steps: List<Step>, seed: u8) {
   var game = Game.new(start_of(tokens)), rng = random.new(seed), past = List<State>()
@@ -30,29 +30,6 @@ test "looks and undos follow the plain rules" (tokens: u8, steps: List<Step>, se
 
     expect game.turns.size == past.size
     expect plain.squared_total(game.state.branches()) == game.state.scale()
-  }
-}
-
-test "a chosen look follows the plain rules, or is refused if no board agrees" (seed: GameSeed) {
-  before = seed.game()
-  boards = before.state.branches()
-  for square in samples.arena {
-    for has_token in [true, false] {
-      var game = copy before
-      kept = boards.filter(branch => plain.has_token(branch.board, square) == has_token)
-      if kept.is_empty() {
-        expect game.see(square, has_token) fails CannotSee(_)
-      } else {
-        game.see(square, has_token)
-        chance = Chance { part: plain.squared_total(kept), whole: plain.squared_total(boards) }
-        expect game.turns.last()?.action == :looked(Look { square, saw_token: has_token, chance })
-        expect game.state.branches() == plain.tidied(kept)
-        expect game.state.scale() == plain.squared_total(plain.tidied(kept))
-        game.undo()
-      }
-
-      expect contents(game.state) == contents(before.state) and game.turns == before.turns
-    }
   }
 }
 

@@ -33,46 +33,6 @@ test "a look says what was seen, and can be undone" {
     == answer_to("free a1, split a1 b2, show")
 }
 
-expect answer_to("help").contains("\n  look a1 token   ")
-
-test "a chosen look sees what was named, and reports the chance of that" {
-  expect answer_to("free a1, goal a1, split a1 b2, look b1 token") == """
-    Turn 2: look b1 token. There's a token (a chance of 25%).
-    Odds
-      2      .      .
-      1      .   100%
-             a      b
-    1 board, scale 1
-      +1          |++++++++  100%  b1
-    Goal: a token on a1. Its chance is 0%.
-    """
-  expect answer_to("free a1, goal a1, split a1 b2, LOOK B1 Empty") == """
-    Turn 2: look b1 empty. It's empty (a chance of 75%).
-    Odds
-      2  33.3%  33.3%
-      1  33.3%      .
-             a      b
-    3 boards, scale 3
-      -1     -----|          33.3%  a1
-      +1          |+++++     33.3%  a2
-      +1          |+++++     33.3%  b2
-    Goal: a token on a1. Its chance is 33.3%.
-    """
-}
-
-test "a chosen look that no board agrees with is refused, and changes nothing" {
-  (line, message) = each(
-    ("look h8 token", "No board has a token on h8, so a look can't see one."),
-    ("look b1 token", "No board has a token on b1, so a look can't see one."),  // It canceled.
-    ("look a1 empty", "Every board has a token on a1, so a look can't find it empty."),
-  )
-  var session = Session.new(1)
-  before = play(edit session, "free a1, split a1 b2, split a1 b2, show")
-  expect play(edit session, line) fails game.CannotSee(refusal) and "{refusal}" == message
-  expect play(edit session, "show") == before
-  expect play(edit session, "undo").starts_with("Turn 2 is undone.")
-}
-
 test "a long list of boards is only shown on request" {
   script = "free a1 c1, split a1 b2, split c1 d2"
   expect answer_to(script).ends_with("16 boards, scale 16. Type boards to list them.")
@@ -166,12 +126,6 @@ test "a goal that ends with not is refused as a bare one is, and the goal stays"
   } and message == "goal takes some squares, as in: goal b2 not c1"
 
   expect play(edit session, "show") == before
-}
-
-test "histories add up to the weight at the largest scale" {
-  answer = answer_to("free a1" + ", split a1 b2, split b2 c3".repeat(30) + ", why a1")
-  expect answer.lines().last_items(2)
-    == ["  +1112272449232976826  all the others together", "They add up to +1112272455943863226."]
 }
 
 test "later turns don't make up for a lucky look" {

@@ -1,5 +1,5 @@
 import ./sums
-import ./samples { board_of, game_after, listing_of, move_of, state_after }
+import ./samples { board_of, listing_of, move_of, state_after }
 
 test "a die's odds are drawn beside the real ones, if they differ" {
   var state = state_after("a1", "split a1 b2")
@@ -30,30 +30,4 @@ test "canceled boards are named if they fit on a line" {
   expect cancellations(3000, []) == "3,000 boards canceled."
   most = sums.most_canceled_listed
   expect cancellations(most, List.filled(most, u64(1))) == "{most} boards canceled."
-}
-
-fn why(script: Str, target: Str, max_listed: Int) -> Text {
-  var played = game_after("a1", script)
-  found = histories.explain(edit played, board_of(target), max_listed)
-  verdict(played.turns, board_of(target), found)
-}
-
-test "histories that cancel are told one by one" {
-  expect why("split a1 b2, split a1 b2", "b2", 9) == """
-    Histories of b2, as of turn 2:
-      -1  a1 stays (-), a1 to b2
-      +1  a1 to b1, b1 to b2
-      +1  a1 to a2, a2 to b2
-      -1  a1 to b2, b2 stays (-)
-    They add up to 0, so the board canceled.
-    """
-}
-
-test "histories that aren't listed are added up" {
-  expect why("sign a1, split a1 b2, split c3 d4, split a1 b2, swap a1 c1", "c1", 1) == """
-    Histories of c1:
-      -2  sign a1 (-), a1 stays (-), not split (x2), a1 stays (-), a1 to c1
-      -6  all the others together
-    They add up to -8, or -1 in lowest terms.
-    """
 }

@@ -1,4 +1,4 @@
-// What `why` says of a board that's gone.
+// What `why` prints. histories.tests checks the histories that it's given.
 import random
 import ./board { Board }
 import ./branches { Branch }
@@ -7,9 +7,42 @@ import ./histories
 import ./past { Past }
 import ./plain
 import ./puzzles
-import ./samples { Step, arena, nine_tokens, split_blocks, start_of }
+import ./samples { Step, arena, board_of, game_after, nine_tokens, split_blocks, start_of }
 import ./scripts { answer_to, answers }
 import ./view
+
+// Starts with a token on a1, and takes a limit of its own on the histories that are listed.
+fn why(script: Str, target: Str, max_listed: Int) -> Text {
+  var played = game_after("a1", script)
+  found = histories.explain(edit played, board_of(target), max_listed)
+  view.verdict(played.turns, board_of(target), found)
+}
+
+test "histories that cancel are told one by one" {
+  expect why("split a1 b2, split a1 b2", "b2", 9) == """
+    Histories of b2, as of turn 2:
+      -1  a1 stays (-), a1 to b2
+      +1  a1 to b1, b1 to b2
+      +1  a1 to a2, a2 to b2
+      -1  a1 to b2, b2 stays (-)
+    They add up to 0, so the board canceled.
+    """
+}
+
+test "histories that aren't listed are added up" {
+  expect why("sign a1, split a1 b2, split c3 d4, split a1 b2, swap a1 c1", "c1", 1) == """
+    Histories of c1:
+      -2  sign a1 (-), a1 stays (-), not split (x2), a1 stays (-), a1 to c1
+      -6  all the others together
+    They add up to -8, or -1 in lowest terms.
+    """
+}
+
+test "histories add up to the weight at the largest scale" {
+  answer = answer_to("free a1" + ", split a1 b2, split b2 c3".repeat(30) + ", why a1")
+  expect answer.lines().last_items(2)
+    == ["  +1112272449232976826  all the others together", "They add up to +1112272455943863226."]
+}
 
 fn no_history(name: Str) -> Text { "No history that's left ends with tokens on just {name}." }
 
