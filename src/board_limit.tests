@@ -3,11 +3,10 @@ import random
 import ./branches { Branch }
 import ./game { Game }
 import ./moves { Kind }
-import ./plain
 import ./samples { MoveSeed, arena, block_corners, board_of, move_of, split_blocks, start_of }
 import ./scripts { expect_refusal, play }
 import ./session { Session }
-import ./state { Overflow }
+import ./trials { Trial }
 
 const too_many = "That would leave more than 4,194,304 boards, so the move is refused."
 
@@ -108,51 +107,23 @@ test "if the weights would overflow too, their message is given" {
 test "games at the limit follow the plain rules" {
   set_time_limit(120s)
   outside = "{corners(1, 7)} {corners(9, 12)}"
-  (start, copies) = (start_of(0b1000_0001), 1 << 18)
+  start = start_of(0b1000_0001)
   var game = Game.new(start | board_of(outside)), rng = random.new(each(0..4))
   for corner in outside.words() { game.play(move_of(split_blocks(corner))) }
-  var states: List<List<Branch>> = [[Branch { board: start, weight: 1 }]], refusals = 0
+  var trial = Trial.joining(game, [Branch { board: start, weight: 1 }], copies: 1 << 18)
   for _ in 0..80 {
-    before = copy states[states.size - 1]
     match rng.below(12) {
-      0 if states.size > 1 => {
-        game.undo()
-        states.pop()
-      }
-      1 => {
-        square = arena[rng.below(arena.size)]
-        saw_token = game.look(square, edit rng)
-        states.push(
-          plain.tidied(before.filter(it => plain.has_token(it.board, square) == saw_token))
-        )
-      }
+      0 if trial.can_undo() => trial.undo()
+      1 => trial.look(arena[rng.below(arena.size)], edit rng)
       choice => {
         kind = if choice < 9 { Kind.split } else { Kind.all[rng.below(2)] }
-        move = MoveSeed {
-          kind,
-          shuffle: u16(rng.below(60_000)),
-          has_condition: rng.below(2) == 0,
-        }.move()
-
-        after = plain.after(before, move)
-        if plain.overflow(after, copies) is some(reason) {
-          expect game.play(move) fails Overflow(given) and given == reason
-          refusals += Int(reason == :boards)
-        } else {
-          game.play(move)
-          states.push(after)
-        }
+        shuffle = u16(rng.below(60_000))
+        trial.play(MoveSeed { kind, shuffle, has_condition: rng.below(2) == 0 }.move())
       }
     }
 
-    expected = states[states.size - 1]
-    expect game.state.count() == copies * expected.size
-    expect game.state.scale() == copies * plain.squared_total(expected)
-    for square in arena {
-      expect game.state.odds().parts[square]
-        == copies * plain.squared_total(expected.filter(it => plain.has_token(it.board, square)))
-    }
+    trial.check_totals(arena)
   }
 
-  expect refusals > 0
+  expect trial.refusals.has(:boards)
 }

@@ -56,15 +56,16 @@ test "a chosen look follows the plain rules, or is refused if no board agrees" (
   for square in arena {
     for has_token in [true, false] {
       var played = copy before
-      kept = boards.filter(branch => plain.has_token(branch.board, square) == has_token)
+      kept = plain.agreeing(boards, square, has_token)
       if kept.is_empty() {
         expect played.see(square, has_token) fails CannotSee(_)
       } else {
         played.see(square, has_token)
         chance = Chance { part: plain.squared_total(kept), whole: plain.squared_total(boards) }
         expect played.turns.last()?.action == :looked(Look { square, saw_token: has_token, chance })
-        expect played.state.branches() == plain.tidied(kept)
-        expect played.state.scale() == plain.squared_total(plain.tidied(kept))
+        expected = plain.after_look(boards, square, has_token)
+        expect played.state.branches() == expected
+        expect played.state.scale() == plain.squared_total(expected)
         played.undo()
       }
 

@@ -1,35 +1,15 @@
 import sim
-import ./branches { Branch }
 import ./goals
 import ./moves { Kind }
 import ./plain
-import ./samples { Step, block_at, board_of, contents, move_of, start_of }
+import ./samples { Step, all_squares, block_at, board_of, contents, move_of, start_of }
+import ./trials { Trial }
 
 test "looks and undos follow the plain rules" (tokens: u8, steps: List<Step>, seed: u8) {
-  var game = Game.new(start_of(tokens)), rng = random.new(seed), past = List<State>()
+  var trial = Trial.new(start_of(tokens)), rng = random.new(seed)
   for step in steps {
-    before = copy game.state
-    match step {
-      :move(move_seed) => {
-        game.play(move_seed.move()) catch _ { continue }
-        past.push(before)
-      }
-      :look(index) => {
-        square = samples.arena[index]
-        saw_token = game.look(square, edit rng)
-        kept =
-          before.branches().filter(branch => plain.has_token(branch.board, square) == saw_token)
-        expect game.state.branches() == plain.tidied(kept)
-        past.push(before)
-      }
-      :undo => if past.pop() is some(earlier) {
-        game.undo()
-        expect contents(game.state) == contents(earlier)
-      }
-    }
-
-    expect game.turns.size == past.size
-    expect plain.squared_total(game.state.branches()) == game.state.scale()
+    trial.take_step(step, edit rng)
+    trial.check(all_squares)
   }
 }
 
@@ -115,22 +95,14 @@ test "a game in rooms follows the plain rules, and so do its odds" (seed: u16) {
   rooms = [block_at("a1"), block_at("c1"), "a3 b3 a6 b6", "e4 h5 g8 h8"]
   var game = Game.new(board_of("a1 c1 a3 e4")), rng = random.new(seed)
   for room in rooms { game.play(move_of("split {room}")) }
-  var past: List<List<Branch>> = [game.state.branches()]
+  var trial = Trial.joining(game, game.state.branches())
   goal = goals.parse(["b2", "a6", "not", "h8"])
   for _ in 0..8 {
-    before = copy past[past.size - 1]
     at = rng.below(rooms.size)
     words = rooms[at].words().list()
     match rng.below(8) {
-      0 if past.size > 1 => {
-        game.undo()
-        past.pop()
-      }
-      1 => {
-        square = board.parse_square(words[rng.below(4)])
-        saw_token = game.look(square, edit rng)
-        past.push(plain.tidied(before.filter(it => plain.has_token(it.board, square) == saw_token)))
-      }
+      0 if trial.can_undo() => trial.undo()
+      1 => trial.look(board.parse_square(words[rng.below(4)]), edit rng)
       choice => {
         room = if choice < 4 {
           "{words[0]} {words[3]} {rooms[(at + 1) % 4][..5]}"
@@ -139,19 +111,13 @@ test "a game in rooms follows the plain rules, and so do its odds" (seed: u16) {
         }
 
         kind = ["split", "swap", "split", "sign"][rng.below(4)]
-        move = samples.move_in(kind, room, rooms[(at + 2) % 4], edit rng)
-        game.play(move)
-        past.push(plain.after(before, move))
+        trial.play(samples.move_in(kind, room, rooms[(at + 2) % 4], edit rng))
       }
     }
 
-    expected = past[past.size - 1]
-    expect game.state.branches() == expected
-    expect game.chance_of(goal).part
-      == plain.squared_total(expected.filter(it => goal.is_met_by(it.board)))
-    for square, part in game.state.odds().parts {
-      expect part == plain.squared_total(expected.filter(it => plain.has_token(it.board, square)))
-    }
+    trial.check(all_squares)
+    expect trial.game.chance_of(goal).part
+      == plain.squared_total(trial.expected().filter(it => goal.is_met_by(it.board)))
   }
 }
 

@@ -1,9 +1,9 @@
 import random
-import ./branches { Branch }
 import ./past { Past }
 import ./plain
 import ./plain_histories
-import ./samples { MoveSeed, Step, board_of, game_after, start_of }
+import ./samples { ArenaIndex, MoveSeed, Step, board_of, game_after, start_of }
+import ./trials { Trial }
 
 fn Explanation.weights(self) -> Text { @listed.map(history => "{history.weight}").join(" ") }
 
@@ -60,13 +60,19 @@ fn all_histories(start: Board, turns: [Turn]) -> List<(List<Board>, Int)> {
   all
 }
 
-test "the histories are the plain ones, and add up to the weight" (tokens: u8, steps: [Step; 6]) {
+// Splitting the same four squares again and again makes histories meet more often.
+type MeetingStep = move(MoveSeed) | look(ArenaIndex) | same_split
+
+test "the histories are the plain ones, and add up to the weight" (
+  tokens: u8,
+  steps: [MeetingStep; 6],
+) {
   var game = Game.new(start_of(tokens)), rng = random.new(tokens)
   for step in steps {
     match step {
       :move(seed) => game.play(seed.move())
       :look(index) => _ = game.look(samples.arena[index], edit rng)
-      :undo => game.play(samples.move_of("split a1 b2"))  // This makes histories meet more often.
+      :same_split => game.play(samples.move_of("split a1 b2"))
     }
   }
 
@@ -93,23 +99,14 @@ fn sum_of(histories: [History]) -> Integer {
 
 // Plays the steps, and then asks about every board that has the right number of tokens.
 fn check_verdicts(tokens: u8, steps: [Step], budget: Int) {
-  var game = Game.new(start_of(tokens), Past.new(budget)), rng = random.new(tokens)
-  var states: List<List<Branch>> = [game.state.branches()]
-  for step in steps {
-    match step {
-      :move(seed) => game.play(seed.move()) catch _ { continue }
-      :look(index) => _ = game.look(samples.arena[index], edit rng)
-      :undo => if game.turns.size > 0 { game.undo() }
-    }
-
-    states.truncate(game.turns.size)
-    states.push(game.state.branches())
-  }
+  var trial = Trial.new(start_of(tokens), Past.new(budget)), rng = random.new(tokens)
+  for step in steps { trial.take_step(step, edit rng) }
 
   for seed in 0..256 {
     if u8(seed).count_ones() != tokens.count_ones() { continue }
     target = start_of(u8(seed))
-    expect explain(edit game, target, 3) == plain_histories.explain(game.turns, states, target, 3)
+    expect explain(edit trial.game, target, 3)
+      == plain_histories.explain(trial.game.turns, trial.states, target, 3)
   }
 }
 

@@ -1,5 +1,6 @@
 import ./plain
 import ./samples { MoveSeed, StateSeed, move_of, state_after }
+import ./trials
 
 table Percentage | part: i128     | whole: i128 | shown: Str {
   impossible     | 0              | 4           | "0%"
@@ -17,11 +18,7 @@ test "only a certainty is shown as 100%, and only an impossibility as 0%" {
 
 test "a square's odds are those of the boards that have a token there" (seed: StateSeed) {
   state = seed.state()
-  for square in 0..square_count {
-    agreeing = state.branches().filter(branch => plain.has_token(branch.board, square))
-    expect state.odds().on(square)
-      == Chance { part: plain.squared_total(agreeing), whole: state.scale() }
-  }
+  trials.expect_odds(state, state.branches(), samples.all_squares)
 }
 
 test "a die adds up the chances of each outcome" (seed: StateSeed, move_seed: MoveSeed) {

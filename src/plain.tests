@@ -50,7 +50,16 @@ pub fn canceled(branches: [Branch], move: Move) -> List<u64> {
   summed(branches, move).filter(branch => branch.weight == 0).map(branch => branch.board).sorted()
 }
 
-pub fn tidied(branches: [Branch]) -> List<Branch> {
+// The boards that agree with seeing a token on this square, or none.
+pub fn agreeing(branches: [Branch], square: Int, saw_token: Bool) -> List<Branch> {
+  branches.filter(branch => has_token(branch.board, square) == saw_token)
+}
+
+pub fn after_look(branches: [Branch], square: Int, saw_token: Bool) -> List<Branch> {
+  tidied(agreeing(branches, square, saw_token))
+}
+
+fn tidied(branches: [Branch]) -> List<Branch> {
   var factor = 0
   for branch in branches { factor = factor.gcd(branch.weight) }
   branches

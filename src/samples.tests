@@ -15,6 +15,8 @@ pub fn move_of(text: Str) -> Move {
   moves.parse(Kind.from_name(words[0]) else panic("{text} isn't a move"), words[1..])
 }
 
+pub const all_squares: List<Square> = board.squares(u64.max_value())
+
 // The board has sixteen 2 by 2 blocks, each named by its bottom left corner.
 pub const block_corners: List<Text> =
   List.filled_by(16, at => board.square_name(16 * (at / 4) + 2 * (at % 4)))

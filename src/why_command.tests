@@ -7,8 +7,9 @@ import ./histories
 import ./past { Past }
 import ./plain
 import ./puzzles
-import ./samples { Step, arena, board_of, game_after, nine_tokens, split_blocks, start_of }
+import ./samples { Step, board_of, game_after, nine_tokens, split_blocks, start_of }
 import ./scripts { answer_to, answers }
+import ./trials { Trial }
 import ./view
 
 // Starts with a token on a1, and takes a limit of its own on the histories that are listed.
@@ -97,12 +98,11 @@ fn first_lines(played: Game) -> Map<Board, Text> {
   for at, turn in played.turns {
     match turn.action {
       :looked(look) => {
-        for branch in now {
-          if plain.has_token(branch.board, look.square) == look.saw_token { continue }
+        for branch in plain.agreeing(now, look.square, not look.saw_token) {
           lines[branch.board] = "The look at turn {at + 1} ruled out {board.name(branch.board)}."
         }
 
-        now = now.filter(branch => plain.has_token(branch.board, look.square) == look.saw_token)
+        now = plain.after_look(now, look.square, look.saw_token)
       }
       :moved(move) => {
         for lost in plain.canceled(now, move) {
@@ -146,16 +146,10 @@ test "why names the latest turn that removed a board, and finds no history only 
   tokens: u8,
   steps: List<Step>,
 ) {
-  var played = Game.new(start_of(tokens), Past.new(each(0, 1 << 20))), rng = random.new(tokens)
-  for step in steps {
-    match step {
-      :move(seed) => played.play(seed.move()) catch _ { continue }
-      :look(index) => _ = played.look(arena[index], edit rng)
-      :undo => if played.turns.size > 0 { played.undo() }
-    }
-  }
+  var trial = Trial.new(start_of(tokens), Past.new(each(0, 1 << 20))), rng = random.new(tokens)
+  for step in steps { trial.take_step(step, edit rng) }
 
-  check_every_board(edit played, start_of(0xff))
+  check_every_board(edit trial.game, start_of(0xff))
 }
 
 test "why does the same at every turn of a puzzle, counting its opening" (seed: u16) {
