@@ -138,6 +138,31 @@ test "an outcome that only dice allow can't be chosen, though compare lists it" 
     ]
 }
 
+test "a look can divide the weights by an odd factor, which why and undo put back" {
+  script = "free a1, split a1 b2, split b2 c3, sign b2, split a1 b2, look h1 empty"
+  found = answers(
+    "{script}, look a1 token, why a1, why b1, swap a1 b1, why b1, undo, undo, undo, undo, why b2"
+  )[5..]
+  expect found[1].starts_with("Turn 6: look a1 token. There's a token (a chance of 76.6%).")
+  expect found[1].contains("\n1 board, scale 1\n")
+  expect found[2] == """
+    Histories of a1:
+      +2  a1 stays (-), not split (x2), a1 stays (-)
+      +2  a1 to b1, not split (x2), b1 to a1
+      +2  a1 to a2, not split (x2), a2 to a1
+      +1  a1 to b2, b2 stays (-), sign b2 (-), b2 to a1
+    They add up to +7, or +1 in lowest terms.
+    """
+  expect found[3] == "The look at turn 6 ruled out b1."
+  expect found[5].ends_with("b2 to a1, a1 to b1\nThey add up to +7, or +1 in lowest terms.")
+  expect found[7].lines()[1..] == found[0].lines()[1..]
+  expect found[10] == """
+    Histories of b2:
+      +1  a1 to b2, b2 stays (-), sign b2 (-)
+    They add up to +1.
+    """
+}
+
 test "a faint sighting can be chosen" {
   spread = "free a1, split a1 b2, split b2 c3, split c3 d4, split d4 e5, split e5 f6, split f6 g7, split g7 h8"
   found =

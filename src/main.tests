@@ -22,6 +22,68 @@ test "a script goes on past a bad line, and exits with 1" with scenarios {
   })
 }
 
+test "each bad move is told what's wrong with it, and takes no turn" with scenarios {
+  with_game(() => {
+    slips = "split a1 b2 if a2\nsplit a1 c1\nswap a1\nsign a1 if\nswap a1 a1\n1\n"
+    played = run_command("", input: "free a1\n{slips}split b1 a2\n")
+    expect played.stderr == """
+      line 2: A move can't depend on one of its own squares.
+      line 3: split takes four squares, or opposite corners of a rectangle, as in: split a1 b2
+      line 4: swap takes two squares, as in: swap a1 b1
+      line 5: if needs a square, as in: sign a1 if c1
+      line 6: a1 is named twice.
+      line 7: Moves only have numbers in a puzzle. Write it out, as in: split a1 b2
+
+      """
+    expect played.exit_code == 1
+    expect played.stdout == run_command("", input: "free a1\nsplit a1 b2\n").stdout
+  })
+}
+
+test "a puzzle says why it refuses a line, and takes its moves however they're written"
+    with scenarios {
+  with_game(() => {
+    input = "puzzle 3\nundo\ngoal a1\npuzzle 8\nswap d2 d1 if b1\nundo\nundo\nshow\n"
+    played = run_command("", input: input)
+    expect played.stderr == """
+      line 2: There's nothing to undo.
+      line 3: A puzzle's goal can't be changed. For your own, begin as in: free a1
+      line 4: There's no such puzzle. Type puzzles to list them.
+      line 7: There's nothing to undo.
+
+      """
+    expect played.exit_code == 1
+    expect played.stdout == run_command("", input: "puzzle 3\n4\nundo\npuzzle 3\n").stdout
+  })
+}
+
+test "help is printed whole, and nothing after quit is played" with scenarios {
+  with_game(() => {
+    played = run_command("", input: "help\n\n# only a comment\nFREE B2 # a token\nquit\nsign b2\n")
+    expect played.exit_code == 0
+    expect played.stdout == run_command("", input: "").stdout + "{commands.help}\n\n" + """
+      Free play.
+      Odds
+        2      .   100%
+        1      .      .
+               a      b
+      1 board, scale 1
+        +1          |++++++++  100%  b2
+
+      Goodbye.
+
+
+      """
+  })
+}
+
+test "a bad option exits with 2, before the game begins" with scenarios {
+  with_game(() => {
+    played = run_command("--seed x", input: "")
+    expect played.exit_code == 2 and played.stdout == "" and played.stderr.contains("--seed")
+  })
+}
+
 test "a seed makes the looks repeat" with scenarios {
   with_game(() => {
     input = "free a1\nsplit a1 b2\n" + "look a1\nundo\n".repeat(40)

@@ -1,5 +1,5 @@
 import ./plain
-import ./scripts { answer_to, play }
+import ./scripts { answer_to, answers, answers_or_refusals, play }
 import ./state
 
 test "a move shows the odds, the boards and the goal" {
@@ -39,6 +39,52 @@ test "a long list of boards is only shown on request" {
   expect answer_to("{script}, boards").lines().size == 17
 }
 
+test "a longer list is in order, and a restart keeps the squares that came into play" {
+  found = answers(
+    "free a1 c1, goal b2 not d2, split a1 b2, split c1 d2, boards, split d1 c1 b3 a3 if b2, boards, restart"
+  )
+  expect found[5] == """
+    Turn 3: split c1 d1 a3 b3 if b2. 2 boards canceled: b2 a3, b2 b3.
+    Odds                                  If that split had been a die roll
+      3      .      .      .      .         3   3.1%   3.1%      .      .
+      2    25%    25%    25%    25%         2    25%    25%    25%    25%
+      1    25%    25%    25%    25%         1    25%    25%  21.9%  21.9%
+             a      b      c      d                a      b      c      d
+    16 boards, scale 16. Type boards to list them.
+    Goal: a token on b2 and nothing on d2. Its chance is 18.8%.
+    """
+  expect found[6] == """
+    16 boards, scale 16
+      +1          |++        6.3%  a1 c1
+      -1        --|          6.3%  b1 c1
+      -1        --|          6.3%  a1 d1
+      +1          |++        6.3%  b1 d1
+      -1        --|          6.3%  c1 a2
+      +1          |++        6.3%  d1 a2
+      +1          |++        6.3%  c1 b2
+      -1        --|          6.3%  d1 b2
+      -1        --|          6.3%  a1 c2
+      +1          |++        6.3%  b1 c2
+      +1          |++        6.3%  a2 c2
+      +1          |++        6.3%  b2 c2
+      -1        --|          6.3%  a1 d2
+      +1          |++        6.3%  b1 d2
+      +1          |++        6.3%  a2 d2
+      +1          |++        6.3%  b2 d2
+    """
+  expect found[7] == """
+    Free play.
+    Odds
+      3      .      .      .      .
+      2      .      .      .      .
+      1   100%      .   100%      .
+             a      b      c      d
+    1 board, scale 1
+      +1          |++++++++  100%  a1 c1
+    Goal: a token on b2 and nothing on d2. Its chance is 0%.
+    """
+}
+
 test "a move that overflows is refused, and play goes on" {
   var session = Session.new(1)
   _ = play(edit session, "free a1" + ", split a1 b2, split b2 c3".repeat(30))
@@ -48,6 +94,42 @@ test "a move that overflows is refused, and play goes on" {
   expect play(edit session, "show") == before
   expect play(edit session, "undo, ".repeat(60) + "boards").starts_with("1 board, scale 1\n")
 }
+
+test "at the largest scale, a split that takes the last one back is made, and can be undone" {
+  script = "free a1" + ", split a1 b2, split b2 c3".repeat(30)
+  later = "split a1 b2, sign b2, swap a1 c3, undo, undo, split b2 c3, undo, show"
+  found = answers_or_refusals("{script}, {later}").last_items(8)
+  expect found[0] == "That would overflow the weights, so the move is refused."
+  expect found[2].starts_with("Turn 62: swap a1 c3.")
+  expect found[5].contains("\n7 boards, scale {i128(1) << 118}\n")
+  expect found[6] == """
+    Turn 61 is undone.
+    Odds
+      3      .   0.2%   0.2%
+      2   0.1%     6%   0.2%
+      1  93.1%   0.1%      .
+             a      b      c
+    7 boards, scale 1329227995784915872903807060280344576
+      +1112272455943863226          |++++++++  93.1%  a1
+        -40649048662983750         -|           0.1%  b1
+        -40649048662983750         -|           0.1%  a2
+       +283056845018728275          |++           6%  b2
+        -53703233009925675         -|           0.2%  c2
+        -53703233009925675         -|           0.2%  b3
+        -53703233009925675         -|           0.2%  c3
+    """
+  expect found[7] == answer_to("{script}, show")
+}
+
+expect answer_to("puzzles") == """
+  1. Echo (par 1)
+  2. Hidden signs (par 4)
+  3. The witness (par 4)
+  4. Kickback (par 6)
+  5. Side room (par 7)
+  6. The long way (par 8)
+  7. Traffic jam (par 7)
+  """
 
 fn solution_to(number: Int) -> Text {
   digits = ["1", "1251", "4231", "124341", "1243421", "13412452", "2141412"][number - 1]
@@ -64,6 +146,23 @@ test "the puzzles can be played through in par" {
   }
 
   expect session.mode == :puzzle(1)
+}
+
+test "the last puzzle ends with its lesson, and next goes on to the first, as it does from free play" {
+  expect answer_to("puzzle 7, {solution_to(7)}") == """
+    Turn 7: split b1 c2. 3 boards canceled: a1 b1, a1 c1, a1 c2.
+    Odds                           If that split had been a die roll
+      2      .   100%      .         2      .    25%    25%
+      1   100%      .      .         1   100%    25%    25%
+             a      b      c                a      b      c
+    1 board, scale 1
+      -1  --------|          100%  a1 b2
+    Goal: tokens on a1 b2. It's certain!
+    Solved in 7 turns (par 7).
+    The tokens were entangled on the way: neither one had weights of its own.
+    That was the last puzzle. To make your own, begin as in: free a1 c1
+    """
+  expect answer_to(each("puzzle 7, next", "free c3, next")) == answer_to("show")
 }
 
 test "a puzzle keeps to its own moves, goal and opening" {
