@@ -175,6 +175,8 @@ pub fn Branches.take_back_split(
     and @tuned == was.tuned
   claim identical(self, was)
 
+  // The shift only speeds up the sums, which aren't wanted here. The split may have changed it, and
+  // 0 is true of any weights.
   _ = @split_in_place(move, plan, shift: 0, Interference {})
   proof {
     was.model().move_undoes_itself(move)

@@ -25,7 +25,7 @@ pub fn Turn.rewind(self, edit state: State) {
 
   match @action {
     :moved(move) => state.take_back(move)
-    :looked(_) => state.take_back_look()
+    :looked(_) => state.take_back(none)
   }
 }
 

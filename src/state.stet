@@ -2,8 +2,7 @@
 //
 // A turn's totals are worked out at once, but the list isn't changed until something needs it. So a
 // move that overflows has nothing to put back, and nor has a turn that's tried and then undone.
-// The exception is a split that can't overflow the weights, and whose boards all have places in the
-// list. It's made as it's worked out, which saves a pass, and taken back if it leaves too many.
+// The one exception is `State.split_now`.
 part proofs/state
 
 import ./board { Board, Square }
@@ -95,21 +94,16 @@ pub type State {
   claim if @pending is some(turn) { turn.change.made_to(@list.model()).is_within_limit() }
 
   // Each of those turns can be taken back.
-  claim if @pending is none {
-    lead_to(@steps, @list.model(), @before_looks.map(saved => saved?.list.model()))
-  }
+  claim if @pending is none { lead_to(@steps, @list.model(), @saved()) }
   claim if @pending is some(turn) {
     @steps.last() is some(step)
       and step.before == @list.model()
       and step.move == turn.change.move()
       and (if step.move is some(move) { step.before.allows(move) })
-      and lead_to(
-        @steps[..@steps.size - 1],
-        @list.model(),
-        @before_looks.map(saved => saved?.list.model()),
-      )
+      and lead_to(@steps[..@steps.size - 1], @list.model(), @saved())
   }
 
+// The weights from before each look, or none for one that ruled nothing out.
 spec fn State.saved(self) -> [Model?] { @before_looks.map(saved => saved?.list.model()) }
 
 // The steps end with these weights, and `saved` has those from before each of their looks, or none
@@ -333,78 +327,97 @@ pub fn State.apply(edit self, move: Move) -> Effect {
   claim if (old self).is_settled() { @saved() == (old self).saved() }
 
   @settle()
-  before = @totals
-  spec step = Step { move, before: @list.model() }
-  var effect = Effect {}
-  change: Change = match move.kind {
-    :sign => {
-      proof @totals.follow_sign(@list.model(), move)
-      :sign(move)
-    }
-    :swap => {
-      plan = @list.plan<2>(move)
-      @totals.follow_swap(@list, move, plan)
-      :swap(move, plan)
-    }
-    :split => {
-      plan = @list.plan<4>(move)
-      proof {
-        @totals.parts_are(@list.model())
-        if before.shift > 0 { @list.model().allows_when_even(move, before.shift) }
-      }
-
-      for_goal = @totals.goal_interference(@list, move)
-      spec was = @list
-      proof {
-        was.weights_are_multiples(before.shift)
-        sums.even_in_model(plan, move, was.weights)
-      }
-
-      is_made_now = plan.is_complete and before.shift > 0
-      found = if is_made_now {
-        @list.split_in_place(
-          proof_only(move),
-          plan,
-          before.shift,
-          @totals.foreseen(@list, proof_only(move), plan),
-        )
-      } else {
-        sums.of_split(plan, @list.weights, before.shift)
-      }
-
-      proof {
-        found.in_model(plan, move, was.weights)
-        was.model().whole_by_lanes(move, :present)
-      }
-
-      if @totals.count + found.added_boards > max_boards {
-        if is_made_now {
-          @list.take_back_split(proof_only(move), plan, proof_only(was))
-        }
-
-        fail Overflow.boards
-      }
-
-      effect = @totals.follow_split(@list, move, plan, found, for_goal, proof_only(was))
-      proof was.model().split_in_lowest_terms(move, before.shift, @totals.shift)
-      if is_made_now {
-        @list.tidy(@totals.count, has_grown: false)
-        proof one_more_step(
-          @steps,
-          step,
-          @list.model(),
-          @before_looks.map(saved => saved?.list.model()),
-        )
-        @steps = proof_only(@steps + [step])
-        return effect
-      }
-
-      :split(move, plan)
-    }
+  proof @totals.parts_are(@list.model())
+  if move.kind != :split {
+    @permute(move)
+    return Effect {}
   }
 
-  proof if move.kind != :split { step.before.keeps_lowest_terms(move, before.shift) }
+  plan = @list.plan<4>(move)
+  if plan.is_complete and @totals.shift > 0 {
+    @split_now(move, plan)
+  } else {
+    @split_later(move, plan)
+  }
+}
+
+// A sign change or a swap takes each board to just one, so it's never refused.
+fn State.permute(edit self, move: Move) {
+  proved require @is_settled() and move.kind != :split
+
+  before = @totals
+  spec step = Step { move, before: @list.model() }
+  change: Change = if move.kind == :sign {
+    proof @totals.follow_sign(@list.model(), move)
+    :sign(move)
+  } else {
+    plan = @list.plan<2>(move)
+    @totals.follow_swap(@list, move, plan)
+    :swap(move, plan)
+  }
+
+  proof step.before.keeps_lowest_terms(move, before.shift)
   @pending = Pending { change, before }
+  @steps = proof_only(@steps + [step])
+}
+
+// Works out a split's totals, and leaves its change to the list pending.
+fn State.split_later(edit self, move: Move, take plan: Plan<4>) -> Effect {
+  proved require @is_settled() and plan.is_for(@list.layout) and plan.is_of(move)
+
+  before = @totals
+  spec was = @list
+  for_goal = @totals.goal_interference(@list, move)
+  proof {
+    was.weights_are_multiples(before.shift)
+    sums.even_in_model(plan, move, was.weights)
+  }
+
+  found = sums.of_split(plan, @list.weights, before.shift)
+  proof {
+    found.in_model(plan, move, was.weights)
+    was.model().whole_by_lanes(move, :present)
+  }
+
+  if @totals.count + found.added_boards > max_boards { fail Overflow.boards }
+
+  effect = @totals.follow_split(@list, move, plan, found, for_goal, proof_only(was))
+  proof was.model().split_in_lowest_terms(move, before.shift, @totals.shift)
+  @pending = Pending { change: :split(move, plan), before }
+  @steps = proof_only(@steps + [Step { move, before: was.model() }])
+  effect
+}
+
+// Makes a split as it's worked out, which saves a pass. Every board that it reaches has to have a
+// place in the list, and the weights have to be even, so that they can't overflow.
+fn State.split_now(edit self, move: Move, plan: Plan<4>) -> Effect {
+  proved require @is_settled() and plan.is_for(@list.layout) and plan.is_of(move)
+  proved require plan.is_complete and @totals.shift > 0
+
+  shift = @totals.shift
+  spec was = @list
+  proof was.model().allows_when_even(move, shift)
+  for_goal = @totals.goal_interference(@list, move)
+  foreseen = @totals.foreseen(@list, proof_only(move), plan)
+  found = @list.split_in_place(proof_only(move), plan, shift, foreseen)
+  proof {
+    found.in_model(plan, move, was.weights)
+    was.model().whole_by_lanes(move, :present)
+  }
+
+  if @totals.count + found.added_boards > max_boards {
+    @list.take_back_split(proof_only(move), plan, proof_only(was))
+    fail Overflow.boards
+  }
+
+  effect = @totals.follow_split(@list, move, plan, found, for_goal, proof_only(was))
+  @list.tidy(@totals.count, has_grown: false)
+  spec step = Step { move, before: was.model() }
+  proof {
+    was.model().split_in_lowest_terms(move, shift, @totals.shift)
+    one_more_step(@steps, step, @list.model(), @saved())
+  }
+
   @steps = proof_only(@steps + [step])
   effect
 }
@@ -418,7 +431,7 @@ pub fn State.settle(edit self) {
 
   Pending { change, before } = @pending.take() else return
   size = @list.weights.size
-  spec earlier = @before_looks.map(saved => saved?.list.model())
+  spec earlier = @saved()
   match take change {
     :sign(move) => @list.change_signs(move)
     :swap(move, plan) => @list.swap(move, plan, @totals.count)
@@ -432,40 +445,16 @@ pub fn State.settle(edit self) {
   @list.tidy(@totals.count, has_grown: @list.weights.size > size)
   proof {
     step = @steps[@steps.size - 1]
-    prove @before_looks.map(saved => saved?.list.model())
-      == if step.move is none { earlier + [step.before] } else { earlier }
+    prove @saved() == if step.move is none { earlier + [step.before] } else { earlier }
   }
 }
 
-// Takes back the latest turn, which was this move.
-pub fn State.take_back(edit self, move: Move) {
+// Takes back the latest turn, which was this move, or a look if it's none.
+pub fn State.take_back(edit self, move: Move?) {
   proved require @steps.last() is some(step) and step.move == move
   claim @precedes(old self) and @is_settled()
 
-  spec earlier = @steps[..@steps.size - 1]
-  if @pending.take() is some(pending) {
-    (@totals, @steps) = (pending.before, proof_only(earlier))
-    return
-  }
-
-  spec (step, saved) = (@steps[@steps.size - 1], @saved())
-  proof {
-    unfold lead_to(@steps, @list.model(), saved)
-    step.before.move_undoes_itself(move)
-  }
-
-  prove not @model().refuses(move)  // So undo is never refused.
-  _ = @apply(move) catch _ { panic("the earlier state fit, so it still does") }
-  @settle()
-  @steps = proof_only(earlier)
-}
-
-// Takes back the latest turn, which was a look.
-pub fn State.take_back_look(edit self) {
-  proved require @steps.last() is some(step) and step.move is none
-  claim @precedes(old self) and @is_settled()
-
-  spec earlier = @steps[..@steps.size - 1]
+  spec (step, earlier) = (@steps[@steps.size - 1], @steps[..@steps.size - 1])
   if @pending.take() is some(pending) {
     (@totals, @steps) = (pending.before, proof_only(earlier))
     return
@@ -473,10 +462,17 @@ pub fn State.take_back_look(edit self) {
 
   spec saved = @saved()
   proof unfold lead_to(@steps, @list.model(), saved)
-  kept = @before_looks.pop() else panic("there was a look")
-  if take kept is some(snapshot) {
-    Snapshot { list, totals } = snapshot.into_owned()
-    (@list, @totals) = (list, totals)
+  if move is some(inverse) {
+    proof step.before.move_undoes_itself(inverse)
+    prove not @model().refuses(inverse)  // So undo is never refused.
+    _ = @apply(inverse) catch _ { panic("the earlier state fit, so it still does") }
+    @settle()
+  } else {
+    kept = @before_looks.pop() else panic("there was a look")
+    if take kept is some(snapshot) {
+      Snapshot { list, totals } = snapshot.into_owned()
+      (@list, @totals) = (list, totals)
+    }
   }
 
   @steps = proof_only(earlier)
