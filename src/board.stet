@@ -43,6 +43,33 @@ pub fn squares(board: Board) -> List<Square> {
   found
 }
 
+// The first n of a set's squares, from the lowest up, each as a board with just that token.
+pub inline fn tokens<n>(set: Board) -> [Board; n] {
+  require n <= 4
+  claim every lane in 0..n { result[lane] == token_of(set, lane) }
+
+  var found = [u64(0); n], remaining = set
+  for lane in 0..n {
+    (found[lane], remaining) = (lowest(remaining), others(remaining))
+  }
+
+  found
+}
+
+// One of those tokens, for claims to use.
+pub spec fn token_of(set: Board, lane: Int) -> Board {
+  match lane {
+    0 => lowest(set)
+    1 => lowest(others(set))
+    2 => lowest(others(others(set)))
+    else => lowest(others(others(others(set))))
+  }
+}
+
+fn lowest(set: Board) -> Board { set ^ others(set) }
+
+fn others(set: Board) -> Board { set & (set -% 1) }
+
 // Returns the corners of the rectangle that has these as opposite corners. There are fewer than
 // four if they share a row or a column.
 pub fn corners(a: Square, b: Square) -> Board {

@@ -3,6 +3,7 @@
 // There can be four histories for each split, so only the first few are listed, and the others are
 // found by subtraction. A history that passes through a canceled board is left out, along with
 // those that it canceled against.
+import arrays
 import big { Integer }
 import ./board { Board }
 import ./game { Game, Turn }
@@ -42,11 +43,15 @@ pub fn explain(edit game: Game, target: Board, max_listed: Int) -> Verdict {
 
   // Go back to the latest turn that removed this board. It isn't there after any turn on the way.
   for at, turn in reverse game.turns {
-    if turn.action is :moved(move) and move.kind == :swap {
-      if walk.had(at, target) { return :swapped(at + 1, target ^ move.squares) }
-    } else if sources(turn, target).any(source => walk.had(at, source.board)) {
-      if turn.action is :looked(_) { return :ruled_out(at + 1) }
-      return :canceled(trace_back(game.turns[..at + 1], edit walk, target, 0, max_listed))
+    match turn.action {
+      :looked(_) => if walk.had(at, target) { return :ruled_out(at + 1) }
+      :moved(move) => match move.kind {
+        :sign => {}
+        :swap => if walk.had(at, target) { return :swapped(at + 1, move.after_swap(target)) }
+        :split => if sources(turn, target).any(source => walk.had(at, source.board)) {
+          return :canceled(trace_back(game.turns[..at + 1], edit walk, target, 0, max_listed))
+        }
+      }
     }
   }
 
@@ -137,19 +142,13 @@ fn sources(turn: Turn, position: Board) -> Sources {
 
   match move.kind {
     :sign => only_source(position, -1)
-    :swap => only_source(position ^ move.squares, 1)
-    :split => {
-      var found = Sources { ..only_source(0, 0), size: 0 }
-      board.each_square(move.squares, square => {
-        found.items[found.size] = Source {
-          board: (position & ~move.squares) | board.only(square),
-          multiplier: if board.has(position, square) { -1 } else { 1 },
-        }
-
-        found.size += 1
-      })
-
-      found
+    :swap => only_source(move.after_swap(position), 1)
+    :split => Sources {
+      items: arrays.map(board.tokens<4>(move.squares), token => Source {
+        board: move.with_token(position, token),
+        multiplier: if position & token != 0 { -1 } else { 1 },
+      }),
+      size: 4,
     }
   }
 }

@@ -4,13 +4,12 @@
 // nothing to merge. A board that has canceled, or was never reached, has a weight of 0.
 part proofs/looks, proofs/model, proofs/moves, proofs/multiples, proofs/proportions
 
-import ./board { Board, Square }
+import ./board { Board, Square, token_of }
 import ./branches { Branch, Shift, Weight }
 import ./focus { Focus }
 import ./goals { Goal }
 import ./moves { Move }
 import ./order { place_of, rises }
-import ./plans { token_of }
 
 pub spec fn all_boards() -> [Board] {
   opaque

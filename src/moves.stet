@@ -33,6 +33,18 @@ pub inline fn Move.acts_on(self, position: Board) -> Bool {
   (position & @squares).is_power_of_two() & (position & @condition == @condition)
 }
 
+// Where a swap sends a board, which is also where that board came from.
+pub inline fn Move.after_swap(self, position: Board) -> Board {
+  proved require @kind == :swap
+
+  if @acts_on(position) { position ^ @squares } else { position }
+}
+
+// Where a split may send a board that it acts on: the token moves to this one of its squares.
+pub inline fn Move.with_token(self, position: Board, token: Board) -> Board {
+  (position & ~@squares) | token
+}
+
 // The condition, as a test of a board.
 pub fn Move.needs(self) -> Goal { Goal { tokens: @condition } }
 

@@ -22,3 +22,12 @@ test "a move acts on one token, when its condition is met" {
   expect move.acts_on(board_of("a2 c1 d1 h8"))
   expect not move.acts_on(board_of(each("a2 c1", "c1 d1", "a1 a2 c1 d1")))
 }
+
+test "a swap moves the token of a board that it acts on, and leaves any other" {
+  swap = move_of("swap a1 b1 if c1")
+  expect swap.after_swap(board_of("a1 c1")) == board_of("b1 c1")
+  missed = board_of(each("a1", "c1", "a1 b1 c1"))
+  expect swap.after_swap(missed) == missed
+}
+
+expect move_of("split a1 b2").with_token(board_of("a1 h8"), board_of("b2")) == board_of("b2 h8")

@@ -88,9 +88,7 @@ pub fn Walk.had(edit self, turn_count: Int, position: Board) -> Bool {
   next = @past.entries.get(@entry_count)
   var later = position
   for turn in @turns[turn_count..next?.turn_count else @turns.size] {
-    if turn.action is :moved(move) and move.kind == :swap and move.acts_on(later) {
-      later ^= move.squares
-    }
+    if turn.action is :moved(move) and move.kind == :swap { later = move.after_swap(later) }
   }
 
   if next is some(entry) { entry.census.has(later) } else { @present.weight_of(later) != 0 }

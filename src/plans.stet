@@ -7,7 +7,7 @@
 part lanes, stepping, proofs/blocks, proofs/lanes, proofs/plans, proofs/stepping
 
 import masks
-import ./board { Board }
+import ./board { Board, token_of }
 import ./branches { Weight }
 import ./focus { Focus }
 import ./goals { Goal }
@@ -89,20 +89,6 @@ pub spec fn Plan.place(self, group: Int, lane: Int) -> Int {
   }
 }
 
-// The set's squares, from the lowest up, each as a board with just that token.
-pub spec fn token_of(squares: Board, lane: Int) -> Board {
-  match lane {
-    0 => lowest(squares)
-    1 => lowest(others(squares))
-    2 => lowest(others(others(squares)))
-    else => lowest(others(others(others(squares))))
-  }
-}
-
-pub fn lowest(squares: Board) -> Board { squares ^ others(squares) }
-
-pub fn others(squares: Board) -> Board { squares & (squares -% 1) }
-
 // Groups the boards that meet the condition and have exactly one token on these n squares.
 pub fn of_move<n>(listed: Layout, squares: Board, condition: Goal) -> Plan<n> {
   require n <= 4, squares.count_ones() == n, squares & (condition.tokens | condition.empty) == 0
@@ -110,12 +96,7 @@ pub fn of_move<n>(listed: Layout, squares: Board, condition: Goal) -> Plan<n> {
     == Scope { boards: listed.boards, cut: listed.cut, focus: Focus { squares, condition } }
   claim every lane in 0..n { result.tokens[lane] == token_of(squares, lane) }
 
-  var tokens = [u64(0); n], remaining = squares
-  for lane in 0..n {
-    (tokens[lane], remaining) = (lowest(remaining), others(remaining))
-  }
-
-  grouped(listed, tokens, Focus { squares, condition })
+  grouped(listed, board.tokens<n>(squares), Focus { squares, condition })
 }
 
 // Makes a group of each board that meets the condition.

@@ -5,12 +5,11 @@
 // in lowest terms, so that all the outcomes and both kinds of chance share one scale.
 part proofs/repeats
 
-import ./board { Board, Square }
+import ./board { Board, Square, token_of }
 import ./game { Action, Turn }
 import ./goals { Goal }
 import ./model { Model }
 import ./moves { Move }
-import ./plans { lowest, others, token_of }
 import ./state
 
 // Each split multiplies the scale by 4, so this keeps it within `state.max_scale`.
@@ -92,10 +91,10 @@ pub fn sightings(start: Board, turns: [Turn], rolls: Rolls) -> List<Sighting> {
     match turn.action {
       :moved(move) => match move.kind {
         :sign => {}
-        :swap => if move.acts_on(position) { position ^= move.squares }
+        :swap => position = move.after_swap(position)
         :split => {
-          token = tokens_of(move)[Int(later_rolls % 4)]
-          if move.acts_on(position) { position = (position & ~move.squares) | token }
+          token = board.tokens<4>(move.squares)[Int(later_rolls % 4)]
+          if move.acts_on(position) { position = move.with_token(position, token) }
           later_rolls /= 4
         }
       }
@@ -127,7 +126,8 @@ fn Repeats.swap(edit self, move: Move) {
 
   spec before = @entries
   for edit entry in @entries {
-    if move.acts_on(entry.board) { entry.board ^= move.squares }
+    // The test spares a write for each board that stays as it is.
+    if move.acts_on(entry.board) { entry.board = move.after_swap(entry.board) }
   }
 
   proof follows_swap(before, @entries, @own, move)
@@ -162,7 +162,7 @@ fn grouped(entries: [Entry], split: Move, max_entries: Int) -> Groups {
   claim if succeeds { are_groups_of(result, entries, split) }
   claim never (fails TooLarge.splits)
 
-  tokens = tokens_of(split)
+  tokens = board.tokens<4>(split.squares)
   var groups = Groups(), missed = 0
   for at, entry in entries {
     invariant are_groups_of(groups, entries[..at], split)
@@ -243,7 +243,7 @@ fn add_groups(edit entries: List<Entry>, groups: Groups, split: Move, scale: i12
     }
   }
 
-  tokens = tokens_of(split)
+  tokens = board.tokens<4>(split.squares)
   spec before = entries
   for key, group in groups {
     invariant are_distinct(entries)
@@ -309,15 +309,6 @@ fn Group.spread(self, outcome: Size, rest: Board, tokens: [Board; 4], scale: i12
 fn Group.entry(self, outcome: Size, position: Board, lane: Int, scale: i128) -> Entry {
   weight = @weights.sum() - 2 * @weights[lane]
   Entry { outcome, board: position, weight, dice: @dice, rolls: @rolls + lane * scale }
-}
-
-// A split's squares from the lowest up, each as a board with just that token.
-fn tokens_of(split: Move) -> [Board; 4] {
-  claim every lane, token in result { token == token_of(split.squares, lane) }
-
-  three = others(split.squares)
-  two = others(three)
-  [lowest(split.squares), lowest(three), lowest(two), lowest(others(two))]
 }
 
 fn lane_of(tokens: [Board; 4], token: Board) -> Int {

@@ -5,7 +5,7 @@
 part proofs/sums, proofs/surveys
 
 import ./batches { is_loaded, Batch, Batches, Filled, Piece, batch_size }
-import ./board { Board, square_count }
+import ./board { Board, square_count, token_of }
 import ./branches { Shift, Weight, mix }
 import ./focus { Focus }
 import ./goals { Goal }
@@ -13,7 +13,7 @@ import ./layout { Layout }
 import ./model { Measure, Model, anything, divides, token_on, are_multiples, is_multiple }
 import ./moves { Move }
 import ./order
-import ./plans { Plan, token_of }
+import ./plans { Plan }
 import ./state { Overflow }
 
 // Vectors have no 128-bit products, so each weight is taken as two digits of this many bits. Until

@@ -4,14 +4,14 @@
 // A method that follows a turn is given the list as it was before that turn, unless it says not.
 part proofs/totals
 
-import ./board { Board, Square, square_count }
+import ./board { Board, Square, square_count, token_of }
 import ./branches { Branches, Shift, Weight }
 import ./focus { Focus }
 import ./goals { Goal }
 import ./model { Model, anything, token_on }
 import ./moves { Move }
 import ./odds { Chance, Odds }
-import ./plans { Plan, token_of }
+import ./plans { Plan }
 import ./state { Effect, Overflow, max_scale }
 import ./sums { Factor, Interference, Lanes, Survey }
 
