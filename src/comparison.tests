@@ -63,7 +63,7 @@ test "they still are at 60 splits, with looks early and late" {
     played.play(
       MoveSeed { kind: :split, shuffle: u16(rng.below(1 << 16)), has_condition: false }.move()
     )
-    if count is 2 | 31 | 33 | 59 | 60 { _ = played.look(samples.arena[rng.below(8)], edit rng) }
+    if count is 2 | 31 | 33 | 59 | 60 { played.look(samples.arena[rng.below(8)], edit rng) }
   }
 
   expect_plain_answer(played, Goal { tokens: 1 }, max_rows: 16)

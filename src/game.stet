@@ -124,14 +124,15 @@ pub fn Game.play(edit self, move: Move) -> ignorable Effect {
   effect
 }
 
-// Draws what's seen, and returns whether it was a token.
-pub fn Game.look(edit self, square: Square, edit rng: random.Rng) -> Bool {
-  claim @has_seen(old self, square, result)
+// Draws what's seen at random.
+pub fn Game.look(edit self, square: Square, edit rng: random.Rng) -> ignorable Look {
+  claim @has_seen(old self, square, result.saw_token) and @ends_with(result)
 
   saw_token = @state.token_chance(square).happens(edit rng)
   @see(square, saw_token) catch _ { panic("what's drawn is possible") }
-  saw_token
 }
+
+spec fn Game.ends_with(self, look: Look) -> Bool { @turns.last()?.action == :looked(look) }
 
 // It's one look on from the other game.
 spec fn Game.has_seen(self, before: Game, square: Square, saw_token: Bool) -> Bool {
@@ -174,8 +175,10 @@ pub CannotSee is Shown {
 }
 
 // Makes a look that sees this, whether it was drawn or chosen.
-pub fn Game.see(edit self, square: Square, saw_token: Bool) {
-  claim if succeeds { @has_seen(old self, square, saw_token) }
+pub fn Game.see(edit self, square: Square, saw_token: Bool) -> ignorable Look {
+  claim if succeeds {
+    @has_seen(old self, square, saw_token) and @ends_with(result)
+  }
 
   // It's refused just when it would leave no boards, and then changes nothing.
   claim fails == (old @state).rules_out(square, saw_token)
@@ -203,6 +206,7 @@ pub fn Game.see(edit self, square: Square, saw_token: Bool) {
   })
 
   @turns.push(turn)
+  seen
 }
 
 pub fn Game.undo(edit self) {

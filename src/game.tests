@@ -17,11 +17,11 @@ test "a look finds the token as often as its odds say" {
   var game = Game.new(board_of("a1")), rng = random.new(1), found = 0
   game.play(move_of("split a1 b2"))
   for _ in 0..2000 {
-    saw_token = game.look(0, edit rng)
-    expect game.state.scale() == if saw_token { 1 } else { 3 }
-    expect game.turns[1].action is :looked(look)
-      and look.chance.text() == if saw_token { "25%" } else { "75%" }
-    found += Int(saw_token)
+    look = game.look(0, edit rng)
+    expect game.state.scale() == if look.saw_token { 1 } else { 3 }
+    expect game.turns[1].action == :looked(look)
+      and look.chance.text() == if look.saw_token { "25%" } else { "75%" }
+    found += Int(look.saw_token)
     game.undo()
   }
 
@@ -39,8 +39,8 @@ test "a look can leave a common factor that isn't a power of two" {
 test "only a look that could have gone the other way takes a chance" {
   var game = Game.new(board_of("a1")), rng = random.new(1)
   game.play(move_of("split a1 b2"))
-  expect not game.look(63, edit rng) and not game.took_a_chance()
-  _ = game.look(0, edit rng)
+  expect not game.look(63, edit rng).saw_token and not game.took_a_chance()
+  game.look(0, edit rng)
   expect game.took_a_chance()
 }
 
@@ -49,7 +49,7 @@ fn bytes_to_look(edit game: Game, square: Square) -> Int {
   var rng = random.new(1)
   game.settle()
   sim.bytes_allocated(() => {
-    _ = game.look(square, edit rng)
+    game.look(square, edit rng)
     game.settle()
   })
 }
@@ -78,7 +78,7 @@ test "a look that rules nothing out takes under a byte for each board" (seed: u1
   }
 
   // This makes more squares certain, among them some that the list has canceled boards for.
-  _ = game.look(rng.below(64), edit rng)
+  game.look(rng.below(64), edit rng)
   before = game.state.odds()
   for square, part in before.parts {
     if 0 < part < before.whole { continue }

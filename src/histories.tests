@@ -30,7 +30,7 @@ test "a board that was only moved away hasn't canceled" {
 
 test "a look rules a board out" {
   var game = game_after("a1", "split a1 b2"), rng = random.new(1)
-  lost = if game.look(0, edit rng) { "b2" } else { "a1" }
+  lost = if game.look(0, edit rng).saw_token { "b2" } else { "a1" }
   expect explain(edit game, board_of(lost), 9) is :ruled_out(2)
 }
 
@@ -71,7 +71,7 @@ test "the histories are the plain ones, and add up to the weight" (
   for step in steps {
     match step {
       :move(seed) => game.play(seed.move())
-      :look(index) => _ = game.look(samples.arena[index], edit rng)
+      :look(index) => game.look(samples.arena[index], edit rng)
       :same_split => game.play(samples.move_of("split a1 b2"))
     }
   }

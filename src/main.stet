@@ -37,7 +37,7 @@ const slow_board_count = 1 << 20
 fn converse(edit session: Session, is_typed: Bool) -> Int {
   var input = io.stdin(), output = Output {}
   var line_number = 0, refusals = 0, has_quit = false
-  output.add("{welcome}\n\n{session.introduction()}\n\n")
+  output.add("{welcome}\n\n{session.overview()}\n\n")
   while not has_quit {
     if is_typed { output.add("> ") }
     if is_typed or not input.buffered().has('\n') or session.board_count() >= slow_board_count {

@@ -23,7 +23,7 @@ pub fn choosing_is_looking(
   claim succeeds and result
 
   var chosen = copy game
-  saw_token = game.look(square, edit rng)
+  saw_token = game.look(square, edit rng).saw_token
   chosen.see(square, saw_token)
   proof_only(identical(chosen, game))
 }
@@ -39,7 +39,7 @@ pub fn undoing_restores(take game: Game, turns: [Planned], edit rng: random.Rng)
 
     match turn {
       :move(move) => game.play(move) catch _ { continue }
-      :look(square) => _ = game.look(square, edit rng)
+      :look(square) => game.look(square, edit rng)
       :see(square, has_token) => game.see(square, has_token) catch _ { continue }
     }
 

@@ -135,7 +135,7 @@ pub fn GameSeed.game(self) -> Game {
   while game.turns.size < @turn_count {
     match rng.below(10) {
       0 if game.turns.size > 0 => game.undo()
-      1..=3 => _ = game.look(arena[rng.below(8)], edit rng)
+      1..=3 => game.look(arena[rng.below(8)], edit rng)
       choice => {
         kind: Kind = if choice == 4 { :sign } else if choice == 5 { :swap } else { :split }
         shuffle = u16(rng.below(1 << 16))

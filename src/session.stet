@@ -94,7 +94,7 @@ fn Session.reply(edit self, command: Command) -> Text {
     :look(square, chosen) => @look(square, chosen)
     :undo => @undo()
     :restart => @restart()
-    :show => @introduction()
+    :show => @overview()
     :boards => view.board_count(@game.state)
     :why(target) => {
       found = histories.explain(edit @game, target, max_histories_shown)
@@ -152,12 +152,12 @@ spec fn Session.begins_with(self, start: Board) -> Bool {
 
 fn Session.start(edit self, mode: Mode) -> Text {
   self = Session.in_mode(mode, @rng)
-  @introduction()
+  @overview()
 }
 
 fn Session.restart(edit self) -> Text {
   self = Session { ..Session.in_mode(@mode, @rng), goal: @goal, area: @area }
-  @introduction()
+  @overview()
 }
 
 fn Session.numbered_move(self, number: Int) -> Move {
@@ -188,16 +188,15 @@ fn Session.play(edit self, move: Move) -> Text {
 
 fn Session.look(edit self, square: Square, chosen: Bool?) -> Text {
   var typed = "look {board.square_name(square)}"
-  if chosen is some(has_token) {
-    @game.see(square, has_token)
+  look = if chosen is some(has_token) {
     typed.add(" {view.sighting_word(has_token)}")
+    @game.see(square, has_token)
   } else {
-    _ = @game.look(square, edit @rng)
+    @game.look(square, edit @rng)
   }
 
   @area |= board.only(square)
 
-  :looked(look) = @game.turns[@game.turns.size - 1].action else panic("the look was recorded")
   seen = if look.saw_token { "There's a token" } else { "It's empty" }
   "Turn {@game.turns.size}: {typed}. {seen} (a chance of {look.chance}).\n" + @screen()
 }
@@ -222,24 +221,30 @@ fn puzzle_list() -> Text {
     .join("\n")
 }
 
-pub fn Session.introduction(edit self) -> Text {
-  :puzzle(number) = @mode else return "Free play.\n{@screen()}"
+// What's shown when a game begins, and by `show`.
+pub fn Session.overview(edit self) -> Text { @heading() + @screen(always_lists_moves: true) }
+
+fn Session.heading(self) -> Text {
+  :puzzle(number) = @mode else return "Free play.\n"
   puzzle = puzzles.all[number - 1]
-  var text = "Puzzle {number} of {puzzles.all.size}: {puzzle.title} (par {puzzle.par})\n"
-  text.add("{puzzle.story}\n\n{@standing()}\n")
-  if @ending(puzzle) is some(ending) { text.add("{ending}\n") }
-  text + view.move_menu(puzzle.allowed)
+  "Puzzle {number} of {puzzles.all.size}: {puzzle.title} (par {puzzle.par})\n{puzzle.story}\n\n"
 }
 
-// What's shown after a turn. In a puzzle, an ending takes the place of the list of moves.
-fn Session.screen(edit self, with_die: Odds? = none) -> Text {
-  text = @standing(with_die)
+// How the game stands, and in a puzzle, any ending and the list of moves. After a turn, an ending
+// takes the place of that list.
+fn Session.screen(edit self, with_die: Odds? = none, always_lists_moves: Bool = false) -> Text {
+  var text = @standing(with_die)
   puzzle = @puzzle() else return text
-  "{text}\n{@ending(puzzle) else view.move_menu(puzzle.allowed)}"
+  if @ending(puzzle) is some(ending) {
+    text.add("\n{ending}")
+    if not always_lists_moves { return text }
+  }
+
+  text + "\n" + view.move_menu(puzzle.allowed)
 }
 
 // The odds, the boards and the goal.
-fn Session.standing(edit self, with_die: Odds? = none) -> Text {
+fn Session.standing(edit self, with_die: Odds?) -> Text {
   var text = view.odds_grids(@area, @game.state.odds(), with_die)
   text.add("\n{view.board_count(@game.state)}")
   if @game.state.count() <= max_boards_shown {

@@ -209,9 +209,9 @@ test "canceled boards go on a line of their own if they don't fit after the move
 test "any command is answered, or is refused and changes nothing" (typed: List<Command>) {
   var session = Session.new(1)
   for command in typed {
-    before = session.introduction()
+    before = session.overview()
     session.answer(command, _ => {}) catch _ {
-      expect session.introduction() == before
+      expect session.overview() == before
       continue
     }
   }

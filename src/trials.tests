@@ -44,7 +44,7 @@ pub fn Trial.play(edit self, move: Move) {
 }
 
 pub fn Trial.look(edit self, square: Square, edit rng: random.Rng) {
-  saw_token = @game.look(square, edit rng)
+  saw_token = @game.look(square, edit rng).saw_token
   @states.push(plain.after_look(@expected(), square, saw_token))
 }
 
