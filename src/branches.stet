@@ -56,8 +56,8 @@ pub fn Branches.weight_of(self, position: Board) -> Int {
   if @layout.find(position) is some(at) { @weights[at] } else { 0 }
 }
 
-// The boards that have a weight, with the weights shifted back.
-pub fn Branches.unpacked(self, shift: Shift) -> List<Branch> {
+// The boards that have a weight, with the weights shifted back, for `State.list_for_checks`.
+pub fn Branches.list_for_checks(self, shift: Shift) -> List<Branch> {
   claim @model().is_shown_by(result, shift)
 
   var found = List<Branch>()
@@ -282,31 +282,6 @@ inline fn step_group(edit group: [Weight]) {
 pub inline fn mix(a: Weight, b: Weight, c: Weight, d: Weight) -> (Int, Int, Int, Int) {
   half = (a + b + c + d) >> 1
   (half - a, half - b, half - c, half - d)
-}
-
-// A split keeps the sum of the squared weights.
-pub proof fn mixing_keeps_chances(a: Weight, b: Weight, c: Weight, d: Weight) {
-  claim if (a + b + c + d) % 2 == 0 { squared_sum(mix(a, b, c, d)) == squared_sum((a, b, c, d)) }
-}
-
-spec fn squared_sum(w: (Int, Int, Int, Int)) -> Int {
-  w.0 * w.0 + w.1 * w.1 + w.2 * w.2 + w.3 * w.3
-}
-
-// A second split gives back the first weights.
-pub proof fn mixing_undoes_itself(
-  a: Weight,
-  b: Weight,
-  c: Weight,
-  d: Weight,
-  p: Weight,
-  q: Weight,
-  r: Weight,
-  s: Weight,
-) {
-  claim if (a + b + c + d) % 2 == 0 and mix(a, b, c, d) == (p, q, r, s) {
-    mix(p, q, r, s) == (a, b, c, d)
-  }
 }
 
 type Vector = [Weight; width]

@@ -52,7 +52,7 @@ test "a chosen look that no board agrees with is refused, and changes nothing" {
 
 test "a chosen look follows the plain rules, or is refused if no board agrees" (seed: GameSeed) {
   before = seed.game()
-  boards = before.state.branches()
+  boards = before.state.list_for_checks()
   for square in arena {
     for has_token in [true, false] {
       var played = copy before
@@ -64,7 +64,7 @@ test "a chosen look follows the plain rules, or is refused if no board agrees" (
         chance = Chance { part: plain.squared_total(kept), whole: plain.squared_total(boards) }
         expect played.turns.last()?.action == :looked(Look { square, saw_token: has_token, chance })
         expected = plain.after_look(boards, square, has_token)
-        expect played.state.branches() == expected
+        expect played.state.list_for_checks() == expected
         expect played.state.scale() == plain.squared_total(expected)
         played.undo()
       }

@@ -95,7 +95,7 @@ test "a game in rooms follows the plain rules, and so do its odds" (seed: u16) {
   rooms = [block_at("a1"), block_at("c1"), "a3 b3 a6 b6", "e4 h5 g8 h8"]
   var game = Game.new(board_of("a1 c1 a3 e4")), rng = random.new(seed)
   for room in rooms { game.play(move_of("split {room}")) }
-  var trial = Trial.joining(game, game.state.branches())
+  var trial = Trial.joining(game, game.state.list_for_checks())
   goal = goals.parse(["b2", "a6", "not", "h8"])
   for _ in 0..8 {
     at = rng.below(rooms.size)

@@ -1,4 +1,5 @@
-// What the player wants to be certain of.
+// A test of some of a board's squares. It's named for the player's goal, but it also stands for a
+// move's condition (`Move.needs`) and for what a look saw (`Goal.of_square`).
 import ./board { BadSquare, Board, Square }
 import ./state { State }
 
@@ -9,6 +10,7 @@ pub fn Goal.is_met_by(self, position: Board) -> Bool {
   position & @tokens == @tokens and position & @empty == 0
 }
 
+// The boards that agree with seeing this.
 pub fn Goal.of_square(square: Square, has_token: Bool) -> Goal {
   claim every position: Board {
     result.is_met_by(position) == (board.has(position, square) == has_token)

@@ -16,8 +16,8 @@ test "a goal can be certain while the board isn't" {
 test "a goal is certain just when its chance is one" (seed: StateSeed, tokens: u8, empty: u8) {
   var state = seed.state()
   goal = Goal { tokens: start_of(tokens & seed.tokens), empty: start_of(empty & ~seed.tokens) }
-  meeting = state.branches().filter(branch => goal.is_met_by(branch.board))
+  meeting = state.list_for_checks().filter(branch => goal.is_met_by(branch.board))
   chance = state.chance_of(goal)
   expect chance.part == plain.squared_total(meeting) and chance.whole == state.scale()
-  expect goal.is_certain(edit state) == (meeting.size == state.branches().size)
+  expect goal.is_certain(edit state) == (meeting.size == state.list_for_checks().size)
 }

@@ -77,7 +77,7 @@ test "the histories are the plain ones, and add up to the weight" (
   }
 
   all = all_histories(start_of(tokens), game.turns)
-  for branch in game.state.branches() {
+  for branch in game.state.list_for_checks() {
     expected = all
       .filter(((boards, _)) => boards.last() == branch.board)
       .map(((boards, weight)) => History { boards, weight: Integer.from_int(weight) })

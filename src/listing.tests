@@ -4,7 +4,7 @@ import ./samples { StateSeed, listing_of, split_blocks, state_after }
 import ./state { State }
 
 fn plain_listing(state: State) -> Text {
-  rows: List<List<Text>> = state.branches().map(branch => [
+  rows: List<List<Text>> = state.list_for_checks().map(branch => [
     "",
     if branch.weight > 0 { "+{branch.weight}" } else { "{branch.weight}" },
     plain_bar(branch.weight, state.scale()),

@@ -18,7 +18,7 @@ test "only a certainty is shown as 100%, and only an impossibility as 0%" {
 
 test "a square's odds are those of the boards that have a token there" (seed: StateSeed) {
   state = seed.state()
-  trials.expect_odds(state, state.branches(), samples.all_squares)
+  trials.expect_odds(state, state.list_for_checks(), samples.all_squares)
 }
 
 test "a die adds up the chances of each outcome" (seed: StateSeed, move_seed: MoveSeed) {
@@ -29,7 +29,7 @@ test "a die adds up the chances of each outcome" (seed: StateSeed, move_seed: Mo
   odds = effect.with_die else panic("a split has a die")
   for square in samples.arena {
     var quarters: i128 = 0
-    for branch in state.branches() {
+    for branch in state.list_for_checks() {
       for (position, factor) in plain.outcomes(branch.board, split) {
         weight = i128(branch.weight) * factor
         if plain.has_token(position, square) { quarters += weight * weight }

@@ -4,7 +4,7 @@
 // can lead to equal boards. Taking the token off keeps boards in order, so groups are found by
 // dealing the sorted list into a lane for each square, and merging the lanes. That's done once for
 // the runs' high squares, and then once for each set of patterns that meet.
-part lanes, stepping, proofs/blocks, proofs/lanes, proofs/plans, proofs/stepping
+part lanes, proofs/blocks, proofs/lanes, proofs/plans, proofs/stepping, proofs/stepping_terms
 
 import masks
 import ./board { Board, token_of }

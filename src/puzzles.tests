@@ -12,7 +12,7 @@ fn fewest_moves(puzzle: Puzzle) -> Int? {
       for move in puzzle.allowed {
         var after = copy state
         _ = after.apply(move)
-        if seen.add(after.branches().map(branch => (branch.board, branch.weight))) {
+        if seen.add(after.list_for_checks().map(branch => (branch.board, branch.weight))) {
           next.push(after)
         }
       }

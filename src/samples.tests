@@ -68,7 +68,7 @@ pub fn state_after(start: Str, script: Str) -> State {
 
 // All that can be seen of a state. Equal ones may be stored differently.
 pub fn contents(state: State) -> (List<Branch>, Int, i128, Odds) {
-  (state.branches(), state.count(), state.scale(), state.odds())
+  (state.list_for_checks(), state.count(), state.scale(), state.odds())
 }
 
 pub data StateSeed { tokens: u8, moves: List<MoveSeed> }

@@ -248,7 +248,7 @@ test "a puzzle is solved just when its goal is certain, and no look was in doubt
   _ = play(edit session, "puzzle {number}, {solution_to(number)}")
   var in_doubt = List.filled(puzzle.par, false), move = 1
   for _ in 0..20 {
-    before = session.game.state.branches()
+    before = session.game.state.list_for_checks()
     line = match rng.below(6) {
       0 if in_doubt.pop() is not none => "undo"
       1 | 2 => {
@@ -265,7 +265,7 @@ test "a puzzle is solved just when its goal is certain, and no look was in doubt
     }
 
     answer = play(edit session, line)
-    is_certain = session.game.state.branches()
+    is_certain = session.game.state.list_for_checks()
       .all(branch => plain.meets(branch.board, puzzle.goal.tokens, puzzle.goal.empty))
     expect answer.contains("Solved") == (is_certain and not in_doubt.has(true))
     expect answer.contains("leave nothing to luck") == (is_certain and in_doubt.has(true))

@@ -222,8 +222,9 @@ pub fn State.census(edit self) -> (Census, Int) {
   (Census.new(@list.layout, @list.weights, @totals.count), @list.version)
 }
 
-// The boards in order, with weights that have no common factor.
-pub fn State.branches(self) -> List<Branch> {
+// The boards in order, with weights that have no common factor. Only tests and promises.stet use
+// this. The list that a player sees comes from `write_boards`.
+pub fn State.list_for_checks(self) -> List<Branch> {
   // Each board is listed once, in order, with its weight. One whose weights cancel isn't listed.
   claim rises(result.map(branch => branch.board))
   claim every branch in result {
@@ -241,9 +242,9 @@ pub fn State.branches(self) -> List<Branch> {
   claim @model().is_shown_by(result, @shift())
 
   shown = if @pending is none {
-    @list.unpacked(@totals.shift)
+    @list.list_for_checks(@totals.shift)
   } else {
-    @settled().list.unpacked(@totals.shift)
+    @settled().list.list_for_checks(@totals.shift)
   }
 
   proof @shows(shown)
@@ -258,7 +259,7 @@ pub spec fn squared_total(shown: [Branch], goal: Goal) -> Int {
 pub fn State.looks_like(self, other: State) -> Bool {
   claim if @model() == other.model() { result }
 
-  (mine, others) = (@branches(), other.branches())
+  (mine, others) = (@list_for_checks(), other.list_for_checks())
   proof if @model() == other.model() { @shows_the_same(mine, other, others) }
   mine == others
     and @count() == other.count()
@@ -348,7 +349,7 @@ fn State.permute(edit self, move: Move) {
   before = @totals
   spec step = Step { move, before: @list.model() }
   change: Change = if move.kind == :sign {
-    proof @totals.follow_sign(@list.model(), move)
+    proof @totals.are_kept_by_sign(@list.model(), move)
     :sign(move)
   } else {
     plan = @list.plan<2>(move)

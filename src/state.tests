@@ -4,7 +4,7 @@ import ./sums
 import ./samples { MoveSeed, board_of, contents, move_of, start_of, state_after }
 
 fn State.listing(self) -> Text {
-  boards = @branches().map(branch => "{board.name(branch.board)}: {branch.weight}")
+  boards = @list_for_checks().map(branch => "{board.name(branch.board)}: {branch.weight}")
   "{boards.join(", ")} / {@scale()}"
 }
 
@@ -29,16 +29,16 @@ test "two tokens jam a split" {
 test "a board that's all but full isn't mistaken for the end of a lane" {
   move = move_of("split a1 b2")
   var state = State.new(~board_of("b1 a2 b2"))
-  expected = plain.after(state.branches(), move)
+  expected = plain.after(state.list_for_checks(), move)
   _ = state.apply(move)
-  expect state.branches() == expected and expected.size == 4
+  expect state.list_for_checks() == expected and expected.size == 4
 }
 
 // Checks the move against the plain rules, and that making it again restores the state. Returns
 // false if it overflowed.
 fn check_move(edit state: State, move: Move) -> Bool {
   before = copy state
-  expected = plain.after(before.branches(), move)
+  expected = plain.after(before.list_for_checks(), move)
   if plain.overflow(expected) is some(reason) {
     expect state.apply(move) fails Overflow(given) and given == reason
     expect contents(state) == contents(before)
@@ -50,8 +50,8 @@ fn check_move(edit state: State, move: Move) -> Bool {
   expect contents(state) == contents(before)
 
   effect = state.apply(move)
-  expect state.branches() == expected and state.scale() == plain.squared_total(expected)
-  canceled = plain.canceled(before.branches(), move)
+  expect state.list_for_checks() == expected and state.scale() == plain.squared_total(expected)
+  canceled = plain.canceled(before.list_for_checks(), move)
   expect effect.canceled_count == canceled.size
   if canceled.size <= sums.most_canceled_listed { expect effect.canceled.sorted() == canceled }
   var back = copy state

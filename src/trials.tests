@@ -78,7 +78,7 @@ pub fn Trial.check_totals(self, squares: [Square]) {
 
 pub fn Trial.check(self, squares: [Square]) {
   @check_totals(squares)
-  expect @game.state.branches() == @expected()
+  expect @game.state.list_for_checks() == @expected()
 }
 
 // The state's scale, and the odds of these squares, are those of the boards.

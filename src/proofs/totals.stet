@@ -89,7 +89,7 @@ proof fn keeps_sizes(before: Model, move: Move, shift: Shift) {
 }
 
 // A sign change leaves every total as it was.
-pub proof fn Totals.follow_sign(self, before: Model, move: Move) {
+pub proof fn Totals.are_kept_by_sign(self, before: Model, move: Move) {
   require @are_of(before), move.kind == :sign
   claim before.allows(move) and @are_of(before.after(move))
 
