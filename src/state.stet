@@ -2,7 +2,7 @@
 //
 // A turn's totals are worked out at once, but the list isn't changed until something needs it. So a
 // move that overflows has nothing to put back, and nor has a turn that's tried and then undone.
-// The one exception is `State.split_now`.
+// The one exception is `split_now`.
 part proofs/state
 
 import ./board { Board, Square }
@@ -328,98 +328,87 @@ pub fn State.apply(edit self, move: Move) -> Effect {
   claim if (old self).is_settled() { @saved() == (old self).saved() }
 
   @settle()
-  proof @totals.parts_are(@list.model())
-  if move.kind != :split {
-    @permute(move)
-    return Effect {}
-  }
-
-  plan = @list.plan<4>(move)
-  if plan.is_complete and @totals.shift > 0 {
-    @split_now(move, plan)
-  } else {
-    @split_later(move, plan)
-  }
-}
-
-// A sign change or a swap takes each board to just one, so it's never refused.
-fn State.permute(edit self, move: Move) {
-  proved require @is_settled() and move.kind != :split
-
   before = @totals
   spec step = Step { move, before: @list.model() }
-  change: Change = if move.kind == :sign {
-    proof @totals.are_kept_by_sign(@list.model(), move)
-    :sign(move)
-  } else {
-    plan = @list.plan<2>(move)
-    @totals.follow_swap(@list, move, plan)
-    :swap(move, plan)
+  var effect = Effect {}
+  match move.kind {
+    :sign => {
+      proof @totals.are_kept_by_sign(@list.model(), move)
+      @pending = Pending { change: :sign(move), before }
+    }
+    :swap => {
+      plan = @list.plan<2>(move)
+      @totals.follow_swap(@list, move, plan)
+      @pending = Pending { change: :swap(move, plan), before }
+    }
+    :split => {
+      plan = @list.plan<4>(move)
+
+      // The weights can only overflow once they're stored with no shift.
+      proof {
+        @totals.parts_are(@list.model())
+        if before.shift > 0 { @list.model().allows_when_even(move, before.shift) }
+      }
+
+      if plan.is_complete and before.shift > 0 {
+        effect = split_now(edit @list, edit @totals, move, plan)
+        proof one_more_step(@steps, step, @list.model(), @saved())
+      } else {
+        effect = work_out_split(@list, edit @totals, move, plan)
+        @pending = Pending { change: :split(move, plan), before }
+      }
+
+      proof step.before.split_in_lowest_terms(move, before.shift, @totals.shift)
+    }
   }
 
-  proof step.before.keeps_lowest_terms(move, before.shift)
-  @pending = Pending { change, before }
+  proof if move.kind != :split { step.before.keeps_lowest_terms(move, before.shift) }
   @steps = proof_only(@steps + [step])
+  effect
 }
 
-// Works out a split's totals, and leaves its change to the list pending.
-fn State.split_later(edit self, move: Move, take plan: Plan<4>) -> Effect {
-  proved require @is_settled() and plan.is_for(@list.layout) and plan.is_of(move)
+// Brings the totals up to date for a split, and leaves the list as it is.
+fn work_out_split(list: Branches, edit totals: Totals, move: Move, plan: Plan<4>) -> Effect {
+  proved require totals.are_of(list.model()) and plan.is_for(list.layout) and plan.is_of(move)
 
-  before = @totals
-  spec was = @list
-  for_goal = @totals.goal_interference(@list, move)
+  for_goal = totals.goal_interference(list, move)
   proof {
-    was.weights_are_multiples(before.shift)
-    sums.even_in_model(plan, move, was.weights)
+    list.weights_are_multiples(totals.shift)
+    sums.even_in_model(plan, move, list.weights)
   }
 
-  found = sums.of_split(plan, @list.weights, before.shift)
+  found = sums.of_split(plan, list.weights, totals.shift)
   proof {
-    found.in_model(plan, move, was.weights)
-    was.model().whole_by_lanes(move, :present)
+    found.in_model(plan, move, list.weights)
+    list.model().whole_by_lanes(move, :present)
   }
 
-  if @totals.count + found.added_boards > max_boards { fail Overflow.boards }
-
-  effect = @totals.follow_split(@list, move, plan, found, for_goal, proof_only(was))
-  proof was.model().split_in_lowest_terms(move, before.shift, @totals.shift)
-  @pending = Pending { change: :split(move, plan), before }
-  @steps = proof_only(@steps + [Step { move, before: was.model() }])
-  effect
+  if totals.count + found.added_boards > max_boards { fail Overflow.boards }
+  totals.follow_split(list, move, plan, found, for_goal, proof_only(list))
 }
 
 // Makes a split as it's worked out, which saves a pass. Every board that it reaches has to have a
 // place in the list, and the weights have to be even, so that they can't overflow.
-fn State.split_now(edit self, move: Move, plan: Plan<4>) -> Effect {
-  proved require @is_settled() and plan.is_for(@list.layout) and plan.is_of(move)
-  proved require plan.is_complete and @totals.shift > 0
+fn split_now(edit list: Branches, edit totals: Totals, move: Move, plan: Plan<4>) -> Effect {
+  proved require totals.are_of(list.model()) and plan.is_for(list.layout) and plan.is_of(move)
+  proved require plan.is_complete and list.model().allows(move)
 
-  shift = @totals.shift
-  spec was = @list
-  proof was.model().allows_when_even(move, shift)
-  for_goal = @totals.goal_interference(@list, move)
-  foreseen = @totals.foreseen(@list, proof_only(move), plan)
-  found = @list.split_in_place(proof_only(move), plan, shift, foreseen)
+  spec was = list
+  for_goal = totals.goal_interference(list, move)
+  foreseen = totals.foreseen(list, proof_only(move), plan)
+  found = list.split_in_place(proof_only(move), plan, totals.shift, foreseen)
   proof {
     found.in_model(plan, move, was.weights)
     was.model().whole_by_lanes(move, :present)
   }
 
-  if @totals.count + found.added_boards > max_boards {
-    @list.take_back_split(proof_only(move), plan, proof_only(was))
+  if totals.count + found.added_boards > max_boards {
+    list.take_back_split(proof_only(move), plan, proof_only(was))
     fail Overflow.boards
   }
 
-  effect = @totals.follow_split(@list, move, plan, found, for_goal, proof_only(was))
-  @list.tidy(@totals.count, has_grown: false)
-  spec step = Step { move, before: was.model() }
-  proof {
-    was.model().split_in_lowest_terms(move, shift, @totals.shift)
-    one_more_step(@steps, step, @list.model(), @saved())
-  }
-
-  @steps = proof_only(@steps + [step])
+  effect = totals.follow_split(list, move, plan, found, for_goal, proof_only(was))
+  list.tidy(totals.count, has_grown: false)
   effect
 }
 
