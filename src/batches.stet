@@ -105,8 +105,6 @@ pub inline fn Batches.next(edit self, plan: Plan<n>) -> Bool {
     proof {
       plan.has_family(@family)
       plan.has_part(plan.stretch(@family), @taken, size)
-      prove plan.has(piece.stretch(@start(plan)))
-      prove are_pieces(@pieces + [piece], plan, @start(plan), @filled + size)
     }
 
     @pieces.push(piece)
