@@ -368,7 +368,7 @@ pub fn State.apply(edit self, move: Move) -> Effect {
 }
 
 // Brings the totals up to date for a split, and leaves the list as it is.
-fn work_out_split(list: Branches, edit totals: Totals, move: Move, plan: Plan<4>) -> Effect {
+inline fn work_out_split(list: Branches, edit totals: Totals, move: Move, plan: Plan<4>) -> Effect {
   proved require totals.are_of(list.model()) and plan.is_for(list.layout) and plan.is_of(move)
 
   for_goal = totals.goal_interference(list, move)
@@ -389,7 +389,7 @@ fn work_out_split(list: Branches, edit totals: Totals, move: Move, plan: Plan<4>
 
 // Makes a split as it's worked out, which saves a pass. Every board that it reaches has to have a
 // place in the list, and the weights have to be even, so that they can't overflow.
-fn split_now(edit list: Branches, edit totals: Totals, move: Move, plan: Plan<4>) -> Effect {
+inline fn split_now(edit list: Branches, edit totals: Totals, move: Move, plan: Plan<4>) -> Effect {
   proved require totals.are_of(list.model()) and plan.is_for(list.layout) and plan.is_of(move)
   proved require plan.is_complete and list.model().allows(move)
 
