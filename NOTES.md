@@ -28,7 +28,7 @@
 ## Other rules
 Moves and looks:
 - A split multiplies the boards that it misses by 2, which keeps their weights whole.
-- If a split would both overflow the weights and leave too many boards, it's refused for the weights.
+- A split that would overflow the weights and leave too many boards is refused for the weights.
 - Undoing a random look and looking again draws afresh.
 
 The screen:
