@@ -3,7 +3,6 @@
 // There can be four histories for each split, so only the first few are listed, and the others are
 // found by subtraction. A history that passes through a canceled board is left out, along with
 // those that it canceled against.
-import arrays
 import big { Integer }
 import ./board { Board }
 import ./game { Game, Turn }
@@ -143,12 +142,16 @@ fn sources(turn: Turn, position: Board) -> Sources {
   match move.kind {
     :sign => only_source(position, -1)
     :swap => only_source(move.after_swap(position), 1)
-    :split => Sources {
-      items: arrays.map(board.tokens<4>(move.squares), token => Source {
-        board: move.with_token(position, token),
-        multiplier: if position & token != 0 { -1 } else { 1 },
-      }),
-      size: 4,
+    :split => {
+      var found = Sources { ..only_source(0, 0), size: 4 }
+      for lane, token in board.tokens<4>(move.squares) {
+        found.items[lane] = Source {
+          board: move.with_token(position, token),
+          multiplier: if position & token != 0 { -1 } else { 1 },
+        }
+      }
+
+      found
     }
   }
 }
